@@ -1,0 +1,111 @@
+// Tracks what the server has been asked and what it has answered, on the current connection. Every
+// command is made here.
+
+pub type Action = subscribe | unsubscribe
+
+// Something to send to the server. No id is used twice, even on a later connection.
+pub data Command<Topic> { id: Int, action: Action, topic: Topic }
+
+// The server either carried out a command, or refused it and changed nothing.
+pub type Answer = accepted | refused
+
+data Request { id: Int, action: Action }
+
+// Where a topic stands with the server. A topic that has no phase is closed.
+type Phase =
+  | awaiting(Request)
+  | open
+  | refused  // The server wouldn't open it.
+  | stuck    // The server wouldn't close it.
+
+pub type Session<Topic: Key + Copy + Owned> {
+  pub readonly is_connected: Bool,
+  phases: Map<Topic, Phase>,
+  // The topic of each unanswered command, by its id.
+  topics_by_id: Map<Int, Topic>,
+  next_id: Int,
+}
+
+pub fn Session.new() -> Session<Topic> {
+  Session { is_connected: false, phases: Map(), topics_by_id: Map(), next_id: 1 }
+}
+
+// Forgets the last connection, with its subscriptions, refusals and unanswered commands.
+pub fn Session.reset(edit self, is_connected: Bool) {
+  @is_connected = is_connected
+  @phases.clear()
+  @topics_by_id.clear()
+}
+
+pub fn Session.is_closed(self, topic: Topic) -> Bool { not @phases.has(topic) }
+
+// A subscription stops counting as soon as an unsubscribe is made for it, since the server may act
+// on that long before it answers.
+pub fn Session.is_confirmed(self, topic: Topic) -> Bool {
+  @phases.get(topic) is some(:open | :stuck)
+}
+
+pub fn Session.is_opening(self, topic: Topic) -> Bool {
+  @phases.get(topic) is some(:awaiting(request)) and request.action == :subscribe
+}
+
+pub fn Session.is_refused(self, topic: Topic) -> Bool { @phases.get(topic) is some(:refused) }
+
+pub fn Session.can_subscribe(self, topic: Topic) -> Bool { @is_connected and @is_closed(topic) }
+
+pub fn Session.can_unsubscribe(self, topic: Topic) -> Bool { @phases.get(topic) is some(:open) }
+
+pub fn Session.unanswered(self, topic: Topic) -> Command<Topic>? {
+  :awaiting(request) = try @phases.get(topic) else return none
+  Command { id: request.id, action: request.action, topic }
+}
+
+pub fn Session.subscribe(edit self, topic: Topic) -> Command<Topic> {
+  require @can_subscribe(topic)
+
+  @ask(:subscribe, topic)
+}
+
+pub fn Session.unsubscribe(edit self, topic: Topic) -> Command<Topic> {
+  require @can_unsubscribe(topic)
+
+  @ask(:unsubscribe, topic)
+}
+
+fn Session.ask(edit self, action: Action, topic: Topic) -> Command<Topic> {
+  id = @next_id
+  @next_id += 1
+  @phases[topic] = :awaiting(Request { id, action })
+  @topics_by_id[id] = topic
+  Command { id, action, topic }
+}
+
+// Records an answer and returns its topic, or returns none if no command with this id is
+// unanswered.
+pub fn Session.answer(edit self, id: Int, answer: Answer) -> Topic? {
+  topic = try @topics_by_id.swap_remove(id)
+  :awaiting(request) = @phases[topic] else panic("an unanswered command's topic awaits it")
+  if phase_after(request.action, answer) is some(phase) {
+    @phases[topic] = phase
+  } else {
+    @phases.swap_remove(topic)
+  }
+
+  topic
+}
+
+table phase_after(action: Action, answer: Answer) -> Phase? {
+  :subscribe   | :accepted => :open
+  :subscribe   | :refused  => :refused
+  :unsubscribe | :accepted => none
+  :unsubscribe | :refused  => :stuck
+}
+
+// Lets the command that the server refused for this topic be made again.
+pub fn Session.forget_refusal(edit self, topic: Topic) {
+  match @phases.get(topic) {
+    some(:refused) => @phases.swap_remove(topic)
+    some(:stuck) => @phases[topic] = :open
+    some(:awaiting(_) | :open) | none => {}
+  }
+}
