@@ -1,0 +1,82 @@
+// Keeps what each listener wants and what it was last told. Every notice is made here.
+
+import ./roster { Roster }
+
+// A listener is live while a confirmed subscription covers its topic. Otherwise it's refused if the
+// server refused its own topic, and waiting if not.
+pub type Status = waiting | live | refused
+
+// What a listener is told, and the status that it has from then on.
+pub table News | status: Status {
+  // It isn't live yet, or its refused topic will be tried again.
+  waiting      | :waiting
+  // It's live on this topic for the first time.
+  live         | :live
+  // It was live, and may miss something from now on.
+  interrupted  | :waiting
+  // It's live again, and may have missed something since it last was.
+  resumed      | :live
+  // It isn't live, and may miss everything until its topic is tried again or a wider one opens.
+  refused      | :refused
+}
+
+pub data Notice<Listener, Topic> { listener: Listener, topic: Topic, news: News }
+
+data Told { status: Status, has_been_live: Bool }
+
+pub type Audience<Listener: Key + Copy + Owned, Topic: Key + Copy + Owned> {
+  interests: Roster<Listener, Topic>,
+  told: Map<Listener, Told>,
+}
+
+pub fn Audience.new() -> Audience<Listener, Topic> {
+  Audience { interests: Roster.new(), told: Map() }
+}
+
+pub fn Audience.topic_of(self, listener: Listener) -> Topic? { @interests.topic_of(listener) }
+
+pub fn Audience.status(self, listener: Listener) -> Status? { @told.get(listener)?.status }
+
+pub fn Audience.wants(self, topic: Topic) -> Bool { @interests.has_topic(topic) }
+
+// Starts a listener on a topic, in place of any that it had, and returns its first notice.
+pub fn Audience.join(
+  edit self,
+  listener: Listener,
+  topic: Topic,
+  status: Status,
+) -> Notice<Listener, Topic> {
+  @interests.put(listener, topic)
+  @told[listener] = Told { status, has_been_live: status == :live }
+  Notice { listener, topic, news: news_of(:waiting, status, has_been_live: false) }
+}
+
+pub fn Audience.leave(edit self, listener: Listener) {
+  _ = @interests.remove(listener)
+  @told.swap_remove(listener)
+}
+
+// Gives a topic's listeners this status, and adds a notice for each that had another.
+pub fn Audience.tell(
+  edit self,
+  topic: Topic,
+  status: Status,
+  edit notices: List<Notice<Listener, Topic>>,
+) {
+  for listener in @interests.listeners_of(topic) {
+    before = @told[listener]
+    if before.status == status { continue }
+
+    @told[listener] = Told { status, has_been_live: before.has_been_live or status == :live }
+    news = news_of(before.status, status, before.has_been_live)
+    notices.push(Notice { listener, topic, news })
+  }
+}
+
+table news_of(before: Status, after: Status, has_been_live: Bool) -> News {
+  _     | :live    | false => :live
+  _     | :live    | true  => :resumed
+  _     | :refused | _     => :refused
+  :live | :waiting | _     => :interrupted
+  _     | :waiting | _     => :waiting
+}
