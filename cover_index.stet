@@ -26,6 +26,18 @@ pub fn CoverIndex.covering(self, topic: Topic) -> read Set<Topic> { @wider[topic
 // The topics that this one covers, including itself.
 pub fn CoverIndex.covered_by(self, topic: Topic) -> read Set<Topic> { @narrower[topic] }
 
+pub fn CoverIndex.covering_any(self, topics: Set<Topic>) -> Set<Topic> {
+  var found = Set<Topic>()
+  for topic in topics { found.add_all(@covering(topic)) }
+  found
+}
+
+pub fn CoverIndex.covered_by_any(self, topics: Set<Topic>) -> Set<Topic> {
+  var found = Set<Topic>()
+  for topic in topics { found.add_all(@covered_by(topic)) }
+  found
+}
+
 pub fn CoverIndex.add(edit self, topic: Topic) {
   if @has(topic) { return }
 

@@ -1,0 +1,111 @@
+type Feeds = Subscriptions<Text, Text>
+
+// "a" covers "ab", which covers "abc".
+fn is_prefix(wide: Text, narrow: Text) -> Bool { narrow.starts_with(wide) }
+
+// An update in short, as in "+a -ab ann:live".
+fn said(update: Update<Text, Text>) -> Text {
+  commands = update.commands.map(command => {
+    "{if command.action == :subscribe { "+" } else { "-" }}{command.topic}"
+  })
+
+  (commands + update.notices.map(notice => "{notice.listener}:{notice.news.name}")).join(" ")
+}
+
+fn reply(edit feeds: Feeds, topic: Text, answer: Answer) -> Text {
+  command = feeds.unanswered(topic) else panic("no command for {topic} is unanswered")
+  said(feeds.answered(command.id, answer))
+}
+
+fn accept(edit feeds: Feeds, topic: Text) -> Text { reply(edit feeds, topic, :accepted) }
+
+fn refuse(edit feeds: Feeds, topic: Text) -> Text { reply(edit feeds, topic, :refused) }
+
+// Connects with these listeners, and accepts every command.
+fn live_on(interests: [(Text, Text)]) -> Feeds {
+  var feeds = Feeds.new(is_prefix)
+  for (listener, topic) in interests { _ = feeds.listen(listener, topic) }
+  for command in feeds.connected().commands { _ = feeds.answered(command.id, :accepted) }
+  feeds
+}
+
+test "listeners share a subscription, which closes when the last one leaves" {
+  var feeds = live_on([])
+  expect said(feeds.listen("ann", "a")) == "+a ann:waiting"
+  expect said(feeds.listen("bo", "a")) == "bo:waiting"
+  expect accept(edit feeds, "a") == "ann:live bo:live"
+  expect said(feeds.listen("cy", "ab")) == "cy:live"
+  expect said(feeds.listen("cy", "ab")) == ""
+  expect said(feeds.leave("cy")) == "" and said(feeds.leave("ann")) == ""
+  expect said(feeds.leave("bo")) == "-a"
+  expect said(feeds.leave("bo")) == "" and feeds.status("bo") is none
+}
+
+test "widening closes the narrow subscriptions only once the wide one is confirmed" {
+  var feeds = live_on([("ann", "ab"), ("bo", "ac")])
+  expect said(feeds.listen("cy", "a")) == "+a cy:waiting"
+  expect accept(edit feeds, "a") == "-ab -ac cy:live"
+}
+
+test "narrowing closes the wide subscription only once every narrow one is confirmed" {
+  var feeds = live_on([("ann", "ab"), ("bo", "ac"), ("cy", "a"), ("di", "abc")])
+  expect said(feeds.leave("cy")) == "+ab +ac"
+  expect accept(edit feeds, "ac") == ""
+  expect accept(edit feeds, "ab") == "-a"
+}
+
+test "changes of mind wait for the server's answer" {
+  var feeds = live_on([])
+  expect said(feeds.listen("ann", "a")) == "+a ann:waiting"
+  expect said(feeds.leave("ann")) == ""
+  expect accept(edit feeds, "a") == "-a"
+  expect said(feeds.listen("ann", "a")) == "ann:waiting"
+  expect accept(edit feeds, "a") == "+a"
+  expect accept(edit feeds, "a") == "ann:live"
+}
+
+test "a reconnect restores the covering set, and tells of the gap" {
+  var feeds = live_on([("ann", "ab"), ("bo", "a")])
+  expect said(feeds.disconnected()) == "ann:interrupted bo:interrupted"
+  expect said(feeds.listen("cy", "ac")) == "cy:waiting"
+  expect said(feeds.connected()) == "+a"
+  expect accept(edit feeds, "a") == "ann:resumed bo:resumed cy:live"
+}
+
+test "a new connection interrupts listeners even if the drop wasn't reported" {
+  var feeds = live_on([("ann", "a")])
+  expect said(feeds.connected()) == "+a ann:interrupted"
+}
+
+test "a late answer from an earlier connection changes nothing" {
+  var feeds = live_on([])
+  earlier = feeds.listen("ann", "a").commands[0]
+  _ = feeds.connected()
+  expect said(feeds.answered(earlier.id, each(Answer.all))) == ""
+  expect accept(edit feeds, "a") == "ann:live"
+}
+
+test "when a wide topic is refused, the topics that waited for it get their own subscriptions" {
+  var feeds = live_on([])
+  _ = feeds.listen("ann", "a")
+  expect said(feeds.listen("bo", "ab")) == "bo:waiting"
+  expect refuse(edit feeds, "a") == "+ab ann:refused"
+  expect said(feeds.listen("cy", "a")) == "cy:refused"
+  expect said(feeds.connected()) == "+a ann:waiting cy:waiting"
+}
+
+test "a wide subscription stays open for a listener whose own topic is refused" {
+  var feeds = live_on([("ann", "ab"), ("bo", "a")])
+  expect said(feeds.leave("bo")) == "+ab"
+  expect refuse(edit feeds, "ab") == "" and feeds.status("ann") == :live
+  expect said(feeds.leave("ann")) == "-a"
+}
+
+test "a refusal is forgotten once nobody wants the topic" {
+  var feeds = live_on([])
+  _ = feeds.listen("ann", "a")
+  _ = refuse(edit feeds, "a")
+  _ = feeds.leave("ann")
+  expect feeds.index.topics() == []
+  expect said(feeds.listen("ann", "a")) == "+a ann:waiting"
+}
