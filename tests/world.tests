@@ -1,0 +1,271 @@
+// Runs the package against a slow server that answers in any order, refuses commands and drops its
+// connections. The rules are checked after every step, from what the server and the listeners saw.
+
+import random
+import subscriptions { Answer, Command, Notice, Status, Subscriptions, Update }
+
+type Listener = Int where 0 <= it < 5
+type Topic = Int where 0 <= it < 8
+
+// A topic is a set of three feeds, by its bits. `subsets` is the true test of covering, and
+// `any_pairs` is a bit for each pair of topics, which needn't be reflexive or transitive.
+type Relation = subsets | any_pairs(u64)
+
+fn is_related(relation: Relation, wide: Int, narrow: Int) -> Bool {
+  match relation {
+    :subsets => (wide & narrow) == narrow
+    :any_pairs(bits) => ((bits >> (wide * 8 + narrow)) & 1) == 1
+  }
+}
+
+// A u8 picks one of the commands or replies that are on their way.
+type Step =
+  | listen(Listener, Topic)
+  | leave(Listener)
+  | carry_out(u8, Answer)
+  | deliver(u8)
+  | repeat_reply(u8, Answer)
+  | connect
+  | disconnect
+
+// What a listener knows.
+data View { topic: Int, status: Status = :waiting, has_been_live: Bool = false }
+
+data Reply { command: Command<Int>, answer: Answer }
+
+type World {
+  relation: Relation,
+  feeds: Subscriptions<Int, Int>,
+  views: Map<Int, View> = Map(),
+  ids: List<Int> = [],
+  link: Link? = none,
+}
+
+// One connection.
+data Link {
+  requests: List<Command<Int>> = [],
+  replies: List<Reply> = [],
+  // What the server is really sending.
+  open: Set<Int> = Set(),
+  // What the replies that have been delivered say.
+  confirmed: Set<Int> = Set(),
+  refused: Set<Int> = Set(),
+  stuck: Set<Int> = Set(),
+}
+
+fn Link.unanswered(self) -> List<Command<Int>> { @requests + @replies.map(reply => reply.command) }
+
+fn World.new(relation: Relation) -> World {
+  World { relation, feeds: Subscriptions<Int, Int>.new(is_related(relation, _, _)) }
+}
+
+fn World.covers(self, wide: Int, narrow: Int) -> Bool {
+  wide == narrow or is_related(@relation, wide, narrow)
+}
+
+fn World.wants(self, topic: Int) -> Bool { @views.any((_, view) => view.topic == topic) }
+
+fn World.run(edit self, step: Step) {
+  before = copy @views
+  @apply(@act(step))
+  @check_statuses()
+  @check_nobody_is_forgotten()
+  if step is not (:connect | :disconnect) { @check_nobody_is_interrupted(before) }
+}
+
+fn World.act(edit self, step: Step) -> Update<Int, Int> {
+  match step {
+    :listen(listener, topic) => {
+      if @views.get(listener)?.topic != topic { @views[listener] = View { topic } }
+      @feeds.listen(listener, topic)
+    }
+    :leave(listener) => {
+      @views.swap_remove(listener)
+      @feeds.leave(listener)
+    }
+    :carry_out(pick, answer) => {
+      if edit @link is some(link) { link.carry_out(pick, answer) }
+      Update {}
+    }
+    :deliver(pick) => {
+      edit link = @link else return Update {}
+      reply = link.deliver(pick) else return Update {}
+      @feeds.answered(reply.command.id, reply.answer)
+    }
+    :repeat_reply(pick, answer) => {
+      id = @ids.get(@ids.size - 1 - Int(pick) % 8) else return Update {}
+      if @link is some(link) and link.unanswered().any(sent => sent.id == id) { return Update {} }
+      update = @feeds.answered(id, answer)
+      expect update == Update<Int, Int> {}
+      update
+    }
+    :connect => {
+      @link = Link {}
+      @feeds.connected()
+    }
+    :disconnect => {
+      @link = none
+      @feeds.disconnected()
+    }
+  }
+}
+
+fn Link.carry_out(edit self, pick: u8, answer: Answer) {
+  if @requests.is_empty() { return }
+  command = @requests.remove(Int(pick) % @requests.size)
+  @replies.push(Reply { command, answer })
+  if answer == :refused { return }
+  match command.action {
+    :subscribe => expect @open.add(command.topic)
+    :unsubscribe => expect @open.swap_remove(command.topic)
+  }
+}
+
+fn Link.deliver(edit self, pick: u8) -> Reply? {
+  if @replies.is_empty() { return none }
+  reply = @replies.remove(Int(pick) % @replies.size)
+  topic = reply.command.topic
+  match (reply.command.action, reply.answer) {
+    (:subscribe, :accepted) => @confirmed.add(topic)
+    (:subscribe, :refused) => @refused.add(topic)
+    (:unsubscribe, :accepted) => {}
+    (:unsubscribe, :refused) => {
+      @confirmed.add(topic)
+      @stuck.add(topic)
+    }
+  }
+
+  reply
+}
+
+fn World.apply(edit self, update: Update<Int, Int>) {
+  for command in update.commands { @send(command) }
+  for notice in update.notices { @hear(notice) }
+  if edit @link is some(link) {
+    link.refused.retain(topic => @views.any((_, view) => view.topic == topic))
+  }
+}
+
+fn World.send(edit self, command: Command<Int>) {
+  expect not @ids.has(command.id)
+  @ids.push(command.id)
+  if command.action == :subscribe { expect @wants(command.topic) }
+
+  edit link = @link else panic("a command was made with no connection")
+  expect link.unanswered().all(sent => sent.topic != command.topic)
+  expect not link.refused.has(command.topic) and not link.stuck.has(command.topic)
+  link.requests.push(command)
+  if command.action == :unsubscribe { expect link.confirmed.swap_remove(command.topic) }
+}
+
+fn World.hear(edit self, notice: Notice<Int, Int>) {
+  edit view = @views[notice.listener]
+  expect notice.topic == view.topic
+  match notice.news {
+    :live => expect not view.has_been_live
+    :resumed => expect view.has_been_live and view.status != :live
+    :interrupted => expect view.status == :live
+    :waiting => expect view.status != :live
+    :refused => expect view.status != :refused
+  }
+
+  view.status = notice.news.status
+  if view.status == :live { view.has_been_live = true }
+}
+
+fn World.check_statuses(self) {
+  link = @link else Link {}
+  for listener, view in @views {
+    expect @feeds.status(listener) == view.status
+    expect (view.status == :live) == link.confirmed.any(wide => @covers(wide, view.topic))
+    if view.status == :live {
+      expect link.open.any(wide => @covers(wide, view.topic))
+    } else {
+      expect (view.status == :refused) == link.refused.has(view.topic)
+    }
+  }
+
+  for topic in 0..8 {
+    expect @feeds.unanswered(topic) == link.unanswered().filter(sent => sent.topic == topic).first()
+  }
+}
+
+fn World.check_nobody_is_forgotten(self) {
+  link = @link else return
+  for _, view in @views {
+    if view.status == :waiting {
+      expect link.unanswered().any(sent => @covers(sent.topic, view.topic))
+    }
+  }
+}
+
+fn World.check_nobody_is_interrupted(self, before: Map<Int, View>) {
+  for listener, was in before {
+    if was.status == :live and @views.get(listener) is some(view) and view.topic == was.topic {
+      expect view.status == :live
+    }
+  }
+}
+
+// Has the server accept all that it's asked, until it's asked nothing more.
+fn World.finish(edit self) {
+  for _ in 0..40 {
+    if @link is some(link) and link.unanswered().is_empty() { break }
+    if @link is none { @run(:connect) }
+    @run(:carry_out(0, :accepted))
+    @run(:deliver(0))
+  }
+
+  link = @link else panic("it has connected")
+  expect link.unanswered().is_empty() and link.open == link.confirmed
+  expect @views.all((_, view) => view.status == :live or link.refused.has(view.topic))
+  for topic in link.open.difference(link.stuck) { expect @is_needed(topic, link.open) }
+
+  if @relation == :subsets and link.refused.is_empty() and link.stuck.is_empty() {
+    wanted = Set.of(@views.map((_, view) => view.topic))
+    expect link.open
+      == wanted.filter(topic => not wanted.any(wide => wide != topic and @covers(wide, topic)))
+  }
+}
+
+// Whether somebody asked for this subscription, or would stop being live without it.
+fn World.is_needed(self, topic: Int, open: Set<Int>) -> Bool {
+  @wants(topic)
+    or @views.any(
+      (_, view) => open.all(other => other == topic or not @covers(other, view.topic))
+        and @covers(topic, view.topic)
+    )
+}
+
+test "the rules hold through any steps" (relation: Relation, steps: List<Step>) {
+  var world = World.new(relation)
+  world.run(:connect)
+  for step in steps { world.run(step) }
+  world.finish()
+}
+
+// Most steps here are the server's, so that connections last long enough to reach deep states.
+fn random_step(edit rng: random.Rng) -> Step {
+  pick = u8(rng.below(256))
+  answer: Answer = if rng.below(5) == 0 { :refused } else { :accepted }
+  match rng.below(100) {
+    0..=19 => :listen(rng.below(5), rng.below(8))
+    20..=27 => :leave(rng.below(5))
+    28..=29 => :connect
+    30 => :disconnect
+    31..=33 => :repeat_reply(pick, answer)
+    34..=66 => :carry_out(pick, answer)
+    else => :deliver(pick)
+  }
+}
+
+test "the rules hold through long runs" (seed: u64) {
+  var rng = random.new(seed)
+  for relation in [Relation.subsets, :any_pairs(rng.next() & rng.next())] {
+    var world = World.new(relation)
+    for _ in 0..5 {
+      for _ in 0..60 { world.run(random_step(edit rng)) }
+      world.finish()
+    }
+  }
+}
