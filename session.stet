@@ -51,6 +51,11 @@ pub fn Session.is_opening(self, topic: Topic) -> Bool {
 
 pub fn Session.is_refused(self, topic: Topic) -> Bool { @phases.get(topic) is some(:refused) }
 
+// Whether the server refused to open this topic or to close it.
+pub fn Session.has_refusal(self, topic: Topic) -> Bool {
+  @phases.get(topic) is some(:refused | :stuck)
+}
+
 pub fn Session.can_subscribe(self, topic: Topic) -> Bool { @is_connected and @is_closed(topic) }
 
 pub fn Session.can_unsubscribe(self, topic: Topic) -> Bool { @phases.get(topic) is some(:open) }

@@ -44,6 +44,12 @@ pub fn Subscriptions.unanswered(self, topic: Topic) -> Command<Topic>? {
   @session.unanswered(topic)
 }
 
+// The topics that the server refused to open or to close, and that are left alone until a retry or
+// a new connection.
+pub fn Subscriptions.refusals(self) -> List<Topic> {
+  @index.topics().filter(topic => @session.has_refusal(topic))
+}
+
 // Gives a listener a topic, in place of any that it had. It gets a notice at once, unless it
 // already had this topic.
 pub fn Subscriptions.listen(
@@ -80,30 +86,31 @@ pub fn Subscriptions.disconnected(edit self) -> Update<Listener, Topic> { @resta
 // one from an earlier connection, changes nothing.
 pub fn Subscriptions.answered(edit self, id: Int, answer: Answer) -> Update<Listener, Topic> {
   topic = @session.answer(id, answer) else return Update {}
-  notices = announce(@index.covered_by(topic), @index, @session, edit @audience)
-  Update { commands: @settle(Set.of([topic])), notices }
+  @follow_up(Set.of([topic]))
+}
+
+// Forgets that the server refused to open or to close a topic, and asks again if that's still
+// needed. It does nothing for a topic that isn't among the refusals.
+pub fn Subscriptions.retry(edit self, topic: Topic) -> Update<Listener, Topic> {
+  if not @session.has_refusal(topic) { return Update {} }
+  @session.forget_refusal(topic)
+  @follow_up(Set.of([topic]))
 }
 
 fn Subscriptions.restart(edit self, is_connected: Bool) -> Update<Listener, Topic> {
   @session.reset(is_connected)
-  topics = Set.of(@index.topics())
-  notices = announce(topics, @index, @session, edit @audience)
-  Update { commands: @settle(topics), notices }
+  @follow_up(Set.of(@index.topics()))
 }
 
-// Brings the listeners of these topics up to date with the session.
-fn announce<Listener: Key + Copy + Owned, Topic: Key + Copy + Owned>(
-  topics: Set<Topic>,
-  index: CoverIndex<Topic>,
-  session: Session<Topic>,
-  edit audience: Audience<Listener, Topic>,
-) -> List<Notice<Listener, Topic>> {
+// Makes the notices and commands that are due, after a change in where these topics stand with the
+// server.
+fn Subscriptions.follow_up(edit self, changed: Set<Topic>) -> Update<Listener, Topic> {
   var notices = List<Notice<Listener, Topic>>()
-  for topic in topics {
-    audience.tell(topic, planner.status_of(topic, index, session), edit notices)
+  for topic in @index.covered_by_any(changed) {
+    @audience.tell(topic, planner.status_of(topic, @index, @session), edit notices)
   }
 
-  notices
+  Update { commands: @settle(changed), notices }
 }
 
 // Makes the commands that are due, after a change in whether these topics are wanted or in where

@@ -109,3 +109,21 @@ test "a refusal is forgotten once nobody wants the topic" {
   expect feeds.index.topics() == []
   expect said(feeds.listen("ann", "a")) == "+a ann:waiting"
 }
+
+test "a retry asks again for a refused topic, and then widens" {
+  var feeds = live_on([("bo", "ab")])
+  _ = feeds.listen("ann", "a")
+  expect refuse(edit feeds, "a") == "ann:refused" and feeds.refusals() == ["a"]
+  expect said(feeds.retry("a")) == "+a ann:waiting" and feeds.refusals() == []
+  expect said(feeds.retry(each("a", "ab", "unknown"))) == ""
+  expect accept(edit feeds, "a") == "-ab ann:live"
+}
+
+test "a subscription that the server won't close is left open until a retry" {
+  var feeds = live_on([("ann", "a")])
+  expect said(feeds.leave("ann")) == "-a"
+  expect said(feeds.listen("ann", "a")) == "ann:waiting"
+  expect refuse(edit feeds, "a") == "ann:live"
+  expect said(feeds.leave("ann")) == "" and feeds.refusals() == ["a"]
+  expect said(feeds.retry("a")) == "-a"
+}

@@ -25,6 +25,7 @@ type Step =
   | carry_out(u8, Answer)
   | deliver(u8)
   | repeat_reply(u8, Answer)
+  | retry(Topic)
   | connect
   | disconnect
 
@@ -98,6 +99,14 @@ fn World.act(edit self, step: Step) -> Update<Int, Int> {
       update = @feeds.answered(id, answer)
       expect update == Update<Int, Int> {}
       update
+    }
+    :retry(topic) => {
+      if edit @link is some(link) {
+        link.refused.swap_remove(topic)
+        link.stuck.swap_remove(topic)
+      }
+
+      @feeds.retry(topic)
     }
     :connect => {
       @link = Link {}
@@ -185,6 +194,7 @@ fn World.check_statuses(self) {
     }
   }
 
+  expect Set.of(@feeds.refusals()) == link.refused.union(link.stuck)
   for topic in 0..8 {
     expect @feeds.unanswered(topic) == link.unanswered().filter(sent => sent.topic == topic).first()
   }
@@ -254,7 +264,8 @@ fn random_step(edit rng: random.Rng) -> Step {
     28..=29 => :connect
     30 => :disconnect
     31..=33 => :repeat_reply(pick, answer)
-    34..=66 => :carry_out(pick, answer)
+    34..=39 => :retry(rng.below(8))
+    40..=69 => :carry_out(pick, answer)
     else => :deliver(pick)
   }
 }
