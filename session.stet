@@ -9,13 +9,14 @@ pub data Command<Topic> { id: Int, action: Action, topic: Topic }
 // The server either carried out a command, or refused it and changed nothing.
 pub type Answer = accepted | refused
 
-data Request { id: Int, action: Action }
+// is_revoked says that the server ended the subscription while this was unanswered.
+data Request { id: Int, action: Action, is_revoked: Bool = false }
 
 // Where a topic stands with the server. A topic that has no phase is closed.
 type Phase =
   | awaiting(Request)
   | open
-  | refused  // The server wouldn't open it.
+  | refused  // The server wouldn't open it, or has revoked it.
   | stuck    // The server wouldn't close it.
 
 pub type Session<Topic: Key + Copy + Owned> {
@@ -46,7 +47,7 @@ pub fn Session.is_confirmed(self, topic: Topic) -> Bool {
 }
 
 pub fn Session.is_opening(self, topic: Topic) -> Bool {
-  @phases.get(topic) is some(:awaiting(request)) and request.action == :subscribe
+  @phases.get(topic) is some(:awaiting(Request { action: :subscribe, is_revoked: false, .. }))
 }
 
 pub fn Session.is_refused(self, topic: Topic) -> Bool { @phases.get(topic) is some(:refused) }
@@ -90,7 +91,7 @@ fn Session.ask(edit self, action: Action, topic: Topic) -> Command<Topic> {
 pub fn Session.answer(edit self, id: Int, answer: Answer) -> Topic? {
   topic = try @topics_by_id.swap_remove(id)
   :awaiting(request) = @phases[topic] else panic("an unanswered command's topic awaits it")
-  if phase_after(request.action, answer) is some(phase) {
+  if phase_after(request.action, answer, request.is_revoked) is some(phase) {
     @phases[topic] = phase
   } else {
     @phases.swap_remove(topic)
@@ -99,11 +100,21 @@ pub fn Session.answer(edit self, id: Int, answer: Answer) -> Topic? {
   topic
 }
 
-table phase_after(action: Action, answer: Answer) -> Phase? {
-  :subscribe   | :accepted => :open
-  :subscribe   | :refused  => :refused
-  :unsubscribe | :accepted => none
-  :unsubscribe | :refused  => :stuck
+// No answer brings back a subscription that was revoked meanwhile.
+table phase_after(action: Action, answer: Answer, is_revoked: Bool) -> Phase? {
+  :subscribe   | :accepted | false => :open
+  :subscribe   | _         | _     => :refused
+  :unsubscribe | :refused  | false => :stuck
+  :unsubscribe | _         | _     => none
+}
+
+// Records that the server has ended a subscription. A command that's unanswered stays so.
+pub fn Session.revoke(edit self, topic: Topic) {
+  edit phase = @phases.get(topic) else return
+  phase = match phase {
+    :awaiting(request) => :awaiting(Request { ..request, is_revoked: true })
+    :open | :stuck | :refused => :refused
+  }
 }
 
 // Lets the command that the server refused for this topic be made again.

@@ -89,6 +89,14 @@ pub fn Subscriptions.answered(edit self, id: Int, answer: Answer) -> Update<List
   @follow_up(Set.of([topic]))
 }
 
+// Reports that the server has ended a subscription unasked, which counts as refusing it. If a
+// command for the topic is unanswered, its answer still has to be reported.
+pub fn Subscriptions.revoked(edit self, topic: Topic) -> Update<Listener, Topic> {
+  if @session.is_closed(topic) { return Update {} }
+  @session.revoke(topic)
+  @follow_up(Set.of([topic]))
+}
+
 // Forgets that the server refused to open or to close a topic, and asks again if that's still
 // needed. It does nothing for a topic that isn't among the refusals.
 pub fn Subscriptions.retry(edit self, topic: Topic) -> Update<Listener, Topic> {

@@ -127,3 +127,25 @@ test "a subscription that the server won't close is left open until a retry" {
   expect said(feeds.leave("ann")) == "" and feeds.refusals() == ["a"]
   expect said(feeds.retry("a")) == "-a"
 }
+
+test "when a wide subscription is revoked, the topics under it get their own" {
+  var feeds = live_on([("ann", "a"), ("bo", "ab")])
+  expect said(feeds.revoked(each("ab", "unknown"))) == ""
+  expect said(feeds.revoked("a")) == "+ab ann:refused bo:interrupted"
+  expect accept(edit feeds, "ab") == "bo:resumed"
+}
+
+test "a confirmation that arrives after its revocation makes nobody live" {
+  var feeds = live_on([])
+  _ = feeds.listen("ann", "a")
+  expect said(feeds.revoked("a")) == ""
+  expect accept(edit feeds, "a") == "ann:refused"
+}
+
+test "a revoked subscription isn't open, even if its unsubscribe is then refused" {
+  var feeds = live_on([("ann", "a")])
+  _ = feeds.leave("ann")
+  _ = feeds.listen("ann", "a")
+  expect said(feeds.revoked("a")) == ""
+  expect refuse(edit feeds, "a") == "+a"
+}

@@ -26,6 +26,7 @@ type Step =
   | deliver(u8)
   | repeat_reply(u8, Answer)
   | retry(Topic)
+  | revoke(Topic)
   | connect
   | disconnect
 
@@ -52,6 +53,8 @@ data Link {
   confirmed: Set<Int> = Set(),
   refused: Set<Int> = Set(),
   stuck: Set<Int> = Set(),
+  // The topics that were revoked while their command was unanswered.
+  overtaken: Set<Int> = Set(),
 }
 
 fn Link.unanswered(self) -> List<Command<Int>> { @requests + @replies.map(reply => reply.command) }
@@ -71,7 +74,7 @@ fn World.run(edit self, step: Step) {
   @apply(@act(step))
   @check_statuses()
   @check_nobody_is_forgotten()
-  if step is not (:connect | :disconnect) { @check_nobody_is_interrupted(before) }
+  if step is not (:connect | :disconnect | :revoke(_)) { @check_nobody_is_interrupted(before) }
 }
 
 fn World.act(edit self, step: Step) -> Update<Int, Int> {
@@ -108,6 +111,10 @@ fn World.act(edit self, step: Step) -> Update<Int, Int> {
 
       @feeds.retry(topic)
     }
+    :revoke(topic) => {
+      edit link = @link else return Update {}
+      if link.revoke(topic) { @feeds.revoked(topic) } else { Update {} }
+    }
     :connect => {
       @link = Link {}
       @feeds.connected()
@@ -126,7 +133,7 @@ fn Link.carry_out(edit self, pick: u8, answer: Answer) {
   if answer == :refused { return }
   match command.action {
     :subscribe => expect @open.add(command.topic)
-    :unsubscribe => expect @open.swap_remove(command.topic)
+    :unsubscribe => expect @open.swap_remove(command.topic) or @overtaken.has(command.topic)
   }
 }
 
@@ -134,6 +141,11 @@ fn Link.deliver(edit self, pick: u8) -> Reply? {
   if @replies.is_empty() { return none }
   reply = @replies.remove(Int(pick) % @replies.size)
   topic = reply.command.topic
+  if @overtaken.swap_remove(topic) {
+    if reply.command.action == :subscribe { @refused.add(topic) }
+    return reply
+  }
+
   match (reply.command.action, reply.answer) {
     (:subscribe, :accepted) => @confirmed.add(topic)
     (:subscribe, :refused) => @refused.add(topic)
@@ -145,6 +157,14 @@ fn Link.deliver(edit self, pick: u8) -> Reply? {
   }
 
   reply
+}
+
+// Returns false if the server has no such subscription.
+fn Link.revoke(edit self, topic: Int) -> Bool {
+  if not @open.swap_remove(topic) { return false }
+  @stuck.swap_remove(topic)
+  if @confirmed.swap_remove(topic) { @refused.add(topic) } else { @overtaken.add(topic) }
+  true
 }
 
 fn World.apply(edit self, update: Update<Int, Int>) {
@@ -265,7 +285,8 @@ fn random_step(edit rng: random.Rng) -> Step {
     30 => :disconnect
     31..=33 => :repeat_reply(pick, answer)
     34..=39 => :retry(rng.below(8))
-    40..=69 => :carry_out(pick, answer)
+    40..=43 => :revoke(rng.below(8))
+    44..=71 => :carry_out(pick, answer)
     else => :deliver(pick)
   }
 }
