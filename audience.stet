@@ -27,10 +27,13 @@ data Told { status: Status, has_been_live: Bool }
 pub type Audience<Listener: Key + Copy + Owned, Topic: Key + Copy + Owned> {
   interests: Roster<Listener, Topic>,
   told: Map<Listener, Told>,
+  // For a listener that has changed its topic and is waiting, the topic that it was last live on.
+  // That feed is kept open meanwhile, since the two topics may overlap.
+  handovers: Roster<Listener, Topic>,
 }
 
 pub fn Audience.new() -> Audience<Listener, Topic> {
-  Audience { interests: Roster.new(), told: Map() }
+  Audience { interests: Roster.new(), told: Map(), handovers: Roster.new() }
 }
 
 pub fn Audience.topic_of(self, listener: Listener) -> Topic? { @interests.topic_of(listener) }
@@ -39,21 +42,35 @@ pub fn Audience.status(self, listener: Listener) -> Status? { @told.get(listener
 
 pub fn Audience.wants(self, topic: Topic) -> Bool { @interests.has_topic(topic) }
 
+// Whether a subscription that covers this topic is of use to anybody.
+pub fn Audience.needs(self, topic: Topic) -> Bool { @wants(topic) or @handovers.has_topic(topic) }
+
+// The methods below add each topic to `changed` that they make wanted, unwanted or unneeded.
+
 // Starts a listener on a topic, in place of any that it had, and returns its first notice.
 pub fn Audience.join(
   edit self,
   listener: Listener,
   topic: Topic,
   status: Status,
+  edit changed: Set<Topic>,
 ) -> Notice<Listener, Topic> {
+  if status != :waiting {
+    @end_handover(listener, edit changed)
+  } else if @status(listener) == :live and @topic_of(listener) is some(previous) {
+    @handovers.put(listener, previous)
+  }
+
+  @drop_interest(listener, edit changed)
+  if not @wants(topic) { changed.add(topic) }
   @interests.put(listener, topic)
   @told[listener] = Told { status, has_been_live: status == :live }
   Notice { listener, topic, news: news_of(:waiting, status, has_been_live: false) }
 }
 
-pub fn Audience.leave(edit self, listener: Listener) {
-  _ = @interests.remove(listener)
-  @told.swap_remove(listener)
+pub fn Audience.leave(edit self, listener: Listener, edit changed: Set<Topic>) {
+  @end_handover(listener, edit changed)
+  @drop_interest(listener, edit changed)
 }
 
 // Gives a topic's listeners this status, and adds a notice for each that had another.
@@ -62,15 +79,26 @@ pub fn Audience.tell(
   topic: Topic,
   status: Status,
   edit notices: List<Notice<Listener, Topic>>,
+  edit changed: Set<Topic>,
 ) {
   for listener in @interests.listeners_of(topic) {
     before = @told[listener]
     if before.status == status { continue }
 
+    @end_handover(listener, edit changed)
     @told[listener] = Told { status, has_been_live: before.has_been_live or status == :live }
     news = news_of(before.status, status, before.has_been_live)
     notices.push(Notice { listener, topic, news })
   }
+}
+
+fn Audience.drop_interest(edit self, listener: Listener, edit changed: Set<Topic>) {
+  @told.swap_remove(listener)
+  if @interests.remove(listener) is some(topic) and not @wants(topic) { changed.add(topic) }
+}
+
+fn Audience.end_handover(edit self, listener: Listener, edit changed: Set<Topic>) {
+  if @handovers.remove(listener) is some(topic) and not @needs(topic) { changed.add(topic) }
 }
 
 table news_of(before: Status, after: Status, has_been_live: Bool) -> News {

@@ -56,7 +56,7 @@ fn should_open<Listener: Key + Copy + Owned, Topic: Key + Copy + Owned>(
   })
 }
 
-// A subscription is closed once each wanted topic that it covers has a confirmed replacement.
+// A subscription is closed once each needed topic that it covers has a confirmed replacement.
 fn should_close<Listener: Key + Copy + Owned, Topic: Key + Copy + Owned>(
   topic: Topic,
   index: CoverIndex<Topic>,
@@ -64,7 +64,7 @@ fn should_close<Listener: Key + Copy + Owned, Topic: Key + Copy + Owned>(
   session: Session<Topic>,
 ) -> Bool {
   session.can_unsubscribe(topic) and index.covered_by(topic).all(narrow => {
-    not audience.wants(narrow)
+    not audience.needs(narrow)
       or index.covering(narrow).any(other => can_replace(other, topic, audience, session))
   })
 }

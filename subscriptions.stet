@@ -51,29 +51,26 @@ pub fn Subscriptions.refusals(self) -> List<Topic> {
 }
 
 // Gives a listener a topic, in place of any that it had. It gets a notice at once, unless it
-// already had this topic.
+// already had this topic. If it was live and has to wait, its old feed stays open until the wait
+// ends.
 pub fn Subscriptions.listen(
   edit self,
   listener: Listener,
   topic: Topic,
 ) -> Update<Listener, Topic> {
-  previous = @audience.topic_of(listener)
-  if previous == topic { return Update {} }
+  if @audience.topic_of(listener) == topic { return Update {} }
 
-  var changed = Set<Topic>()
-  if not @audience.wants(topic) { changed.add(topic) }
   @index.add(topic)
-  notice = @audience.join(listener, topic, planner.status_of(topic, @index, @session))
-  if previous is some(left) and not @audience.wants(left) { changed.add(left) }
+  var changed = Set<Topic>()
+  notice = @audience.join(listener, topic, planner.status_of(topic, @index, @session), edit changed)
   Update { commands: @settle(changed), notices: [notice] }
 }
 
 // Forgets a listener, which gets no more notices.
 pub fn Subscriptions.leave(edit self, listener: Listener) -> Update<Listener, Topic> {
-  topic = @audience.topic_of(listener) else return Update {}
-  @audience.leave(listener)
-  if @audience.wants(topic) { return Update {} }
-  Update { commands: @settle(Set.of([topic])) }
+  var changed = Set<Topic>()
+  @audience.leave(listener, edit changed)
+  Update { commands: @settle(changed) }
 }
 
 // Reports a new connection, which has no subscriptions. It replaces any that's still up.
@@ -112,16 +109,16 @@ fn Subscriptions.restart(edit self, is_connected: Bool) -> Update<Listener, Topi
 
 // Makes the notices and commands that are due, after a change in where these topics stand with the
 // server.
-fn Subscriptions.follow_up(edit self, changed: Set<Topic>) -> Update<Listener, Topic> {
-  var notices = List<Notice<Listener, Topic>>()
-  for topic in @index.covered_by_any(changed) {
-    @audience.tell(topic, planner.status_of(topic, @index, @session), edit notices)
+fn Subscriptions.follow_up(edit self, topics: Set<Topic>) -> Update<Listener, Topic> {
+  var notices = List<Notice<Listener, Topic>>(), changed = copy topics
+  for topic in @index.covered_by_any(topics) {
+    @audience.tell(topic, planner.status_of(topic, @index, @session), edit notices, edit changed)
   }
 
   Update { commands: @settle(changed), notices }
 }
 
-// Makes the commands that are due, after a change in whether these topics are wanted or in where
+// Makes the commands that are due, after a change in whether these topics are needed or in where
 // they stand with the server. Only the topics that they cover can have lost a subscription to rely
 // on, and only the subscriptions that cover one of those can have become surplus.
 fn Subscriptions.settle(edit self, changed: Set<Topic>) -> List<Command<Topic>> {
@@ -142,5 +139,5 @@ fn Subscriptions.settle(edit self, changed: Set<Topic>) -> List<Command<Topic>> 
 fn Subscriptions.forget_if_unused(edit self, topic: Topic) {
   if @audience.wants(topic) { return }
   if @session.is_refused(topic) { @session.forget_refusal(topic) }
-  if @session.is_closed(topic) { @index.remove(topic) }
+  if @session.is_closed(topic) and not @audience.needs(topic) { @index.remove(topic) }
 }

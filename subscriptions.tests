@@ -149,3 +149,57 @@ test "a revoked subscription isn't open, even if its unsubscribe is then refused
   expect said(feeds.revoked("a")) == ""
   expect refuse(edit feeds, "a") == "+a"
 }
+
+test "a listener that changes its topic keeps its old feed until the new one is answered" {
+  var feeds = live_on([("ann", "a")])
+  expect said(feeds.listen("ann", "b")) == "+b ann:waiting"
+  expect said(feeds.listen("ann", "c")) == "+c ann:waiting"
+  expect accept(edit feeds, "b") == "-b"
+  (answer, outcome) = each((Answer.accepted, "-a ann:live"), (Answer.refused, "-a ann:refused"))
+  expect reply(edit feeds, "c", answer) == outcome
+}
+
+test "a listener that changes back is live at once" {
+  var feeds = live_on([("ann", "a")])
+  _ = feeds.listen("ann", "b")
+  expect said(feeds.listen("ann", "a")) == "ann:live"
+}
+
+test "a listener that leaves while it waits gives up its old feed too" {
+  var feeds = live_on([("ann", "a")])
+  _ = feeds.listen("ann", "b")
+  expect said(feeds.leave("ann")) == "-a"
+}
+
+type Name = ann | bo | cy
+type Prefix = a | ab | b
+
+type Step =
+  | listen(Name, Prefix)
+  | answer(Prefix, Answer)
+  | revoke(Prefix)
+  | retry(Prefix)
+  | reconnect
+
+test "nothing is kept once every listener has left and the server has agreed" (steps: List<Step>) {
+  var feeds = live_on([])
+  for step in steps {
+    match step {
+      :listen(name, prefix) => _ = feeds.listen(name.name, prefix.name)
+      :answer(prefix, answer) => if feeds.unanswered(prefix.name) is some(command) {
+        _ = feeds.answered(command.id, answer)
+      }
+      :revoke(prefix) => _ = feeds.revoked(prefix.name)
+      :retry(prefix) => _ = feeds.retry(prefix.name)
+      :reconnect => _ = feeds.connected()
+    }
+  }
+
+  for name in Name.all { _ = feeds.leave(name.name) }
+  for prefix in Prefix.all {
+    _ = feeds.retry(prefix.name)
+    while feeds.unanswered(prefix.name) is not none { _ = accept(edit feeds, prefix.name) }
+  }
+
+  expect feeds.index.topics() == []
+}

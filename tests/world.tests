@@ -30,8 +30,13 @@ type Step =
   | connect
   | disconnect
 
-// What a listener knows.
-data View { topic: Int, status: Status = :waiting, has_been_live: Bool = false }
+// What a listener knows. If it's waiting, old_feed is an earlier topic that it's still receiving.
+data View {
+  topic: Int,
+  status: Status = :waiting,
+  has_been_live: Bool = false,
+  old_feed: Int? = none,
+}
 
 data Reply { command: Command<Int>, answer: Answer }
 
@@ -74,13 +79,24 @@ fn World.run(edit self, step: Step) {
   @apply(@act(step))
   @check_statuses()
   @check_nobody_is_forgotten()
-  if step is not (:connect | :disconnect | :revoke(_)) { @check_nobody_is_interrupted(before) }
+  if step is :connect | :disconnect | :revoke(_) {
+    for _, edit view in @views { view.old_feed = none }
+  } else {
+    @check_nobody_is_interrupted(before)
+  }
 }
 
 fn World.act(edit self, step: Step) -> Update<Int, Int> {
   match step {
     :listen(listener, topic) => {
-      if @views.get(listener)?.topic != topic { @views[listener] = View { topic } }
+      edit view = @views.get_or_insert(listener, View { topic })
+      if view.topic != topic {
+        view = View {
+          topic,
+          old_feed: if view.status == :live { view.topic } else { view.old_feed },
+        }
+      }
+
       @feeds.listen(listener, topic)
     }
     :leave(listener) => {
@@ -200,6 +216,7 @@ fn World.hear(edit self, notice: Notice<Int, Int>) {
 
   view.status = notice.news.status
   if view.status == :live { view.has_been_live = true }
+  if view.status != :waiting { view.old_feed = none }
 }
 
 fn World.check_statuses(self) {
@@ -233,6 +250,12 @@ fn World.check_nobody_is_interrupted(self, before: Map<Int, View>) {
   for listener, was in before {
     if was.status == :live and @views.get(listener) is some(view) and view.topic == was.topic {
       expect view.status == :live
+    }
+  }
+
+  for _, view in @views {
+    if view.old_feed is some(topic) {
+      expect @link is some(link) and link.confirmed.any(wide => @covers(wide, topic))
     }
   }
 }
