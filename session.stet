@@ -10,10 +10,10 @@ pub data Command<Topic> { id: Int, action: Action, topic: Topic }
 pub type Answer = accepted | refused
 
 // is_revoked says that the server ended the subscription while this was unanswered.
-data Request { id: Int, action: Action, is_revoked: Bool = false }
+pub data Request { id: Int, action: Action, is_revoked: Bool = false }
 
 // Where a topic stands with the server. A topic that has no phase is closed.
-type Phase =
+pub type Phase =
   | awaiting(Request)
   | open
   | refused  // The server wouldn't open it, or has revoked it.
@@ -24,8 +24,17 @@ pub type Session<Topic: Key + Copy + Owned> {
   phases: Map<Topic, Phase>,
   // The topic of each unanswered command, by its id.
   topics_by_id: Map<Int, Topic>,
-  next_id: Int,
+  pub readonly next_id: Int,
 }
+  claim every id, topic in @topics_by_id {
+    @phases.get(topic) is some(:awaiting(request)) and request.id == id
+  }
+  claim every topic, phase in @phases {
+    if phase is :awaiting(request) {
+      @topics_by_id.get(request.id) == topic and request.id < @next_id
+    }
+  }
+  claim @is_connected or @phases.is_empty()
 
 pub fn Session.new() -> Session<Topic> {
   Session { is_connected: false, phases: Map(), topics_by_id: Map(), next_id: 1 }
@@ -33,9 +42,20 @@ pub fn Session.new() -> Session<Topic> {
 
 // Forgets the last connection, with its subscriptions, refusals and unanswered commands.
 pub fn Session.reset(edit self, is_connected: Bool) {
+  claim @is_connected == is_connected and @next_id == old @next_id
+  claim every topic: Topic { @is_closed(topic) }
+
   @is_connected = is_connected
   @phases.clear()
   @topics_by_id.clear()
+}
+
+pub spec fn Session.phase(self, topic: Topic) -> Phase? { @phases.get(topic) }
+
+// Whether nothing differs but this topic's phase.
+pub spec fn Session.matches_except(self, before: Session<Topic>, topic: Topic) -> Bool {
+  @is_connected == before.is_connected
+    and every other: Topic { other == topic or @phase(other) == before.phase(other) }
 }
 
 pub fn Session.is_closed(self, topic: Topic) -> Bool { not @phases.has(topic) }
@@ -79,6 +99,11 @@ pub fn Session.unsubscribe(edit self, topic: Topic) -> Command<Topic> {
 }
 
 fn Session.ask(edit self, action: Action, topic: Topic) -> Command<Topic> {
+  proved require @is_connected and @unanswered(topic) is none
+  claim result == Command { id: old @next_id, action, topic } and @next_id == old @next_id + 1
+  claim @phase(topic) == :awaiting(Request { id: result.id, action })
+  claim @matches_except(old self, topic)
+
   id = @next_id
   @next_id += 1
   @phases[topic] = :awaiting(Request { id, action })
@@ -89,6 +114,16 @@ fn Session.ask(edit self, action: Action, topic: Topic) -> Command<Topic> {
 // Records an answer and returns its topic, or returns none if no command with this id is
 // unanswered.
 pub fn Session.answer(edit self, id: Int, answer: Answer) -> Topic? {
+  claim @next_id == old @next_id
+  claim if result is some(topic) {
+    (old self).phase(topic) is some(:awaiting(request))
+      and request.id == id
+      and @phase(topic) == phase_after(request.action, answer, request.is_revoked)
+      and @matches_except(old self, topic)
+  } else {
+    identical(self, old self) and every topic: Topic { @unanswered(topic)?.id != id }
+  }
+
   topic = try @topics_by_id.swap_remove(id)
   :awaiting(request) = @phases[topic] else panic("an unanswered command's topic awaits it")
   if phase_after(request.action, answer, request.is_revoked) is some(phase) {
