@@ -1,82 +1,105 @@
-// Decides which subscriptions to open and to close. Each rule looks only at a topic's neighbors in
-// the index, so a change costs nothing for the topics that it has no bearing on.
+// Decides what to tell the listeners, and which subscriptions to open and to close. Each rule looks
+// only at a topic's neighbors in the index, so a change costs nothing for unrelated topics.
 
-import ./audience { Audience, Status }
+import ./audience { Audience, Notice, Status }
 import ./cover_index { CoverIndex }
 import ./session { Command, Session }
 
+// What the app has to do after a call: send the commands, and then deliver the notices.
+pub data Update<Listener, Topic> {
+  commands: List<Command<Topic>> = [],
+  notices: List<Notice<Listener, Topic>> = [],
+}
+
+// After a change to the session, call follow_up. After one to the audience, call settle.
+pub data Planner<Listener: Key + Copy + Owned, Topic: Key + Copy + Owned> {
+  index: CoverIndex<Topic>,
+  session: Session<Topic>,
+  audience: Audience<Listener, Topic>,
+}
+
 // The status that a topic's listeners should have.
-pub fn status_of<Topic: Key + Copy + Owned>(
-  topic: Topic,
-  index: CoverIndex<Topic>,
-  session: Session<Topic>,
-) -> Status {
-  if index.covering(topic).any(wide => session.is_confirmed(wide)) { return :live }
-  if session.is_refused(topic) { :refused } else { :waiting }
+pub fn Planner.status_of(self, topic: Topic) -> Status {
+  if @index.covering(topic).any(wide => @session.is_confirmed(wide)) { return :live }
+  if @session.is_refused(topic) { :refused } else { :waiting }
 }
 
-// Subscribes to each of these topics that now needs a subscription of its own. The widest go first,
-// so that the topics which they cover need none.
-pub fn open_missing<Listener: Key + Copy + Owned, Topic: Key + Copy + Owned>(
+// Makes the notices and commands that are due, after a change in where these topics stand with the
+// server.
+pub fn Planner.follow_up(edit self, topics: Set<Topic>) -> Update<Listener, Topic> {
+  var changed = copy topics
+  notices = @announce(@index.covered_by_any(topics), edit changed)
+  Update { commands: @settle(changed), notices }
+}
+
+fn Planner.announce(
+  edit self,
   topics: Set<Topic>,
-  index: CoverIndex<Topic>,
-  audience: Audience<Listener, Topic>,
-  edit session: Session<Topic>,
-  edit commands: List<Command<Topic>>,
-) {
-  for topic in index.widest_first(topics) {
-    if should_open(topic, index, audience, session) { commands.push(session.subscribe(topic)) }
+  edit changed: Set<Topic>,
+) -> List<Notice<Listener, Topic>> {
+  var notices = List<Notice<Listener, Topic>>()
+  for topic in topics {
+    @audience.tell(topic, @status_of(topic), edit notices, edit changed)
+  }
+
+  notices
+}
+
+// Makes the commands that are due, after a change in whether these topics are needed or in where
+// they stand with the server. Only the topics that they cover can have lost a subscription to rely
+// on, and only the subscriptions that cover one of those can have become surplus.
+pub fn Planner.settle(edit self, changed: Set<Topic>) -> List<Command<Topic>> {
+  var commands = List<Command<Topic>>()
+  affected = @index.covered_by_any(changed)
+  @open_missing(affected, edit commands)
+  @close_surplus(@index.covering_any(affected), edit commands)
+  @forget_unused(changed)
+  commands
+}
+
+// The widest go first, so that the topics which they cover need no subscription of their own.
+fn Planner.open_missing(edit self, topics: Set<Topic>, edit commands: List<Command<Topic>>) {
+  for topic in @index.widest_first(topics) {
+    if @should_open(topic) { commands.push(@session.subscribe(topic)) }
   }
 }
 
-// Unsubscribes from each of these topics that's no longer needed. The widest go first, so that of
-// two that would do, the one with less traffic is kept.
-pub fn close_surplus<Listener: Key + Copy + Owned, Topic: Key + Copy + Owned>(
-  topics: Set<Topic>,
-  index: CoverIndex<Topic>,
-  audience: Audience<Listener, Topic>,
-  edit session: Session<Topic>,
-  edit commands: List<Command<Topic>>,
-) {
-  for topic in index.widest_first(topics) {
-    if should_close(topic, index, audience, session) { commands.push(session.unsubscribe(topic)) }
+// The widest go first, so that of two that would do, the one with less traffic is kept.
+fn Planner.close_surplus(edit self, topics: Set<Topic>, edit commands: List<Command<Topic>>) {
+  for topic in @index.widest_first(topics) {
+    if @should_close(topic) { commands.push(@session.unsubscribe(topic)) }
   }
 }
 
-// A topic only relies on a wider subscription that's wanted for its own sake. One that isn't is on
-// its way out, and needs replacements.
-fn should_open<Listener: Key + Copy + Owned, Topic: Key + Copy + Owned>(
-  topic: Topic,
-  index: CoverIndex<Topic>,
-  audience: Audience<Listener, Topic>,
-  session: Session<Topic>,
-) -> Bool {
-  audience.wants(topic) and session.can_subscribe(topic) and not index.covering(topic).any(wide => {
-    audience.wants(wide) and (session.is_confirmed(wide) or session.is_opening(wide))
-  })
+fn Planner.forget_unused(edit self, topics: Set<Topic>) {
+  for topic in topics {
+    if @audience.wants(topic) { continue }
+    if @session.is_refused(topic) { @session.forget_refusal(topic) }
+    if @session.is_closed(topic) and not @audience.needs(topic) { @index.remove(topic) }
+  }
+}
+
+fn Planner.should_open(self, topic: Topic) -> Bool {
+  @audience.wants(topic)
+    and @session.can_subscribe(topic)
+    and not @index.covering(topic).any(wide => @can_rely_on(wide))
+}
+
+// A subscription that isn't wanted for its own sake is on its way out, and needs replacements.
+fn Planner.can_rely_on(self, topic: Topic) -> Bool {
+  @audience.wants(topic) and (@session.is_confirmed(topic) or @session.is_opening(topic))
 }
 
 // A subscription is closed once each needed topic that it covers has a confirmed replacement.
-fn should_close<Listener: Key + Copy + Owned, Topic: Key + Copy + Owned>(
-  topic: Topic,
-  index: CoverIndex<Topic>,
-  audience: Audience<Listener, Topic>,
-  session: Session<Topic>,
-) -> Bool {
-  session.can_unsubscribe(topic) and index.covered_by(topic).all(narrow => {
-    not audience.needs(narrow)
-      or index.covering(narrow).any(other => can_replace(other, topic, audience, session))
+fn Planner.should_close(self, topic: Topic) -> Bool {
+  @session.can_unsubscribe(topic) and @index.covered_by(topic).all(narrow => {
+    not @audience.needs(narrow) or @index.covering(narrow).any(other => @can_replace(other, topic))
   })
 }
 
 // A subscription that's wanted isn't given up for one that isn't, or it would be opened again.
-fn can_replace<Listener: Key + Copy + Owned, Topic: Key + Copy + Owned>(
-  other: Topic,
-  topic: Topic,
-  audience: Audience<Listener, Topic>,
-  session: Session<Topic>,
-) -> Bool {
+fn Planner.can_replace(self, other: Topic, topic: Topic) -> Bool {
   other != topic
-    and session.is_confirmed(other)
-    and (audience.wants(other) or not audience.wants(topic))
+    and @session.is_confirmed(other)
+    and (@audience.wants(other) or not @audience.wants(topic))
 }

@@ -106,7 +106,7 @@ test "a refusal is forgotten once nobody wants the topic" {
   _ = feeds.listen("ann", "a")
   _ = refuse(edit feeds, "a")
   _ = feeds.leave("ann")
-  expect feeds.index.topics() == []
+  expect feeds.planner.index.topics() == []
   expect said(feeds.listen("ann", "a")) == "+a ann:waiting"
 }
 
@@ -201,5 +201,5 @@ test "nothing is kept once every listener has left and the server has agreed" (s
     while feeds.unanswered(prefix.name) is not none { _ = accept(edit feeds, prefix.name) }
   }
 
-  expect feeds.index.topics() == []
+  expect feeds.planner.index.topics() == []
 }
