@@ -27,6 +27,8 @@ pub fn Planner.status_of(self, topic: Topic) -> Status {
 // Makes the notices and commands that are due, after a change in where these topics stand with the
 // server.
 pub fn Planner.follow_up(edit self, topics: Set<Topic>) -> Update<Listener, Topic> {
+  claim @session.follows(old @session, result.commands)
+
   var changed = copy topics
   notices = @announce(@index.covered_by_any(topics), edit changed)
   Update { commands: @settle(changed), notices }
@@ -49,30 +51,49 @@ fn Planner.announce(
 // they stand with the server. Only the topics that they cover can have lost a subscription to rely
 // on, and only the subscriptions that cover one of those can have become surplus.
 pub fn Planner.settle(edit self, changed: Set<Topic>) -> List<Command<Topic>> {
-  var commands = List<Command<Topic>>()
+  claim @session.follows(old @session, result)
+
   affected = @index.covered_by_any(changed)
-  @open_missing(affected, edit commands)
-  @close_surplus(@index.covering_any(affected), edit commands)
+  subscribes = @open_missing(affected)
+  unsubscribes = @close_surplus(@index.covering_any(affected))
   @forget_unused(changed)
-  commands
+  subscribes + unsubscribes
 }
 
 // The widest go first, so that the topics which they cover need no subscription of their own.
-fn Planner.open_missing(edit self, topics: Set<Topic>, edit commands: List<Command<Topic>>) {
+fn Planner.open_missing(edit self, topics: Set<Topic>) -> List<Command<Topic>> {
+  claim @session.follows(old @session, result)
+
+  var commands = List<Command<Topic>>()
   for topic in @index.widest_first(topics) {
+    invariant @session.follows(old @session, commands)
+
     if @should_open(topic) { commands.push(@session.subscribe(topic)) }
   }
+
+  commands
 }
 
 // The widest go first, so that of two that would do, the one with less traffic is kept.
-fn Planner.close_surplus(edit self, topics: Set<Topic>, edit commands: List<Command<Topic>>) {
+fn Planner.close_surplus(edit self, topics: Set<Topic>) -> List<Command<Topic>> {
+  claim @session.follows(old @session, result)
+
+  var commands = List<Command<Topic>>()
   for topic in @index.widest_first(topics) {
+    invariant @session.follows(old @session, commands)
+
     if @should_close(topic) { commands.push(@session.unsubscribe(topic)) }
   }
+
+  commands
 }
 
 fn Planner.forget_unused(edit self, topics: Set<Topic>) {
+  claim @session.follows(old @session, [])
+
   for topic in topics {
+    invariant @session.follows(old @session, [])
+
     if @audience.wants(topic) { continue }
     if @session.is_refused(topic) { @session.forget_refusal(topic) }
     if @session.is_closed(topic) and not @audience.needs(topic) { @index.remove(topic) }

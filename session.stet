@@ -58,6 +58,29 @@ pub spec fn Session.matches_except(self, before: Session<Topic>, topic: Topic) -
     and every other: Topic { other == topic or @phase(other) == before.phase(other) }
 }
 
+// Whether these commands were made since `before`, each for a topic that had none unanswered, and
+// nothing was answered or confirmed.
+pub spec fn Session.follows(self, before: Session<Topic>, commands: [Command<Topic>]) -> Bool {
+  @is_connected == before.is_connected
+    and @next_id >= before.next_id
+    and (every i, command in commands {
+      command.id >= before.next_id
+        and before.unanswered(command.topic) is none
+        and @unanswered(command.topic) == command
+        and every j in 0..i { commands[j].topic != command.topic }
+    })
+    and (every topic: Topic {
+      if before.unanswered(topic) is not none {
+        @phase(topic) == before.phase(topic)
+      } else if @unanswered(topic) is some(command) {
+        commands.has(command)
+      }
+    })
+    and every topic: Topic {
+      if @is_confirmed(topic) { before.is_confirmed(topic) }
+    }
+}
+
 pub fn Session.is_closed(self, topic: Topic) -> Bool { not @phases.has(topic) }
 
 // A subscription stops counting as soon as an unsubscribe is made for it, since the server may act

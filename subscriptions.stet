@@ -107,3 +107,13 @@ fn Subscriptions.restart(edit self, is_connected: Bool) -> Update<Listener, Topi
   @planner.session.reset(is_connected)
   @planner.follow_up(Set.of(@planner.index.topics()))
 }
+
+// Claims are written in these terms. The rules about each call are in proved.stet.
+
+pub spec fn Subscriptions.is_connected(self) -> Bool { @planner.session.is_connected }
+
+pub spec fn Subscriptions.is_confirmed(self, topic: Topic) -> Bool {
+  @planner.session.is_confirmed(topic)
+}
+
+pub spec fn Subscriptions.next_id(self) -> Int { @planner.session.next_id }
