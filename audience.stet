@@ -22,7 +22,7 @@ pub table News | status: Status {
 
 pub data Notice<Listener, Topic> { listener: Listener, topic: Topic, news: News }
 
-data Told { status: Status, has_been_live: Bool }
+pub data Told { status: Status, has_been_live: Bool }
 
 pub type Audience<Listener: Key + Copy + Owned, Topic: Key + Copy + Owned> {
   interests: Roster<Listener, Topic>,
@@ -31,6 +31,10 @@ pub type Audience<Listener: Key + Copy + Owned, Topic: Key + Copy + Owned> {
   // That feed is kept open meanwhile, since the two topics may overlap.
   handovers: Roster<Listener, Topic>,
 }
+  claim every listener: Listener {
+    @told.has(listener) == (@interests.topic_of(listener) is not none)
+  }
+  claim every _, told in @told { told.has_been_live or told.status != :live }
 
 pub fn Audience.new() -> Audience<Listener, Topic> {
   Audience { interests: Roster.new(), told: Map(), handovers: Roster.new() }
@@ -55,6 +59,14 @@ pub fn Audience.join(
   status: Status,
   edit changed: Set<Topic>,
 ) -> Notice<Listener, Topic> {
+  claim result.listener == listener and result.topic == topic and result.news.status == status
+  claim @topic_of(listener) == topic
+  claim @told_of(listener) == Told { status, has_been_live: status == :live }
+  claim @matches_except(old self, listener)
+  claim every other: Topic {
+    if @needs(other) { other == topic or (old self).needs(other) }
+  }
+
   if status != :waiting {
     @end_handover(listener, edit changed)
   } else if @status(listener) == :live and @topic_of(listener) is some(previous) {
@@ -69,19 +81,36 @@ pub fn Audience.join(
 }
 
 pub fn Audience.leave(edit self, listener: Listener, edit changed: Set<Topic>) {
+  claim @topic_of(listener) is none and @matches_except(old self, listener)
+  claim every topic: Topic {
+    if @needs(topic) { (old self).needs(topic) }
+  }
+
   @end_handover(listener, edit changed)
   @drop_interest(listener, edit changed)
 }
 
-// Gives a topic's listeners this status, and adds a notice for each that had another.
+// Gives a topic's listeners this status, and returns a notice for each that had another.
 pub fn Audience.tell(
   edit self,
   topic: Topic,
   status: Status,
-  edit notices: List<Notice<Listener, Topic>>,
   edit changed: Set<Topic>,
-) {
-  for listener in @interests.listeners_of(topic) {
+) -> List<Notice<Listener, Topic>> {
+  claim @follows(old self, result)
+  claim every listener: Listener {
+    @status(listener)
+      == if @topic_of(listener) == topic { status } else { (old self).status(listener) }
+  }
+
+  var notices = List<Notice<Listener, Topic>>()
+  listeners = @interests.listeners_of(topic)
+  for at, listener in listeners {
+    invariant @follows(old self, notices)
+    invariant every other: Listener {
+      @status(other) == if listeners[..at].has(other) { status } else { (old self).status(other) }
+    }
+
     before = @told[listener]
     if before.status == status { continue }
 
@@ -90,6 +119,8 @@ pub fn Audience.tell(
     news = news_of(before.status, status, before.has_been_live)
     notices.push(Notice { listener, topic, news })
   }
+
+  notices
 }
 
 fn Audience.drop_interest(edit self, listener: Listener, edit changed: Set<Topic>) {
@@ -107,4 +138,46 @@ table news_of(before: Status, after: Status, has_been_live: Bool) -> News {
   _     | :refused | _     => :refused
   :live | :waiting | _     => :interrupted
   _     | :waiting | _     => :waiting
+}
+
+pub spec fn Audience.told_of(self, listener: Listener) -> Told? { @told.get(listener) }
+
+pub spec fn Audience.has_been_live(self, listener: Listener) -> Bool {
+  @told.get(listener) is some(told) and told.has_been_live
+}
+
+// Whether every other listener has the topic that it had, and has been told nothing.
+pub spec fn Audience.matches_except(
+  self,
+  before: Audience<Listener, Topic>,
+  listener: Listener,
+) -> Bool {
+  every other: Listener {
+    other == listener
+      or (@topic_of(other) == before.topic_of(other) and @told_of(other) == before.told_of(other))
+  }
+}
+
+// Whether only statuses have changed since `before`, and these are the notices of those changes.
+pub spec fn Audience.follows(
+  self,
+  before: Audience<Listener, Topic>,
+  notices: [Notice<Listener, Topic>],
+) -> Bool {
+  (every listener: Listener {
+    @topic_of(listener) == before.topic_of(listener)
+      and @has_been_live(listener) == (before.has_been_live(listener) or @status(listener) == :live)
+      and (@status(listener) == before.status(listener)
+        or any notice in notices { notice.listener == listener })
+  })
+    and (every notice in notices {
+      @topic_of(notice.listener) == notice.topic
+        and @status(notice.listener) == notice.news.status
+        and before.told_of(notice.listener) is some(told)
+        and told.status != notice.news.status
+        and notice.news == news_of(told.status, notice.news.status, told.has_been_live)
+    })
+    and every topic: Topic {
+      if @needs(topic) { before.needs(topic) }
+    }
 }

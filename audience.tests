@@ -1,7 +1,6 @@
 fn Audience.news_after(edit self, topic: Topic, status: Status) -> List<(Listener, News)> {
-  var notices = List<Notice<Listener, Topic>>(), changed = Set<Topic>()
-  @tell(topic, status, edit notices, edit changed)
-  notices.map(notice => (notice.listener, notice.news))
+  var changed = Set<Topic>()
+  @tell(topic, status, edit changed).map(notice => (notice.listener, notice.news))
 }
 
 test "only a listener that has been live is told that it may have missed something" {

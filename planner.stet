@@ -20,6 +20,8 @@ pub data Planner<Listener: Key + Copy + Owned, Topic: Key + Copy + Owned> {
 
 // The status that a topic's listeners should have.
 pub fn Planner.status_of(self, topic: Topic) -> Status {
+  claim if @indexes_all() { result == @due_status(topic) }
+
   if @index.covering(topic).any(wide => @session.is_confirmed(wide)) { return :live }
   if @session.is_refused(topic) { :refused } else { :waiting }
 }
@@ -27,7 +29,17 @@ pub fn Planner.status_of(self, topic: Topic) -> Status {
 // Makes the notices and commands that are due, after a change in where these topics stand with the
 // server.
 pub fn Planner.follow_up(edit self, topics: Set<Topic>) -> Update<Listener, Topic> {
+  proved require @indexes_all()
+  proved require every listener: Listener {
+    if @audience.topic_of(listener) is some(topic) and not @is_up_to_date(listener) {
+      any wide in topics { @index.covers(wide, topic) }
+    }
+  }
+
   claim @session.follows(old @session, result.commands)
+  claim @audience.follows(old @audience, result.notices)
+  claim @keeps_statuses(old self)
+  claim every listener: Listener { @is_up_to_date(listener) }
 
   var changed = copy topics
   notices = @announce(@index.covered_by_any(topics), edit changed)
@@ -39,9 +51,34 @@ fn Planner.announce(
   topics: Set<Topic>,
   edit changed: Set<Topic>,
 ) -> List<Notice<Listener, Topic>> {
+  proved require @indexes_all()
+  claim @audience.follows(old @audience, result)
+  claim every listener: Listener {
+    if @audience.topic_of(listener) is some(topic) {
+      @audience.status(listener)
+        == if topics.has(topic) {
+          (old self).due_status(topic)
+        } else {
+          (old @audience).status(listener)
+        }
+    }
+  }
+
   var notices = List<Notice<Listener, Topic>>()
   for topic in topics {
-    @audience.tell(topic, @status_of(topic), edit notices, edit changed)
+    invariant @audience.follows(old @audience, notices)
+    invariant every listener: Listener {
+      if @audience.topic_of(listener) is some(other) {
+        @audience.status(listener)
+          == if topics.has(other) and not _rest.has(other) {
+            (old self).due_status(other)
+          } else {
+            (old @audience).status(listener)
+          }
+      }
+    }
+
+    notices.append(@audience.tell(topic, @status_of(topic), edit changed))
   }
 
   notices
@@ -51,7 +88,8 @@ fn Planner.announce(
 // they stand with the server. Only the topics that they cover can have lost a subscription to rely
 // on, and only the subscriptions that cover one of those can have become surplus.
 pub fn Planner.settle(edit self, changed: Set<Topic>) -> List<Command<Topic>> {
-  claim @session.follows(old @session, result)
+  proved require @indexes_all()
+  claim @session.follows(old @session, result) and @keeps_statuses(old self)
 
   affected = @index.covered_by_any(changed)
   subscribes = @open_missing(affected)
@@ -62,11 +100,12 @@ pub fn Planner.settle(edit self, changed: Set<Topic>) -> List<Command<Topic>> {
 
 // The widest go first, so that the topics which they cover need no subscription of their own.
 fn Planner.open_missing(edit self, topics: Set<Topic>) -> List<Command<Topic>> {
-  claim @session.follows(old @session, result)
+  proved require @indexes_all()
+  claim @session.follows(old @session, result) and @keeps_statuses(old self)
 
   var commands = List<Command<Topic>>()
   for topic in @index.widest_first(topics) {
-    invariant @session.follows(old @session, commands)
+    invariant @session.follows(old @session, commands) and @keeps_statuses(old self)
 
     if @should_open(topic) { commands.push(@session.subscribe(topic)) }
   }
@@ -76,23 +115,32 @@ fn Planner.open_missing(edit self, topics: Set<Topic>) -> List<Command<Topic>> {
 
 // The widest go first, so that of two that would do, the one with less traffic is kept.
 fn Planner.close_surplus(edit self, topics: Set<Topic>) -> List<Command<Topic>> {
-  claim @session.follows(old @session, result)
+  proved require @indexes_all()
+  claim @session.follows(old @session, result) and @keeps_statuses(old self)
 
   var commands = List<Command<Topic>>()
   for topic in @index.widest_first(topics) {
-    invariant @session.follows(old @session, commands)
+    invariant @session.follows(old @session, commands) and @keeps_statuses(old self)
 
-    if @should_close(topic) { commands.push(@session.unsubscribe(topic)) }
+    if @should_close(topic) { commands.push(@close(topic)) }
   }
 
   commands
 }
 
+fn Planner.close(edit self, topic: Topic) -> Command<Topic> {
+  proved require @indexes_all() and @is_surplus(topic)
+  claim @session.follows(old @session, [result]) and @keeps_statuses(old self)
+
+  @session.unsubscribe(topic)
+}
+
 fn Planner.forget_unused(edit self, topics: Set<Topic>) {
-  claim @session.follows(old @session, [])
+  proved require @indexes_all()
+  claim @session.follows(old @session, []) and @keeps_statuses(old self)
 
   for topic in topics {
-    invariant @session.follows(old @session, [])
+    invariant @session.follows(old @session, []) and @keeps_statuses(old self)
 
     if @audience.wants(topic) { continue }
     if @session.is_refused(topic) { @session.forget_refusal(topic) }
@@ -113,6 +161,8 @@ fn Planner.can_rely_on(self, topic: Topic) -> Bool {
 
 // A subscription is closed once each needed topic that it covers has a confirmed replacement.
 fn Planner.should_close(self, topic: Topic) -> Bool {
+  claim if @indexes_all() { result == @is_surplus(topic) }
+
   @session.can_unsubscribe(topic) and @index.covered_by(topic).all(narrow => {
     not @audience.needs(narrow) or @index.covering(narrow).any(other => @can_replace(other, topic))
   })
@@ -123,4 +173,41 @@ fn Planner.can_replace(self, other: Topic, topic: Topic) -> Bool {
   other != topic
     and @session.is_confirmed(other)
     and (@audience.wants(other) or not @audience.wants(topic))
+}
+
+// Whether the index has every topic that a listener needs or that the server knows of.
+pub spec fn Planner.indexes_all(self) -> Bool {
+  every topic: Topic {
+    if @audience.needs(topic) or not @session.is_closed(topic) { @index.has(topic) }
+  }
+}
+
+pub spec fn Planner.is_covered(self, topic: Topic) -> Bool {
+  any wide: Topic { @session.is_confirmed(wide) and @index.covers(wide, topic) }
+}
+
+pub spec fn Planner.due_status(self, topic: Topic) -> Status {
+  if @is_covered(topic) { :live } else if @session.is_refused(topic) { :refused } else { :waiting }
+}
+
+spec fn Planner.is_surplus(self, topic: Topic) -> Bool {
+  @session.can_unsubscribe(topic) and every narrow: Topic {
+    if @audience.needs(narrow) and @index.covers(topic, narrow) {
+      any other: Topic { @index.covers(other, narrow) and @can_replace(other, topic) }
+    }
+  }
+}
+
+pub spec fn Planner.is_up_to_date(self, listener: Listener) -> Bool {
+  if @audience.topic_of(listener) is some(topic) {
+    @audience.status(listener) == @due_status(topic)
+  }
+}
+
+// Whether the planner is still sound, and nothing since `before` has changed a wanted topic's
+// status.
+pub spec fn Planner.keeps_statuses(self, before: Planner<Listener, Topic>) -> Bool {
+  @indexes_all() and identical(@index.test, before.index.test) and every topic: Topic {
+    if @audience.wants(topic) { @due_status(topic) == before.due_status(topic) }
+  }
 }

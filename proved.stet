@@ -20,6 +20,8 @@ pub fn start(covering_pairs: [(Int, Int)]) -> Subscriptions<Int, Int> {
     not result.is_confirmed(topic) and result.unanswered(topic) is none
   }
 
+  claim every listener: Int { result.topic_of(listener) is none }
+
   Subscriptions<Int, Int>.new(is_listed(covering_pairs, _, _))
 }
 
@@ -66,6 +68,61 @@ pub fn handle(edit feeds: Subscriptions<Int, Int>, event: Event) -> Update<Int, 
     }
   }
 
+  // A listener has the topic that it last asked for, and the test of covering never changes.
+  claim every listener: Int {
+    feeds.topic_of(listener) == match event {
+      :listen(who, topic) if who == listener => some(topic)
+      :leave(who) if who == listener => none
+      else => before.topic_of(listener)
+    }
+  }
+
+  claim every wide: Int {
+    every narrow: Int { feeds.covers(wide, narrow) == before.covers(wide, narrow) }
+  }
+
+  // A listener is live exactly while a confirmed subscription covers its topic.
+  claim every listener: Int {
+    (feeds.status(listener) == :live)
+      == (feeds.topic_of(listener) is some(topic)
+        and any wide: Int { feeds.is_confirmed(wide) and feeds.covers(wide, topic) })
+  }
+
+  // Only the server or the network can interrupt a listener that keeps its topic.
+  claim every listener: Int {
+    if before.status(listener) == :live and keeps_topic(before, feeds, listener) {
+      feeds.status(listener) == :live or is_reset or event is :revoked(_)
+    }
+  }
+
+  // Every notice is true, and every change of status has one.
+  claim every notice in result.notices {
+    feeds.topic_of(notice.listener) == notice.topic
+      and feeds.status(notice.listener) == notice.news.status
+  }
+
+  claim every listener: Int {
+    if feeds.topic_of(listener) is not none {
+      (keeps_topic(before, feeds, listener) and feeds.status(listener) == before.status(listener))
+        or any notice in result.notices { notice.listener == listener }
+    }
+  }
+
+  // No gap is hidden. A listener that's been live is next told `interrupted` or `refused`, and
+  // later `resumed`.
+  claim every listener: Int {
+    feeds.has_been_live(listener)
+      == (feeds.status(listener) == :live
+        or (keeps_topic(before, feeds, listener) and before.has_been_live(listener)))
+  }
+
+  claim every notice in result.notices {
+    if keeps_topic(before, feeds, notice.listener) {
+      (if before.has_been_live(notice.listener) { notice.news != :live })
+        and if before.status(notice.listener) == :live { notice.news is :interrupted | :refused }
+    }
+  }
+
   match event {
     :listen(listener, topic) => feeds.listen(listener, topic)
     :leave(listener) => feeds.leave(listener)
@@ -80,4 +137,12 @@ pub fn handle(edit feeds: Subscriptions<Int, Int>, event: Event) -> Update<Int, 
 // Whether an event ends the wait for an answer to this command.
 spec fn ends(event: Event, id: Int) -> Bool {
   event is :connected | :disconnected or (event is :answered(answered, _) and answered == id)
+}
+
+spec fn keeps_topic(
+  before: Subscriptions<Int, Int>,
+  after: Subscriptions<Int, Int>,
+  listener: Int,
+) -> Bool {
+  after.topic_of(listener) == before.topic_of(listener)
 }

@@ -22,6 +22,9 @@ pub type Update<Listener, Topic> = planner.Update<Listener, Topic>
 pub type Subscriptions<Listener: Key + Copy + Owned, Topic: Key + Copy + Owned> {
   planner: Planner<Listener, Topic>,
 }
+  claim @planner.indexes_all()
+  // A listener is live exactly while a confirmed subscription covers its topic.
+  claim every listener: Listener { @planner.is_up_to_date(listener) }
 
 // Starts with no listeners and no connection. covers(wide, narrow) says whether a subscription to
 // wide delivers everything that one to narrow would.
@@ -117,3 +120,16 @@ pub spec fn Subscriptions.is_confirmed(self, topic: Topic) -> Bool {
 }
 
 pub spec fn Subscriptions.next_id(self) -> Int { @planner.session.next_id }
+
+pub spec fn Subscriptions.covers(self, wide: Topic, narrow: Topic) -> Bool {
+  wide == narrow or @planner.index.test(wide, narrow)
+}
+
+pub spec fn Subscriptions.topic_of(self, listener: Listener) -> Topic? {
+  @planner.audience.topic_of(listener)
+}
+
+// Whether a listener has been live since it was given its topic.
+pub spec fn Subscriptions.has_been_live(self, listener: Listener) -> Bool {
+  @planner.audience.has_been_live(listener)
+}
