@@ -35,6 +35,9 @@ pub type Audience<Listener: Key + Copy + Owned, Topic: Key + Copy + Owned> {
     @told.has(listener) == (@interests.topic_of(listener) is not none)
   }
   claim every _, told in @told { told.has_been_live or told.status != :live }
+  claim every listener: Listener {
+    if @handovers.topic_of(listener) is not none { @told.get(listener)?.status == :waiting }
+  }
 
 pub fn Audience.new() -> Audience<Listener, Topic> {
   Audience { interests: Roster.new(), told: Map(), handovers: Roster.new() }
@@ -62,21 +65,23 @@ pub fn Audience.join(
   claim result.listener == listener and result.topic == topic and result.news.status == status
   claim @topic_of(listener) == topic
   claim @told_of(listener) == Told { status, has_been_live: status == :live }
+  claim @old_feed(listener) == if status == :waiting { (old self).feed(listener) } else { none }
   claim @matches_except(old self, listener)
   claim every other: Topic {
     if @needs(other) { other == topic or (old self).needs(other) }
   }
 
-  if status != :waiting {
-    @end_handover(listener, edit changed)
-  } else if @status(listener) == :live and @topic_of(listener) is some(previous) {
-    @handovers.put(listener, previous)
-  }
-
-  @drop_interest(listener, edit changed)
+  previous = @topic_of(listener)
+  was_live = @status(listener) == :live
+  if status != :waiting { @end_handover(listener, edit changed) }
   if not @wants(topic) { changed.add(topic) }
   @interests.put(listener, topic)
   @told[listener] = Told { status, has_been_live: status == :live }
+  if previous is some(left) {
+    if was_live and status == :waiting { @handovers.put(listener, left) }
+    if not @wants(left) { changed.add(left) }
+  }
+
   Notice { listener, topic, news: news_of(:waiting, status, has_been_live: false) }
 }
 
@@ -87,7 +92,8 @@ pub fn Audience.leave(edit self, listener: Listener, edit changed: Set<Topic>) {
   }
 
   @end_handover(listener, edit changed)
-  @drop_interest(listener, edit changed)
+  @told.swap_remove(listener)
+  if @interests.remove(listener) is some(topic) and not @wants(topic) { changed.add(topic) }
 }
 
 // Gives a topic's listeners this status, and returns a notice for each that had another.
@@ -123,11 +129,6 @@ pub fn Audience.tell(
   notices
 }
 
-fn Audience.drop_interest(edit self, listener: Listener, edit changed: Set<Topic>) {
-  @told.swap_remove(listener)
-  if @interests.remove(listener) is some(topic) and not @wants(topic) { changed.add(topic) }
-}
-
 fn Audience.end_handover(edit self, listener: Listener, edit changed: Set<Topic>) {
   if @handovers.remove(listener) is some(topic) and not @needs(topic) { changed.add(topic) }
 }
@@ -142,6 +143,13 @@ table news_of(before: Status, after: Status, has_been_live: Bool) -> News {
 
 pub spec fn Audience.told_of(self, listener: Listener) -> Told? { @told.get(listener) }
 
+pub spec fn Audience.old_feed(self, listener: Listener) -> Topic? { @handovers.topic_of(listener) }
+
+// The topic that a listener is live on, or else the one that's kept open while it waits.
+pub spec fn Audience.feed(self, listener: Listener) -> Topic? {
+  if @status(listener) == :live { @topic_of(listener) } else { @old_feed(listener) }
+}
+
 pub spec fn Audience.has_been_live(self, listener: Listener) -> Bool {
   @told.get(listener) is some(told) and told.has_been_live
 }
@@ -154,7 +162,9 @@ pub spec fn Audience.matches_except(
 ) -> Bool {
   every other: Listener {
     other == listener
-      or (@topic_of(other) == before.topic_of(other) and @told_of(other) == before.told_of(other))
+      or (@old_feed(other) == before.old_feed(other)
+        and @topic_of(other) == before.topic_of(other)
+        and @told_of(other) == before.told_of(other))
   }
 }
 
@@ -166,6 +176,7 @@ pub spec fn Audience.follows(
 ) -> Bool {
   (every listener: Listener {
     @topic_of(listener) == before.topic_of(listener)
+      and (@status(listener) != :waiting or @old_feed(listener) == before.old_feed(listener))
       and @has_been_live(listener) == (before.has_been_live(listener) or @status(listener) == :live)
       and (@status(listener) == before.status(listener)
         or any notice in notices { notice.listener == listener })

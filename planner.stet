@@ -204,10 +204,13 @@ pub spec fn Planner.is_up_to_date(self, listener: Listener) -> Bool {
   }
 }
 
-// Whether the planner is still sound, and nothing since `before` has changed a wanted topic's
-// status.
+// Whether the planner is still sound, and nothing since `before` has changed whether a needed
+// topic is covered or a wanted one is refused.
 pub spec fn Planner.keeps_statuses(self, before: Planner<Listener, Topic>) -> Bool {
   @indexes_all() and identical(@index.test, before.index.test) and every topic: Topic {
-    if @audience.wants(topic) { @due_status(topic) == before.due_status(topic) }
+    (if @audience.needs(topic) { @is_covered(topic) == before.is_covered(topic) })
+      and if @audience.wants(topic) {
+        @session.is_refused(topic) == before.session.is_refused(topic)
+      }
   }
 }

@@ -95,6 +95,17 @@ pub fn handle(edit feeds: Subscriptions<Int, Int>, event: Event) -> Update<Int, 
     }
   }
 
+  // Nor does a listener that changes its topic lose its old feed while it waits for the new one.
+  claim every listener: Int {
+    if before.feed(listener) is some(topic)
+        and before.is_covered(topic)
+        and feeds.status(listener) == :waiting {
+      (feeds.feed(listener) == topic and feeds.is_covered(topic))
+        or is_reset
+        or event is :revoked(_)
+    }
+  }
+
   // Every notice is true, and every change of status has one.
   claim every notice in result.notices {
     feeds.topic_of(notice.listener) == notice.topic

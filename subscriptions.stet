@@ -133,3 +133,12 @@ pub spec fn Subscriptions.topic_of(self, listener: Listener) -> Topic? {
 pub spec fn Subscriptions.has_been_live(self, listener: Listener) -> Bool {
   @planner.audience.has_been_live(listener)
 }
+
+// The topic that a listener is live on, or else the one that's kept open while it waits.
+pub spec fn Subscriptions.feed(self, listener: Listener) -> Topic? {
+  @planner.audience.feed(listener)
+}
+
+pub spec fn Subscriptions.is_covered(self, topic: Topic) -> Bool {
+  any wide: Topic { @is_confirmed(wide) and @covers(wide, topic) }
+}
