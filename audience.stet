@@ -66,7 +66,7 @@ pub fn Audience.join(
   claim @topic_of(listener) == topic
   claim @told_of(listener) == Told { status, has_been_live: status == :live }
   claim @old_feed(listener) == if status == :waiting { (old self).feed(listener) } else { none }
-  claim @matches_except(old self, listener)
+  claim @matches_except(old self, listener) and @notes_changes(old self, old changed, changed)
   claim every other: Topic {
     if @needs(other) { other == topic or (old self).needs(other) }
   }
@@ -87,6 +87,7 @@ pub fn Audience.join(
 
 pub fn Audience.leave(edit self, listener: Listener, edit changed: Set<Topic>) {
   claim @topic_of(listener) is none and @matches_except(old self, listener)
+  claim @notes_changes(old self, old changed, changed)
   claim every topic: Topic {
     if @needs(topic) { (old self).needs(topic) }
   }
@@ -103,7 +104,7 @@ pub fn Audience.tell(
   status: Status,
   edit changed: Set<Topic>,
 ) -> List<Notice<Listener, Topic>> {
-  claim @follows(old self, result)
+  claim @follows(old self, result) and @notes_changes(old self, old changed, changed)
   claim every listener: Listener {
     @status(listener)
       == if @topic_of(listener) == topic { status } else { (old self).status(listener) }
@@ -112,7 +113,7 @@ pub fn Audience.tell(
   var notices = List<Notice<Listener, Topic>>()
   listeners = @interests.listeners_of(topic)
   for at, listener in listeners {
-    invariant @follows(old self, notices)
+    invariant @follows(old self, notices) and @notes_changes(old self, old changed, changed)
     invariant every other: Listener {
       @status(other) == if listeners[..at].has(other) { status } else { (old self).status(other) }
     }
@@ -191,4 +192,21 @@ pub spec fn Audience.follows(
     and every topic: Topic {
       if @needs(topic) { before.needs(topic) }
     }
+}
+
+// Whether `changed` has the `earlier` topics, and each one whose demand differs from `before`.
+pub spec fn Audience.notes_changes(
+  self,
+  before: Audience<Listener, Topic>,
+  earlier: Set<Topic>,
+  changed: Set<Topic>,
+) -> Bool {
+  opaque
+
+  every topic: Topic {
+    changed.has(topic)
+      or (not earlier.has(topic)
+        and @wants(topic) == before.wants(topic)
+        and @needs(topic) == before.needs(topic))
+  }
 }

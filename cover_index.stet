@@ -62,6 +62,10 @@ pub fn CoverIndex.covered_by(self, topic: Topic) -> read Set<Topic> {
 }
 
 pub fn CoverIndex.covering_any(self, topics: Set<Topic>) -> Set<Topic> {
+  claim every wide: Topic {
+    result.has(wide) == (@has(wide) and any narrow in topics { @covers(wide, narrow) })
+  }
+
   var found = Set<Topic>()
   for topic in topics { found.add_all(@covering(topic)) }
   found
@@ -118,6 +122,8 @@ pub fn CoverIndex.remove(edit self, topic: Topic) {
 // Puts each topic before those that it strictly covers. If the test is transitive, whatever covers
 // the wide topic covers the narrow one too, so the wide one has fewer topics that cover it.
 pub fn CoverIndex.widest_first(self, topics: Set<Topic>) -> List<Topic> {
+  claim every topic: Topic { result.has(topic) == topics.has(topic) }
+
   var ordered = topics.keys()
   ordered.sort_by_int(topic => @covering(topic).size)
   ordered

@@ -1,6 +1,8 @@
 // Decides what to tell the listeners, and which subscriptions to open and to close. Each rule looks
 // only at a topic's neighbors in the index, so a change costs nothing for unrelated topics.
 
+part proofs/locality
+
 import ./audience { Audience, Notice, Status }
 import ./cover_index { CoverIndex }
 import ./session { Command, Session }
@@ -36,13 +38,15 @@ pub fn Planner.follow_up(edit self, topics: Set<Topic>) -> Update<Listener, Topi
     }
   }
 
-  claim @session.follows(old @session, result.commands)
+  proved require @is_settled_except(topics)
+  claim @session.follows(old @session, result.commands) and @is_settled()
   claim @audience.follows(old @audience, result.notices)
   claim @keeps_statuses(old self)
   claim every listener: Listener { @is_up_to_date(listener) }
 
   var changed = copy topics
   notices = @announce(@index.covered_by_any(topics), edit changed)
+  proof effects_are_local(old self, self, topics, changed)
   Update { commands: @settle(changed), notices }
 }
 
@@ -53,6 +57,7 @@ fn Planner.announce(
 ) -> List<Notice<Listener, Topic>> {
   proved require @indexes_all()
   claim @audience.follows(old @audience, result)
+  claim @audience.notes_changes(old @audience, old changed, changed)
   claim every listener: Listener {
     if @audience.topic_of(listener) is some(topic) {
       @audience.status(listener)
@@ -67,6 +72,7 @@ fn Planner.announce(
   var notices = List<Notice<Listener, Topic>>()
   for topic in topics {
     invariant @audience.follows(old @audience, notices)
+    invariant @audience.notes_changes(old @audience, old changed, changed)
     invariant every listener: Listener {
       if @audience.topic_of(listener) is some(other) {
         @audience.status(listener)
@@ -89,7 +95,8 @@ fn Planner.announce(
 // on, and only the subscriptions that cover one of those can have become surplus.
 pub fn Planner.settle(edit self, changed: Set<Topic>) -> List<Command<Topic>> {
   proved require @indexes_all()
-  claim @session.follows(old @session, result) and @keeps_statuses(old self)
+  proved require @is_settled_except(changed)
+  claim @session.follows(old @session, result) and @keeps_statuses(old self) and @is_settled()
 
   affected = @index.covered_by_any(changed)
   subscribes = @open_missing(affected)
@@ -101,26 +108,40 @@ pub fn Planner.settle(edit self, changed: Set<Topic>) -> List<Command<Topic>> {
 // The widest go first, so that the topics which they cover need no subscription of their own.
 fn Planner.open_missing(edit self, topics: Set<Topic>) -> List<Command<Topic>> {
   proved require @indexes_all()
-  claim @session.follows(old @session, result) and @keeps_statuses(old self)
+  claim @session.follows(old @session, result) and @only_settles(old self)
+  claim every topic in topics { not @is_missing(topic) }
 
   var commands = List<Command<Topic>>()
-  for topic in @index.widest_first(topics) {
-    invariant @session.follows(old @session, commands) and @keeps_statuses(old self)
+  ordered = @index.widest_first(topics)
+  for at, topic in ordered {
+    invariant @session.follows(old @session, commands) and @only_settles(old self)
+    invariant every done in ordered[..at] { not @is_missing(done) }
 
-    if @should_open(topic) { commands.push(@session.subscribe(topic)) }
+    if @should_open(topic) { commands.push(@open(topic)) }
   }
 
   commands
 }
 
+fn Planner.open(edit self, topic: Topic) -> Command<Topic> {
+  proved require @indexes_all() and @is_missing(topic)
+  claim @session.follows(old @session, [result]) and @only_settles(old self)
+  claim not @is_missing(topic)
+
+  @session.subscribe(topic)
+}
+
 // The widest go first, so that of two that would do, the one with less traffic is kept.
 fn Planner.close_surplus(edit self, topics: Set<Topic>) -> List<Command<Topic>> {
   proved require @indexes_all()
-  claim @session.follows(old @session, result) and @keeps_statuses(old self)
+  claim @session.follows(old @session, result) and @only_settles(old self)
+  claim every topic in topics { not @is_surplus(topic) }
 
   var commands = List<Command<Topic>>()
-  for topic in @index.widest_first(topics) {
-    invariant @session.follows(old @session, commands) and @keeps_statuses(old self)
+  ordered = @index.widest_first(topics)
+  for at, topic in ordered {
+    invariant @session.follows(old @session, commands) and @only_settles(old self)
+    invariant every done in ordered[..at] { not @is_surplus(done) }
 
     if @should_close(topic) { commands.push(@close(topic)) }
   }
@@ -130,17 +151,18 @@ fn Planner.close_surplus(edit self, topics: Set<Topic>) -> List<Command<Topic>> 
 
 fn Planner.close(edit self, topic: Topic) -> Command<Topic> {
   proved require @indexes_all() and @is_surplus(topic)
-  claim @session.follows(old @session, [result]) and @keeps_statuses(old self)
+  claim @session.follows(old @session, [result]) and @only_settles(old self)
+  claim not @is_surplus(topic)
 
   @session.unsubscribe(topic)
 }
 
 fn Planner.forget_unused(edit self, topics: Set<Topic>) {
   proved require @indexes_all()
-  claim @session.follows(old @session, []) and @keeps_statuses(old self)
+  claim @session.follows(old @session, []) and @only_settles(old self)
 
   for topic in topics {
-    invariant @session.follows(old @session, []) and @keeps_statuses(old self)
+    invariant @session.follows(old @session, []) and @only_settles(old self)
 
     if @audience.wants(topic) { continue }
     if @session.is_refused(topic) { @session.forget_refusal(topic) }
@@ -149,6 +171,8 @@ fn Planner.forget_unused(edit self, topics: Set<Topic>) {
 }
 
 fn Planner.should_open(self, topic: Topic) -> Bool {
+  claim if @indexes_all() { result == @is_missing(topic) }
+
   @audience.wants(topic)
     and @session.can_subscribe(topic)
     and not @index.covering(topic).any(wide => @can_rely_on(wide))
@@ -190,7 +214,13 @@ pub spec fn Planner.due_status(self, topic: Topic) -> Status {
   if @is_covered(topic) { :live } else if @session.is_refused(topic) { :refused } else { :waiting }
 }
 
-spec fn Planner.is_surplus(self, topic: Topic) -> Bool {
+pub spec fn Planner.is_missing(self, topic: Topic) -> Bool {
+  @audience.wants(topic)
+    and @session.can_subscribe(topic)
+    and not any wide: Topic { @index.covers(wide, topic) and @can_rely_on(wide) }
+}
+
+pub spec fn Planner.is_surplus(self, topic: Topic) -> Bool {
   @session.can_unsubscribe(topic) and every narrow: Topic {
     if @audience.needs(narrow) and @index.covers(topic, narrow) {
       any other: Topic { @index.covers(other, narrow) and @can_replace(other, topic) }
@@ -213,4 +243,65 @@ pub spec fn Planner.keeps_statuses(self, before: Planner<Listener, Topic>) -> Bo
         @session.is_refused(topic) == before.session.is_refused(topic)
       }
   }
+}
+
+// Whether no command is due.
+pub spec fn Planner.is_settled(self) -> Bool {
+  opaque
+
+  every topic: Topic { not @is_missing(topic) and not @is_surplus(topic) }
+}
+
+spec fn Planner.is_affected(self, topic: Topic, changed: Set<Topic>) -> Bool {
+  @index.has(topic) and any wide in changed { @index.covers(wide, topic) }
+}
+
+spec fn Planner.covers_affected(self, topic: Topic, changed: Set<Topic>) -> Bool {
+  any narrow: Topic {
+    @index.covers(topic, narrow) and @is_affected(narrow, changed)
+  }
+}
+
+// Whether each command that's due is one that settling these topics will find.
+pub spec fn Planner.is_settled_except(self, changed: Set<Topic>) -> Bool {
+  opaque
+
+  (every topic: Topic {
+    if @is_missing(topic) { @is_affected(topic, changed) }
+  })
+    and every topic: Topic {
+      if @is_surplus(topic) { @covers_affected(topic, changed) }
+    }
+}
+
+// Whether the statuses were kept, and no command has become due since `before`.
+spec fn Planner.only_settles(self, before: Planner<Listener, Topic>) -> Bool {
+  @keeps_statuses(before)
+    and (every topic: Topic {
+      if @is_missing(topic) { before.is_missing(topic) }
+    })
+    and every topic: Topic {
+      if @is_surplus(topic) { before.is_surplus(topic) }
+    }
+}
+
+// Whether only these topics have changed since `before`, apart from new ones in the index.
+pub spec fn Planner.differs_only_in(
+  self,
+  before: Planner<Listener, Topic>,
+  changed: Set<Topic>,
+) -> Bool {
+  opaque
+
+  identical(@index.test, before.index.test)
+    and @session.is_connected == before.session.is_connected
+    and (every topic: Topic {
+      if before.index.has(topic) { @index.has(topic) }
+    })
+    and every topic: Topic {
+      changed.has(topic)
+        or (@session.phase(topic) == before.session.phase(topic)
+          and @audience.wants(topic) == before.audience.wants(topic)
+          and @audience.needs(topic) == before.audience.needs(topic))
+    }
 }

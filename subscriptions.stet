@@ -5,6 +5,8 @@
 
 pub module
 
+part rules
+
 import ./audience { Audience }
 import ./cover_index { CoverIndex }
 import ./planner { Planner }
@@ -22,13 +24,39 @@ pub type Update<Listener, Topic> = planner.Update<Listener, Topic>
 pub type Subscriptions<Listener: Key + Copy + Owned, Topic: Key + Copy + Owned> {
   planner: Planner<Listener, Topic>,
 }
-  claim @planner.indexes_all()
-  // A listener is live exactly while a confirmed subscription covers its topic.
+  claim @planner.indexes_all() and @planner.is_settled()
   claim every listener: Listener { @planner.is_up_to_date(listener) }
+  // A listener is live exactly while a confirmed subscription covers its topic.
+  claim every listener: Listener {
+    (@status(listener) == :live) == (@topic_of(listener) is some(topic) and @is_covered(topic))
+  }
+  // A subscription that's being opened or closed isn't confirmed, and nothing is asked offline.
+  claim every topic: Topic {
+    if @unanswered(topic) is some(command) {
+      not @is_confirmed(topic) and @is_connected() and command.id < @next_id()
+    }
+  }
+  // Only the server or the network can take away a feed that a listener is using.
+  claim every method except [connected, disconnected, restart, revoked] {
+    @interrupts_nobody(old self)
+  }
+  // Only an answer or a connection's end makes room for a topic's next command.
+  claim every method except [answered, connected, disconnected, restart] {
+    @keeps_unanswered(old self, answered: none)
+  }
+  claim every method except [answered] { @confirms_nothing(old self) }
+  claim every method except [listen, leave] { @keeps_topics(old self, apart_from: none) }
+  claim every method except [connected, disconnected, restart] {
+    @is_connected() == (old self).is_connected()
+  }
+  claim every method { identical(@planner.index.test, old @planner.index.test) }
 
 // Starts with no listeners and no connection. covers(wide, narrow) says whether a subscription to
 // wide delivers everything that one to narrow would.
 pub fn Subscriptions.new(take covers: fn(Topic, Topic) -> Bool) -> Subscriptions<Listener, Topic> {
+  claim not result.is_connected() and every listener: Listener { result.topic_of(listener) is none }
+  claim every topic: Topic { not result.is_confirmed(topic) }
+
   Subscriptions {
     planner: Planner {
       index: CoverIndex.new(covers),
@@ -62,83 +90,104 @@ pub fn Subscriptions.listen(
   listener: Listener,
   topic: Topic,
 ) -> Update<Listener, Topic> {
+  claim @is_reported_by(result, old self)
+  claim @topic_of(listener) == topic and @keeps_topics(old self, apart_from: listener)
+
   if @planner.audience.topic_of(listener) == topic { return Update {} }
 
   @planner.index.add(topic)
   var changed = Set<Topic>()
   notice = @planner.audience.join(listener, topic, @planner.status_of(topic), edit changed)
+  proof planner.effects_are_local(old @planner, @planner, Set(), changed)
   Update { commands: @planner.settle(changed), notices: [notice] }
 }
 
 // Forgets a listener, which gets no more notices.
 pub fn Subscriptions.leave(edit self, listener: Listener) -> Update<Listener, Topic> {
+  claim @is_reported_by(result, old self)
+  claim @topic_of(listener) is none and @keeps_topics(old self, apart_from: listener)
+
   var changed = Set<Topic>()
   @planner.audience.leave(listener, edit changed)
+  proof planner.effects_are_local(old @planner, @planner, Set(), changed)
   Update { commands: @planner.settle(changed) }
 }
 
 // Reports a new connection, which has no subscriptions. It replaces any that's still up.
-pub fn Subscriptions.connected(edit self) -> Update<Listener, Topic> { @restart(true) }
+pub fn Subscriptions.connected(edit self) -> Update<Listener, Topic> {
+  claim @is_reported_by(result, old self)
+  claim @is_connected() and @starts_afresh(old self)
+
+  @restart(true)
+}
 
 // Reports that the connection is gone. Throw away any commands that haven't been sent.
-pub fn Subscriptions.disconnected(edit self) -> Update<Listener, Topic> { @restart(false) }
+pub fn Subscriptions.disconnected(edit self) -> Update<Listener, Topic> {
+  claim @is_reported_by(result, old self)
+  claim not @is_connected() and @starts_afresh(old self)
+
+  @restart(false)
+}
 
 // Reports the server's answer to a command. An answer to one that isn't unanswered, such as a late
 // one from an earlier connection, changes nothing.
 pub fn Subscriptions.answered(edit self, id: Int, answer: Answer) -> Update<Listener, Topic> {
+  claim @is_reported_by(result, old self)
+  claim @keeps_unanswered(old self, answered: id)
+
+  // It only confirms a subscribe that was accepted, or a subscription that the server wouldn't
+  // close.
+  claim every topic: Topic {
+    if @is_confirmed(topic) and not (old self).is_confirmed(topic) {
+      (old self).unanswered(topic) is some(command)
+        and command.id == id
+        and (command.action == :subscribe) == (answer == :accepted)
+    }
+  }
+
   topic = @planner.session.answer(id, answer) else return Update {}
-  @planner.follow_up(Set.of([topic]))
+  prove every other: Topic {
+    if (old @planner).is_covered(other) { @planner.is_covered(other) }
+  }
+
+  changed = Set.of([topic])
+  proof planner.effects_are_local(old @planner, @planner, changed, changed)
+  @planner.follow_up(changed)
 }
 
 // Reports that the server has ended a subscription unasked, which counts as refusing it. If a
 // command for the topic is unanswered, its answer still has to be reported.
 pub fn Subscriptions.revoked(edit self, topic: Topic) -> Update<Listener, Topic> {
+  claim @is_reported_by(result, old self)
+  claim not @is_confirmed(topic)
+
   if @planner.session.is_closed(topic) { return Update {} }
   @planner.session.revoke(topic)
-  @planner.follow_up(Set.of([topic]))
+  changed = Set.of([topic])
+  proof planner.effects_are_local(old @planner, @planner, changed, changed)
+  @planner.follow_up(changed)
 }
 
 // Forgets that the server refused to open or to close a topic, and asks again if that's still
 // needed. It does nothing for a topic that isn't among the refusals.
 pub fn Subscriptions.retry(edit self, topic: Topic) -> Update<Listener, Topic> {
+  claim @is_reported_by(result, old self)
+
   if not @planner.session.has_refusal(topic) { return Update {} }
   @planner.session.forget_refusal(topic)
-  @planner.follow_up(Set.of([topic]))
+  prove every other: Topic {
+    if (old @planner).is_covered(other) { @planner.is_covered(other) }
+  }
+
+  changed = Set.of([topic])
+  proof planner.effects_are_local(old @planner, @planner, changed, changed)
+  @planner.follow_up(changed)
 }
 
 fn Subscriptions.restart(edit self, is_connected: Bool) -> Update<Listener, Topic> {
+  claim @is_reported_by(result, old self)
+  claim @is_connected() == is_connected and @starts_afresh(old self)
+
   @planner.session.reset(is_connected)
   @planner.follow_up(Set.of(@planner.index.topics()))
-}
-
-// Claims are written in these terms. The rules about each call are in proved.stet.
-
-pub spec fn Subscriptions.is_connected(self) -> Bool { @planner.session.is_connected }
-
-pub spec fn Subscriptions.is_confirmed(self, topic: Topic) -> Bool {
-  @planner.session.is_confirmed(topic)
-}
-
-pub spec fn Subscriptions.next_id(self) -> Int { @planner.session.next_id }
-
-pub spec fn Subscriptions.covers(self, wide: Topic, narrow: Topic) -> Bool {
-  wide == narrow or @planner.index.test(wide, narrow)
-}
-
-pub spec fn Subscriptions.topic_of(self, listener: Listener) -> Topic? {
-  @planner.audience.topic_of(listener)
-}
-
-// Whether a listener has been live since it was given its topic.
-pub spec fn Subscriptions.has_been_live(self, listener: Listener) -> Bool {
-  @planner.audience.has_been_live(listener)
-}
-
-// The topic that a listener is live on, or else the one that's kept open while it waits.
-pub spec fn Subscriptions.feed(self, listener: Listener) -> Topic? {
-  @planner.audience.feed(listener)
-}
-
-pub spec fn Subscriptions.is_covered(self, topic: Topic) -> Bool {
-  any wide: Topic { @is_confirmed(wide) and @covers(wide, topic) }
 }

@@ -1,0 +1,194 @@
+// The terms in which the package's claims are written, and two laws that follow from those claims.
+// None of this is compiled.
+
+part of subscriptions
+
+// While there's a connection, a listener only waits if a command that bears on it is unanswered.
+pub proof fn nobody_is_forgotten<Listener: Key + Copy + Owned, Topic: Key + Copy + Owned>(
+  feeds: Subscriptions<Listener, Topic>,
+  listener: Listener,
+  topic: Topic,
+) {
+  require feeds.is_connected()
+    and feeds.topic_of(listener) == topic
+    and feeds.status(listener) == :waiting
+  claim any wide: Topic {
+    feeds.covers(wide, topic) and feeds.unanswered(wide) is not none
+  }
+
+  prove feeds.planner.audience.wants(topic) and not feeds.planner.is_missing(topic)
+  prove feeds.covers(topic, topic) and not feeds.is_covered(topic)
+}
+
+// A subscription is only left open if a listener asked for it, if it's the only one that covers
+// some listener's feed, or if the server refused to close it.
+pub proof fn nothing_is_left_open<Listener: Key + Copy + Owned, Topic: Key + Copy + Owned>(
+  feeds: Subscriptions<Listener, Topic>,
+  topic: Topic,
+) {
+  require feeds.is_confirmed(topic) and not feeds.planner.session.has_refusal(topic)
+  claim any listener: Listener {
+    feeds.topic_of(listener) == topic
+      or (feeds.feed(listener) is some(narrow) and every wide: Topic {
+        (feeds.is_confirmed(wide) and feeds.covers(wide, narrow)) == (wide == topic)
+      })
+  }
+
+  prove not feeds.planner.is_surplus(topic)
+  prove every narrow: Topic {
+    if feeds.planner.audience.needs(narrow) and feeds.covers(topic, narrow) {
+      any listener: Listener { feeds.feed(listener) == narrow }
+    }
+  }
+}
+
+pub spec fn Subscriptions.is_connected(self) -> Bool { @planner.session.is_connected }
+
+pub spec fn Subscriptions.is_confirmed(self, topic: Topic) -> Bool {
+  @planner.session.is_confirmed(topic)
+}
+
+pub spec fn Subscriptions.covers(self, wide: Topic, narrow: Topic) -> Bool {
+  @planner.index.covers(wide, narrow)
+}
+
+// Whether some confirmed subscription covers a topic.
+pub spec fn Subscriptions.is_covered(self, topic: Topic) -> Bool { @planner.is_covered(topic) }
+
+pub spec fn Subscriptions.topic_of(self, listener: Listener) -> Topic? {
+  @planner.audience.topic_of(listener)
+}
+
+// The topic that a listener is live on, or else the one that's kept open while it waits.
+spec fn Subscriptions.feed(self, listener: Listener) -> Topic? { @planner.audience.feed(listener) }
+
+// Whether a listener has been live since it was given its topic.
+spec fn Subscriptions.has_been_live(self, listener: Listener) -> Bool {
+  @planner.audience.has_been_live(listener)
+}
+
+spec fn Subscriptions.next_id(self) -> Int { @planner.session.next_id }
+
+// The rest compare the state after a call with the state before it.
+
+// A live listener that keeps its topic stays live, and one that's waiting keeps its old feed.
+spec fn Subscriptions.interrupts_nobody(self, before: Subscriptions<Listener, Topic>) -> Bool {
+  (every listener: Listener {
+    if before.status(listener) == :live and @keeps_topic(before, listener) {
+      @status(listener) == :live
+    }
+  })
+    and every listener: Listener {
+      if @status(listener) == :waiting and before.feed(listener) is some(topic) {
+        @feed(listener) == topic and (@is_covered(topic) or not before.is_covered(topic))
+      }
+    }
+}
+
+spec fn Subscriptions.keeps_unanswered(
+  self,
+  before: Subscriptions<Listener, Topic>,
+  answered: Int?,
+) -> Bool {
+  every topic: Topic {
+    if before.unanswered(topic) is some(command) {
+      (@unanswered(topic) == command) == (answered != command.id)
+    }
+  }
+}
+
+spec fn Subscriptions.confirms_nothing(self, before: Subscriptions<Listener, Topic>) -> Bool {
+  every topic: Topic {
+    if @is_confirmed(topic) { before.is_confirmed(topic) }
+  }
+}
+
+spec fn Subscriptions.keeps_topic(
+  self,
+  before: Subscriptions<Listener, Topic>,
+  listener: Listener,
+) -> Bool {
+  @topic_of(listener) == before.topic_of(listener)
+}
+
+spec fn Subscriptions.keeps_topics(
+  self,
+  before: Subscriptions<Listener, Topic>,
+  apart_from: Listener?,
+) -> Bool {
+  every listener: Listener { apart_from == listener or @keeps_topic(before, listener) }
+}
+
+// Nothing is confirmed, and no earlier command can still be answered.
+spec fn Subscriptions.starts_afresh(self, before: Subscriptions<Listener, Topic>) -> Bool {
+  every topic: Topic {
+    not @is_confirmed(topic)
+      and if @unanswered(topic) is some(command) { command.id >= before.next_id() }
+  }
+}
+
+// The update tells the app all that changed, and nothing else.
+spec fn Subscriptions.is_reported_by(
+  self,
+  update: Update<Listener, Topic>,
+  before: Subscriptions<Listener, Topic>,
+) -> Bool {
+  @has_issued(update.commands, before)
+    and @has_told(update.notices, before)
+    and @hides_no_gap(update.notices, before)
+}
+
+// These are exactly the commands that have become unanswered. Each has a new id, and its own topic.
+spec fn Subscriptions.has_issued(
+  self,
+  commands: [Command<Topic>],
+  before: Subscriptions<Listener, Topic>,
+) -> Bool {
+  @next_id() >= before.next_id()
+    and (every i, command in commands {
+      command.id >= before.next_id()
+        and @unanswered(command.topic) == command
+        and every j in 0..i { commands[j].topic != command.topic }
+    })
+    and every topic: Topic {
+      if @unanswered(topic) is some(command) {
+        before.unanswered(topic) == command or commands.has(command)
+      }
+    }
+}
+
+// Every notice is true, and every listener with a new topic or status has one.
+spec fn Subscriptions.has_told(
+  self,
+  notices: [Notice<Listener, Topic>],
+  before: Subscriptions<Listener, Topic>,
+) -> Bool {
+  (every notice in notices {
+    @topic_of(notice.listener) == notice.topic and @status(notice.listener) == notice.news.status
+  })
+    and every listener: Listener {
+      @topic_of(listener) is none
+        or (@keeps_topic(before, listener) and @status(listener) == before.status(listener))
+        or any notice in notices { notice.listener == listener }
+    }
+}
+
+// A listener that stops being live is told `interrupted` or `refused`. When it's live on that topic
+// again, it's told `resumed` and not `live`.
+spec fn Subscriptions.hides_no_gap(
+  self,
+  notices: [Notice<Listener, Topic>],
+  before: Subscriptions<Listener, Topic>,
+) -> Bool {
+  (every listener: Listener {
+    @has_been_live(listener)
+      == (@status(listener) == :live
+        or (@keeps_topic(before, listener) and before.has_been_live(listener)))
+  })
+    and every notice in notices {
+      if @keeps_topic(before, notice.listener) {
+        (if before.has_been_live(notice.listener) { notice.news != :live })
+          and if before.status(notice.listener) == :live { notice.news is :interrupted | :refused }
+      }
+    }
+}
