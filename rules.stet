@@ -1,46 +1,20 @@
-// The terms in which the package's claims are written, and two laws that follow from those claims.
-// None of this is compiled.
+// The terms in which the package's claims are written. None of this runs.
 
 part of subscriptions
 
-// While there's a connection, a listener only waits if a command that bears on it is unanswered.
-pub proof fn nobody_is_forgotten<Listener: Key + Copy + Owned, Topic: Key + Copy + Owned>(
-  feeds: Subscriptions<Listener, Topic>,
-  listener: Listener,
-  topic: Topic,
-) {
-  require feeds.is_connected()
-    and feeds.topic_of(listener) == topic
-    and feeds.status(listener) == :waiting
-  claim any wide: Topic {
-    feeds.covers(wide, topic) and feeds.unanswered(wide) is not none
-  }
-
-  prove feeds.planner.audience.wants(topic) and not feeds.planner.is_missing(topic)
-  prove feeds.covers(topic, topic) and not feeds.is_covered(topic)
-}
-
-// A subscription is only left open if a listener asked for it, if it's the only one that covers
-// some listener's feed, or if the server refused to close it.
-pub proof fn nothing_is_left_open<Listener: Key + Copy + Owned, Topic: Key + Copy + Owned>(
-  feeds: Subscriptions<Listener, Topic>,
-  topic: Topic,
-) {
-  require feeds.is_confirmed(topic) and not feeds.planner.session.has_refusal(topic)
-  claim any listener: Listener {
-    feeds.topic_of(listener) == topic
-      or (feeds.feed(listener) is some(narrow) and every wide: Topic {
-        (feeds.is_confirmed(wide) and feeds.covers(wide, narrow)) == (wide == topic)
-      })
-  }
-
-  prove not feeds.planner.is_surplus(topic)
-  prove every narrow: Topic {
-    if feeds.planner.audience.needs(narrow) and feeds.covers(topic, narrow) {
-      any listener: Listener { feeds.feed(listener) == narrow }
+// The claims are proved for each test of covering that a program stores, and always for Int topics
+// too. This gives every program such a test, which can be any finite relation.
+fn with_covering_pairs(pairs: [(Int, Int)]) -> Subscriptions<Int, Int> {
+  claim every wide: Int {
+    every narrow: Int {
+      result.covers(wide, narrow) == (wide == narrow or pairs.has((wide, narrow)))
     }
   }
+
+  Subscriptions<Int, Int>.new(is_listed(pairs, _, _))
 }
+
+fn is_listed(pairs: [(Int, Int)], wide: Int, narrow: Int) -> Bool { pairs.has((wide, narrow)) }
 
 pub spec fn Subscriptions.is_connected(self) -> Bool { @planner.session.is_connected }
 
@@ -60,11 +34,18 @@ pub spec fn Subscriptions.topic_of(self, listener: Listener) -> Topic? {
 }
 
 // The topic that a listener is live on, or else the one that's kept open while it waits.
-spec fn Subscriptions.feed(self, listener: Listener) -> Topic? { @planner.audience.feed(listener) }
+pub spec fn Subscriptions.feed(self, listener: Listener) -> Topic? {
+  @planner.audience.feed(listener)
+}
 
 // Whether a listener has been live since it was given its topic.
 spec fn Subscriptions.has_been_live(self, listener: Listener) -> Bool {
   @planner.audience.has_been_live(listener)
+}
+
+// Whether the server refused to open this topic or to close it.
+pub spec fn Subscriptions.has_refusal(self, topic: Topic) -> Bool {
+  @planner.session.has_refusal(topic)
 }
 
 spec fn Subscriptions.next_id(self) -> Int { @planner.session.next_id }
