@@ -57,4 +57,12 @@ fn main() {
   Console.print("The board switches to bonds. The chart never notices.")
   app.apply(app.feeds.listen("board", "bonds/"))
   app.hear_from_server()
+
+  Console.print("The server ends the chart's feed, and the board is closed.")
+  app.apply(app.feeds.revoked("fx/eur"))
+  app.apply(app.feeds.leave("board"))
+
+  Console.print("A little later, a timer tries again whatever was refused.")
+  for topic in app.feeds.refusals() { app.apply(app.feeds.retry(topic)) }
+  app.hear_from_server()
 }

@@ -1,4 +1,4 @@
-// Takes many listeners through widening, narrowing and a reconnect, and prints how long each takes.
+// Takes many listeners through each of the package's calls, and prints how long each takes.
 
 import subscriptions { Subscriptions, Update }
 
@@ -48,7 +48,15 @@ fn exercise(title: Str, topics: [Span], covering: Int) {
   everything = Span { low: Int.min_value(), high: Int.max_value() }
   measure("widen", covering + 1, () => serve(edit feeds, feeds.listen(-1, everything)))
   measure("narrow", covering + 1, () => serve(edit feeds, feeds.leave(-1)))
+  measure("disconnect", 0, () => serve(edit feeds, feeds.disconnected()))
   measure("reconnect", covering, () => serve(edit feeds, feeds.connected()))
+  measure("revoke and retry", if covering == 1 { 3 } else { covering }, () => {
+    var count = 0
+    for topic in topics[..covering] { count += serve(edit feeds, feeds.revoked(topic)) }
+    for topic in feeds.refusals() { count += serve(edit feeds, feeds.retry(topic)) }
+    count
+  })
+
   for listener in 0..listener_count {
     if feeds.status(listener) != :live { panic("listener {listener} isn't live") }
   }
