@@ -22,6 +22,11 @@ pub spec fn Subscriptions.is_confirmed(self, topic: Topic) -> Bool {
   @planner.session.is_confirmed(topic)
 }
 
+// Whether a subscribe for this topic is unanswered, and hasn't been revoked.
+pub spec fn Subscriptions.is_opening(self, topic: Topic) -> Bool {
+  @planner.session.is_opening(topic)
+}
+
 pub spec fn Subscriptions.covers(self, wide: Topic, narrow: Topic) -> Bool {
   @planner.index.covers(wide, narrow)
 }

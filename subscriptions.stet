@@ -71,7 +71,8 @@ pub fn Subscriptions.status(self, listener: Listener) -> Status? {
   @planner.audience.status(listener)
 }
 
-// Finds the command that a reply is for, if the server's replies name a topic and not an id.
+// Finds the command that a reply is for, if the server's replies name a topic and not an id. It
+// can't tell which connection a reply came from, so only look up those from the current one.
 pub fn Subscriptions.unanswered(self, topic: Topic) -> Command<Topic>? {
   @planner.session.unanswered(topic)
 }
@@ -145,6 +146,19 @@ pub fn Subscriptions.answered(edit self, id: Int, answer: Answer) -> Update<List
     }
   }
 
+  // Accepting a subscribe makes every listener under it live, unless it was revoked meanwhile.
+  claim every wide: Topic {
+    if (old self).is_opening(wide)
+        and (old self).unanswered(wide)?.id == id
+        and answer == :accepted {
+      every listener: Listener {
+        if @topic_of(listener) is some(narrow) and @covers(wide, narrow) {
+          @status(listener) == :live
+        }
+      }
+    }
+  }
+
   topic = @planner.session.answer(id, answer) else return Update {}
   prove every other: Topic {
     if (old @planner).is_covered(other) { @planner.is_covered(other) }
@@ -172,6 +186,9 @@ pub fn Subscriptions.revoked(edit self, topic: Topic) -> Update<Listener, Topic>
 // needed. It does nothing for a topic that isn't among the refusals.
 pub fn Subscriptions.retry(edit self, topic: Topic) -> Update<Listener, Topic> {
   claim @is_reported_by(result, old self)
+  claim every listener: Listener {
+    if @topic_of(listener) == topic { @status(listener) != :refused }
+  }
 
   if not @planner.session.has_refusal(topic) { return Update {} }
   @planner.session.forget_refusal(topic)
