@@ -13,7 +13,9 @@ pub data Update<Listener, Topic> {
   notices: List<Notice<Listener, Topic>> = [],
 }
 
-// After a change to the session, call follow_up. After one to the audience, call settle.
+// After a change to the session, call follow_up. After one to the audience, call settle. Those two
+// aren't pub, since an importer's release would then have to prove their conditions for its own
+// test of covering.
 pub data Planner<Listener: Key + Copy + Owned, Topic: Key + Copy + Owned> {
   index: CoverIndex<Topic>,
   session: Session<Topic>,
@@ -30,7 +32,7 @@ pub fn Planner.status_of(self, topic: Topic) -> Status {
 
 // Makes the notices and commands that are due, after a change in where these topics stand with the
 // server.
-pub fn Planner.follow_up(edit self, topics: Set<Topic>) -> Update<Listener, Topic> {
+internal fn Planner.follow_up(edit self, topics: Set<Topic>) -> Update<Listener, Topic> {
   proved require @indexes_all()
   proved require every listener: Listener {
     if @audience.topic_of(listener) is some(topic) and not @is_up_to_date(listener) {
@@ -93,7 +95,7 @@ fn Planner.announce(
 // Makes the commands that are due, after a change in whether these topics are needed or in where
 // they stand with the server. Only the topics that they cover can have lost a subscription to rely
 // on, and only the subscriptions that cover one of those can have become surplus.
-pub fn Planner.settle(edit self, changed: Set<Topic>) -> List<Command<Topic>> {
+internal fn Planner.settle(edit self, changed: Set<Topic>) -> List<Command<Topic>> {
   proved require @indexes_all()
   proved require @is_settled_except(changed)
   claim @session.follows(old @session, result) and @keeps_statuses(old self) and @is_settled()

@@ -18,6 +18,8 @@ pub fn Roster.topic_of(self, listener: Listener) -> Topic? { try @topics.get(lis
 pub fn Roster.has_topic(self, topic: Topic) -> Bool {
   claim result == any listener: Listener { @topic_of(listener) == topic }
 
+  // A topic's first listener is the one that the claim says exists.
+  prove if @listeners.get(topic) is some(listeners) { @topic_of(listeners.key_at(0)) == topic }
   @listeners.has(topic)
 }
 
