@@ -203,3 +203,26 @@ test "nothing is kept once every listener has left and the server has agreed" (s
 
   expect feeds.planner.index.topics() == []
 }
+
+fn always_covers(_wide: Text, _narrow: Text) -> Bool { true }
+
+test "of two topics that cover each other, only one is subscribed to" {
+  var feeds = Feeds.new(always_covers)
+  _ = feeds.listen("ann", "a")
+  _ = feeds.listen("bo", "b")
+  expect said(feeds.connected()) == "+a"
+  expect accept(edit feeds, "a") == "ann:live bo:live"
+  expect said(feeds.leave("ann")) == "+b"
+  expect accept(edit feeds, "b") == "-a"
+}
+
+// "a" covers "ab", which covers "abc", but "a" doesn't cover "abc".
+fn is_parent(wide: Text, narrow: Text) -> Bool {
+  narrow.starts_with(wide) and narrow.size == wide.size + 1
+}
+
+test "covering isn't taken to be transitive" {
+  var feeds = Feeds.new(is_parent)
+  for topic in ["a", "ab", "abc"] { _ = feeds.listen(topic, topic) }
+  expect said(feeds.connected()) == "+a +abc"
+}
