@@ -19,3 +19,15 @@
    own topic.
 6. Once the server has answered everything, no subscription is open that nobody needs, unless the
    server refused to close it.
+
+## Other rules
+- A listener under a wider topic that's wanted and still opening waits for that, and gets its own
+  subscription only if that's refused or given up.
+- A listener whose own topic is refused stays live while a wider subscription covers it, and that
+  one is kept open for it. Other topics under it still get their own, so they may see duplicates.
+- A refused subscribe is forgotten when the topic's last listener leaves, so the next one asks again.
+- Of two wanted topics that cover each other, only one is subscribed to.
+- `connected()` with a connection up counts as losing that one first.
+- A listener that changes its topic starts afresh: it's told `:live` there, and never `:resumed`.
+  Its old feed is given up once it's live or refused.
+- The order of the notices in one update is repeatable, but means nothing.
