@@ -237,12 +237,14 @@ pub spec fn Planner.is_up_to_date(self, listener: Listener) -> Bool {
 }
 
 // Whether the planner is still sound, and nothing since `before` has changed whether a needed
-// topic is covered or a wanted one is refused.
+// topic is covered, a wanted one is refused or an unwanted one is being opened.
 pub spec fn Planner.keeps_statuses(self, before: Planner<Listener, Topic>) -> Bool {
   @indexes_all() and identical(@index.test, before.index.test) and every topic: Topic {
     (if @audience.needs(topic) { @is_covered(topic) == before.is_covered(topic) })
       and if @audience.wants(topic) {
         @session.is_refused(topic) == before.session.is_refused(topic)
+      } else {
+        @session.is_opening(topic) == before.session.is_opening(topic)
       }
   }
 }

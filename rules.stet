@@ -38,6 +38,11 @@ pub spec fn Subscriptions.topic_of(self, listener: Listener) -> Topic? {
   @planner.audience.topic_of(listener)
 }
 
+// Whether some listener has this topic.
+internal spec fn Subscriptions.is_wanted(self, topic: Topic) -> Bool {
+  @planner.audience.wants(topic)
+}
+
 // The topic that a listener is live on, or else the one that's kept open while it waits.
 pub spec fn Subscriptions.feed(self, listener: Listener) -> Topic? {
   @planner.audience.feed(listener)
@@ -105,10 +110,11 @@ spec fn Subscriptions.keeps_topics(
   every listener: Listener { apart_from == listener or @keeps_topic(before, listener) }
 }
 
-// Nothing is confirmed, and no earlier command can still be answered.
+// Nothing is confirmed or refused, and no earlier command can still be answered.
 spec fn Subscriptions.starts_afresh(self, before: Subscriptions<Listener, Topic>) -> Bool {
   every topic: Topic {
     not @is_confirmed(topic)
+      and @has_moved_on(topic, from: :closed)
       and if @unanswered(topic) is some(command) { command.id >= before.next_id() }
   }
 }

@@ -76,9 +76,20 @@ pub spec fn Session.follows(self, before: Session<Topic>, commands: [Command<Top
         commands.has(command)
       }
     })
-    and every topic: Topic {
-      if @is_confirmed(topic) { before.is_confirmed(topic) }
+    and every topic: Topic { may_become(before.phase(topic), @phase(topic)) }
+}
+
+// What can happen to a topic with no word from the server: a closed one is asked for, an open one
+// is asked to close, or a refusal is forgotten.
+spec fn may_become(before: Phase?, after: Phase?) -> Bool {
+  after == before or match after {
+    some(:awaiting(request)) => not request.is_revoked and match request.action {
+      :subscribe => before is none or before == :refused
+      :unsubscribe => before == :open
     }
+    some(:open | :refused | :stuck) => false
+    none => before == :refused
+  }
 }
 
 pub fn Session.is_closed(self, topic: Topic) -> Bool { not @phases.has(topic) }

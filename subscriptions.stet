@@ -5,7 +5,7 @@
 
 pub module
 
-part rules
+part rules, standings
 
 import ./audience { Audience }
 import ./cover_index { CoverIndex }
@@ -30,6 +30,12 @@ pub type Subscriptions<Listener: Key + Copy + Owned, Topic: Key + Copy + Owned> 
   claim every listener: Listener {
     (@status(listener) == :live) == (@topic_of(listener) is some(topic) and @is_covered(topic))
   }
+  // Any other is refused if its own topic is, and otherwise waiting.
+  claim every listener: Listener {
+    if @topic_of(listener) is some(topic) and not @is_covered(topic) {
+      @status(listener) == if @standing(topic) == :refused { :refused } else { :waiting }
+    }
+  }
   // A subscription that's being opened or closed isn't confirmed, and nothing is asked offline.
   claim every topic: Topic {
     if @unanswered(topic) is some(command) {
@@ -44,6 +50,10 @@ pub type Subscriptions<Listener: Key + Copy + Owned, Topic: Key + Copy + Owned> 
   claim every method except [answered, connected, disconnected, restart] {
     @keeps_unanswered(old self, answered: none)
   }
+  // Nothing else changes where a topic stands with the server. Those calls each say what they do.
+  claim every method except [answered, revoked, retry, connected, disconnected, restart] {
+    @only_moves_on(old self)
+  }
   claim every method except [answered] { @confirms_nothing(old self) }
   claim every method except [listen, leave] { @keeps_topics(old self, apart_from: none) }
   claim every method except [connected, disconnected, restart] {
@@ -55,7 +65,9 @@ pub type Subscriptions<Listener: Key + Copy + Owned, Topic: Key + Copy + Owned> 
 // wide delivers everything that one to narrow would.
 pub fn Subscriptions.new(take covers: fn(Topic, Topic) -> Bool) -> Subscriptions<Listener, Topic> {
   claim not result.is_connected() and every listener: Listener { result.topic_of(listener) is none }
-  claim every topic: Topic { not result.is_confirmed(topic) }
+  claim every topic: Topic {
+    not result.is_confirmed(topic) and result.standing(topic) == :closed
+  }
 
   Subscriptions {
     planner: Planner {
@@ -135,6 +147,11 @@ pub fn Subscriptions.disconnected(edit self) -> Update<Listener, Topic> {
 pub fn Subscriptions.answered(edit self, id: Int, answer: Answer) -> Update<Listener, Topic> {
   claim @is_reported_by(result, old self)
   claim @keeps_unanswered(old self, answered: id)
+  claim every topic: Topic {
+    was = (old self).standing(topic)
+    is_answered = (old self).unanswered(topic)?.id == id
+    @has_moved_on(topic, from: if is_answered { after_answer(was, answer) } else { was })
+  }
 
   // It only confirms a subscribe that was accepted, or a subscription that the server wouldn't
   // close.
@@ -174,6 +191,10 @@ pub fn Subscriptions.answered(edit self, id: Int, answer: Answer) -> Update<List
 pub fn Subscriptions.revoked(edit self, topic: Topic) -> Update<Listener, Topic> {
   claim @is_reported_by(result, old self)
   claim not @is_confirmed(topic)
+  claim every other: Topic {
+    was = (old self).standing(other)
+    @has_moved_on(other, from: if other == topic { after_revocation(was) } else { was })
+  }
 
   if @planner.session.is_closed(topic) { return Update {} }
   @planner.session.revoke(topic)
@@ -188,6 +209,11 @@ pub fn Subscriptions.retry(edit self, topic: Topic) -> Update<Listener, Topic> {
   claim @is_reported_by(result, old self)
   claim every listener: Listener {
     if @topic_of(listener) == topic { @status(listener) != :refused }
+  }
+
+  claim every other: Topic {
+    was = (old self).standing(other)
+    @has_moved_on(other, from: if other == topic { after_retry(was) } else { was })
   }
 
   if not @planner.session.has_refusal(topic) { return Update {} }
