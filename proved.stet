@@ -1,8 +1,8 @@
 // Generic code is only proved for the types that the package gives it, so this file makes each
-// call. It ends with two laws that follow from the claims on Subscriptions. The package's users
-// can't import it.
+// call. Its laws follow from the claims on Subscriptions, and name the harm that those rule out.
+// The package's users can't import it.
 
-import ./subscriptions { Answer, Subscriptions, Update }
+import ./subscriptions { Action, Answer, Subscriptions, Update }
 
 pub type Event =
   | listen(Int, Int)
@@ -14,6 +14,44 @@ pub type Event =
   | retry(Int)
 
 pub fn handle(edit feeds: Subscriptions<Int, Int>, event: Event) -> Update<Int, Int> {
+  // No subscription is forgotten while the server may still have it.
+  claim every topic: Int {
+    if (old feeds).is_confirmed(topic) and not feeds.is_confirmed(topic) {
+      event is :connected | :disconnected
+        or event == :revoked(topic)
+        or asks(result, :unsubscribe, topic)
+    }
+  }
+
+  // Only a new subscribe brings back a subscription that has ended.
+  claim every topic: Int {
+    if is_ended(old feeds, topic) { is_ended(feeds, topic) or asks(result, :subscribe, topic) }
+  }
+
+  // No refusal is made up, and none outlasts its connection.
+  claim every topic: Int {
+    if feeds.has_refusal(topic) {
+      event is not :connected | :disconnected
+        and ((old feeds).has_refusal(topic) or is_refusal(event, topic, old feeds))
+    }
+  }
+
+  // A subscription is only called stuck if the server refused its unsubscribe.
+  claim every topic: Int {
+    if feeds.standing(topic) == :stuck and (old feeds).standing(topic) != :stuck {
+      (old feeds).unanswered(topic) is some(command)
+        and command.action == :unsubscribe
+        and event == :answered(command.id, :refused)
+    }
+  }
+
+  // A refused command isn't repeated unasked.
+  claim every command in result.commands {
+    if (old feeds).has_refusal(command.topic) {
+      event == :connected or event == :retry(command.topic)
+    }
+  }
+
   match event {
     :listen(listener, topic) => feeds.listen(listener, topic)
     :leave(listener) => feeds.leave(listener)
@@ -23,6 +61,42 @@ pub fn handle(edit feeds: Subscriptions<Int, Int>, event: Event) -> Update<Int, 
     :revoked(topic) => feeds.revoked(topic)
     :retry(topic) => feeds.retry(topic)
   }
+}
+
+spec fn asks(update: Update<Int, Int>, action: Action, topic: Int) -> Bool {
+  any command in update.commands { command.action == action and command.topic == topic }
+}
+
+spec fn is_ended(feeds: Subscriptions<Int, Int>, topic: Int) -> Bool {
+  feeds.standing(topic) is :closed | :refused | :revoked_while_opening | :revoked_while_closing
+}
+
+// Whether an event revokes this topic, refuses its command, or answers its revoked subscribe.
+spec fn is_refusal(event: Event, topic: Int, feeds: Subscriptions<Int, Int>) -> Bool {
+  match event {
+    :revoked(ended) => ended == topic
+    :answered(id, answer) => feeds.unanswered(topic)?.id == id
+      and (answer == :refused or feeds.standing(topic) == :revoked_while_opening)
+    else => false
+  }
+}
+
+// Whatever follows a revocation, such as a late confirmation, the topic isn't confirmed until it
+// has been asked for again. Returns whether it was.
+pub fn revocation_lasts(edit feeds: Subscriptions<Int, Int>, topic: Int, later: [Event]) -> Bool {
+  claim result or not feeds.is_confirmed(topic)
+
+  _ = feeds.revoked(topic)
+  for event in later {
+    invariant is_ended(feeds, topic)
+
+    commands = handle(edit feeds, event).commands
+    if commands.any(command => command.action == :subscribe and command.topic == topic) {
+      return true
+    }
+  }
+
+  false
 }
 
 // While there's a connection, a listener only waits if a command that bears on it is unanswered.
@@ -47,4 +121,34 @@ pub proof fn nothing_is_left_open(feeds: Subscriptions<Int, Int>, topic: Int) {
         (feeds.is_confirmed(wide) and feeds.covers(wide, narrow)) == (wide == topic)
       })
   }
+}
+
+spec fn is_all_answered(feeds: Subscriptions<Int, Int>) -> Bool {
+  feeds.is_connected() and every topic: Int { feeds.unanswered(topic) is none }
+}
+
+// Once the server has answered everything, a listener is live unless its own topic was refused.
+pub proof fn everybody_is_served(feeds: Subscriptions<Int, Int>, listener: Int, topic: Int) {
+  require is_all_answered(feeds) and feeds.topic_of(listener) == topic
+  claim feeds.status(listener) == :live or feeds.standing(topic) == :refused
+
+  if feeds.status(listener) == :waiting { nobody_is_forgotten(feeds, listener, topic) }
+}
+
+// By then no old feed is being kept either, so it takes a listener's present topic to keep a
+// subscription open.
+pub proof fn only_what_is_needed_stays(feeds: Subscriptions<Int, Int>, topic: Int) {
+  require is_all_answered(feeds) and feeds.is_confirmed(topic) and feeds.standing(topic) != :stuck
+  claim any listener: Int {
+    feeds.topic_of(listener) is some(narrow)
+      and (narrow == topic or every wide: Int {
+        (feeds.is_confirmed(wide) and feeds.covers(wide, narrow)) == (wide == topic)
+      })
+  }
+
+  prove every listener: Int { feeds.status(listener) != :waiting } by {
+    if feeds.topic_of(listener) is some(own) { everybody_is_served(feeds, listener, own) }
+  }
+
+  nothing_is_left_open(feeds, topic)
 }
