@@ -34,6 +34,12 @@ pub spec fn Subscriptions.covers(self, wide: Topic, narrow: Topic) -> Bool {
 // Whether some confirmed subscription covers a topic.
 pub spec fn Subscriptions.is_covered(self, topic: Topic) -> Bool { @planner.is_covered(topic) }
 
+spec fn Subscriptions.is_covered_without(self, topic: Topic, lost: Topic) -> Bool {
+  any wide: Topic {
+    wide != lost and @is_confirmed(wide) and @covers(wide, topic)
+  }
+}
+
 pub spec fn Subscriptions.topic_of(self, listener: Listener) -> Topic? {
   @planner.audience.topic_of(listener)
 }
@@ -74,6 +80,23 @@ spec fn Subscriptions.interrupts_nobody(self, before: Subscriptions<Listener, To
         @feed(listener) == topic and (@is_covered(topic) or not before.is_covered(topic))
       }
     }
+}
+
+// The same, for each listener whose feed was covered by some subscription other than this one.
+spec fn Subscriptions.spares_others(
+  self,
+  before: Subscriptions<Listener, Topic>,
+  lost: Topic,
+) -> Bool {
+  every listener: Listener {
+    if before.feed(listener) is some(topic) and before.is_covered_without(topic, lost) {
+      if before.status(listener) == :live {
+        @status(listener) == :live
+      } else {
+        @status(listener) != :waiting or (@feed(listener) == topic and @is_covered(topic))
+      }
+    }
+  }
 }
 
 spec fn Subscriptions.keeps_unanswered(

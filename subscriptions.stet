@@ -190,7 +190,7 @@ pub fn Subscriptions.answered(edit self, id: Int, answer: Answer) -> Update<List
 // command for the topic is unanswered, its answer still has to be reported.
 pub fn Subscriptions.revoked(edit self, topic: Topic) -> Update<Listener, Topic> {
   claim @is_reported_by(result, old self)
-  claim not @is_confirmed(topic)
+  claim not @is_confirmed(topic) and @spares_others(old self, lost: topic)
   claim every other: Topic {
     was = (old self).standing(other)
     @has_moved_on(other, from: if other == topic { after_revocation(was) } else { was })
@@ -198,6 +198,10 @@ pub fn Subscriptions.revoked(edit self, topic: Topic) -> Update<Listener, Topic>
 
   if @planner.session.is_closed(topic) { return Update {} }
   @planner.session.revoke(topic)
+  prove every other: Topic {
+    if (old self).is_covered_without(other, topic) { @planner.is_covered(other) }
+  }
+
   changed = Set.of([topic])
   proof planner.effects_are_local(old @planner, @planner, changed, changed)
   @planner.follow_up(changed)

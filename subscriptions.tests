@@ -135,6 +135,13 @@ test "when a wide subscription is revoked, the topics under it get their own" {
   expect accept(edit feeds, "ab") == "bo:resumed"
 }
 
+test "a revocation only interrupts the listeners that nothing else covers" {
+  var feeds = live_on([("ann", "ab"), ("bo", "ac"), ("cy", "a"), ("di", "b")])
+  expect said(feeds.leave("cy")) == "+ab +ac"
+  expect accept(edit feeds, "ab") == ""
+  expect said(feeds.revoked("a")) == "bo:interrupted"
+}
+
 test "a confirmation that arrives after its revocation makes nobody live" {
   var feeds = live_on([])
   _ = feeds.listen("ann", "a")

@@ -76,11 +76,15 @@ fn World.wants(self, topic: Int) -> Bool { @views.any((_, view) => view.topic ==
 
 fn World.run(edit self, step: Step) {
   before = copy @views
-  @apply(@act(step))
+  update = @act(step)
+
+  // What the server and the network have left, before the package closes anything.
+  remaining = copy (@link else Link {}).confirmed
+  @apply(update)
   @check_statuses()
   @check_nobody_is_forgotten()
   if step is :connect | :disconnect | :revoke(_) {
-    for _, edit view in @views { view.old_feed = none }
+    @check_only_the_uncovered_are_interrupted(before, remaining)
   } else {
     @check_nobody_is_interrupted(before)
   }
@@ -258,6 +262,20 @@ fn World.check_nobody_is_interrupted(self, before: Map<Int, View>) {
       expect @link is some(link) and link.confirmed.any(wide => @covers(wide, topic))
     }
   }
+}
+
+fn World.check_only_the_uncovered_are_interrupted(
+  edit self,
+  before: Map<Int, View>,
+  remaining: Set<Int>,
+) {
+  kept =
+    List.filled_by(8, topic => topic).filter(topic => remaining.any(wide => @covers(wide, topic)))
+  for _, edit view in @views {
+    if view.old_feed is some(topic) and not kept.has(topic) { view.old_feed = none }
+  }
+
+  @check_nobody_is_interrupted(before.filter((_, was) => kept.has(was.topic)))
 }
 
 // Has the server accept all that it's asked, until it's asked nothing more.
