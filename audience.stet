@@ -63,6 +63,7 @@ pub fn Audience.join(
   edit changed: Set<Topic>,
 ) -> Notice<Listener, Topic> {
   claim result.listener == listener and result.topic == topic and result.news.status == status
+  claim result.news is not :interrupted | :resumed
   claim @topic_of(listener) == topic
   claim @told_of(listener) == Told { status, has_been_live: status == :live }
   claim @old_feed(listener) == if status == :waiting { (old self).feed(listener) } else { none }
@@ -105,6 +106,7 @@ pub fn Audience.tell(
   edit changed: Set<Topic>,
 ) -> List<Notice<Listener, Topic>> {
   claim @follows(old self, result) and @notes_changes(old self, old changed, changed)
+  claim names_each_once(result)
   claim every listener: Listener {
     @status(listener)
       == if @topic_of(listener) == topic { status } else { (old self).status(listener) }
@@ -114,6 +116,7 @@ pub fn Audience.tell(
   listeners = @interests.listeners_of(topic)
   for at, listener in listeners {
     invariant @follows(old self, notices) and @notes_changes(old self, old changed, changed)
+    invariant names_each_once(notices)
     invariant every other: Listener {
       @status(other) == if listeners[..at].has(other) { status } else { (old self).status(other) }
     }
@@ -192,6 +195,14 @@ pub spec fn Audience.follows(
     and every topic: Topic {
       if @needs(topic) { before.needs(topic) }
     }
+}
+
+pub spec fn names_each_once<Listener: Key + Copy + Owned, Topic: Key + Copy + Owned>(
+  notices: [Notice<Listener, Topic>],
+) -> Bool {
+  every i, notice in notices {
+    every j in 0..i { notices[j].listener != notice.listener }
+  }
 }
 
 // Whether `changed` has the `earlier` topics, and each one whose demand differs from `before`.

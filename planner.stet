@@ -3,7 +3,7 @@
 
 part proofs/locality
 
-import ./audience { Audience, Notice, Status }
+import ./audience { Audience, Notice, Status, names_each_once }
 import ./cover_index { CoverIndex }
 import ./session { Command, Session }
 
@@ -42,7 +42,7 @@ internal fn Planner.follow_up(edit self, topics: Set<Topic>) -> Update<Listener,
 
   proved require @is_settled_except(topics)
   claim @session.follows(old @session, result.commands) and @is_settled()
-  claim @audience.follows(old @audience, result.notices)
+  claim @audience.follows(old @audience, result.notices) and names_each_once(result.notices)
   claim @keeps_statuses(old self)
   claim every listener: Listener { @is_up_to_date(listener) }
 
@@ -58,7 +58,7 @@ fn Planner.announce(
   edit changed: Set<Topic>,
 ) -> List<Notice<Listener, Topic>> {
   proved require @indexes_all()
-  claim @audience.follows(old @audience, result)
+  claim @audience.follows(old @audience, result) and names_each_once(result)
   claim @audience.notes_changes(old @audience, old changed, changed)
   claim every listener: Listener {
     if @audience.topic_of(listener) is some(topic) {
@@ -73,7 +73,7 @@ fn Planner.announce(
 
   var notices = List<Notice<Listener, Topic>>()
   for topic in topics {
-    invariant @audience.follows(old @audience, notices)
+    invariant @audience.follows(old @audience, notices) and names_each_once(notices)
     invariant @audience.notes_changes(old @audience, old changed, changed)
     invariant every listener: Listener {
       if @audience.topic_of(listener) is some(other) {

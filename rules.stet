@@ -151,9 +151,12 @@ spec fn Subscriptions.is_reported_by(
   @has_issued(update.commands, before)
     and @has_told(update.notices, before)
     and @hides_no_gap(update.notices, before)
+    and @raises_no_false_alarm(update.notices, before)
+    and audience.names_each_once(update.notices)
 }
 
-// These are exactly the commands that have become unanswered. Each has a new id, and its own topic.
+// These are exactly the commands that have become unanswered. Each has its own topic, and an id
+// that no other command has had.
 spec fn Subscriptions.has_issued(
   self,
   commands: [Command<Topic>],
@@ -161,9 +164,9 @@ spec fn Subscriptions.has_issued(
 ) -> Bool {
   @next_id() >= before.next_id()
     and (every i, command in commands {
-      command.id >= before.next_id()
-        and @unanswered(command.topic) == command
-        and every j in 0..i { commands[j].topic != command.topic }
+      command.id >= before.next_id() and @unanswered(command.topic) == command and every j in 0..i {
+        commands[j].topic != command.topic and commands[j].id != command.id
+      }
     })
     and every topic: Topic {
       if @unanswered(topic) is some(command) {
@@ -206,4 +209,22 @@ spec fn Subscriptions.hides_no_gap(
           and if before.status(notice.listener) == :live { notice.news is :interrupted | :refused }
       }
     }
+}
+
+// A listener is only told of a change. It's only told `interrupted` if it was live, and `resumed`
+// if it has been, on this topic.
+spec fn Subscriptions.raises_no_false_alarm(
+  self,
+  notices: [Notice<Listener, Topic>],
+  before: Subscriptions<Listener, Topic>,
+) -> Bool {
+  every notice in notices {
+    if @keeps_topic(before, notice.listener) {
+      before.status(notice.listener) != notice.news.status
+        and (if notice.news == :interrupted { before.status(notice.listener) == :live })
+        and if notice.news == :resumed { before.has_been_live(notice.listener) }
+    } else {
+      notice.news is not :interrupted | :resumed
+    }
+  }
 }

@@ -64,10 +64,12 @@ pub spec fn Session.follows(self, before: Session<Topic>, commands: [Command<Top
   @is_connected == before.is_connected
     and @next_id >= before.next_id
     and (every i, command in commands {
-      command.id >= before.next_id
+      before.next_id <= command.id < @next_id
         and before.unanswered(command.topic) is none
         and @unanswered(command.topic) == command
-        and every j in 0..i { commands[j].topic != command.topic }
+        and every j in 0..i {
+          commands[j].topic != command.topic and commands[j].id < command.id
+        }
     })
     and (every topic: Topic {
       if before.unanswered(topic) is not none {

@@ -189,6 +189,7 @@ fn Link.revoke(edit self, topic: Int) -> Bool {
 
 fn World.apply(edit self, update: Update<Int, Int>) {
   for command in update.commands { @send(command) }
+  expect Set.of(update.notices.map(notice => notice.listener)).size == update.notices.size
   for notice in update.notices { @hear(notice) }
   if edit @link is some(link) {
     link.refused.retain(topic => @views.any((_, view) => view.topic == topic))
