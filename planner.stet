@@ -43,7 +43,7 @@ internal fn Planner.follow_up(edit self, topics: Set<Topic>) -> Update<Listener,
   proved require @is_settled_except(topics)
   claim @session.follows(old @session, result.commands) and @is_settled()
   claim @audience.follows(old @audience, result.notices) and names_each_once(result.notices)
-  claim @keeps_statuses(old self)
+  claim @keeps_statuses(old self) and @has_cleared(topics, old self)
   claim every listener: Listener { @is_up_to_date(listener) }
 
   var changed = copy topics
@@ -99,6 +99,7 @@ internal fn Planner.settle(edit self, changed: Set<Topic>) -> List<Command<Topic
   proved require @indexes_all()
   proved require @is_settled_except(changed)
   claim @session.follows(old @session, result) and @keeps_statuses(old self) and @is_settled()
+  claim @has_cleared(changed, old self)
 
   affected = @index.covered_by_any(changed)
   subscribes = @open_missing(affected)
@@ -162,9 +163,11 @@ fn Planner.close(edit self, topic: Topic) -> Command<Topic> {
 fn Planner.forget_unused(edit self, topics: Set<Topic>) {
   proved require @indexes_all()
   claim @session.follows(old @session, []) and @only_settles(old self)
+  claim every topic in topics { not @is_left_over(topic) }
 
   for topic in topics {
     invariant @session.follows(old @session, []) and @only_settles(old self)
+    invariant every done in topics { _rest.has(done) or not @is_left_over(done) }
 
     if @audience.wants(topic) { continue }
     if @session.is_refused(topic) { @session.forget_refusal(topic) }
@@ -230,6 +233,19 @@ pub spec fn Planner.is_surplus(self, topic: Topic) -> Bool {
   }
 }
 
+// Whether a refusal, or a place in the index, is being kept for a topic that concerns nobody.
+pub spec fn Planner.is_left_over(self, topic: Topic) -> Bool {
+  (@session.is_refused(topic) and not @audience.wants(topic))
+    or (@index.has(topic) and @session.is_closed(topic) and not @audience.needs(topic))
+}
+
+// Whether none of these topics is left over, and no other has become so since `before`.
+spec fn Planner.has_cleared(self, topics: Set<Topic>, before: Planner<Listener, Topic>) -> Bool {
+  every topic: Topic {
+    if @is_left_over(topic) { before.is_left_over(topic) and not topics.has(topic) }
+  }
+}
+
 pub spec fn Planner.is_up_to_date(self, listener: Listener) -> Bool {
   if @audience.topic_of(listener) is some(topic) {
     @audience.status(listener) == @due_status(topic)
@@ -278,14 +294,17 @@ pub spec fn Planner.is_settled_except(self, changed: Set<Topic>) -> Bool {
     }
 }
 
-// Whether the statuses were kept, and no command has become due since `before`.
+// Whether the statuses were kept, and no command has become due or topic left over since `before`.
 spec fn Planner.only_settles(self, before: Planner<Listener, Topic>) -> Bool {
   @keeps_statuses(before)
     and (every topic: Topic {
       if @is_missing(topic) { before.is_missing(topic) }
     })
-    and every topic: Topic {
+    and (every topic: Topic {
       if @is_surplus(topic) { before.is_surplus(topic) }
+    })
+    and every topic: Topic {
+      if @is_left_over(topic) { before.is_left_over(topic) }
     }
 }
 

@@ -45,6 +45,11 @@ pub fn handle(edit feeds: Subscriptions<Int, Int>, event: Event) -> Update<Int, 
     }
   }
 
+  // A listener isn't turned away because of a refusal that only earlier listeners had.
+  claim if event is :listen(listener, topic) and not (old feeds).is_wanted(topic) {
+    feeds.status(listener) != :refused
+  }
+
   // A refused command isn't repeated unasked.
   claim every command in result.commands {
     if (old feeds).has_refusal(command.topic) {

@@ -26,6 +26,8 @@ pub type Subscriptions<Listener: Key + Copy + Owned, Topic: Key + Copy + Owned> 
 }
   claim @planner.indexes_all() and @planner.is_settled()
   claim every listener: Listener { @planner.is_up_to_date(listener) }
+  // A refusal is forgotten with its topic's last listener, and a closed topic once nobody needs it.
+  claim every topic: Topic { not @planner.is_left_over(topic) }
   // A listener is live exactly while a confirmed subscription covers its topic.
   claim every listener: Listener {
     (@status(listener) == :live) == (@topic_of(listener) is some(topic) and @is_covered(topic))
@@ -92,6 +94,8 @@ pub fn Subscriptions.unanswered(self, topic: Topic) -> Command<Topic>? {
 // The topics that the server refused to open or to close, and that are left alone until a retry or
 // a new connection.
 pub fn Subscriptions.refusals(self) -> List<Topic> {
+  claim every topic: Topic { result.has(topic) == (@standing(topic) is :refused | :stuck) }
+
   @planner.index.topics().filter(topic => @planner.session.has_refusal(topic))
 }
 
