@@ -2,7 +2,9 @@
 // call. Its laws follow from the claims on Subscriptions, and name the harm that those rule out.
 // The package's users can't import it.
 
-import ./subscriptions { Action, Answer, Subscriptions, Update }
+part proofs/server
+
+import ./subscriptions { Action, Answer, Command, Subscriptions, Update }
 
 pub type Event =
   | listen(Int, Int)
