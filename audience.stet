@@ -205,7 +205,8 @@ pub spec fn names_each_once<Listener: Key + Copy + Owned, Topic: Key + Copy + Ow
   }
 }
 
-// Whether `changed` has the `earlier` topics, and each one whose demand differs from `before`.
+// Whether `changed` has the `earlier` topics, and each one whose demand differs from `before`. Any
+// others that it has were needed then or are now.
 pub spec fn Audience.notes_changes(
   self,
   before: Audience<Listener, Topic>,
@@ -215,9 +216,12 @@ pub spec fn Audience.notes_changes(
   opaque
 
   every topic: Topic {
-    changed.has(topic)
-      or (not earlier.has(topic)
+    if changed.has(topic) {
+      earlier.has(topic) or before.needs(topic) or @needs(topic)
+    } else {
+      not earlier.has(topic)
         and @wants(topic) == before.wants(topic)
-        and @needs(topic) == before.needs(topic))
+        and @needs(topic) == before.needs(topic)
+    }
   }
 }

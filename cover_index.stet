@@ -1,5 +1,6 @@
 // Remembers which of the topics in use cover which, so that the app's test is only asked about a
-// topic when it comes into use.
+// topic when it comes into use. The lookups that need their topics to be in use are internal, so
+// that an importer's release doesn't have to prove that again.
 
 type Links<Topic: Key + Copy + Owned> = Map<Topic, Set<Topic>>
 
@@ -39,6 +40,10 @@ pub fn CoverIndex.covers(self, wide: Topic, narrow: Topic) -> Bool { covers(@tes
 
 pub fn CoverIndex.has(self, topic: Topic) -> Bool { @wider.has(topic) }
 
+pub spec fn CoverIndex.has_all(self, topics: Set<Topic>) -> Bool {
+  every topic in topics { @has(topic) }
+}
+
 pub fn CoverIndex.topics(self) -> List<Topic> {
   claim every topic: Topic { result.has(topic) == @has(topic) }
 
@@ -46,14 +51,16 @@ pub fn CoverIndex.topics(self) -> List<Topic> {
 }
 
 // The topics that cover this one, including itself.
-pub fn CoverIndex.covering(self, topic: Topic) -> read Set<Topic> {
+internal fn CoverIndex.covering(self, topic: Topic) -> read Set<Topic> {
+  proved require @has(topic)
   claim every wide: Topic { result.has(wide) == (@has(wide) and @covers(wide, topic)) }
 
   @wider[topic]
 }
 
 // The topics that this one covers, including itself.
-pub fn CoverIndex.covered_by(self, topic: Topic) -> read Set<Topic> {
+internal fn CoverIndex.covered_by(self, topic: Topic) -> read Set<Topic> {
+  proved require @has(topic)
   claim every narrow: Topic {
     result.has(narrow) == (@has(narrow) and @covers(topic, narrow))
   }
@@ -61,7 +68,8 @@ pub fn CoverIndex.covered_by(self, topic: Topic) -> read Set<Topic> {
   @narrower[topic]
 }
 
-pub fn CoverIndex.covering_any(self, topics: Set<Topic>) -> Set<Topic> {
+internal fn CoverIndex.covering_any(self, topics: Set<Topic>) -> Set<Topic> {
+  proved require @has_all(topics)
   claim every wide: Topic {
     result.has(wide) == (@has(wide) and any narrow in topics { @covers(wide, narrow) })
   }
@@ -71,7 +79,8 @@ pub fn CoverIndex.covering_any(self, topics: Set<Topic>) -> Set<Topic> {
   found
 }
 
-pub fn CoverIndex.covered_by_any(self, topics: Set<Topic>) -> Set<Topic> {
+internal fn CoverIndex.covered_by_any(self, topics: Set<Topic>) -> Set<Topic> {
+  proved require @has_all(topics)
   claim every narrow: Topic {
     result.has(narrow) == (@has(narrow) and any wide in topics { @covers(wide, narrow) })
   }
@@ -121,12 +130,13 @@ pub fn CoverIndex.remove(edit self, topic: Topic) {
 
 // Puts each topic before those that it strictly covers. If the test is transitive, whatever covers
 // the wide topic covers the narrow one too, so the wide one has fewer topics that cover it.
-pub fn CoverIndex.widest_first(self, topics: Set<Topic>) -> List<Topic> {
+internal fn CoverIndex.widest_first(self, topics: Set<Topic>) -> List<Topic> {
+  proved require @has_all(topics)
   claim every topic: Topic { result.has(topic) == topics.has(topic) }
 
-  var ordered = topics.keys()
-  ordered.sort_by_int(topic => @covering(topic).size)
-  ordered
+  var ranked = topics.keys().map(topic => (@covering(topic).size, topic))
+  ranked.sort_by_int(((rank, _)) => rank)
+  ranked.map(((_, topic)) => topic)
 }
 
 // Adds a topic, with its links to some topics and from others.

@@ -23,7 +23,8 @@ pub data Planner<Listener: Key + Copy + Owned, Topic: Key + Copy + Owned> {
 }
 
 // The status that a topic's listeners should have.
-pub fn Planner.status_of(self, topic: Topic) -> Status {
+internal fn Planner.status_of(self, topic: Topic) -> Status {
+  proved require @index.has(topic)
   claim if @indexes_all() { result == @due_status(topic) }
 
   if @index.covering(topic).any(wide => @session.is_confirmed(wide)) { return :live }
@@ -33,7 +34,7 @@ pub fn Planner.status_of(self, topic: Topic) -> Status {
 // Makes the notices and commands that are due, after a change in where these topics stand with the
 // server.
 internal fn Planner.follow_up(edit self, topics: Set<Topic>) -> Update<Listener, Topic> {
-  proved require @indexes_all()
+  proved require @indexes_all() and @index.has_all(topics)
   proved require every listener: Listener {
     if @audience.topic_of(listener) is some(topic) and not @is_up_to_date(listener) {
       any wide in topics { @index.covers(wide, topic) }
@@ -57,7 +58,7 @@ fn Planner.announce(
   topics: Set<Topic>,
   edit changed: Set<Topic>,
 ) -> List<Notice<Listener, Topic>> {
-  proved require @indexes_all()
+  proved require @indexes_all() and @index.has_all(topics)
   claim @audience.follows(old @audience, result) and names_each_once(result)
   claim @audience.notes_changes(old @audience, old changed, changed)
   claim every listener: Listener {
@@ -96,7 +97,7 @@ fn Planner.announce(
 // they stand with the server. Only the topics that they cover can have lost a subscription to rely
 // on, and only the subscriptions that cover one of those can have become surplus.
 internal fn Planner.settle(edit self, changed: Set<Topic>) -> List<Command<Topic>> {
-  proved require @indexes_all()
+  proved require @indexes_all() and @index.has_all(changed)
   proved require @is_settled_except(changed)
   claim @session.follows(old @session, result) and @keeps_statuses(old self) and @is_settled()
   claim @has_cleared(changed, old self)
@@ -110,7 +111,7 @@ internal fn Planner.settle(edit self, changed: Set<Topic>) -> List<Command<Topic
 
 // The widest go first, so that the topics which they cover need no subscription of their own.
 fn Planner.open_missing(edit self, topics: Set<Topic>) -> List<Command<Topic>> {
-  proved require @indexes_all()
+  proved require @indexes_all() and @index.has_all(topics)
   claim @session.follows(old @session, result) and @only_settles(old self)
   claim every topic in topics { not @is_missing(topic) }
 
@@ -136,7 +137,7 @@ fn Planner.open(edit self, topic: Topic) -> Command<Topic> {
 
 // The widest go first, so that of two that would do, the one with less traffic is kept.
 fn Planner.close_surplus(edit self, topics: Set<Topic>) -> List<Command<Topic>> {
-  proved require @indexes_all()
+  proved require @indexes_all() and @index.has_all(topics)
   claim @session.follows(old @session, result) and @only_settles(old self)
   claim every topic in topics { not @is_surplus(topic) }
 
@@ -176,7 +177,8 @@ fn Planner.forget_unused(edit self, topics: Set<Topic>) {
 }
 
 fn Planner.should_open(self, topic: Topic) -> Bool {
-  claim if @indexes_all() { result == @is_missing(topic) }
+  proved require @indexes_all()
+  claim result == @is_missing(topic)
 
   @audience.wants(topic)
     and @session.can_subscribe(topic)
@@ -190,7 +192,8 @@ fn Planner.can_rely_on(self, topic: Topic) -> Bool {
 
 // A subscription is closed once each needed topic that it covers has a confirmed replacement.
 fn Planner.should_close(self, topic: Topic) -> Bool {
-  claim if @indexes_all() { result == @is_surplus(topic) }
+  proved require @indexes_all()
+  claim result == @is_surplus(topic)
 
   @session.can_unsubscribe(topic) and @index.covered_by(topic).all(narrow => {
     not @audience.needs(narrow) or @index.covering(narrow).any(other => @can_replace(other, topic))

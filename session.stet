@@ -141,11 +141,13 @@ fn Session.ask(edit self, action: Action, topic: Topic) -> Command<Topic> {
   claim @matches_except(old self, topic)
 
   id = @next_id
-  @next_id += 1
+  @next_id = id.checked_add(1) else out_of_ids()
   @phases[topic] = :awaiting(Request { id, action })
   @topics_by_id[id] = topic
   Command { id, action, topic }
 }
+
+pub fn out_of_ids() -> never { panic("every command id has been used") }
 
 // Records an answer and returns its topic, or returns none if no command with this id is
 // unanswered.

@@ -10,7 +10,7 @@ part rules, standings
 import ./audience { Audience }
 import ./cover_index { CoverIndex }
 import ./planner { Planner }
-import ./session { Session }
+import ./session { Session, out_of_ids }
 
 pub type Action = session.Action
 pub type Answer = session.Answer
@@ -82,18 +82,23 @@ pub fn Subscriptions.new(take covers: fn(Topic, Topic) -> Bool) -> Subscriptions
 
 // Returns none for a listener that has no topic.
 pub fn Subscriptions.status(self, listener: Listener) -> Status? {
+  claim never panics
+
   @planner.audience.status(listener)
 }
 
 // Finds the command that a reply is for, if the server's replies name a topic and not an id. It
 // can't tell which connection a reply came from, so only look up those from the current one.
 pub fn Subscriptions.unanswered(self, topic: Topic) -> Command<Topic>? {
+  claim never panics
+
   @planner.session.unanswered(topic)
 }
 
 // The topics that the server refused to open or to close, and that are left alone until a retry or
 // a new connection.
 pub fn Subscriptions.refusals(self) -> List<Topic> {
+  claim never panics
   claim every topic: Topic { result.has(topic) == (@standing(topic) is :refused | :stuck) }
 
   @planner.index.topics().filter(topic => @planner.session.has_refusal(topic))
@@ -107,6 +112,7 @@ pub fn Subscriptions.listen(
   listener: Listener,
   topic: Topic,
 ) -> Update<Listener, Topic> {
+  claim never panics except [out_of_ids]
   claim @is_reported_by(result, old self)
   claim @topic_of(listener) == topic and @keeps_topics(old self, apart_from: listener)
 
@@ -121,6 +127,7 @@ pub fn Subscriptions.listen(
 
 // Forgets a listener, which gets no more notices.
 pub fn Subscriptions.leave(edit self, listener: Listener) -> Update<Listener, Topic> {
+  claim never panics except [out_of_ids]
   claim @is_reported_by(result, old self)
   claim @topic_of(listener) is none and @keeps_topics(old self, apart_from: listener)
 
@@ -132,6 +139,7 @@ pub fn Subscriptions.leave(edit self, listener: Listener) -> Update<Listener, To
 
 // Reports a new connection, which has no subscriptions. It replaces any that's still up.
 pub fn Subscriptions.connected(edit self) -> Update<Listener, Topic> {
+  claim never panics except [out_of_ids]
   claim @is_reported_by(result, old self)
   claim @is_connected() and @starts_afresh(old self)
 
@@ -140,6 +148,7 @@ pub fn Subscriptions.connected(edit self) -> Update<Listener, Topic> {
 
 // Reports that the connection is gone. Throw away any commands that haven't been sent.
 pub fn Subscriptions.disconnected(edit self) -> Update<Listener, Topic> {
+  claim never panics except [out_of_ids]
   claim @is_reported_by(result, old self)
   claim not @is_connected() and @starts_afresh(old self)
 
@@ -149,6 +158,7 @@ pub fn Subscriptions.disconnected(edit self) -> Update<Listener, Topic> {
 // Reports the server's answer to a command. An answer to one that isn't unanswered, such as a late
 // one from an earlier connection, changes nothing.
 pub fn Subscriptions.answered(edit self, id: Int, answer: Answer) -> Update<Listener, Topic> {
+  claim never panics except [out_of_ids]
   claim @is_reported_by(result, old self)
   claim @keeps_unanswered(old self, answered: id)
   claim every topic: Topic {
@@ -193,6 +203,7 @@ pub fn Subscriptions.answered(edit self, id: Int, answer: Answer) -> Update<List
 // Reports that the server has ended a subscription unasked, which counts as refusing it. If a
 // command for the topic is unanswered, its answer still has to be reported.
 pub fn Subscriptions.revoked(edit self, topic: Topic) -> Update<Listener, Topic> {
+  claim never panics except [out_of_ids]
   claim @is_reported_by(result, old self)
   claim not @is_confirmed(topic) and @spares_others(old self, lost: topic)
   claim every other: Topic {
@@ -214,6 +225,7 @@ pub fn Subscriptions.revoked(edit self, topic: Topic) -> Update<Listener, Topic>
 // Forgets that the server refused to open or to close a topic, and asks again if that's still
 // needed. It does nothing for a topic that isn't among the refusals.
 pub fn Subscriptions.retry(edit self, topic: Topic) -> Update<Listener, Topic> {
+  claim never panics except [out_of_ids]
   claim @is_reported_by(result, old self)
   claim every listener: Listener {
     if @topic_of(listener) == topic { @status(listener) != :refused }
