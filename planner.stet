@@ -44,7 +44,7 @@ internal fn Planner.follow_up(edit self, topics: Set<Topic>) -> Update<Listener,
   proved require @is_settled_except(topics)
   claim @session.follows(old @session, result.commands) and @is_settled()
   claim @audience.follows(old @audience, result.notices) and names_each_once(result.notices)
-  claim @keeps_statuses(old self) and @has_cleared(topics, old self)
+  claim @keeps_statuses(old self) and @has_cleared(topics, old self) and @keeps_service(old self)
   claim every listener: Listener { @is_up_to_date(listener) }
 
   var changed = copy topics
@@ -100,7 +100,7 @@ internal fn Planner.settle(edit self, changed: Set<Topic>) -> List<Command<Topic
   proved require @indexes_all() and @index.has_all(changed)
   proved require @is_settled_except(changed)
   claim @session.follows(old @session, result) and @keeps_statuses(old self) and @is_settled()
-  claim @has_cleared(changed, old self)
+  claim @has_cleared(changed, old self) and @keeps_service(old self)
 
   affected = @index.covered_by_any(changed)
   subscribes = @open_missing(affected)
@@ -218,6 +218,13 @@ pub spec fn Planner.is_covered(self, topic: Topic) -> Bool {
   any wide: Topic { @session.is_confirmed(wide) and @index.covers(wide, topic) }
 }
 
+// Whether it's covered by a confirmed subscription that's wanted for its own sake.
+pub spec fn Planner.is_served(self, topic: Topic) -> Bool {
+  any wide: Topic {
+    @session.is_confirmed(wide) and @audience.wants(wide) and @index.covers(wide, topic)
+  }
+}
+
 pub spec fn Planner.due_status(self, topic: Topic) -> Status {
   if @is_covered(topic) { :live } else if @session.is_refused(topic) { :refused } else { :waiting }
 }
@@ -268,6 +275,15 @@ pub spec fn Planner.keeps_statuses(self, before: Planner<Listener, Topic>) -> Bo
   }
 }
 
+// Whether each wanted topic that was served `before` still is, and hasn't been asked for since.
+spec fn Planner.keeps_service(self, before: Planner<Listener, Topic>) -> Bool {
+  every topic: Topic {
+    if @audience.wants(topic) and before.is_served(topic) {
+      @is_served(topic) and @session.is_opening(topic) == before.session.is_opening(topic)
+    }
+  }
+}
+
 // Whether no command is due.
 pub spec fn Planner.is_settled(self) -> Bool {
   opaque
@@ -300,6 +316,7 @@ pub spec fn Planner.is_settled_except(self, changed: Set<Topic>) -> Bool {
 // Whether the statuses were kept, and no command has become due or topic left over since `before`.
 spec fn Planner.only_settles(self, before: Planner<Listener, Topic>) -> Bool {
   @keeps_statuses(before)
+    and @keeps_service(before)
     and (every topic: Topic {
       if @is_missing(topic) { before.is_missing(topic) }
     })

@@ -34,6 +34,9 @@ pub spec fn Subscriptions.covers(self, wide: Topic, narrow: Topic) -> Bool {
 // Whether some confirmed subscription covers a topic.
 pub spec fn Subscriptions.is_covered(self, topic: Topic) -> Bool { @planner.is_covered(topic) }
 
+// Whether one that some listener asked for does.
+internal spec fn Subscriptions.is_served(self, topic: Topic) -> Bool { @planner.is_served(topic) }
+
 spec fn Subscriptions.is_covered_without(self, topic: Topic, lost: Topic) -> Bool {
   any wide: Topic {
     wide != lost and @is_confirmed(wide) and @covers(wide, topic)
@@ -149,6 +152,7 @@ spec fn Subscriptions.is_reported_by(
   before: Subscriptions<Listener, Topic>,
 ) -> Bool {
   @has_issued(update.commands, before)
+    and @shares_subscriptions(update.commands)
     and @has_told(update.notices, before)
     and @hides_no_gap(update.notices, before)
     and @raises_no_false_alarm(update.notices, before)
@@ -173,6 +177,13 @@ spec fn Subscriptions.has_issued(
         before.unanswered(topic) == command or commands.has(command)
       }
     }
+}
+
+// No topic is asked for that another listener's confirmed subscription already covers.
+spec fn Subscriptions.shares_subscriptions(self, commands: [Command<Topic>]) -> Bool {
+  every command in commands {
+    command.action == :unsubscribe or not @is_served(command.topic)
+  }
 }
 
 // Every notice is true, and every listener with a new topic or status has one.

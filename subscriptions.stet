@@ -167,6 +167,17 @@ pub fn Subscriptions.answered(edit self, id: Int, answer: Answer) -> Update<List
     @has_moved_on(topic, from: if is_answered { after_answer(was, answer) } else { was })
   }
 
+  // An answer never undoes the work that's been done for a topic, so commands can't go in circles.
+  claim every topic: Topic {
+    if @is_wanted(topic) and (old self).is_served(topic) { @is_served(topic) }
+  }
+
+  claim every topic: Topic {
+    if @is_wanted(topic) and (old self).is_opening(topic) and @standing(topic) == :closing {
+      @is_served(topic)
+    }
+  }
+
   // It only confirms a subscribe that was accepted, or a subscription that the server wouldn't
   // close.
   claim every topic: Topic {
