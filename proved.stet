@@ -159,3 +159,63 @@ pub proof fn only_what_is_needed_stays(feeds: Subscriptions<Int, Int>, topic: In
 
   nothing_is_left_open(feeds, topic)
 }
+
+spec fn is_transitive(feeds: Subscriptions<Int, Int>) -> Bool {
+  every wide: Int {
+    every middle: Int {
+      every narrow: Int {
+        if feeds.covers(wide, middle) and feeds.covers(middle, narrow) {
+          feeds.covers(wide, narrow)
+        }
+      }
+    }
+  }
+}
+
+// If nothing stands refused and covering is transitive, then just the widest wanted topics are
+// open. Each open one is wanted, and no other open one covers it.
+pub proof fn only_the_widest_stay(feeds: Subscriptions<Int, Int>, topic: Int) {
+  require is_all_answered(feeds) and is_transitive(feeds) and feeds.is_confirmed(topic)
+  require every other: Int { not feeds.has_refusal(other) }
+  claim feeds.is_wanted(topic)
+  claim every other: Int {
+    if feeds.is_confirmed(other) and feeds.covers(other, topic) { other == topic }
+  }
+
+  prove every other: Int {
+    if feeds.is_wanted(other) { feeds.is_served(other) }
+  }
+
+  prove every other: Int {
+    if feeds.is_confirmed(other) { feeds.is_wanted(other) }
+  } by {
+    is_irreplaceable(feeds, other)
+  }
+
+  is_irreplaceable(feeds, topic)
+}
+
+// An open subscription covers some wanted topic for which no other could stand in.
+proof fn is_irreplaceable(feeds: Subscriptions<Int, Int>, topic: Int) {
+  require is_all_answered(feeds) and feeds.standing(topic) == :open
+  claim any narrow: Int {
+    feeds.is_wanted(narrow) and feeds.covers(topic, narrow) and every other: Int {
+      if other != topic and feeds.is_confirmed(other) and feeds.covers(other, narrow) {
+        feeds.is_wanted(topic) and not feeds.is_wanted(other)
+      }
+    }
+  }
+
+  prove every listener: Int { feeds.status(listener) != :waiting } by {
+    if feeds.topic_of(listener) is some(own) { everybody_is_served(feeds, listener, own) }
+  }
+
+  prove every narrow: Int { feeds.is_needed(narrow) == feeds.is_wanted(narrow) }
+  prove any narrow: Int {
+    feeds.is_needed(narrow) and feeds.covers(topic, narrow) and every other: Int {
+      if other != topic and feeds.is_confirmed(other) and feeds.covers(other, narrow) {
+        feeds.is_wanted(topic) and not feeds.is_wanted(other)
+      }
+    }
+  }
+}

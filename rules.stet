@@ -52,6 +52,11 @@ internal spec fn Subscriptions.is_wanted(self, topic: Topic) -> Bool {
   @planner.audience.wants(topic)
 }
 
+// Whether some listener has this topic, or keeps it as an old feed.
+internal spec fn Subscriptions.is_needed(self, topic: Topic) -> Bool {
+  @planner.audience.needs(topic)
+}
+
 // The topic that a listener is live on, or else the one that's kept open while it waits.
 pub spec fn Subscriptions.feed(self, listener: Listener) -> Topic? {
   @planner.audience.feed(listener)
