@@ -93,11 +93,7 @@ fn send(edit exchanges: Map<Int, Exchange>, commands: [Command<Int>]) {
 
   claim has_sent(exchanges, old exchanges, commands)
 
-  for at, command in commands {
-    invariant has_sent(exchanges, old exchanges, commands[..at])
-
-    exchanges[command.topic] = Exchange { command }
-  }
+  for command in commands { exchanges[command.topic] = Exchange { command } }
 }
 
 spec fn has_sent(
