@@ -94,6 +94,15 @@ test "when a wide topic is refused, the topics that waited for it get their own 
   expect said(feeds.connected()) == "+a ann:waiting cy:waiting"
 }
 
+test "wider topics that are refused and retried in turn don't keep a listener waiting" {
+  var feeds = live_on([])
+  for (name, topic) in [("ann", "a"), ("bo", "ab"), ("cy", "abc")] { _ = feeds.listen(name, topic) }
+  expect refuse(edit feeds, "a") == "+ab ann:refused"
+  expect said(feeds.retry("a")) == "+a ann:waiting"
+  expect refuse(edit feeds, "ab") == "+abc bo:refused"
+  expect accept(edit feeds, "abc") == "cy:live"
+}
+
 test "a wide subscription stays open for a listener whose own topic is refused" {
   var feeds = live_on([("ann", "ab"), ("bo", "a")])
   expect said(feeds.leave("bo")) == "+ab"
