@@ -74,6 +74,23 @@ pub spec fn Subscriptions.has_refusal(self, topic: Topic) -> Bool {
 
 spec fn Subscriptions.next_id(self) -> Int { @planner.session.next_id }
 
+// Each listener that still waits under a refused topic has come closer to its feed: a command is
+// unanswered for its own topic, or for one over it that's strictly narrower than the refused one.
+spec fn Subscriptions.has_narrowed_waits(self, refused: Topic) -> Bool {
+  every listener: Listener {
+    if @status(listener) == :waiting
+        and @topic_of(listener) is some(own)
+        and @covers(refused, own) {
+      @unanswered(own) is not none or any middle: Topic {
+        @is_opening(middle)
+          and @covers(middle, own)
+          and @covers(refused, middle)
+          and not @covers(middle, refused)
+      }
+    }
+  }
+}
+
 // The rest compare the state after a call with the state before it.
 
 // A live listener that keeps its topic stays live, and one that's waiting keeps its old feed.

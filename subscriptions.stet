@@ -201,6 +201,14 @@ pub fn Subscriptions.answered(edit self, id: Int, answer: Answer) -> Update<List
     }
   }
 
+  // Any other answer to a subscribe brings them closer, so they can't be passed back and forth.
+  claim every wide: Topic {
+    if (old self).unanswered(wide)?.id == id
+        and after_answer((old self).standing(wide), answer) == :refused {
+      @has_narrowed_waits(wide)
+    }
+  }
+
   topic = @planner.session.answer(id, answer) else return Update {}
   prove every other: Topic {
     if (old @planner).is_covered(other) { @planner.is_covered(other) }
@@ -217,6 +225,7 @@ pub fn Subscriptions.revoked(edit self, topic: Topic) -> Update<Listener, Topic>
   claim never panics except [out_of_ids]
   claim @is_reported_by(result, old self)
   claim not @is_confirmed(topic) and @spares_others(old self, lost: topic)
+  claim if (old self).is_confirmed(topic) { @has_narrowed_waits(topic) }
   claim every other: Topic {
     was = (old self).standing(other)
     @has_moved_on(other, from: if other == topic { after_revocation(was) } else { was })

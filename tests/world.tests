@@ -343,3 +343,35 @@ test "the rules hold through long runs" (seed: u64) {
     }
   }
 }
+
+// The server answers all that it's been sent so far, and only lets these topics be opened. After
+// each answer the app retries what's refused, and a listener other than 0 may change its mind.
+fn World.run_busy_round_trip(edit self, allowed: [Int], edit rng: random.Rng) {
+  sent = copy (@link else panic("it has connected")).requests
+  for command in sent {
+    is_allowed = command.action == :unsubscribe or allowed.has(command.topic)
+    @run(:carry_out(0, if is_allowed { :accepted } else { :refused }))
+    @run(:deliver(0))
+    for topic in @feeds.refusals() { @run(:retry(topic)) }
+    match rng.below(4) {
+      0 | 1 => @run(:listen(1 + rng.below(4), rng.below(8)))
+      2 => @run(:leave(1 + rng.below(4)))
+      else => {}
+    }
+  }
+}
+
+test "a listener whose topic is allowed gets its feed, however busy the others are" (seed: u64) {
+  var rng = random.new(seed)
+  all_cover_each_other = Relation.any_pairs(u64.max_value())
+  for relation in [Relation.subsets, all_cover_each_other] {
+    var world = World.new(relation)
+    for listener in reverse 0..5 { world.run(:listen(listener, rng.below(8))) }
+    world.run(:connect)
+
+    // That's long enough to try every topic, one after another.
+    allowed = [world.views[0].topic, rng.below(8)]
+    for _ in 0..8 { world.run_busy_round_trip(allowed, edit rng) }
+    expect world.views[0].status == :live
+  }
+}
