@@ -22,7 +22,8 @@
 
 ## Other rules
 - A listener under a wider topic that's wanted and still opening waits for that, and gets its own
-  subscription only if that's refused or given up.
+  subscription only if that's refused or given up. When a topic over it is refused or revoked, it
+  only goes on waiting for one that's strictly narrower than that.
 - A listener whose own topic is refused stays live while a wider subscription covers it, and that
   one is kept open for it. Other topics under it still get their own, so they may see duplicates.
 - A refused subscribe is forgotten when the topic's last listener leaves, so the next one asks again.

@@ -1,5 +1,5 @@
-// Remembers which of the topics in use cover which, so that the app's test is only asked about a
-// topic when it comes into use. The lookups that need their topics to be in use are internal, so
+// Remembers which of the topics in use cover which, so that a topic is only tested against all the
+// others when it comes into use. The lookups that need their topics to be in use are internal, so
 // that an importer's release doesn't have to prove that again.
 
 type Links<Topic: Key + Copy + Owned> = Map<Topic, Set<Topic>>

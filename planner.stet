@@ -46,11 +46,15 @@ internal fn Planner.follow_up(edit self, topics: Set<Topic>) -> Update<Listener,
   claim @audience.follows(old @audience, result.notices) and names_each_once(result.notices)
   claim @keeps_statuses(old self) and @has_cleared(topics, old self) and @keeps_service(old self)
   claim every listener: Listener { @is_up_to_date(listener) }
+  claim every topic in topics {
+    if (old @session).is_refused(topic) { @strands_none(topic) }
+  }
 
+  refused = topics.filter(topic => @session.is_refused(topic))
   var changed = copy topics
   notices = @announce(@index.covered_by_any(topics), edit changed)
   proof effects_are_local(old self, self, topics, changed)
-  Update { commands: @settle(changed), notices }
+  Update { commands: @settle(changed, refused), notices }
 }
 
 fn Planner.announce(
@@ -95,42 +99,55 @@ fn Planner.announce(
 
 // Makes the commands that are due, after a change in whether these topics are needed or in where
 // they stand with the server. Only the topics that they cover can have lost a subscription to rely
-// on, and only the subscriptions that cover one of those can have become surplus.
-internal fn Planner.settle(edit self, changed: Set<Topic>) -> List<Command<Topic>> {
+// on, and only the subscriptions that cover one of those can have become surplus. `refused`
+// has the topics that the server has just refused or revoked.
+internal fn Planner.settle(
+  edit self,
+  changed: Set<Topic>,
+  refused: Set<Topic> = Set(),
+) -> List<Command<Topic>> {
   proved require @indexes_all() and @index.has_all(changed)
-  proved require @is_settled_except(changed)
+  proved require @is_settled_except(changed) and every topic in refused { changed.has(topic) }
   claim @session.follows(old @session, result) and @keeps_statuses(old self) and @is_settled()
   claim @has_cleared(changed, old self) and @keeps_service(old self)
+  claim every topic in refused { @strands_none(topic) }
 
   affected = @index.covered_by_any(changed)
-  subscribes = @open_missing(affected)
+  subscribes = @open_missing(affected, refused)
   unsubscribes = @close_surplus(@index.covering_any(affected))
   @forget_unused(changed)
   subscribes + unsubscribes
 }
 
 // The widest go first, so that the topics which they cover need no subscription of their own.
-fn Planner.open_missing(edit self, topics: Set<Topic>) -> List<Command<Topic>> {
+fn Planner.open_missing(
+  edit self,
+  topics: Set<Topic>,
+  refused: Set<Topic>,
+) -> List<Command<Topic>> {
   proved require @indexes_all() and @index.has_all(topics)
   claim @session.follows(old @session, result) and @only_settles(old self)
-  claim every topic in topics { not @is_missing(topic) }
+  claim every topic in topics { not @is_due(topic, refused) }
 
   var commands = List<Command<Topic>>()
   ordered = @index.widest_first(topics)
   for at, topic in ordered {
     invariant @session.follows(old @session, commands) and @only_settles(old self)
-    invariant every done in ordered[..at] { not @is_missing(done) }
+    invariant every done in ordered[..at] { not @is_due(done, refused) }
 
-    if @should_open(topic) { commands.push(@open(topic)) }
+    if @should_open(topic) or refused.any(lost => @should_stop_waiting(topic, lost)) {
+      commands.push(@open(topic))
+    }
   }
 
   commands
 }
 
 fn Planner.open(edit self, topic: Topic) -> Command<Topic> {
-  proved require @indexes_all() and @is_missing(topic)
+  proved require @indexes_all() and @audience.wants(topic) and @session.can_subscribe(topic)
+  proved require not @is_served(topic)
   claim @session.follows(old @session, [result]) and @only_settles(old self)
-  claim not @is_missing(topic)
+  claim @session.is_opening(topic)
 
   @session.subscribe(topic)
 }
@@ -185,6 +202,24 @@ fn Planner.should_open(self, topic: Topic) -> Bool {
     and not @index.covering(topic).any(wide => @can_rely_on(wide))
 }
 
+fn Planner.should_stop_waiting(self, topic: Topic, refused: Topic) -> Bool {
+  proved require @indexes_all()
+  claim result == @is_stranded(topic, refused)
+
+  @audience.wants(topic)
+    and @session.can_subscribe(topic)
+    and @index.covers(refused, topic)
+    and not @index.covering(topic).any(wide => @can_fall_back_on(wide, refused))
+}
+
+// A topic under one that's refused only goes on waiting for a strictly narrower one. Otherwise two
+// that were refused and asked for in turn would keep it waiting for ever.
+fn Planner.can_fall_back_on(self, topic: Topic, refused: Topic) -> Bool {
+  @can_rely_on(topic)
+    and (@session.is_confirmed(topic)
+      or (@index.covers(refused, topic) and not @index.covers(topic, refused)))
+}
+
 // A subscription that isn't wanted for its own sake is on its way out, and needs replacements.
 fn Planner.can_rely_on(self, topic: Topic) -> Bool {
   @audience.wants(topic) and (@session.is_confirmed(topic) or @session.is_opening(topic))
@@ -233,6 +268,27 @@ pub spec fn Planner.is_missing(self, topic: Topic) -> Bool {
   @audience.wants(topic)
     and @session.can_subscribe(topic)
     and not any wide: Topic { @index.covers(wide, topic) and @can_rely_on(wide) }
+}
+
+// Whether a topic has to be asked for, given that these have just been refused.
+spec fn Planner.is_due(self, topic: Topic, refused: Set<Topic>) -> Bool {
+  @is_missing(topic) or any lost in refused { @is_stranded(topic, lost) }
+}
+
+// Whether a topic under a refused one has nothing to fall back on, and hasn't been asked for.
+spec fn Planner.is_stranded(self, topic: Topic, refused: Topic) -> Bool {
+  @audience.wants(topic)
+    and @session.can_subscribe(topic)
+    and @index.covers(refused, topic)
+    and not any wide: Topic {
+      @index.covers(wide, topic) and @can_fall_back_on(wide, refused)
+    }
+}
+
+pub spec fn Planner.strands_none(self, refused: Topic) -> Bool {
+  opaque
+
+  every topic: Topic { not @is_stranded(topic, refused) }
 }
 
 pub spec fn Planner.is_surplus(self, topic: Topic) -> Bool {
@@ -319,6 +375,11 @@ spec fn Planner.only_settles(self, before: Planner<Listener, Topic>) -> Bool {
     and @keeps_service(before)
     and (every topic: Topic {
       if @is_missing(topic) { before.is_missing(topic) }
+    })
+    and (every topic: Topic {
+      every refused: Topic {
+        if @is_stranded(topic, refused) { before.is_stranded(topic, refused) }
+      }
     })
     and (every topic: Topic {
       if @is_surplus(topic) { before.is_surplus(topic) }

@@ -77,6 +77,8 @@ spec fn Subscriptions.next_id(self) -> Int { @planner.session.next_id }
 // Each listener that still waits under a refused topic has come closer to its feed: a command is
 // unanswered for its own topic, or for one over it that's strictly narrower than the refused one.
 spec fn Subscriptions.has_narrowed_waits(self, refused: Topic) -> Bool {
+  opaque
+
   every listener: Listener {
     if @status(listener) == :waiting
         and @topic_of(listener) is some(own)

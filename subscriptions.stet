@@ -5,7 +5,7 @@
 
 pub module
 
-part rules, standings
+part rules, standings, proofs/waiting
 
 import ./audience { Audience }
 import ./cover_index { CoverIndex }
@@ -210,13 +210,16 @@ pub fn Subscriptions.answered(edit self, id: Int, answer: Answer) -> Update<List
   }
 
   topic = @planner.session.answer(id, answer) else return Update {}
+  spec asked = topic
   prove every other: Topic {
     if (old @planner).is_covered(other) { @planner.is_covered(other) }
   }
 
   changed = Set.of([topic])
   proof planner.effects_are_local(old @planner, @planner, changed, changed)
-  @planner.follow_up(changed)
+  update = @planner.follow_up(changed)
+  proof waits_have_narrowed(self, asked)
+  update
 }
 
 // Reports that the server has ended a subscription unasked, which counts as refusing it. If a
@@ -239,7 +242,9 @@ pub fn Subscriptions.revoked(edit self, topic: Topic) -> Update<Listener, Topic>
 
   changed = Set.of([topic])
   proof planner.effects_are_local(old @planner, @planner, changed, changed)
-  @planner.follow_up(changed)
+  update = @planner.follow_up(changed)
+  proof waits_have_narrowed(self, topic)
+  update
 }
 
 // Forgets that the server refused to open or to close a topic, and asks again if that's still
