@@ -1,7 +1,8 @@
 // Replaces one wide subscription with very many, and checks that the work doesn't grow with the
-// square of their number.
+// square of their number, in whatever order the server answers and the listeners leave.
 
-import subscriptions { Subscriptions }
+import random
+import subscriptions { Answer, Subscriptions }
 
 const topic_count = 40_000
 const everything = -1
@@ -21,13 +22,69 @@ fn all_on_one_subscription() -> Feeds {
   feeds
 }
 
-fn main() {
-  var feeds = all_on_one_subscription()
-  start = Clock.monotonic()
-  for done, command in feeds.leave(everything).commands {
-    _ = feeds.answered(command.id, :accepted)
-    if Clock.monotonic() - start > time_limit { panic("out of time after {done} answers") }
+type Order = first_to_last | last_to_first | from_both_ends | shuffled
+
+fn topics_in(order: Order) -> List<Int> {
+  var topics = List.filled_by(topic_count, topic => topic)
+  var rng = random.new(1)
+  match order {
+    :first_to_last => {}
+    :last_to_first => topics.reverse()
+    :from_both_ends => topics.sort_by_int(topic => min(topic, topic_count - topic))
+    :shuffled => rng.shuffle(edit topics)
   }
 
-  if feeds.unanswered(everything) is none { panic("the wide subscription wasn't closed") }
+  topics
+}
+
+fn reply(edit feeds: Feeds, topic: Int, answer: Answer) {
+  command = feeds.unanswered(topic) else panic("no command for {topic} is unanswered")
+  _ = feeds.answered(command.id, answer)
+}
+
+fn each_in_time(title: Str, order: Order, work: fn(Int)) {
+  start = Clock.monotonic()
+  for done, topic in topics_in(order) {
+    work(topic)
+    if Clock.monotonic() - start > time_limit {
+      Console.print("{title}, {order.name}: only {done} topics in {time_limit}")
+      panic("out of time")
+    }
+  }
+
+  Console.print("{title}, {order.name}: {(Clock.monotonic() - start).ms()} ms")
+}
+
+fn narrow(take feeds: Feeds, order: Order) {
+  _ = feeds.leave(everything)
+  each_in_time("accept", order, topic => reply(edit feeds, topic, :accepted))
+  reply(edit feeds, everything, :accepted)
+}
+
+// The wide subscription has to stay open for the refused topic, while all the others come and go.
+fn narrow_with_refusal(take feeds: Feeds, order: Order, refused: Int) {
+  _ = feeds.leave(everything)
+  each_in_time("accept all but {refused}", order, topic => {
+    reply(edit feeds, topic, if topic == refused { :refused } else { :accepted })
+  })
+
+  each_in_time("leave all but {refused}", order, topic => {
+    if topic == refused { return }
+    _ = feeds.leave(topic)
+    reply(edit feeds, topic, :accepted)
+  })
+
+  if feeds.status(refused) != :live { panic("the wide subscription was closed too soon") }
+  _ = feeds.leave(refused)
+  reply(edit feeds, everything, :accepted)
+}
+
+fn main() {
+  feeds = all_on_one_subscription()
+  for order in Order.all {
+    narrow(copy feeds, order)
+    for refused in [0, topic_count / 2, topic_count - 1] {
+      narrow_with_refusal(copy feeds, order, refused)
+    }
+  }
 }
