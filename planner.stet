@@ -20,6 +20,9 @@ pub data Planner<Listener: Key + Copy + Owned, Topic: Key + Copy + Owned> {
   index: CoverIndex<Topic>,
   session: Session<Topic>,
   audience: Audience<Listener, Topic>,
+  // Where find_dependent starts for each topic. It only saves time: without it, each answer while a
+  // wide subscription is being replaced would go over all the replacements so far.
+  bookmarks: Map<Topic, Size> = Map(),
 }
 
 // The status that a topic's listeners should have.
@@ -164,7 +167,12 @@ fn Planner.close_surplus(edit self, topics: Set<Topic>) -> List<Command<Topic>> 
     invariant @session.follows(old @session, commands) and @only_settles(old self)
     invariant every done in ordered[..at] { not @is_surplus(done) }
 
-    if @should_close(topic) { commands.push(@close(topic)) }
+    if not @session.can_unsubscribe(topic) { continue }
+    if @find_dependent(topic) is some(position) {
+      @bookmarks[topic] = position
+    } else {
+      commands.push(@close(topic))
+    }
   }
 
   commands
@@ -189,7 +197,10 @@ fn Planner.forget_unused(edit self, topics: Set<Topic>) {
 
     if @audience.wants(topic) { continue }
     if @session.is_refused(topic) { @session.forget_refusal(topic) }
-    if @session.is_closed(topic) and not @audience.needs(topic) { @index.remove(topic) }
+    if @session.is_closed(topic) and not @audience.needs(topic) {
+      @index.remove(topic)
+      @bookmarks.swap_remove(topic)
+    }
   }
 }
 
@@ -225,14 +236,41 @@ fn Planner.can_rely_on(self, topic: Topic) -> Bool {
   @audience.wants(topic) and (@session.is_confirmed(topic) or @session.is_opening(topic))
 }
 
-// A subscription is closed once each needed topic that it covers has a confirmed replacement.
-fn Planner.should_close(self, topic: Topic) -> Bool {
-  proved require @indexes_all()
-  claim result == @is_surplus(topic)
+// A subscription is closed once each needed topic that it covers has a confirmed replacement. This
+// finds the position of one that hasn't, going round from where the last was found.
+fn Planner.find_dependent(self, topic: Topic) -> Size? {
+  proved require @indexes_all() and @session.can_unsubscribe(topic)
+  claim (result is none) == @is_surplus(topic)
 
-  @session.can_unsubscribe(topic) and @index.covered_by(topic).all(narrow => {
-    not @audience.needs(narrow) or @index.covering(narrow).any(other => @can_replace(other, topic))
-  })
+  covered = @index.covered_by(topic)
+
+  // Topics may have gone out of use since then.
+  start = min(@bookmarks.get(topic) else 0, max(covered.size - 1, 0))
+  for at in start..covered.size {
+    invariant every done in start..at { not @depends_on(covered.key_at(done), topic) }
+
+    if @keeps_open(covered.key_at(at), topic) { return at }
+  }
+
+  for at in 0..start {
+    invariant every done in 0..at { not @depends_on(covered.key_at(done), topic) }
+
+    if @keeps_open(covered.key_at(at), topic) { return at }
+  }
+
+  prove every at in 0..covered.size { not @depends_on(covered.key_at(at), topic) }
+  prove every narrow in covered { not @depends_on(narrow, topic) } by {
+    prove covered.position(narrow) is some(at) and covered.key_at(at) == narrow
+  }
+
+  none
+}
+
+fn Planner.keeps_open(self, narrow: Topic, topic: Topic) -> Bool {
+  proved require @indexes_all()
+  claim result == @depends_on(narrow, topic)
+
+  @audience.needs(narrow) and not @index.covering(narrow).any(other => @can_replace(other, topic))
 }
 
 // A subscription that's wanted isn't given up for one that isn't, or it would be opened again.
@@ -297,6 +335,11 @@ pub spec fn Planner.is_surplus(self, topic: Topic) -> Bool {
       any other: Topic { @index.covers(other, narrow) and @can_replace(other, topic) }
     }
   }
+}
+
+spec fn Planner.depends_on(self, narrow: Topic, topic: Topic) -> Bool {
+  @audience.needs(narrow)
+    and not any other: Topic { @index.covers(other, narrow) and @can_replace(other, topic) }
 }
 
 // Whether a refusal, or a place in the index, is being kept for a topic that concerns nobody.

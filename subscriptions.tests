@@ -217,7 +217,7 @@ test "nothing is kept once every listener has left and the server has agreed" (s
     while feeds.unanswered(prefix.name) is not none { _ = accept(edit feeds, prefix.name) }
   }
 
-  expect feeds.planner.index.topics() == []
+  expect feeds.planner.index.topics() == [] and feeds.planner.bookmarks.is_empty()
 }
 
 fn always_covers(_wide: Text, _narrow: Text) -> Bool { true }
