@@ -106,6 +106,11 @@ pub fn revocation_lasts(edit feeds: Subscriptions<Int, Int>, topic: Int, later: 
   false
 }
 
+// The claims share the planner's test of whether a topic is wanted, so this says what that means.
+pub proof fn wanted_means_listened_to(feeds: Subscriptions<Int, Int>, topic: Int) {
+  claim feeds.is_wanted(topic) == any listener: Int { feeds.topic_of(listener) == topic }
+}
+
 // While there's a connection, a listener only waits if a command that bears on it is unanswered.
 pub proof fn nobody_is_forgotten(feeds: Subscriptions<Int, Int>, listener: Int, topic: Int) {
   require feeds.is_connected()
