@@ -10,7 +10,7 @@ pub type Status = waiting | live | refused
 pub table News | status: Status {
   // It isn't live yet, or its refused topic will be tried again.
   waiting      | :waiting
-  // It's live on this topic for the first time.
+  // It's live for the first time since it asked for this topic.
   live         | :live
   // It was live, and may miss something from now on.
   interrupted  | :waiting

@@ -88,7 +88,8 @@ pub fn Subscriptions.status(self, listener: Listener) -> Status? {
 }
 
 // Finds the command that a reply is for, if the server's replies name a topic and not an id. It
-// can't tell which connection a reply came from, so only look up those from the current one.
+// can't tell which connection a reply came from, or that it's a repeat, so only look up those from
+// the current one, and each just once.
 pub fn Subscriptions.unanswered(self, topic: Topic) -> Command<Topic>? {
   claim never panics
 
