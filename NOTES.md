@@ -1,25 +1,7 @@
 # Notes
 
 ## Open questions
-- **What does a refused unsubscribe mean?** SPEC.md doesn't say. We take it that the server changed
-  nothing, so the subscription counts as confirmed again.
-- **When is a refused command sent again?** SPEC.md gives no timers, so only when the app asks, or
-  on the next connection.
-- **Is a listener that changes its own topic "already live"?** Not for the new topic, unless a
-  confirmed subscription covers that. But its old feed stays open while it waits. It isn't told if
-  that feed is lost meanwhile, and loses it if the new topic is refused. We could instead tell it
-  `:resumed` after such a gap, and leave it on its old topic after a refusal.
-- **Can a server repeat a revocation, or send it out of order?** We take it that it can't. If it
-  does, the topic's next subscription counts as refused, and stays open on the server until the
-  connection ends. Telling them apart needs `revoked` to take the subscribe's id, which not every
-  server gives. Or we could unsubscribe after every revocation, at the cost of a command each.
-- **Should a reconnect restore a wider subscription that nobody wants any more?** We don't. So a
-  listener that was only live through it, with its own topic refused, ends up refused. We could
-  instead ask for the wider topic again, though no listener has it.
-- **Can `covers` go one way round a ring,** with a over b, b over c and c over a, and none the other
-  way? It's accepted. But if all three are refused, and retried faster than the server answers, a
-  listener under all three can wait for ever. We could instead ask for every topic under a refused
-  one at once, which would send far more than the covering set.
+None.
 
 ## Rules that must always hold
 1. I'm only called live while a subscription that the server confirmed, on this connection, covers
@@ -32,8 +14,15 @@
    own topic.
 6. Once the server has answered everything, no subscription is open that nobody needs, unless the
    server refused to close it.
+7. While I stay live on a topic, I get each message under it exactly once, however the subscriptions
+   widen or narrow.
+8. I never get a message that I didn't ask for, or any after I leave.
+9. If a subscription that feeds me while I'm live is reported to have lost messages, I'm told.
 
 ## Other rules
+### Subscriptions
+- A refused unsubscribe changed nothing, so the subscription counts as confirmed again.
+- A refused command is only sent again when the app asks, or on the next connection.
 - A listener under a wider topic that's wanted and still opening waits for that, and gets its own
   subscription only if that's refused or given up. When a topic over it is refused or revoked, it
   only goes on waiting for one that's strictly narrower than that.
@@ -42,7 +31,31 @@
 - A refused subscribe is forgotten when the topic's last listener leaves, so the next one asks again.
 - Of two wanted topics that cover each other, only one is subscribed to.
 - `connected()` with a connection up counts as losing that one first.
+- A reconnect restores what listeners want, and not a wider topic that nobody has. So a listener
+  that was only live through one, with its own topic refused, ends up refused.
 - A listener that changes its topic starts afresh: it's told `:live` there, and never `:resumed`.
-  Its old feed is given up once it's live or refused. A reconnect doesn't restore that feed, but any
-  subscription that comes to cover it is kept open until then.
+  Its old feed stays open while it waits, and is given up once it's live or refused. It isn't told
+  if that feed is lost meanwhile. A reconnect doesn't restore that feed, but any subscription that
+  comes to cover it is kept open until then.
 - The order of the notices in one update is repeatable, but means nothing.
+
+### Messages
+- A message is for each live listener whose topic covers the message's. It's also for a waiting one
+  whose old topic does, if a confirmed subscription covers that old topic.
+- Each of those gets one copy, through a subscription that covers the topic that it's listening
+  under. If no subscription is named, they all get it.
+- A subscription whose unsubscribe is unanswered is still sending, but makes nobody live. A copy
+  through one that's unknown, not yet accepted, revoked or closed goes to nobody.
+- A join, a leave, a change of topic or a retry between two copies costs nobody else a message, and
+  gives nobody else two. A listener that joins or changes topic then gets at most one of the
+  remaining copies. Keeping an old feed counts as staying.
+- Each report of a loss on a subscription that's confirmed or still sending tells `:missed` to the
+  live listeners whose topics it covers. It tells nobody else, and changes nothing.
+- A message about a topic that some listener has never calls `covers`, and isn't slowed by listeners
+  or topics that don't cover it. Any other tests each topic in use at most once. None is remembered.
+
+### Limits
+- A server mustn't repeat a revocation, or send it out of order. If it does, the topic's next
+  subscription counts as refused, and stays open on the server until the connection ends.
+- `covers` may go one way round a ring, with a over b, b over c and c over a. But if all three are
+  refused, and retried faster than the server answers, a listener under all three can wait for ever.
