@@ -18,6 +18,8 @@ pub table News | status: Status {
   resumed      | :live
   // It isn't live, and may miss everything until its topic is tried again or a wider one opens.
   refused      | :refused
+  // It's still live, but a subscription that covers its topic has dropped messages.
+  missed       | :live
 }
 
 pub data Notice<Listener, Topic> { listener: Listener, topic: Topic, news: News }
@@ -51,6 +53,18 @@ pub fn Audience.wants(self, topic: Topic) -> Bool { @interests.has_topic(topic) 
 
 // Whether a subscription that covers this topic is of use to anybody.
 pub fn Audience.needs(self, topic: Topic) -> Bool { @wants(topic) or @handovers.has_topic(topic) }
+
+// Returns a notice for each live listener on these topics, and remembers nothing of it.
+pub fn Audience.tell_of_loss(self, topics: Set<Topic>) -> List<Notice<Listener, Topic>> {
+  var notices = List<Notice<Listener, Topic>>()
+  for topic in topics {
+    for listener in @interests.listeners_of(topic) {
+      if @status(listener) == :live { notices.push(Notice { listener, topic, news: :missed }) }
+    }
+  }
+
+  notices
+}
 
 // The methods below add each topic to `changed` that they make wanted, unwanted or unneeded.
 

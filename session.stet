@@ -102,6 +102,16 @@ pub fn Session.is_confirmed(self, topic: Topic) -> Bool {
   @phases.get(topic) is some(:open | :stuck)
 }
 
+// A subscription goes on sending until its unsubscribe is accepted. So only the server or the
+// network can change this, and never a listener.
+pub fn Session.is_sending(self, topic: Topic) -> Bool {
+  match @phases.get(topic) {
+    some(:open | :stuck) => true
+    some(:awaiting(request)) => request.action == :unsubscribe and not request.is_revoked
+    some(:refused) | none => false
+  }
+}
+
 pub fn Session.is_opening(self, topic: Topic) -> Bool {
   @phases.get(topic) is some(:awaiting(Request { action: :subscribe, is_revoked: false, .. }))
 }

@@ -105,6 +105,13 @@ pub fn Subscriptions.refusals(self) -> List<Topic> {
   @planner.index.topics().filter(topic => @planner.session.has_refusal(topic))
 }
 
+// Reports that a subscription has dropped messages. If it's still sending, each live listener whose
+// topic it covers is told `missed`. Nothing else changes.
+pub fn Subscriptions.lost_messages(self, subscription: Topic) -> Update<Listener, Topic> {
+  if not @planner.session.is_sending(subscription) { return Update {} }
+  Update { notices: @planner.audience.tell_of_loss(@planner.index.covered_by(subscription)) }
+}
+
 // Gives a listener a topic, in place of any that it had. It gets a notice at once, unless it
 // already had this topic. If it was live and has to wait, its old feed stays open until the wait
 // ends.

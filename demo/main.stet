@@ -25,6 +25,7 @@ table describe(news: News) -> Str {
   :interrupted => "is out of date"
   :resumed     => "is live again, so reload what you missed"
   :refused     => "isn't available"
+  :missed      => "has a gap, so reload it"
 }
 
 // The server answers all that it's been sent, and refuses anything about bonds.

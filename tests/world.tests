@@ -217,6 +217,7 @@ fn World.hear(edit self, notice: Notice<Int, Int>) {
     :interrupted => expect view.status == :live
     :waiting => expect view.status != :live
     :refused => expect view.status != :refused
+    :missed => panic("no loss was reported")
   }
 
   view.status = notice.news.status
