@@ -24,6 +24,9 @@ pub table News | status: Status {
 
 pub data Notice<Listener, Topic> { listener: Listener, topic: Topic, news: News }
 
+// Somebody to hand a message to, and the topic that it's listening under.
+pub data Recipient<Listener, Topic> { listener: Listener, topic: Topic }
+
 pub data Told { status: Status, has_been_live: Bool }
 
 pub type Audience<Listener: Key + Copy + Owned, Topic: Key + Copy + Owned> {
@@ -53,6 +56,18 @@ pub fn Audience.wants(self, topic: Topic) -> Bool { @interests.has_topic(topic) 
 
 // Whether a subscription that covers this topic is of use to anybody.
 pub fn Audience.needs(self, topic: Topic) -> Bool { @wants(topic) or @handovers.has_topic(topic) }
+
+// The listeners that have one of these topics, or keep it as an old feed.
+pub fn Audience.recipients(self, topics: [Topic]) -> List<Recipient<Listener, Topic>> {
+  var found = List<Recipient<Listener, Topic>>()
+  for topic in topics {
+    for listener in @interests.listeners_of(topic) + @handovers.listeners_of(topic) {
+      found.push(Recipient { listener, topic })
+    }
+  }
+
+  found
+}
 
 // Returns a notice for each live listener on these topics, and remembers nothing of it.
 pub fn Audience.tell_of_loss(self, topics: Set<Topic>) -> List<Notice<Listener, Topic>> {

@@ -58,6 +58,12 @@ internal fn CoverIndex.covering(self, topic: Topic) -> read Set<Topic> {
   @wider[topic]
 }
 
+// The topics in use that cover any topic at all. They're only tested if that one isn't in use.
+pub fn CoverIndex.find_covering(self, topic: Topic) -> List<Topic> {
+  if @has(topic) { return @covering(topic).keys() }
+  @wider.filter_map((wide, _) => if @covers(wide, topic) { wide } else { none })
+}
+
 // The topics that this one covers, including itself.
 internal fn CoverIndex.covered_by(self, topic: Topic) -> read Set<Topic> {
   proved require @has(topic)

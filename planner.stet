@@ -1,9 +1,9 @@
 // Decides what to tell the listeners, and which subscriptions to open and to close. Each rule looks
 // only at a topic's neighbors in the index, so a change costs nothing for unrelated topics.
 
-part proofs/locality
+part carriers, proofs/locality
 
-import ./audience { Audience, Notice, Status, names_each_once }
+import ./audience { Audience, Notice, Recipient, Status, names_each_once }
 import ./cover_index { CoverIndex }
 import ./session { Command, Session }
 
@@ -23,6 +23,8 @@ pub data Planner<Listener: Key + Copy + Owned, Topic: Key + Copy + Owned> {
   // Where find_dependent starts for each topic. It only saves time: without it, each answer while a
   // wide subscription is being replaced would go over all the replacements so far.
   bookmarks: Map<Topic, Size> = Map(),
+  // The subscription whose copies go to each topic's listeners. See carriers.stet.
+  carriers: Map<Topic, Topic> = Map(),
 }
 
 // The status that a topic's listeners should have.
@@ -94,7 +96,9 @@ fn Planner.announce(
       }
     }
 
-    notices.append(@audience.tell(topic, @status_of(topic), edit changed))
+    status = @status_of(topic)
+    @update_carrier(topic, status)
+    notices.append(@audience.tell(topic, status, edit changed))
   }
 
   notices
@@ -200,6 +204,7 @@ fn Planner.forget_unused(edit self, topics: Set<Topic>) {
     if @session.is_closed(topic) and not @audience.needs(topic) {
       @index.remove(topic)
       @bookmarks.swap_remove(topic)
+      @carriers.swap_remove(topic)
     }
   }
 }

@@ -17,6 +17,7 @@ pub type Answer = session.Answer
 pub type Command<Topic> = session.Command<Topic>
 pub type News = audience.News
 pub type Notice<Listener, Topic> = audience.Notice<Listener, Topic>
+pub type Recipient<Listener, Topic> = audience.Recipient<Listener, Topic>
 pub type Status = audience.Status
 pub type Update<Listener, Topic> = planner.Update<Listener, Topic>
 
@@ -105,6 +106,16 @@ pub fn Subscriptions.refusals(self) -> List<Topic> {
   @planner.index.topics().filter(topic => @planner.session.has_refusal(topic))
 }
 
+// The listeners to hand one copy of a message to. `through` is the subscription that the copy came
+// through. Only leave it out if the server sends a single copy, however many subscriptions match.
+pub fn Subscriptions.recipients(
+  self,
+  about: Topic,
+  through: Topic? = none,
+) -> List<Recipient<Listener, Topic>> {
+  @planner.recipients(about, through)
+}
+
 // Reports that a subscription has dropped messages. If it's still sending, each live listener whose
 // topic it covers is told `missed`. Nothing else changes.
 pub fn Subscriptions.lost_messages(self, subscription: Topic) -> Update<Listener, Topic> {
@@ -128,7 +139,9 @@ pub fn Subscriptions.listen(
 
   @planner.index.add(topic)
   var changed = Set<Topic>()
-  notice = @planner.audience.join(listener, topic, @planner.status_of(topic), edit changed)
+  status = @planner.status_of(topic)
+  @planner.update_carrier(topic, status)
+  notice = @planner.audience.join(listener, topic, status, edit changed)
   proof planner.effects_are_local(old @planner, @planner, Set(), changed)
   Update { commands: @planner.settle(changed), notices: [notice] }
 }

@@ -218,6 +218,7 @@ test "nothing is kept once every listener has left and the server has agreed" (s
   }
 
   expect feeds.planner.index.topics() == [] and feeds.planner.bookmarks.is_empty()
+  expect feeds.planner.carriers.is_empty()
 }
 
 fn always_covers(_wide: Text, _narrow: Text) -> Bool { true }

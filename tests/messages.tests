@@ -30,6 +30,101 @@ fn just_widened() -> Feeds {
   feeds
 }
 
+// Who gets these copies of one message, as in "board:fx/ chart:fx/eur".
+fn handed(feeds: Feeds, about: Text, copies: [Text?]) -> Text {
+  recipients = copies.flat_map(through => feeds.recipients(about, through))
+  recipients.map(recipient => "{recipient.listener}:{recipient.topic}").sorted().join(" ")
+}
+
+test "a message goes to the live listeners whose topics cover it" {
+  var feeds = live_on([])
+  for (listener, topic) in [("board", "fx/"), ("chart", "fx/eur"), ("ticker", "fx/gbp")] {
+    _ = feeds.listen(listener, topic)
+  }
+
+  through: Text? = each(some("fx/"), none)
+  expect handed(feeds, "fx/eur", [through]) == ""
+  reply(edit feeds, "fx/", :accepted)
+  expect handed(feeds, "fx/eur", [through]) == "board:fx/ chart:fx/eur"
+  expect handed(feeds, "fx/jpy", [through]) == "board:fx/"
+  expect handed(feeds, "fx/", [through]) == "board:fx/"
+  expect handed(feeds, "fx/eur", ["fx/eur", "unknown"]) == ""
+  _ = feeds.disconnected()
+  for about in ["fx/eur", "fx/jpy", "fx/"] {
+    expect handed(feeds, about, [through, "fx/eur"]) == ""
+  }
+}
+
+test "each listener gets one copy while a subscription widens" {
+  var feeds = live_on([("chart", "fx/eur")])
+  _ = feeds.listen("board", "fx/")
+  expect handed(feeds, "fx/eur", ["fx/eur"]) == "chart:fx/eur"
+  expect handed(feeds, "fx/eur", ["fx/"]) == ""
+  reply(edit feeds, "fx/", :accepted)
+  expect is_closing(feeds, "fx/eur")
+  expect handed(feeds, "fx/eur", ["fx/", "fx/eur"]) == "board:fx/ chart:fx/eur"
+  expect handed(feeds, "fx/eur", ["fx/eur", "fx/"]) == "board:fx/ chart:fx/eur"
+  reply(edit feeds, "fx/eur", :accepted)
+  expect handed(feeds, "fx/eur", ["fx/"]) == "board:fx/ chart:fx/eur"
+  expect handed(feeds, "fx/eur", ["fx/eur"]) == ""
+}
+
+test "a listener that leaves between two copies doesn't change what another gets" {
+  var feeds = live_on([("board", "fx/"), ("chart", "fx/eur"), ("ticker", "fx/gbp")])
+  _ = feeds.leave("board")
+  reply(edit feeds, "fx/eur", :accepted)
+  (first, second) = each(("fx/", "fx/eur"), ("fx/eur", "fx/"))
+  earlier = handed(feeds, "fx/eur", [first])
+  expect feeds.leave("ticker").commands.map(command => (command.action.name, command.topic))
+    == [("unsubscribe", "fx/")]
+  expect earlier + handed(feeds, "fx/eur", [second]) == "chart:fx/eur"
+
+  _ = feeds.listen("late", "fx/jpy")
+  expect feeds.status("late") == :waiting and handed(feeds, "fx/jpy", ["fx/", none]) == ""
+}
+
+test "a subscription that the server won't close makes no duplicates, and either can be revoked" {
+  var feeds = just_widened()
+  reply(edit feeds, "fx/eur", :refused)
+  expect handed(feeds, "fx/eur", ["fx/", "fx/eur"]) == "board:fx/ chart:fx/eur"
+  (revoked, remaining, expected) =
+    each(("fx/eur", "fx/", "board:fx/ chart:fx/eur"), ("fx/", "fx/eur", "chart:fx/eur"))
+  _ = feeds.revoked(revoked)
+  expect handed(feeds, "fx/eur", [remaining]) == expected
+  expect handed(feeds, "fx/eur", [revoked]) == ""
+}
+
+test "a listener that changes its topic gets its old feed while it waits" {
+  var feeds = live_on([("chart", "fx/eur")])
+  _ = feeds.listen("chart", "fx/gbp")
+  expect handed(feeds, "fx/eur", ["fx/eur"]) == "chart:fx/eur"
+  reply(edit feeds, "fx/gbp", :accepted)
+  expect is_closing(feeds, "fx/eur") and handed(feeds, "fx/eur", ["fx/eur", none]) == ""
+  expect handed(feeds, "fx/gbp", ["fx/gbp"]) == "chart:fx/gbp"
+}
+
+test "an old feed only counts while a confirmed subscription covers it" {
+  var feeds = live_on([("chart", "fx/eur")])
+  _ = feeds.listen("chart", "metals/gold")
+  _ = feeds.connected()
+  _ = feeds.listen("board", "fx/")
+  expect handed(feeds, "fx/eur", ["fx/eur", "fx/", none]) == ""
+  reply(edit feeds, "fx/", :accepted)
+  expect handed(feeds, "fx/eur", ["fx/"]) == "board:fx/ chart:fx/eur"
+}
+
+fn is_next(wide: Text, narrow: Text) -> Bool { (wide, narrow) is ("a", "b") | ("b", "c") }
+
+test "only the listener's own topic has to cover the message" {
+  var feeds = Feeds.new(is_next)
+  _ = feeds.listen("ann", "a")
+  _ = feeds.listen("bo", "b")
+  _ = feeds.connected()
+  reply(edit feeds, "a", :accepted)
+  expect handed(feeds, "c", ["a"]) == "bo:b"
+  expect handed(feeds, "b", ["a"]) == "ann:a bo:b"
+}
+
 // Reports a loss, and returns who is told, as in "chart:fx/eur".
 fn told_of_loss(feeds: Feeds, subscription: Text) -> Text {
   update = feeds.lost_messages(subscription)
