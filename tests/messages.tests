@@ -94,6 +94,20 @@ test "a subscription that the server won't close makes no duplicates, and either
   expect handed(feeds, "fx/eur", [revoked]) == ""
 }
 
+test "a retry and a join between two copies don't change what another listener gets" {
+  var feeds = just_widened()
+  reply(edit feeds, "fx/eur", :refused)
+  (first, second) = each(("fx/", "fx/eur"), ("fx/eur", "fx/"))
+  earlier = feeds.recipients("fx/eur", first)
+  _ = feeds.retry("fx/eur")
+  _ = feeds.listen("late", "fx/eur")
+  expect is_closing(feeds, "fx/eur")
+  both = earlier + feeds.recipients("fx/eur", second)
+  for name in ["board", "chart"] {
+    expect both.count(recipient => recipient.listener == name) == 1
+  }
+}
+
 test "a listener that changes its topic gets its old feed while it waits" {
   var feeds = live_on([("chart", "fx/eur")])
   _ = feeds.listen("chart", "fx/gbp")

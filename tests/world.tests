@@ -31,11 +31,13 @@ type Step =
   | disconnect
 
 // What a listener knows. If it's waiting, old_feed is an earlier topic that it's still receiving.
+// kept_topic is that topic too, but outlasts a gap in the feed.
 data View {
   topic: Int,
   status: Status = :waiting,
   has_been_live: Bool = false,
   old_feed: Int? = none,
+  kept_topic: Int? = none,
 }
 
 data Reply { command: Command<Int>, answer: Answer }
@@ -98,6 +100,7 @@ fn World.act(edit self, step: Step) -> Update<Int, Int> {
         view = View {
           topic,
           old_feed: if view.status == :live { view.topic } else { view.old_feed },
+          kept_topic: if view.status == :live { view.topic } else { view.kept_topic },
         }
       }
 
@@ -222,7 +225,7 @@ fn World.hear(edit self, notice: Notice<Int, Int>) {
 
   view.status = notice.news.status
   if view.status == :live { view.has_been_live = true }
-  if view.status != :waiting { view.old_feed = none }
+  if view.status != :waiting { view = View { ..view, old_feed: none, kept_topic: none } }
 }
 
 fn World.check_statuses(self) {
@@ -341,6 +344,97 @@ test "the rules hold through long runs" (seed: u64) {
     for _ in 0..5 {
       for _ in 0..60 { world.run(random_step(edit rng)) }
       world.finish()
+    }
+  }
+}
+
+// Whether a subscription is sending, at the point that the app has reached in what the server sent.
+fn Link.is_sending(self, topic: Int) -> Bool {
+  is_closing = @unanswered().any(sent => sent.topic == topic and sent.action == :unsubscribe)
+  @confirmed.has(topic) or (is_closing and not @overtaken.has(topic))
+}
+
+// The topic that a listener should be getting messages under.
+fn World.feed_of(self, listener: Int) -> Int? {
+  view = try @views.get(listener)
+  if view.status == :live { return view.topic }
+  kept = try view.kept_topic
+  if (try @link).confirmed.any(wide => @covers(wide, kept)) { kept } else { none }
+}
+
+// Each listener that a message is for, in order, with the topic that it's listening under.
+fn World.addressees(self, about: Int) -> List<(Int, Int)> {
+  @views.keys().sorted().filter_map(listener => {
+    topic = try @feed_of(listener)
+    if @covers(topic, about) { (listener, topic) } else { none }
+  })
+}
+
+fn World.recipients(self, about: Int, through: Int?) -> List<(Int, Int)> {
+  @feeds.recipients(about, through).map(recipient => (recipient.listener, recipient.topic)).sorted()
+}
+
+// Sends a message's copies in any order, while listeners come and go and the app retries. Each
+// subscription that isn't sending has a stray copy.
+fn World.publish(edit self, about: Int, edit rng: random.Rng) {
+  expect @recipients(about, none) == @addressees(about)
+
+  link = copy (@link else Link {})
+  topics = List.filled_by(8, topic => topic)
+  var copies = topics.filter(wide => {
+    not link.is_sending(wide)
+      or topics.any(middle => @covers(wide, middle) and @covers(middle, about))
+  })
+
+  rng.shuffle(edit copies)
+  var owed = Set.of(@addressees(about).map(((listener, _)) => listener)), served = Set<Int>()
+  for through in copies {
+    for (listener, topic) in @recipients(about, through) {
+      expect @addressees(about).has((listener, topic))
+      expect link.is_sending(through) and @covers(through, topic)
+      expect served.add(listener)
+    }
+
+    listener = rng.below(5)
+    feed = @feed_of(listener)
+    match rng.below(12) {
+      0 | 1 => @run(:listen(listener, rng.below(8)))
+      2 => @run(:leave(listener))
+      3 | 4 => @run(:retry(rng.below(8)))
+      else => {}
+    }
+
+    // It starts afresh, unless it has kept its feed.
+    if @feed_of(listener) != feed {
+      owed.swap_remove(listener)
+      served.swap_remove(listener)
+    }
+  }
+
+  expect served.has_all(owed)
+}
+
+fn World.check_loss(self, subscription: Int) {
+  is_sending = @link is some(link) and link.is_sending(subscription)
+  expected = @views
+    .filter((_, view) => is_sending and view.status == :live and @covers(subscription, view.topic))
+    .map((listener, view) => Notice { listener, topic: view.topic, news: :missed })
+
+  update = @feeds.lost_messages(subscription)
+  expect update.commands == []
+  expect update.notices.sorted_by(notice => notice.listener)
+    == expected.sorted_by(notice => notice.listener)
+}
+
+test "each message is handed over once, and each loss is told, whatever else happens" (seed: u64) {
+  var rng = random.new(seed)
+  for relation in [Relation.subsets, :any_pairs(rng.next() & rng.next())] {
+    var world = World.new(relation)
+    world.run(:connect)
+    for _ in 0..60 {
+      for _ in 0..=rng.below(8) { world.run(random_step(edit rng)) }
+      world.publish(rng.below(8), edit rng)
+      world.check_loss(rng.below(8))
     }
   }
 }
