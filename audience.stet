@@ -57,13 +57,23 @@ pub fn Audience.wants(self, topic: Topic) -> Bool { @interests.has_topic(topic) 
 // Whether a subscription that covers this topic is of use to anybody.
 pub fn Audience.needs(self, topic: Topic) -> Bool { @wants(topic) or @handovers.has_topic(topic) }
 
-// The listeners that have one of these topics, or keep it as an old feed.
-pub fn Audience.recipients(self, topics: [Topic]) -> List<Recipient<Listener, Topic>> {
+// The listeners that have one of these topics, or keep it as an old feed. Those that have one have
+// to be live.
+internal fn Audience.recipients(self, topics: [Topic]) -> List<Recipient<Listener, Topic>> {
+  proved require topics.all_distinct(topic => topic)
+  proved require every listener: Listener {
+    if @topic_of(listener) is some(topic) and topics.has(topic) { @status(listener) == :live }
+  }
+
+  claim @lists_all_fed_by(result, topics) and result.all_distinct(recipient => recipient.listener)
+
   var found = List<Recipient<Listener, Topic>>()
-  for topic in topics {
-    for listener in @interests.listeners_of(topic) + @handovers.listeners_of(topic) {
-      found.push(Recipient { listener, topic })
-    }
+  for at, topic in topics {
+    invariant @lists_all_fed_by(found, topics[..at])
+    invariant found.all_distinct(recipient => recipient.listener)
+
+    listeners = @interests.listeners_of(topic) + @handovers.listeners_of(topic)
+    found.append(listeners.map(listener => Recipient { listener, topic }))
   }
 
   found
@@ -71,11 +81,40 @@ pub fn Audience.recipients(self, topics: [Topic]) -> List<Recipient<Listener, To
 
 // Returns a notice for each live listener on these topics, and remembers nothing of it.
 pub fn Audience.tell_of_loss(self, topics: Set<Topic>) -> List<Notice<Listener, Topic>> {
+  claim names_each_once(result) and every notice in result {
+    notice.news == :missed
+      and @topic_of(notice.listener) == notice.topic
+      and @status(notice.listener) == :live
+      and topics.has(notice.topic)
+  }
+
+  claim every listener: Listener {
+    if @status(listener) == :live and @topic_of(listener) is some(topic) and topics.has(topic) {
+      result.has(Notice { listener, topic, news: :missed })
+    }
+  }
+
   var notices = List<Notice<Listener, Topic>>()
   for topic in topics {
-    for listener in @interests.listeners_of(topic) {
-      if @status(listener) == :live { notices.push(Notice { listener, topic, news: :missed }) }
+    invariant names_each_once(notices) and every notice in notices {
+      notice.news == :missed
+        and @topic_of(notice.listener) == notice.topic
+        and @status(notice.listener) == :live
+        and topics.has(notice.topic)
+        and not _rest.has(notice.topic)
     }
+
+    invariant every listener: Listener {
+      if @status(listener) == :live
+          and @topic_of(listener) is some(done)
+          and topics.has(done)
+          and not _rest.has(done) {
+        notices.has(Notice { listener, topic: done, news: :missed })
+      }
+    }
+
+    live = @interests.listeners_of(topic).filter(listener => @status(listener) == :live)
+    notices.append(live.map(listener => Notice { listener, topic, news: :missed }))
   }
 
   notices
@@ -181,6 +220,22 @@ pub spec fn Audience.old_feed(self, listener: Listener) -> Topic? { @handovers.t
 // The topic that a listener is live on, or else the one that's kept open while it waits.
 pub spec fn Audience.feed(self, listener: Listener) -> Topic? {
   if @status(listener) == :live { @topic_of(listener) } else { @old_feed(listener) }
+}
+
+// Whether these are just the listeners whose feed is one of the topics, each named with its feed.
+pub spec fn Audience.lists_all_fed_by(
+  self,
+  recipients: [Recipient<Listener, Topic>],
+  topics: [Topic],
+) -> Bool {
+  (every recipient in recipients {
+    @feed(recipient.listener) == recipient.topic and topics.has(recipient.topic)
+  })
+    and every listener: Listener {
+      if @feed(listener) is some(topic) and topics.has(topic) {
+        recipients.has(Recipient { listener, topic })
+      }
+    }
 }
 
 pub spec fn Audience.has_been_live(self, listener: Listener) -> Bool {

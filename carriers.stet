@@ -9,6 +9,12 @@ part of planner
 // as long as it's sending, even while it's being closed. A listener can start that closing between
 // two copies of a message, and a switch then would drop the message or repeat it.
 internal fn Planner.update_carrier(edit self, topic: Topic, status: Status) {
+  proved require @indexes_all() and @index.has(topic) and status == @due_status(topic)
+  claim @has_updated_carrier(topic, old self)
+  claim every other: Topic {
+    other == topic or @carrier(other) == (old self).carrier(other)
+  }
+
   if status != :live {
     @carriers.swap_remove(topic)
     return
@@ -28,6 +34,24 @@ internal fn Planner.recipients(
   about: Topic,
   through: Topic?,
 ) -> List<Recipient<Listener, Topic>> {
+  proved require @indexes_all() and @has_right_carriers()
+  proved require every listener: Listener { @is_up_to_date(listener) }
+  claim every recipient in result {
+    @audience.feed(recipient.listener) == recipient.topic
+      and @index.covers(recipient.topic, about)
+      and @takes_copy(recipient.topic, through)
+  }
+
+  claim every listener: Listener {
+    if @audience.feed(listener) is some(topic)
+        and @index.covers(topic, about)
+        and @takes_copy(topic, through) {
+      result.has(Recipient { listener, topic })
+    }
+  }
+
+  claim result.all_distinct(recipient => recipient.listener)
+
   var topics = @index.find_covering(about)
   topics.retain(topic => @takes_copy(topic, through))
   @audience.recipients(topics)
@@ -35,4 +59,79 @@ internal fn Planner.recipients(
 
 fn Planner.takes_copy(self, topic: Topic, through: Topic?) -> Bool {
   @carriers.get(topic) is some(carrier) and (through is none or through == carrier)
+}
+
+pub spec fn Planner.carrier(self, topic: Topic) -> Topic? { @carriers.get(topic) }
+
+pub spec fn Planner.has_updated_carrier(
+  self,
+  topic: Topic,
+  before: Planner<Listener, Topic>,
+) -> Bool {
+  if not before.is_covered(topic) {
+    @carrier(topic) is none
+  } else if before.carrier(topic) is some(kept) and before.session.is_sending(kept) {
+    @carrier(topic) == kept
+  } else {
+    @carrier(topic) is some(wide)
+      and before.session.is_confirmed(wide)
+      and before.index.covers(wide, topic)
+  }
+}
+
+// Whether each carrier covers its topic and is sending, and just the needed topics that are covered
+// have one.
+pub spec fn Planner.has_right_carriers(self) -> Bool {
+  opaque
+
+  every topic: Topic { @has_right_carrier(topic) }
+}
+
+// The same, apart from what a change in these subscriptions has put out of date.
+pub spec fn Planner.has_right_carriers_except(self, changed: Set<Topic>) -> Bool {
+  opaque
+
+  every topic: Topic {
+    if @is_affected(topic, changed) {
+      if @carrier(topic) is some(wide) { @index.covers(wide, topic) }
+    } else {
+      @has_right_carrier(topic)
+    }
+  }
+}
+
+spec fn Planner.has_right_carrier(self, topic: Topic) -> Bool {
+  (if @carrier(topic) is some(wide) {
+    @index.has(topic) and @index.covers(wide, topic) and @session.is_sending(wide)
+  }) and if @audience.needs(topic) { (@carrier(topic) is not none) == @is_covered(topic) }
+}
+
+// Whether the same subscriptions are sending, and each topic that's still needed has the same
+// carrier.
+pub spec fn Planner.keeps_carriers(self, before: Planner<Listener, Topic>) -> Bool {
+  opaque
+
+  (every topic: Topic {
+    @session.is_sending(topic) == before.session.is_sending(topic)
+  })
+    and every topic: Topic {
+      if @audience.needs(topic) and before.audience.needs(topic) {
+        @carrier(topic) == before.carrier(topic)
+      }
+    }
+}
+
+// Whether the topics that have gone out of use have lost their carriers, and no topic that's still
+// in use has another.
+spec fn Planner.only_forgets_carriers(self, before: Planner<Listener, Topic>) -> Bool {
+  opaque
+
+  every topic: Topic {
+    is_same = @carrier(topic) == before.carrier(topic)
+    if @index.has(topic) {
+      is_same
+    } else {
+      @carrier(topic) is none or (is_same and not before.index.has(topic))
+    }
+  }
 }

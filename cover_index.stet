@@ -60,6 +60,9 @@ internal fn CoverIndex.covering(self, topic: Topic) -> read Set<Topic> {
 
 // The topics in use that cover any topic at all. They're only tested if that one isn't in use.
 pub fn CoverIndex.find_covering(self, topic: Topic) -> List<Topic> {
+  claim every wide: Topic { result.has(wide) == (@has(wide) and @covers(wide, topic)) }
+  claim result.all_distinct(wide => wide)
+
   if @has(topic) { return @covering(topic).keys() }
   @wider.filter_map((wide, _) => if @covers(wide, topic) { wide } else { none })
 }

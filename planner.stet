@@ -1,7 +1,7 @@
 // Decides what to tell the listeners, and which subscriptions to open and to close. Each rule looks
 // only at a topic's neighbors in the index, so a change costs nothing for unrelated topics.
 
-part carriers, proofs/locality
+part carriers, proofs/carrying, proofs/locality
 
 import ./audience { Audience, Notice, Recipient, Status, names_each_once }
 import ./cover_index { CoverIndex }
@@ -46,7 +46,8 @@ internal fn Planner.follow_up(edit self, topics: Set<Topic>) -> Update<Listener,
     }
   }
 
-  proved require @is_settled_except(topics)
+  proved require @is_settled_except(topics) and @has_right_carriers_except(topics)
+  claim @has_right_carriers() and if (old self).has_right_carriers() { @keeps_carriers(old self) }
   claim @session.follows(old @session, result.commands) and @is_settled()
   claim @audience.follows(old @audience, result.notices) and names_each_once(result.notices)
   claim @keeps_statuses(old self) and @has_cleared(topics, old self) and @keeps_service(old self)
@@ -59,6 +60,7 @@ internal fn Planner.follow_up(edit self, topics: Set<Topic>) -> Update<Listener,
   var changed = copy topics
   notices = @announce(@index.covered_by_any(topics), edit changed)
   proof effects_are_local(old self, self, topics, changed)
+  proof updating_mends_carriers(old self, self, topics)
   Update { commands: @settle(changed, refused), notices }
 }
 
@@ -81,8 +83,24 @@ fn Planner.announce(
     }
   }
 
+  claim every topic: Topic {
+    if topics.has(topic) {
+      @has_updated_carrier(topic, old self)
+    } else {
+      @carrier(topic) == (old self).carrier(topic)
+    }
+  }
+
   var notices = List<Notice<Listener, Topic>>()
   for topic in topics {
+    invariant every other: Topic {
+      if topics.has(other) and not _rest.has(other) {
+        @has_updated_carrier(other, old self)
+      } else {
+        @carrier(other) == (old self).carrier(other)
+      }
+    }
+
     invariant @audience.follows(old @audience, notices) and names_each_once(notices)
     invariant @audience.notes_changes(old @audience, old changed, changed)
     invariant every listener: Listener {
@@ -113,16 +131,18 @@ internal fn Planner.settle(
   changed: Set<Topic>,
   refused: Set<Topic> = Set(),
 ) -> List<Command<Topic>> {
-  proved require @indexes_all() and @index.has_all(changed)
+  proved require @indexes_all() and @index.has_all(changed) and @has_right_carriers()
   proved require @is_settled_except(changed) and every topic in refused { changed.has(topic) }
   claim @session.follows(old @session, result) and @keeps_statuses(old self) and @is_settled()
   claim @has_cleared(changed, old self) and @keeps_service(old self)
   claim every topic in refused { @strands_none(topic) }
+  claim @has_right_carriers() and @keeps_carriers(old self)
 
   affected = @index.covered_by_any(changed)
   subscribes = @open_missing(affected, refused)
   unsubscribes = @close_surplus(@index.covering_any(affected))
   @forget_unused(changed)
+  proof settling_keeps_carriers(old self, self)
   subscribes + unsubscribes
 }
 
@@ -194,10 +214,12 @@ fn Planner.forget_unused(edit self, topics: Set<Topic>) {
   proved require @indexes_all()
   claim @session.follows(old @session, []) and @only_settles(old self)
   claim every topic in topics { not @is_left_over(topic) }
+  claim @only_forgets_carriers(old self)
 
   for topic in topics {
     invariant @session.follows(old @session, []) and @only_settles(old self)
     invariant every done in topics { _rest.has(done) or not @is_left_over(done) }
+    invariant @only_forgets_carriers(old self)
 
     if @audience.wants(topic) { continue }
     if @session.is_refused(topic) { @session.forget_refusal(topic) }

@@ -25,6 +25,7 @@ pub fn Roster.has_topic(self, topic: Topic) -> Bool {
 
 pub fn Roster.listeners_of(self, topic: Topic) -> List<Listener> {
   claim every listener: Listener { result.has(listener) == (@topic_of(listener) == topic) }
+  claim result.all_distinct(listener => listener)
 
   listeners = @listeners.get(topic) else return []
   listeners.keys()

@@ -72,6 +72,41 @@ pub spec fn Subscriptions.has_refusal(self, topic: Topic) -> Bool {
   @planner.session.has_refusal(topic)
 }
 
+// Whether a subscription is confirmed, or its unsubscribe is unanswered and it hasn't been revoked.
+internal spec fn Subscriptions.is_sending(self, topic: Topic) -> Bool {
+  @standing(topic) is :open | :stuck | :closing
+}
+
+// Whether a message is for a listener, under this topic.
+internal spec fn Subscriptions.is_for(
+  self,
+  listener: Listener,
+  topic: Topic,
+  about: Topic,
+) -> Bool {
+  @covers(topic, about) and match @status(listener) {
+    some(:live) => @topic_of(listener) == topic
+    some(:waiting) => @feed(listener) == topic and @is_covered(topic)
+    some(:refused) | none => false
+  }
+}
+
+// The subscription whose copies go to those that are listening under this topic.
+internal spec fn Subscriptions.carrier(self, topic: Topic) -> Topic? { @planner.carrier(topic) }
+
+// Whether a listener is live on a topic that this subscription covers, and that one is sending.
+spec fn Subscriptions.is_live_under(
+  self,
+  listener: Listener,
+  topic: Topic,
+  subscription: Topic,
+) -> Bool {
+  @status(listener) == :live
+    and @topic_of(listener) == topic
+    and @is_sending(subscription)
+    and @covers(subscription, topic)
+}
+
 spec fn Subscriptions.next_id(self) -> Int { @planner.session.next_id }
 
 // Each listener that still waits under a refused topic has come closer to its feed: a command is

@@ -45,6 +45,13 @@ pub type Subscriptions<Listener: Key + Copy + Owned, Topic: Key + Copy + Owned> 
       not @is_confirmed(topic) and @is_connected() and command.id < @next_id()
     }
   }
+  // A listener's feed has a carrier exactly while a confirmed subscription covers it. That's a
+  // subscription that covers the feed, and is sending.
+  claim @planner.has_right_carriers()
+  // Nothing that can happen between two copies of a message changes which of them a listener gets.
+  claim every method except [answered, connected, disconnected, restart, revoked] {
+    @planner.keeps_carriers(old @planner)
+  }
   // Only the server or the network can take away a feed that a listener is using.
   claim every method except [connected, disconnected, restart, revoked] {
     @interrupts_nobody(old self)
@@ -113,12 +120,40 @@ pub fn Subscriptions.recipients(
   about: Topic,
   through: Topic? = none,
 ) -> List<Recipient<Listener, Topic>> {
+  claim never panics
+  claim if @is_needed(about) { cover_index.covers never called }
+  claim result.all_distinct(recipient => recipient.listener)
+  claim every recipient in result {
+    @is_for(recipient.listener, recipient.topic, about)
+      and (through is none or through == @carrier(recipient.topic))
+  }
+
+  claim every listener: Listener {
+    if @feed(listener) is some(topic)
+        and @is_for(listener, topic, about)
+        and (through is none or through == @carrier(topic)) {
+      result.has(Recipient { listener, topic })
+    }
+  }
+
   @planner.recipients(about, through)
 }
 
 // Reports that a subscription has dropped messages. If it's still sending, each live listener whose
 // topic it covers is told `missed`. Nothing else changes.
 pub fn Subscriptions.lost_messages(self, subscription: Topic) -> Update<Listener, Topic> {
+  claim never panics
+  claim result.commands.is_empty() and audience.names_each_once(result.notices)
+  claim every notice in result.notices {
+    notice.news == :missed and @is_live_under(notice.listener, notice.topic, subscription)
+  }
+
+  claim every listener: Listener {
+    if @topic_of(listener) is some(topic) and @is_live_under(listener, topic, subscription) {
+      result.notices.has(Notice { listener, topic, news: :missed })
+    }
+  }
+
   if not @planner.session.is_sending(subscription) { return Update {} }
   Update { notices: @planner.audience.tell_of_loss(@planner.index.covered_by(subscription)) }
 }
@@ -142,6 +177,7 @@ pub fn Subscriptions.listen(
   status = @planner.status_of(topic)
   @planner.update_carrier(topic, status)
   notice = @planner.audience.join(listener, topic, status, edit changed)
+  proof planner.joining_keeps_carriers(old @planner, @planner, topic)
   proof planner.effects_are_local(old @planner, @planner, Set(), changed)
   Update { commands: @planner.settle(changed), notices: [notice] }
 }
@@ -290,6 +326,7 @@ pub fn Subscriptions.retry(edit self, topic: Topic) -> Update<Listener, Topic> {
 
   changed = Set.of([topic])
   proof planner.effects_are_local(old @planner, @planner, changed, changed)
+  proof planner.retrying_keeps_carriers(old @planner, @planner)
   @planner.follow_up(changed)
 }
 

@@ -1,0 +1,71 @@
+// Why each step leaves the carriers right, and changes none that a listener is using.
+
+part of planner
+
+proof fn updating_mends_carriers<Listener: Key + Copy + Owned, Topic: Key + Copy + Owned>(
+  before: Planner<Listener, Topic>,
+  after: Planner<Listener, Topic>,
+  changed: Set<Topic>,
+) {
+  require before.indexes_all() and before.has_right_carriers_except(changed)
+  require identical(after.index, before.index) and identical(after.session, before.session)
+  require every topic: Topic {
+    if after.audience.needs(topic) { before.audience.needs(topic) }
+  }
+
+  require every topic: Topic {
+    if before.is_affected(topic, changed) {
+      after.has_updated_carrier(topic, before)
+    } else {
+      after.carrier(topic) == before.carrier(topic)
+    }
+  }
+
+  claim after.has_right_carriers()
+    and if before.has_right_carriers() { after.keeps_carriers(before) }
+}
+
+proof fn settling_keeps_carriers<Listener: Key + Copy + Owned, Topic: Key + Copy + Owned>(
+  before: Planner<Listener, Topic>,
+  after: Planner<Listener, Topic>,
+) {
+  require before.has_right_carriers() and identical(after.audience, before.audience)
+  require after.keeps_statuses(before) and after.only_forgets_carriers(before)
+  require every topic: Topic {
+    after.session.is_sending(topic) == before.session.is_sending(topic)
+  }
+
+  claim after.has_right_carriers() and after.keeps_carriers(before)
+}
+
+pub proof fn joining_keeps_carriers<Listener: Key + Copy + Owned, Topic: Key + Copy + Owned>(
+  before: Planner<Listener, Topic>,
+  after: Planner<Listener, Topic>,
+  topic: Topic,
+) {
+  require before.has_right_carriers() and identical(after.session, before.session)
+  require identical(after.index.test, before.index.test) and after.index.has(topic)
+  require after.has_updated_carrier(topic, before)
+  require every other: Topic {
+    other == topic
+      or (after.carrier(other) == before.carrier(other)
+        and after.index.has(other) == before.index.has(other)
+        and if after.audience.needs(other) { before.audience.needs(other) })
+  }
+
+  claim after.has_right_carriers() and after.keeps_carriers(before)
+}
+
+pub proof fn retrying_keeps_carriers<Listener: Key + Copy + Owned, Topic: Key + Copy + Owned>(
+  before: Planner<Listener, Topic>,
+  after: Planner<Listener, Topic>,
+) {
+  require before.has_right_carriers()
+    and identical(after, Planner { ..before, session: after.session })
+  require every other: Topic {
+    after.session.is_sending(other) == before.session.is_sending(other)
+      and after.session.is_confirmed(other) == before.session.is_confirmed(other)
+  }
+
+  claim after.has_right_carriers() and after.keeps_carriers(before)
+}
