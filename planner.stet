@@ -1,7 +1,7 @@
 // Decides what to tell the listeners, and which subscriptions to open and to close. Each rule looks
 // only at a topic's neighbors in the index, so a change costs nothing for unrelated topics.
 
-part carriers, proofs/carrying, proofs/locality
+part carriers, proofs/carrying, proofs/locality, proofs/sharing
 
 import ./audience { Audience, Notice, Recipient, Status, names_each_once }
 import ./cover_index { CoverIndex }

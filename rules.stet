@@ -161,6 +161,17 @@ spec fn Subscriptions.spares_others(
   }
 }
 
+// An old feed is the topic that a listener was live on when it changed to one that it had to wait
+// for. It lasts as long as that wait.
+spec fn Subscriptions.tracks_old_feeds(self, before: Subscriptions<Listener, Topic>) -> Bool {
+  every listener: Listener {
+    if @status(listener) == :waiting {
+      is_interrupted = before.status(listener) == :live and @keeps_topic(before, listener)
+      @feed(listener) == if is_interrupted { none } else { before.feed(listener) }
+    }
+  }
+}
+
 spec fn Subscriptions.keeps_unanswered(
   self,
   before: Subscriptions<Listener, Topic>,

@@ -56,6 +56,7 @@ pub type Subscriptions<Listener: Key + Copy + Owned, Topic: Key + Copy + Owned> 
   claim every method except [connected, disconnected, restart, revoked] {
     @interrupts_nobody(old self)
   }
+  claim every method { @tracks_old_feeds(old self) }
   // Only an answer or a connection's end makes room for a topic's next command.
   claim every method except [answered, connected, disconnected, restart] {
     @keeps_unanswered(old self, answered: none)
@@ -179,7 +180,10 @@ pub fn Subscriptions.listen(
   notice = @planner.audience.join(listener, topic, status, edit changed)
   proof planner.joining_keeps_carriers(old @planner, @planner, topic)
   proof planner.effects_are_local(old @planner, @planner, Set(), changed)
-  Update { commands: @planner.settle(changed), notices: [notice] }
+  spec joined = @planner
+  commands = @planner.settle(changed)
+  proof planner.settling_shares_subscriptions(joined, @planner, commands)
+  Update { commands, notices: [notice] }
 }
 
 // Forgets a listener, which gets no more notices.

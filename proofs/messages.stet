@@ -1,0 +1,104 @@
+// No message is dropped, repeated or handed to the wrong listener, and no loss goes untold.
+
+part of proved
+
+// All that can happen from a message's first copy to its last.
+pub type Step = copy_through(Int) | listen(Int, Int) | leave(Int) | retry(Int)
+
+// Counts the copies of one message that a listener gets, while the others do as they like. For one
+// that joins or changes its topic midway, the steps are those that remain.
+pub fn count_copies(
+  edit feeds: Subscriptions<Int, Int>,
+  listener: Int,
+  about: Int,
+  steps: [Step],
+) -> Int {
+  proved require every i, step in steps {
+    not is_made_by(step, listener) and if step is :copy_through(_) { not steps[..i].has(step) }
+  }
+
+  claim result <= 1
+  claim if (old feeds).feed(listener) is some(topic)
+      and (old feeds).is_for(listener, topic, about)
+      and sends_every_copy(old feeds, topic, steps) {
+    result == 1
+  }
+
+  spec awaited = awaited_copy(feeds, listener, about)
+  var count = 0
+  for at, step in steps {
+    invariant awaited_copy(feeds, listener, about) == awaited
+    invariant count
+      == if awaited is some(wide) and steps[..at].has(:copy_through(wide)) { 1 } else { 0 }
+
+    if hands_over(edit feeds, listener, about, step) { count += 1 }
+  }
+
+  count
+}
+
+// Takes a step, and returns whether that hands the message to this listener.
+fn hands_over(edit feeds: Subscriptions<Int, Int>, listener: Int, about: Int, step: Step) -> Bool {
+  spec awaited = awaited_copy(old feeds, listener, about)
+
+  claim result == (step is :copy_through(wide) and awaited == wide)
+
+  // Its own change of topic makes no difference either, if it keeps its feed.
+  claim if not is_made_by(step, listener) or feeds.feed(listener) == (old feeds).feed(listener) {
+    awaited_copy(feeds, listener, about) == awaited
+  }
+
+  match step {
+    :copy_through(wide) => {
+      return feeds.recipients(about, wide).any(recipient => recipient.listener == listener)
+    }
+    :listen(other, topic) => _ = feeds.listen(other, topic)
+    :leave(other) => _ = feeds.leave(other)
+    :retry(topic) => _ = feeds.retry(topic)
+  }
+
+  false
+}
+
+spec fn is_made_by(step: Step, listener: Int) -> Bool {
+  step is :listen(maker, _) | :leave(maker) and maker == listener
+}
+
+// Whether a copy comes through each subscription that's sending and covers this topic.
+spec fn sends_every_copy(feeds: Subscriptions<Int, Int>, topic: Int, steps: [Step]) -> Bool {
+  every wide: Int {
+    if feeds.is_sending(wide) and feeds.covers(wide, topic) { steps.has(:copy_through(wide)) }
+  }
+}
+
+// The subscription whose copy a listener is to get, if the message is for it.
+spec fn awaited_copy(feeds: Subscriptions<Int, Int>, listener: Int, about: Int) -> Int? {
+  if feeds.feed(listener) is some(topic) and feeds.is_for(listener, topic, about) {
+    feeds.carrier(topic)
+  } else {
+    none
+  }
+}
+
+// A listener only gets what it asked for and while it stays, through a subscription that's sending.
+pub proof fn nothing_comes_unasked(feeds: Subscriptions<Int, Int>, about: Int, through: Int?) {
+  claim every recipient in feeds.recipients(about, through) {
+    feeds.topic_of(recipient.listener) is not none
+      and feeds.feed(recipient.listener) == recipient.topic
+      and feeds.covers(recipient.topic, about)
+      and if through is some(wide) {
+        feeds.is_sending(wide) and feeds.covers(wide, recipient.topic)
+      }
+  }
+}
+
+// A live listener is told of a loss on any subscription that it gets a message through.
+pub proof fn no_loss_is_hidden(feeds: Subscriptions<Int, Int>, about: Int, through: Int) {
+  claim every recipient in feeds.recipients(about, through) {
+    if feeds.status(recipient.listener) == :live {
+      any notice in feeds.lost_messages(through).notices {
+        notice.listener == recipient.listener and notice.news == :missed
+      }
+    }
+  }
+}
