@@ -31,3 +31,13 @@ test "wide topics are put before the topics that they cover" {
   for topic in [8, 2, 4, 1] { index.add(topic) }
   expect index.widest_first(Set.of([8, 2, 4, 1])) == [1, 2, 4, 8]
 }
+
+fn forbidden(_wide: Int, _narrow: Int) -> Bool { panic("the test was called") }
+
+test "only a topic that isn't in use is tested against the others, and it isn't remembered" {
+  var index = CoverIndex<Int>.new(divides)
+  for topic in [2, 3, 4] { index.add(topic) }
+  expect index.find_covering(8) == [2, 4] and index.topics() == [2, 3, 4]
+  index.test = forbidden
+  expect index.find_covering(4) == [2, 4]
+}
