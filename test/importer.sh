@@ -22,7 +22,7 @@ release_and_expect() {
 
 # The README's example has to print what its comments say.
 sed -n '/^```stet$/,/^```$/p' "$package/README.md" | grep -v '^```' > src/main.stet
-sed -n 's|^  apply(.*  // ||p' src/main.stet | tr , '\n' | sed 's/^ //' | release_and_expect
+sed -n 's|^  [a-z_]*(.*  // ||p' src/main.stet | tr , '\n' | sed 's/^ //' | release_and_expect
 
 # This one makes every call, with types of its own and a test that the prover can't look inside.
 cat > src/main.stet <<'END'
@@ -46,6 +46,8 @@ fn main() {
   for topic in feeds.refusals() { _ = feeds.retry(topic) }
   if feeds.unanswered(top) is some(command) { _ = feeds.answered(command.id, :accepted) }
   Console.print("board is live: {feeds.status(:board) == :live}")
+  Console.print("recipients: {feeds.recipients(top).size}")
+  Console.print("told of a loss: {feeds.lost_messages(top).notices.size}")
   _ = feeds.leave(:board)
   for notice in feeds.disconnected().notices {
     Console.print("{notice.listener.name}: {notice.news.name}")
@@ -54,5 +56,7 @@ fn main() {
 END
 release_and_expect <<'END'
 board is live: true
+recipients: 1
+told of a loss: 2
 chart: interrupted
 END
