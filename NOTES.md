@@ -1,12 +1,17 @@
 # Notes
 
 ## Open questions
-None.
+1. What should a retry do while a timed-out subscribe is still unanswered? The ticket lists the topic
+   so that a retry finds it, but a second subscribe would break rule 2. For now the retry does
+   nothing, and the topic stays listed, so the first retry after a late refusal asks again. Going
+   back to waiting would hold listeners up with no new command for the app to time.
+2. Should a timeout be forgotten when the topic's last listener leaves, as a refusal is? For now it
+   isn't, for the same reasons, so the next listener is told `:refused` at once.
 
 ## Rules that must always hold
 1. I'm only called live while a subscription that the server confirmed, on this connection, covers
    my topic.
-2. No topic has two unanswered commands.
+2. No topic has two unanswered commands. One that has timed out is still unanswered.
 3. Once I'm live, nothing that other listeners do interrupts me.
 4. I'm told whenever I start or stop being live, and after a gap I'm told that I may have missed
    something.
@@ -18,6 +23,9 @@ None.
    widen or narrow.
 8. I never get a message that I didn't ask for, or any after I leave.
 9. If a subscription that feeds me while I'm live is reported to have lost messages, I'm told.
+10. A timeout never interrupts me if I'm live.
+11. Just after a subscribe is reported to have timed out, I'm only waiting under its topic if some
+    other command that covers mine is on its way.
 
 ## Other rules
 ### Subscriptions
@@ -39,6 +47,16 @@ None.
   comes to cover it is kept open until then.
 - The order of the notices in one update is repeatable, but means nothing.
 
+### Timeouts
+- Listeners treat a timed-out subscribe as refused: those on its topic, those under it and those that
+  come later. That lasts until it's answered or the connection ends.
+- Its topic is among the refusals just while a listener has it.
+- Its late answer counts like any other. An acceptance makes the listeners under it live, and it's
+  closed if nobody needs it. A refusal tells nobody `:refused` a second time.
+- A subscribe that was revoked while unanswered can time out too.
+- A report does nothing if the id is unknown, answered, from an earlier connection, that of an
+  unsubscribe or already timed out.
+
 ### Messages
 - A message is for each live listener whose topic covers the message's. It's also for a waiting one
   whose old topic does, if a confirmed subscription covers that old topic.
@@ -49,6 +67,7 @@ None.
 - A join, a leave, a change of topic or a retry between two copies costs nobody else a message, and
   gives nobody else two. A listener that joins or changes topic then gets at most one of the
   remaining copies. Keeping an old feed counts as staying.
+- A timeout between two copies only costs the message to a listener that gives up its old feed.
 - Each report of a loss on a subscription that's confirmed or still sending tells `:missed` to the
   live listeners whose topics it covers. It tells nobody else, and changes nothing.
 - A message about a topic that some listener has never calls `covers`, and isn't slowed by listeners
