@@ -3,7 +3,7 @@
 import ./roster { Roster }
 
 // A listener is live while a confirmed subscription covers its topic. Otherwise it's refused if the
-// server refused its own topic, and waiting if not.
+// server refused its own topic or that subscribe has timed out, and waiting if not.
 pub type Status = waiting | live | refused
 
 // What a listener is told, and the status that it has from then on.

@@ -33,7 +33,7 @@ internal fn Planner.status_of(self, topic: Topic) -> Status {
   claim if @indexes_all() { result == @due_status(topic) }
 
   if @index.covering(topic).any(wide => @session.is_confirmed(wide)) { return :live }
-  if @session.is_refused(topic) { :refused } else { :waiting }
+  if @session.seems_refused(topic) { :refused } else { :waiting }
 }
 
 // Makes the notices and commands that are due, after a change in where these topics stand with the
@@ -56,7 +56,7 @@ internal fn Planner.follow_up(edit self, topics: Set<Topic>) -> Update<Listener,
     if (old @session).is_refused(topic) { @strands_none(topic) }
   }
 
-  refused = topics.filter(topic => @session.is_refused(topic))
+  refused = topics.filter(topic => @session.seems_refused(topic))
   var changed = copy topics
   notices = @announce(@index.covered_by_any(topics), edit changed)
   proof effects_are_local(old self, self, topics, changed)
@@ -125,7 +125,7 @@ fn Planner.announce(
 // Makes the commands that are due, after a change in whether these topics are needed or in where
 // they stand with the server. Only the topics that they cover can have lost a subscription to rely
 // on, and only the subscriptions that cover one of those can have become surplus. `refused`
-// has the topics that the server has just refused or revoked.
+// has the topics that the server has just refused or revoked, or that have just timed out.
 internal fn Planner.settle(
   edit self,
   changed: Set<Topic>,

@@ -9,8 +9,9 @@ pub data Command<Topic> { id: Int, action: Action, topic: Topic }
 // The server either carried out a command, or refused it and changed nothing.
 pub type Answer = accepted | refused
 
-// is_revoked says that the server ended the subscription while this was unanswered.
-pub data Request { id: Int, action: Action, is_revoked: Bool = false }
+// is_revoked says that the server ended the subscription while this was unanswered. is_timed_out
+// says that the app has stopped waiting for this subscribe, which the server may yet carry out.
+pub data Request { id: Int, action: Action, is_revoked: Bool = false, is_timed_out: Bool = false }
 
 // Where a topic stands with the server. A topic that has no phase is closed.
 pub type Phase =
@@ -112,11 +113,24 @@ pub fn Session.is_sending(self, topic: Topic) -> Bool {
   }
 }
 
+// Whether a subscribe is unanswered, and still worth waiting for.
 pub fn Session.is_opening(self, topic: Topic) -> Bool {
-  @phases.get(topic) is some(:awaiting(Request { action: :subscribe, is_revoked: false, .. }))
+  @phases.get(topic) is some(:awaiting(request))
+    and request.action == :subscribe
+    and not request.is_revoked
+    and not request.is_timed_out
+}
+
+pub fn Session.is_timed_out(self, topic: Topic) -> Bool {
+  @phases.get(topic) is some(:awaiting(request)) and request.is_timed_out
 }
 
 pub fn Session.is_refused(self, topic: Topic) -> Bool { @phases.get(topic) is some(:refused) }
+
+// Listeners can't tell a timeout from a refusal.
+pub fn Session.seems_refused(self, topic: Topic) -> Bool {
+  @is_refused(topic) or @is_timed_out(topic)
+}
 
 // Whether the server refused to open this topic or to close it.
 pub fn Session.has_refusal(self, topic: Topic) -> Bool {
@@ -189,6 +203,16 @@ table phase_after(action: Action, answer: Answer, is_revoked: Bool) -> Phase? {
   :subscribe   | _         | _     => :refused
   :unsubscribe | :refused  | false => :stuck
   :unsubscribe | _         | _     => none
+}
+
+// Records that a subscribe has timed out and returns its topic, or returns none if that's no news
+// or no subscribe with this id is unanswered. It stays unanswered, so it can't be made again yet.
+pub fn Session.time_out(edit self, id: Int) -> Topic? {
+  topic = try @topics_by_id.get(id)
+  :awaiting(request) = @phases[topic] else panic("an unanswered command's topic awaits it")
+  if request.action == :unsubscribe or request.is_timed_out { return none }
+  @phases[topic] = :awaiting(Request { ..request, is_timed_out: true })
+  topic
 }
 
 // Records that the server has ended a subscription. A command that's unanswered stays so.

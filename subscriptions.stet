@@ -106,12 +106,15 @@ pub fn Subscriptions.unanswered(self, topic: Topic) -> Command<Topic>? {
 }
 
 // The topics that the server refused to open or to close, and that are left alone until a retry or
-// a new connection.
+// a new connection. It also has each topic that a listener has, and whose subscribe has timed out.
 pub fn Subscriptions.refusals(self) -> List<Topic> {
   claim never panics
   claim every topic: Topic { result.has(topic) == (@standing(topic) is :refused | :stuck) }
 
-  @planner.index.topics().filter(topic => @planner.session.has_refusal(topic))
+  @planner.index.topics().filter(topic => {
+    @planner.session.has_refusal(topic)
+      or (@planner.session.is_timed_out(topic) and @planner.audience.wants(topic))
+  })
 }
 
 // The listeners to hand one copy of a message to. `through` is the subscription that the copy came
@@ -283,6 +286,14 @@ pub fn Subscriptions.answered(edit self, id: Int, answer: Answer) -> Update<List
   update
 }
 
+// Reports that a subscribe has taken too long. Listeners stop waiting for it, as if it had been
+// refused, but it's still unanswered, and its answer still has to be reported. This does nothing
+// for any other id, or for a subscribe that has timed out already.
+pub fn Subscriptions.timed_out(edit self, id: Int) -> Update<Listener, Topic> {
+  topic = @planner.session.time_out(id) else return Update {}
+  @planner.follow_up(Set.of([topic]))
+}
+
 // Reports that the server has ended a subscription unasked, which counts as refusing it. If a
 // command for the topic is unanswered, its answer still has to be reported.
 pub fn Subscriptions.revoked(edit self, topic: Topic) -> Update<Listener, Topic> {
@@ -309,7 +320,8 @@ pub fn Subscriptions.revoked(edit self, topic: Topic) -> Update<Listener, Topic>
 }
 
 // Forgets that the server refused to open or to close a topic, and asks again if that's still
-// needed. It does nothing for a topic that isn't among the refusals.
+// needed. It does nothing for a topic that isn't among the refusals. Nor can it ask again while a
+// subscribe that has timed out is unanswered, so that topic stays among them.
 pub fn Subscriptions.retry(edit self, topic: Topic) -> Update<Listener, Topic> {
   claim never panics except [out_of_ids]
   claim @is_reported_by(result, old self)

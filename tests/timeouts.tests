@@ -1,0 +1,119 @@
+// What happens when the app stops waiting for a subscribe.
+
+import subscriptions { Answer, Subscriptions, Update }
+
+type Feeds = Subscriptions<Text, Text>
+
+fn covers(wide: Text, narrow: Text) -> Bool { wide.ends_with("/") and narrow.starts_with(wide) }
+
+// An update in short, as in "+fx/eur -fx/ board:refused".
+fn said(update: Update<Text, Text>) -> Text {
+  commands = update.commands.map(command => {
+    "{if command.action == :subscribe { "+" } else { "-" }}{command.topic}"
+  })
+
+  notices = update.notices.map(notice => "{notice.listener}:{notice.news.name}")
+  (commands + notices.sorted()).join(" ")
+}
+
+fn id_of(feeds: Feeds, topic: Text) -> Int {
+  (feeds.unanswered(topic) else panic("no command for {topic} is unanswered")).id
+}
+
+fn reply(edit feeds: Feeds, topic: Text, answer: Answer) -> Text {
+  said(feeds.answered(id_of(feeds, topic), answer))
+}
+
+fn accept(edit feeds: Feeds, topic: Text) -> Text { reply(edit feeds, topic, :accepted) }
+
+fn time_out(edit feeds: Feeds, topic: Text) -> Text { said(feeds.timed_out(id_of(feeds, topic))) }
+
+// Connects, and then these listeners join in order. Nothing is answered.
+fn waiting_on(interests: [(Text, Text)]) -> Feeds {
+  var feeds = Feeds.new(covers)
+  _ = feeds.connected()
+  for (listener, topic) in interests { _ = feeds.listen(listener, topic) }
+  feeds
+}
+
+fn handed(feeds: Feeds, about: Text, through: Text) -> Text {
+  feeds.recipients(about, through).map(recipient => recipient.listener).sorted().join(" ")
+}
+
+test "the topics under a subscribe that times out get their own" {
+  var feeds =
+    waiting_on([("reader", "news/"), ("board", "fx/"), ("chart", "fx/eur"), ("ticker", "fx/gbp")])
+  expect accept(edit feeds, "news/") == "reader:live"
+  expect time_out(edit feeds, "fx/") == "+fx/eur +fx/gbp board:refused"
+  expect feeds.refusals() == ["fx/"]
+  expect accept(edit feeds, "fx/eur") == "chart:live"
+  expect accept(edit feeds, "fx/gbp") == "ticker:live"
+  expect handed(feeds, "fx/eur", through: "fx/eur") == "chart"
+}
+
+test "a wait narrows with each timeout" {
+  var feeds = waiting_on([("board", "fx/"), ("panel", "fx/major/"), ("chart", "fx/major/eur")])
+  expect time_out(edit feeds, "fx/") == "+fx/major/ board:refused"
+  expect time_out(edit feeds, "fx/major/") == "+fx/major/eur panel:refused"
+  expect accept(edit feeds, "fx/major/eur") == "chart:live"
+  expect feeds.refusals().sorted() == ["fx/", "fx/major/"]
+}
+
+test "a wide subscription stays open for a live listener whose own subscribe times out" {
+  var feeds = waiting_on([("board", "fx/"), ("chart", "fx/eur")])
+  expect accept(edit feeds, "fx/") == "board:live chart:live"
+  expect said(feeds.leave("board")) == "+fx/eur"
+  expect time_out(edit feeds, "fx/eur") == ""
+  expect feeds.status("chart") == :live and feeds.refusals() == ["fx/eur"]
+  expect handed(feeds, "fx/eur", through: "fx/") == "chart"
+}
+
+test "a listener gives up its old feed when its new topic times out" {
+  var feeds = waiting_on([("chart", "fx/eur")])
+  _ = accept(edit feeds, "fx/eur")
+  _ = feeds.listen("chart", "fx/gbp")
+  expect time_out(edit feeds, "fx/gbp") == "-fx/eur chart:refused"
+  expect handed(feeds, "fx/eur", through: "fx/eur") == ""
+}
+
+test "later listeners don't wait for a subscribe that has timed out" {
+  var feeds = waiting_on([("board", "fx/")])
+  _ = time_out(edit feeds, "fx/")
+  expect said(feeds.listen("panel", "fx/")) == "panel:refused"
+  expect said(feeds.listen("chart", "fx/eur")) == "+fx/eur chart:waiting"
+}
+
+test "a new connection forgets a timeout" {
+  var feeds = waiting_on([("board", "fx/"), ("chart", "fx/eur")])
+  first = id_of(feeds, "fx/")
+  _ = feeds.timed_out(first)
+  expect said(feeds.disconnected()) == "board:waiting" and feeds.refusals() == []
+  expect said(feeds.connected()) == "+fx/"
+  expect said(feeds.timed_out(first)) == ""
+  expect accept(edit feeds, "fx/") == "board:live chart:live"
+}
+
+test "only the first report for an unanswered subscribe does anything" {
+  var feeds = waiting_on([("chart", "fx/eur")])
+  accepted = id_of(feeds, "fx/eur")
+  _ = accept(edit feeds, "fx/eur")
+  expect said(feeds.timed_out(accepted)) == "" and said(feeds.timed_out(999)) == ""
+  expect said(feeds.leave("chart")) == "-fx/eur"
+  expect time_out(edit feeds, "fx/eur") == ""
+  _ = feeds.listen("board", "news/")
+  expect time_out(edit feeds, "news/") == "board:refused"
+  expect time_out(edit feeds, "news/") == ""
+
+  // The unsubscribe is still waited for.
+  expect said(feeds.listen("chart", "fx/eur")) == "chart:waiting"
+}
+
+test "a retry makes no second subscribe, and asks again once the first is refused" {
+  var feeds = waiting_on([("board", "fx/")])
+  _ = time_out(edit feeds, "fx/")
+  expect said(feeds.retry("fx/")) == "" and feeds.refusals() == ["fx/"]
+  expect said(feeds.listen("chart", "fx/eur")) == "+fx/eur chart:waiting"
+  expect reply(edit feeds, "fx/", :refused) == "" and feeds.refusals() == ["fx/"]
+  expect said(feeds.retry("fx/")) == "+fx/ board:waiting"
+  expect time_out(edit feeds, "fx/") == "board:refused"
+}
