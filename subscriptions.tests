@@ -193,6 +193,7 @@ type Prefix = a | ab | b
 type Step =
   | listen(Name, Prefix)
   | answer(Prefix, Answer)
+  | time_out(Prefix)
   | revoke(Prefix)
   | retry(Prefix)
   | reconnect
@@ -204,6 +205,9 @@ test "nothing is kept once every listener has left and the server has agreed" (s
       :listen(name, prefix) => _ = feeds.listen(name.name, prefix.name)
       :answer(prefix, answer) => if feeds.unanswered(prefix.name) is some(command) {
         _ = feeds.answered(command.id, answer)
+      }
+      :time_out(prefix) => if feeds.unanswered(prefix.name) is some(command) {
+        _ = feeds.timed_out(command.id)
       }
       :revoke(prefix) => _ = feeds.revoked(prefix.name)
       :retry(prefix) => _ = feeds.retry(prefix.name)

@@ -117,3 +117,68 @@ test "a retry makes no second subscribe, and asks again once the first is refuse
   expect said(feeds.retry("fx/")) == "+fx/ board:waiting"
   expect time_out(edit feeds, "fx/") == "board:refused"
 }
+
+test "a late acceptance makes its listeners live, and replaces the stand-ins" {
+  var feeds = waiting_on([("board", "fx/"), ("chart", "fx/eur"), ("ticker", "fx/gbp")])
+  _ = time_out(edit feeds, "fx/")
+  _ = accept(edit feeds, "fx/eur")
+  if each(false, true) { _ = feeds.retry("fx/") }
+  expect handed(feeds, "fx/eur", through: "fx/") == ""
+  expect accept(edit feeds, "fx/") == "-fx/eur board:live ticker:live"
+  expect feeds.refusals() == []
+  expect handed(feeds, "fx/eur", through: "fx/eur") == "chart"
+  expect handed(feeds, "fx/eur", through: "fx/") == "board"
+  expect accept(edit feeds, "fx/gbp") == "-fx/gbp"
+}
+
+test "a late acceptance that nobody needs is closed" {
+  var feeds = waiting_on([("board", "fx/")])
+  _ = time_out(edit feeds, "fx/")
+  expect said(feeds.leave("board")) == "" and feeds.refusals() == []
+  (answer, outcome) = each((Answer.accepted, "-fx/"), (Answer.refused, ""))
+  expect reply(edit feeds, "fx/", answer) == outcome and feeds.refusals() == []
+}
+
+test "a late acceptance lets the wide subscription close at last" {
+  var feeds = waiting_on([("board", "fx/"), ("chart", "fx/eur")])
+  _ = accept(edit feeds, "fx/")
+  _ = feeds.leave("board")
+  _ = time_out(edit feeds, "fx/eur")
+  expect accept(edit feeds, "fx/eur") == "-fx/"
+}
+
+test "a timeout outlasts its topic's last listener" {
+  var feeds = waiting_on([("board", "fx/")])
+  if each(false, true) { _ = feeds.leave("board") }
+  _ = time_out(edit feeds, "fx/")
+  _ = feeds.leave("board")
+  expect feeds.refusals() == []
+  expect said(feeds.listen("panel", "fx/")) == "panel:refused" and feeds.refusals() == ["fx/"]
+  expect said(feeds.listen("chart", "fx/eur")) == "+fx/eur chart:waiting"
+  expect accept(edit feeds, "fx/") == "chart:live panel:live"
+}
+
+test "a subscribe that's revoked and times out, in either order, is never confirmed" {
+  var feeds = waiting_on([("board", "fx/")])
+  is_revoked_first = each(false, true)
+  if is_revoked_first { expect said(feeds.revoked("fx/")) == "" }
+  expect time_out(edit feeds, "fx/") == "board:refused"
+  if not is_revoked_first { expect said(feeds.revoked("fx/")) == "" }
+  expect said(feeds.retry("fx/")) == "" and feeds.refusals() == ["fx/"]
+  expect accept(edit feeds, "fx/") == "" and feeds.status("board") == :refused
+  expect said(feeds.retry("fx/")) == "+fx/ board:waiting"
+}
+
+test "a wider subscription makes a timed-out listener live, and its end refuses it again" {
+  var feeds = waiting_on([("chart", "fx/eur")])
+  _ = time_out(edit feeds, "fx/eur")
+  expect said(feeds.listen("board", "fx/")) == "+fx/ board:waiting"
+  expect accept(edit feeds, "fx/") == "board:live chart:live"
+  expect said(feeds.revoked("fx/")) == "board:refused chart:refused"
+  expect accept(edit feeds, "fx/eur") == "chart:resumed"
+}
+
+test "after a timeout a listener doesn't go on to wait for a wider topic" {
+  var feeds = waiting_on([("panel", "fx/major/"), ("chart", "fx/major/eur"), ("board", "fx/")])
+  expect time_out(edit feeds, "fx/major/") == "+fx/major/eur panel:refused"
+}
