@@ -25,6 +25,8 @@ type Step =
   | carry_out(u8, Answer)
   | deliver(u8)
   | repeat_reply(u8, Answer)
+  | time_out(u8)
+  | repeat_timeout(u8)
   | retry(Topic)
   | revoke(Topic)
   | connect
@@ -62,9 +64,16 @@ data Link {
   stuck: Set<Int> = Set(),
   // The topics that were revoked while their command was unanswered.
   overtaken: Set<Int> = Set(),
+  // The topics whose unanswered subscribe has been reported to have timed out.
+  overdue: Set<Int> = Set(),
 }
 
 fn Link.unanswered(self) -> List<Command<Int>> { @requests + @replies.map(reply => reply.command) }
+
+// The commands that somebody may still be waiting for.
+fn Link.on_its_way(self) -> List<Command<Int>> {
+  @unanswered().filter(sent => not @overdue.has(sent.topic))
+}
 
 fn World.new(relation: Relation) -> World {
   World { relation, feeds: Subscriptions<Int, Int>.new(is_related(relation, _, _)) }
@@ -126,6 +135,14 @@ fn World.act(edit self, step: Step) -> Update<Int, Int> {
       expect update == Update<Int, Int> {}
       update
     }
+    :time_out(pick) => {
+      sent = (@link else Link {}).unanswered()
+      if sent.is_empty() { Update {} } else { @time_out(sent[Int(pick) % sent.size].id) }
+    }
+    :repeat_timeout(pick) => {
+      id = @ids.get(@ids.size - 1 - Int(pick) % 8) else return Update {}
+      @time_out(id)
+    }
     :retry(topic) => {
       if edit @link is some(link) {
         link.refused.swap_remove(topic)
@@ -149,6 +166,20 @@ fn World.act(edit self, step: Step) -> Update<Int, Int> {
   }
 }
 
+fn World.time_out(edit self, id: Int) -> Update<Int, Int> {
+  update = @feeds.timed_out(id)
+  if edit @link is some(link)
+      and link.on_its_way().first_where(sent => sent.id == id) is some(command)
+      and command.action == :subscribe {
+    link.overdue.add(command.topic)
+    expect update.notices.all(notice => notice.news == :refused and notice.topic == command.topic)
+  } else {
+    expect update == Update<Int, Int> {}
+  }
+
+  update
+}
+
 fn Link.carry_out(edit self, pick: u8, answer: Answer) {
   if @requests.is_empty() { return }
   command = @requests.remove(Int(pick) % @requests.size)
@@ -164,6 +195,7 @@ fn Link.deliver(edit self, pick: u8) -> Reply? {
   if @replies.is_empty() { return none }
   reply = @replies.remove(Int(pick) % @replies.size)
   topic = reply.command.topic
+  @overdue.swap_remove(topic)
   if @overtaken.swap_remove(topic) {
     if reply.command.action == :subscribe { @refused.add(topic) }
     return reply
@@ -236,11 +268,13 @@ fn World.check_statuses(self) {
     if view.status == :live {
       expect link.open.any(wide => @covers(wide, view.topic))
     } else {
-      expect (view.status == :refused) == link.refused.has(view.topic)
+      expect (view.status == :refused)
+        == (link.refused.has(view.topic) or link.overdue.has(view.topic))
     }
   }
 
-  expect Set.of(@feeds.refusals()) == link.refused.union(link.stuck)
+  overdue = link.overdue.filter(topic => @wants(topic))
+  expect Set.of(@feeds.refusals()) == link.refused.union(link.stuck).union(overdue)
   for topic in 0..8 {
     expect @feeds.unanswered(topic) == link.unanswered().filter(sent => sent.topic == topic).first()
   }
@@ -250,7 +284,7 @@ fn World.check_nobody_is_forgotten(self) {
   link = @link else return
   for _, view in @views {
     if view.status == :waiting {
-      expect link.unanswered().any(sent => @covers(sent.topic, view.topic))
+      expect link.on_its_way().any(sent => @covers(sent.topic, view.topic))
     }
   }
 }
@@ -324,7 +358,7 @@ test "the rules hold through any steps" (relation: Relation, steps: List<Step>) 
 fn random_step(edit rng: random.Rng) -> Step {
   pick = u8(rng.below(256))
   answer: Answer = if rng.below(5) == 0 { :refused } else { :accepted }
-  match rng.below(100) {
+  match rng.below(110) {
     0..=19 => :listen(rng.below(5), rng.below(8))
     20..=27 => :leave(rng.below(5))
     28..=29 => :connect
@@ -332,7 +366,9 @@ fn random_step(edit rng: random.Rng) -> Step {
     31..=33 => :repeat_reply(pick, answer)
     34..=39 => :retry(rng.below(8))
     40..=43 => :revoke(rng.below(8))
-    44..=71 => :carry_out(pick, answer)
+    44..=51 => :time_out(pick)
+    52..=53 => :repeat_timeout(pick)
+    54..=81 => :carry_out(pick, answer)
     else => :deliver(pick)
   }
 }
@@ -374,8 +410,8 @@ fn World.recipients(self, about: Int, through: Int?) -> List<(Int, Int)> {
   @feeds.recipients(about, through).map(recipient => (recipient.listener, recipient.topic)).sorted()
 }
 
-// Sends a message's copies in any order, while listeners come and go and the app retries. Each
-// subscription that isn't sending has a stray copy.
+// Sends a message's copies in any order, while listeners come and go, the app retries and
+// subscribes time out. Each subscription that isn't sending has a stray copy.
 fn World.publish(edit self, about: Int, edit rng: random.Rng) {
   expect @recipients(about, none) == @addressees(about)
 
@@ -401,6 +437,13 @@ fn World.publish(edit self, about: Int, edit rng: random.Rng) {
       0 | 1 => @run(:listen(listener, rng.below(8)))
       2 => @run(:leave(listener))
       3 | 4 => @run(:retry(rng.below(8)))
+      5 => {
+        @run(:time_out(u8(rng.below(256))))
+
+        // One that's refused gives up its old feed.
+        owed.retain(other => @views[other].status != :refused)
+        continue
+      }
       else => {}
     }
 
@@ -468,5 +511,40 @@ test "a listener whose topic is allowed gets its feed, however busy the others a
     allowed = [world.views[0].topic, rng.below(8)]
     for _ in 0..8 { world.run_busy_round_trip(allowed, edit rng) }
     expect world.views[0].status == :live
+  }
+}
+
+// The server accepts the commands for one topic, and every unsubscribe. It never answers the rest,
+// which time out. After each command the app retries, and a listener other than 0 may move.
+fn World.run_slow_round_trip(edit self, allowed: Int, edit rng: random.Rng) {
+  sent = (@link else panic("it has connected")).on_its_way()
+  for command in sent {
+    requests = (@link else panic("it has connected")).requests
+    pick = u8(requests.find(command) else panic("the server has it"))
+    if command.action == :unsubscribe or command.topic == allowed {
+      @run(:carry_out(pick, :accepted))
+      @run(:deliver(0))
+    } else {
+      @run(:time_out(pick))
+    }
+
+    for topic in @feeds.refusals() { @run(:retry(topic)) }
+    match rng.below(4) {
+      0 | 1 => @run(:listen(1 + rng.below(4), rng.below(8)))
+      2 => @run(:leave(1 + rng.below(4)))
+      else => {}
+    }
+  }
+}
+
+test "a listener gets its feed, even if no other subscribe is ever answered" (seed: u64) {
+  var rng = random.new(seed)
+  for relation in [Relation.subsets, :any_pairs(rng.next())] {
+    var world = World.new(relation)
+    for listener in reverse 0..5 { world.run(:listen(listener, rng.below(8))) }
+    world.run(:connect)
+    for _ in 0..8 { world.run_slow_round_trip(world.views[0].topic, edit rng) }
+    expect world.views[0].status == :live
+    world.finish()
   }
 }
