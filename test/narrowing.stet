@@ -79,10 +79,35 @@ fn narrow_with_refusal(take feeds: Feeds, order: Order, refused: Int) {
   reply(edit feeds, everything, :accepted)
 }
 
+fn time_out(edit feeds: Feeds, topic: Int) {
+  command = feeds.unanswered(topic) else panic("no command for {topic} is unanswered")
+  _ = feeds.timed_out(command.id)
+}
+
+// The wide subscribe times out on a new connection. So does each of the narrow ones that replace
+// it, and then they're all accepted late.
+fn narrow_by_timeouts(take feeds: Feeds, order: Order) {
+  _ = feeds.connected()
+  time_out(edit feeds, everything)
+  each_in_time("time out", order, topic => time_out(edit feeds, topic))
+  if feeds.refusals().size != topic_count + 1 { panic("a timeout isn't listed") }
+  each_in_time("accept late", order, topic => reply(edit feeds, topic, :accepted))
+  if feeds.refusals() != [everything] { panic("a timeout outlasted its answer") }
+}
+
+// The wide subscription has to stay open, while every one of its replacements times out.
+fn fail_to_narrow(take feeds: Feeds, order: Order) {
+  _ = feeds.leave(everything)
+  each_in_time("time out while live", order, topic => time_out(edit feeds, topic))
+  if feeds.unanswered(everything) is not none { panic("the wide subscription was closed too soon") }
+}
+
 fn main() {
   feeds = all_on_one_subscription()
   for order in Order.all {
     narrow(copy feeds, order)
+    narrow_by_timeouts(copy feeds, order)
+    fail_to_narrow(copy feeds, order)
     for refused in [0, topic_count / 2, topic_count - 1] {
       narrow_with_refusal(copy feeds, order, refused)
     }
