@@ -53,7 +53,7 @@ internal fn Planner.follow_up(edit self, topics: Set<Topic>) -> Update<Listener,
   claim @keeps_statuses(old self) and @has_cleared(topics, old self) and @keeps_service(old self)
   claim every listener: Listener { @is_up_to_date(listener) }
   claim every topic in topics {
-    if (old @session).is_refused(topic) { @strands_none(topic) }
+    if (old @session).seems_refused(topic) { @strands_none(topic) }
   }
 
   refused = topics.filter(topic => @session.seems_refused(topic))
@@ -326,7 +326,13 @@ pub spec fn Planner.is_served(self, topic: Topic) -> Bool {
 }
 
 pub spec fn Planner.due_status(self, topic: Topic) -> Status {
-  if @is_covered(topic) { :live } else if @session.is_refused(topic) { :refused } else { :waiting }
+  if @is_covered(topic) {
+    :live
+  } else if @session.seems_refused(topic) {
+    :refused
+  } else {
+    :waiting
+  }
 }
 
 pub spec fn Planner.is_missing(self, topic: Topic) -> Bool {

@@ -12,6 +12,7 @@ pub type Event =
   | connected
   | disconnected
   | answered(Int, Answer)
+  | timed_out(Int)
   | revoked(Int)
   | retry(Int)
 
@@ -38,6 +39,17 @@ pub fn handle(edit feeds: Subscriptions<Int, Int>, event: Event) -> Update<Int, 
     }
   }
 
+  // Nor is a timeout, and it lasts just until its answer or its connection's end.
+  claim every topic: Int {
+    id = (old feeds).unanswered(topic)?.id
+    feeds.is_timed_out(topic) == match event {
+      :connected | :disconnected => false
+      :answered(answered, _) if id == answered => false
+      :timed_out(late) if id == late => (old feeds).unanswered(topic)?.action == :subscribe
+      else => (old feeds).is_timed_out(topic)
+    }
+  }
+
   // A subscription is only called stuck if the server refused its unsubscribe.
   claim every topic: Int {
     if feeds.standing(topic) == :stuck and (old feeds).standing(topic) != :stuck {
@@ -49,7 +61,7 @@ pub fn handle(edit feeds: Subscriptions<Int, Int>, event: Event) -> Update<Int, 
 
   // A listener isn't turned away because of a refusal that only earlier listeners had.
   claim if event is :listen(listener, topic) and not (old feeds).is_wanted(topic) {
-    feeds.status(listener) != :refused
+    feeds.status(listener) != :refused or (old feeds).is_timed_out(topic)
   }
 
   // A refused command isn't repeated unasked.
@@ -65,6 +77,7 @@ pub fn handle(edit feeds: Subscriptions<Int, Int>, event: Event) -> Update<Int, 
     :connected => feeds.connected()
     :disconnected => feeds.disconnected()
     :answered(id, answer) => feeds.answered(id, answer)
+    :timed_out(id) => feeds.timed_out(id)
     :revoked(topic) => feeds.revoked(topic)
     :retry(topic) => feeds.retry(topic)
   }
@@ -75,7 +88,12 @@ spec fn asks(update: Update<Int, Int>, action: Action, topic: Int) -> Bool {
 }
 
 spec fn is_ended(feeds: Subscriptions<Int, Int>, topic: Int) -> Bool {
-  feeds.standing(topic) is :closed | :refused | :revoked_while_opening | :revoked_while_closing
+  feeds.standing(topic) is :closed | :refused | :revoked_while_closing
+    or is_revoked_while_opening(feeds, topic)
+}
+
+spec fn is_revoked_while_opening(feeds: Subscriptions<Int, Int>, topic: Int) -> Bool {
+  feeds.standing(topic) is :revoked_while_opening | :revoked_and_timed_out
 }
 
 // Whether an event revokes this topic, refuses its command, or answers its revoked subscribe.
@@ -83,7 +101,7 @@ spec fn is_refusal(event: Event, topic: Int, feeds: Subscriptions<Int, Int>) -> 
   match event {
     :revoked(ended) => ended == topic
     :answered(id, answer) => feeds.unanswered(topic)?.id == id
-      and (answer == :refused or feeds.standing(topic) == :revoked_while_opening)
+      and (answer == :refused or is_revoked_while_opening(feeds, topic))
     else => false
   }
 }
@@ -111,13 +129,16 @@ pub proof fn wanted_means_listened_to(feeds: Subscriptions<Int, Int>, topic: Int
   claim feeds.is_wanted(topic) == any listener: Int { feeds.topic_of(listener) == topic }
 }
 
-// While there's a connection, a listener only waits if a command that bears on it is unanswered.
+// While there's a connection, a listener only waits if a command that bears on it is unanswered,
+// and hasn't timed out.
 pub proof fn nobody_is_forgotten(feeds: Subscriptions<Int, Int>, listener: Int, topic: Int) {
   require feeds.is_connected()
     and feeds.topic_of(listener) == topic
     and feeds.status(listener) == :waiting
   claim any wide: Int {
-    feeds.covers(wide, topic) and feeds.unanswered(wide) is not none
+    feeds.covers(wide, topic)
+      and feeds.unanswered(wide) is not none
+      and not feeds.is_timed_out(wide)
   }
 
   prove feeds.covers(topic, topic) and not feeds.is_covered(topic)

@@ -22,9 +22,19 @@ pub spec fn Subscriptions.is_confirmed(self, topic: Topic) -> Bool {
   @planner.session.is_confirmed(topic)
 }
 
-// Whether a subscribe for this topic is unanswered, and hasn't been revoked.
+// Whether a subscribe for this topic is unanswered, and hasn't been revoked or timed out.
 pub spec fn Subscriptions.is_opening(self, topic: Topic) -> Bool {
   @planner.session.is_opening(topic)
+}
+
+// Whether a subscribe for this topic has been reported to have timed out, and is still unanswered.
+pub spec fn Subscriptions.is_timed_out(self, topic: Topic) -> Bool {
+  @standing(topic) is :timed_out | :revoked_and_timed_out
+}
+
+// Whether this id is that of the topic's unanswered subscribe, which hasn't timed out yet.
+spec fn Subscriptions.can_time_out(self, topic: Topic, id: Int) -> Bool {
+  @unanswered(topic)?.id == id and @standing(topic) is :opening | :revoked_while_opening
 }
 
 pub spec fn Subscriptions.covers(self, wide: Topic, narrow: Topic) -> Bool {

@@ -35,6 +35,9 @@ pub type Session<Topic: Key + Copy + Owned> {
       @topics_by_id.get(request.id) == topic and request.id < @next_id
     }
   }
+  claim every _, phase in @phases {
+    if phase is :awaiting(request) { request.action == :subscribe or not request.is_timed_out }
+  }
   claim @is_connected or @phases.is_empty()
 
 pub fn Session.new() -> Session<Topic> {
@@ -86,10 +89,12 @@ pub spec fn Session.follows(self, before: Session<Topic>, commands: [Command<Top
 // is asked to close, or a refusal is forgotten.
 spec fn may_become(before: Phase?, after: Phase?) -> Bool {
   after == before or match after {
-    some(:awaiting(request)) => not request.is_revoked and match request.action {
-      :subscribe => before is none or before == :refused
-      :unsubscribe => before == :open
-    }
+    some(:awaiting(request)) => not request.is_revoked
+      and not request.is_timed_out
+      and match request.action {
+        :subscribe => before is none or before == :refused
+        :unsubscribe => before == :open
+      }
     some(:open | :refused | :stuck) => false
     none => before == :refused
   }
@@ -208,6 +213,22 @@ table phase_after(action: Action, answer: Answer, is_revoked: Bool) -> Phase? {
 // Records that a subscribe has timed out and returns its topic, or returns none if that's no news
 // or no subscribe with this id is unanswered. It stays unanswered, so it can't be made again yet.
 pub fn Session.time_out(edit self, id: Int) -> Topic? {
+  claim @next_id == old @next_id
+  claim if result is some(topic) {
+    (old self).phase(topic) is some(:awaiting(request))
+      and request.id == id
+      and request.action == :subscribe
+      and not request.is_timed_out
+      and @phase(topic) == :awaiting(Request { ..request, is_timed_out: true })
+      and @matches_except(old self, topic)
+  } else {
+    identical(self, old self) and every topic: Topic {
+      if @unanswered(topic) is some(command) and command.id == id {
+        command.action == :unsubscribe or @is_timed_out(topic)
+      }
+    }
+  }
+
   topic = try @topics_by_id.get(id)
   :awaiting(request) = @phases[topic] else panic("an unanswered command's topic awaits it")
   if request.action == :unsubscribe or request.is_timed_out { return none }

@@ -12,6 +12,8 @@ internal type Standing =
   | stuck    // The server wouldn't close it.
   | revoked_while_opening
   | revoked_while_closing
+  | timed_out  // Its subscribe is unanswered, and nobody waits for that any more.
+  | revoked_and_timed_out
 
 internal spec fn Subscriptions.standing(self, topic: Topic) -> Standing {
   match @planner.session.phase(topic) {
@@ -19,21 +21,24 @@ internal spec fn Subscriptions.standing(self, topic: Topic) -> Standing {
     some(:open) => :open
     some(:refused) => :refused
     some(:stuck) => :stuck
-    some(:awaiting(request)) => match (request.action, request.is_revoked) {
-      (:subscribe, false) => :opening
-      (:subscribe, true) => :revoked_while_opening
-      (:unsubscribe, false) => :closing
-      (:unsubscribe, true) => :revoked_while_closing
+    some(:awaiting(request)) => match (request.action, request.is_revoked, request.is_timed_out) {
+      (:subscribe, false, false) => :opening
+      (:subscribe, true, false) => :revoked_while_opening
+      (:subscribe, false, true) => :timed_out
+      (:subscribe, true, true) => :revoked_and_timed_out
+      (:unsubscribe, false, _) => :closing
+      (:unsubscribe, true, _) => :revoked_while_closing
     }
   }
 }
 
 table after_answer(was: Standing, answer: Answer) -> Standing {
-  :opening               | :accepted => :open
-  :opening               | :refused  => :refused
+  :opening or :timed_out | :accepted => :open
+  :opening or :timed_out | :refused  => :refused
   :closing               | :accepted => :closed
   :closing               | :refused  => :stuck
   :revoked_while_opening | _         => :refused
+  :revoked_and_timed_out | _         => :refused
   :revoked_while_closing | _         => :closed
   _                      | _         => was
 }
@@ -42,7 +47,14 @@ table after_revocation(was: Standing) -> Standing {
   :open or :stuck => :refused
   :opening        => :revoked_while_opening
   :closing        => :revoked_while_closing
+  :timed_out      => :revoked_and_timed_out
   _               => was
+}
+
+table after_timeout(was: Standing) -> Standing {
+  :opening               => :timed_out
+  :revoked_while_opening => :revoked_and_timed_out
+  _                      => was
 }
 
 table after_retry(was: Standing) -> Standing {

@@ -33,10 +33,11 @@ pub type Subscriptions<Listener: Key + Copy + Owned, Topic: Key + Copy + Owned> 
   claim every listener: Listener {
     (@status(listener) == :live) == (@topic_of(listener) is some(topic) and @is_covered(topic))
   }
-  // Any other is refused if its own topic is, and otherwise waiting.
+  // Any other is refused if its own topic is refused or timed out, and otherwise waiting.
   claim every listener: Listener {
     if @topic_of(listener) is some(topic) and not @is_covered(topic) {
-      @status(listener) == if @standing(topic) == :refused { :refused } else { :waiting }
+      is_refused = @standing(topic) == :refused or @is_timed_out(topic)
+      @status(listener) == if is_refused { :refused } else { :waiting }
     }
   }
   // A subscription that's being opened or closed isn't confirmed, and nothing is asked offline.
@@ -62,9 +63,15 @@ pub type Subscriptions<Listener: Key + Copy + Owned, Topic: Key + Copy + Owned> 
     @keeps_unanswered(old self, answered: none)
   }
   // Nothing else changes where a topic stands with the server. Those calls each say what they do.
-  claim every method except [answered, revoked, retry, connected, disconnected, restart] {
-    @only_moves_on(old self)
-  }
+  claim every method except [
+    answered,
+    timed_out,
+    revoked,
+    retry,
+    connected,
+    disconnected,
+    restart,
+  ] { @only_moves_on(old self) }
   claim every method except [answered] { @confirms_nothing(old self) }
   claim every method except [listen, leave] { @keeps_topics(old self, apart_from: none) }
   claim every method except [connected, disconnected, restart] {
@@ -109,7 +116,10 @@ pub fn Subscriptions.unanswered(self, topic: Topic) -> Command<Topic>? {
 // a new connection. It also has each topic that a listener has, and whose subscribe has timed out.
 pub fn Subscriptions.refusals(self) -> List<Topic> {
   claim never panics
-  claim every topic: Topic { result.has(topic) == (@standing(topic) is :refused | :stuck) }
+  claim every topic: Topic {
+    result.has(topic)
+      == (@standing(topic) is :refused | :stuck or (@is_timed_out(topic) and @is_wanted(topic)))
+  }
 
   @planner.index.topics().filter(topic => {
     @planner.session.has_refusal(topic)
@@ -237,7 +247,9 @@ pub fn Subscriptions.answered(edit self, id: Int, answer: Answer) -> Update<List
   }
 
   claim every topic: Topic {
-    if @is_wanted(topic) and (old self).is_opening(topic) and @standing(topic) == :closing {
+    if @is_wanted(topic)
+        and (old self).standing(topic) is :opening | :timed_out
+        and @standing(topic) == :closing {
       @is_served(topic)
     }
   }
@@ -254,7 +266,7 @@ pub fn Subscriptions.answered(edit self, id: Int, answer: Answer) -> Update<List
 
   // Accepting a subscribe makes every listener under it live, unless it was revoked meanwhile.
   claim every wide: Topic {
-    if (old self).is_opening(wide)
+    if (old self).standing(wide) is :opening | :timed_out
         and (old self).unanswered(wide)?.id == id
         and answer == :accepted {
       every listener: Listener {
@@ -290,8 +302,33 @@ pub fn Subscriptions.answered(edit self, id: Int, answer: Answer) -> Update<List
 // refused, but it's still unanswered, and its answer still has to be reported. This does nothing
 // for any other id, or for a subscribe that has timed out already.
 pub fn Subscriptions.timed_out(edit self, id: Int) -> Update<Listener, Topic> {
+  claim never panics except [out_of_ids]
+  claim @is_reported_by(result, old self)
+  claim every topic: Topic {
+    was = (old self).standing(topic)
+    is_reported = (old self).unanswered(topic)?.id == id
+    @has_moved_on(topic, from: if is_reported { after_timeout(was) } else { was })
+  }
+
+  claim every wide: Topic {
+    if (old self).can_time_out(wide, id) { @has_narrowed_waits(wide) }
+  }
+
+  claim (any topic: Topic { (old self).can_time_out(topic, id) })
+    or (result.commands.is_empty() and result.notices.is_empty() and identical(self, old self))
+
   topic = @planner.session.time_out(id) else return Update {}
-  @planner.follow_up(Set.of([topic]))
+  spec asked = topic
+  prove every other: Topic {
+    if (old @planner).is_covered(other) { @planner.is_covered(other) }
+  }
+
+  changed = Set.of([topic])
+  proof planner.effects_are_local(old @planner, @planner, changed, changed)
+  proof planner.same_senders_keep_carriers(old @planner, @planner)
+  update = @planner.follow_up(changed)
+  proof waits_have_narrowed(self, asked)
+  update
 }
 
 // Reports that the server has ended a subscription unasked, which counts as refusing it. If a
@@ -326,7 +363,9 @@ pub fn Subscriptions.retry(edit self, topic: Topic) -> Update<Listener, Topic> {
   claim never panics except [out_of_ids]
   claim @is_reported_by(result, old self)
   claim every listener: Listener {
-    if @topic_of(listener) == topic { @status(listener) != :refused }
+    if @topic_of(listener) == topic and not (old self).is_timed_out(topic) {
+      @status(listener) != :refused
+    }
   }
 
   claim every other: Topic {
@@ -342,7 +381,7 @@ pub fn Subscriptions.retry(edit self, topic: Topic) -> Update<Listener, Topic> {
 
   changed = Set.of([topic])
   proof planner.effects_are_local(old @planner, @planner, changed, changed)
-  proof planner.retrying_keeps_carriers(old @planner, @planner)
+  proof planner.same_senders_keep_carriers(old @planner, @planner)
   @planner.follow_up(changed)
 }
 

@@ -56,7 +56,7 @@ pub proof fn joining_keeps_carriers<Listener: Key + Copy + Owned, Topic: Key + C
   claim after.has_right_carriers() and after.keeps_carriers(before)
 }
 
-pub proof fn retrying_keeps_carriers<Listener: Key + Copy + Owned, Topic: Key + Copy + Owned>(
+pub proof fn same_senders_keep_carriers<Listener: Key + Copy + Owned, Topic: Key + Copy + Owned>(
   before: Planner<Listener, Topic>,
   after: Planner<Listener, Topic>,
 ) {

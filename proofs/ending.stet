@@ -42,7 +42,7 @@ spec fn commands_left(feeds: Subscriptions<Int, Int>, topic: Int) -> Int {
     :closed | :closing | :revoked_while_closing => {
       if feeds.is_wanted(topic) and not feeds.is_served(topic) { 2 } else { 0 }
     }
-    :opening | :open => 1
-    :refused | :stuck | :revoked_while_opening => 0
+    :opening | :timed_out | :open => 1
+    :refused | :stuck | :revoked_while_opening | :revoked_and_timed_out => 0
   }
 }

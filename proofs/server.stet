@@ -42,6 +42,9 @@ pub fn World.leave(edit self, listener: Int) {
 
 pub fn World.retry(edit self, topic: Int) { send(edit @exchanges, @feeds.retry(topic).commands) }
 
+// The app may report a timeout for any id at any time, and the server knows nothing of it.
+pub fn World.time_out(edit self, id: Int) { send(edit @exchanges, @feeds.timed_out(id).commands) }
+
 pub fn World.connect(edit self) {
   @open.clear()
   @exchanges.clear()
@@ -115,8 +118,8 @@ spec fn World.agrees_on(self, topic: Int) -> Bool {
   @feeds.unanswered(topic) == exchange?.command and match @feeds.standing(topic) {
     :closed | :refused | :revoked_while_closing => not is_open
     :open | :stuck => is_open
-    :opening => is_open == is_carried_out
+    :opening | :timed_out => is_open == is_carried_out
     :closing => is_open != is_carried_out
-    :revoked_while_opening => is_carried_out and not is_open
+    :revoked_while_opening | :revoked_and_timed_out => is_carried_out and not is_open
   }
 }
