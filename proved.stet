@@ -2,7 +2,7 @@
 // call. Its laws follow from the claims on Subscriptions, and name the harm that those rule out.
 // The package's users can't import it.
 
-part proofs/ending, proofs/messages, proofs/server
+part proofs/ending, proofs/messages, proofs/server, proofs/timeouts
 
 import ./subscriptions { Action, Answer, Command, Subscriptions, Update }
 
