@@ -3,7 +3,7 @@
 part of proved
 
 // All that can happen from a message's first copy to its last.
-pub type Step = copy_through(Int) | listen(Int, Int) | leave(Int) | retry(Int)
+pub type Step = copy_through(Int) | listen(Int, Int) | leave(Int) | retry(Int) | time_out(Int)
 
 // Counts the copies of one message that a listener gets, while the others do as they like. For one
 // that joins or changes its topic midway, the steps are those that remain.
@@ -20,16 +20,19 @@ pub fn count_copies(
   claim result <= 1
   claim if (old feeds).feed(listener) is some(topic)
       and (old feeds).is_for(listener, topic, about)
-      and sends_every_copy(old feeds, topic, steps) {
+      and sends_every_copy(old feeds, topic, steps)
+      and not has_given_up(feeds, listener) {
     result == 1
   }
 
   spec awaited = awaited_copy(feeds, listener, about)
   var count = 0
   for at, step in steps {
-    invariant awaited_copy(feeds, listener, about) == awaited
-    invariant count
-      == if awaited is some(wide) and steps[..at].has(:copy_through(wide)) { 1 } else { 0 }
+    invariant awaited_copy(feeds, listener, about) == awaited or has_given_up(feeds, listener)
+    invariant count <= 1
+      and (has_given_up(feeds, listener)
+        or count
+          == if awaited is some(wide) and steps[..at].has(:copy_through(wide)) { 1 } else { 0 })
 
     if hands_over(edit feeds, listener, about, step) { count += 1 }
   }
@@ -46,6 +49,11 @@ fn hands_over(edit feeds: Subscriptions<Int, Int>, listener: Int, about: Int, st
   // Its own change of topic makes no difference either, if it keeps its feed.
   claim if not is_made_by(step, listener) or feeds.feed(listener) == (old feeds).feed(listener) {
     awaited_copy(feeds, listener, about) == awaited
+      or (step is :time_out(_) and has_given_up(feeds, listener))
+  }
+
+  claim if not is_made_by(step, listener) and has_given_up(old feeds, listener) {
+    has_given_up(feeds, listener)
   }
 
   match step {
@@ -55,9 +63,17 @@ fn hands_over(edit feeds: Subscriptions<Int, Int>, listener: Int, about: Int, st
     :listen(other, topic) => _ = feeds.listen(other, topic)
     :leave(other) => _ = feeds.leave(other)
     :retry(topic) => _ = feeds.retry(topic)
+    :time_out(id) => _ = feeds.timed_out(id)
   }
 
   false
+}
+
+// Whether a listener isn't live and its own topic has timed out, so that it has no old feed.
+spec fn has_given_up(feeds: Subscriptions<Int, Int>, listener: Int) -> Bool {
+  feeds.status(listener) == :refused
+    and feeds.topic_of(listener) is some(own)
+    and feeds.is_timed_out(own)
 }
 
 spec fn is_made_by(step: Step, listener: Int) -> Bool {
