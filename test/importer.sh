@@ -44,7 +44,11 @@ fn main() {
   for command in feeds.connected().commands { _ = feeds.answered(command.id, :accepted) }
   _ = feeds.revoked(top)
   for topic in feeds.refusals() { _ = feeds.retry(topic) }
-  if feeds.unanswered(top) is some(command) { _ = feeds.answered(command.id, :accepted) }
+  if feeds.unanswered(top) is some(command) {
+    Console.print("told of a timeout: {feeds.timed_out(command.id).notices.size}")
+    _ = feeds.answered(command.id, :accepted)
+  }
+
   Console.print("board is live: {feeds.status(:board) == :live}")
   Console.print("recipients: {feeds.recipients(top).size}")
   Console.print("told of a loss: {feeds.lost_messages(top).notices.size}")
@@ -55,6 +59,7 @@ fn main() {
 }
 END
 release_and_expect <<'END'
+told of a timeout: 1
 board is live: true
 recipients: 1
 told of a loss: 2
