@@ -56,12 +56,19 @@ internal fn Planner.follow_up(edit self, topics: Set<Topic>) -> Update<Listener,
     if (old @session).seems_refused(topic) { @strands_none(topic) }
   }
 
+  claim every command in result.commands {
+    command.action == :unsubscribe or not @is_served(command.topic)
+  }
+
   refused = topics.filter(topic => @session.seems_refused(topic))
   var changed = copy topics
   notices = @announce(@index.covered_by_any(topics), edit changed)
   proof effects_are_local(old self, self, topics, changed)
   proof updating_mends_carriers(old self, self, topics)
-  Update { commands: @settle(changed, refused), notices }
+  spec announced = self
+  commands = @settle(changed, refused)
+  proof settling_shares_subscriptions(announced, self, commands)
+  Update { commands, notices }
 }
 
 fn Planner.announce(
