@@ -181,3 +181,40 @@ test "a listener that waits under a closing subscription isn't told of its loss"
   _ = feeds.listen("late", "fx/jpy")
   expect is_closing(feeds, "fx/") and told_of_loss(feeds, "fx/") == ""
 }
+
+test "a loss that's reported after the unsubscribe's answer, or a revocation, is still told" {
+  var feeds = live_on([("reader", "news/"), ("chart", "fx/eur")])
+  _ = feeds.listen("board", "fx/")
+  reply(edit feeds, "fx/", :accepted)
+  if each(true, false) {
+    reply(edit feeds, "fx/eur", :accepted)
+  } else {
+    expect is_closing(feeds, "fx/eur") and feeds.revoked("fx/eur") == Update<Text, Text> {}
+  }
+
+  for _ in 0..2 {
+    expect told_of_loss(feeds, "fx/eur") == "chart:fx/eur"
+    for name in ["reader", "chart", "board"] { expect feeds.status(name) == :live }
+  }
+}
+
+test "a loss on a wide subscription that has been replaced is told to those that are live" {
+  var feeds = live_on([("board", "fx/"), ("chart", "fx/eur")])
+  _ = feeds.leave("board")
+  reply(edit feeds, "fx/eur", :accepted)
+  reply(edit feeds, "fx/", :accepted)
+  _ = feeds.listen("ticker", "fx/gbp")
+  expect feeds.status("ticker") == :waiting
+  expect told_of_loss(feeds, "fx/") == "chart:fx/eur"
+  expect handed(feeds, "fx/eur", ["fx/"]) == ""
+}
+
+test "a loss on a topic that was never open is told too" {
+  var feeds = live_on([("chart", "fx/eur")])
+  expect feeds.lost_messages("sport/") == Update<Text, Text> {}
+  expect told_of_loss(feeds, "fx/") == "chart:fx/eur"
+  _ = feeds.listen("board", "fx/")
+  expect feeds.status("board") == :waiting and told_of_loss(feeds, "fx/") == "chart:fx/eur"
+  _ = feeds.disconnected()
+  expect feeds.lost_messages("fx/eur") == Update<Text, Text> {}
+}
