@@ -104,17 +104,14 @@ internal spec fn Subscriptions.is_for(
 // The subscription whose copies go to those that are listening under this topic.
 internal spec fn Subscriptions.carrier(self, topic: Topic) -> Topic? { @planner.carrier(topic) }
 
-// Whether a listener is live on a topic that this subscription covers, and that one is sending.
+// Whether a listener is live on a topic that this subscription covers.
 spec fn Subscriptions.is_live_under(
   self,
   listener: Listener,
   topic: Topic,
   subscription: Topic,
 ) -> Bool {
-  @status(listener) == :live
-    and @topic_of(listener) == topic
-    and @is_sending(subscription)
-    and @covers(subscription, topic)
+  @status(listener) == :live and @topic_of(listener) == topic and @covers(subscription, topic)
 }
 
 spec fn Subscriptions.next_id(self) -> Int { @planner.session.next_id }

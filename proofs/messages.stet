@@ -118,3 +118,25 @@ pub proof fn no_loss_is_hidden(feeds: Subscriptions<Int, Int>, about: Int, throu
     }
   }
 }
+
+// It's told however late the report comes, so long as it's still live on that topic. `later` is any
+// other state with the same test of covering, whatever has become of the subscription there.
+pub proof fn no_report_is_too_late(
+  earlier: Subscriptions<Int, Int>,
+  later: Subscriptions<Int, Int>,
+  about: Int,
+  through: Int,
+) {
+  require every topic: Int {
+    later.covers(through, topic) == earlier.covers(through, topic)
+  }
+
+  claim every recipient in earlier.recipients(about, through) {
+    if later.status(recipient.listener) == :live
+        and later.topic_of(recipient.listener) == recipient.topic {
+      any notice in later.lost_messages(through).notices {
+        notice.listener == recipient.listener and notice.news == :missed
+      }
+    }
+  }
+}

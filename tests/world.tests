@@ -458,9 +458,8 @@ fn World.publish(edit self, about: Int, edit rng: random.Rng) {
 }
 
 fn World.check_loss(self, subscription: Int) {
-  is_sending = @link is some(link) and link.is_sending(subscription)
   expected = @views
-    .filter((_, view) => is_sending and view.status == :live and @covers(subscription, view.topic))
+    .filter((_, view) => view.status == :live and @covers(subscription, view.topic))
     .map((listener, view) => Notice { listener, topic: view.topic, news: :missed })
 
   update = @feeds.lost_messages(subscription)
