@@ -1,12 +1,7 @@
 # Notes
 
 ## Open questions
-1. What should a retry do while a timed-out subscribe is still unanswered? The ticket lists the topic
-   so that a retry finds it, but a second subscribe would break rule 2. For now the retry does
-   nothing, and the topic stays listed, so the first retry after a late refusal asks again. Going
-   back to waiting would hold listeners up with no new command for the app to time.
-2. Should a timeout be forgotten when the topic's last listener leaves, as a refusal is? For now it
-   isn't, for the same reasons, so the next listener is told `:refused` at once.
+None.
 
 ## Rules that must always hold
 1. I'm only called live while a subscription that the server confirmed, on this connection, covers
@@ -19,10 +14,11 @@
    own topic.
 6. Once the server has answered everything, no subscription is open that nobody needs, unless the
    server refused to close it.
-7. While I stay live on a topic, I get each message under it exactly once, however the subscriptions
-   widen or narrow.
+7. While I stay live on a topic, I get each message under it exactly once, however many
+   subscriptions cover it, and however they widen or narrow.
 8. I never get a message that I didn't ask for, or any after I leave.
-9. If a subscription that feeds me while I'm live is reported to have lost messages, I'm told.
+9. If a loss is reported while I'm live, on any topic that covers mine, I'm told, however late the
+   report comes.
 10. A timeout never interrupts me if I'm live.
 11. Just after a subscribe is reported to have timed out, I'm only waiting under its topic if some
     other command that covers mine is on its way.
@@ -50,7 +46,9 @@
 ### Timeouts
 - Listeners treat a timed-out subscribe as refused: those on its topic, those under it and those that
   come later. That lasts until it's answered or the connection ends.
-- Its topic is among the refusals just while a listener has it.
+- Its topic is among the refusals just while a listener has it. A retry does nothing until it's
+  answered, and the topic stays listed.
+- A timeout outlasts the topic's last listener, so the next one is refused at once.
 - Its late answer counts like any other. An acceptance makes the listeners under it live, and it's
   closed if nobody needs it. A refusal tells nobody `:refused` a second time.
 - A subscribe that was revoked while unanswered can time out too.
@@ -68,8 +66,9 @@
   gives nobody else two. A listener that joins or changes topic then gets at most one of the
   remaining copies. Keeping an old feed counts as staying.
 - A timeout between two copies only costs the message to a listener that gives up its old feed.
-- Each report of a loss on a subscription that's confirmed or still sending tells `:missed` to the
-  live listeners whose topics it covers. It tells nobody else, and changes nothing.
+- Each report of a loss tells `:missed` to the live listeners whose topics it covers, even if that
+  subscription has ended or was never open. It tells nobody else, makes no command and changes
+  nothing. It tests each topic in use at most once.
 - A message about a topic that some listener has never calls `covers`, and isn't slowed by listeners
   or topics that don't cover it. Any other tests each topic in use at most once. None is remembered.
 

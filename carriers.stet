@@ -57,7 +57,7 @@ internal fn Planner.recipients(
   @audience.recipients(topics)
 }
 
-fn Planner.takes_copy(self, topic: Topic, through: Topic?) -> Bool {
+internal fn Planner.takes_copy(self, topic: Topic, through: Topic?) -> Bool {
   @carriers.get(topic) is some(carrier) and (through is none or through == carrier)
 }
 

@@ -77,6 +77,16 @@ internal fn CoverIndex.covered_by(self, topic: Topic) -> read Set<Topic> {
   @narrower[topic]
 }
 
+// The topics in use that any topic at all covers. They're only tested if that one isn't in use.
+pub fn CoverIndex.find_covered_by(self, topic: Topic) -> Set<Topic> {
+  claim every narrow: Topic {
+    result.has(narrow) == (@has(narrow) and @covers(topic, narrow))
+  }
+
+  if @has(topic) { return @covered_by(topic) }
+  Set.of(@wider.filter_map((narrow, _) => if @covers(topic, narrow) { narrow } else { none }))
+}
+
 internal fn CoverIndex.covering_any(self, topics: Set<Topic>) -> Set<Topic> {
   proved require @has_all(topics)
   claim every wide: Topic {

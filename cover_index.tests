@@ -37,7 +37,8 @@ fn forbidden(_wide: Int, _narrow: Int) -> Bool { panic("the test was called") }
 test "only a topic that isn't in use is tested against the others, and it isn't remembered" {
   var index = CoverIndex<Int>.new(divides)
   for topic in [2, 3, 4] { index.add(topic) }
-  expect index.find_covering(8) == [2, 4] and index.topics() == [2, 3, 4]
+  expect index.find_covering(8) == [2, 4] and index.find_covered_by(1) == Set.of([2, 3, 4])
+  expect index.topics() == [2, 3, 4]
   index.test = forbidden
-  expect index.find_covering(4) == [2, 4]
+  expect index.find_covering(4) == [2, 4] and index.find_covered_by(2) == Set.of([2, 4])
 }

@@ -153,8 +153,8 @@ pub fn Subscriptions.recipients(
   @planner.recipients(about, through)
 }
 
-// Reports that a subscription has dropped messages. If it's still sending, each live listener whose
-// topic it covers is told `missed`. Nothing else changes.
+// Reports that a subscription has dropped messages. Each live listener whose topic it covers is
+// told `missed`, whatever has become of the subscription. Nothing else changes.
 pub fn Subscriptions.lost_messages(self, subscription: Topic) -> Update<Listener, Topic> {
   claim never panics
   claim result.commands.is_empty() and audience.names_each_once(result.notices)
@@ -168,8 +168,10 @@ pub fn Subscriptions.lost_messages(self, subscription: Topic) -> Update<Listener
     }
   }
 
-  if not @planner.session.is_sending(subscription) { return Update {} }
-  Update { notices: @planner.audience.tell_of_loss(@planner.index.covered_by(subscription)) }
+  // Only a topic that has a carrier has live listeners, so those that wait cost nothing.
+  var topics = @planner.index.find_covered_by(subscription)
+  topics.retain(topic => @planner.takes_copy(topic, through: none))
+  Update { notices: @planner.audience.tell_of_loss(topics) }
 }
 
 // Gives a listener a topic, in place of any that it had. It gets a notice at once, unless it

@@ -155,16 +155,21 @@ test "each report of a loss tells just the live listeners under the subscription
     expect feeds.status("board") == :live and feeds.status("chart") == :live
   }
 
-  expect feeds.lost_messages(each("fx/eur", "metals/gold", "unknown")) == Update<Text, Text> {}
+  expect told_of_loss(feeds, "fx/eur") == "chart:fx/eur"
+  expect feeds.lost_messages(each("fx/gbp", "metals/gold", "unknown")) == Update<Text, Text> {}
 }
 
-test "a loss counts until the subscription stops sending" {
+test "a loss counts for as long as the listener is live" {
   var feeds = just_widened()
   expect told_of_loss(feeds, "fx/eur") == "chart:fx/eur"
   match each(0..4) {
     0 => reply(edit feeds, "fx/eur", :accepted)
     1 => _ = feeds.revoked("fx/eur")
-    2 => _ = feeds.connected()
+    2 => {
+      _ = feeds.connected()
+      expect told_of_loss(feeds, "fx/eur") == ""
+      reply(edit feeds, "fx/", :accepted)
+    }
     else => {
       reply(edit feeds, "fx/eur", :refused)
       expect told_of_loss(feeds, "fx/eur") == "chart:fx/eur"
@@ -172,7 +177,7 @@ test "a loss counts until the subscription stops sending" {
     }
   }
 
-  expect told_of_loss(feeds, "fx/eur") == ""
+  expect told_of_loss(feeds, "fx/eur") == "chart:fx/eur"
 }
 
 test "a listener that waits under a closing subscription isn't told of its loss" {
