@@ -1,8 +1,9 @@
 // Checks that one long topic doesn't cost its length again for each topic that it's linked to.
 
+import random
 import subscriptions { Subscriptions, Update }
 import unix { Process }
-import ./helpers/timing { in_time }
+import ./helpers/timing { each_in_time, in_time }
 
 const symbol_count = 10_000
 const board = -1
@@ -62,7 +63,56 @@ fn board_over_every_symbol() {
   })
 }
 
+const short_count = 2_000
+
+type Numbers = Subscriptions<Int, List<Int>>
+type Place = over | under
+
+// The long topic covers every short one, or they all cover it. This doesn't look inside either.
+fn covers(place: Place, wide: List<Int>, narrow: List<Int>) -> Bool {
+  if place == :over { wide.size > narrow.size } else { wide.size < narrow.size }
+}
+
+fn call_at_random(edit feeds: Numbers, listener: Int, edit rng: random.Rng) {
+  topic: List<Int> = [listener]
+  id = feeds.unanswered(topic)?.id else 0
+  match rng.below(10) {
+    0 | 1 => _ = feeds.listen(listener, topic)
+    2 => _ = feeds.leave(listener)
+    3 | 4 => _ = feeds.answered(id, :accepted)
+    5 => _ = feeds.answered(id, :refused)
+    6 => _ = feeds.timed_out(id)
+    7 => _ = feeds.revoked(topic)
+    8 => _ = feeds.retry(topic)
+    else => _ = feeds.recipients(topic, through: topic)
+  }
+}
+
+// No call about a short topic pays for the long one's length, wherever that stands.
+fn calls_beside_a_long_topic(place: Place) {
+  long = List.filled(50_000, 0)
+  var start = Numbers.new(covers(place, _, _)), rng = random.new(1)
+  for listener in 0..short_count { _ = start.listen(listener, [listener]) }
+  _ = start.listen(board, long)
+  check_memory()
+
+  for standing in ["unanswered", "accepted", "refused", "left"] {
+    var feeds = copy start
+    for command in feeds.connected().commands {
+      if standing == "unanswered" { break }
+      _ = feeds.answered(command.id, if standing == "refused" { :refused } else { :accepted })
+    }
+
+    if standing == "left" { _ = feeds.leave(board) }
+    listeners = List.filled_by(50_000, _ => rng.below(short_count))
+    each_in_time("long topic {place.name}, {standing}", time_limit, listeners, listener => {
+      call_at_random(edit feeds, listener, edit rng)
+    })
+  }
+}
+
 fn main() {
+  for place in Place.all { calls_beside_a_long_topic(place) }
   board_over_every_symbol()
   check_memory()
 }
