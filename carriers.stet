@@ -8,10 +8,10 @@ part of planner
 // Call this when a topic gets a listener, or a subscription over it changes. A carrier is kept for
 // as long as it's sending, even while it's being closed. A listener can start that closing between
 // two copies of a message, and a switch then would drop the message or repeat it.
-internal fn Planner.update_carrier(edit self, topic: Topic, status: Status) {
+internal fn Planner.update_carrier(edit self, topic: TopicId, status: Status) {
   proved require @indexes_all() and @index.has(topic) and status == @due_status(topic)
   claim @has_updated_carrier(topic, old self)
-  claim every other: Topic {
+  claim every other: TopicId {
     other == topic or @carrier(other) == (old self).carrier(other)
   }
 
@@ -32,19 +32,19 @@ internal fn Planner.update_carrier(edit self, topic: Topic, status: Status) {
 internal fn Planner.recipients(
   self,
   about: Topic,
-  through: Topic?,
-) -> List<Recipient<Listener, Topic>> {
+  through: TopicId?,
+) -> List<Recipient<Listener, TopicId>> {
   proved require @indexes_all() and @has_right_carriers()
   proved require every listener: Listener { @is_up_to_date(listener) }
   claim every recipient in result {
     @audience.feed(recipient.listener) == recipient.topic
-      and @index.covers(recipient.topic, about)
+      and @index.covers_message(recipient.topic, about)
       and @takes_copy(recipient.topic, through)
   }
 
   claim every listener: Listener {
     if @audience.feed(listener) is some(topic)
-        and @index.covers(topic, about)
+        and @index.covers_message(topic, about)
         and @takes_copy(topic, through) {
       result.has(Recipient { listener, topic })
     }
@@ -52,20 +52,20 @@ internal fn Planner.recipients(
 
   claim result.all_distinct(recipient => recipient.listener)
 
-  var topics = @index.find_covering(about)
+  var topics = @index.find_covering(about).keys()
   topics.retain(topic => @takes_copy(topic, through))
   @audience.recipients(topics)
 }
 
-internal fn Planner.takes_copy(self, topic: Topic, through: Topic?) -> Bool {
+internal fn Planner.takes_copy(self, topic: TopicId, through: TopicId?) -> Bool {
   @carriers.get(topic) is some(carrier) and (through is none or through == carrier)
 }
 
-pub spec fn Planner.carrier(self, topic: Topic) -> Topic? { @carriers.get(topic) }
+pub spec fn Planner.carrier(self, topic: TopicId) -> TopicId? { @carriers.get(topic) }
 
 pub spec fn Planner.has_updated_carrier(
   self,
-  topic: Topic,
+  topic: TopicId,
   before: Planner<Listener, Topic>,
 ) -> Bool {
   if not before.is_covered(topic) {
@@ -84,14 +84,14 @@ pub spec fn Planner.has_updated_carrier(
 pub spec fn Planner.has_right_carriers(self) -> Bool {
   opaque
 
-  every topic: Topic { @has_right_carrier(topic) }
+  every topic: TopicId { @has_right_carrier(topic) }
 }
 
 // The same, apart from what a change in these subscriptions has put out of date.
-pub spec fn Planner.has_right_carriers_except(self, changed: Set<Topic>) -> Bool {
+pub spec fn Planner.has_right_carriers_except(self, changed: Set<TopicId>) -> Bool {
   opaque
 
-  every topic: Topic {
+  every topic: TopicId {
     if @is_affected(topic, changed) {
       if @carrier(topic) is some(wide) { @index.covers(wide, topic) }
     } else {
@@ -100,7 +100,7 @@ pub spec fn Planner.has_right_carriers_except(self, changed: Set<Topic>) -> Bool
   }
 }
 
-spec fn Planner.has_right_carrier(self, topic: Topic) -> Bool {
+spec fn Planner.has_right_carrier(self, topic: TopicId) -> Bool {
   (if @carrier(topic) is some(wide) {
     @index.has(topic) and @index.covers(wide, topic) and @session.is_sending(wide)
   }) and if @audience.needs(topic) { (@carrier(topic) is not none) == @is_covered(topic) }
@@ -111,10 +111,10 @@ spec fn Planner.has_right_carrier(self, topic: Topic) -> Bool {
 pub spec fn Planner.keeps_carriers(self, before: Planner<Listener, Topic>) -> Bool {
   opaque
 
-  (every topic: Topic {
+  (every topic: TopicId {
     @session.is_sending(topic) == before.session.is_sending(topic)
   })
-    and every topic: Topic {
+    and every topic: TopicId {
       if @audience.needs(topic) and before.audience.needs(topic) {
         @carrier(topic) == before.carrier(topic)
       }
@@ -126,7 +126,7 @@ pub spec fn Planner.keeps_carriers(self, before: Planner<Listener, Topic>) -> Bo
 spec fn Planner.only_forgets_carriers(self, before: Planner<Listener, Topic>) -> Bool {
   opaque
 
-  every topic: Topic {
+  every topic: TopicId {
     is_same = @carrier(topic) == before.carrier(topic)
     if @index.has(topic) {
       is_same

@@ -1,27 +1,56 @@
-// Remembers which of the topics in use cover which, so that a topic is only tested against all the
-// others when it comes into use. The lookups that need their topics to be in use are internal, so
-// that an importer's release doesn't have to prove that again.
+// Gives each topic in use an id, and remembers which of them cover which, so that a topic is only
+// tested against all the others when it comes into use. The lookups that need their topics to be in
+// use are internal, so that an importer's release doesn't have to prove that again.
 
-type Links<Topic: Key + Copy + Owned> = Map<Topic, Set<Topic>>
+import ./catalog { Catalog, TopicId }
+
+type Links = Map<TopicId, Set<TopicId>>
 
 pub type CoverIndex<Topic: Key + Copy + Owned> {
   pub readonly test: fn(Topic, Topic) -> Bool,
-  wider: Links<Topic>,
-  narrower: Links<Topic>,
+  pub readonly catalog: Catalog<Topic>,
+  wider: Links,
+  narrower: Links,
 }
-  claim every topic: Topic { @wider.has(topic) == @narrower.has(topic) }
-  // Two topics are linked exactly if both are in use and one covers the other.
-  claim every wide: Topic {
-    every narrow: Topic {
-      is_linked(@wider, narrow, wide)
-        == (@wider.has(wide) and @wider.has(narrow) and covers(@test, wide, narrow))
+  claim every topic: TopicId {
+    @has(topic) == @narrower.has(topic)
+      and @has(topic) == @catalog.has(topic)
+      and @has(topic) == @covers(topic, topic)
+  }
+  claim every wide: TopicId {
+    every narrow: TopicId {
+      is_linked(@narrower, wide, narrow) == @covers(wide, narrow)
+        and if @covers(wide, narrow) { @has(wide) and @has(narrow) }
     }
   }
-  claim every wide: Topic {
-    every narrow: Topic {
-      is_linked(@narrower, wide, narrow) == is_linked(@wider, narrow, wide)
+  claim @agrees_with_test()
+
+// Two topics in use are linked exactly if one covers the other.
+pub spec fn CoverIndex.agrees_with_test(self) -> Bool {
+  opaque
+
+  every wide: TopicId {
+    every narrow: TopicId {
+      if @catalog.has(wide) and @catalog.has(narrow) {
+        @covers(wide, narrow) == covers(@test, @catalog.topic(wide), @catalog.topic(narrow))
+      }
     }
   }
+}
+
+// Whether this is the other index, less some of its topics.
+pub spec fn CoverIndex.is_part_of(self, whole: CoverIndex<Topic>) -> Bool {
+  identical(@test, whole.test)
+    and @catalog.is_part_of(whole.catalog)
+    and (every topic: TopicId {
+      if @has(topic) { whole.has(topic) }
+    })
+    and every wide: TopicId {
+      every narrow: TopicId {
+        @covers(wide, narrow) == (@has(wide) and @has(narrow) and whole.covers(wide, narrow))
+      }
+    }
+}
 
 // A topic covers itself, whatever the app's test says.
 pub fn covers<Topic: Key + Copy + Owned>(
@@ -33,125 +62,121 @@ pub fn covers<Topic: Key + Copy + Owned>(
 }
 
 pub fn CoverIndex.new(take test: fn(Topic, Topic) -> Bool) -> CoverIndex<Topic> {
-  CoverIndex { test, wider: Map(), narrower: Map() }
+  CoverIndex { test, catalog: Catalog.new(), wider: Map(), narrower: Map() }
 }
 
-pub fn CoverIndex.covers(self, wide: Topic, narrow: Topic) -> Bool { covers(@test, wide, narrow) }
+pub fn CoverIndex.covers(self, wide: TopicId, narrow: TopicId) -> Bool {
+  is_linked(@wider, narrow, wide)
+}
 
-pub fn CoverIndex.has(self, topic: Topic) -> Bool { @wider.has(topic) }
+pub fn CoverIndex.has(self, topic: TopicId) -> Bool { @wider.has(topic) }
 
-pub spec fn CoverIndex.has_all(self, topics: Set<Topic>) -> Bool {
+pub spec fn CoverIndex.has_all(self, topics: Set<TopicId>) -> Bool {
   every topic in topics { @has(topic) }
 }
 
-pub fn CoverIndex.topics(self) -> List<Topic> {
-  claim every topic: Topic { result.has(topic) == @has(topic) }
+pub fn CoverIndex.topics(self) -> List<TopicId> {
+  claim every topic: TopicId { result.has(topic) == @has(topic) }
 
   @wider.keys()
 }
 
 // The topics that cover this one, including itself.
-internal fn CoverIndex.covering(self, topic: Topic) -> read Set<Topic> {
+internal fn CoverIndex.covering(self, topic: TopicId) -> read Set<TopicId> {
   proved require @has(topic)
-  claim every wide: Topic { result.has(wide) == (@has(wide) and @covers(wide, topic)) }
+  claim every wide: TopicId { result.has(wide) == @covers(wide, topic) }
 
   @wider[topic]
 }
 
-// The topics in use that cover any topic at all. They're only tested if that one isn't in use.
-pub fn CoverIndex.find_covering(self, topic: Topic) -> List<Topic> {
-  claim every wide: Topic { result.has(wide) == (@has(wide) and @covers(wide, topic)) }
-  claim result.all_distinct(wide => wide)
+// Whether a topic in use covers one that needn't be.
+pub spec fn CoverIndex.covers_message(self, wide: TopicId, about: Topic) -> Bool {
+  @has(wide) and covers(@test, @catalog.topic(wide), about)
+}
 
-  if @has(topic) { return @covering(topic).keys() }
-  @wider.filter_map((wide, _) => if @covers(wide, topic) { wide } else { none })
+// The topics in use that cover any topic at all. They're only tested if that one isn't in use.
+pub fn CoverIndex.find_covering(self, topic: Topic) -> Set<TopicId> {
+  claim every wide: TopicId { result.has(wide) == @covers_message(wide, topic) }
+
+  if @catalog.id_of(topic) is some(id) { return @covering(id) }
+  @catalog.ids_where(wide => covers(@test, wide, topic))
 }
 
 // The topics that this one covers, including itself.
-internal fn CoverIndex.covered_by(self, topic: Topic) -> read Set<Topic> {
+internal fn CoverIndex.covered_by(self, topic: TopicId) -> read Set<TopicId> {
   proved require @has(topic)
-  claim every narrow: Topic {
-    result.has(narrow) == (@has(narrow) and @covers(topic, narrow))
-  }
+  claim every narrow: TopicId { result.has(narrow) == @covers(topic, narrow) }
 
   @narrower[topic]
 }
 
 // The topics in use that any topic at all covers. They're only tested if that one isn't in use.
-pub fn CoverIndex.find_covered_by(self, topic: Topic) -> Set<Topic> {
-  claim every narrow: Topic {
-    result.has(narrow) == (@has(narrow) and @covers(topic, narrow))
+pub fn CoverIndex.find_covered_by(self, topic: Topic) -> Set<TopicId> {
+  claim every narrow: TopicId {
+    result.has(narrow) == (@has(narrow) and covers(@test, topic, @catalog.topic(narrow)))
   }
 
-  if @has(topic) { return @covered_by(topic) }
-  Set.of(@wider.filter_map((narrow, _) => if @covers(topic, narrow) { narrow } else { none }))
+  if @catalog.id_of(topic) is some(id) { return @covered_by(id) }
+  @catalog.ids_where(narrow => covers(@test, topic, narrow))
 }
 
-internal fn CoverIndex.covering_any(self, topics: Set<Topic>) -> Set<Topic> {
+internal fn CoverIndex.covering_any(self, topics: Set<TopicId>) -> Set<TopicId> {
   proved require @has_all(topics)
-  claim every wide: Topic {
-    result.has(wide) == (@has(wide) and any narrow in topics { @covers(wide, narrow) })
+  claim every wide: TopicId {
+    result.has(wide) == any narrow in topics { @covers(wide, narrow) }
   }
 
-  var found = Set<Topic>()
+  var found = Set<TopicId>()
   for topic in topics { found.add_all(@covering(topic)) }
   found
 }
 
-internal fn CoverIndex.covered_by_any(self, topics: Set<Topic>) -> Set<Topic> {
+internal fn CoverIndex.covered_by_any(self, topics: Set<TopicId>) -> Set<TopicId> {
   proved require @has_all(topics)
-  claim every narrow: Topic {
-    result.has(narrow) == (@has(narrow) and any wide in topics { @covers(wide, narrow) })
+  claim every narrow: TopicId {
+    result.has(narrow) == any wide in topics { @covers(wide, narrow) }
   }
 
-  var found = Set<Topic>()
+  var found = Set<TopicId>()
   for topic in topics { found.add_all(@covered_by(topic)) }
   found
 }
 
-pub fn CoverIndex.add(edit self, topic: Topic) {
-  claim identical(@test, old @test)
-  claim every other: Topic { @has(other) == (other == topic or (old self).has(other)) }
+// Puts a topic in use, unless it is already, and returns its id.
+pub fn CoverIndex.add(edit self, topic: Topic) -> TopicId {
+  claim @catalog.id_of(topic) == result and (old self).is_part_of(self)
+  claim every other: TopicId { @has(other) == (other == result or (old self).has(other)) }
+  claim if (old self).has(result) { identical(self, old self) }
 
-  if @has(topic) { return }
+  if @catalog.id_of(topic) is some(id) { return id }
 
-  var wider = Set<Topic>(), narrower = Set<Topic>()
-  for other, _ in @wider {
-    invariant every seen: Topic {
-      wider.has(seen) == (@wider.has(seen) and not _rest.has(seen) and covers(@test, seen, topic))
-    }
-
-    invariant every seen: Topic {
-      narrower.has(seen)
-        == (@wider.has(seen) and not _rest.has(seen) and covers(@test, topic, seen))
-    }
-
-    if @covers(other, topic) { wider.add(other) }
-    if @covers(topic, other) { narrower.add(other) }
-  }
-
-  wider.add(topic)
-  narrower.add(topic)
-  link(edit @wider, topic, to: wider, from: narrower)
-  link(edit @narrower, topic, to: narrower, from: wider)
+  var wider = @catalog.ids_where(other => covers(@test, other, topic))
+  var narrower = @catalog.ids_where(other => covers(@test, topic, other))
+  id = @catalog.add(topic)
+  wider.add(id)
+  narrower.add(id)
+  link(edit @wider, id, to: wider, from: narrower)
+  link(edit @narrower, id, to: narrower, from: wider)
+  id
 }
 
-pub fn CoverIndex.remove(edit self, topic: Topic) {
-  claim identical(@test, old @test)
-  claim every other: Topic { @has(other) == (other != topic and (old self).has(other)) }
+pub fn CoverIndex.remove(edit self, topic: TopicId) {
+  claim @is_part_of(old self)
+  claim every other: TopicId { @has(other) == (other != topic and (old self).has(other)) }
 
   if not @has(topic) { return }
 
   wider = copy @wider[topic]
   unlink(edit @wider, topic, from: @narrower[topic])
   unlink(edit @narrower, topic, from: wider)
+  @catalog.remove(topic)
 }
 
 // Puts each topic before those that it strictly covers. If the test is transitive, whatever covers
 // the wide topic covers the narrow one too, so the wide one has fewer topics that cover it.
-internal fn CoverIndex.widest_first(self, topics: Set<Topic>) -> List<Topic> {
+internal fn CoverIndex.widest_first(self, topics: Set<TopicId>) -> List<TopicId> {
   proved require @has_all(topics)
-  claim every topic: Topic { result.has(topic) == topics.has(topic) }
+  claim every topic: TopicId { result.has(topic) == topics.has(topic) }
 
   var ranked = topics.keys().map(topic => (@covering(topic).size, topic))
   ranked.sort_by_int(((rank, _)) => rank)
@@ -159,15 +184,10 @@ internal fn CoverIndex.widest_first(self, topics: Set<Topic>) -> List<Topic> {
 }
 
 // Adds a topic, with its links to some topics and from others.
-fn link<Topic: Key + Copy + Owned>(
-  edit links: Links<Topic>,
-  topic: Topic,
-  to: Set<Topic>,
-  from: Set<Topic>,
-) {
-  claim every key: Topic { links.has(key) == (key == topic or (old links).has(key)) }
-  claim every a: Topic {
-    every b: Topic {
+fn link(edit links: Links, topic: TopicId, to: Set<TopicId>, from: Set<TopicId>) {
+  claim every key: TopicId { links.has(key) == (key == topic or (old links).has(key)) }
+  claim every a: TopicId {
+    every b: TopicId {
       is_linked(links, a, b)
         == ((b == topic and from.has(a))
           or if a == topic { to.has(b) } else { is_linked(old links, a, b) })
@@ -177,9 +197,9 @@ fn link<Topic: Key + Copy + Owned>(
   links[topic] = to
   spec before = links
   for other in from {
-    invariant every key: Topic { links.has(key) == before.has(key) }
-    invariant every a: Topic {
-      every b: Topic {
+    invariant every key: TopicId { links.has(key) == before.has(key) }
+    invariant every a: TopicId {
+      every b: TopicId {
         is_linked(links, a, b)
           == (is_linked(before, a, b) or (b == topic and from.has(a) and not _rest.has(a)))
       }
@@ -190,19 +210,19 @@ fn link<Topic: Key + Copy + Owned>(
 }
 
 // Removes a topic, with its own links and those to it from some others.
-fn unlink<Topic: Key + Copy + Owned>(edit links: Links<Topic>, topic: Topic, from: Set<Topic>) {
-  claim every key: Topic { links.has(key) == (key != topic and (old links).has(key)) }
-  claim every a: Topic {
-    every b: Topic {
+fn unlink(edit links: Links, topic: TopicId, from: Set<TopicId>) {
+  claim every key: TopicId { links.has(key) == (key != topic and (old links).has(key)) }
+  claim every a: TopicId {
+    every b: TopicId {
       is_linked(links, a, b)
         == (is_linked(old links, a, b) and a != topic and not (b == topic and from.has(a)))
     }
   }
 
   for other in from {
-    invariant every key: Topic { links.has(key) == (old links).has(key) }
-    invariant every a: Topic {
-      every b: Topic {
+    invariant every key: TopicId { links.has(key) == (old links).has(key) }
+    invariant every a: TopicId {
+      every b: TopicId {
         is_linked(links, a, b)
           == (is_linked(old links, a, b) and not (b == topic and from.has(a) and not _rest.has(a)))
       }
@@ -214,6 +234,6 @@ fn unlink<Topic: Key + Copy + Owned>(edit links: Links<Topic>, topic: Topic, fro
   links.swap_remove(topic)
 }
 
-spec fn is_linked<Topic: Key + Copy + Owned>(links: Links<Topic>, from: Topic, to: Topic) -> Bool {
+fn is_linked(links: Links, from: TopicId, to: TopicId) -> Bool {
   links.get(from) is some(targets) and targets.has(to)
 }

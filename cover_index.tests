@@ -4,41 +4,51 @@ type Step = add(Divisor) | remove(Divisor)
 // The multiples of 2 include those of 4. This leaves out that a topic covers itself.
 fn divides(wide: Int, narrow: Int) -> Bool { wide != narrow and narrow % wide == 0 }
 
+fn id_of(index: CoverIndex<Int>, topic: Int) -> TopicId {
+  index.catalog.id_of(topic) else panic("{topic} isn't in use")
+}
+
+fn named(index: CoverIndex<Int>, ids: Set<TopicId>) -> Set<Int> {
+  Set.of(ids.map(id => index.catalog.topic(id)))
+}
+
 test "the index agrees with the test as topics come and go" (steps: List<Step>) {
   var index = CoverIndex<Int>.new(divides), model = Set<Int>()
   for step in steps {
     match step {
       :add(topic) => {
-        index.add(topic)
+        id = index.add(topic)
+        expect index.catalog.topic(id) == topic and 0 <= Int(id) < 8
         model.add(topic)
       }
-      :remove(topic) => {
-        index.remove(topic)
-        model.swap_remove(topic)
-      }
+      :remove(topic) => if model.swap_remove(topic) { index.remove(id_of(index, topic)) }
     }
 
-    expect Set.of(index.topics()) == model
+    expect named(index, Set.of(index.topics())) == model
     for topic in model {
-      expect index.covering(topic) == model.filter(other => topic % other == 0)
-      expect index.covered_by(topic) == model.filter(other => other % topic == 0)
+      id = id_of(index, topic)
+      expect named(index, index.covering(id)) == model.filter(other => topic % other == 0)
+      expect named(index, index.covered_by(id)) == model.filter(other => other % topic == 0)
     }
   }
 }
 
 test "wide topics are put before the topics that they cover" {
   var index = CoverIndex<Int>.new(divides)
-  for topic in [8, 2, 4, 1] { index.add(topic) }
-  expect index.widest_first(Set.of([8, 2, 4, 1])) == [1, 2, 4, 8]
+  for topic in [8, 2, 4, 1] { _ = index.add(topic) }
+  expect index.widest_first(Set.of(index.topics())).map(id => index.catalog.topic(id))
+    == [1, 2, 4, 8]
 }
 
 fn forbidden(_wide: Int, _narrow: Int) -> Bool { panic("the test was called") }
 
 test "only a topic that isn't in use is tested against the others, and it isn't remembered" {
   var index = CoverIndex<Int>.new(divides)
-  for topic in [2, 3, 4] { index.add(topic) }
-  expect index.find_covering(8) == [2, 4] and index.find_covered_by(1) == Set.of([2, 3, 4])
-  expect index.topics() == [2, 3, 4]
+  for topic in [2, 3, 4] { _ = index.add(topic) }
+  expect named(index, index.find_covering(8)) == Set.of([2, 4])
+  expect named(index, index.find_covered_by(1)) == Set.of([2, 3, 4])
+  expect index.topics().size == 3
   index.test = forbidden
-  expect index.find_covering(4) == [2, 4] and index.find_covered_by(2) == Set.of([2, 4])
+  expect named(index, index.find_covering(4)) == Set.of([2, 4])
+  expect named(index, index.find_covered_by(2)) == Set.of([2, 4])
 }

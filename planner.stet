@@ -4,6 +4,7 @@
 part carriers, proofs/carrying, proofs/locality, proofs/sharing
 
 import ./audience { Audience, Notice, Recipient, Status, names_each_once }
+import ./catalog { TopicId }
 import ./cover_index { CoverIndex }
 import ./session { Command, Session }
 
@@ -18,17 +19,17 @@ pub data Update<Listener, Topic> {
 // test of covering.
 pub data Planner<Listener: Key + Copy + Owned, Topic: Key + Copy + Owned> {
   index: CoverIndex<Topic>,
-  session: Session<Topic>,
-  audience: Audience<Listener, Topic>,
+  session: Session<TopicId>,
+  audience: Audience<Listener, TopicId>,
   // Where find_dependent starts for each topic. It only saves time: without it, each answer while a
   // wide subscription is being replaced would go over all the replacements so far.
-  bookmarks: Map<Topic, Size> = Map(),
+  bookmarks: Map<TopicId, Size> = Map(),
   // The subscription whose copies go to each topic's listeners. See carriers.stet.
-  carriers: Map<Topic, Topic> = Map(),
+  carriers: Map<TopicId, TopicId> = Map(),
 }
 
 // The status that a topic's listeners should have.
-internal fn Planner.status_of(self, topic: Topic) -> Status {
+internal fn Planner.status_of(self, topic: TopicId) -> Status {
   proved require @index.has(topic)
   claim if @indexes_all() { result == @due_status(topic) }
 
@@ -38,7 +39,7 @@ internal fn Planner.status_of(self, topic: Topic) -> Status {
 
 // Makes the notices and commands that are due, after a change in where these topics stand with the
 // server.
-internal fn Planner.follow_up(edit self, topics: Set<Topic>) -> Update<Listener, Topic> {
+internal fn Planner.follow_up(edit self, topics: Set<TopicId>) -> Update<Listener, TopicId> {
   proved require @indexes_all() and @index.has_all(topics)
   proved require every listener: Listener {
     if @audience.topic_of(listener) is some(topic) and not @is_up_to_date(listener) {
@@ -73,9 +74,9 @@ internal fn Planner.follow_up(edit self, topics: Set<Topic>) -> Update<Listener,
 
 fn Planner.announce(
   edit self,
-  topics: Set<Topic>,
-  edit changed: Set<Topic>,
-) -> List<Notice<Listener, Topic>> {
+  topics: Set<TopicId>,
+  edit changed: Set<TopicId>,
+) -> List<Notice<Listener, TopicId>> {
   proved require @indexes_all() and @index.has_all(topics)
   claim @audience.follows(old @audience, result) and names_each_once(result)
   claim @audience.notes_changes(old @audience, old changed, changed)
@@ -90,7 +91,7 @@ fn Planner.announce(
     }
   }
 
-  claim every topic: Topic {
+  claim every topic: TopicId {
     if topics.has(topic) {
       @has_updated_carrier(topic, old self)
     } else {
@@ -98,9 +99,9 @@ fn Planner.announce(
     }
   }
 
-  var notices = List<Notice<Listener, Topic>>()
+  var notices = List<Notice<Listener, TopicId>>()
   for topic in topics {
-    invariant every other: Topic {
+    invariant every other: TopicId {
       if topics.has(other) and not _rest.has(other) {
         @has_updated_carrier(other, old self)
       } else {
@@ -135,9 +136,9 @@ fn Planner.announce(
 // has the topics that the server has just refused or revoked, or that have just timed out.
 internal fn Planner.settle(
   edit self,
-  changed: Set<Topic>,
-  refused: Set<Topic> = Set(),
-) -> List<Command<Topic>> {
+  changed: Set<TopicId>,
+  refused: Set<TopicId> = Set(),
+) -> List<Command<TopicId>> {
   proved require @indexes_all() and @index.has_all(changed) and @has_right_carriers()
   proved require @is_settled_except(changed) and every topic in refused { changed.has(topic) }
   claim @session.follows(old @session, result) and @keeps_statuses(old self) and @is_settled()
@@ -156,14 +157,14 @@ internal fn Planner.settle(
 // The widest go first, so that the topics which they cover need no subscription of their own.
 fn Planner.open_missing(
   edit self,
-  topics: Set<Topic>,
-  refused: Set<Topic>,
-) -> List<Command<Topic>> {
+  topics: Set<TopicId>,
+  refused: Set<TopicId>,
+) -> List<Command<TopicId>> {
   proved require @indexes_all() and @index.has_all(topics)
   claim @session.follows(old @session, result) and @only_settles(old self)
   claim every topic in topics { not @is_due(topic, refused) }
 
-  var commands = List<Command<Topic>>()
+  var commands = List<Command<TopicId>>()
   ordered = @index.widest_first(topics)
   for at, topic in ordered {
     invariant @session.follows(old @session, commands) and @only_settles(old self)
@@ -177,7 +178,7 @@ fn Planner.open_missing(
   commands
 }
 
-fn Planner.open(edit self, topic: Topic) -> Command<Topic> {
+fn Planner.open(edit self, topic: TopicId) -> Command<TopicId> {
   proved require @indexes_all() and @audience.wants(topic) and @session.can_subscribe(topic)
   proved require not @is_served(topic)
   claim @session.follows(old @session, [result]) and @only_settles(old self)
@@ -187,12 +188,12 @@ fn Planner.open(edit self, topic: Topic) -> Command<Topic> {
 }
 
 // The widest go first, so that of two that would do, the one with less traffic is kept.
-fn Planner.close_surplus(edit self, topics: Set<Topic>) -> List<Command<Topic>> {
+fn Planner.close_surplus(edit self, topics: Set<TopicId>) -> List<Command<TopicId>> {
   proved require @indexes_all() and @index.has_all(topics)
   claim @session.follows(old @session, result) and @only_settles(old self)
   claim every topic in topics { not @is_surplus(topic) }
 
-  var commands = List<Command<Topic>>()
+  var commands = List<Command<TopicId>>()
   ordered = @index.widest_first(topics)
   for at, topic in ordered {
     invariant @session.follows(old @session, commands) and @only_settles(old self)
@@ -209,7 +210,7 @@ fn Planner.close_surplus(edit self, topics: Set<Topic>) -> List<Command<Topic>> 
   commands
 }
 
-fn Planner.close(edit self, topic: Topic) -> Command<Topic> {
+fn Planner.close(edit self, topic: TopicId) -> Command<TopicId> {
   proved require @indexes_all() and @is_surplus(topic)
   claim @session.follows(old @session, [result]) and @only_settles(old self)
   claim not @is_surplus(topic)
@@ -217,7 +218,7 @@ fn Planner.close(edit self, topic: Topic) -> Command<Topic> {
   @session.unsubscribe(topic)
 }
 
-fn Planner.forget_unused(edit self, topics: Set<Topic>) {
+fn Planner.forget_unused(edit self, topics: Set<TopicId>) {
   proved require @indexes_all()
   claim @session.follows(old @session, []) and @only_settles(old self)
   claim every topic in topics { not @is_left_over(topic) }
@@ -238,7 +239,7 @@ fn Planner.forget_unused(edit self, topics: Set<Topic>) {
   }
 }
 
-fn Planner.should_open(self, topic: Topic) -> Bool {
+fn Planner.should_open(self, topic: TopicId) -> Bool {
   proved require @indexes_all()
   claim result == @is_missing(topic)
 
@@ -247,7 +248,7 @@ fn Planner.should_open(self, topic: Topic) -> Bool {
     and not @index.covering(topic).any(wide => @can_rely_on(wide))
 }
 
-fn Planner.should_stop_waiting(self, topic: Topic, refused: Topic) -> Bool {
+fn Planner.should_stop_waiting(self, topic: TopicId, refused: TopicId) -> Bool {
   proved require @indexes_all()
   claim result == @is_stranded(topic, refused)
 
@@ -259,20 +260,20 @@ fn Planner.should_stop_waiting(self, topic: Topic, refused: Topic) -> Bool {
 
 // A topic under one that's refused only goes on waiting for a strictly narrower one. Otherwise two
 // that were refused and asked for in turn would keep it waiting for ever.
-fn Planner.can_fall_back_on(self, topic: Topic, refused: Topic) -> Bool {
+fn Planner.can_fall_back_on(self, topic: TopicId, refused: TopicId) -> Bool {
   @can_rely_on(topic)
     and (@session.is_confirmed(topic)
       or (@index.covers(refused, topic) and not @index.covers(topic, refused)))
 }
 
 // A subscription that isn't wanted for its own sake is on its way out, and needs replacements.
-fn Planner.can_rely_on(self, topic: Topic) -> Bool {
+fn Planner.can_rely_on(self, topic: TopicId) -> Bool {
   @audience.wants(topic) and (@session.is_confirmed(topic) or @session.is_opening(topic))
 }
 
 // A subscription is closed once each needed topic that it covers has a confirmed replacement. This
 // finds the position of one that hasn't, going round from where the last was found.
-fn Planner.find_dependent(self, topic: Topic) -> Size? {
+fn Planner.find_dependent(self, topic: TopicId) -> Size? {
   proved require @indexes_all() and @session.can_unsubscribe(topic)
   claim (result is none) == @is_surplus(topic)
 
@@ -300,7 +301,7 @@ fn Planner.find_dependent(self, topic: Topic) -> Size? {
   none
 }
 
-fn Planner.keeps_open(self, narrow: Topic, topic: Topic) -> Bool {
+fn Planner.keeps_open(self, narrow: TopicId, topic: TopicId) -> Bool {
   proved require @indexes_all()
   claim result == @depends_on(narrow, topic)
 
@@ -308,7 +309,7 @@ fn Planner.keeps_open(self, narrow: Topic, topic: Topic) -> Bool {
 }
 
 // A subscription that's wanted isn't given up for one that isn't, or it would be opened again.
-fn Planner.can_replace(self, other: Topic, topic: Topic) -> Bool {
+fn Planner.can_replace(self, other: TopicId, topic: TopicId) -> Bool {
   other != topic
     and @session.is_confirmed(other)
     and (@audience.wants(other) or not @audience.wants(topic))
@@ -316,23 +317,29 @@ fn Planner.can_replace(self, other: Topic, topic: Topic) -> Bool {
 
 // Whether the index has every topic that a listener needs or that the server knows of.
 pub spec fn Planner.indexes_all(self) -> Bool {
-  every topic: Topic {
+  every topic: TopicId {
     if @audience.needs(topic) or not @session.is_closed(topic) { @index.has(topic) }
   }
 }
 
-pub spec fn Planner.is_covered(self, topic: Topic) -> Bool {
-  any wide: Topic { @session.is_confirmed(wide) and @index.covers(wide, topic) }
+pub spec fn Planner.is_covered(self, topic: TopicId) -> Bool {
+  any wide: TopicId { @session.is_confirmed(wide) and @index.covers(wide, topic) }
+}
+
+pub spec fn Planner.is_covered_without(self, topic: TopicId, lost: TopicId) -> Bool {
+  any wide: TopicId {
+    wide != lost and @session.is_confirmed(wide) and @index.covers(wide, topic)
+  }
 }
 
 // Whether it's covered by a confirmed subscription that's wanted for its own sake.
-pub spec fn Planner.is_served(self, topic: Topic) -> Bool {
-  any wide: Topic {
+pub spec fn Planner.is_served(self, topic: TopicId) -> Bool {
+  any wide: TopicId {
     @session.is_confirmed(wide) and @audience.wants(wide) and @index.covers(wide, topic)
   }
 }
 
-pub spec fn Planner.due_status(self, topic: Topic) -> Status {
+pub spec fn Planner.due_status(self, topic: TopicId) -> Status {
   if @is_covered(topic) {
     :live
   } else if @session.seems_refused(topic) {
@@ -342,55 +349,55 @@ pub spec fn Planner.due_status(self, topic: Topic) -> Status {
   }
 }
 
-pub spec fn Planner.is_missing(self, topic: Topic) -> Bool {
+pub spec fn Planner.is_missing(self, topic: TopicId) -> Bool {
   @audience.wants(topic)
     and @session.can_subscribe(topic)
-    and not any wide: Topic { @index.covers(wide, topic) and @can_rely_on(wide) }
+    and not any wide: TopicId { @index.covers(wide, topic) and @can_rely_on(wide) }
 }
 
 // Whether a topic has to be asked for, given that these have just been refused.
-spec fn Planner.is_due(self, topic: Topic, refused: Set<Topic>) -> Bool {
+spec fn Planner.is_due(self, topic: TopicId, refused: Set<TopicId>) -> Bool {
   @is_missing(topic) or any lost in refused { @is_stranded(topic, lost) }
 }
 
 // Whether a topic under a refused one has nothing to fall back on, and hasn't been asked for.
-spec fn Planner.is_stranded(self, topic: Topic, refused: Topic) -> Bool {
+spec fn Planner.is_stranded(self, topic: TopicId, refused: TopicId) -> Bool {
   @audience.wants(topic)
     and @session.can_subscribe(topic)
     and @index.covers(refused, topic)
-    and not any wide: Topic {
+    and not any wide: TopicId {
       @index.covers(wide, topic) and @can_fall_back_on(wide, refused)
     }
 }
 
-pub spec fn Planner.strands_none(self, refused: Topic) -> Bool {
+pub spec fn Planner.strands_none(self, refused: TopicId) -> Bool {
   opaque
 
-  every topic: Topic { not @is_stranded(topic, refused) }
+  every topic: TopicId { not @is_stranded(topic, refused) }
 }
 
-pub spec fn Planner.is_surplus(self, topic: Topic) -> Bool {
-  @session.can_unsubscribe(topic) and every narrow: Topic {
+pub spec fn Planner.is_surplus(self, topic: TopicId) -> Bool {
+  @session.can_unsubscribe(topic) and every narrow: TopicId {
     if @audience.needs(narrow) and @index.covers(topic, narrow) {
-      any other: Topic { @index.covers(other, narrow) and @can_replace(other, topic) }
+      any other: TopicId { @index.covers(other, narrow) and @can_replace(other, topic) }
     }
   }
 }
 
-spec fn Planner.depends_on(self, narrow: Topic, topic: Topic) -> Bool {
+spec fn Planner.depends_on(self, narrow: TopicId, topic: TopicId) -> Bool {
   @audience.needs(narrow)
-    and not any other: Topic { @index.covers(other, narrow) and @can_replace(other, topic) }
+    and not any other: TopicId { @index.covers(other, narrow) and @can_replace(other, topic) }
 }
 
 // Whether a refusal, or a place in the index, is being kept for a topic that concerns nobody.
-pub spec fn Planner.is_left_over(self, topic: Topic) -> Bool {
+pub spec fn Planner.is_left_over(self, topic: TopicId) -> Bool {
   (@session.is_refused(topic) and not @audience.wants(topic))
     or (@index.has(topic) and @session.is_closed(topic) and not @audience.needs(topic))
 }
 
 // Whether none of these topics is left over, and no other has become so since `before`.
-spec fn Planner.has_cleared(self, topics: Set<Topic>, before: Planner<Listener, Topic>) -> Bool {
-  every topic: Topic {
+spec fn Planner.has_cleared(self, topics: Set<TopicId>, before: Planner<Listener, Topic>) -> Bool {
+  every topic: TopicId {
     if @is_left_over(topic) { before.is_left_over(topic) and not topics.has(topic) }
   }
 }
@@ -404,7 +411,7 @@ pub spec fn Planner.is_up_to_date(self, listener: Listener) -> Bool {
 // Whether the planner is still sound, and nothing since `before` has changed whether a needed
 // topic is covered, a wanted one is refused or an unwanted one is being opened.
 pub spec fn Planner.keeps_statuses(self, before: Planner<Listener, Topic>) -> Bool {
-  @indexes_all() and identical(@index.test, before.index.test) and every topic: Topic {
+  @indexes_all() and @index.is_part_of(before.index) and every topic: TopicId {
     (if @audience.needs(topic) { @is_covered(topic) == before.is_covered(topic) })
       and if @audience.wants(topic) {
         @session.is_refused(topic) == before.session.is_refused(topic)
@@ -416,7 +423,7 @@ pub spec fn Planner.keeps_statuses(self, before: Planner<Listener, Topic>) -> Bo
 
 // Whether each wanted topic that was served `before` still is, and hasn't been asked for since.
 spec fn Planner.keeps_service(self, before: Planner<Listener, Topic>) -> Bool {
-  every topic: Topic {
+  every topic: TopicId {
     if @audience.wants(topic) and before.is_served(topic) {
       @is_served(topic) and @session.is_opening(topic) == before.session.is_opening(topic)
     }
@@ -427,27 +434,27 @@ spec fn Planner.keeps_service(self, before: Planner<Listener, Topic>) -> Bool {
 pub spec fn Planner.is_settled(self) -> Bool {
   opaque
 
-  every topic: Topic { not @is_missing(topic) and not @is_surplus(topic) }
+  every topic: TopicId { not @is_missing(topic) and not @is_surplus(topic) }
 }
 
-spec fn Planner.is_affected(self, topic: Topic, changed: Set<Topic>) -> Bool {
+spec fn Planner.is_affected(self, topic: TopicId, changed: Set<TopicId>) -> Bool {
   @index.has(topic) and any wide in changed { @index.covers(wide, topic) }
 }
 
-spec fn Planner.covers_affected(self, topic: Topic, changed: Set<Topic>) -> Bool {
-  any narrow: Topic {
+spec fn Planner.covers_affected(self, topic: TopicId, changed: Set<TopicId>) -> Bool {
+  any narrow: TopicId {
     @index.covers(topic, narrow) and @is_affected(narrow, changed)
   }
 }
 
 // Whether each command that's due is one that settling these topics will find.
-pub spec fn Planner.is_settled_except(self, changed: Set<Topic>) -> Bool {
+pub spec fn Planner.is_settled_except(self, changed: Set<TopicId>) -> Bool {
   opaque
 
-  (every topic: Topic {
+  (every topic: TopicId {
     if @is_missing(topic) { @is_affected(topic, changed) }
   })
-    and every topic: Topic {
+    and every topic: TopicId {
       if @is_surplus(topic) { @covers_affected(topic, changed) }
     }
 }
@@ -456,18 +463,18 @@ pub spec fn Planner.is_settled_except(self, changed: Set<Topic>) -> Bool {
 spec fn Planner.only_settles(self, before: Planner<Listener, Topic>) -> Bool {
   @keeps_statuses(before)
     and @keeps_service(before)
-    and (every topic: Topic {
+    and (every topic: TopicId {
       if @is_missing(topic) { before.is_missing(topic) }
     })
-    and (every topic: Topic {
-      every refused: Topic {
+    and (every topic: TopicId {
+      every refused: TopicId {
         if @is_stranded(topic, refused) { before.is_stranded(topic, refused) }
       }
     })
-    and (every topic: Topic {
+    and (every topic: TopicId {
       if @is_surplus(topic) { before.is_surplus(topic) }
     })
-    and every topic: Topic {
+    and every topic: TopicId {
       if @is_left_over(topic) { before.is_left_over(topic) }
     }
 }
@@ -476,16 +483,13 @@ spec fn Planner.only_settles(self, before: Planner<Listener, Topic>) -> Bool {
 pub spec fn Planner.differs_only_in(
   self,
   before: Planner<Listener, Topic>,
-  changed: Set<Topic>,
+  changed: Set<TopicId>,
 ) -> Bool {
   opaque
 
-  identical(@index.test, before.index.test)
+  before.index.is_part_of(@index)
     and @session.is_connected == before.session.is_connected
-    and (every topic: Topic {
-      if before.index.has(topic) { @index.has(topic) }
-    })
-    and every topic: Topic {
+    and every topic: TopicId {
       changed.has(topic)
         or (@session.phase(topic) == before.session.phase(topic)
           and @audience.wants(topic) == before.audience.wants(topic)

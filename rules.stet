@@ -19,12 +19,12 @@ fn is_listed(pairs: [(Int, Int)], wide: Int, narrow: Int) -> Bool { pairs.has((w
 pub spec fn Subscriptions.is_connected(self) -> Bool { @planner.session.is_connected }
 
 pub spec fn Subscriptions.is_confirmed(self, topic: Topic) -> Bool {
-  @planner.session.is_confirmed(topic)
+  @id_of(topic) is some(id) and @planner.session.is_confirmed(id)
 }
 
 // Whether a subscribe for this topic is unanswered, and hasn't been revoked or timed out.
 pub spec fn Subscriptions.is_opening(self, topic: Topic) -> Bool {
-  @planner.session.is_opening(topic)
+  @id_of(topic) is some(id) and @planner.session.is_opening(id)
 }
 
 // Whether a subscribe for this topic has been reported to have timed out, and is still unanswered.
@@ -38,14 +38,20 @@ spec fn Subscriptions.can_time_out(self, topic: Topic, id: Int) -> Bool {
 }
 
 pub spec fn Subscriptions.covers(self, wide: Topic, narrow: Topic) -> Bool {
-  @planner.index.covers(wide, narrow)
+  cover_index.covers(@planner.index.test, wide, narrow)
 }
 
 // Whether some confirmed subscription covers a topic.
-pub spec fn Subscriptions.is_covered(self, topic: Topic) -> Bool { @planner.is_covered(topic) }
+pub spec fn Subscriptions.is_covered(self, topic: Topic) -> Bool {
+  any wide: Topic { @is_confirmed(wide) and @covers(wide, topic) }
+}
 
 // Whether one that some listener asked for does.
-internal spec fn Subscriptions.is_served(self, topic: Topic) -> Bool { @planner.is_served(topic) }
+internal spec fn Subscriptions.is_served(self, topic: Topic) -> Bool {
+  any wide: Topic {
+    @is_confirmed(wide) and @is_wanted(wide) and @covers(wide, topic)
+  }
+}
 
 spec fn Subscriptions.is_covered_without(self, topic: Topic, lost: Topic) -> Bool {
   any wide: Topic {
@@ -54,22 +60,22 @@ spec fn Subscriptions.is_covered_without(self, topic: Topic, lost: Topic) -> Boo
 }
 
 pub spec fn Subscriptions.topic_of(self, listener: Listener) -> Topic? {
-  @planner.audience.topic_of(listener)
+  @topic_with(@planner.audience.topic_of(listener))
 }
 
 // Whether some listener has this topic.
 internal spec fn Subscriptions.is_wanted(self, topic: Topic) -> Bool {
-  @planner.audience.wants(topic)
+  @id_of(topic) is some(id) and @planner.audience.wants(id)
 }
 
 // Whether some listener has this topic, or keeps it as an old feed.
 internal spec fn Subscriptions.is_needed(self, topic: Topic) -> Bool {
-  @planner.audience.needs(topic)
+  @id_of(topic) is some(id) and @planner.audience.needs(id)
 }
 
 // The topic that a listener is live on, or else the one that's kept open while it waits.
 pub spec fn Subscriptions.feed(self, listener: Listener) -> Topic? {
-  @planner.audience.feed(listener)
+  @topic_with(@planner.audience.feed(listener))
 }
 
 // Whether a listener has been live since it was given its topic.
@@ -79,7 +85,7 @@ spec fn Subscriptions.has_been_live(self, listener: Listener) -> Bool {
 
 // Whether the server refused to open this topic or to close it.
 pub spec fn Subscriptions.has_refusal(self, topic: Topic) -> Bool {
-  @planner.session.has_refusal(topic)
+  @id_of(topic) is some(id) and @planner.session.has_refusal(id)
 }
 
 // Whether a subscription is confirmed, or its unsubscribe is unanswered and it hasn't been revoked.
@@ -102,7 +108,9 @@ internal spec fn Subscriptions.is_for(
 }
 
 // The subscription whose copies go to those that are listening under this topic.
-internal spec fn Subscriptions.carrier(self, topic: Topic) -> Topic? { @planner.carrier(topic) }
+internal spec fn Subscriptions.carrier(self, topic: Topic) -> Topic? {
+  @topic_with(@planner.carrier(try @id_of(topic)))
+}
 
 // Whether a listener is live on a topic that this subscription covers.
 spec fn Subscriptions.is_live_under(
@@ -136,6 +144,16 @@ spec fn Subscriptions.has_narrowed_waits(self, refused: Topic) -> Bool {
 }
 
 // The rest compare the state after a call with the state before it.
+
+// The same subscriptions are sending, and each topic that's still needed has the same carrier.
+spec fn Subscriptions.keeps_carriers(self, before: Subscriptions<Listener, Topic>) -> Bool {
+  every topic: Topic {
+    @is_sending(topic) == before.is_sending(topic)
+      and if @is_needed(topic) and before.is_needed(topic) {
+        @carrier(topic) == before.carrier(topic)
+      }
+  }
+}
 
 // A live listener that keeps its topic stays live, and one that's waiting keeps its old feed.
 spec fn Subscriptions.interrupts_nobody(self, before: Subscriptions<Listener, Topic>) -> Bool {

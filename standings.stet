@@ -16,7 +16,8 @@ internal type Standing =
   | revoked_and_timed_out
 
 internal spec fn Subscriptions.standing(self, topic: Topic) -> Standing {
-  match @planner.session.phase(topic) {
+  id = @id_of(topic) else return :closed
+  match @planner.session.phase(id) {
     none => :closed
     some(:open) => :open
     some(:refused) => :refused

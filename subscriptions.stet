@@ -5,9 +5,10 @@
 
 pub module
 
-part rules, standings, proofs/waiting
+part naming, rules, standings, proofs/waiting
 
 import ./audience { Audience }
+import ./catalog { Catalog, TopicId }
 import ./cover_index { CoverIndex }
 import ./planner { Planner }
 import ./session { Session, out_of_ids }
@@ -28,7 +29,7 @@ pub type Subscriptions<Listener: Key + Copy + Owned, Topic: Key + Copy + Owned> 
   claim @planner.indexes_all() and @planner.is_settled()
   claim every listener: Listener { @planner.is_up_to_date(listener) }
   // A refusal is forgotten with its topic's last listener, and a closed topic once nobody needs it.
-  claim every topic: Topic { not @planner.is_left_over(topic) }
+  claim every topic: TopicId { not @planner.is_left_over(topic) }
   // A listener is live exactly while a confirmed subscription covers its topic.
   claim every listener: Listener {
     (@status(listener) == :live) == (@topic_of(listener) is some(topic) and @is_covered(topic))
@@ -51,7 +52,7 @@ pub type Subscriptions<Listener: Key + Copy + Owned, Topic: Key + Copy + Owned> 
   claim @planner.has_right_carriers()
   // Nothing that can happen between two copies of a message changes which of them a listener gets.
   claim every method except [answered, connected, disconnected, restart, revoked] {
-    @planner.keeps_carriers(old @planner)
+    @keeps_carriers(old self)
   }
   // Only the server or the network can take away a feed that a listener is using.
   claim every method except [connected, disconnected, restart, revoked] {
@@ -109,7 +110,8 @@ pub fn Subscriptions.status(self, listener: Listener) -> Status? {
 pub fn Subscriptions.unanswered(self, topic: Topic) -> Command<Topic>? {
   claim never panics
 
-  @planner.session.unanswered(topic)
+  command = try @planner.session.unanswered(try @id_of(topic))
+  Command { id: command.id, action: command.action, topic }
 }
 
 // The topics that the server refused to open or to close, and that are left alone until a retry or
@@ -121,10 +123,12 @@ pub fn Subscriptions.refusals(self) -> List<Topic> {
       == (@standing(topic) is :refused | :stuck or (@is_timed_out(topic) and @is_wanted(topic)))
   }
 
-  @planner.index.topics().filter(topic => {
+  refused = @planner.index.topics().filter(topic => {
     @planner.session.has_refusal(topic)
       or (@planner.session.is_timed_out(topic) and @planner.audience.wants(topic))
   })
+
+  refused.map(topic => @planner.index.catalog.topic(topic))
 }
 
 // The listeners to hand one copy of a message to. `through` is the subscription that the copy came
@@ -150,7 +154,9 @@ pub fn Subscriptions.recipients(
     }
   }
 
-  @planner.recipients(about, through)
+  var carrier: TopicId? = none
+  if through is some(subscription) { carrier = @id_of(subscription) else return [] }
+  name_recipients(@planner.index.catalog, @planner.recipients(about, carrier))
 }
 
 // Reports that a subscription has dropped messages. Each live listener whose topic it covers is
@@ -171,7 +177,7 @@ pub fn Subscriptions.lost_messages(self, subscription: Topic) -> Update<Listener
   // Only a topic that has a carrier has live listeners, so those that wait cost nothing.
   var topics = @planner.index.find_covered_by(subscription)
   topics.retain(topic => @planner.takes_copy(topic, through: none))
-  Update { notices: @planner.audience.tell_of_loss(topics) }
+  @named(Update { notices: @planner.audience.tell_of_loss(topics) })
 }
 
 // Gives a listener a topic, in place of any that it had. It gets a notice at once, unless it
@@ -186,19 +192,19 @@ pub fn Subscriptions.listen(
   claim @is_reported_by(result, old self)
   claim @topic_of(listener) == topic and @keeps_topics(old self, apart_from: listener)
 
-  if @planner.audience.topic_of(listener) == topic { return Update {} }
+  topic_id = @planner.index.add(topic)
+  if @planner.audience.topic_of(listener) == topic_id { return Update {} }
 
-  @planner.index.add(topic)
-  var changed = Set<Topic>()
-  status = @planner.status_of(topic)
-  @planner.update_carrier(topic, status)
-  notice = @planner.audience.join(listener, topic, status, edit changed)
-  proof planner.joining_keeps_carriers(old @planner, @planner, topic)
+  var changed = Set<TopicId>()
+  status = @planner.status_of(topic_id)
+  @planner.update_carrier(topic_id, status)
+  notice = @planner.audience.join(listener, topic_id, status, edit changed)
+  proof planner.joining_keeps_carriers(old @planner, @planner, topic_id)
   proof planner.effects_are_local(old @planner, @planner, Set(), changed)
   spec joined = @planner
   commands = @planner.settle(changed)
   proof planner.settling_shares_subscriptions(joined, @planner, commands)
-  Update { commands, notices: [notice] }
+  @named(Update { commands, notices: [notice] })
 }
 
 // Forgets a listener, which gets no more notices.
@@ -207,10 +213,11 @@ pub fn Subscriptions.leave(edit self, listener: Listener) -> Update<Listener, To
   claim @is_reported_by(result, old self)
   claim @topic_of(listener) is none and @keeps_topics(old self, apart_from: listener)
 
-  var changed = Set<Topic>()
+  var changed = Set<TopicId>()
   @planner.audience.leave(listener, edit changed)
   proof planner.effects_are_local(old @planner, @planner, Set(), changed)
-  Update { commands: @planner.settle(changed) }
+  commands = @planner.settle(changed)
+  @named(Update { commands })
 }
 
 // Reports a new connection, which has no subscriptions. It replaces any that's still up.
@@ -288,8 +295,8 @@ pub fn Subscriptions.answered(edit self, id: Int, answer: Answer) -> Update<List
   }
 
   topic = @planner.session.answer(id, answer) else return Update {}
-  spec asked = topic
-  prove every other: Topic {
+  spec asked = @planner.index.catalog.topic(topic)
+  prove every other: TopicId {
     if (old @planner).is_covered(other) { @planner.is_covered(other) }
   }
 
@@ -297,7 +304,7 @@ pub fn Subscriptions.answered(edit self, id: Int, answer: Answer) -> Update<List
   proof planner.effects_are_local(old @planner, @planner, changed, changed)
   update = @planner.follow_up(changed)
   proof waits_have_narrowed(self, asked)
-  update
+  @named(update)
 }
 
 // Reports that a subscribe has taken too long. Listeners stop waiting for it, as if it had been
@@ -320,8 +327,8 @@ pub fn Subscriptions.timed_out(edit self, id: Int) -> Update<Listener, Topic> {
     or (result.commands.is_empty() and result.notices.is_empty() and identical(self, old self))
 
   topic = @planner.session.time_out(id) else return Update {}
-  spec asked = topic
-  prove every other: Topic {
+  spec asked = @planner.index.catalog.topic(topic)
+  prove every other: TopicId {
     if (old @planner).is_covered(other) { @planner.is_covered(other) }
   }
 
@@ -330,7 +337,7 @@ pub fn Subscriptions.timed_out(edit self, id: Int) -> Update<Listener, Topic> {
   proof planner.same_senders_keep_carriers(old @planner, @planner)
   update = @planner.follow_up(changed)
   proof waits_have_narrowed(self, asked)
-  update
+  @named(update)
 }
 
 // Reports that the server has ended a subscription unasked, which counts as refusing it. If a
@@ -345,17 +352,18 @@ pub fn Subscriptions.revoked(edit self, topic: Topic) -> Update<Listener, Topic>
     @has_moved_on(other, from: if other == topic { after_revocation(was) } else { was })
   }
 
-  if @planner.session.is_closed(topic) { return Update {} }
-  @planner.session.revoke(topic)
-  prove every other: Topic {
-    if (old self).is_covered_without(other, topic) { @planner.is_covered(other) }
+  topic_id = @id_of(topic) else return Update {}
+  if @planner.session.is_closed(topic_id) { return Update {} }
+  @planner.session.revoke(topic_id)
+  prove every other: TopicId {
+    if (old @planner).is_covered_without(other, topic_id) { @planner.is_covered(other) }
   }
 
-  changed = Set.of([topic])
+  changed = Set.of([topic_id])
   proof planner.effects_are_local(old @planner, @planner, changed, changed)
   update = @planner.follow_up(changed)
   proof waits_have_narrowed(self, topic)
-  update
+  @named(update)
 }
 
 // Forgets that the server refused to open or to close a topic, and asks again if that's still
@@ -375,16 +383,18 @@ pub fn Subscriptions.retry(edit self, topic: Topic) -> Update<Listener, Topic> {
     @has_moved_on(other, from: if other == topic { after_retry(was) } else { was })
   }
 
-  if not @planner.session.has_refusal(topic) { return Update {} }
-  @planner.session.forget_refusal(topic)
-  prove every other: Topic {
+  topic_id = @id_of(topic) else return Update {}
+  if not @planner.session.has_refusal(topic_id) { return Update {} }
+  @planner.session.forget_refusal(topic_id)
+  prove every other: TopicId {
     if (old @planner).is_covered(other) { @planner.is_covered(other) }
   }
 
-  changed = Set.of([topic])
+  changed = Set.of([topic_id])
   proof planner.effects_are_local(old @planner, @planner, changed, changed)
   proof planner.same_senders_keep_carriers(old @planner, @planner)
-  @planner.follow_up(changed)
+  update = @planner.follow_up(changed)
+  @named(update)
 }
 
 fn Subscriptions.restart(edit self, is_connected: Bool) -> Update<Listener, Topic> {
@@ -392,5 +402,6 @@ fn Subscriptions.restart(edit self, is_connected: Bool) -> Update<Listener, Topi
   claim @is_connected() == is_connected and @starts_afresh(old self)
 
   @planner.session.reset(is_connected)
-  @planner.follow_up(Set.of(@planner.index.topics()))
+  update = @planner.follow_up(Set.of(@planner.index.topics()))
+  @named(update)
 }

@@ -5,15 +5,15 @@ part of planner
 proof fn updating_mends_carriers<Listener: Key + Copy + Owned, Topic: Key + Copy + Owned>(
   before: Planner<Listener, Topic>,
   after: Planner<Listener, Topic>,
-  changed: Set<Topic>,
+  changed: Set<TopicId>,
 ) {
   require before.indexes_all() and before.has_right_carriers_except(changed)
   require identical(after.index, before.index) and identical(after.session, before.session)
-  require every topic: Topic {
+  require every topic: TopicId {
     if after.audience.needs(topic) { before.audience.needs(topic) }
   }
 
-  require every topic: Topic {
+  require every topic: TopicId {
     if before.is_affected(topic, changed) {
       after.has_updated_carrier(topic, before)
     } else {
@@ -31,7 +31,7 @@ proof fn settling_keeps_carriers<Listener: Key + Copy + Owned, Topic: Key + Copy
 ) {
   require before.has_right_carriers() and identical(after.audience, before.audience)
   require after.keeps_statuses(before) and after.only_forgets_carriers(before)
-  require every topic: Topic {
+  require every topic: TopicId {
     after.session.is_sending(topic) == before.session.is_sending(topic)
   }
 
@@ -41,12 +41,12 @@ proof fn settling_keeps_carriers<Listener: Key + Copy + Owned, Topic: Key + Copy
 pub proof fn joining_keeps_carriers<Listener: Key + Copy + Owned, Topic: Key + Copy + Owned>(
   before: Planner<Listener, Topic>,
   after: Planner<Listener, Topic>,
-  topic: Topic,
+  topic: TopicId,
 ) {
   require before.has_right_carriers() and identical(after.session, before.session)
-  require identical(after.index.test, before.index.test) and after.index.has(topic)
-  require after.has_updated_carrier(topic, before)
-  require every other: Topic {
+  require before.index.is_part_of(after.index) and after.index.has(topic)
+  require after.has_updated_carrier(topic, Planner { ..before, index: after.index })
+  require every other: TopicId {
     other == topic
       or (after.carrier(other) == before.carrier(other)
         and after.index.has(other) == before.index.has(other)
@@ -62,7 +62,7 @@ pub proof fn same_senders_keep_carriers<Listener: Key + Copy + Owned, Topic: Key
 ) {
   require before.has_right_carriers()
     and identical(after, Planner { ..before, session: after.session })
-  require every other: Topic {
+  require every other: TopicId {
     after.session.is_sending(other) == before.session.is_sending(other)
       and after.session.is_confirmed(other) == before.session.is_confirmed(other)
   }

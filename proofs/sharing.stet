@@ -5,7 +5,7 @@ part of planner
 pub proof fn settling_shares_subscriptions<Listener: Key + Copy + Owned, Topic: Key + Copy + Owned>(
   before: Planner<Listener, Topic>,
   after: Planner<Listener, Topic>,
-  commands: [Command<Topic>],
+  commands: [Command<TopicId>],
 ) {
   require after.session.follows(before.session, commands)
     and identical(after.audience, before.audience)

@@ -6,7 +6,9 @@ proof fn waits_have_narrowed<Listener: Key + Copy + Owned, Topic: Key + Copy + O
   feeds: Subscriptions<Listener, Topic>,
   refused: Topic,
 ) {
-  claim if feeds.is_connected() and feeds.planner.strands_none(refused) {
+  claim if feeds.is_connected()
+      and feeds.id_of(refused) is some(id)
+      and feeds.planner.strands_none(id) {
     feeds.has_narrowed_waits(refused)
   }
 
@@ -14,7 +16,7 @@ proof fn waits_have_narrowed<Listener: Key + Copy + Owned, Topic: Key + Copy + O
     if feeds.status(listener) == :waiting and feeds.topic_of(listener) is some(own) {
       feeds.covers(own, own)
         and feeds.is_wanted(own)
-        and (feeds.unanswered(own) is not none or feeds.planner.session.is_closed(own))
+        and (feeds.unanswered(own) is not none or feeds.standing(own) == :closed)
     }
   }
 }

@@ -6,7 +6,9 @@ pub fn each_in_time<T>(title: Str, limit: Duration, items: [T], work: fn(T)) {
   for done, item in items {
     work(item)
     if Clock.monotonic() - start > limit {
-      Console.print("{title}: {done + 1} of {items.size} took {(Clock.monotonic() - start).ms()} ms")
+      Console.print(
+        "{title}: {done + 1} of {items.size} took {(Clock.monotonic() - start).ms()} ms"
+      )
       panic("out of time")
     }
   }
