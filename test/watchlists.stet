@@ -1,0 +1,56 @@
+// Very many watchlists share one symbol. Checks that the work for one list doesn't grow with the
+// number of the others, or with the symbol's own listeners.
+
+import subscriptions { Subscriptions }
+import ./helpers/timing { each_in_time }
+
+// A list of one or two symbols.
+type Watchlist = (Int, Int)
+type Feeds = Subscriptions<Int, Watchlist>
+
+const shared_symbol: Watchlist = (0, 0)
+
+// The work takes under a fifth of this, unless it goes over all the lists for each one.
+const time_limit = 1s
+
+fn includes(wide: Watchlist, narrow: Watchlist) -> Bool {
+  (narrow.0 == wide.0 or narrow.0 == wide.1) and (narrow.1 == wide.0 or narrow.1 == wide.1)
+}
+
+fn check(is_true: Bool, rule: Str) {
+  if not is_true { panic("expected that {rule}") }
+}
+
+// Listener n has the list of the shared symbol and symbol n, starting at 1.
+fn with_lists(count: Int) -> Feeds {
+  var feeds = Feeds.new(includes)
+  for list in 1..=count { _ = feeds.listen(list, (0, list)) }
+  feeds
+}
+
+// Each message about the shared symbol comes through every list.
+fn copies_through_every_list(symbol_has_listener: Bool) {
+  list_count = 10_000
+  var feeds = with_lists(list_count)
+  for command in feeds.connected().commands { _ = feeds.answered(command.id, :accepted) }
+  if symbol_has_listener { _ = feeds.listen(-1, shared_symbol) }
+
+  each_in_time("a million copies", time_limit, List.filled(100, shared_symbol), about => {
+    var extra = 0
+    for list in 1..=list_count {
+      recipients = feeds.recipients(about, through: (0, list))
+      check(recipients.count(got => got.listener == list) == 1, "the list's listener gets its copy")
+      check(
+        recipients.all(got => got.listener == list or got.listener == -1),
+        "no other list's does",
+      )
+      extra += recipients.size - 1
+    }
+
+    check(extra == if symbol_has_listener { 1 } else { 0 }, "the symbol's listener gets one copy")
+  })
+}
+
+fn main() {
+  for symbol_has_listener in [false, true] { copies_through_every_list(symbol_has_listener) }
+}
