@@ -1,6 +1,7 @@
 // Very many watchlists share one symbol. Checks that the work for one list doesn't grow with the
 // number of the others, or with the symbol's own listeners.
 
+import random
 import subscriptions { Subscriptions }
 import ./helpers/timing { each_in_time }
 
@@ -51,6 +52,34 @@ fn copies_through_every_list(symbol_has_listener: Bool) {
   })
 }
 
+// No copy is slowed by the lists that it didn't come through, whatever it's about, and wherever its
+// own list stands with the server.
+fn any_copy_through_any_list(symbol_has_listener: Bool) {
+  list_count = 10_000
+  var feeds = with_lists(list_count), rng = random.new(1)
+  for command in feeds.connected().commands {
+    match rng.below(5) {
+      0 => {}
+      1 => _ = feeds.answered(command.id, :refused)
+      else => _ = feeds.answered(command.id, :accepted)
+    }
+
+    if rng.below(5) == 0 { _ = feeds.leave(command.topic.1) }
+  }
+
+  if symbol_has_listener { _ = feeds.listen(-1, shared_symbol) }
+
+  // A few of these lists are unknown.
+  lists = List.filled_by(500_000, _ => 1 + rng.below(list_count + 100))
+  each_in_time("any copies", time_limit, lists, list => {
+    about = [shared_symbol, (0, list), (list, list), (list, 0), (-1, -1)][rng.below(5)]
+    check(feeds.recipients(about, through: (0, list)).size <= 2, "no other list's listener gets it")
+  })
+}
+
 fn main() {
-  for symbol_has_listener in [false, true] { copies_through_every_list(symbol_has_listener) }
+  for symbol_has_listener in [false, true] {
+    any_copy_through_any_list(symbol_has_listener)
+    copies_through_every_list(symbol_has_listener)
+  }
 }
