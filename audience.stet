@@ -37,25 +37,25 @@ pub type Audience<Listener: Key + Copy + Owned, Topic: Key + Copy + Owned> {
   handovers: Roster<Listener, Topic>,
 }
   claim every listener: Listener {
-    @told.has(listener) == (@interests.topic_of(listener) is not none)
+    @told.has(listener) == (@interests.group_of(listener) is not none)
   }
   claim every _, told in @told { told.has_been_live or told.status != :live }
   claim every listener: Listener {
-    if @handovers.topic_of(listener) is not none { @told.get(listener)?.status == :waiting }
+    if @handovers.group_of(listener) is not none { @told.get(listener)?.status == :waiting }
   }
 
 pub fn Audience.new() -> Audience<Listener, Topic> {
   Audience { interests: Roster.new(), told: Map(), handovers: Roster.new() }
 }
 
-pub fn Audience.topic_of(self, listener: Listener) -> Topic? { @interests.topic_of(listener) }
+pub fn Audience.topic_of(self, listener: Listener) -> Topic? { @interests.group_of(listener) }
 
 pub fn Audience.status(self, listener: Listener) -> Status? { @told.get(listener)?.status }
 
-pub fn Audience.wants(self, topic: Topic) -> Bool { @interests.has_topic(topic) }
+pub fn Audience.wants(self, topic: Topic) -> Bool { @interests.has_group(topic) }
 
 // Whether a subscription that covers this topic is of use to anybody.
-pub fn Audience.needs(self, topic: Topic) -> Bool { @wants(topic) or @handovers.has_topic(topic) }
+pub fn Audience.needs(self, topic: Topic) -> Bool { @wants(topic) or @handovers.has_group(topic) }
 
 // The listeners that have one of these topics, or keep it as an old feed. Those that have one have
 // to be live.
@@ -72,7 +72,7 @@ internal fn Audience.recipients(self, topics: [Topic]) -> List<Recipient<Listene
     invariant @lists_all_fed_by(found, topics[..at])
     invariant found.all_distinct(recipient => recipient.listener)
 
-    listeners = @interests.listeners_of(topic) + @handovers.listeners_of(topic)
+    listeners = @interests.members_of(topic) + @handovers.members_of(topic)
     found.append(listeners.map(listener => Recipient { listener, topic }))
   }
 
@@ -113,7 +113,7 @@ pub fn Audience.tell_of_loss(self, topics: Set<Topic>) -> List<Notice<Listener, 
       }
     }
 
-    live = @interests.listeners_of(topic).filter(listener => @status(listener) == :live)
+    live = @interests.members_of(topic).filter(listener => @status(listener) == :live)
     notices.append(live.map(listener => Notice { listener, topic, news: :missed }))
   }
 
@@ -181,7 +181,7 @@ pub fn Audience.tell(
   }
 
   var notices = List<Notice<Listener, Topic>>()
-  listeners = @interests.listeners_of(topic)
+  listeners = @interests.members_of(topic)
   for at, listener in listeners {
     invariant @follows(old self, notices) and @notes_changes(old self, old changed, changed)
     invariant names_each_once(notices)
@@ -215,7 +215,7 @@ table news_of(before: Status, after: Status, has_been_live: Bool) -> News {
 
 pub spec fn Audience.told_of(self, listener: Listener) -> Told? { @told.get(listener) }
 
-pub spec fn Audience.old_feed(self, listener: Listener) -> Topic? { @handovers.topic_of(listener) }
+pub spec fn Audience.old_feed(self, listener: Listener) -> Topic? { @handovers.group_of(listener) }
 
 // The topic that a listener is live on, or else the one that's kept open while it waits.
 pub spec fn Audience.feed(self, listener: Listener) -> Topic? {

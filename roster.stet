@@ -1,56 +1,56 @@
-// Gives each listener at most one topic, and finds either one from the other.
+// Puts each member in at most one group, and finds either one from the other.
 
-pub type Roster<Listener: Key + Copy + Owned, Topic: Key + Copy + Owned> {
-  topics: Map<Listener, Topic>,
-  listeners: Map<Topic, Set<Listener>>,
+pub type Roster<Member: Key + Copy + Owned, Group: Key + Copy + Owned> {
+  groups: Map<Member, Group>,
+  members: Map<Group, Set<Member>>,
 }
-  claim every listener, topic in @topics {
-    @listeners.get(topic) is some(listeners) and listeners.has(listener)
+  claim every member, group in @groups {
+    @members.get(group) is some(members) and members.has(member)
   }
-  claim every topic, listeners in @listeners {
-    not listeners.is_empty() and every listener in listeners { @topics.get(listener) == topic }
-  }
-
-pub fn Roster.new() -> Roster<Listener, Topic> { Roster { topics: Map(), listeners: Map() } }
-
-pub fn Roster.topic_of(self, listener: Listener) -> Topic? { try @topics.get(listener) }
-
-pub fn Roster.has_topic(self, topic: Topic) -> Bool {
-  claim result == any listener: Listener { @topic_of(listener) == topic }
-
-  // A topic's first listener is the one that the claim says exists.
-  prove if @listeners.get(topic) is some(listeners) { @topic_of(listeners.key_at(0)) == topic }
-  @listeners.has(topic)
-}
-
-pub fn Roster.listeners_of(self, topic: Topic) -> List<Listener> {
-  claim every listener: Listener { result.has(listener) == (@topic_of(listener) == topic) }
-  claim result.all_distinct(listener => listener)
-
-  listeners = @listeners.get(topic) else return []
-  listeners.keys()
-}
-
-pub fn Roster.put(edit self, listener: Listener, topic: Topic) {
-  claim @topic_of(listener) == topic
-  claim every other: Listener {
-    other == listener or @topic_of(other) == (old self).topic_of(other)
+  claim every group, members in @members {
+    not members.is_empty() and every member in members { @groups.get(member) == group }
   }
 
-  _ = @remove(listener)
-  @topics[listener] = topic
-  @listeners.get_or_insert(topic, Set()).add(listener)
+pub fn Roster.new() -> Roster<Member, Group> { Roster { groups: Map(), members: Map() } }
+
+pub fn Roster.group_of(self, member: Member) -> Group? { try @groups.get(member) }
+
+pub fn Roster.has_group(self, group: Group) -> Bool {
+  claim result == any member: Member { @group_of(member) == group }
+
+  // A group's first member is the one that the claim says exists.
+  prove if @members.get(group) is some(members) { @group_of(members.key_at(0)) == group }
+  @members.has(group)
 }
 
-// Returns the topic that the listener had.
-pub fn Roster.remove(edit self, listener: Listener) -> Topic? {
-  claim result == (old self).topic_of(listener) and @topic_of(listener) is none
-  claim every other: Listener {
-    other == listener or @topic_of(other) == (old self).topic_of(other)
+pub fn Roster.members_of(self, group: Group) -> List<Member> {
+  claim every member: Member { result.has(member) == (@group_of(member) == group) }
+  claim result.all_distinct(member => member)
+
+  members = @members.get(group) else return []
+  members.keys()
+}
+
+pub fn Roster.put(edit self, member: Member, group: Group) {
+  claim @group_of(member) == group
+  claim every other: Member {
+    other == member or @group_of(other) == (old self).group_of(other)
   }
 
-  topic = try @topics.swap_remove(listener)
-  @listeners[topic].swap_remove(listener)
-  if @listeners[topic].is_empty() { @listeners.swap_remove(topic) }
-  topic
+  _ = @remove(member)
+  @groups[member] = group
+  @members.get_or_insert(group, Set()).add(member)
+}
+
+// Returns the group that the member was in.
+pub fn Roster.remove(edit self, member: Member) -> Group? {
+  claim result == (old self).group_of(member) and @group_of(member) is none
+  claim every other: Member {
+    other == member or @group_of(other) == (old self).group_of(other)
+  }
+
+  group = try @groups.swap_remove(member)
+  @members[group].swap_remove(member)
+  if @members[group].is_empty() { @members.swap_remove(group) }
+  group
 }

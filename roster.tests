@@ -13,11 +13,11 @@ test "a roster agrees with a plain map" (steps: List<Step>) {
       :remove(person) => expect roster.remove(person) == model.swap_remove(person)
     }
 
-    for person in Person.all { expect roster.topic_of(person) == model.get(person) }
+    for person in Person.all { expect roster.group_of(person) == model.get(person) }
     for color in Color.all {
       people = Person.all.filter(person => model.get(person) == color)
-      expect Set.of(roster.listeners_of(color)) == Set.of(people)
-      expect roster.has_topic(color) == not people.is_empty()
+      expect Set.of(roster.members_of(color)) == Set.of(people)
+      expect roster.has_group(color) == not people.is_empty()
     }
   }
 }
