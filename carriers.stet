@@ -16,14 +16,14 @@ internal fn Planner.update_carrier(edit self, topic: TopicId, status: Status) {
   }
 
   if status != :live {
-    @carriers.swap_remove(topic)
+    _ = @carriers.remove(topic)
     return
   }
 
-  if @carriers.get(topic) is some(carrier) and @session.is_sending(carrier) { return }
+  if @carriers.group_of(topic) is some(carrier) and @session.is_sending(carrier) { return }
   for wide in @index.covering(topic) {
     if @session.is_confirmed(wide) {
-      @carriers[topic] = wide
+      @carriers.put(topic, wide)
       return
     }
   }
@@ -52,16 +52,26 @@ internal fn Planner.recipients(
 
   claim result.all_distinct(recipient => recipient.listener)
 
-  var topics = @index.find_covering(about).keys()
-  topics.retain(topic => @takes_copy(topic, through))
+  // A copy costs nothing for the topics that other subscriptions carry.
+  if through is some(carrier) {
+    carried = @carriers.find_group(carrier) else return []
+    return @audience.recipients(@index.find_covering_among(carried, about))
+  }
+
+  var topics = @index.find_covering(about)
+  topics.retain(topic => @has_carrier(topic))
   @audience.recipients(topics)
 }
 
-internal fn Planner.takes_copy(self, topic: TopicId, through: TopicId?) -> Bool {
-  @carriers.get(topic) is some(carrier) and (through is none or through == carrier)
+internal fn Planner.has_carrier(self, topic: TopicId) -> Bool {
+  @carriers.group_of(topic) is not none
 }
 
-pub spec fn Planner.carrier(self, topic: TopicId) -> TopicId? { @carriers.get(topic) }
+spec fn Planner.takes_copy(self, topic: TopicId, through: TopicId?) -> Bool {
+  @carriers.group_of(topic) is some(carrier) and (through is none or through == carrier)
+}
+
+pub spec fn Planner.carrier(self, topic: TopicId) -> TopicId? { @carriers.group_of(topic) }
 
 pub spec fn Planner.has_updated_carrier(
   self,

@@ -5,27 +5,27 @@ pub type TopicId = distinct Int
 
 pub type Catalog<Topic: Key + Copy + Owned> {
   ids: Map<Topic, TopicId>,
-  topics: Map<TopicId, Topic>,
+  // Each topic is at the position that its id gives.
+  topics: List<Topic?>,
   // The ids of topics that have gone out of use, which are given out again first.
   spare: Set<TopicId>,
 }
-  claim every topic, id in @ids { @topics.get(id) == topic }
-  claim every id, topic in @topics { @ids.get(topic) == id }
-  claim every id in @spare { not @topics.has(id) }
+  claim every topic, id in @ids { @has(id) and @topics[Int(id)] == topic }
   claim every id: TopicId {
-    if @topics.has(id) or @spare.has(id) { Int(id) < @topics.size + @spare.size }
+    if @topics.get(Int(id)) is some(some(topic)) { @ids.get(topic) == id }
   }
+  claim every id in @spare { 0 <= Int(id) < @topics.size and not @has(id) }
 
-pub fn Catalog.new() -> Catalog<Topic> { Catalog { ids: Map(), topics: Map(), spare: Set() } }
+pub fn Catalog.new() -> Catalog<Topic> { Catalog { ids: Map(), topics: [], spare: Set() } }
 
-pub fn Catalog.has(self, id: TopicId) -> Bool { @topics.has(id) }
+pub fn Catalog.has(self, id: TopicId) -> Bool { @topics.get(Int(id)) is some(some(_)) }
 
 pub fn Catalog.id_of(self, topic: Topic) -> TopicId? { try @ids.get(topic) }
 
 internal fn Catalog.topic(self, id: TopicId) -> read Topic {
   proved require @has(id)
 
-  @topics[id]
+  @topics[Int(id)] else panic("an id that's in use has a topic")
 }
 
 // Tests each topic once.
@@ -33,9 +33,9 @@ pub fn Catalog.ids_where(self, is_match: fn(Topic) -> Bool) -> Set<TopicId> {
   claim every id: TopicId { result.has(id) == (@has(id) and is_match(@topic(id))) }
 
   var found = Set<TopicId>()
-  for id, topic in @topics {
+  for topic, id in @ids {
     invariant every done: TopicId {
-      found.has(done) == (@has(done) and not _rest.has(done) and is_match(@topic(done)))
+      found.has(done) == (@has(done) and not _rest.has(@topic(done)) and is_match(@topic(done)))
     }
 
     if is_match(topic) { found.add(id) }
@@ -50,9 +50,8 @@ internal fn Catalog.add(edit self, topic: Topic) -> TopicId {
   claim every other: TopicId { @has(other) == (other == result or (old self).has(other)) }
 
   id = if @spare.is_empty() { TopicId(@topics.size) } else { @spare.key_at(0) }
-  @spare.swap_remove(id)
+  if @spare.swap_remove(id) { @topics[Int(id)] = topic } else { @topics.push(topic) }
   @ids[topic] = id
-  @topics[id] = topic
   id
 }
 
@@ -60,8 +59,10 @@ pub fn Catalog.remove(edit self, id: TopicId) {
   claim @is_part_of(old self)
   claim every other: TopicId { @has(other) == (other != id and (old self).has(other)) }
 
-  topic = @topics.swap_remove(id) else return
-  @ids.swap_remove(topic)
+  if not @has(id) { return }
+
+  @ids.swap_remove(@topic(id))
+  @topics[Int(id)] = none
   @spare.add(id)
 }
 

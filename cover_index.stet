@@ -95,11 +95,30 @@ pub spec fn CoverIndex.covers_message(self, wide: TopicId, about: Topic) -> Bool
 }
 
 // The topics in use that cover any topic at all. They're only tested if that one isn't in use.
-pub fn CoverIndex.find_covering(self, topic: Topic) -> Set<TopicId> {
+pub fn CoverIndex.find_covering(self, topic: Topic) -> List<TopicId> {
   claim every wide: TopicId { result.has(wide) == @covers_message(wide, topic) }
+  claim result.all_distinct(wide => wide)
 
-  if @catalog.id_of(topic) is some(id) { return @covering(id) }
-  @catalog.ids_where(wide => covers(@test, wide, topic))
+  if @catalog.id_of(topic) is some(id) { return @covering(id).keys() }
+  @catalog.ids_where(wide => covers(@test, wide, topic)).keys()
+}
+
+// The same, but only those among these. It goes over no more topics than there are of either kind,
+// if that one is in use, and otherwise tests just these.
+internal fn CoverIndex.find_covering_among(
+  self,
+  topics: Set<TopicId>,
+  topic: Topic,
+) -> List<TopicId> {
+  proved require @has_all(topics)
+  claim every wide: TopicId {
+    result.has(wide) == (topics.has(wide) and @covers_message(wide, topic))
+  }
+
+  claim result.all_distinct(wide => wide)
+
+  if @catalog.id_of(topic) is some(id) { return @covering(id).intersection(topics).keys() }
+  topics.filter(wide => covers(@test, @catalog.topic(wide), topic)).keys()
 }
 
 // The topics that this one covers, including itself.

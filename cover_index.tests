@@ -45,10 +45,13 @@ fn forbidden(_wide: Int, _narrow: Int) -> Bool { panic("the test was called") }
 test "only a topic that isn't in use is tested against the others, and it isn't remembered" {
   var index = CoverIndex<Int>.new(divides)
   for topic in [2, 3, 4] { _ = index.add(topic) }
-  expect named(index, index.find_covering(8)) == Set.of([2, 4])
+  expect named(index, Set.of(index.find_covering(8))) == Set.of([2, 4])
+  among = Set.of([id_of(index, 3), id_of(index, 4)])
+  expect index.find_covering_among(among, 8) == [id_of(index, 4)]
   expect named(index, index.find_covered_by(1)) == Set.of([2, 3, 4])
   expect index.topics().size == 3
   index.test = forbidden
-  expect named(index, index.find_covering(4)) == Set.of([2, 4])
+  expect named(index, Set.of(index.find_covering(4))) == Set.of([2, 4])
+  expect index.find_covering_among(among, 4) == [id_of(index, 4)]
   expect named(index, index.find_covered_by(2)) == Set.of([2, 4])
 }

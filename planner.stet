@@ -6,6 +6,7 @@ part carriers, proofs/carrying, proofs/locality, proofs/sharing
 import ./audience { Audience, Notice, Recipient, Status, names_each_once }
 import ./catalog { TopicId }
 import ./cover_index { CoverIndex }
+import ./roster { Roster }
 import ./session { Command, Session }
 
 // What the app has to do after a call: send the commands, and then deliver the notices.
@@ -25,7 +26,7 @@ pub data Planner<Listener: Key + Copy + Owned, Topic: Key + Copy + Owned> {
   // wide subscription is being replaced would go over all the replacements so far.
   bookmarks: Map<TopicId, Size> = Map(),
   // The subscription whose copies go to each topic's listeners. See carriers.stet.
-  carriers: Map<TopicId, TopicId> = Map(),
+  carriers: Roster<TopicId, TopicId> = Roster.new(),
 }
 
 // The status that a topic's listeners should have.
@@ -234,7 +235,7 @@ fn Planner.forget_unused(edit self, topics: Set<TopicId>) {
     if @session.is_closed(topic) and not @audience.needs(topic) {
       @index.remove(topic)
       @bookmarks.swap_remove(topic)
-      @carriers.swap_remove(topic)
+      _ = @carriers.remove(topic)
     }
   }
 }

@@ -23,6 +23,15 @@ pub fn Roster.has_group(self, group: Group) -> Bool {
   @members.has(group)
 }
 
+// Lends a group's members without copying them, or returns none if it has none.
+pub fn Roster.find_group(self, group: Group) -> read Set<Member>? {
+  claim every member: Member {
+    (result is some(members) and members.has(member)) == (@group_of(member) == group)
+  }
+
+  @members.get(group)
+}
+
 pub fn Roster.members_of(self, group: Group) -> List<Member> {
   claim every member: Member { result.has(member) == (@group_of(member) == group) }
   claim result.all_distinct(member => member)

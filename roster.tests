@@ -17,6 +17,7 @@ test "a roster agrees with a plain map" (steps: List<Step>) {
     for color in Color.all {
       people = Person.all.filter(person => model.get(person) == color)
       expect Set.of(roster.members_of(color)) == Set.of(people)
+      expect (roster.find_group(color) else Set()) == Set.of(people)
       expect roster.has_group(color) == not people.is_empty()
     }
   }

@@ -176,7 +176,7 @@ pub fn Subscriptions.lost_messages(self, subscription: Topic) -> Update<Listener
 
   // Only a topic that has a carrier has live listeners, so those that wait cost nothing.
   var topics = @planner.index.find_covered_by(subscription)
-  topics.retain(topic => @planner.takes_copy(topic, through: none))
+  topics.retain(topic => @planner.has_carrier(topic))
   @named(Update { notices: @planner.audience.tell_of_loss(topics) })
 }
 

@@ -1,3 +1,5 @@
+import ./roster { Roster }
+
 type Feeds = Subscriptions<Text, Text>
 
 // "a" covers "ab", which covers "abc".
@@ -222,7 +224,7 @@ test "nothing is kept once every listener has left and the server has agreed" (s
   }
 
   expect feeds.planner.index.topics() == [] and feeds.planner.bookmarks.is_empty()
-  expect feeds.planner.carriers.is_empty()
+  expect feeds.planner.carriers == Roster<TopicId, TopicId>.new()
 }
 
 fn always_covers(_wide: Text, _narrow: Text) -> Bool { true }
