@@ -2,13 +2,14 @@
 // square of their number, in whatever order the server answers and the listeners leave.
 
 import random
-import subscriptions { Answer, Subscriptions }
+import subscriptions { Answer, Subscriptions, Update }
+import ./helpers/timing
 
 const topic_count = 40_000
 const everything = -1
 
-// Linear work takes about a fiftieth of this, and quadratic work over ten times as much.
-const time_limit = 5s
+// Linear work takes about a tenth of this, and quadratic work over ten times as much.
+const time_limit = 1s
 
 type Feeds = Subscriptions<Int, Int>
 
@@ -22,7 +23,7 @@ fn all_on_one_subscription() -> Feeds {
   feeds
 }
 
-type Order = first_to_last | last_to_first | from_both_ends | shuffled
+type Order = first_to_last | last_to_first | from_both_ends | shuffled | pairs_swapped
 
 fn topics_in(order: Order) -> List<Int> {
   var topics = List.filled_by(topic_count, topic => topic)
@@ -32,6 +33,7 @@ fn topics_in(order: Order) -> List<Int> {
     :last_to_first => topics.reverse()
     :from_both_ends => topics.sort_by_int(topic => min(topic, topic_count - topic))
     :shuffled => rng.shuffle(edit topics)
+    :pairs_swapped => topics.sort_by_int(topic => -(topic / 2))
   }
 
   topics
@@ -43,16 +45,18 @@ fn reply(edit feeds: Feeds, topic: Int, answer: Answer) {
 }
 
 fn each_in_time(title: Str, order: Order, work: fn(Int)) {
-  start = Clock.monotonic()
-  for done, topic in topics_in(order) {
-    work(topic)
-    if Clock.monotonic() - start > time_limit {
-      Console.print("{title}, {order.name}: only {done} topics in {time_limit}")
-      panic("out of time")
-    }
+  timing.each_in_time("{title}, {order.name}", time_limit, topics_in(order), work)
+}
+
+// The listener's leaving has to close just this subscription, and tell nobody anything.
+fn leave(edit feeds: Feeds, listener: Int, closes: Int) {
+  update = feeds.leave(listener)
+  [command] = update.commands else panic("expected one command")
+  if command.action != :unsubscribe or command.topic != closes or update.notices != [] {
+    panic("expected just the unsubscribe of {closes}")
   }
 
-  Console.print("{title}, {order.name}: {(Clock.monotonic() - start).ms()} ms")
+  if feeds.answered(command.id, :accepted) != Update<Int, Int> {} { panic("expected no more") }
 }
 
 fn narrow(take feeds: Feeds, order: Order) {
@@ -70,13 +74,11 @@ fn narrow_with_refusal(take feeds: Feeds, order: Order, refused: Int) {
 
   each_in_time("leave all but {refused}", order, topic => {
     if topic == refused { return }
-    _ = feeds.leave(topic)
-    reply(edit feeds, topic, :accepted)
+    leave(edit feeds, topic, closes: topic)
+    if feeds.status(refused) != :live { panic("the wide subscription was closed too soon") }
   })
 
-  if feeds.status(refused) != :live { panic("the wide subscription was closed too soon") }
-  _ = feeds.leave(refused)
-  reply(edit feeds, everything, :accepted)
+  leave(edit feeds, refused, closes: everything)
 }
 
 fn time_out(edit feeds: Feeds, topic: Int) {
