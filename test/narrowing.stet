@@ -81,6 +81,33 @@ fn narrow_with_refusal(take feeds: Feeds, order: Order, refused: Int) {
   leave(edit feeds, refused, closes: everything)
 }
 
+// Finding out whether the wide subscription is still needed costs the same, wherever the topic that
+// needs it is. That's a different one each time, and the rest are accepted or have left.
+fn keep_open_for_any_topic(take feeds: Feeds, seed: u64) {
+  var rng = random.new(seed), topics = topics_in(:first_to_last)
+  rng.shuffle(edit topics)
+  _ = feeds.leave(everything)
+  var holder = topics[0]
+  for topic in topics {
+    reply(edit feeds, topic, if topic == holder { :refused } else { :accepted })
+  }
+
+  timing.each_in_time("keep open for any, seed {seed}", time_limit, topics[1..], topic => {
+    _ = feeds.revoked(topic)
+    if rng.below(2) == 0 {
+      _ = feeds.leave(holder)
+    } else {
+      _ = feeds.retry(holder)
+      reply(edit feeds, holder, :accepted)
+    }
+
+    holder = topic
+    if feeds.status(holder) != :live { panic("the wide subscription was closed too soon") }
+  })
+
+  leave(edit feeds, holder, closes: everything)
+}
+
 fn time_out(edit feeds: Feeds, topic: Int) {
   command = feeds.unanswered(topic) else panic("no command for {topic} is unanswered")
   _ = feeds.timed_out(command.id)
@@ -106,6 +133,7 @@ fn fail_to_narrow(take feeds: Feeds, order: Order) {
 
 fn main() {
   feeds = all_on_one_subscription()
+  for seed in 1..=3 { keep_open_for_any_topic(copy feeds, u64(seed)) }
   for order in Order.all {
     narrow(copy feeds, order)
     narrow_by_timeouts(copy feeds, order)
