@@ -6,6 +6,7 @@ part carriers, proofs/carrying, proofs/locality, proofs/sharing
 import ./audience { Audience, Notice, Recipient, Status, names_each_once }
 import ./catalog { TopicId }
 import ./cover_index { CoverIndex }
+import ./coverage { Coverage, Facts, Role }
 import ./roster { Roster }
 import ./session { Command, Session }
 
@@ -22,11 +23,33 @@ pub data Planner<Listener: Key + Copy + Owned, Topic: Key + Copy + Owned> {
   index: CoverIndex<Topic>,
   session: Session<TopicId>,
   audience: Audience<Listener, TopicId>,
-  // Where find_dependent starts for each topic. It only saves time: without it, each answer while a
-  // wide subscription is being replaced would go over all the replacements so far.
-  bookmarks: Map<TopicId, Size> = Map(),
+  // What the three above mean for each topic. Call refresh when a topic's facts may have changed.
+  coverage: Coverage = Coverage.new(),
   // The subscription whose copies go to each topic's listeners. See carriers.stet.
   carriers: Roster<TopicId, TopicId> = Roster.new(),
+}
+
+// Puts a topic in use, unless it is already, and returns its id.
+internal fn Planner.add(edit self, topic: Topic) -> TopicId {
+  id = @index.add(topic)
+  @coverage.add(@index, id)
+  id
+}
+
+fn Planner.refresh(edit self, topic: TopicId) { @coverage.update(@index, topic, @facts_of(topic)) }
+
+fn Planner.facts_of(self, topic: TopicId) -> Facts {
+  Facts {
+    role: role_of(@session.is_confirmed(topic), @audience.wants(topic)),
+    is_needed: @audience.needs(topic),
+    can_close: @session.can_unsubscribe(topic),
+  }
+}
+
+table role_of(is_confirmed: Bool, is_wanted: Bool) -> Role? {
+  true  | true  => :serving
+  true  | false => :lingering
+  false | _     => none
 }
 
 // The status that a topic's listeners should have.
@@ -147,6 +170,7 @@ internal fn Planner.settle(
   claim every topic in refused { @strands_none(topic) }
   claim @has_right_carriers() and @keeps_carriers(old self)
 
+  for topic in changed { @refresh(topic) }
   affected = @index.covered_by_any(changed)
   subscribes = @open_missing(affected, refused)
   unsubscribes = @close_surplus(@index.covering_any(affected))
@@ -200,12 +224,7 @@ fn Planner.close_surplus(edit self, topics: Set<TopicId>) -> List<Command<TopicI
     invariant @session.follows(old @session, commands) and @only_settles(old self)
     invariant every done in ordered[..at] { not @is_surplus(done) }
 
-    if not @session.can_unsubscribe(topic) { continue }
-    if @find_dependent(topic) is some(position) {
-      @bookmarks[topic] = position
-    } else {
-      commands.push(@close(topic))
-    }
+    if @coverage.surplus().has(topic) { commands.push(@close(topic)) }
   }
 
   commands
@@ -216,7 +235,9 @@ fn Planner.close(edit self, topic: TopicId) -> Command<TopicId> {
   claim @session.follows(old @session, [result]) and @only_settles(old self)
   claim not @is_surplus(topic)
 
-  @session.unsubscribe(topic)
+  command = @session.unsubscribe(topic)
+  @refresh(topic)
+  command
 }
 
 fn Planner.forget_unused(edit self, topics: Set<TopicId>) {
@@ -234,7 +255,7 @@ fn Planner.forget_unused(edit self, topics: Set<TopicId>) {
     if @session.is_refused(topic) { @session.forget_refusal(topic) }
     if @session.is_closed(topic) and not @audience.needs(topic) {
       @index.remove(topic)
-      @bookmarks.swap_remove(topic)
+      @coverage.remove(topic)
       _ = @carriers.remove(topic)
     }
   }
@@ -272,45 +293,8 @@ fn Planner.can_rely_on(self, topic: TopicId) -> Bool {
   @audience.wants(topic) and (@session.is_confirmed(topic) or @session.is_opening(topic))
 }
 
-// A subscription is closed once each needed topic that it covers has a confirmed replacement. This
-// finds the position of one that hasn't, going round from where the last was found.
-fn Planner.find_dependent(self, topic: TopicId) -> Size? {
-  proved require @indexes_all() and @session.can_unsubscribe(topic)
-  claim (result is none) == @is_surplus(topic)
-
-  covered = @index.covered_by(topic)
-
-  // Topics may have gone out of use since then.
-  start = min(@bookmarks.get(topic) else 0, max(covered.size - 1, 0))
-  for at in start..covered.size {
-    invariant every done in start..at { not @depends_on(covered.key_at(done), topic) }
-
-    if @keeps_open(covered.key_at(at), topic) { return at }
-  }
-
-  for at in 0..start {
-    invariant every done in 0..at { not @depends_on(covered.key_at(done), topic) }
-
-    if @keeps_open(covered.key_at(at), topic) { return at }
-  }
-
-  prove every at in 0..covered.size { not @depends_on(covered.key_at(at), topic) }
-  prove every narrow in covered { not @depends_on(narrow, topic) } by {
-    prove covered.position(narrow) is some(at) and covered.key_at(at) == narrow
-  }
-
-  none
-}
-
-fn Planner.keeps_open(self, narrow: TopicId, topic: TopicId) -> Bool {
-  proved require @indexes_all()
-  claim result == @depends_on(narrow, topic)
-
-  @audience.needs(narrow) and not @index.covering(narrow).any(other => @can_replace(other, topic))
-}
-
 // A subscription that's wanted isn't given up for one that isn't, or it would be opened again.
-fn Planner.can_replace(self, other: TopicId, topic: TopicId) -> Bool {
+spec fn Planner.can_replace(self, other: TopicId, topic: TopicId) -> Bool {
   other != topic
     and @session.is_confirmed(other)
     and (@audience.wants(other) or not @audience.wants(topic))
@@ -377,17 +361,13 @@ pub spec fn Planner.strands_none(self, refused: TopicId) -> Bool {
   every topic: TopicId { not @is_stranded(topic, refused) }
 }
 
+// A subscription is closed once each needed topic that it covers has a confirmed replacement.
 pub spec fn Planner.is_surplus(self, topic: TopicId) -> Bool {
   @session.can_unsubscribe(topic) and every narrow: TopicId {
     if @audience.needs(narrow) and @index.covers(topic, narrow) {
       any other: TopicId { @index.covers(other, narrow) and @can_replace(other, topic) }
     }
   }
-}
-
-spec fn Planner.depends_on(self, narrow: TopicId, topic: TopicId) -> Bool {
-  @audience.needs(narrow)
-    and not any other: TopicId { @index.covers(other, narrow) and @can_replace(other, topic) }
 }
 
 // Whether a refusal, or a place in the index, is being kept for a topic that concerns nobody.

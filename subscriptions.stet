@@ -192,7 +192,7 @@ pub fn Subscriptions.listen(
   claim @is_reported_by(result, old self)
   claim @topic_of(listener) == topic and @keeps_topics(old self, apart_from: listener)
 
-  topic_id = @planner.index.add(topic)
+  topic_id = @planner.add(topic)
   if @planner.audience.topic_of(listener) == topic_id { return Update {} }
 
   var changed = Set<TopicId>()

@@ -1,3 +1,4 @@
+import ./coverage { Coverage }
 import ./roster { Roster }
 
 type Feeds = Subscriptions<Text, Text>
@@ -223,7 +224,7 @@ test "nothing is kept once every listener has left and the server has agreed" (s
     while feeds.unanswered(prefix.name) is not none { _ = accept(edit feeds, prefix.name) }
   }
 
-  expect feeds.planner.index.topics() == [] and feeds.planner.bookmarks.is_empty()
+  expect feeds.planner.index.topics() == [] and feeds.planner.coverage == Coverage.new()
   expect feeds.planner.carriers == Roster<TopicId, TopicId>.new()
 }
 
