@@ -2,12 +2,13 @@
 // number of the others, or with the symbol's own listeners.
 
 import random
-import subscriptions { Subscriptions }
-import ./helpers/timing { each_in_time }
+import subscriptions { Action, Subscriptions, Update }
+import ./helpers/timing { each_in_time, in_time }
 
 // A list of one or two symbols.
 type Watchlist = (Int, Int)
 type Feeds = Subscriptions<Int, Watchlist>
+type Outcome = Update<Int, Watchlist>
 
 const shared_symbol: Watchlist = (0, 0)
 
@@ -77,7 +78,66 @@ fn any_copy_through_any_list(symbol_has_listener: Bool) {
   })
 }
 
+const many_lists = 40_000
+const crowd_size = 100_000
+
+// Listeners from -1 down have the shared symbol alone.
+fn with_lists_and_crowd() -> Feeds {
+  var feeds = with_lists(many_lists)
+  for listener in -crowd_size..0 { _ = feeds.listen(listener, shared_symbol) }
+  feeds
+}
+
+type Order = first_to_last | last_to_first | shuffled
+
+fn lists_in(order: Order, edit rng: random.Rng) -> List<Int> {
+  var lists = List.filled_by(many_lists, i => i + 1)
+  match order {
+    :first_to_last => {}
+    :last_to_first => lists.reverse()
+    :shuffled => rng.shuffle(edit lists)
+  }
+
+  lists
+}
+
+// The update has to be just this command. It's accepted at once.
+fn accept(edit feeds: Feeds, update: Outcome, action: Action, topic: Watchlist) -> Outcome {
+  [command] = update.commands else panic("expected one command")
+  check(command.action == action and command.topic == topic, "it's the right command")
+  check(update.notices == [], "nobody is told anything")
+  feeds.answered(command.id, :accepted)
+}
+
+fn connect_and_leave(take feeds: Feeds, order: Order) {
+  var rng = random.new(1)
+  lists = lists_in(order, edit rng)
+  in_time("connect, {order.name}", time_limit, () => {
+    commands = feeds.connected().commands
+    check(commands.size == many_lists, "only the lists are asked for")
+    for done, list in lists {
+      command = feeds.unanswered((0, list)) else panic("list {list} wasn't asked for")
+      update = feeds.answered(command.id, :accepted)
+      check(update.commands == [], "nothing more is asked for")
+      check(update.notices.all(notice => notice.news == :live), "listeners are told they're live")
+      check(update.notices.size == if done == 0 { crowd_size + 1 } else { 1 }, "each is told once")
+    }
+  })
+
+  leavers = lists_in(order, edit rng)
+  each_in_time("leave, {order.name}", time_limit, leavers, list => {
+    var update = feeds.leave(list)
+    if list == leavers.last() {
+      update = accept(edit feeds, update, :subscribe, shared_symbol)
+    }
+
+    check(accept(edit feeds, update, :unsubscribe, (0, list)) == Outcome {}, "nothing follows")
+  })
+}
+
 fn main() {
+  feeds = with_lists_and_crowd()
+  for order in Order.all { connect_and_leave(copy feeds, order) }
   for symbol_has_listener in [false, true] {
     any_copy_through_any_list(symbol_has_listener)
     copies_through_every_list(symbol_has_listener)
