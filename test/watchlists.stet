@@ -135,8 +135,52 @@ fn connect_and_leave(take feeds: Feeds, order: Order) {
   })
 }
 
+type Call = accept | refuse | time_out | revoke | retry | leave | leave_and_accept | visit | lose
+
+fn make(edit feeds: Feeds, call: Call, list: Int) {
+  topic = (0, list)
+  id = feeds.unanswered(topic)?.id else 0
+  match call {
+    :accept => _ = feeds.answered(id, :accepted)
+    :refuse => _ = feeds.answered(id, :refused)
+    :time_out => _ = feeds.timed_out(id)
+    :revoke => _ = feeds.revoked(topic)
+    :retry => _ = feeds.retry(topic)
+    :leave => _ = feeds.leave(list)
+    :leave_and_accept => {
+      _ = feeds.leave(list)
+      if feeds.unanswered(topic) is some(command) { _ = feeds.answered(command.id, :accepted) }
+    }
+    :visit => {
+      _ = feeds.listen(many_lists + 1, shared_symbol)
+      _ = feeds.leave(many_lists + 1)
+    }
+    // If the crowd were live, it would all have to be told.
+    :lose => if feeds.status(-1) != :live { _ = feeds.lost_messages(topic) }
+  }
+}
+
+// No call about one list is slowed by the others or by the crowd, whatever has happened to them.
+// Each round makes one kind of call for half of the lists or all, and then any for the symbol.
+fn any_calls_in_any_order(take feeds: Feeds, seed: u64) {
+  var rng = random.new(seed)
+  _ = feeds.connected()
+  for _ in 0..8 {
+    call = Call.all[rng.below(Call.all.size)]
+    order = Order.all[rng.below(Order.all.size)]
+    lists = lists_in(order, edit rng)
+    count = if rng.below(2) == 0 { many_lists / 2 } else { many_lists }
+    each_in_time("seed {seed}, {call.name}, {order.name}", time_limit, lists[..count], list => {
+      make(edit feeds, call, list)
+    })
+
+    make(edit feeds, Call.all[rng.below(Call.all.size)], list: 0)
+  }
+}
+
 fn main() {
   feeds = with_lists_and_crowd()
+  for seed in 1..=40 { any_calls_in_any_order(copy feeds, u64(seed)) }
   for order in Order.all { connect_and_leave(copy feeds, order) }
   for symbol_has_listener in [false, true] {
     any_copy_through_any_list(symbol_has_listener)
