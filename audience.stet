@@ -166,7 +166,8 @@ pub fn Audience.leave(edit self, listener: Listener, edit changed: Set<Topic>) {
   if @interests.remove(listener) is some(topic) and not @wants(topic) { changed.add(topic) }
 }
 
-// Gives a topic's listeners this status, and returns a notice for each that had another.
+// Gives a topic's listeners this status, and returns a notice for each that had another. They all
+// have the same one, so it only looks at the first if that's no news.
 pub fn Audience.tell(
   edit self,
   topic: Topic,
@@ -179,6 +180,9 @@ pub fn Audience.tell(
     @status(listener)
       == if @topic_of(listener) == topic { status } else { (old self).status(listener) }
   }
+
+  first = (@interests.find_group(topic) else return []).key_at(0)
+  if @status(first) == status { return [] }
 
   var notices = List<Notice<Listener, Topic>>()
   listeners = @interests.members_of(topic)

@@ -21,12 +21,7 @@ internal fn Planner.update_carrier(edit self, topic: TopicId, status: Status) {
   }
 
   if @carriers.group_of(topic) is some(carrier) and @session.is_sending(carrier) { return }
-  for wide in @index.covering(topic) {
-    if @session.is_confirmed(wide) {
-      @carriers.put(topic, wide)
-      return
-    }
-  }
+  if @coverage.find_confirmed(topic) is some(wide) { @carriers.put(topic, wide) }
 }
 
 internal fn Planner.recipients(

@@ -139,14 +139,19 @@ pub fn CoverIndex.find_covered_by(self, topic: Topic) -> Set<TopicId> {
   @catalog.ids_where(narrow => covers(@test, topic, narrow))
 }
 
-internal fn CoverIndex.covering_any(self, topics: Set<TopicId>) -> Set<TopicId> {
+// Those of `among` that cover any of these topics. It isn't slowed by others that do.
+internal fn CoverIndex.covering_any(
+  self,
+  topics: Set<TopicId>,
+  among: Set<TopicId>,
+) -> Set<TopicId> {
   proved require @has_all(topics)
   claim every wide: TopicId {
-    result.has(wide) == any narrow in topics { @covers(wide, narrow) }
+    result.has(wide) == (among.has(wide) and any narrow in topics { @covers(wide, narrow) })
   }
 
   var found = Set<TopicId>()
-  for topic in topics { found.add_all(@covering(topic)) }
+  for topic in topics { found.add_all(@covering(topic).intersection(among)) }
   found
 }
 

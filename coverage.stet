@@ -7,6 +7,7 @@ import ./holds { Holds }
 
 // What a subscription is to the topics under it.
 pub type Role =
+  | opening    // Its subscribe is worth waiting for, and a listener has its topic.
   | serving    // It's confirmed, and a listener has its topic.
   | lingering  // It's confirmed, but no listener has its topic.
 
@@ -22,6 +23,23 @@ pub type Coverage {
   claim every _, subscriptions in @over { not subscriptions.is_empty() }
 
 pub fn Coverage.new() -> Coverage { Coverage { facts: Map(), over: Map(), holds: Holds.new() } }
+
+// The subscriptions in this role that cover a topic, if there are any.
+pub fn Coverage.find(self, topic: TopicId, role: Role) -> read Set<TopicId>? {
+  @over.get((topic, role))
+}
+
+pub fn Coverage.has(self, topic: TopicId, role: Role) -> Bool { @over.has((topic, role)) }
+
+// Any confirmed subscription that covers a topic.
+pub fn Coverage.find_confirmed(self, topic: TopicId) -> TopicId? {
+  (try @best_confirmed(topic)).key_at(0)
+}
+
+// Those that are serving the topic, or else those that are lingering over it.
+fn Coverage.best_confirmed(self, topic: TopicId) -> read Set<TopicId>? {
+  @find(topic, :serving) else @find(topic, :lingering)
+}
 
 // The subscriptions that can be closed, and that no topic holds open.
 pub fn Coverage.surplus(self) -> read Set<TopicId> { @holds.surplus }
@@ -82,6 +100,6 @@ fn Coverage.update_hold(edit self, topic: TopicId) { @holds.put(topic, @find_hol
 // given up for one that's lingering, or it would be opened again.
 fn Coverage.find_hold(self, topic: TopicId) -> TopicId? {
   if not @facts[topic].is_needed { return none }
-  best = @over.get((topic, :serving)) else try @over.get((topic, :lingering))
+  best = try @best_confirmed(topic)
   if best.size == 1 { best.key_at(0) } else { none }
 }

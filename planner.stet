@@ -40,16 +40,17 @@ fn Planner.refresh(edit self, topic: TopicId) { @coverage.update(@index, topic, 
 
 fn Planner.facts_of(self, topic: TopicId) -> Facts {
   Facts {
-    role: role_of(@session.is_confirmed(topic), @audience.wants(topic)),
+    role: role_of(@session.is_confirmed(topic), @session.is_opening(topic), @audience.wants(topic)),
     is_needed: @audience.needs(topic),
     can_close: @session.can_unsubscribe(topic),
   }
 }
 
-table role_of(is_confirmed: Bool, is_wanted: Bool) -> Role? {
-  true  | true  => :serving
-  true  | false => :lingering
-  false | _     => none
+table role_of(is_confirmed: Bool, is_opening: Bool, is_wanted: Bool) -> Role? {
+  true  | _    | true  => :serving
+  true  | _    | false => :lingering
+  false | true | true  => :opening
+  false | _    | _     => none
 }
 
 // The status that a topic's listeners should have.
@@ -57,7 +58,7 @@ internal fn Planner.status_of(self, topic: TopicId) -> Status {
   proved require @index.has(topic)
   claim if @indexes_all() { result == @due_status(topic) }
 
-  if @index.covering(topic).any(wide => @session.is_confirmed(wide)) { return :live }
+  if @coverage.find_confirmed(topic) is not none { return :live }
   if @session.seems_refused(topic) { :refused } else { :waiting }
 }
 
@@ -85,6 +86,7 @@ internal fn Planner.follow_up(edit self, topics: Set<TopicId>) -> Update<Listene
     command.action == :unsubscribe or not @is_served(command.topic)
   }
 
+  for topic in topics { @refresh(topic) }
   refused = topics.filter(topic => @session.seems_refused(topic))
   var changed = copy topics
   notices = @announce(@index.covered_by_any(topics), edit changed)
@@ -173,7 +175,7 @@ internal fn Planner.settle(
   for topic in changed { @refresh(topic) }
   affected = @index.covered_by_any(changed)
   subscribes = @open_missing(affected, refused)
-  unsubscribes = @close_surplus(@index.covering_any(affected))
+  unsubscribes = @close_surplus(@index.covering_any(affected, among: @coverage.surplus()))
   @forget_unused(changed)
   proof settling_keeps_carriers(old self, self)
   subscribes + unsubscribes
@@ -209,7 +211,9 @@ fn Planner.open(edit self, topic: TopicId) -> Command<TopicId> {
   claim @session.follows(old @session, [result]) and @only_settles(old self)
   claim @session.is_opening(topic)
 
-  @session.subscribe(topic)
+  command = @session.subscribe(topic)
+  @refresh(topic)
+  command
 }
 
 // The widest go first, so that of two that would do, the one with less traffic is kept.
@@ -267,7 +271,8 @@ fn Planner.should_open(self, topic: TopicId) -> Bool {
 
   @audience.wants(topic)
     and @session.can_subscribe(topic)
-    and not @index.covering(topic).any(wide => @can_rely_on(wide))
+    and not @coverage.has(topic, :serving)
+    and not @coverage.has(topic, :opening)
 }
 
 fn Planner.should_stop_waiting(self, topic: TopicId, refused: TopicId) -> Bool {
@@ -277,19 +282,22 @@ fn Planner.should_stop_waiting(self, topic: TopicId, refused: TopicId) -> Bool {
   @audience.wants(topic)
     and @session.can_subscribe(topic)
     and @index.covers(refused, topic)
-    and not @index.covering(topic).any(wide => @can_fall_back_on(wide, refused))
+    and not @coverage.has(topic, :serving)
+    and not (@coverage.find(topic, :opening) is some(opening)
+      and opening.intersection(@index.covered_by(refused))
+        .any(wide => not @index.covers(wide, refused)))
 }
 
 // A topic under one that's refused only goes on waiting for a strictly narrower one. Otherwise two
 // that were refused and asked for in turn would keep it waiting for ever.
-fn Planner.can_fall_back_on(self, topic: TopicId, refused: TopicId) -> Bool {
+spec fn Planner.can_fall_back_on(self, topic: TopicId, refused: TopicId) -> Bool {
   @can_rely_on(topic)
     and (@session.is_confirmed(topic)
       or (@index.covers(refused, topic) and not @index.covers(topic, refused)))
 }
 
 // A subscription that isn't wanted for its own sake is on its way out, and needs replacements.
-fn Planner.can_rely_on(self, topic: TopicId) -> Bool {
+spec fn Planner.can_rely_on(self, topic: TopicId) -> Bool {
   @audience.wants(topic) and (@session.is_confirmed(topic) or @session.is_opening(topic))
 }
 

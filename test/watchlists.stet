@@ -155,8 +155,10 @@ fn make(edit feeds: Feeds, call: Call, list: Int) {
       _ = feeds.listen(many_lists + 1, shared_symbol)
       _ = feeds.leave(many_lists + 1)
     }
-    // If the crowd were live, it would all have to be told.
-    :lose => if feeds.status(-1) != :live { _ = feeds.lost_messages(topic) }
+    // A live crowd would all have to be told, and a list that's out of use may test every topic.
+    :lose => if feeds.status(-1) != :live and feeds.status(list) is not none {
+      _ = feeds.lost_messages(topic)
+    }
   }
 }
 
