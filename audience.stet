@@ -168,12 +168,13 @@ pub fn Audience.leave(edit self, listener: Listener, edit changed: Set<Topic>) {
 
 // Gives a topic's listeners this status, and returns a notice for each that had another. They all
 // have the same one, so it only looks at the first if that's no news.
-pub fn Audience.tell(
+internal fn Audience.tell(
   edit self,
   topic: Topic,
   status: Status,
   edit changed: Set<Topic>,
 ) -> List<Notice<Listener, Topic>> {
+  proved require @is_unanimous_on(topic)
   claim @follows(old self, result) and @notes_changes(old self, old changed, changed)
   claim names_each_once(result)
   claim every listener: Listener {
@@ -240,6 +241,23 @@ pub spec fn Audience.lists_all_fed_by(
         recipients.has(Recipient { listener, topic })
       }
     }
+}
+
+// Whether all of a topic's listeners have the same status.
+pub spec fn Audience.is_unanimous_on(self, topic: Topic) -> Bool {
+  every listener: Listener {
+    every other: Listener {
+      if @topic_of(listener) == topic and @topic_of(other) == topic {
+        @status(listener) == @status(other)
+      }
+    }
+  }
+}
+
+pub spec fn Audience.is_unanimous(self) -> Bool {
+  opaque
+
+  every topic: Topic { @is_unanimous_on(topic) }
 }
 
 pub spec fn Audience.has_been_live(self, listener: Listener) -> Bool {

@@ -10,6 +10,7 @@ part of planner
 // two copies of a message, and a switch then would drop the message or repeat it.
 internal fn Planner.update_carrier(edit self, topic: TopicId, status: Status) {
   proved require @indexes_all() and @index.has(topic) and status == @due_status(topic)
+  proved require @knows_confirmed()
   claim @has_updated_carrier(topic, old self)
   claim every other: TopicId {
     other == topic or @carrier(other) == (old self).carrier(other)
@@ -46,6 +47,7 @@ internal fn Planner.recipients(
   }
 
   claim result.all_distinct(recipient => recipient.listener)
+  claim if @index.catalog.id_of(about) is not none { cover_index.covers never called }
 
   // A copy costs nothing for the topics that other subscriptions carry.
   if through is some(carrier) {
@@ -105,7 +107,7 @@ pub spec fn Planner.has_right_carriers_except(self, changed: Set<TopicId>) -> Bo
   }
 }
 
-spec fn Planner.has_right_carrier(self, topic: TopicId) -> Bool {
+pub spec fn Planner.has_right_carrier(self, topic: TopicId) -> Bool {
   (if @carrier(topic) is some(wide) {
     @index.has(topic) and @index.covers(wide, topic) and @session.is_sending(wide)
   }) and if @audience.needs(topic) { (@carrier(topic) is not none) == @is_covered(topic) }

@@ -10,7 +10,9 @@ pub type Catalog<Topic: Key + Copy + Owned> {
   // The ids of topics that have gone out of use, which are given out again first.
   spare: Set<TopicId>,
 }
-  claim every topic, id in @ids { @has(id) and @topics[Int(id)] == topic }
+  claim every topic, id in @ids {
+    @topics.get(Int(id)) is some(some(stored)) and stored == topic
+  }
   claim every id: TopicId {
     if @topics.get(Int(id)) is some(some(topic)) { @ids.get(topic) == id }
   }
@@ -26,6 +28,15 @@ internal fn Catalog.topic(self, id: TopicId) -> read Topic {
   proved require @has(id)
 
   @topics[Int(id)] else panic("an id that's in use has a topic")
+}
+
+internal fn Catalog.topics_of(self, ids: [TopicId]) -> List<Topic> {
+  proved require every id in ids { @has(id) }
+  claim every topic: Topic {
+    result.has(topic) == (@id_of(topic) is some(id) and ids.has(id))
+  }
+
+  ids.map(id => @topic(id))
 }
 
 // Tests each topic once.
@@ -70,5 +81,38 @@ pub fn Catalog.remove(edit self, id: TopicId) {
 pub spec fn Catalog.is_part_of(self, whole: Catalog<Topic>) -> Bool {
   every id: TopicId {
     if @has(id) { whole.has(id) and whole.topic(id) == @topic(id) }
+  }
+}
+
+// A topic's id. One that isn't in use gets an id that never is.
+pub spec fn Catalog.key(self, topic: Topic) -> TopicId {
+  opaque
+
+  @id_of(topic) else TopicId(-1)
+}
+
+// The topic that has an id, if any has.
+pub spec fn Catalog.name(self, id: TopicId) -> Topic? {
+  opaque
+
+  @topics.get(Int(id)) else none
+}
+
+// Ids and topics are the same in a part of a catalog as in the whole, and each gives the other.
+pub proof fn parts_agree<Topic: Key + Copy + Owned>(subset: Catalog<Topic>, whole: Catalog<Topic>) {
+  require subset.is_part_of(whole)
+  claim every topic: Topic {
+    id = whole.key(topic)
+    subset.id_of(topic) == (if subset.has(id) { id } else { none })
+      and if whole.has(id) { whole.name(id) == topic }
+  }
+
+  claim every id: TopicId {
+    subset.name(id) == (if subset.has(id) { whole.name(id) } else { none })
+      and if whole.name(id) is some(topic) {
+        whole.has(id) and whole.key(topic) == id
+      } else {
+        not whole.has(id)
+      }
   }
 }

@@ -31,8 +31,8 @@ pub spec fn CoverIndex.agrees_with_test(self) -> Bool {
 
   every wide: TopicId {
     every narrow: TopicId {
-      if @catalog.has(wide) and @catalog.has(narrow) {
-        @covers(wide, narrow) == covers(@test, @catalog.topic(wide), @catalog.topic(narrow))
+      if @catalog.name(wide) is some(a) and @catalog.name(narrow) is some(b) {
+        @covers(wide, narrow) == is_covering(@test, a, b)
       }
     }
   }
@@ -40,6 +40,8 @@ pub spec fn CoverIndex.agrees_with_test(self) -> Bool {
 
 // Whether this is the other index, less some of its topics.
 pub spec fn CoverIndex.is_part_of(self, whole: CoverIndex<Topic>) -> Bool {
+  opaque
+
   identical(@test, whole.test)
     and @catalog.is_part_of(whole.catalog)
     and (every topic: TopicId {
@@ -59,6 +61,19 @@ pub fn covers<Topic: Key + Copy + Owned>(
   narrow: Topic,
 ) -> Bool {
   wide == narrow or test(wide, narrow)
+}
+
+// The same for claims, whose proofs seldom have to look inside the test.
+pub spec fn is_covering<Topic: Key + Copy + Owned>(
+  test: fn(Topic, Topic) -> Bool,
+  wide: Topic,
+  narrow: Topic,
+) -> Bool {
+  opaque
+
+  claim if wide == narrow { result }
+
+  covers(test, wide, narrow)
 }
 
 pub fn CoverIndex.new(take test: fn(Topic, Topic) -> Bool) -> CoverIndex<Topic> {
@@ -91,13 +106,14 @@ internal fn CoverIndex.covering(self, topic: TopicId) -> read Set<TopicId> {
 
 // Whether a topic in use covers one that needn't be.
 pub spec fn CoverIndex.covers_message(self, wide: TopicId, about: Topic) -> Bool {
-  @has(wide) and covers(@test, @catalog.topic(wide), about)
+  @catalog.name(wide) is some(topic) and is_covering(@test, topic, about)
 }
 
 // The topics in use that cover any topic at all. They're only tested if that one isn't in use.
 pub fn CoverIndex.find_covering(self, topic: Topic) -> List<TopicId> {
   claim every wide: TopicId { result.has(wide) == @covers_message(wide, topic) }
   claim result.all_distinct(wide => wide)
+  claim if @catalog.id_of(topic) is not none { covers never called }
 
   if @catalog.id_of(topic) is some(id) { return @covering(id).keys() }
   @catalog.ids_where(wide => covers(@test, wide, topic)).keys()
@@ -116,9 +132,10 @@ internal fn CoverIndex.find_covering_among(
   }
 
   claim result.all_distinct(wide => wide)
+  claim if @catalog.id_of(topic) is not none { covers never called }
 
   if @catalog.id_of(topic) is some(id) { return @covering(id).intersection(topics).keys() }
-  topics.filter(wide => covers(@test, @catalog.topic(wide), topic)).keys()
+  topics.filter_map(wide => if covers(@test, @catalog.topic(wide), topic) { wide } else { none })
 }
 
 // The topics that this one covers, including itself.
@@ -132,7 +149,8 @@ internal fn CoverIndex.covered_by(self, topic: TopicId) -> read Set<TopicId> {
 // The topics in use that any topic at all covers. They're only tested if that one isn't in use.
 pub fn CoverIndex.find_covered_by(self, topic: Topic) -> Set<TopicId> {
   claim every narrow: TopicId {
-    result.has(narrow) == (@has(narrow) and covers(@test, topic, @catalog.topic(narrow)))
+    result.has(narrow)
+      == (@catalog.name(narrow) is some(other) and is_covering(@test, topic, other))
   }
 
   if @catalog.id_of(topic) is some(id) { return @covered_by(id) }
@@ -151,7 +169,15 @@ internal fn CoverIndex.covering_any(
   }
 
   var found = Set<TopicId>()
-  for topic in topics { found.add_all(@covering(topic).intersection(among)) }
+  for topic in topics {
+    invariant every wide: TopicId {
+      found.has(wide)
+        == (among.has(wide) and any done in topics { not _rest.has(done) and @covers(wide, done) })
+    }
+
+    found.add_all(@covering(topic).intersection(among))
+  }
+
   found
 }
 
@@ -162,7 +188,14 @@ internal fn CoverIndex.covered_by_any(self, topics: Set<TopicId>) -> Set<TopicId
   }
 
   var found = Set<TopicId>()
-  for topic in topics { found.add_all(@covered_by(topic)) }
+  for topic in topics {
+    invariant every narrow: TopicId {
+      found.has(narrow) == any done in topics { not _rest.has(done) and @covers(done, narrow) }
+    }
+
+    found.add_all(@covered_by(topic))
+  }
+
   found
 }
 

@@ -1,14 +1,20 @@
 // Decides what to tell the listeners, and which subscriptions to open and to close. Each rule looks
 // only at a topic's neighbors in the index, so a change costs nothing for unrelated topics.
 
-part carriers, proofs/carrying, proofs/locality, proofs/sharing
+part by_topic
+part carriers
+part proofs/carrying
+part proofs/coverage
+part proofs/locality
+part proofs/naming
+part proofs/sharing
 
 import ./audience { Audience, Notice, Recipient, Status, names_each_once }
 import ./catalog { TopicId }
 import ./cover_index { CoverIndex }
 import ./coverage { Coverage, Facts, Role }
 import ./roster { Roster }
-import ./session { Command, Session }
+import ./session { Command, Phase, Session }
 
 // What the app has to do after a call: send the commands, and then deliver the notices.
 pub data Update<Listener, Topic> {
@@ -31,12 +37,36 @@ pub data Planner<Listener: Key + Copy + Owned, Topic: Key + Copy + Owned> {
 
 // Puts a topic in use, unless it is already, and returns its id.
 internal fn Planner.add(edit self, topic: Topic) -> TopicId {
+  proved require @has_right_coverage()
+  claim @index.catalog.id_of(topic) == result and (old @index).is_part_of(@index)
+  claim every other: TopicId {
+    @index.has(other) == (other == result or (old @index).has(other))
+  }
+
+  claim @has_right_coverage() and if (old @index).has(result) { identical(self, old self) }
+
   id = @index.add(topic)
   @coverage.add(@index, id)
   id
 }
 
-fn Planner.refresh(edit self, topic: TopicId) { @coverage.update(@index, topic, @facts_of(topic)) }
+fn Planner.refresh(edit self, topic: TopicId) {
+  proved require @index.has(topic) and @coverage.matches(@index)
+
+  @coverage.update(@index, topic, @facts_of(topic))
+}
+
+fn Planner.refresh_all(edit self, topics: Set<TopicId>) {
+  proved require @index.has_all(topics) and @has_right_coverage_except(topics)
+  claim @has_right_coverage()
+
+  for topic in topics {
+    invariant @coverage.matches(@index)
+    invariant every other: TopicId { _rest.has(other) or @has_right_facts(other) }
+
+    @refresh(topic)
+  }
+}
 
 fn Planner.facts_of(self, topic: TopicId) -> Facts {
   Facts {
@@ -55,8 +85,8 @@ table role_of(is_confirmed: Bool, is_opening: Bool, is_wanted: Bool) -> Role? {
 
 // The status that a topic's listeners should have.
 internal fn Planner.status_of(self, topic: TopicId) -> Status {
-  proved require @index.has(topic)
-  claim if @indexes_all() { result == @due_status(topic) }
+  proved require @knows_confirmed()
+  claim result == @due_status(topic)
 
   if @coverage.find_confirmed(topic) is not none { return :live }
   if @session.seems_refused(topic) { :refused } else { :waiting }
@@ -73,24 +103,27 @@ internal fn Planner.follow_up(edit self, topics: Set<TopicId>) -> Update<Listene
   }
 
   proved require @is_settled_except(topics) and @has_right_carriers_except(topics)
+  proved require @has_right_coverage_except(topics) and @audience.is_unanimous()
+  claim @has_right_coverage()
   claim @has_right_carriers() and if (old self).has_right_carriers() { @keeps_carriers(old self) }
   claim @session.follows(old @session, result.commands) and @is_settled()
   claim @audience.follows(old @audience, result.notices) and names_each_once(result.notices)
   claim @keeps_statuses(old self) and @has_cleared(topics, old self) and @keeps_service(old self)
   claim every listener: Listener { @is_up_to_date(listener) }
   claim every topic in topics {
-    if (old @session).seems_refused(topic) { @strands_none(topic) }
+    if (old @session).seems_refused(topic) { @strands_none(topic, old @index) }
   }
 
-  claim every command in result.commands {
-    command.action == :unsubscribe or not @is_served(command.topic)
-  }
+  claim @shares(result.commands)
 
-  for topic in topics { @refresh(topic) }
+  @refresh_all(topics)
+  proof coverage_knows_confirmed(self)
+  spec refreshed = self
   refused = topics.filter(topic => @session.seems_refused(topic))
   var changed = copy topics
   notices = @announce(@index.covered_by_any(topics), edit changed)
   proof effects_are_local(old self, self, topics, changed)
+  proof coverage_is_local(refreshed, self, changed)
   proof updating_mends_carriers(old self, self, topics)
   spec announced = self
   commands = @settle(changed, refused)
@@ -104,6 +137,7 @@ fn Planner.announce(
   edit changed: Set<TopicId>,
 ) -> List<Notice<Listener, TopicId>> {
   proved require @indexes_all() and @index.has_all(topics)
+  proved require @knows_confirmed() and @audience.is_unanimous()
   claim @audience.follows(old @audience, result) and names_each_once(result)
   claim @audience.notes_changes(old @audience, old changed, changed)
   claim every listener: Listener {
@@ -167,17 +201,33 @@ internal fn Planner.settle(
 ) -> List<Command<TopicId>> {
   proved require @indexes_all() and @index.has_all(changed) and @has_right_carriers()
   proved require @is_settled_except(changed) and every topic in refused { changed.has(topic) }
+  proved require @has_right_coverage_except(changed)
+  proved require every listener: Listener { @is_up_to_date(listener) }
+  claim @has_right_coverage() and every listener: Listener { @is_up_to_date(listener) }
   claim @session.follows(old @session, result) and @keeps_statuses(old self) and @is_settled()
   claim @has_cleared(changed, old self) and @keeps_service(old self)
-  claim every topic in refused { @strands_none(topic) }
+  claim every topic in refused { @strands_none(topic, old @index) }
   claim @has_right_carriers() and @keeps_carriers(old self)
 
-  for topic in changed { @refresh(topic) }
+  @refresh_all(changed)
   affected = @index.covered_by_any(changed)
   subscribes = @open_missing(affected, refused)
+  proof coverage_knows_surplus(self)
+  proof surplus_covers_affected(old self, self, changed, affected)
   unsubscribes = @close_surplus(@index.covering_any(affected, among: @coverage.surplus()))
+  prove every topic: TopicId { not @is_surplus(topic) }
+  prove every topic: TopicId {
+    every lost in refused { not @is_stranded(topic, lost) }
+  }
+
+  spec settled = self
   @forget_unused(changed)
+  prove every lost in refused { @strands_none(lost, settled.index) } by {
+    forgetting_strands_none(settled, self, lost)
+  }
+
   proof settling_keeps_carriers(old self, self)
+  proof settling_keeps_listeners_up_to_date(old self, self, subscribes + unsubscribes)
   subscribes + unsubscribes
 }
 
@@ -187,14 +237,15 @@ fn Planner.open_missing(
   topics: Set<TopicId>,
   refused: Set<TopicId>,
 ) -> List<Command<TopicId>> {
-  proved require @indexes_all() and @index.has_all(topics)
-  claim @session.follows(old @session, result) and @only_settles(old self)
+  proved require @indexes_all() and @index.has_all(topics) and @has_right_coverage()
+  claim @session.follows(old @session, result) and @only_settles(old self) and @has_right_coverage()
   claim every topic in topics { not @is_due(topic, refused) }
 
   var commands = List<Command<TopicId>>()
   ordered = @index.widest_first(topics)
   for at, topic in ordered {
     invariant @session.follows(old @session, commands) and @only_settles(old self)
+    invariant @has_right_coverage()
     invariant every done in ordered[..at] { not @is_due(done, refused) }
 
     if @should_open(topic) or refused.any(lost => @should_stop_waiting(topic, lost)) {
@@ -207,27 +258,30 @@ fn Planner.open_missing(
 
 fn Planner.open(edit self, topic: TopicId) -> Command<TopicId> {
   proved require @indexes_all() and @audience.wants(topic) and @session.can_subscribe(topic)
-  proved require not @is_served(topic)
+  proved require not @is_served(topic) and @has_right_coverage()
   claim @session.follows(old @session, [result]) and @only_settles(old self)
-  claim @session.is_opening(topic)
+  claim @session.is_opening(topic) and @has_right_coverage()
 
   command = @session.subscribe(topic)
   @refresh(topic)
+  proof refreshing_mends_coverage(old self, self, topic)
   command
 }
 
 // The widest go first, so that of two that would do, the one with less traffic is kept.
 fn Planner.close_surplus(edit self, topics: Set<TopicId>) -> List<Command<TopicId>> {
-  proved require @indexes_all() and @index.has_all(topics)
-  claim @session.follows(old @session, result) and @only_settles(old self)
+  proved require @indexes_all() and @index.has_all(topics) and @has_right_coverage()
+  claim @session.follows(old @session, result) and @only_settles(old self) and @has_right_coverage()
   claim every topic in topics { not @is_surplus(topic) }
 
   var commands = List<Command<TopicId>>()
   ordered = @index.widest_first(topics)
   for at, topic in ordered {
     invariant @session.follows(old @session, commands) and @only_settles(old self)
+    invariant @has_right_coverage()
     invariant every done in ordered[..at] { not @is_surplus(done) }
 
+    proof coverage_knows_surplus(self)
     if @coverage.surplus().has(topic) { commands.push(@close(topic)) }
   }
 
@@ -235,40 +289,57 @@ fn Planner.close_surplus(edit self, topics: Set<TopicId>) -> List<Command<TopicI
 }
 
 fn Planner.close(edit self, topic: TopicId) -> Command<TopicId> {
-  proved require @indexes_all() and @is_surplus(topic)
+  proved require @indexes_all() and @is_surplus(topic) and @has_right_coverage()
   claim @session.follows(old @session, [result]) and @only_settles(old self)
-  claim not @is_surplus(topic)
+  claim not @is_surplus(topic) and @has_right_coverage()
 
   command = @session.unsubscribe(topic)
   @refresh(topic)
+  proof closing_only_settles(old self, self, topic)
+  proof refreshing_mends_coverage(old self, self, topic)
   command
 }
 
 fn Planner.forget_unused(edit self, topics: Set<TopicId>) {
-  proved require @indexes_all()
+  proved require @indexes_all() and @has_right_coverage()
   claim @session.follows(old @session, []) and @only_settles(old self)
   claim every topic in topics { not @is_left_over(topic) }
-  claim @only_forgets_carriers(old self)
+  claim @only_forgets(old self) and @only_forgets_carriers(old self) and @has_right_coverage()
 
   for topic in topics {
-    invariant @session.follows(old @session, []) and @only_settles(old self)
+    invariant @only_forgets(old self)
     invariant every done in topics { _rest.has(done) or not @is_left_over(done) }
-    invariant @only_forgets_carriers(old self)
+    invariant @only_forgets_carriers(old self) and @has_right_coverage()
 
+    spec before = self
     if @audience.wants(topic) { continue }
     if @session.is_refused(topic) { @session.forget_refusal(topic) }
-    if @session.is_closed(topic) and not @audience.needs(topic) {
-      @index.remove(topic)
-      @coverage.remove(topic)
-      _ = @carriers.remove(topic)
-    }
+    proof refreshing_mends_coverage(before, self, topic)
+    if @session.is_closed(topic) and not @audience.needs(topic) { @remove(topic) }
   }
+
+  proof forgetting_only_settles(old self, self)
+}
+
+fn Planner.remove(edit self, topic: TopicId) {
+  proved require @has_right_coverage() and @session.is_closed(topic) and not @audience.needs(topic)
+  claim @index.is_part_of(old @index) and @has_right_coverage()
+  claim every other: TopicId {
+    @index.has(other) == (other != topic and (old @index).has(other))
+      and @carrier(other) == if other == topic { none } else { (old self).carrier(other) }
+  }
+
+  @index.remove(topic)
+  @coverage.remove(topic)
+  _ = @carriers.remove(topic)
+  proof coverage.removing_keeps_match(old @coverage, @coverage, old @index, @index, topic)
 }
 
 fn Planner.should_open(self, topic: TopicId) -> Bool {
-  proved require @indexes_all()
+  proved require @indexes_all() and @has_right_coverage()
   claim result == @is_missing(topic)
 
+  proof coverage_knows_roles(self, topic)
   @audience.wants(topic)
     and @session.can_subscribe(topic)
     and not @coverage.has(topic, :serving)
@@ -276,9 +347,10 @@ fn Planner.should_open(self, topic: TopicId) -> Bool {
 }
 
 fn Planner.should_stop_waiting(self, topic: TopicId, refused: TopicId) -> Bool {
-  proved require @indexes_all()
+  proved require @indexes_all() and @has_right_coverage()
   claim result == @is_stranded(topic, refused)
 
+  proof coverage_knows_roles(self, topic)
   @audience.wants(topic)
     and @session.can_subscribe(topic)
     and @index.covers(refused, topic)
@@ -290,7 +362,7 @@ fn Planner.should_stop_waiting(self, topic: TopicId, refused: TopicId) -> Bool {
 
 // A topic under one that's refused only goes on waiting for a strictly narrower one. Otherwise two
 // that were refused and asked for in turn would keep it waiting for ever.
-spec fn Planner.can_fall_back_on(self, topic: TopicId, refused: TopicId) -> Bool {
+pub spec fn Planner.can_fall_back_on(self, topic: TopicId, refused: TopicId) -> Bool {
   @can_rely_on(topic)
     and (@session.is_confirmed(topic)
       or (@index.covers(refused, topic) and not @index.covers(topic, refused)))
@@ -315,20 +387,50 @@ pub spec fn Planner.indexes_all(self) -> Bool {
   }
 }
 
-pub spec fn Planner.is_covered(self, topic: TopicId) -> Bool {
-  any wide: TopicId { @session.is_confirmed(wide) and @index.covers(wide, topic) }
+// Whether the coverage says just what follows from the index, the session and the audience.
+pub spec fn Planner.has_right_coverage(self) -> Bool {
+  opaque
+
+  @coverage.matches(@index) and every topic: TopicId { @has_right_facts(topic) }
 }
 
-pub spec fn Planner.is_covered_without(self, topic: TopicId, lost: TopicId) -> Bool {
-  any wide: TopicId {
-    wide != lost and @session.is_confirmed(wide) and @index.covers(wide, topic)
+// The same, apart from these topics' facts.
+pub spec fn Planner.has_right_coverage_except(self, changed: Set<TopicId>) -> Bool {
+  opaque
+
+  @coverage.matches(@index)
+    and every topic: TopicId { changed.has(topic) or @has_right_facts(topic) }
+}
+
+spec fn Planner.has_right_facts(self, topic: TopicId) -> Bool {
+  @coverage.facts_of(topic) == @facts_of(topic)
+}
+
+// Whether the coverage is right about the confirmed subscriptions, which no notice can change.
+pub spec fn Planner.knows_confirmed(self) -> Bool {
+  every wide: TopicId {
+    every narrow: TopicId {
+      @coverage.is_confirmed_over(wide, narrow)
+        == (@session.is_confirmed(wide) and @index.covers(wide, narrow))
+    }
   }
+}
+
+pub spec fn Planner.is_covered(self, topic: TopicId) -> Bool {
+  any wide: TopicId { @session.is_confirmed(wide) and @index.covers(wide, topic) }
 }
 
 // Whether it's covered by a confirmed subscription that's wanted for its own sake.
 pub spec fn Planner.is_served(self, topic: TopicId) -> Bool {
   any wide: TopicId {
     @session.is_confirmed(wide) and @audience.wants(wide) and @index.covers(wide, topic)
+  }
+}
+
+// Whether none of these commands asks for a topic that's served.
+pub spec fn Planner.shares(self, commands: [Command<TopicId>]) -> Bool {
+  every command in commands {
+    command.action == :unsubscribe or not @is_served(command.topic)
   }
 }
 
@@ -354,7 +456,7 @@ spec fn Planner.is_due(self, topic: TopicId, refused: Set<TopicId>) -> Bool {
 }
 
 // Whether a topic under a refused one has nothing to fall back on, and hasn't been asked for.
-spec fn Planner.is_stranded(self, topic: TopicId, refused: TopicId) -> Bool {
+pub spec fn Planner.is_stranded(self, topic: TopicId, refused: TopicId) -> Bool {
   @audience.wants(topic)
     and @session.can_subscribe(topic)
     and @index.covers(refused, topic)
@@ -363,19 +465,22 @@ spec fn Planner.is_stranded(self, topic: TopicId, refused: TopicId) -> Bool {
     }
 }
 
-pub spec fn Planner.strands_none(self, refused: TopicId) -> Bool {
+// The refused topic may have been forgotten, so this takes an earlier index that still has it.
+pub spec fn Planner.strands_none(self, refused: TopicId, index: CoverIndex<Topic>) -> Bool {
   opaque
 
-  every topic: TopicId { not @is_stranded(topic, refused) }
+  every topic: TopicId { not (Planner { ..self, index }).is_stranded(topic, refused) }
 }
 
 // A subscription is closed once each needed topic that it covers has a confirmed replacement.
 pub spec fn Planner.is_surplus(self, topic: TopicId) -> Bool {
-  @session.can_unsubscribe(topic) and every narrow: TopicId {
-    if @audience.needs(narrow) and @index.covers(topic, narrow) {
-      any other: TopicId { @index.covers(other, narrow) and @can_replace(other, topic) }
-    }
-  }
+  @session.can_unsubscribe(topic) and every narrow: TopicId { not @depends_on(narrow, topic) }
+}
+
+pub spec fn Planner.depends_on(self, narrow: TopicId, topic: TopicId) -> Bool {
+  @audience.needs(narrow)
+    and @index.covers(topic, narrow)
+    and not any other: TopicId { @index.covers(other, narrow) and @can_replace(other, topic) }
 }
 
 // Whether a refusal, or a place in the index, is being kept for a topic that concerns nobody.
@@ -411,7 +516,7 @@ pub spec fn Planner.keeps_statuses(self, before: Planner<Listener, Topic>) -> Bo
 }
 
 // Whether each wanted topic that was served `before` still is, and hasn't been asked for since.
-spec fn Planner.keeps_service(self, before: Planner<Listener, Topic>) -> Bool {
+pub spec fn Planner.keeps_service(self, before: Planner<Listener, Topic>) -> Bool {
   every topic: TopicId {
     if @audience.wants(topic) and before.is_served(topic) {
       @is_served(topic) and @session.is_opening(topic) == before.session.is_opening(topic)
@@ -468,7 +573,21 @@ spec fn Planner.only_settles(self, before: Planner<Listener, Topic>) -> Bool {
     }
 }
 
-// Whether only these topics have changed since `before`, apart from new ones in the index.
+// Whether all that has gone since `before` is refusals and topics that concern nobody.
+spec fn Planner.only_forgets(self, before: Planner<Listener, Topic>) -> Bool {
+  @indexes_all()
+    and @index.is_part_of(before.index)
+    and @session.is_connected == before.session.is_connected
+    and @session.next_id == before.session.next_id
+    and every topic: TopicId {
+      @session.phase(topic) == before.session.phase(topic)
+        or (@session.is_closed(topic)
+          and before.session.is_refused(topic)
+          and not @audience.wants(topic))
+    }
+}
+
+// Whether only these topics have changed since `before`.
 pub spec fn Planner.differs_only_in(
   self,
   before: Planner<Listener, Topic>,
@@ -476,7 +595,7 @@ pub spec fn Planner.differs_only_in(
 ) -> Bool {
   opaque
 
-  before.index.is_part_of(@index)
+  identical(@index, before.index)
     and @session.is_connected == before.session.is_connected
     and every topic: TopicId {
       changed.has(topic)

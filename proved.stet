@@ -127,6 +127,8 @@ pub fn revocation_lasts(edit feeds: Subscriptions<Int, Int>, topic: Int, later: 
 // The claims share the planner's test of whether a topic is wanted, so this says what that means.
 pub proof fn wanted_means_listened_to(feeds: Subscriptions<Int, Int>, topic: Int) {
   claim feeds.is_wanted(topic) == any listener: Int { feeds.topic_of(listener) == topic }
+
+  subscriptions.demand_is_from_listeners(feeds, topic)
 }
 
 // While there's a connection, a listener only waits if a command that bears on it is unanswered,
@@ -142,6 +144,8 @@ pub proof fn nobody_is_forgotten(feeds: Subscriptions<Int, Int>, listener: Int, 
   }
 
   prove feeds.covers(topic, topic) and not feeds.is_covered(topic)
+
+  if feeds.standing(topic) == :closed { subscriptions.nothing_is_missing(feeds, topic) }
 }
 
 // A subscription is only left open if a listener asked for it, if it's the only one that covers
@@ -153,6 +157,17 @@ pub proof fn nothing_is_left_open(feeds: Subscriptions<Int, Int>, topic: Int) {
       or (feeds.feed(listener) is some(narrow) and every wide: Int {
         (feeds.is_confirmed(wide) and feeds.covers(wide, narrow)) == (wide == topic)
       })
+  }
+
+  subscriptions.nothing_is_surplus(feeds, topic)
+  subscriptions.demand_is_from_listeners(feeds, topic)
+  prove every narrow: Int {
+    if feeds.depends_on(narrow, topic) and not feeds.is_wanted(topic) {
+      any listener: Int { feeds.feed(listener) == narrow }
+    }
+  } by {
+    subscriptions.demand_is_from_listeners(feeds, narrow)
+    prove if feeds.depends_on(narrow, topic) { feeds.is_covered(narrow) }
   }
 }
 
@@ -210,6 +225,10 @@ pub proof fn only_the_widest_stay(feeds: Subscriptions<Int, Int>, topic: Int) {
 
   prove every other: Int {
     if feeds.is_wanted(other) { feeds.is_served(other) }
+  } by {
+    if feeds.is_wanted(other) and feeds.standing(other) == :closed {
+      subscriptions.nothing_is_missing(feeds, other)
+    }
   }
 
   prove every other: Int {
@@ -236,12 +255,11 @@ proof fn is_irreplaceable(feeds: Subscriptions<Int, Int>, topic: Int) {
     if feeds.topic_of(listener) is some(own) { everybody_is_served(feeds, listener, own) }
   }
 
-  prove every narrow: Int { feeds.is_needed(narrow) == feeds.is_wanted(narrow) }
-  prove any narrow: Int {
-    feeds.is_needed(narrow) and feeds.covers(topic, narrow) and every other: Int {
-      if other != topic and feeds.is_confirmed(other) and feeds.covers(other, narrow) {
-        feeds.is_wanted(topic) and not feeds.is_wanted(other)
-      }
-    }
+  prove every narrow: Int {
+    if feeds.is_needed(narrow) { feeds.is_wanted(narrow) }
+  } by {
+    subscriptions.demand_is_from_listeners(feeds, narrow)
   }
+
+  subscriptions.nothing_is_surplus(feeds, topic)
 }

@@ -19,13 +19,11 @@ fn is_listed(pairs: [(Int, Int)], wide: Int, narrow: Int) -> Bool { pairs.has((w
 pub spec fn Subscriptions.is_connected(self) -> Bool { @planner.session.is_connected }
 
 pub spec fn Subscriptions.is_confirmed(self, topic: Topic) -> Bool {
-  @id_of(topic) is some(id) and @planner.session.is_confirmed(id)
+  @planner.is_topic_confirmed(topic)
 }
 
 // Whether a subscribe for this topic is unanswered, and hasn't been revoked or timed out.
-pub spec fn Subscriptions.is_opening(self, topic: Topic) -> Bool {
-  @id_of(topic) is some(id) and @planner.session.is_opening(id)
-}
+pub spec fn Subscriptions.is_opening(self, topic: Topic) -> Bool { @standing(topic) == :opening }
 
 // Whether a subscribe for this topic has been reported to have timed out, and is still unanswered.
 pub spec fn Subscriptions.is_timed_out(self, topic: Topic) -> Bool {
@@ -38,19 +36,17 @@ spec fn Subscriptions.can_time_out(self, topic: Topic, id: Int) -> Bool {
 }
 
 pub spec fn Subscriptions.covers(self, wide: Topic, narrow: Topic) -> Bool {
-  cover_index.covers(@planner.index.test, wide, narrow)
+  @planner.topic_covers(wide, narrow)
 }
 
 // Whether some confirmed subscription covers a topic.
 pub spec fn Subscriptions.is_covered(self, topic: Topic) -> Bool {
-  any wide: Topic { @is_confirmed(wide) and @covers(wide, topic) }
+  @planner.is_topic_covered(topic)
 }
 
 // Whether one that some listener asked for does.
 internal spec fn Subscriptions.is_served(self, topic: Topic) -> Bool {
-  any wide: Topic {
-    @is_confirmed(wide) and @is_wanted(wide) and @covers(wide, topic)
-  }
+  @planner.is_topic_served(topic)
 }
 
 spec fn Subscriptions.is_covered_without(self, topic: Topic, lost: Topic) -> Bool {
@@ -60,22 +56,22 @@ spec fn Subscriptions.is_covered_without(self, topic: Topic, lost: Topic) -> Boo
 }
 
 pub spec fn Subscriptions.topic_of(self, listener: Listener) -> Topic? {
-  @topic_with(@planner.audience.topic_of(listener))
+  @planner.listener_topic(listener)
 }
 
 // Whether some listener has this topic.
 internal spec fn Subscriptions.is_wanted(self, topic: Topic) -> Bool {
-  @id_of(topic) is some(id) and @planner.audience.wants(id)
+  @planner.is_topic_wanted(topic)
 }
 
 // Whether some listener has this topic, or keeps it as an old feed.
 internal spec fn Subscriptions.is_needed(self, topic: Topic) -> Bool {
-  @id_of(topic) is some(id) and @planner.audience.needs(id)
+  @planner.is_topic_needed(topic)
 }
 
 // The topic that a listener is live on, or else the one that's kept open while it waits.
 pub spec fn Subscriptions.feed(self, listener: Listener) -> Topic? {
-  @topic_with(@planner.audience.feed(listener))
+  @planner.listener_feed(listener)
 }
 
 // Whether a listener has been live since it was given its topic.
@@ -85,7 +81,7 @@ spec fn Subscriptions.has_been_live(self, listener: Listener) -> Bool {
 
 // Whether the server refused to open this topic or to close it.
 pub spec fn Subscriptions.has_refusal(self, topic: Topic) -> Bool {
-  @id_of(topic) is some(id) and @planner.session.has_refusal(id)
+  @standing(topic) is :refused | :stuck
 }
 
 // Whether a subscription is confirmed, or its unsubscribe is unanswered and it hasn't been revoked.
@@ -109,7 +105,7 @@ internal spec fn Subscriptions.is_for(
 
 // The subscription whose copies go to those that are listening under this topic.
 internal spec fn Subscriptions.carrier(self, topic: Topic) -> Topic? {
-  @topic_with(@planner.carrier(try @id_of(topic)))
+  @planner.topic_carrier(topic)
 }
 
 // Whether a listener is live on a topic that this subscription covers.

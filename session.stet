@@ -62,6 +62,13 @@ pub spec fn Session.matches_except(self, before: Session<Topic>, topic: Topic) -
     and every other: Topic { other == topic or @phase(other) == before.phase(other) }
 }
 
+// Whether no command has been made since `before`.
+pub spec fn Session.only_answers(self, before: Session<Topic>) -> Bool {
+  @next_id == before.next_id and every topic: Topic {
+    @unanswered(topic) is none or @unanswered(topic) == before.unanswered(topic)
+  }
+}
+
 // Whether these commands were made since `before`, each for a topic that had none unanswered, and
 // nothing was answered or confirmed.
 pub spec fn Session.follows(self, before: Session<Topic>, commands: [Command<Topic>]) -> Bool {

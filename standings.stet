@@ -16,8 +16,11 @@ internal type Standing =
   | revoked_and_timed_out
 
 internal spec fn Subscriptions.standing(self, topic: Topic) -> Standing {
-  id = @id_of(topic) else return :closed
-  match @planner.session.phase(id) {
+  standing_in(@planner.topic_phase(topic))
+}
+
+spec fn standing_in(phase: session.Phase?) -> Standing {
+  match phase {
     none => :closed
     some(:open) => :open
     some(:refused) => :refused

@@ -5,7 +5,7 @@
 
 pub module
 
-part naming, rules, standings, proofs/waiting
+part naming, rules, standings, proofs/calls, proofs/reporting, proofs/settled, proofs/waiting
 
 import ./audience { Audience }
 import ./catalog { Catalog, TopicId }
@@ -26,10 +26,25 @@ pub type Update<Listener, Topic> = planner.Update<Listener, Topic>
 pub type Subscriptions<Listener: Key + Copy + Owned, Topic: Key + Copy + Owned> {
   planner: Planner<Listener, Topic>,
 }
-  claim @planner.indexes_all() and @planner.is_settled()
+  claim @planner.indexes_all() and @planner.is_settled() and @planner.has_right_coverage()
   claim every listener: Listener { @planner.is_up_to_date(listener) }
+  // A listener's topic is wanted, and its feed is needed. The feed is its topic while it's live,
+  // and otherwise it only has one while it waits.
+  claim every listener: Listener {
+    (if @topic_of(listener) is some(topic) { @is_wanted(topic) and @is_needed(topic) })
+      and (if @feed(listener) is some(topic) { @is_needed(topic) })
+      and match @status(listener) {
+        some(:live) => @feed(listener) == @topic_of(listener)
+        some(:waiting) => @topic_of(listener) is not none
+        some(:refused) => @topic_of(listener) is not none and @feed(listener) is none
+        none => @topic_of(listener) is none and @feed(listener) is none
+      }
+  }
   // A refusal is forgotten with its topic's last listener, and a closed topic once nobody needs it.
   claim every topic: TopicId { not @planner.is_left_over(topic) }
+  claim every topic: Topic {
+    if @standing(topic) == :refused { @is_wanted(topic) }
+  }
   // A listener is live exactly while a confirmed subscription covers its topic.
   claim every listener: Listener {
     (@status(listener) == :live) == (@topic_of(listener) is some(topic) and @is_covered(topic))
@@ -49,7 +64,10 @@ pub type Subscriptions<Listener: Key + Copy + Owned, Topic: Key + Copy + Owned> 
   }
   // A listener's feed has a carrier exactly while a confirmed subscription covers it. That's a
   // subscription that covers the feed, and is sending.
-  claim @planner.has_right_carriers()
+  claim @planner.has_right_carriers() and every topic: Topic {
+    (if @carrier(topic) is some(wide) { @is_sending(wide) and @covers(wide, topic) })
+      and if @is_needed(topic) { (@carrier(topic) is not none) == @is_covered(topic) }
+  }
   // Nothing that can happen between two copies of a message changes which of them a listener gets.
   claim every method except [answered, connected, disconnected, restart, revoked] {
     @keeps_carriers(old self)
@@ -109,6 +127,10 @@ pub fn Subscriptions.status(self, listener: Listener) -> Status? {
 // the current one, and each just once.
 pub fn Subscriptions.unanswered(self, topic: Topic) -> Command<Topic>? {
   claim never panics
+  claim result == match @planner.topic_phase(topic) {
+    some(:awaiting(request)) => Command { id: request.id, action: request.action, topic }
+    else => none
+  }
 
   command = try @planner.session.unanswered(try @id_of(topic))
   Command { id: command.id, action: command.action, topic }
@@ -123,12 +145,14 @@ pub fn Subscriptions.refusals(self) -> List<Topic> {
       == (@standing(topic) is :refused | :stuck or (@is_timed_out(topic) and @is_wanted(topic)))
   }
 
+  proof planner.ids_stand_for_topics(@planner, @planner.index)
   refused = @planner.index.topics().filter(topic => {
     @planner.session.has_refusal(topic)
       or (@planner.session.is_timed_out(topic) and @planner.audience.wants(topic))
   })
 
-  refused.map(topic => @planner.index.catalog.topic(topic))
+  proof catalog.parts_agree(@planner.index.catalog, @planner.index.catalog)
+  @planner.index.catalog.topics_of(refused)
 }
 
 // The listeners to hand one copy of a message to. `through` is the subscription that the copy came
@@ -154,9 +178,10 @@ pub fn Subscriptions.recipients(
     }
   }
 
+  proof feeds_are_carried(self, about)
   var carrier: TopicId? = none
   if through is some(subscription) { carrier = @id_of(subscription) else return [] }
-  name_recipients(@planner.index.catalog, @planner.recipients(about, carrier))
+  @name_recipients(@planner.recipients(about, carrier))
 }
 
 // Reports that a subscription has dropped messages. Each live listener whose topic it covers is
@@ -177,7 +202,16 @@ pub fn Subscriptions.lost_messages(self, subscription: Topic) -> Update<Listener
   // Only a topic that has a carrier has live listeners, so those that wait cost nothing.
   var topics = @planner.index.find_covered_by(subscription)
   topics.retain(topic => @planner.has_carrier(topic))
-  @named(Update { notices: @planner.audience.tell_of_loss(topics) })
+  prove every listener: Listener {
+    if @planner.audience.topic_of(listener) is some(topic) and @status(listener) == :live {
+      @planner.has_carrier(topic)
+    }
+  }
+
+  update = Update { notices: @planner.audience.tell_of_loss(topics) }
+  named = @named(update)
+  proof loss_is_reported(self, subscription, update.notices, named.notices)
+  named
 }
 
 // Gives a listener a topic, in place of any that it had. It gets a notice at once, unless it
@@ -195,16 +229,34 @@ pub fn Subscriptions.listen(
   topic_id = @planner.add(topic)
   if @planner.audience.topic_of(listener) == topic_id { return Update {} }
 
+  spec added = @planner
+  proof planner.adding_changes_nothing(old @planner, added)
+  proof planner.coverage_knows_confirmed(added)
   var changed = Set<TopicId>()
   status = @planner.status_of(topic_id)
   @planner.update_carrier(topic_id, status)
   notice = @planner.audience.join(listener, topic_id, status, edit changed)
-  proof planner.joining_keeps_carriers(old @planner, @planner, topic_id)
-  proof planner.effects_are_local(old @planner, @planner, Set(), changed)
-  spec joined = @planner
-  commands = @planner.settle(changed)
-  proof planner.settling_shares_subscriptions(joined, @planner, commands)
-  @named(Update { commands, notices: [notice] })
+  proof planner.joining_keeps_carriers(added, @planner, topic_id)
+  proof planner.effects_are_local(added, @planner, Set(), changed)
+  proof planner.coverage_is_local(added, @planner, changed)
+  prove every other: Listener { @planner.is_up_to_date(other) } by {
+    prove added.is_up_to_date(other)
+  }
+
+  spec start = @planner
+  update = Update { commands: @planner.settle(changed), notices: [notice] }
+  proof statuses_hold_by_topic(@planner)
+  named = @named(update)
+  proof settling_by_topic(old self, start, self, update, named)
+  proof listeners_compare_alike(old self, self, start.index)
+  prove @topic_of(listener) == topic
+      and named.notices == [Notice { listener, topic, news: update.notices[0].news }] by {
+    planner.ids_stand_for_topics(@planner, start.index)
+    catalog.parts_agree(start.index.catalog, start.index.catalog)
+    notices_are_keyed(self, start.index, update.notices, named.notices)
+  }
+
+  named
 }
 
 // Forgets a listener, which gets no more notices.
@@ -216,8 +268,14 @@ pub fn Subscriptions.leave(edit self, listener: Listener) -> Update<Listener, To
   var changed = Set<TopicId>()
   @planner.audience.leave(listener, edit changed)
   proof planner.effects_are_local(old @planner, @planner, Set(), changed)
-  commands = @planner.settle(changed)
-  @named(Update { commands })
+  proof planner.coverage_is_local(old @planner, @planner, changed)
+  spec start = @planner
+  update = Update<Listener, TopicId> { commands: @planner.settle(changed) }
+  proof statuses_hold_by_topic(@planner)
+  named = @named(update)
+  proof settling_by_topic(old self, start, self, update, named)
+  proof listeners_compare_alike(old self, self, start.index)
+  named
 }
 
 // Reports a new connection, which has no subscriptions. It replaces any that's still up.
@@ -296,15 +354,20 @@ pub fn Subscriptions.answered(edit self, id: Int, answer: Answer) -> Update<List
 
   topic = @planner.session.answer(id, answer) else return Update {}
   spec asked = @planner.index.catalog.topic(topic)
-  prove every other: TopicId {
-    if (old @planner).is_covered(other) { @planner.is_covered(other) }
-  }
-
+  proof one_phase_changes(old self, @planner, topic, asked)
+  proof cover_is_kept(old self, @planner, asked)
+  prove standing_in(@planner.topic_phase(asked)) == after_answer((old self).standing(asked), answer)
+  prove (old self).unanswered(asked)?.id == id
   changed = Set.of([topic])
-  proof planner.effects_are_local(old @planner, @planner, changed, changed)
+  proof ready_to_follow_up(old self, @planner, topic, changed)
+  spec start = @planner
   update = @planner.follow_up(changed)
-  proof waits_have_narrowed(self, asked)
-  @named(update)
+  proof statuses_hold_by_topic(@planner)
+  named = @named(update)
+  proof follow_up_by_topic(old self, start, self, update, named)
+  proof waits_have_narrowed(self, start, topic, asked)
+  proof confirming_makes_live(start, self, asked)
+  named
 }
 
 // Reports that a subscribe has taken too long. Listeners stop waiting for it, as if it had been
@@ -328,16 +391,18 @@ pub fn Subscriptions.timed_out(edit self, id: Int) -> Update<Listener, Topic> {
 
   topic = @planner.session.time_out(id) else return Update {}
   spec asked = @planner.index.catalog.topic(topic)
-  prove every other: TopicId {
-    if (old @planner).is_covered(other) { @planner.is_covered(other) }
-  }
-
+  proof one_phase_changes(old self, @planner, topic, asked)
+  proof cover_is_kept(old self, @planner, asked)
   changed = Set.of([topic])
-  proof planner.effects_are_local(old @planner, @planner, changed, changed)
+  proof ready_to_follow_up(old self, @planner, topic, changed)
   proof planner.same_senders_keep_carriers(old @planner, @planner)
+  spec start = @planner
   update = @planner.follow_up(changed)
-  proof waits_have_narrowed(self, asked)
-  @named(update)
+  proof statuses_hold_by_topic(@planner)
+  named = @named(update)
+  proof follow_up_by_topic(old self, start, self, update, named)
+  proof waits_have_narrowed(self, start, topic, asked)
+  named
 }
 
 // Reports that the server has ended a subscription unasked, which counts as refusing it. If a
@@ -355,15 +420,20 @@ pub fn Subscriptions.revoked(edit self, topic: Topic) -> Update<Listener, Topic>
   topic_id = @id_of(topic) else return Update {}
   if @planner.session.is_closed(topic_id) { return Update {} }
   @planner.session.revoke(topic_id)
-  prove every other: TopicId {
-    if (old @planner).is_covered_without(other, topic_id) { @planner.is_covered(other) }
+  proof one_phase_changes(old self, @planner, topic_id, topic)
+  prove every other: Topic {
+    if (old self).is_covered_without(other, topic) { @planner.is_topic_covered(other) }
   }
 
   changed = Set.of([topic_id])
-  proof planner.effects_are_local(old @planner, @planner, changed, changed)
+  proof ready_to_follow_up(old self, @planner, topic_id, changed)
+  spec start = @planner
   update = @planner.follow_up(changed)
-  proof waits_have_narrowed(self, topic)
-  @named(update)
+  proof statuses_hold_by_topic(@planner)
+  named = @named(update)
+  proof follow_up_by_topic(old self, start, self, update, named)
+  proof waits_have_narrowed(self, start, topic_id, topic)
+  named
 }
 
 // Forgets that the server refused to open or to close a topic, and asks again if that's still
@@ -384,17 +454,20 @@ pub fn Subscriptions.retry(edit self, topic: Topic) -> Update<Listener, Topic> {
   }
 
   topic_id = @id_of(topic) else return Update {}
+  prove @planner.topic_phase(topic) == @planner.session.phase(topic_id)
   if not @planner.session.has_refusal(topic_id) { return Update {} }
   @planner.session.forget_refusal(topic_id)
-  prove every other: TopicId {
-    if (old @planner).is_covered(other) { @planner.is_covered(other) }
-  }
-
+  proof one_phase_changes(old self, @planner, topic_id, topic)
+  proof cover_is_kept(old self, @planner, topic)
   changed = Set.of([topic_id])
-  proof planner.effects_are_local(old @planner, @planner, changed, changed)
+  proof ready_to_follow_up(old self, @planner, topic_id, changed)
   proof planner.same_senders_keep_carriers(old @planner, @planner)
+  spec start = @planner
   update = @planner.follow_up(changed)
-  @named(update)
+  proof statuses_hold_by_topic(@planner)
+  named = @named(update)
+  proof follow_up_by_topic(old self, start, self, update, named)
+  named
 }
 
 fn Subscriptions.restart(edit self, is_connected: Bool) -> Update<Listener, Topic> {
@@ -402,6 +475,11 @@ fn Subscriptions.restart(edit self, is_connected: Bool) -> Update<Listener, Topi
   claim @is_connected() == is_connected and @starts_afresh(old self)
 
   @planner.session.reset(is_connected)
+  prove every topic: Topic { @planner.topic_phase(topic) is none }
+  spec start = @planner
   update = @planner.follow_up(Set.of(@planner.index.topics()))
-  @named(update)
+  proof statuses_hold_by_topic(@planner)
+  named = @named(update)
+  proof follow_up_by_topic(old self, start, self, update, named)
+  named
 }

@@ -44,12 +44,11 @@ pub proof fn joining_keeps_carriers<Listener: Key + Copy + Owned, Topic: Key + C
   topic: TopicId,
 ) {
   require before.has_right_carriers() and identical(after.session, before.session)
-  require before.index.is_part_of(after.index) and after.index.has(topic)
-  require after.has_updated_carrier(topic, Planner { ..before, index: after.index })
+  require identical(after.index, before.index) and after.index.has(topic)
+  require after.has_updated_carrier(topic, before)
   require every other: TopicId {
     other == topic
       or (after.carrier(other) == before.carrier(other)
-        and after.index.has(other) == before.index.has(other)
         and if after.audience.needs(other) { before.audience.needs(other) })
   }
 

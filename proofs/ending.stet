@@ -34,7 +34,13 @@ fn is_asked_about(
   claim commands_left(feeds, topic) + (if result { 1 } else { 0 })
     <= commands_left(old feeds, topic)
 
-  feeds.answered(id, answer).commands.any(command => command.topic == topic)
+  commands = feeds.answered(id, answer).commands
+  prove feeds.is_wanted(topic) == (old feeds).is_wanted(topic) by {
+    wanted_means_listened_to(old feeds, topic)
+    wanted_means_listened_to(feeds, topic)
+  }
+
+  commands.any(command => command.topic == topic)
 }
 
 spec fn commands_left(feeds: Subscriptions<Int, Int>, topic: Int) -> Int {

@@ -76,3 +76,133 @@ proof fn newly_surplus<Listener: Key + Copy + Owned, Topic: Key + Copy + Owned>(
       or after.can_replace(other, topic) == before.can_replace(other, topic)
   }
 }
+
+// No other topic can tell that one which concerns nobody has been forgotten.
+proof fn forgetting_only_settles<Listener: Key + Copy + Owned, Topic: Key + Copy + Owned>(
+  before: Planner<Listener, Topic>,
+  after: Planner<Listener, Topic>,
+) {
+  require identical(after.audience, before.audience) and after.only_forgets(before)
+  claim after.session.follows(before.session, []) and after.only_settles(before)
+
+  prove every wide: TopicId {
+    every narrow: TopicId {
+      if after.audience.needs(narrow) and not after.session.is_closed(wide) {
+        after.index.covers(wide, narrow) == before.index.covers(wide, narrow)
+      }
+    }
+  }
+}
+
+proof fn forgetting_strands_none<Listener: Key + Copy + Owned, Topic: Key + Copy + Owned>(
+  before: Planner<Listener, Topic>,
+  after: Planner<Listener, Topic>,
+  refused: TopicId,
+) {
+  require identical(after.audience, before.audience) and after.only_forgets(before)
+  require every topic: TopicId { not before.is_stranded(topic, refused) }
+  claim after.strands_none(refused, before.index)
+}
+
+// Each topic that a surplus subscription covers can do just as well without it.
+proof fn closing_only_settles<Listener: Key + Copy + Owned, Topic: Key + Copy + Owned>(
+  before: Planner<Listener, Topic>,
+  after: Planner<Listener, Topic>,
+  topic: TopicId,
+) {
+  require identical(after.audience, before.audience) and identical(after.index, before.index)
+  require before.indexes_all() and before.is_surplus(topic)
+  require after.session.matches_except(before.session, topic)
+  require after.session.unanswered(topic)?.action == :unsubscribe
+  claim after.only_settles(before)
+
+  prove every narrow: TopicId {
+    if before.audience.needs(narrow) and before.index.covers(topic, narrow) {
+      any other: TopicId {
+        before.index.covers(other, narrow) and before.can_replace(other, topic)
+      }
+    }
+  }
+
+  prove every narrow: TopicId {
+    if before.audience.needs(narrow) and before.is_served(narrow) { after.is_served(narrow) }
+  } by {
+    prove not before.depends_on(narrow, topic)
+  }
+
+  prove after.keeps_statuses(before) and after.keeps_service(before)
+  prove every wide: TopicId {
+    every narrow: TopicId {
+      if before.depends_on(narrow, wide) { after.depends_on(narrow, wide) }
+    }
+  }
+}
+
+// Nor can any tell that one has been added, until somebody needs it.
+pub proof fn adding_changes_nothing<Listener: Key + Copy + Owned, Topic: Key + Copy + Owned>(
+  before: Planner<Listener, Topic>,
+  after: Planner<Listener, Topic>,
+) {
+  require before.indexes_all() and before.index.is_part_of(after.index)
+  require identical(after, Planner { ..before, index: after.index, coverage: after.coverage })
+  require before.is_settled() and before.has_right_carriers()
+  require every listener: Listener { before.is_up_to_date(listener) }
+  claim after.indexes_all() and after.is_settled() and after.has_right_carriers()
+  claim every listener: Listener { after.is_up_to_date(listener) }
+
+  prove every wide: TopicId {
+    every narrow: TopicId {
+      if before.audience.needs(narrow) and not before.session.is_closed(wide) {
+        after.index.covers(wide, narrow) == before.index.covers(wide, narrow)
+      }
+    }
+  }
+
+  prove every topic: TopicId {
+    if before.audience.needs(topic) { after.is_covered(topic) == before.is_covered(topic) }
+  }
+
+  prove every topic: TopicId { not after.is_surplus(topic) } by {
+    prove not before.is_surplus(topic)
+    prove every narrow: TopicId {
+      if before.depends_on(narrow, topic) { after.depends_on(narrow, topic) }
+    }
+  }
+}
+
+proof fn settling_keeps_listeners_up_to_date<Listener: Key + Copy + Owned, Topic: Key + Copy + Owned>(
+  before: Planner<Listener, Topic>,
+  after: Planner<Listener, Topic>,
+  commands: [Command<TopicId>],
+) {
+  require identical(after.audience, before.audience) and after.keeps_statuses(before)
+  require after.session.follows(before.session, commands)
+  require every listener: Listener { before.is_up_to_date(listener) }
+  claim every listener: Listener { after.is_up_to_date(listener) }
+
+  prove every topic: TopicId {
+    if after.audience.wants(topic) { after.due_status(topic) == before.due_status(topic) }
+  }
+}
+
+proof fn surplus_covers_affected<Listener: Key + Copy + Owned, Topic: Key + Copy + Owned>(
+  before: Planner<Listener, Topic>,
+  after: Planner<Listener, Topic>,
+  changed: Set<TopicId>,
+  affected: Set<TopicId>,
+) {
+  require before.is_settled_except(changed) and identical(after.index, before.index)
+  require every topic: TopicId {
+    if after.is_surplus(topic) { before.is_surplus(topic) }
+  }
+
+  require every topic: TopicId {
+    if before.is_affected(topic, changed) { affected.has(topic) }
+  }
+
+  claim every topic: TopicId {
+    if after.is_surplus(topic) {
+      any narrow in affected { after.index.covers(topic, narrow) }
+    }
+  }
+}

@@ -74,7 +74,14 @@ pub fn World.deliver(edit self, topic: Int) {
   exchange = @exchanges.get(topic) else return
   answer = exchange.answer else return
   @exchanges.swap_remove(topic)
-  send(edit @exchanges, @feeds.answered(exchange.command.id, answer).commands)
+  commands = @feeds.answered(exchange.command.id, answer).commands
+  prove every other: Int {
+    if other != topic and (old @feeds).unanswered(other) is some(sent) {
+      sent.id != exchange.command.id and @feeds.unanswered(other) == sent
+    }
+  }
+
+  send(edit @exchanges, commands)
 }
 
 // So does an answer that's repeated, or from an earlier connection.

@@ -10,7 +10,9 @@ pub proof fn settling_shares_subscriptions<Listener: Key + Copy + Owned, Topic: 
   require after.session.follows(before.session, commands)
     and identical(after.audience, before.audience)
   require after.keeps_statuses(before) and after.keeps_service(before)
-  claim every command in commands {
-    command.action == :unsubscribe or not after.is_served(command.topic)
+  claim after.shares(commands)
+
+  prove every topic: TopicId {
+    if after.is_served(topic) { before.is_served(topic) }
   }
 }

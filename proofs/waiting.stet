@@ -1,22 +1,82 @@
-// Why the planner's rule for the topics under a refused one holds for their listeners too.
+// Why the planner's rule for the topics under a refused one holds for their listeners too. `whole`
+// is the index as it was when that topic was refused.
 
 part of subscriptions
 
 proof fn waits_have_narrowed<Listener: Key + Copy + Owned, Topic: Key + Copy + Owned>(
   feeds: Subscriptions<Listener, Topic>,
+  start: Planner<Listener, Topic>,
+  id: TopicId,
   refused: Topic,
 ) {
-  claim if feeds.is_connected()
-      and feeds.id_of(refused) is some(id)
-      and feeds.planner.strands_none(id) {
-    feeds.has_narrowed_waits(refused)
-  }
+  spec whole = start.index
 
-  prove every listener: Listener {
-    if feeds.status(listener) == :waiting and feeds.topic_of(listener) is some(own) {
-      feeds.covers(own, own)
-        and feeds.is_wanted(own)
-        and (feeds.unanswered(own) is not none or feeds.standing(own) == :closed)
+  require feeds.planner.index.is_part_of(whole) and whole.catalog.id_of(refused) == id
+  require feeds.is_connected()
+  require if start.session.seems_refused(id) { feeds.planner.strands_none(id, whole) }
+
+  claim if start.session.seems_refused(id) { feeds.has_narrowed_waits(refused) }
+
+  if start.session.seems_refused(id) {
+    prove every own: Topic {
+      if feeds.needs_fallback(own, refused) {
+        any middle: Topic { feeds.is_fallback(middle, own, refused) }
+      }
+    } by {
+      falls_back(feeds, whole, id, refused, own)
+    }
+
+    prove every listener: Listener {
+      if feeds.status(listener) == :waiting
+          and feeds.topic_of(listener) is some(own)
+          and feeds.covers(refused, own) {
+        feeds.unanswered(own) is not none or feeds.needs_fallback(own, refused)
+      }
     }
   }
+}
+
+proof fn falls_back<Listener: Key + Copy + Owned, Topic: Key + Copy + Owned>(
+  feeds: Subscriptions<Listener, Topic>,
+  whole: CoverIndex<Topic>,
+  lost: TopicId,
+  refused: Topic,
+  own: Topic,
+) {
+  require feeds.planner.index.is_part_of(whole) and whole.catalog.id_of(refused) == lost
+  require feeds.is_connected() and feeds.planner.strands_none(lost, whole)
+  require feeds.needs_fallback(own, refused)
+  claim any middle: Topic { feeds.is_fallback(middle, own, refused) }
+
+  spec plan = Planner { ..feeds.planner, index: whole }
+  spec narrow = whole.catalog.key(own)
+  planner.ids_stand_for_topics(feeds.planner, whole)
+  prove whole.catalog.key(refused) == lost and whole.has(lost) and whole.has(narrow)
+  planner.links_stand_for_covering(plan, whole, own)
+  prove whole.covers(lost, narrow) and not plan.is_stranded(narrow, lost)
+  prove every wide: TopicId {
+    if whole.covers(wide, narrow) { not plan.session.is_confirmed(wide) }
+  }
+
+  prove every wide: TopicId {
+    if whole.covers(wide, narrow) and plan.can_fall_back_on(wide, lost) {
+      whole.catalog.name(wide) is some(middle) and feeds.is_fallback(middle, own, refused)
+    }
+  } by {
+    if whole.catalog.name(wide) is some(middle) {
+      planner.links_stand_for_covering(plan, whole, middle)
+      planner.links_stand_for_covering(plan, whole, refused)
+    }
+  }
+}
+
+spec fn Subscriptions.needs_fallback(self, own: Topic, refused: Topic) -> Bool {
+  @is_wanted(own) and not @is_covered(own) and @standing(own) == :closed and @covers(refused, own)
+}
+
+spec fn Subscriptions.is_fallback(self, middle: Topic, own: Topic, refused: Topic) -> Bool {
+  @is_opening(middle)
+    and @covers(middle, own)
+    and @covers(refused, middle)
+    and not @covers(middle, refused)
 }

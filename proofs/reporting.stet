@@ -1,0 +1,233 @@
+// Why an update that's right by its ids is right by its topics.
+
+part of subscriptions
+
+proof fn commands_are_reported<Listener: Key + Copy + Owned, Topic: Key + Copy + Owned>(
+  before: Subscriptions<Listener, Topic>,
+  start: Planner<Listener, Topic>,
+  after: Subscriptions<Listener, Topic>,
+  commands: [Command<TopicId>],
+  named: [Command<Topic>],
+) {
+  spec whole = start.index
+
+  require before.planner.index.is_part_of(whole) and after.planner.index.is_part_of(whole)
+  require after.planner.session.follows(start.session, commands)
+  require start.session.only_answers(before.planner.session) and after.planner.shares(commands)
+  require after.names_commands(named, commands)
+
+  claim after.has_issued(named, before) and after.shares_subscriptions(named)
+
+  prove named.size == commands.size and every i, command in named {
+    commands[i]
+      == Command { id: command.id, action: command.action, topic: whole.catalog.key(command.topic) }
+  } by {
+    prove after.planner.index.catalog.is_part_of(whole.catalog)
+    catalog.parts_agree(after.planner.index.catalog, whole.catalog)
+  }
+
+  planner.ids_stand_for_topics(before.planner, whole)
+  planner.ids_stand_for_topics(after.planner, whole)
+  prove every topic: Topic {
+    if after.unanswered(topic) is some(command) {
+      before.unanswered(topic) == command or named.has(command)
+    }
+  } by {
+    spec id = whole.catalog.key(topic)
+    if after.planner.session.unanswered(id) is some(sent) and commands.find(sent) is some(i) {
+      prove named[i].topic == topic by {
+        prove whole.catalog.name(whole.catalog.key(named[i].topic)) == named[i].topic
+      }
+
+      prove after.unanswered(topic) == named[i]
+    }
+  }
+}
+
+proof fn notices_are_keyed<Listener: Key + Copy + Owned, Topic: Key + Copy + Owned>(
+  feeds: Subscriptions<Listener, Topic>,
+  whole: CoverIndex<Topic>,
+  notices: [Notice<Listener, TopicId>],
+  named: [Notice<Listener, Topic>],
+) {
+  require feeds.planner.index.is_part_of(whole) and feeds.names_notices(named, notices)
+  claim named.size == notices.size and every i, notice in named {
+    notices[i] == Notice {
+      listener: notice.listener,
+      topic: whole.catalog.key(notice.topic),
+      news: notice.news,
+    } and whole.catalog.name(notices[i].topic) == notice.topic
+  }
+
+  prove feeds.planner.index.catalog.is_part_of(whole.catalog)
+
+  catalog.parts_agree(feeds.planner.index.catalog, whole.catalog)
+}
+
+// For a call that changes no listener's topic.
+proof fn notices_are_reported<Listener: Key + Copy + Owned, Topic: Key + Copy + Owned>(
+  before: Subscriptions<Listener, Topic>,
+  after: Subscriptions<Listener, Topic>,
+  notices: [Notice<Listener, TopicId>],
+  named: [Notice<Listener, Topic>],
+) {
+  spec whole = before.planner.index
+
+  require after.planner.index.is_part_of(whole) and after.names_notices(named, notices)
+  require after.planner.audience.follows(before.planner.audience, notices)
+  require audience.names_each_once(notices)
+
+  claim after.has_told(named, before) and audience.names_each_once(named)
+  claim after.hides_no_gap(named, before) and after.raises_no_false_alarm(named, before)
+
+  notices_are_keyed(after, whole, notices, named)
+  planner.ids_stand_for_topics(before.planner, whole)
+  planner.ids_stand_for_topics(after.planner, whole)
+  prove every listener: Listener { after.keeps_topic(before, listener) }
+}
+
+// All that follow_up does, in terms of topics.
+proof fn follow_up_by_topic<Listener: Key + Copy + Owned, Topic: Key + Copy + Owned>(
+  before: Subscriptions<Listener, Topic>,
+  start: Planner<Listener, Topic>,
+  after: Subscriptions<Listener, Topic>,
+  update: Update<Listener, TopicId>,
+  named: Update<Listener, Topic>,
+) {
+  require identical(start, Planner { ..before.planner, session: start.session })
+    and start.indexes_all()
+  require after.planner.keeps_statuses(start) and after.planner.keeps_service(start)
+  require after.planner.session.follows(start.session, update.commands)
+  require after.planner.audience.follows(start.audience, update.notices)
+  require audience.names_each_once(update.notices)
+  require start.session.only_answers(before.planner.session)
+    and after.planner.shares(update.commands)
+  require after.names_commands(named.commands, update.commands)
+  require after.names_notices(named.notices, update.notices)
+  claim after.is_reported_by(named, before)
+    and after.moves_on_from(start)
+    and after.keeps_service(start)
+  claim after.keeps_topics(before, apart_from: none) and after.tracks_old_feeds(before)
+  claim if after.planner.keeps_carriers(before.planner) { after.keeps_carriers(before) }
+  claim if every topic: Topic {
+    if before.is_covered(topic) { start.is_topic_covered(topic) }
+  } {
+    after.interrupts_nobody(before)
+  }
+
+  claim every topic: Topic {
+    if after.is_wanted(topic) { start.is_topic_wanted(topic) }
+  } by {
+    planner.ids_stand_for_topics(start, start.index)
+    planner.ids_stand_for_topics(after.planner, start.index)
+  }
+
+  commands_are_reported(before, start, after, update.commands, named.commands)
+  notices_are_reported(before, after, update.notices, named.notices)
+  topics_move_on(start, after, update.commands)
+  listeners_compare_alike(before, after, start.index)
+  if after.planner.keeps_carriers(before.planner) {
+    carriers_compare_alike(before, after, start.index)
+  }
+}
+
+// All that settle does, in terms of topics, once a listener has come or gone.
+proof fn settling_by_topic<Listener: Key + Copy + Owned, Topic: Key + Copy + Owned>(
+  before: Subscriptions<Listener, Topic>,
+  start: Planner<Listener, Topic>,
+  after: Subscriptions<Listener, Topic>,
+  update: Update<Listener, TopicId>,
+  named: Update<Listener, Topic>,
+) {
+  require identical(start.session, before.planner.session) and start.indexes_all()
+  require before.planner.index.is_part_of(start.index)
+    and identical(after.planner.audience, start.audience)
+  require after.planner.keeps_statuses(start) and after.planner.keeps_service(start)
+  require after.planner.session.follows(start.session, update.commands)
+  require after.planner.keeps_carriers(before.planner)
+  require after.names_commands(named.commands, update.commands)
+  claim after.has_issued(named.commands, before) and after.shares_subscriptions(named.commands)
+  claim after.moves_on_from(before.planner) and after.keeps_carriers(before)
+
+  planner.settling_shares_subscriptions(start, after.planner, update.commands)
+  commands_are_reported(before, start, after, update.commands, named.commands)
+  no_phase_changes(before, start)
+  topics_move_on(start, after, update.commands)
+  carriers_compare_alike(before, after, start.index)
+}
+
+// What the planner goes by when it finds a message's recipients, in terms of topics.
+proof fn feeds_are_carried<Listener: Key + Copy + Owned, Topic: Key + Copy + Owned>(
+  feeds: Subscriptions<Listener, Topic>,
+  about: Topic,
+) {
+  spec index = feeds.planner.index
+
+  claim every listener: Listener {
+    every topic: Topic {
+      feeds.is_for(listener, topic, about)
+        == (feeds.id_of(topic) is some(id)
+          and feeds.planner.audience.feed(listener) == id
+          and index.covers_message(id, about)
+          and feeds.planner.has_carrier(id))
+    }
+  }
+
+  claim every topic: Topic {
+    if feeds.id_of(topic) is some(id) {
+      index.catalog.name(id) == topic
+        and feeds.planner.carrier(id)
+          == if feeds.carrier(topic) is some(wide) { feeds.id_of(wide) } else { none }
+        and (feeds.carrier(topic) is none) == (feeds.planner.carrier(id) is none)
+    }
+  }
+
+  planner.ids_stand_for_topics(feeds.planner, index)
+  planner.carriers_stand_for_topics(feeds.planner, index)
+  prove every topic: TopicId {
+    if feeds.planner.audience.needs(topic) {
+      feeds.planner.has_carrier(topic) == feeds.planner.is_covered(topic)
+    }
+  }
+}
+
+proof fn loss_is_reported<Listener: Key + Copy + Owned, Topic: Key + Copy + Owned>(
+  feeds: Subscriptions<Listener, Topic>,
+  subscription: Topic,
+  notices: [Notice<Listener, TopicId>],
+  named: [Notice<Listener, Topic>],
+) {
+  spec plan = feeds.planner
+
+  require feeds.names_notices(named, notices) and audience.names_each_once(notices)
+  require every notice in notices {
+    notice.news == :missed and plan.is_live_under(notice.listener, notice.topic, subscription)
+  }
+
+  require every listener: Listener {
+    if plan.audience.topic_of(listener) is some(topic)
+        and plan.is_live_under(listener, topic, subscription) {
+      notices.has(Notice { listener, topic, news: :missed })
+    }
+  }
+
+  claim audience.names_each_once(named) and every notice in named {
+    notice.news == :missed and feeds.is_live_under(notice.listener, notice.topic, subscription)
+  }
+
+  claim every listener: Listener {
+    if feeds.topic_of(listener) is some(topic)
+        and feeds.is_live_under(listener, topic, subscription) {
+      named.has(Notice { listener, topic, news: :missed })
+    }
+  } by {
+    if feeds.topic_of(listener) is some(topic)
+        and notices.find(Notice { listener, topic: plan.index.catalog.key(topic), news: :missed })
+          is some(i) {
+      prove named[i] == Notice { listener, topic, news: :missed }
+    }
+  }
+
+  notices_are_keyed(feeds, plan.index, notices, named)
+  planner.ids_stand_for_topics(plan, plan.index)
+}

@@ -1,0 +1,74 @@
+// What holds between calls, in terms of topics, for the laws in proved.stet.
+
+part of subscriptions
+
+internal proof fn demand_is_from_listeners<Listener: Key + Copy + Owned, Topic: Key + Copy + Owned>(
+  feeds: Subscriptions<Listener, Topic>,
+  topic: Topic,
+) {
+  claim feeds.is_wanted(topic) == any listener: Listener { feeds.topic_of(listener) == topic }
+  claim if feeds.is_needed(topic) and not feeds.is_wanted(topic) {
+    any listener: Listener {
+      feeds.status(listener) == :waiting and feeds.feed(listener) == topic
+    }
+  }
+
+  planner.ids_stand_for_topics(feeds.planner, feeds.planner.index)
+  prove every listener: Listener {
+    if feeds.planner.audience.old_feed(listener) == feeds.planner.index.catalog.key(topic) {
+      feeds.status(listener) == :waiting and feeds.feed(listener) == topic
+    }
+  }
+}
+
+internal proof fn nothing_is_missing<Listener: Key + Copy + Owned, Topic: Key + Copy + Owned>(
+  feeds: Subscriptions<Listener, Topic>,
+  topic: Topic,
+) {
+  require feeds.is_connected() and feeds.is_wanted(topic) and feeds.standing(topic) == :closed
+  claim any wide: Topic {
+    feeds.covers(wide, topic)
+      and feeds.is_wanted(wide)
+      and (feeds.is_confirmed(wide) or feeds.is_opening(wide))
+  }
+
+  spec index = feeds.planner.index
+  planner.ids_stand_for_topics(feeds.planner, index)
+  planner.links_stand_for_covering(feeds.planner, index, topic)
+  prove not feeds.planner.is_missing(index.catalog.key(topic))
+}
+
+internal proof fn nothing_is_surplus<Listener: Key + Copy + Owned, Topic: Key + Copy + Owned>(
+  feeds: Subscriptions<Listener, Topic>,
+  topic: Topic,
+) {
+  require feeds.standing(topic) == :open
+  claim any narrow: Topic { feeds.depends_on(narrow, topic) }
+
+  spec index = feeds.planner.index
+  spec id = index.catalog.key(topic)
+  planner.ids_stand_for_topics(feeds.planner, index)
+  prove any narrow: TopicId { feeds.planner.depends_on(narrow, id) } by {
+    prove not feeds.planner.is_surplus(id)
+  }
+
+  prove every narrow: TopicId {
+    if feeds.planner.depends_on(narrow, id) {
+      index.catalog.name(narrow) is some(name) and feeds.depends_on(name, topic)
+    }
+  } by {
+    catalog.parts_agree(index.catalog, index.catalog)
+    if index.catalog.name(narrow) is some(name) {
+      planner.links_stand_for_covering(feeds.planner, index, name)
+    }
+  }
+}
+
+// Whether a topic is needed, and no other subscription could stand in for this one over it.
+internal spec fn Subscriptions.depends_on(self, narrow: Topic, topic: Topic) -> Bool {
+  @is_needed(narrow) and @covers(topic, narrow) and every other: Topic {
+    if other != topic and @is_confirmed(other) and @covers(other, narrow) {
+      @is_wanted(topic) and not @is_wanted(other)
+    }
+  }
+}
