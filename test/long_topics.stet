@@ -65,16 +65,15 @@ fn board_over_every_symbol() {
 
 const short_count = 2_000
 
-type Numbers = Subscriptions<Int, List<Int>>
 type Place = over | under
 
 // The long topic covers every short one, or they all cover it. This doesn't look inside either.
-fn covers(place: Place, wide: List<Int>, narrow: List<Int>) -> Bool {
+fn covers(place: Place, wide: List<Text>, narrow: List<Text>) -> Bool {
   if place == :over { wide.size > narrow.size } else { wide.size < narrow.size }
 }
 
-fn call_at_random(edit feeds: Numbers, listener: Int, edit rng: random.Rng) {
-  topic: List<Int> = [listener]
+fn call_at_random(edit feeds: Feeds, listener: Int, edit rng: random.Rng) {
+  topic: List<Text> = ["{listener}"]
   id = feeds.unanswered(topic)?.id else 0
   match rng.below(10) {
     0 | 1 => _ = feeds.listen(listener, topic)
@@ -90,9 +89,9 @@ fn call_at_random(edit feeds: Numbers, listener: Int, edit rng: random.Rng) {
 
 // No call about a short topic pays for the long one's length, wherever that stands.
 fn calls_beside_a_long_topic(place: Place) {
-  long = List.filled(50_000, 0)
-  var start = Numbers.new(covers(place, _, _)), rng = random.new(1)
-  for listener in 0..short_count { _ = start.listen(listener, [listener]) }
+  long = List.filled_by(20_000, i => "SYM{i}")
+  var start = Feeds.new(covers(place, _, _)), rng = random.new(1)
+  for listener in 0..short_count { _ = start.listen(listener, ["{listener}"]) }
   _ = start.listen(board, long)
   check_memory()
 
