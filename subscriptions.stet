@@ -8,7 +8,7 @@ pub module
 part naming, rules, standings, proofs/calls, proofs/reporting, proofs/settled, proofs/waiting
 
 import ./audience { Audience }
-import ./catalog { Catalog, TopicId }
+import ./catalog { TopicId }
 import ./cover_index { CoverIndex }
 import ./planner { Planner }
 import ./session { Session, out_of_ids }
