@@ -34,7 +34,6 @@ pub fn Coverage.find(self, topic: TopicId, role: Role) -> read Set<TopicId>? {
 pub fn Coverage.has(self, topic: TopicId, role: Role) -> Bool {
   claim result == any wide: TopicId { @is_over(wide, topic, role) }
 
-  prove if @find(topic, role) is some(found) { @is_over(found.key_at(0), topic, role) }
   @over.has((topic, role))
 }
 
@@ -181,11 +180,6 @@ fn Coverage.find_hold(self, topic: TopicId) -> TopicId? {
 
   if not @facts[topic].is_needed { return none }
   best = try @best_confirmed(topic)
-  prove best.has(best.key_at(0))
-  prove if best.size > 1 {
-    best.has(best.key_at(1)) and best.key_at(0) != best.key_at(1)
-  }
-
   if best.size == 1 { best.key_at(0) } else { none }
 }
 

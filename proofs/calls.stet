@@ -121,12 +121,10 @@ proof fn no_phase_changes<Listener: Key + Copy + Owned, Topic: Key + Copy + Owne
       and start.is_topic_covered(topic) == before.is_covered(topic)
   }
 
-  prove identical(start.index.test, before.planner.index.test)
   prove every topic: Topic {
     start.topic_phase(topic) == before.planner.topic_phase(topic)
   } by {
     planner.ids_stand_for_topics(before.planner, start.index)
-    planner.ids_stand_for_topics(start, start.index)
   }
 }
 

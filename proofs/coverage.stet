@@ -37,7 +37,6 @@ proof fn coverage_knows_surplus<Listener: Key + Copy + Owned, Topic: Key + Copy 
     planner.coverage.surplus().has(topic) == planner.is_surplus(topic)
   } by {
     coverage.surplus_is_not_held(planner.coverage, planner.index, topic)
-    prove planner.has_right_facts(topic)
     if planner.session.can_unsubscribe(topic) {
       prove every narrow: TopicId {
         planner.coverage.holds_open(narrow, topic) == planner.depends_on(narrow, topic)

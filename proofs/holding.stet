@@ -20,7 +20,6 @@ proof fn other_holds_stay_right(before: Coverage, after: Coverage, topic: TopicI
   }
 
   claim every other: TopicId { other == topic or after.has_right_hold(other) } by {
-    prove before.has_right_hold(other)
     prove every wide: TopicId {
       other == topic or after.holds_open(other, wide) == before.holds_open(other, wide)
     }
@@ -60,7 +59,5 @@ pub proof fn surplus_is_not_held<Topic: Key + Copy + Owned>(
 
   prove every topic: TopicId {
     (coverage.holds.held_by(topic) == wide) == coverage.holds_open(topic, wide)
-  } by {
-    prove coverage.has_right_hold(topic)
   }
 }

@@ -150,20 +150,11 @@ pub proof fn adding_changes_nothing<Listener: Key + Copy + Owned, Topic: Key + C
   claim after.indexes_all() and after.is_settled() and after.has_right_carriers()
   claim every listener: Listener { after.is_up_to_date(listener) }
 
-  prove every wide: TopicId {
-    every narrow: TopicId {
-      if before.audience.needs(narrow) and not before.session.is_closed(wide) {
-        after.index.covers(wide, narrow) == before.index.covers(wide, narrow)
-      }
-    }
-  }
-
   prove every topic: TopicId {
     if before.audience.needs(topic) { after.is_covered(topic) == before.is_covered(topic) }
   }
 
   prove every topic: TopicId { not after.is_surplus(topic) } by {
-    prove not before.is_surplus(topic)
     prove every narrow: TopicId {
       if before.depends_on(narrow, topic) { after.depends_on(narrow, topic) }
     }
@@ -179,10 +170,6 @@ proof fn settling_keeps_listeners_up_to_date<Listener: Key + Copy + Owned, Topic
   require after.session.follows(before.session, commands)
   require every listener: Listener { before.is_up_to_date(listener) }
   claim every listener: Listener { after.is_up_to_date(listener) }
-
-  prove every topic: TopicId {
-    if after.audience.wants(topic) { after.due_status(topic) == before.due_status(topic) }
-  }
 }
 
 proof fn surplus_covers_affected<Listener: Key + Copy + Owned, Topic: Key + Copy + Owned>(

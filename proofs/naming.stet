@@ -84,7 +84,6 @@ pub proof fn links_stand_for_covering<Listener: Key + Copy + Owned, Topic: Key +
     }
   }
 
-  prove planner.index.catalog.is_part_of(whole.catalog)
   catalog.parts_agree(planner.index.catalog, whole.catalog)
 }
 

@@ -58,10 +58,6 @@ proof fn notices_are_keyed<Listener: Key + Copy + Owned, Topic: Key + Copy + Own
       news: notice.news,
     } and whole.catalog.name(notices[i].topic) == notice.topic
   }
-
-  prove feeds.planner.index.catalog.is_part_of(whole.catalog)
-
-  catalog.parts_agree(feeds.planner.index.catalog, whole.catalog)
 }
 
 // For a call that changes no listener's topic.
@@ -149,6 +145,7 @@ proof fn settling_by_topic<Listener: Key + Copy + Owned, Topic: Key + Copy + Own
   claim after.has_issued(named.commands, before) and after.shares_subscriptions(named.commands)
   claim after.moves_on_from(before.planner) and after.keeps_carriers(before)
 
+  // Unlike follow_up, settle doesn't claim this itself.
   planner.settling_shares_subscriptions(start, after.planner, update.commands)
   commands_are_reported(before, start, after, update.commands, named.commands)
   no_phase_changes(before, start)
@@ -220,14 +217,5 @@ proof fn loss_is_reported<Listener: Key + Copy + Owned, Topic: Key + Copy + Owne
         and feeds.is_live_under(listener, topic, subscription) {
       named.has(Notice { listener, topic, news: :missed })
     }
-  } by {
-    if feeds.topic_of(listener) is some(topic)
-        and notices.find(Notice { listener, topic: plan.index.catalog.key(topic), news: :missed })
-          is some(i) {
-      prove named[i] == Notice { listener, topic, news: :missed }
-    }
   }
-
-  notices_are_keyed(feeds, plan.index, notices, named)
-  planner.ids_stand_for_topics(plan, plan.index)
 }
