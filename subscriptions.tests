@@ -1,36 +1,6 @@
+import ./behavior/helpers { Feeds, accept, live_on, refuse, reply, said }
 import ./coverage { Coverage }
 import ./roster { Roster }
-
-type Feeds = Subscriptions<Text, Text>
-
-// "a" covers "ab", which covers "abc".
-fn is_prefix(wide: Text, narrow: Text) -> Bool { narrow.starts_with(wide) }
-
-// An update in short, as in "+a -ab ann:live".
-fn said(update: Update<Text, Text>) -> Text {
-  commands = update.commands.map(command => {
-    "{if command.action == :subscribe { "+" } else { "-" }}{command.topic}"
-  })
-
-  (commands + update.notices.map(notice => "{notice.listener}:{notice.news.name}")).join(" ")
-}
-
-fn reply(edit feeds: Feeds, topic: Text, answer: Answer) -> Text {
-  command = feeds.unanswered(topic) else panic("no command for {topic} is unanswered")
-  said(feeds.answered(command.id, answer))
-}
-
-fn accept(edit feeds: Feeds, topic: Text) -> Text { reply(edit feeds, topic, :accepted) }
-
-fn refuse(edit feeds: Feeds, topic: Text) -> Text { reply(edit feeds, topic, :refused) }
-
-// Connects with these listeners, and accepts every command.
-fn live_on(interests: [(Text, Text)]) -> Feeds {
-  var feeds = Feeds.new(is_prefix)
-  for (listener, topic) in interests { _ = feeds.listen(listener, topic) }
-  for command in feeds.connected().commands { _ = feeds.answered(command.id, :accepted) }
-  feeds
-}
 
 test "listeners share a subscription, which closes when the last one leaves" {
   var feeds = live_on([])

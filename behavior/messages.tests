@@ -1,40 +1,7 @@
 // Who gets each message, and who is told when some are lost.
 
-import subscriptions { Answer, Subscriptions, Update }
-
-type Feeds = Subscriptions<Text, Text>
-
-fn covers(wide: Text, narrow: Text) -> Bool { wide.ends_with("/") and narrow.starts_with(wide) }
-
-// Connects with these listeners, and accepts every command.
-fn live_on(interests: [(Text, Text)]) -> Feeds {
-  var feeds = Feeds.new(covers)
-  for (listener, topic) in interests { _ = feeds.listen(listener, topic) }
-  for command in feeds.connected().commands { _ = feeds.answered(command.id, :accepted) }
-  feeds
-}
-
-fn reply(edit feeds: Feeds, topic: Text, answer: Answer) {
-  command = feeds.unanswered(topic) else panic("no command for {topic} is unanswered")
-  _ = feeds.answered(command.id, answer)
-}
-
-fn is_closing(feeds: Feeds, topic: Text) -> Bool { feeds.unanswered(topic)?.action == :unsubscribe }
-
-// The chart was live on "fx/eur". Now "fx/" is accepted too, and that unsubscribe is unanswered.
-fn just_widened() -> Feeds {
-  var feeds = live_on([("chart", "fx/eur")])
-  _ = feeds.listen("board", "fx/")
-  reply(edit feeds, "fx/", :accepted)
-  expect is_closing(feeds, "fx/eur")
-  feeds
-}
-
-// Who gets these copies of one message, as in "board:fx/ chart:fx/eur".
-fn handed(feeds: Feeds, about: Text, copies: [Text?]) -> Text {
-  recipients = copies.flat_map(through => feeds.recipients(about, through))
-  recipients.map(recipient => "{recipient.listener}:{recipient.topic}").sorted().join(" ")
-}
+import subscriptions { Update }
+import ./helpers { Feeds, accept, handed, is_closing, just_widened, live_on, refuse }
 
 test "a message goes to the live listeners whose topics cover it" {
   var feeds = live_on([])
@@ -44,7 +11,7 @@ test "a message goes to the live listeners whose topics cover it" {
 
   through: Text? = each(some("fx/"), none)
   expect handed(feeds, "fx/eur", [through]) == ""
-  reply(edit feeds, "fx/", :accepted)
+  _ = accept(edit feeds, "fx/")
   expect handed(feeds, "fx/eur", [through]) == "board:fx/ chart:fx/eur"
   expect handed(feeds, "fx/jpy", [through]) == "board:fx/"
   expect handed(feeds, "fx/", [through]) == "board:fx/"
@@ -60,11 +27,11 @@ test "each listener gets one copy while a subscription widens" {
   _ = feeds.listen("board", "fx/")
   expect handed(feeds, "fx/eur", ["fx/eur"]) == "chart:fx/eur"
   expect handed(feeds, "fx/eur", ["fx/"]) == ""
-  reply(edit feeds, "fx/", :accepted)
+  _ = accept(edit feeds, "fx/")
   expect is_closing(feeds, "fx/eur")
   expect handed(feeds, "fx/eur", ["fx/", "fx/eur"]) == "board:fx/ chart:fx/eur"
   expect handed(feeds, "fx/eur", ["fx/eur", "fx/"]) == "board:fx/ chart:fx/eur"
-  reply(edit feeds, "fx/eur", :accepted)
+  _ = accept(edit feeds, "fx/eur")
   expect handed(feeds, "fx/eur", ["fx/"]) == "board:fx/ chart:fx/eur"
   expect handed(feeds, "fx/eur", ["fx/eur"]) == ""
 }
@@ -72,7 +39,7 @@ test "each listener gets one copy while a subscription widens" {
 test "a listener that leaves between two copies doesn't change what another gets" {
   var feeds = live_on([("board", "fx/"), ("chart", "fx/eur"), ("ticker", "fx/gbp")])
   _ = feeds.leave("board")
-  reply(edit feeds, "fx/eur", :accepted)
+  _ = accept(edit feeds, "fx/eur")
   (first, second) = each(("fx/", "fx/eur"), ("fx/eur", "fx/"))
   earlier = handed(feeds, "fx/eur", [first])
   expect feeds.leave("ticker").commands.map(command => (command.action.name, command.topic))
@@ -85,7 +52,7 @@ test "a listener that leaves between two copies doesn't change what another gets
 
 test "a subscription that the server won't close makes no duplicates, and either can be revoked" {
   var feeds = just_widened()
-  reply(edit feeds, "fx/eur", :refused)
+  _ = refuse(edit feeds, "fx/eur")
   expect handed(feeds, "fx/eur", ["fx/", "fx/eur"]) == "board:fx/ chart:fx/eur"
   (revoked, remaining, expected) =
     each(("fx/eur", "fx/", "board:fx/ chart:fx/eur"), ("fx/", "fx/eur", "chart:fx/eur"))
@@ -96,7 +63,7 @@ test "a subscription that the server won't close makes no duplicates, and either
 
 test "a retry and a join between two copies don't change what another listener gets" {
   var feeds = just_widened()
-  reply(edit feeds, "fx/eur", :refused)
+  _ = refuse(edit feeds, "fx/eur")
   (first, second) = each(("fx/", "fx/eur"), ("fx/eur", "fx/"))
   earlier = feeds.recipients("fx/eur", first)
   _ = feeds.retry("fx/eur")
@@ -112,7 +79,7 @@ test "a listener that changes its topic gets its old feed while it waits" {
   var feeds = live_on([("chart", "fx/eur")])
   _ = feeds.listen("chart", "fx/gbp")
   expect handed(feeds, "fx/eur", ["fx/eur"]) == "chart:fx/eur"
-  reply(edit feeds, "fx/gbp", :accepted)
+  _ = accept(edit feeds, "fx/gbp")
   expect is_closing(feeds, "fx/eur") and handed(feeds, "fx/eur", ["fx/eur", none]) == ""
   expect handed(feeds, "fx/gbp", ["fx/gbp"]) == "chart:fx/gbp"
 }
@@ -123,7 +90,7 @@ test "an old feed only counts while a confirmed subscription covers it" {
   _ = feeds.connected()
   _ = feeds.listen("board", "fx/")
   expect handed(feeds, "fx/eur", ["fx/eur", "fx/", none]) == ""
-  reply(edit feeds, "fx/", :accepted)
+  _ = accept(edit feeds, "fx/")
   expect handed(feeds, "fx/eur", ["fx/"]) == "board:fx/ chart:fx/eur"
 }
 
@@ -134,7 +101,7 @@ test "only the listener's own topic has to cover the message" {
   _ = feeds.listen("ann", "a")
   _ = feeds.listen("bo", "b")
   _ = feeds.connected()
-  reply(edit feeds, "a", :accepted)
+  _ = accept(edit feeds, "a")
   expect handed(feeds, "c", ["a"]) == "bo:b"
   expect handed(feeds, "b", ["a"]) == "ann:a bo:b"
 }
@@ -163,15 +130,15 @@ test "a loss counts for as long as the listener is live" {
   var feeds = just_widened()
   expect told_of_loss(feeds, "fx/eur") == "chart:fx/eur"
   match each(0..4) {
-    0 => reply(edit feeds, "fx/eur", :accepted)
+    0 => _ = accept(edit feeds, "fx/eur")
     1 => _ = feeds.revoked("fx/eur")
     2 => {
       _ = feeds.connected()
       expect told_of_loss(feeds, "fx/eur") == ""
-      reply(edit feeds, "fx/", :accepted)
+      _ = accept(edit feeds, "fx/")
     }
     else => {
-      reply(edit feeds, "fx/eur", :refused)
+      _ = refuse(edit feeds, "fx/eur")
       expect told_of_loss(feeds, "fx/eur") == "chart:fx/eur"
       _ = feeds.revoked("fx/eur")
     }
@@ -190,9 +157,9 @@ test "a listener that waits under a closing subscription isn't told of its loss"
 test "a loss that's reported after the unsubscribe's answer, or a revocation, is still told" {
   var feeds = live_on([("reader", "news/"), ("chart", "fx/eur")])
   _ = feeds.listen("board", "fx/")
-  reply(edit feeds, "fx/", :accepted)
+  _ = accept(edit feeds, "fx/")
   if each(true, false) {
-    reply(edit feeds, "fx/eur", :accepted)
+    _ = accept(edit feeds, "fx/eur")
   } else {
     expect is_closing(feeds, "fx/eur") and feeds.revoked("fx/eur") == Update<Text, Text> {}
   }
@@ -206,8 +173,8 @@ test "a loss that's reported after the unsubscribe's answer, or a revocation, is
 test "a loss on a wide subscription that has been replaced is told to those that are live" {
   var feeds = live_on([("board", "fx/"), ("chart", "fx/eur")])
   _ = feeds.leave("board")
-  reply(edit feeds, "fx/eur", :accepted)
-  reply(edit feeds, "fx/", :accepted)
+  _ = accept(edit feeds, "fx/eur")
+  _ = accept(edit feeds, "fx/")
   _ = feeds.listen("ticker", "fx/gbp")
   expect feeds.status("ticker") == :waiting
   expect told_of_loss(feeds, "fx/") == "chart:fx/eur"

@@ -1,43 +1,10 @@
 // What happens when the app stops waiting for a subscribe.
 
-import subscriptions { Answer, Subscriptions, Update }
+import subscriptions { Answer }
+import ./helpers { Feeds, accept, command_id, handed, reply, said, waiting_on }
 
-type Feeds = Subscriptions<Text, Text>
-
-fn covers(wide: Text, narrow: Text) -> Bool { wide.ends_with("/") and narrow.starts_with(wide) }
-
-// An update in short, as in "+fx/eur -fx/ board:refused".
-fn said(update: Update<Text, Text>) -> Text {
-  commands = update.commands.map(command => {
-    "{if command.action == :subscribe { "+" } else { "-" }}{command.topic}"
-  })
-
-  notices = update.notices.map(notice => "{notice.listener}:{notice.news.name}")
-  (commands + notices.sorted()).join(" ")
-}
-
-fn id_of(feeds: Feeds, topic: Text) -> Int {
-  (feeds.unanswered(topic) else panic("no command for {topic} is unanswered")).id
-}
-
-fn reply(edit feeds: Feeds, topic: Text, answer: Answer) -> Text {
-  said(feeds.answered(id_of(feeds, topic), answer))
-}
-
-fn accept(edit feeds: Feeds, topic: Text) -> Text { reply(edit feeds, topic, :accepted) }
-
-fn time_out(edit feeds: Feeds, topic: Text) -> Text { said(feeds.timed_out(id_of(feeds, topic))) }
-
-// Connects, and then these listeners join in order. Nothing is answered.
-fn waiting_on(interests: [(Text, Text)]) -> Feeds {
-  var feeds = Feeds.new(covers)
-  _ = feeds.connected()
-  for (listener, topic) in interests { _ = feeds.listen(listener, topic) }
-  feeds
-}
-
-fn handed(feeds: Feeds, about: Text, through: Text) -> Text {
-  feeds.recipients(about, through).map(recipient => recipient.listener).sorted().join(" ")
+fn time_out(edit feeds: Feeds, topic: Text) -> Text {
+  said(feeds.timed_out(command_id(feeds, topic)))
 }
 
 test "the topics under a subscribe that times out get their own" {
@@ -48,7 +15,7 @@ test "the topics under a subscribe that times out get their own" {
   expect feeds.refusals() == ["fx/"]
   expect accept(edit feeds, "fx/eur") == "chart:live"
   expect accept(edit feeds, "fx/gbp") == "ticker:live"
-  expect handed(feeds, "fx/eur", through: "fx/eur") == "chart"
+  expect handed(feeds, "fx/eur", ["fx/eur"]) == "chart:fx/eur"
 }
 
 test "a wait narrows with each timeout" {
@@ -65,7 +32,7 @@ test "a wide subscription stays open for a live listener whose own subscribe tim
   expect said(feeds.leave("board")) == "+fx/eur"
   expect time_out(edit feeds, "fx/eur") == ""
   expect feeds.status("chart") == :live and feeds.refusals() == ["fx/eur"]
-  expect handed(feeds, "fx/eur", through: "fx/") == "chart"
+  expect handed(feeds, "fx/eur", ["fx/"]) == "chart:fx/eur"
 }
 
 test "a listener gives up its old feed when its new topic times out" {
@@ -73,7 +40,7 @@ test "a listener gives up its old feed when its new topic times out" {
   _ = accept(edit feeds, "fx/eur")
   _ = feeds.listen("chart", "fx/gbp")
   expect time_out(edit feeds, "fx/gbp") == "-fx/eur chart:refused"
-  expect handed(feeds, "fx/eur", through: "fx/eur") == ""
+  expect handed(feeds, "fx/eur", ["fx/eur"]) == ""
 }
 
 test "later listeners don't wait for a subscribe that has timed out" {
@@ -85,7 +52,7 @@ test "later listeners don't wait for a subscribe that has timed out" {
 
 test "a new connection forgets a timeout" {
   var feeds = waiting_on([("board", "fx/"), ("chart", "fx/eur")])
-  first = id_of(feeds, "fx/")
+  first = command_id(feeds, "fx/")
   _ = feeds.timed_out(first)
   expect said(feeds.disconnected()) == "board:waiting" and feeds.refusals() == []
   expect said(feeds.connected()) == "+fx/"
@@ -95,7 +62,7 @@ test "a new connection forgets a timeout" {
 
 test "only the first report for an unanswered subscribe does anything" {
   var feeds = waiting_on([("chart", "fx/eur")])
-  accepted = id_of(feeds, "fx/eur")
+  accepted = command_id(feeds, "fx/eur")
   _ = accept(edit feeds, "fx/eur")
   expect said(feeds.timed_out(accepted)) == "" and said(feeds.timed_out(999)) == ""
   expect said(feeds.leave("chart")) == "-fx/eur"
@@ -123,11 +90,11 @@ test "a late acceptance makes its listeners live, and replaces the stand-ins" {
   _ = time_out(edit feeds, "fx/")
   _ = accept(edit feeds, "fx/eur")
   if each(false, true) { _ = feeds.retry("fx/") }
-  expect handed(feeds, "fx/eur", through: "fx/") == ""
+  expect handed(feeds, "fx/eur", ["fx/"]) == ""
   expect accept(edit feeds, "fx/") == "-fx/eur board:live ticker:live"
   expect feeds.refusals() == []
-  expect handed(feeds, "fx/eur", through: "fx/eur") == "chart"
-  expect handed(feeds, "fx/eur", through: "fx/") == "board"
+  expect handed(feeds, "fx/eur", ["fx/eur"]) == "chart:fx/eur"
+  expect handed(feeds, "fx/eur", ["fx/"]) == "board:fx/"
   expect accept(edit feeds, "fx/gbp") == "-fx/gbp"
 }
 
@@ -155,7 +122,7 @@ test "a timeout outlasts its topic's last listener" {
   expect feeds.refusals() == []
   expect said(feeds.listen("panel", "fx/")) == "panel:refused" and feeds.refusals() == ["fx/"]
   expect said(feeds.listen("chart", "fx/eur")) == "+fx/eur chart:waiting"
-  expect accept(edit feeds, "fx/") == "chart:live panel:live"
+  expect accept(edit feeds, "fx/") == "panel:live chart:live"
 }
 
 test "a subscribe that's revoked and times out, in either order, is never confirmed" {
@@ -173,8 +140,8 @@ test "a wider subscription makes a timed-out listener live, and its end refuses 
   var feeds = waiting_on([("chart", "fx/eur")])
   _ = time_out(edit feeds, "fx/eur")
   expect said(feeds.listen("board", "fx/")) == "+fx/ board:waiting"
-  expect accept(edit feeds, "fx/") == "board:live chart:live"
-  expect said(feeds.revoked("fx/")) == "board:refused chart:refused"
+  expect accept(edit feeds, "fx/") == "chart:live board:live"
+  expect said(feeds.revoked("fx/")) == "chart:refused board:refused"
   expect accept(edit feeds, "fx/eur") == "chart:resumed"
 }
 
