@@ -1,7 +1,7 @@
 // Who gets each message, and who is told when some are lost.
 
 import subscriptions { Update }
-import ./helpers { Feeds, accept, handed, is_closing, just_widened, live_on, refuse }
+import ./helpers { Feeds, accept, handed, is_closing, just_widened, live_on, refuse, said }
 
 test "a message goes to the live listeners whose topics cover it" {
   var feeds = live_on([])
@@ -126,25 +126,33 @@ test "each report of a loss tells just the live listeners under the subscription
   expect feeds.lost_messages(each("fx/gbp", "metals/gold", "unknown")) == Update<Text, Text> {}
 }
 
-test "a loss counts for as long as the listener is live" {
+// How the subscription that the chart was first live on comes to its end.
+type Ending = closed | revoked | reconnected | revoked_while_stuck
+
+test "a loss is told while the listener is live, however its subscription has ended" {
   var feeds = just_widened()
+  _ = feeds.listen("reader", "news/")
+  _ = accept(edit feeds, "news/")
   expect told_of_loss(feeds, "fx/eur") == "chart:fx/eur"
-  match each(0..4) {
-    0 => _ = accept(edit feeds, "fx/eur")
-    1 => _ = feeds.revoked("fx/eur")
-    2 => {
+  match each(Ending.all) {
+    :closed => _ = accept(edit feeds, "fx/eur")
+    :revoked => expect is_closing(feeds, "fx/eur") and said(feeds.revoked("fx/eur")) == ""
+    :reconnected => {
       _ = feeds.connected()
       expect told_of_loss(feeds, "fx/eur") == ""
-      _ = accept(edit feeds, "fx/")
+      for topic in ["fx/", "news/"] { _ = accept(edit feeds, topic) }
     }
-    else => {
+    :revoked_while_stuck => {
       _ = refuse(edit feeds, "fx/eur")
       expect told_of_loss(feeds, "fx/eur") == "chart:fx/eur"
       _ = feeds.revoked("fx/eur")
     }
   }
 
-  expect told_of_loss(feeds, "fx/eur") == "chart:fx/eur"
+  for _ in 0..2 {
+    expect told_of_loss(feeds, "fx/eur") == "chart:fx/eur"
+    for name in ["reader", "chart", "board"] { expect feeds.status(name) == :live }
+  }
 }
 
 test "a listener that waits under a closing subscription isn't told of its loss" {
@@ -152,22 +160,6 @@ test "a listener that waits under a closing subscription isn't told of its loss"
   _ = feeds.leave("board")
   _ = feeds.listen("late", "fx/jpy")
   expect is_closing(feeds, "fx/") and told_of_loss(feeds, "fx/") == ""
-}
-
-test "a loss that's reported after the unsubscribe's answer, or a revocation, is still told" {
-  var feeds = live_on([("reader", "news/"), ("chart", "fx/eur")])
-  _ = feeds.listen("board", "fx/")
-  _ = accept(edit feeds, "fx/")
-  if each(true, false) {
-    _ = accept(edit feeds, "fx/eur")
-  } else {
-    expect is_closing(feeds, "fx/eur") and feeds.revoked("fx/eur") == Update<Text, Text> {}
-  }
-
-  for _ in 0..2 {
-    expect told_of_loss(feeds, "fx/eur") == "chart:fx/eur"
-    for name in ["reader", "chart", "board"] { expect feeds.status(name) == :live }
-  }
 }
 
 test "a loss on a wide subscription that has been replaced is told to those that are live" {

@@ -481,20 +481,24 @@ test "each message is handed over once, and each loss is told, whatever else hap
   }
 }
 
-// The server answers all that it's been sent so far, and only lets these topics be opened. After
-// each answer the app retries what's refused, and a listener other than 0 may change its mind.
+// The app retries what's refused, and a listener other than 0 may change its mind.
+fn World.keep_others_busy(edit self, edit rng: random.Rng) {
+  for topic in @feeds.refusals() { @run(:retry(topic)) }
+  match rng.below(4) {
+    0 | 1 => @run(:listen(1 + rng.below(4), rng.below(8)))
+    2 => @run(:leave(1 + rng.below(4)))
+    else => {}
+  }
+}
+
+// The server answers all that it's been sent so far, and only lets these topics be opened.
 fn World.run_busy_round_trip(edit self, allowed: [Int], edit rng: random.Rng) {
   sent = copy (@link else panic("it has connected")).requests
   for command in sent {
     is_allowed = command.action == :unsubscribe or allowed.has(command.topic)
     @run(:carry_out(0, if is_allowed { :accepted } else { :refused }))
     @run(:deliver(0))
-    for topic in @feeds.refusals() { @run(:retry(topic)) }
-    match rng.below(4) {
-      0 | 1 => @run(:listen(1 + rng.below(4), rng.below(8)))
-      2 => @run(:leave(1 + rng.below(4)))
-      else => {}
-    }
+    @keep_others_busy(edit rng)
   }
 }
 
@@ -514,7 +518,7 @@ test "a listener whose topic is allowed gets its feed, however busy the others a
 }
 
 // The server accepts the commands for one topic, and every unsubscribe. It never answers the rest,
-// which time out. After each command the app retries, and a listener other than 0 may move.
+// which time out.
 fn World.run_slow_round_trip(edit self, allowed: Int, edit rng: random.Rng) {
   sent = (@link else panic("it has connected")).on_its_way()
   for command in sent {
@@ -527,12 +531,7 @@ fn World.run_slow_round_trip(edit self, allowed: Int, edit rng: random.Rng) {
       @run(:time_out(pick))
     }
 
-    for topic in @feeds.refusals() { @run(:retry(topic)) }
-    match rng.below(4) {
-      0 | 1 => @run(:listen(1 + rng.below(4), rng.below(8)))
-      2 => @run(:leave(1 + rng.below(4)))
-      else => {}
-    }
+    @keep_others_busy(edit rng)
   }
 }
 
