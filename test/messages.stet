@@ -2,6 +2,7 @@
 // that they aren't for.
 
 import subscriptions { Subscriptions }
+import ./helpers/timing { each_in_time }
 
 const topic_count = 10_000
 const message_count = 1_000_000
@@ -20,19 +21,12 @@ fn connect(edit feeds: Feeds) {
 
 // Each message has to go to this many listeners.
 fn send_in_time(title: Str, feeds: Feeds, topics: [Int], through: Int?, expected: Int) {
-  start = Clock.monotonic()
-  for done in 0..message_count {
-    if feeds.recipients(topics[done % topics.size], through).size != expected {
+  messages = List.filled_by(message_count, at => topics[at % topics.size])
+  each_in_time(title, time_limit, messages, about => {
+    if feeds.recipients(about, through).size != expected {
       panic("a message went to the wrong number of listeners")
     }
-
-    if Clock.monotonic() - start > time_limit {
-      Console.print("{title}: only {done} messages in {time_limit}")
-      panic("out of time")
-    }
-  }
-
-  Console.print("{title}: {(Clock.monotonic() - start).ms()} ms")
+  })
 }
 
 // One listener is on the wide topic, and ten are on each of the topics under it.

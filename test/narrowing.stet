@@ -3,6 +3,7 @@
 
 import random
 import subscriptions { Answer, Subscriptions, Update }
+import ./helpers/orders { Order }
 import ./helpers/timing
 
 const topic_count = 40_000
@@ -23,20 +24,9 @@ fn all_on_one_subscription() -> Feeds {
   feeds
 }
 
-type Order = first_to_last | last_to_first | from_both_ends | shuffled | pairs_swapped
-
 fn topics_in(order: Order) -> List<Int> {
-  var topics = List.filled_by(topic_count, topic => topic)
   var rng = random.new(1)
-  match order {
-    :first_to_last => {}
-    :last_to_first => topics.reverse()
-    :from_both_ends => topics.sort_by_int(topic => min(topic, topic_count - topic))
-    :shuffled => rng.shuffle(edit topics)
-    :pairs_swapped => topics.sort_by_int(topic => -(topic / 2))
-  }
-
-  topics
+  order.arrange(topic_count, edit rng)
 }
 
 fn reply(edit feeds: Feeds, topic: Int, answer: Answer) {

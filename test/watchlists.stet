@@ -3,6 +3,7 @@
 
 import random
 import subscriptions { Action, Subscriptions, Update }
+import ./helpers/orders { Order }
 import ./helpers/timing { each_in_time, in_time }
 
 // A list of one or two symbols.
@@ -88,17 +89,10 @@ fn with_lists_and_crowd() -> Feeds {
   feeds
 }
 
-type Order = first_to_last | last_to_first | shuffled
+const list_orders: List<Order> = [:first_to_last, :last_to_first, :shuffled]
 
 fn lists_in(order: Order, edit rng: random.Rng) -> List<Int> {
-  var lists = List.filled_by(many_lists, i => i + 1)
-  match order {
-    :first_to_last => {}
-    :last_to_first => lists.reverse()
-    :shuffled => rng.shuffle(edit lists)
-  }
-
-  lists
+  order.arrange(many_lists, edit rng).map(number => number + 1)
 }
 
 // The update has to be just this command. It's accepted at once.
@@ -169,7 +163,7 @@ fn any_calls_in_any_order(take feeds: Feeds, seed: u64) {
   _ = feeds.connected()
   for _ in 0..8 {
     call = Call.all[rng.below(Call.all.size)]
-    order = Order.all[rng.below(Order.all.size)]
+    order = list_orders[rng.below(list_orders.size)]
     lists = lists_in(order, edit rng)
     count = if rng.below(2) == 0 { many_lists / 2 } else { many_lists }
     each_in_time("seed {seed}, {call.name}, {order.name}", time_limit, lists[..count], list => {
@@ -183,7 +177,7 @@ fn any_calls_in_any_order(take feeds: Feeds, seed: u64) {
 fn main() {
   feeds = with_lists_and_crowd()
   for seed in 1..=40 { any_calls_in_any_order(copy feeds, u64(seed)) }
-  for order in Order.all { connect_and_leave(copy feeds, order) }
+  for order in list_orders { connect_and_leave(copy feeds, order) }
   for symbol_has_listener in [false, true] {
     any_copy_through_any_list(symbol_has_listener)
     copies_through_every_list(symbol_has_listener)
