@@ -1,5 +1,6 @@
 // Checks that one long topic doesn't cost its length again for each topic that it's linked to.
 
+import io
 import random
 import subscriptions { Subscriptions, Update }
 import unix { Process }
@@ -18,8 +19,21 @@ fn includes(wide: List<Text>, narrow: List<Text>) -> Bool {
   narrow.size <= wide.size and narrow.all(symbol => wide.has(symbol))
 }
 
+// `stet run` turns into this program, and Linux then counts the compiler's peak in resource_usage
+// too. The figure in the process's status starts afresh, so that's used where there is one.
+fn peak_memory() -> Int {
+  status = io.read_text("/proc/self/status") catch io.Error { reason: :missing, .. } {
+    :ok(_, _, peak) = Process.resource_usage() else panic("the memory in use can't be read")
+    return peak
+  }
+
+  line = status.lines().first_where(found => found.starts_with("VmHWM:"))
+  kilobytes = line?.words().get(1)?.to_int() else panic("the status has no peak memory")
+  kilobytes * 1024
+}
+
 fn check_memory() {
-  :ok(_, _, peak) = Process.resource_usage() else panic("the memory in use can't be read")
+  peak = peak_memory()
   Console.print("peak memory: {peak / 1_000_000} MB")
   if peak > memory_limit { panic("out of memory") }
 }
