@@ -1,265 +1,7 @@
-// Generic code is only proved for the types that the package gives it, so this file makes each
-// call. Its laws follow from the claims on Subscriptions, and name the harm that those rule out.
-// The package's users can't import it.
+// The package's laws. They follow from the claims on Subscriptions, and name the harm that those
+// rule out. Generic code is only proved for the types that the package gives it, so the laws also
+// make each call. The package's users can't import this module.
 
-part proofs/ending, proofs/messages, proofs/server, proofs/timeouts
+part laws/any_call, laws/between_calls, laws/ending, laws/messages, laws/server, laws/timeouts
 
 import ./subscriptions { Action, Answer, Command, Subscriptions, Update }
-
-pub type Event =
-  | listen(Int, Int)
-  | leave(Int)
-  | connected
-  | disconnected
-  | answered(Int, Answer)
-  | timed_out(Int)
-  | revoked(Int)
-  | retry(Int)
-
-pub fn handle(edit feeds: Subscriptions<Int, Int>, event: Event) -> Update<Int, Int> {
-  // No subscription is forgotten while the server may still have it.
-  claim every topic: Int {
-    if (old feeds).is_confirmed(topic) and not feeds.is_confirmed(topic) {
-      event is :connected | :disconnected
-        or event == :revoked(topic)
-        or asks(result, :unsubscribe, topic)
-    }
-  }
-
-  // Only a new subscribe brings back a subscription that has ended.
-  claim every topic: Int {
-    if is_ended(old feeds, topic) { is_ended(feeds, topic) or asks(result, :subscribe, topic) }
-  }
-
-  // No refusal is made up, and none outlasts its connection.
-  claim every topic: Int {
-    if feeds.has_refusal(topic) {
-      event is not :connected | :disconnected
-        and ((old feeds).has_refusal(topic) or is_refusal(event, topic, old feeds))
-    }
-  }
-
-  // Nor is a timeout, and it lasts just until its answer or its connection's end.
-  claim every topic: Int {
-    id = (old feeds).unanswered(topic)?.id
-    feeds.is_timed_out(topic) == match event {
-      :connected | :disconnected => false
-      :answered(answered, _) if id == answered => false
-      :timed_out(late) if id == late => (old feeds).unanswered(topic)?.action == :subscribe
-      else => (old feeds).is_timed_out(topic)
-    }
-  }
-
-  // A subscription is only called stuck if the server refused its unsubscribe.
-  claim every topic: Int {
-    if feeds.standing(topic) == :stuck and (old feeds).standing(topic) != :stuck {
-      (old feeds).unanswered(topic) is some(command)
-        and command.action == :unsubscribe
-        and event == :answered(command.id, :refused)
-    }
-  }
-
-  // A listener isn't turned away because of a refusal that only earlier listeners had.
-  claim if event is :listen(listener, topic) and not (old feeds).is_wanted(topic) {
-    feeds.status(listener) != :refused or (old feeds).is_timed_out(topic)
-  }
-
-  // A refused command isn't repeated unasked.
-  claim every command in result.commands {
-    if (old feeds).has_refusal(command.topic) {
-      event == :connected or event == :retry(command.topic)
-    }
-  }
-
-  match event {
-    :listen(listener, topic) => feeds.listen(listener, topic)
-    :leave(listener) => feeds.leave(listener)
-    :connected => feeds.connected()
-    :disconnected => feeds.disconnected()
-    :answered(id, answer) => feeds.answered(id, answer)
-    :timed_out(id) => feeds.timed_out(id)
-    :revoked(topic) => feeds.revoked(topic)
-    :retry(topic) => feeds.retry(topic)
-  }
-}
-
-spec fn asks(update: Update<Int, Int>, action: Action, topic: Int) -> Bool {
-  any command in update.commands { command.action == action and command.topic == topic }
-}
-
-spec fn is_ended(feeds: Subscriptions<Int, Int>, topic: Int) -> Bool {
-  feeds.standing(topic) is :closed | :refused | :revoked_while_closing
-    or is_revoked_while_opening(feeds, topic)
-}
-
-spec fn is_revoked_while_opening(feeds: Subscriptions<Int, Int>, topic: Int) -> Bool {
-  feeds.standing(topic) is :revoked_while_opening | :revoked_and_timed_out
-}
-
-// Whether an event revokes this topic, refuses its command, or answers its revoked subscribe.
-spec fn is_refusal(event: Event, topic: Int, feeds: Subscriptions<Int, Int>) -> Bool {
-  match event {
-    :revoked(ended) => ended == topic
-    :answered(id, answer) => feeds.unanswered(topic)?.id == id
-      and (answer == :refused or is_revoked_while_opening(feeds, topic))
-    else => false
-  }
-}
-
-// Whatever follows a revocation, such as a late confirmation, the topic isn't confirmed until it
-// has been asked for again. Returns whether it was.
-pub fn revocation_lasts(edit feeds: Subscriptions<Int, Int>, topic: Int, later: [Event]) -> Bool {
-  claim result or not feeds.is_confirmed(topic)
-
-  _ = feeds.revoked(topic)
-  for event in later {
-    invariant is_ended(feeds, topic)
-
-    commands = handle(edit feeds, event).commands
-    if commands.any(command => command.action == :subscribe and command.topic == topic) {
-      return true
-    }
-  }
-
-  false
-}
-
-// The claims share the planner's test of whether a topic is wanted, so this says what that means.
-pub proof fn wanted_means_listened_to(feeds: Subscriptions<Int, Int>, topic: Int) {
-  claim feeds.is_wanted(topic) == any listener: Int { feeds.topic_of(listener) == topic }
-
-  subscriptions.demand_is_from_listeners(feeds, topic)
-}
-
-// While there's a connection, a listener only waits if a command that bears on it is unanswered,
-// and hasn't timed out.
-pub proof fn nobody_is_forgotten(feeds: Subscriptions<Int, Int>, listener: Int, topic: Int) {
-  require feeds.is_connected()
-    and feeds.topic_of(listener) == topic
-    and feeds.status(listener) == :waiting
-  claim any wide: Int {
-    feeds.covers(wide, topic)
-      and feeds.unanswered(wide) is not none
-      and not feeds.is_timed_out(wide)
-  }
-
-  prove feeds.covers(topic, topic) and not feeds.is_covered(topic)
-
-  if feeds.standing(topic) == :closed { subscriptions.nothing_is_missing(feeds, topic) }
-}
-
-// A subscription is only left open if a listener asked for it, if it's the only one that covers
-// some listener's feed, or if the server refused to close it.
-pub proof fn nothing_is_left_open(feeds: Subscriptions<Int, Int>, topic: Int) {
-  require feeds.is_confirmed(topic) and not feeds.has_refusal(topic)
-  claim any listener: Int {
-    feeds.topic_of(listener) == topic
-      or (feeds.feed(listener) is some(narrow) and every wide: Int {
-        (feeds.is_confirmed(wide) and feeds.covers(wide, narrow)) == (wide == topic)
-      })
-  }
-
-  subscriptions.nothing_is_surplus(feeds, topic)
-  subscriptions.demand_is_from_listeners(feeds, topic)
-  prove every narrow: Int {
-    if feeds.depends_on(narrow, topic) and not feeds.is_wanted(topic) {
-      any listener: Int { feeds.feed(listener) == narrow }
-    }
-  } by {
-    subscriptions.demand_is_from_listeners(feeds, narrow)
-    prove if feeds.depends_on(narrow, topic) { feeds.is_covered(narrow) }
-  }
-}
-
-spec fn is_all_answered(feeds: Subscriptions<Int, Int>) -> Bool {
-  feeds.is_connected() and every topic: Int { feeds.unanswered(topic) is none }
-}
-
-// Once the server has answered everything, a listener is live unless its own topic was refused.
-pub proof fn everybody_is_served(feeds: Subscriptions<Int, Int>, listener: Int, topic: Int) {
-  require is_all_answered(feeds) and feeds.topic_of(listener) == topic
-  claim feeds.status(listener) == :live or feeds.standing(topic) == :refused
-
-  if feeds.status(listener) == :waiting { nobody_is_forgotten(feeds, listener, topic) }
-}
-
-// By then no old feed is being kept either, so it takes a listener's present topic to keep a
-// subscription open.
-pub proof fn only_what_is_needed_stays(feeds: Subscriptions<Int, Int>, topic: Int) {
-  require is_all_answered(feeds) and feeds.is_confirmed(topic) and feeds.standing(topic) != :stuck
-  claim any listener: Int {
-    feeds.topic_of(listener) is some(narrow)
-      and (narrow == topic or every wide: Int {
-        (feeds.is_confirmed(wide) and feeds.covers(wide, narrow)) == (wide == topic)
-      })
-  }
-
-  prove every listener: Int { feeds.status(listener) != :waiting } by {
-    if feeds.topic_of(listener) is some(own) { everybody_is_served(feeds, listener, own) }
-  }
-
-  nothing_is_left_open(feeds, topic)
-}
-
-spec fn is_transitive(feeds: Subscriptions<Int, Int>) -> Bool {
-  every wide: Int {
-    every middle: Int {
-      every narrow: Int {
-        if feeds.covers(wide, middle) and feeds.covers(middle, narrow) {
-          feeds.covers(wide, narrow)
-        }
-      }
-    }
-  }
-}
-
-// If nothing stands refused and covering is transitive, then just the widest wanted topics are
-// open. Each open one is wanted, and no other open one covers it.
-pub proof fn only_the_widest_stay(feeds: Subscriptions<Int, Int>, topic: Int) {
-  require is_all_answered(feeds) and is_transitive(feeds) and feeds.is_confirmed(topic)
-  require every other: Int { not feeds.has_refusal(other) }
-  claim feeds.is_wanted(topic)
-  claim every other: Int {
-    if feeds.is_confirmed(other) and feeds.covers(other, topic) { other == topic }
-  }
-
-  prove every other: Int {
-    if feeds.is_wanted(other) { feeds.is_served(other) }
-  } by {
-    if feeds.is_wanted(other) and feeds.standing(other) == :closed {
-      subscriptions.nothing_is_missing(feeds, other)
-    }
-  }
-
-  prove every other: Int {
-    if feeds.is_confirmed(other) { feeds.is_wanted(other) }
-  } by {
-    is_irreplaceable(feeds, other)
-  }
-
-  is_irreplaceable(feeds, topic)
-}
-
-// An open subscription covers some wanted topic for which no other could stand in.
-proof fn is_irreplaceable(feeds: Subscriptions<Int, Int>, topic: Int) {
-  require is_all_answered(feeds) and feeds.standing(topic) == :open
-  claim any narrow: Int {
-    feeds.is_wanted(narrow) and feeds.covers(topic, narrow) and every other: Int {
-      if other != topic and feeds.is_confirmed(other) and feeds.covers(other, narrow) {
-        feeds.is_wanted(topic) and not feeds.is_wanted(other)
-      }
-    }
-  }
-
-  prove every listener: Int { feeds.status(listener) != :waiting } by {
-    if feeds.topic_of(listener) is some(own) { everybody_is_served(feeds, listener, own) }
-  }
-
-  prove every narrow: Int {
-    if feeds.is_needed(narrow) { feeds.is_wanted(narrow) }
-  } by {
-    subscriptions.demand_is_from_listeners(feeds, narrow)
-  }
-
-  subscriptions.nothing_is_surplus(feeds, topic)
-}

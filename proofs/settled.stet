@@ -1,4 +1,4 @@
-// What holds between calls, in terms of topics, for the laws in proved.stet.
+// What holds between calls, in terms of topics, for the laws in laws/.
 
 part of subscriptions
 
