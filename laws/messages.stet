@@ -108,19 +108,9 @@ pub proof fn nothing_comes_unasked(feeds: Subscriptions<Int, Int>, about: Int, t
   }
 }
 
-// A live listener is told of a loss on any subscription that it gets a message through.
-pub proof fn no_loss_is_hidden(feeds: Subscriptions<Int, Int>, about: Int, through: Int) {
-  claim every recipient in feeds.recipients(about, through) {
-    if feeds.status(recipient.listener) == :live {
-      any notice in feeds.lost_messages(through).notices {
-        notice.listener == recipient.listener and notice.news == :missed
-      }
-    }
-  }
-}
-
-// It's told however late the report comes, so long as it's still live on that topic. `later` is any
-// other state with the same test of covering, whatever has become of the subscription there.
+// A listener is told of a loss on any subscription that it has had a message through, however late
+// the report comes, so long as it's live on that topic. `later` is any state with the same test of
+// covering, whatever has become of the subscription there. It may be `earlier` itself.
 pub proof fn no_report_is_too_late(
   earlier: Subscriptions<Int, Int>,
   later: Subscriptions<Int, Int>,
