@@ -1,5 +1,5 @@
 // What the planner knows of each of the app's topics, for the package's claims. None of this runs.
-// proofs/naming.stet ties each of these to what's known by id, so other proofs needn't look inside.
+// proofs/planner/ids.stet ties each to what's known by id, so other proofs needn't look inside.
 
 part of planner
 

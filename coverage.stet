@@ -1,7 +1,7 @@
 // Keeps each topic's subscriptions sorted by what they can do for it, so that no question about a
 // topic has to go over everything that covers it, or everything that it covers.
 
-part proofs/holding
+part proofs/coverage/right_holds
 
 import ./catalog { TopicId }
 import ./cover_index { CoverIndex }

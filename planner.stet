@@ -1,13 +1,9 @@
 // Decides what to tell the listeners, and which subscriptions to open and to close. Each rule looks
 // only at a topic's neighbors in the index, so a change costs nothing for unrelated topics.
 
-part by_topic
-part carriers
-part proofs/carrying
-part proofs/coverage
-part proofs/locality
-part proofs/naming
-part proofs/sharing
+part by_topic, carriers
+part proofs/planner/ids, proofs/planner/locality, proofs/planner/right_carriers
+part proofs/planner/right_coverage, proofs/planner/settling
 
 import ./audience { Audience, Notice, Recipient, Status, names_each_once }
 import ./catalog { TopicId }

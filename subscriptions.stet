@@ -5,7 +5,9 @@
 
 pub module
 
-part naming, rules, standings, proofs/calls, proofs/reporting, proofs/settled, proofs/waiting
+part naming, rules, standings
+part proofs/subscriptions/changes, proofs/subscriptions/for_laws
+part proofs/subscriptions/narrowed_waits, proofs/subscriptions/right_updates
 
 import ./audience { Audience }
 import ./catalog { TopicId }

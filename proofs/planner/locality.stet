@@ -77,68 +77,7 @@ proof fn newly_surplus<Listener: Key + Copy + Owned, Topic: Key + Copy + Owned>(
   }
 }
 
-// No other topic can tell that one which concerns nobody has been forgotten.
-proof fn forgetting_only_settles<Listener: Key + Copy + Owned, Topic: Key + Copy + Owned>(
-  before: Planner<Listener, Topic>,
-  after: Planner<Listener, Topic>,
-) {
-  require identical(after.audience, before.audience) and after.only_forgets(before)
-  claim after.session.follows(before.session, []) and after.only_settles(before)
-
-  prove every wide: TopicId {
-    every narrow: TopicId {
-      if after.audience.needs(narrow) and not after.session.is_closed(wide) {
-        after.index.covers(wide, narrow) == before.index.covers(wide, narrow)
-      }
-    }
-  }
-}
-
-proof fn forgetting_strands_none<Listener: Key + Copy + Owned, Topic: Key + Copy + Owned>(
-  before: Planner<Listener, Topic>,
-  after: Planner<Listener, Topic>,
-  refused: TopicId,
-) {
-  require identical(after.audience, before.audience) and after.only_forgets(before)
-  require every topic: TopicId { not before.is_stranded(topic, refused) }
-  claim after.strands_none(refused, before.index)
-}
-
-// Each topic that a surplus subscription covers can do just as well without it.
-proof fn closing_only_settles<Listener: Key + Copy + Owned, Topic: Key + Copy + Owned>(
-  before: Planner<Listener, Topic>,
-  after: Planner<Listener, Topic>,
-  topic: TopicId,
-) {
-  require identical(after.audience, before.audience) and identical(after.index, before.index)
-  require before.indexes_all() and before.is_surplus(topic)
-  require after.session.matches_except(before.session, topic)
-  require after.session.unanswered(topic)?.action == :unsubscribe
-  claim after.only_settles(before)
-
-  prove every narrow: TopicId {
-    if before.audience.needs(narrow) and before.index.covers(topic, narrow) {
-      any other: TopicId {
-        before.index.covers(other, narrow) and before.can_replace(other, topic)
-      }
-    }
-  }
-
-  prove every narrow: TopicId {
-    if before.audience.needs(narrow) and before.is_served(narrow) { after.is_served(narrow) }
-  } by {
-    prove not before.depends_on(narrow, topic)
-  }
-
-  prove after.keeps_statuses(before) and after.keeps_service(before)
-  prove every wide: TopicId {
-    every narrow: TopicId {
-      if before.depends_on(narrow, wide) { after.depends_on(narrow, wide) }
-    }
-  }
-}
-
-// Nor can any tell that one has been added, until somebody needs it.
+// No other topic can tell that one has been added, until somebody needs it.
 pub proof fn adding_changes_nothing<Listener: Key + Copy + Owned, Topic: Key + Copy + Owned>(
   before: Planner<Listener, Topic>,
   after: Planner<Listener, Topic>,
@@ -161,17 +100,7 @@ pub proof fn adding_changes_nothing<Listener: Key + Copy + Owned, Topic: Key + C
   }
 }
 
-proof fn settling_keeps_listeners_up_to_date<Listener: Key + Copy + Owned, Topic: Key + Copy + Owned>(
-  before: Planner<Listener, Topic>,
-  after: Planner<Listener, Topic>,
-  commands: [Command<TopicId>],
-) {
-  require identical(after.audience, before.audience) and after.keeps_statuses(before)
-  require after.session.follows(before.session, commands)
-  require every listener: Listener { before.is_up_to_date(listener) }
-  claim every listener: Listener { after.is_up_to_date(listener) }
-}
-
+// Opening subscriptions makes none surplus, so those to close are still over the affected topics.
 proof fn surplus_covers_affected<Listener: Key + Copy + Owned, Topic: Key + Copy + Owned>(
   before: Planner<Listener, Topic>,
   after: Planner<Listener, Topic>,

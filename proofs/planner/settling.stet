@@ -1,0 +1,91 @@
+// Why each step of settle keeps what the others have done, and what the listeners have been told.
+
+part of planner
+
+// Each topic that a surplus subscription covers can do just as well without it.
+proof fn closing_only_settles<Listener: Key + Copy + Owned, Topic: Key + Copy + Owned>(
+  before: Planner<Listener, Topic>,
+  after: Planner<Listener, Topic>,
+  topic: TopicId,
+) {
+  require identical(after.audience, before.audience) and identical(after.index, before.index)
+  require before.indexes_all() and before.is_surplus(topic)
+  require after.session.matches_except(before.session, topic)
+  require after.session.unanswered(topic)?.action == :unsubscribe
+  claim after.only_settles(before)
+
+  prove every narrow: TopicId {
+    if before.audience.needs(narrow) and before.index.covers(topic, narrow) {
+      any other: TopicId {
+        before.index.covers(other, narrow) and before.can_replace(other, topic)
+      }
+    }
+  }
+
+  prove every narrow: TopicId {
+    if before.audience.needs(narrow) and before.is_served(narrow) { after.is_served(narrow) }
+  } by {
+    prove not before.depends_on(narrow, topic)
+  }
+
+  prove after.keeps_statuses(before) and after.keeps_service(before)
+  prove every wide: TopicId {
+    every narrow: TopicId {
+      if before.depends_on(narrow, wide) { after.depends_on(narrow, wide) }
+    }
+  }
+}
+
+// No other topic can tell that one which concerns nobody has been forgotten.
+proof fn forgetting_only_settles<Listener: Key + Copy + Owned, Topic: Key + Copy + Owned>(
+  before: Planner<Listener, Topic>,
+  after: Planner<Listener, Topic>,
+) {
+  require identical(after.audience, before.audience) and after.only_forgets(before)
+  claim after.session.follows(before.session, []) and after.only_settles(before)
+
+  prove every wide: TopicId {
+    every narrow: TopicId {
+      if after.audience.needs(narrow) and not after.session.is_closed(wide) {
+        after.index.covers(wide, narrow) == before.index.covers(wide, narrow)
+      }
+    }
+  }
+}
+
+proof fn forgetting_strands_none<Listener: Key + Copy + Owned, Topic: Key + Copy + Owned>(
+  before: Planner<Listener, Topic>,
+  after: Planner<Listener, Topic>,
+  refused: TopicId,
+) {
+  require identical(after.audience, before.audience) and after.only_forgets(before)
+  require every topic: TopicId { not before.is_stranded(topic, refused) }
+  claim after.strands_none(refused, before.index)
+}
+
+proof fn settling_keeps_listeners_up_to_date<Listener: Key + Copy + Owned, Topic: Key + Copy + Owned>(
+  before: Planner<Listener, Topic>,
+  after: Planner<Listener, Topic>,
+  commands: [Command<TopicId>],
+) {
+  require identical(after.audience, before.audience) and after.keeps_statuses(before)
+  require after.session.follows(before.session, commands)
+  require every listener: Listener { before.is_up_to_date(listener) }
+  claim every listener: Listener { after.is_up_to_date(listener) }
+}
+
+// Settling never asks for a topic that's served already.
+pub proof fn settling_shares_subscriptions<Listener: Key + Copy + Owned, Topic: Key + Copy + Owned>(
+  before: Planner<Listener, Topic>,
+  after: Planner<Listener, Topic>,
+  commands: [Command<TopicId>],
+) {
+  require after.session.follows(before.session, commands)
+    and identical(after.audience, before.audience)
+  require after.keeps_statuses(before) and after.keeps_service(before)
+  claim after.shares(commands)
+
+  prove every topic: TopicId {
+    if after.is_served(topic) { before.is_served(topic) }
+  }
+}
