@@ -1,5 +1,6 @@
 // Keeps what each listener wants and what it was last told. Every notice is made here.
 
+import ./catalog { TopicId }
 import ./roster { Roster }
 
 // A listener is live while a confirmed subscription covers its topic. Otherwise it's refused if the
@@ -29,12 +30,12 @@ pub data Recipient<Listener, Topic> { listener: Listener, topic: Topic }
 
 pub data Told { status: Status, has_been_live: Bool }
 
-pub type Audience<Listener: Key + Copy + Owned, Topic: Key + Copy + Owned> {
-  interests: Roster<Listener, Topic>,
+pub type Audience<Listener: Key + Copy + Owned> {
+  interests: Roster<Listener, TopicId>,
   told: Map<Listener, Told>,
   // For a listener that has changed its topic and is waiting, the topic that it was last live on.
   // That feed is kept open meanwhile, since the two topics may overlap.
-  handovers: Roster<Listener, Topic>,
+  handovers: Roster<Listener, TopicId>,
 }
   claim every listener: Listener {
     @told.has(listener) == (@interests.group_of(listener) is not none)
@@ -44,22 +45,22 @@ pub type Audience<Listener: Key + Copy + Owned, Topic: Key + Copy + Owned> {
     if @handovers.group_of(listener) is not none { @told.get(listener)?.status == :waiting }
   }
 
-pub fn Audience.new() -> Audience<Listener, Topic> {
+pub fn Audience.new() -> Audience<Listener> {
   Audience { interests: Roster.new(), told: Map(), handovers: Roster.new() }
 }
 
-pub fn Audience.topic_of(self, listener: Listener) -> Topic? { @interests.group_of(listener) }
+pub fn Audience.topic_of(self, listener: Listener) -> TopicId? { @interests.group_of(listener) }
 
 pub fn Audience.status(self, listener: Listener) -> Status? { @told.get(listener)?.status }
 
-pub fn Audience.wants(self, topic: Topic) -> Bool { @interests.has_group(topic) }
+pub fn Audience.wants(self, topic: TopicId) -> Bool { @interests.has_group(topic) }
 
 // Whether a subscription that covers this topic is of use to anybody.
-pub fn Audience.needs(self, topic: Topic) -> Bool { @wants(topic) or @handovers.has_group(topic) }
+pub fn Audience.needs(self, topic: TopicId) -> Bool { @wants(topic) or @handovers.has_group(topic) }
 
 // The listeners that have one of these topics, or keep it as an old feed. Those that have one have
 // to be live.
-internal fn Audience.recipients(self, topics: [Topic]) -> List<Recipient<Listener, Topic>> {
+internal fn Audience.recipients(self, topics: [TopicId]) -> List<Recipient<Listener, TopicId>> {
   proved require topics.all_distinct(topic => topic)
   proved require every listener: Listener {
     if @topic_of(listener) is some(topic) and topics.has(topic) { @status(listener) == :live }
@@ -67,7 +68,7 @@ internal fn Audience.recipients(self, topics: [Topic]) -> List<Recipient<Listene
 
   claim @lists_all_fed_by(result, topics) and result.all_distinct(recipient => recipient.listener)
 
-  var found = List<Recipient<Listener, Topic>>()
+  var found = List<Recipient<Listener, TopicId>>()
   for at, topic in topics {
     invariant @lists_all_fed_by(found, topics[..at])
     invariant found.all_distinct(recipient => recipient.listener)
@@ -80,7 +81,7 @@ internal fn Audience.recipients(self, topics: [Topic]) -> List<Recipient<Listene
 }
 
 // Returns a notice for each live listener on these topics, and remembers nothing of it.
-pub fn Audience.tell_of_loss(self, topics: Set<Topic>) -> List<Notice<Listener, Topic>> {
+pub fn Audience.tell_of_loss(self, topics: Set<TopicId>) -> List<Notice<Listener, TopicId>> {
   claim names_each_once(result) and every notice in result {
     notice.news == :missed
       and @topic_of(notice.listener) == notice.topic
@@ -94,7 +95,7 @@ pub fn Audience.tell_of_loss(self, topics: Set<Topic>) -> List<Notice<Listener, 
     }
   }
 
-  var notices = List<Notice<Listener, Topic>>()
+  var notices = List<Notice<Listener, TopicId>>()
   for topic in topics {
     invariant names_each_once(notices) and every notice in notices {
       notice.news == :missed
@@ -126,17 +127,17 @@ pub fn Audience.tell_of_loss(self, topics: Set<Topic>) -> List<Notice<Listener, 
 pub fn Audience.join(
   edit self,
   listener: Listener,
-  topic: Topic,
+  topic: TopicId,
   status: Status,
-  edit changed: Set<Topic>,
-) -> Notice<Listener, Topic> {
+  edit changed: Set<TopicId>,
+) -> Notice<Listener, TopicId> {
   claim result.listener == listener and result.topic == topic and result.news.status == status
   claim result.news is not :interrupted | :resumed
   claim @topic_of(listener) == topic
   claim @told_of(listener) == Told { status, has_been_live: status == :live }
   claim @old_feed(listener) == if status == :waiting { (old self).feed(listener) } else { none }
   claim @matches_except(old self, listener) and @notes_changes(old self, old changed, changed)
-  claim every other: Topic {
+  claim every other: TopicId {
     if @needs(other) { other == topic or (old self).needs(other) }
   }
 
@@ -154,10 +155,10 @@ pub fn Audience.join(
   Notice { listener, topic, news: news_of(:waiting, status, has_been_live: false) }
 }
 
-pub fn Audience.leave(edit self, listener: Listener, edit changed: Set<Topic>) {
+pub fn Audience.leave(edit self, listener: Listener, edit changed: Set<TopicId>) {
   claim @topic_of(listener) is none and @matches_except(old self, listener)
   claim @notes_changes(old self, old changed, changed)
-  claim every topic: Topic {
+  claim every topic: TopicId {
     if @needs(topic) { (old self).needs(topic) }
   }
 
@@ -170,10 +171,10 @@ pub fn Audience.leave(edit self, listener: Listener, edit changed: Set<Topic>) {
 // have the same one, so it only looks at the first if that's no news.
 internal fn Audience.tell(
   edit self,
-  topic: Topic,
+  topic: TopicId,
   status: Status,
-  edit changed: Set<Topic>,
-) -> List<Notice<Listener, Topic>> {
+  edit changed: Set<TopicId>,
+) -> List<Notice<Listener, TopicId>> {
   proved require @is_unanimous_on(topic)
   claim @follows(old self, result) and @notes_changes(old self, old changed, changed)
   claim names_each_once(result)
@@ -185,7 +186,7 @@ internal fn Audience.tell(
   first = (@interests.find_group(topic) else return []).key_at(0)
   if @status(first) == status { return [] }
 
-  var notices = List<Notice<Listener, Topic>>()
+  var notices = List<Notice<Listener, TopicId>>()
   listeners = @interests.members_of(topic)
   for at, listener in listeners {
     invariant @follows(old self, notices) and @notes_changes(old self, old changed, changed)
@@ -206,7 +207,7 @@ internal fn Audience.tell(
   notices
 }
 
-fn Audience.end_handover(edit self, listener: Listener, edit changed: Set<Topic>) {
+fn Audience.end_handover(edit self, listener: Listener, edit changed: Set<TopicId>) {
   if @handovers.remove(listener) is some(topic) and not @needs(topic) { changed.add(topic) }
 }
 
@@ -220,18 +221,20 @@ table news_of(before: Status, after: Status, has_been_live: Bool) -> News {
 
 pub spec fn Audience.told_of(self, listener: Listener) -> Told? { @told.get(listener) }
 
-pub spec fn Audience.old_feed(self, listener: Listener) -> Topic? { @handovers.group_of(listener) }
+pub spec fn Audience.old_feed(self, listener: Listener) -> TopicId? {
+  @handovers.group_of(listener)
+}
 
 // The topic that a listener is live on, or else the one that's kept open while it waits.
-pub spec fn Audience.feed(self, listener: Listener) -> Topic? {
+pub spec fn Audience.feed(self, listener: Listener) -> TopicId? {
   if @status(listener) == :live { @topic_of(listener) } else { @old_feed(listener) }
 }
 
 // Whether these are just the listeners whose feed is one of the topics, each named with its feed.
 pub spec fn Audience.lists_all_fed_by(
   self,
-  recipients: [Recipient<Listener, Topic>],
-  topics: [Topic],
+  recipients: [Recipient<Listener, TopicId>],
+  topics: [TopicId],
 ) -> Bool {
   (every recipient in recipients {
     @feed(recipient.listener) == recipient.topic and topics.has(recipient.topic)
@@ -244,7 +247,7 @@ pub spec fn Audience.lists_all_fed_by(
 }
 
 // Whether all of a topic's listeners have the same status.
-pub spec fn Audience.is_unanimous_on(self, topic: Topic) -> Bool {
+pub spec fn Audience.is_unanimous_on(self, topic: TopicId) -> Bool {
   every listener: Listener {
     every other: Listener {
       if @topic_of(listener) == topic and @topic_of(other) == topic {
@@ -257,7 +260,7 @@ pub spec fn Audience.is_unanimous_on(self, topic: Topic) -> Bool {
 pub spec fn Audience.is_unanimous(self) -> Bool {
   opaque
 
-  every topic: Topic { @is_unanimous_on(topic) }
+  every topic: TopicId { @is_unanimous_on(topic) }
 }
 
 pub spec fn Audience.has_been_live(self, listener: Listener) -> Bool {
@@ -265,11 +268,7 @@ pub spec fn Audience.has_been_live(self, listener: Listener) -> Bool {
 }
 
 // Whether every other listener has the topic that it had, and has been told nothing.
-pub spec fn Audience.matches_except(
-  self,
-  before: Audience<Listener, Topic>,
-  listener: Listener,
-) -> Bool {
+pub spec fn Audience.matches_except(self, before: Audience<Listener>, listener: Listener) -> Bool {
   every other: Listener {
     other == listener
       or (@old_feed(other) == before.old_feed(other)
@@ -281,8 +280,8 @@ pub spec fn Audience.matches_except(
 // Whether only statuses have changed since `before`, and these are the notices of those changes.
 pub spec fn Audience.follows(
   self,
-  before: Audience<Listener, Topic>,
-  notices: [Notice<Listener, Topic>],
+  before: Audience<Listener>,
+  notices: [Notice<Listener, TopicId>],
 ) -> Bool {
   (every listener: Listener {
     @topic_of(listener) == before.topic_of(listener)
@@ -298,7 +297,7 @@ pub spec fn Audience.follows(
         and told.status != notice.news.status
         and notice.news == news_of(told.status, notice.news.status, told.has_been_live)
     })
-    and every topic: Topic {
+    and every topic: TopicId {
       if @needs(topic) { before.needs(topic) }
     }
 }
@@ -315,13 +314,13 @@ pub spec fn names_each_once<Listener: Key + Copy + Owned, Topic: Key + Copy + Ow
 // others that it has were needed then or are now.
 pub spec fn Audience.notes_changes(
   self,
-  before: Audience<Listener, Topic>,
-  earlier: Set<Topic>,
-  changed: Set<Topic>,
+  before: Audience<Listener>,
+  earlier: Set<TopicId>,
+  changed: Set<TopicId>,
 ) -> Bool {
   opaque
 
-  every topic: Topic {
+  every topic: TopicId {
     if changed.has(topic) {
       earlier.has(topic) or before.needs(topic) or @needs(topic)
     } else {

@@ -23,8 +23,8 @@ pub data Update<Listener, Topic> {
 // test of covering.
 pub data Planner<Listener: Key + Copy + Owned, Topic: Key + Copy + Owned> {
   index: CoverIndex<Topic>,
-  session: Session<TopicId>,
-  audience: Audience<Listener, TopicId>,
+  session: Session,
+  audience: Audience<Listener>,
   // What the three above mean for each topic. Call refresh when a topic's facts may have changed.
   coverage: Coverage = Coverage.new(),
   // The subscription whose copies go to each topic's listeners. See carriers.stet.

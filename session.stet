@@ -1,6 +1,8 @@
 // Tracks what the server has been asked and what it has answered, on the current connection. Every
 // command is made here.
 
+import ./catalog { TopicId }
+
 pub type Action = subscribe | unsubscribe
 
 // Something to send to the server. No id is used twice, even on a later connection.
@@ -20,11 +22,11 @@ pub type Phase =
   | refused  // The server wouldn't open it, or has revoked it.
   | stuck    // The server wouldn't close it.
 
-pub type Session<Topic: Key + Copy + Owned> {
+pub type Session {
   pub readonly is_connected: Bool,
-  phases: Map<Topic, Phase>,
+  phases: Map<TopicId, Phase>,
   // The topic of each unanswered command, by its id.
-  topics_by_id: Map<Int, Topic>,
+  topics_by_id: Map<Int, TopicId>,
   pub readonly next_id: Int,
 }
   claim every id, topic in @topics_by_id {
@@ -40,38 +42,38 @@ pub type Session<Topic: Key + Copy + Owned> {
   }
   claim @is_connected or @phases.is_empty()
 
-pub fn Session.new() -> Session<Topic> {
+pub fn Session.new() -> Session {
   Session { is_connected: false, phases: Map(), topics_by_id: Map(), next_id: 1 }
 }
 
 // Forgets the last connection, with its subscriptions, refusals and unanswered commands.
 pub fn Session.reset(edit self, is_connected: Bool) {
   claim @is_connected == is_connected and @next_id == old @next_id
-  claim every topic: Topic { @is_closed(topic) }
+  claim every topic: TopicId { @is_closed(topic) }
 
   @is_connected = is_connected
   @phases.clear()
   @topics_by_id.clear()
 }
 
-pub spec fn Session.phase(self, topic: Topic) -> Phase? { @phases.get(topic) }
+pub spec fn Session.phase(self, topic: TopicId) -> Phase? { @phases.get(topic) }
 
 // Whether nothing differs but this topic's phase.
-pub spec fn Session.matches_except(self, before: Session<Topic>, topic: Topic) -> Bool {
+pub spec fn Session.matches_except(self, before: Session, topic: TopicId) -> Bool {
   @is_connected == before.is_connected
-    and every other: Topic { other == topic or @phase(other) == before.phase(other) }
+    and every other: TopicId { other == topic or @phase(other) == before.phase(other) }
 }
 
 // Whether no command has been made since `before`.
-pub spec fn Session.only_answers(self, before: Session<Topic>) -> Bool {
-  @next_id == before.next_id and every topic: Topic {
+pub spec fn Session.only_answers(self, before: Session) -> Bool {
+  @next_id == before.next_id and every topic: TopicId {
     @unanswered(topic) is none or @unanswered(topic) == before.unanswered(topic)
   }
 }
 
 // Whether these commands were made since `before`, each for a topic that had none unanswered, and
 // nothing was answered or confirmed.
-pub spec fn Session.follows(self, before: Session<Topic>, commands: [Command<Topic>]) -> Bool {
+pub spec fn Session.follows(self, before: Session, commands: [Command<TopicId>]) -> Bool {
   @is_connected == before.is_connected
     and @next_id >= before.next_id
     and (every i, command in commands {
@@ -82,14 +84,14 @@ pub spec fn Session.follows(self, before: Session<Topic>, commands: [Command<Top
           commands[j].topic != command.topic and commands[j].id < command.id
         }
     })
-    and (every topic: Topic {
+    and (every topic: TopicId {
       if before.unanswered(topic) is not none {
         @phase(topic) == before.phase(topic)
       } else if @unanswered(topic) is some(command) {
         commands.has(command)
       }
     })
-    and every topic: Topic { may_become(before.phase(topic), @phase(topic)) }
+    and every topic: TopicId { may_become(before.phase(topic), @phase(topic)) }
 }
 
 // What can happen to a topic with no word from the server: a closed one is asked for, an open one
@@ -107,17 +109,17 @@ spec fn may_become(before: Phase?, after: Phase?) -> Bool {
   }
 }
 
-pub fn Session.is_closed(self, topic: Topic) -> Bool { not @phases.has(topic) }
+pub fn Session.is_closed(self, topic: TopicId) -> Bool { not @phases.has(topic) }
 
 // A subscription stops counting as soon as an unsubscribe is made for it, since the server may act
 // on that long before it answers.
-pub fn Session.is_confirmed(self, topic: Topic) -> Bool {
+pub fn Session.is_confirmed(self, topic: TopicId) -> Bool {
   @phases.get(topic) is some(:open | :stuck)
 }
 
 // A subscription goes on sending until its unsubscribe is accepted. So only the server or the
 // network can change this, and never a listener.
-pub fn Session.is_sending(self, topic: Topic) -> Bool {
+pub fn Session.is_sending(self, topic: TopicId) -> Bool {
   match @phases.get(topic) {
     some(:open | :stuck) => true
     some(:awaiting(request)) => request.action == :unsubscribe and not request.is_revoked
@@ -126,51 +128,51 @@ pub fn Session.is_sending(self, topic: Topic) -> Bool {
 }
 
 // Whether a subscribe is unanswered, and still worth waiting for.
-pub fn Session.is_opening(self, topic: Topic) -> Bool {
+pub fn Session.is_opening(self, topic: TopicId) -> Bool {
   @phases.get(topic) is some(:awaiting(request))
     and request.action == :subscribe
     and not request.is_revoked
     and not request.is_timed_out
 }
 
-pub fn Session.is_timed_out(self, topic: Topic) -> Bool {
+pub fn Session.is_timed_out(self, topic: TopicId) -> Bool {
   @phases.get(topic) is some(:awaiting(request)) and request.is_timed_out
 }
 
-pub fn Session.is_refused(self, topic: Topic) -> Bool { @phases.get(topic) is some(:refused) }
+pub fn Session.is_refused(self, topic: TopicId) -> Bool { @phases.get(topic) is some(:refused) }
 
 // Listeners can't tell a timeout from a refusal.
-pub fn Session.seems_refused(self, topic: Topic) -> Bool {
+pub fn Session.seems_refused(self, topic: TopicId) -> Bool {
   @is_refused(topic) or @is_timed_out(topic)
 }
 
 // Whether the server refused to open this topic or to close it.
-pub fn Session.has_refusal(self, topic: Topic) -> Bool {
+pub fn Session.has_refusal(self, topic: TopicId) -> Bool {
   @phases.get(topic) is some(:refused | :stuck)
 }
 
-pub fn Session.can_subscribe(self, topic: Topic) -> Bool { @is_connected and @is_closed(topic) }
+pub fn Session.can_subscribe(self, topic: TopicId) -> Bool { @is_connected and @is_closed(topic) }
 
-pub fn Session.can_unsubscribe(self, topic: Topic) -> Bool { @phases.get(topic) is some(:open) }
+pub fn Session.can_unsubscribe(self, topic: TopicId) -> Bool { @phases.get(topic) is some(:open) }
 
-pub fn Session.unanswered(self, topic: Topic) -> Command<Topic>? {
+pub fn Session.unanswered(self, topic: TopicId) -> Command<TopicId>? {
   :awaiting(request) = try @phases.get(topic) else return none
   Command { id: request.id, action: request.action, topic }
 }
 
-pub fn Session.subscribe(edit self, topic: Topic) -> Command<Topic> {
+pub fn Session.subscribe(edit self, topic: TopicId) -> Command<TopicId> {
   require @can_subscribe(topic)
 
   @ask(:subscribe, topic)
 }
 
-pub fn Session.unsubscribe(edit self, topic: Topic) -> Command<Topic> {
+pub fn Session.unsubscribe(edit self, topic: TopicId) -> Command<TopicId> {
   require @can_unsubscribe(topic)
 
   @ask(:unsubscribe, topic)
 }
 
-fn Session.ask(edit self, action: Action, topic: Topic) -> Command<Topic> {
+fn Session.ask(edit self, action: Action, topic: TopicId) -> Command<TopicId> {
   proved require @is_connected and @unanswered(topic) is none
   claim result == Command { id: old @next_id, action, topic } and @next_id == old @next_id + 1
   claim @phase(topic) == :awaiting(Request { id: result.id, action })
@@ -187,7 +189,7 @@ pub fn out_of_ids() -> never { panic("every command id has been used") }
 
 // Records an answer and returns its topic, or returns none if no command with this id is
 // unanswered.
-pub fn Session.answer(edit self, id: Int, answer: Answer) -> Topic? {
+pub fn Session.answer(edit self, id: Int, answer: Answer) -> TopicId? {
   claim @next_id == old @next_id
   claim if result is some(topic) {
     (old self).phase(topic) is some(:awaiting(request))
@@ -195,7 +197,7 @@ pub fn Session.answer(edit self, id: Int, answer: Answer) -> Topic? {
       and @phase(topic) == phase_after(request.action, answer, request.is_revoked)
       and @matches_except(old self, topic)
   } else {
-    identical(self, old self) and every topic: Topic { @unanswered(topic)?.id != id }
+    identical(self, old self) and every topic: TopicId { @unanswered(topic)?.id != id }
   }
 
   topic = try @topics_by_id.swap_remove(id)
@@ -219,7 +221,7 @@ table phase_after(action: Action, answer: Answer, is_revoked: Bool) -> Phase? {
 
 // Records that a subscribe has timed out and returns its topic, or returns none if that's no news
 // or no subscribe with this id is unanswered. It stays unanswered, so it can't be made again yet.
-pub fn Session.time_out(edit self, id: Int) -> Topic? {
+pub fn Session.time_out(edit self, id: Int) -> TopicId? {
   claim @next_id == old @next_id
   claim if result is some(topic) {
     (old self).phase(topic) is some(:awaiting(request))
@@ -229,7 +231,7 @@ pub fn Session.time_out(edit self, id: Int) -> Topic? {
       and @phase(topic) == :awaiting(Request { ..request, is_timed_out: true })
       and @matches_except(old self, topic)
   } else {
-    identical(self, old self) and every topic: Topic {
+    identical(self, old self) and every topic: TopicId {
       if @unanswered(topic) is some(command) and command.id == id {
         command.action == :unsubscribe or @is_timed_out(topic)
       }
@@ -244,7 +246,7 @@ pub fn Session.time_out(edit self, id: Int) -> Topic? {
 }
 
 // Records that the server has ended a subscription. A command that's unanswered stays so.
-pub fn Session.revoke(edit self, topic: Topic) {
+pub fn Session.revoke(edit self, topic: TopicId) {
   edit phase = @phases.get(topic) else return
   phase = match phase {
     :awaiting(request) => :awaiting(Request { ..request, is_revoked: true })
@@ -253,7 +255,7 @@ pub fn Session.revoke(edit self, topic: Topic) {
 }
 
 // Lets the command that the server refused for this topic be made again.
-pub fn Session.forget_refusal(edit self, topic: Topic) {
+pub fn Session.forget_refusal(edit self, topic: TopicId) {
   match @phases.get(topic) {
     some(:refused) => @phases.swap_remove(topic)
     some(:stuck) => @phases[topic] = :open
