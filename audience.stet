@@ -49,73 +49,80 @@ pub fn Audience.new() -> Audience<Listener> {
   Audience { interests: Roster.new(), told: Map(), handovers: Roster.new() }
 }
 
-pub fn Audience.topic_of(self, listener: Listener) -> TopicId? { @interests.group_of(listener) }
+pub fn Audience.topic_id_of(self, listener: Listener) -> TopicId? { @interests.group_of(listener) }
 
 pub fn Audience.status(self, listener: Listener) -> Status? { @told.get(listener)?.status }
 
-pub fn Audience.wants(self, topic: TopicId) -> Bool { @interests.has_group(topic) }
+pub fn Audience.wants(self, topic_id: TopicId) -> Bool { @interests.has_group(topic_id) }
 
 // Whether a subscription that covers this topic is of use to anybody.
-pub fn Audience.needs(self, topic: TopicId) -> Bool { @wants(topic) or @handovers.has_group(topic) }
+pub fn Audience.needs(self, topic_id: TopicId) -> Bool {
+  @wants(topic_id) or @handovers.has_group(topic_id)
+}
 
 // The listeners that have one of these topics, or keep it as an old feed. Those that have one have
 // to be live.
-internal fn Audience.recipients(self, topics: [TopicId]) -> List<Recipient<Listener, TopicId>> {
-  proved require topics.all_distinct(topic => topic)
+internal fn Audience.recipients(self, topic_ids: [TopicId]) -> List<Recipient<Listener, TopicId>> {
+  proved require topic_ids.all_distinct(topic_id => topic_id)
   proved require every listener: Listener {
-    if @topic_of(listener) is some(topic) and topics.has(topic) { @status(listener) == :live }
+    if @topic_id_of(listener) is some(topic_id) and topic_ids.has(topic_id) {
+      @status(listener) == :live
+    }
   }
 
-  claim @lists_all_fed_by(result, topics) and result.all_distinct(recipient => recipient.listener)
+  claim @lists_all_fed_by(result, topic_ids)
+    and result.all_distinct(recipient => recipient.listener)
 
   var found = List<Recipient<Listener, TopicId>>()
-  for at, topic in topics {
-    invariant @lists_all_fed_by(found, topics[..at])
+  for at, topic_id in topic_ids {
+    invariant @lists_all_fed_by(found, topic_ids[..at])
     invariant found.all_distinct(recipient => recipient.listener)
 
-    listeners = @interests.members_of(topic) + @handovers.members_of(topic)
-    found.append(listeners.map(listener => Recipient { listener, topic }))
+    listeners = @interests.members_of(topic_id) + @handovers.members_of(topic_id)
+    found.append(listeners.map(listener => Recipient { listener, topic: topic_id }))
   }
 
   found
 }
 
 // Returns a notice for each live listener on these topics, and remembers nothing of it.
-pub fn Audience.tell_of_loss(self, topics: Set<TopicId>) -> List<Notice<Listener, TopicId>> {
+pub fn Audience.tell_of_loss(self, topic_ids: Set<TopicId>) -> List<Notice<Listener, TopicId>> {
   claim names_each_once(result) and every notice in result {
     notice.news == :missed
-      and @topic_of(notice.listener) == notice.topic
+      and @topic_id_of(notice.listener) == notice.topic
       and @status(notice.listener) == :live
-      and topics.has(notice.topic)
+      and topic_ids.has(notice.topic)
   }
 
   claim every listener: Listener {
-    if @status(listener) == :live and @topic_of(listener) is some(topic) and topics.has(topic) {
-      result.has(Notice { listener, topic, news: :missed })
+    if @status(listener) == :live
+        and @topic_id_of(listener) is some(topic_id)
+        and topic_ids.has(topic_id) {
+      result.has(Notice { listener, topic: topic_id, news: :missed })
     }
   }
 
   var notices = List<Notice<Listener, TopicId>>()
-  for topic in topics {
+  for topic_id in topic_ids {
     invariant names_each_once(notices) and every notice in notices {
       notice.news == :missed
-        and @topic_of(notice.listener) == notice.topic
+        and @topic_id_of(notice.listener) == notice.topic
         and @status(notice.listener) == :live
-        and topics.has(notice.topic)
+        and topic_ids.has(notice.topic)
         and not _rest.has(notice.topic)
     }
 
     invariant every listener: Listener {
       if @status(listener) == :live
-          and @topic_of(listener) is some(done)
-          and topics.has(done)
+          and @topic_id_of(listener) is some(done)
+          and topic_ids.has(done)
           and not _rest.has(done) {
         notices.has(Notice { listener, topic: done, news: :missed })
       }
     }
 
-    live = @interests.members_of(topic).filter(listener => @status(listener) == :live)
-    notices.append(live.map(listener => Notice { listener, topic, news: :missed }))
+    live = @interests.members_of(topic_id).filter(listener => @status(listener) == :live)
+    notices.append(live.map(listener => Notice { listener, topic: topic_id, news: :missed }))
   }
 
   notices
@@ -127,67 +134,69 @@ pub fn Audience.tell_of_loss(self, topics: Set<TopicId>) -> List<Notice<Listener
 pub fn Audience.join(
   edit self,
   listener: Listener,
-  topic: TopicId,
+  topic_id: TopicId,
   status: Status,
   edit changed: Set<TopicId>,
 ) -> Notice<Listener, TopicId> {
-  claim result.listener == listener and result.topic == topic and result.news.status == status
+  claim result.listener == listener and result.topic == topic_id and result.news.status == status
   claim result.news is not :interrupted | :resumed
-  claim @topic_of(listener) == topic
+  claim @topic_id_of(listener) == topic_id
   claim @told_of(listener) == Told { status, has_been_live: status == :live }
   claim @old_feed(listener) == if status == :waiting { (old self).feed(listener) } else { none }
   claim @matches_except(old self, listener) and @notes_changes(old self, old changed, changed)
   claim every other: TopicId {
-    if @needs(other) { other == topic or (old self).needs(other) }
+    if @needs(other) { other == topic_id or (old self).needs(other) }
   }
 
-  previous = @topic_of(listener)
+  previous = @topic_id_of(listener)
   was_live = @status(listener) == :live
   if status != :waiting { @end_handover(listener, edit changed) }
-  if not @wants(topic) { changed.add(topic) }
-  @interests.put(listener, topic)
+  if not @wants(topic_id) { changed.add(topic_id) }
+  @interests.put(listener, topic_id)
   @told[listener] = Told { status, has_been_live: status == :live }
   if previous is some(left) {
     if was_live and status == :waiting { @handovers.put(listener, left) }
     if not @wants(left) { changed.add(left) }
   }
 
-  Notice { listener, topic, news: news_of(:waiting, status, has_been_live: false) }
+  Notice { listener, topic: topic_id, news: news_of(:waiting, status, has_been_live: false) }
 }
 
 pub fn Audience.leave(edit self, listener: Listener, edit changed: Set<TopicId>) {
-  claim @topic_of(listener) is none and @matches_except(old self, listener)
+  claim @topic_id_of(listener) is none and @matches_except(old self, listener)
   claim @notes_changes(old self, old changed, changed)
-  claim every topic: TopicId {
-    if @needs(topic) { (old self).needs(topic) }
+  claim every topic_id: TopicId {
+    if @needs(topic_id) { (old self).needs(topic_id) }
   }
 
   @end_handover(listener, edit changed)
   @told.swap_remove(listener)
-  if @interests.remove(listener) is some(topic) and not @wants(topic) { changed.add(topic) }
+  if @interests.remove(listener) is some(topic_id) and not @wants(topic_id) {
+    changed.add(topic_id)
+  }
 }
 
 // Gives a topic's listeners this status, and returns a notice for each that had another. They all
 // have the same one, so it only looks at the first if that's no news.
 internal fn Audience.tell(
   edit self,
-  topic: TopicId,
+  topic_id: TopicId,
   status: Status,
   edit changed: Set<TopicId>,
 ) -> List<Notice<Listener, TopicId>> {
-  proved require @is_unanimous_on(topic)
+  proved require @is_unanimous_on(topic_id)
   claim @follows(old self, result) and @notes_changes(old self, old changed, changed)
   claim names_each_once(result)
   claim every listener: Listener {
     @status(listener)
-      == if @topic_of(listener) == topic { status } else { (old self).status(listener) }
+      == if @topic_id_of(listener) == topic_id { status } else { (old self).status(listener) }
   }
 
-  first = (@interests.find_group(topic) else return []).key_at(0)
+  first = (@interests.find_group(topic_id) else return []).key_at(0)
   if @status(first) == status { return [] }
 
   var notices = List<Notice<Listener, TopicId>>()
-  listeners = @interests.members_of(topic)
+  listeners = @interests.members_of(topic_id)
   for at, listener in listeners {
     invariant @follows(old self, notices) and @notes_changes(old self, old changed, changed)
     invariant names_each_once(notices)
@@ -201,14 +210,16 @@ internal fn Audience.tell(
     @end_handover(listener, edit changed)
     @told[listener] = Told { status, has_been_live: before.has_been_live or status == :live }
     news = news_of(before.status, status, before.has_been_live)
-    notices.push(Notice { listener, topic, news })
+    notices.push(Notice { listener, topic: topic_id, news })
   }
 
   notices
 }
 
 fn Audience.end_handover(edit self, listener: Listener, edit changed: Set<TopicId>) {
-  if @handovers.remove(listener) is some(topic) and not @needs(topic) { changed.add(topic) }
+  if @handovers.remove(listener) is some(topic_id) and not @needs(topic_id) {
+    changed.add(topic_id)
+  }
 }
 
 table news_of(before: Status, after: Status, has_been_live: Bool) -> News {
@@ -227,30 +238,30 @@ pub spec fn Audience.old_feed(self, listener: Listener) -> TopicId? {
 
 // The topic that a listener is live on, or else the one that's kept open while it waits.
 pub spec fn Audience.feed(self, listener: Listener) -> TopicId? {
-  if @status(listener) == :live { @topic_of(listener) } else { @old_feed(listener) }
+  if @status(listener) == :live { @topic_id_of(listener) } else { @old_feed(listener) }
 }
 
 // Whether these are just the listeners whose feed is one of the topics, each named with its feed.
 pub spec fn Audience.lists_all_fed_by(
   self,
   recipients: [Recipient<Listener, TopicId>],
-  topics: [TopicId],
+  topic_ids: [TopicId],
 ) -> Bool {
   (every recipient in recipients {
-    @feed(recipient.listener) == recipient.topic and topics.has(recipient.topic)
+    @feed(recipient.listener) == recipient.topic and topic_ids.has(recipient.topic)
   })
     and every listener: Listener {
-      if @feed(listener) is some(topic) and topics.has(topic) {
-        recipients.has(Recipient { listener, topic })
+      if @feed(listener) is some(topic_id) and topic_ids.has(topic_id) {
+        recipients.has(Recipient { listener, topic: topic_id })
       }
     }
 }
 
 // Whether all of a topic's listeners have the same status.
-pub spec fn Audience.is_unanimous_on(self, topic: TopicId) -> Bool {
+pub spec fn Audience.is_unanimous_on(self, topic_id: TopicId) -> Bool {
   every listener: Listener {
     every other: Listener {
-      if @topic_of(listener) == topic and @topic_of(other) == topic {
+      if @topic_id_of(listener) == topic_id and @topic_id_of(other) == topic_id {
         @status(listener) == @status(other)
       }
     }
@@ -260,7 +271,7 @@ pub spec fn Audience.is_unanimous_on(self, topic: TopicId) -> Bool {
 pub spec fn Audience.is_unanimous(self) -> Bool {
   opaque
 
-  every topic: TopicId { @is_unanimous_on(topic) }
+  every topic_id: TopicId { @is_unanimous_on(topic_id) }
 }
 
 pub spec fn Audience.has_been_live(self, listener: Listener) -> Bool {
@@ -272,7 +283,7 @@ pub spec fn Audience.matches_except(self, before: Audience<Listener>, listener: 
   every other: Listener {
     other == listener
       or (@old_feed(other) == before.old_feed(other)
-        and @topic_of(other) == before.topic_of(other)
+        and @topic_id_of(other) == before.topic_id_of(other)
         and @told_of(other) == before.told_of(other))
   }
 }
@@ -284,21 +295,21 @@ pub spec fn Audience.follows(
   notices: [Notice<Listener, TopicId>],
 ) -> Bool {
   (every listener: Listener {
-    @topic_of(listener) == before.topic_of(listener)
+    @topic_id_of(listener) == before.topic_id_of(listener)
       and (@status(listener) != :waiting or @old_feed(listener) == before.old_feed(listener))
       and @has_been_live(listener) == (before.has_been_live(listener) or @status(listener) == :live)
       and (@status(listener) == before.status(listener)
         or any notice in notices { notice.listener == listener })
   })
     and (every notice in notices {
-      @topic_of(notice.listener) == notice.topic
+      @topic_id_of(notice.listener) == notice.topic
         and @status(notice.listener) == notice.news.status
         and before.told_of(notice.listener) is some(told)
         and told.status != notice.news.status
         and notice.news == news_of(told.status, notice.news.status, told.has_been_live)
     })
-    and every topic: TopicId {
-      if @needs(topic) { before.needs(topic) }
+    and every topic_id: TopicId {
+      if @needs(topic_id) { before.needs(topic_id) }
     }
 }
 
@@ -320,13 +331,13 @@ pub spec fn Audience.notes_changes(
 ) -> Bool {
   opaque
 
-  every topic: TopicId {
-    if changed.has(topic) {
-      earlier.has(topic) or before.needs(topic) or @needs(topic)
+  every topic_id: TopicId {
+    if changed.has(topic_id) {
+      earlier.has(topic_id) or before.needs(topic_id) or @needs(topic_id)
     } else {
-      not earlier.has(topic)
-        and @wants(topic) == before.wants(topic)
-        and @needs(topic) == before.needs(topic)
+      not earlier.has(topic_id)
+        and @wants(topic_id) == before.wants(topic_id)
+        and @needs(topic_id) == before.needs(topic_id)
     }
   }
 }

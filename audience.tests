@@ -1,9 +1,9 @@
 const fx = TopicId(0)
 const bonds = TopicId(1)
 
-fn Audience.news_after(edit self, topic: TopicId, status: Status) -> List<(Listener, News)> {
+fn Audience.news_after(edit self, topic_id: TopicId, status: Status) -> List<(Listener, News)> {
   var changed = Set<TopicId>()
-  @tell(topic, status, edit changed).map(notice => (notice.listener, notice.news))
+  @tell(topic_id, status, edit changed).map(notice => (notice.listener, notice.news))
 }
 
 test "only a listener that has been live is told that it may have missed something" {

@@ -12,13 +12,13 @@ pub spec fn Planner.topic_phase(self, topic: Topic) -> Phase? {
 pub spec fn Planner.is_topic_wanted(self, topic: Topic) -> Bool {
   opaque
 
-  @index.catalog.id_of(topic) is some(id) and @audience.wants(id)
+  @index.catalog.id_of(topic) is some(topic_id) and @audience.wants(topic_id)
 }
 
 pub spec fn Planner.is_topic_needed(self, topic: Topic) -> Bool {
   opaque
 
-  @index.catalog.id_of(topic) is some(id) and @audience.needs(id)
+  @index.catalog.id_of(topic) is some(topic_id) and @audience.needs(topic_id)
 }
 
 pub spec fn Planner.topic_carrier(self, topic: Topic) -> Topic? {
@@ -30,7 +30,7 @@ pub spec fn Planner.topic_carrier(self, topic: Topic) -> Topic? {
 pub spec fn Planner.listener_topic(self, listener: Listener) -> Topic? {
   opaque
 
-  @index.catalog.name(try @audience.topic_of(listener))
+  @index.catalog.name(try @audience.topic_id_of(listener))
 }
 
 pub spec fn Planner.listener_feed(self, listener: Listener) -> Topic? {
@@ -65,11 +65,11 @@ pub spec fn Planner.is_topic_served(self, topic: Topic) -> Bool {
 pub spec fn Planner.is_live_under(
   self,
   listener: Listener,
-  id: TopicId,
+  topic_id: TopicId,
   subscription: Topic,
 ) -> Bool {
   @audience.status(listener) == :live
-    and @audience.topic_of(listener) == id
-    and @index.catalog.name(id) is some(topic)
+    and @audience.topic_id_of(listener) == topic_id
+    and @index.catalog.name(topic_id) is some(topic)
     and @topic_covers(subscription, topic)
 }

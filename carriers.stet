@@ -8,21 +8,21 @@ part of planner
 // Call this when a topic gets a listener, or a subscription over it changes. A carrier is kept for
 // as long as it's sending, even while it's being closed. A listener can start that closing between
 // two copies of a message, and a switch then would drop the message or repeat it.
-internal fn Planner.update_carrier(edit self, topic: TopicId, status: Status) {
-  proved require @indexes_all() and @index.has(topic) and status == @due_status(topic)
+internal fn Planner.update_carrier(edit self, topic_id: TopicId, status: Status) {
+  proved require @indexes_all() and @index.has(topic_id) and status == @due_status(topic_id)
   proved require @knows_confirmed()
-  claim @has_updated_carrier(topic, old self)
+  claim @has_updated_carrier(topic_id, old self)
   claim every other: TopicId {
-    other == topic or @carrier(other) == (old self).carrier(other)
+    other == topic_id or @carrier(other) == (old self).carrier(other)
   }
 
   if status != :live {
-    _ = @carriers.remove(topic)
+    _ = @carriers.remove(topic_id)
     return
   }
 
-  if @carriers.group_of(topic) is some(carrier) and @session.is_sending(carrier) { return }
-  if @coverage.find_confirmed(topic) is some(wide) { @carriers.put(topic, wide) }
+  if @carriers.group_of(topic_id) is some(carrier) and @session.is_sending(carrier) { return }
+  if @coverage.find_confirmed(topic_id) is some(wide) { @carriers.put(topic_id, wide) }
 }
 
 internal fn Planner.recipients(
@@ -39,10 +39,10 @@ internal fn Planner.recipients(
   }
 
   claim every listener: Listener {
-    if @audience.feed(listener) is some(topic)
-        and @index.covers_message(topic, about)
-        and @takes_copy(topic, through) {
-      result.has(Recipient { listener, topic })
+    if @audience.feed(listener) is some(topic_id)
+        and @index.covers_message(topic_id, about)
+        and @takes_copy(topic_id, through) {
+      result.has(Recipient { listener, topic: topic_id })
     }
   }
 
@@ -55,34 +55,34 @@ internal fn Planner.recipients(
     return @audience.recipients(@index.find_covering_among(carried, about))
   }
 
-  var topics = @index.find_covering(about)
-  topics.retain(topic => @has_carrier(topic))
-  @audience.recipients(topics)
+  var topic_ids = @index.find_covering(about)
+  topic_ids.retain(topic_id => @has_carrier(topic_id))
+  @audience.recipients(topic_ids)
 }
 
-internal fn Planner.has_carrier(self, topic: TopicId) -> Bool {
-  @carriers.group_of(topic) is not none
+internal fn Planner.has_carrier(self, topic_id: TopicId) -> Bool {
+  @carriers.group_of(topic_id) is not none
 }
 
-spec fn Planner.takes_copy(self, topic: TopicId, through: TopicId?) -> Bool {
-  @carriers.group_of(topic) is some(carrier) and (through is none or through == carrier)
+spec fn Planner.takes_copy(self, topic_id: TopicId, through: TopicId?) -> Bool {
+  @carriers.group_of(topic_id) is some(carrier) and (through is none or through == carrier)
 }
 
-pub spec fn Planner.carrier(self, topic: TopicId) -> TopicId? { @carriers.group_of(topic) }
+pub spec fn Planner.carrier(self, topic_id: TopicId) -> TopicId? { @carriers.group_of(topic_id) }
 
 pub spec fn Planner.has_updated_carrier(
   self,
-  topic: TopicId,
+  topic_id: TopicId,
   before: Planner<Listener, Topic>,
 ) -> Bool {
-  if not before.is_covered(topic) {
-    @carrier(topic) is none
-  } else if before.carrier(topic) is some(kept) and before.session.is_sending(kept) {
-    @carrier(topic) == kept
+  if not before.is_covered(topic_id) {
+    @carrier(topic_id) is none
+  } else if before.carrier(topic_id) is some(kept) and before.session.is_sending(kept) {
+    @carrier(topic_id) == kept
   } else {
-    @carrier(topic) is some(wide)
+    @carrier(topic_id) is some(wide)
       and before.session.is_confirmed(wide)
-      and before.index.covers(wide, topic)
+      and before.index.covers(wide, topic_id)
   }
 }
 
@@ -91,26 +91,26 @@ pub spec fn Planner.has_updated_carrier(
 pub spec fn Planner.has_right_carriers(self) -> Bool {
   opaque
 
-  every topic: TopicId { @has_right_carrier(topic) }
+  every topic_id: TopicId { @has_right_carrier(topic_id) }
 }
 
 // The same, apart from what a change in these subscriptions has put out of date.
 pub spec fn Planner.has_right_carriers_except(self, changed: Set<TopicId>) -> Bool {
   opaque
 
-  every topic: TopicId {
-    if @is_affected(topic, changed) {
-      if @carrier(topic) is some(wide) { @index.covers(wide, topic) }
+  every topic_id: TopicId {
+    if @is_affected(topic_id, changed) {
+      if @carrier(topic_id) is some(wide) { @index.covers(wide, topic_id) }
     } else {
-      @has_right_carrier(topic)
+      @has_right_carrier(topic_id)
     }
   }
 }
 
-pub spec fn Planner.has_right_carrier(self, topic: TopicId) -> Bool {
-  (if @carrier(topic) is some(wide) {
-    @index.has(topic) and @index.covers(wide, topic) and @session.is_sending(wide)
-  }) and if @audience.needs(topic) { (@carrier(topic) is not none) == @is_covered(topic) }
+pub spec fn Planner.has_right_carrier(self, topic_id: TopicId) -> Bool {
+  (if @carrier(topic_id) is some(wide) {
+    @index.has(topic_id) and @index.covers(wide, topic_id) and @session.is_sending(wide)
+  }) and if @audience.needs(topic_id) { (@carrier(topic_id) is not none) == @is_covered(topic_id) }
 }
 
 // Whether the same subscriptions are sending, and each topic that's still needed has the same
@@ -118,12 +118,12 @@ pub spec fn Planner.has_right_carrier(self, topic: TopicId) -> Bool {
 pub spec fn Planner.keeps_carriers(self, before: Planner<Listener, Topic>) -> Bool {
   opaque
 
-  (every topic: TopicId {
-    @session.is_sending(topic) == before.session.is_sending(topic)
+  (every topic_id: TopicId {
+    @session.is_sending(topic_id) == before.session.is_sending(topic_id)
   })
-    and every topic: TopicId {
-      if @audience.needs(topic) and before.audience.needs(topic) {
-        @carrier(topic) == before.carrier(topic)
+    and every topic_id: TopicId {
+      if @audience.needs(topic_id) and before.audience.needs(topic_id) {
+        @carrier(topic_id) == before.carrier(topic_id)
       }
     }
 }
@@ -133,12 +133,12 @@ pub spec fn Planner.keeps_carriers(self, before: Planner<Listener, Topic>) -> Bo
 spec fn Planner.only_forgets_carriers(self, before: Planner<Listener, Topic>) -> Bool {
   opaque
 
-  every topic: TopicId {
-    is_same = @carrier(topic) == before.carrier(topic)
-    if @index.has(topic) {
+  every topic_id: TopicId {
+    is_same = @carrier(topic_id) == before.carrier(topic_id)
+    if @index.has(topic_id) {
       is_same
     } else {
-      @carrier(topic) is none or (is_same and not before.index.has(topic))
+      @carrier(topic_id) is none or (is_same and not before.index.has(topic_id))
     }
   }
 }

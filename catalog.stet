@@ -10,46 +10,48 @@ pub type Catalog<Topic: Key + Copy + Owned> {
   // The ids of topics that have gone out of use, which are given out again first.
   spare: Set<TopicId>,
 }
-  claim every topic, id in @ids {
-    @topics.get(Int(id)) is some(some(stored)) and stored == topic
+  claim every topic, topic_id in @ids {
+    @topics.get(Int(topic_id)) is some(some(stored)) and stored == topic
   }
-  claim every id: TopicId {
-    if @topics.get(Int(id)) is some(some(topic)) { @ids.get(topic) == id }
+  claim every topic_id: TopicId {
+    if @topics.get(Int(topic_id)) is some(some(topic)) { @ids.get(topic) == topic_id }
   }
-  claim every id in @spare { 0 <= Int(id) < @topics.size and not @has(id) }
+  claim every topic_id in @spare { 0 <= Int(topic_id) < @topics.size and not @has(topic_id) }
 
 pub fn Catalog.new() -> Catalog<Topic> { Catalog { ids: Map(), topics: [], spare: Set() } }
 
-pub fn Catalog.has(self, id: TopicId) -> Bool { @topics.get(Int(id)) is some(some(_)) }
+pub fn Catalog.has(self, topic_id: TopicId) -> Bool { @topics.get(Int(topic_id)) is some(some(_)) }
 
 pub fn Catalog.id_of(self, topic: Topic) -> TopicId? { try @ids.get(topic) }
 
-internal fn Catalog.topic(self, id: TopicId) -> read Topic {
-  proved require @has(id)
+internal fn Catalog.topic(self, topic_id: TopicId) -> read Topic {
+  proved require @has(topic_id)
 
-  @topics[Int(id)] else panic("an id that's in use has a topic")
+  @topics[Int(topic_id)] else panic("an topic_id that's in use has a topic")
 }
 
-internal fn Catalog.topics_of(self, ids: [TopicId]) -> List<Topic> {
-  proved require every id in ids { @has(id) }
+internal fn Catalog.topics_of(self, topic_ids: [TopicId]) -> List<Topic> {
+  proved require every topic_id in topic_ids { @has(topic_id) }
   claim every topic: Topic {
-    result.has(topic) == (@id_of(topic) is some(id) and ids.has(id))
+    result.has(topic) == (@id_of(topic) is some(topic_id) and topic_ids.has(topic_id))
   }
 
-  ids.map(id => @topic(id))
+  topic_ids.map(topic_id => @topic(topic_id))
 }
 
 // Tests each topic once.
 pub fn Catalog.ids_where(self, is_match: fn(Topic) -> Bool) -> Set<TopicId> {
-  claim every id: TopicId { result.has(id) == (@has(id) and is_match(@topic(id))) }
+  claim every topic_id: TopicId {
+    result.has(topic_id) == (@has(topic_id) and is_match(@topic(topic_id)))
+  }
 
   var found = Set<TopicId>()
-  for topic, id in @ids {
+  for topic, topic_id in @ids {
     invariant every done: TopicId {
       found.has(done) == (@has(done) and not _rest.has(@topic(done)) and is_match(@topic(done)))
     }
 
-    if is_match(topic) { found.add(id) }
+    if is_match(topic) { found.add(topic_id) }
   }
 
   found
@@ -60,27 +62,29 @@ internal fn Catalog.add(edit self, topic: Topic) -> TopicId {
   claim @id_of(topic) == result and not (old self).has(result) and (old self).is_part_of(self)
   claim every other: TopicId { @has(other) == (other == result or (old self).has(other)) }
 
-  id = if @spare.is_empty() { TopicId(@topics.size) } else { @spare.key_at(0) }
-  if @spare.swap_remove(id) { @topics[Int(id)] = topic } else { @topics.push(topic) }
-  @ids[topic] = id
-  id
+  topic_id = if @spare.is_empty() { TopicId(@topics.size) } else { @spare.key_at(0) }
+  if @spare.swap_remove(topic_id) { @topics[Int(topic_id)] = topic } else { @topics.push(topic) }
+  @ids[topic] = topic_id
+  topic_id
 }
 
-pub fn Catalog.remove(edit self, id: TopicId) {
+pub fn Catalog.remove(edit self, topic_id: TopicId) {
   claim @is_part_of(old self)
-  claim every other: TopicId { @has(other) == (other != id and (old self).has(other)) }
+  claim every other: TopicId { @has(other) == (other != topic_id and (old self).has(other)) }
 
-  if not @has(id) { return }
+  if not @has(topic_id) { return }
 
-  @ids.swap_remove(@topic(id))
-  @topics[Int(id)] = none
-  @spare.add(id)
+  @ids.swap_remove(@topic(topic_id))
+  @topics[Int(topic_id)] = none
+  @spare.add(topic_id)
 }
 
 // Whether each of these topics has the same id in the other catalog.
 pub spec fn Catalog.is_part_of(self, whole: Catalog<Topic>) -> Bool {
-  every id: TopicId {
-    if @has(id) { whole.has(id) and whole.topic(id) == @topic(id) }
+  every topic_id: TopicId {
+    if @has(topic_id) {
+      whole.has(topic_id) and whole.topic(topic_id) == @topic(topic_id)
+    }
   }
 }
 
@@ -92,27 +96,27 @@ pub spec fn Catalog.key(self, topic: Topic) -> TopicId {
 }
 
 // The topic that has an id, if any has.
-pub spec fn Catalog.name(self, id: TopicId) -> Topic? {
+pub spec fn Catalog.name(self, topic_id: TopicId) -> Topic? {
   opaque
 
-  @topics.get(Int(id)) else none
+  @topics.get(Int(topic_id)) else none
 }
 
 // Ids and topics are the same in a part of a catalog as in the whole, and each gives the other.
 pub proof fn parts_agree<Topic: Key + Copy + Owned>(subset: Catalog<Topic>, whole: Catalog<Topic>) {
   require subset.is_part_of(whole)
   claim every topic: Topic {
-    id = whole.key(topic)
-    subset.id_of(topic) == (if subset.has(id) { id } else { none })
-      and if whole.has(id) { whole.name(id) == topic }
+    topic_id = whole.key(topic)
+    subset.id_of(topic) == (if subset.has(topic_id) { topic_id } else { none })
+      and if whole.has(topic_id) { whole.name(topic_id) == topic }
   }
 
-  claim every id: TopicId {
-    subset.name(id) == (if subset.has(id) { whole.name(id) } else { none })
-      and if whole.name(id) is some(topic) {
-        whole.has(id) and whole.key(topic) == id
+  claim every topic_id: TopicId {
+    subset.name(topic_id) == (if subset.has(topic_id) { whole.name(topic_id) } else { none })
+      and if whole.name(topic_id) is some(topic) {
+        whole.has(topic_id) and whole.key(topic) == topic_id
       } else {
-        not whole.has(id)
+        not whole.has(topic_id)
       }
   }
 }

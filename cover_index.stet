@@ -12,10 +12,10 @@ pub type CoverIndex<Topic: Key + Copy + Owned> {
   wider: Links,
   narrower: Links,
 }
-  claim every topic: TopicId {
-    @has(topic) == @narrower.has(topic)
-      and @has(topic) == @catalog.has(topic)
-      and @has(topic) == @covers(topic, topic)
+  claim every topic_id: TopicId {
+    @has(topic_id) == @narrower.has(topic_id)
+      and @has(topic_id) == @catalog.has(topic_id)
+      and @has(topic_id) == @covers(topic_id, topic_id)
   }
   claim every wide: TopicId {
     every narrow: TopicId {
@@ -44,8 +44,8 @@ pub spec fn CoverIndex.is_part_of(self, whole: CoverIndex<Topic>) -> Bool {
 
   identical(@test, whole.test)
     and @catalog.is_part_of(whole.catalog)
-    and (every topic: TopicId {
-      if @has(topic) { whole.has(topic) }
+    and (every topic_id: TopicId {
+      if @has(topic_id) { whole.has(topic_id) }
     })
     and every wide: TopicId {
       every narrow: TopicId {
@@ -84,24 +84,24 @@ pub fn CoverIndex.covers(self, wide: TopicId, narrow: TopicId) -> Bool {
   is_linked(@wider, narrow, wide)
 }
 
-pub fn CoverIndex.has(self, topic: TopicId) -> Bool { @wider.has(topic) }
+pub fn CoverIndex.has(self, topic_id: TopicId) -> Bool { @wider.has(topic_id) }
 
-pub spec fn CoverIndex.has_all(self, topics: Set<TopicId>) -> Bool {
-  every topic in topics { @has(topic) }
+pub spec fn CoverIndex.has_all(self, topic_ids: Set<TopicId>) -> Bool {
+  every topic_id in topic_ids { @has(topic_id) }
 }
 
-pub fn CoverIndex.topics(self) -> List<TopicId> {
-  claim every topic: TopicId { result.has(topic) == @has(topic) }
+pub fn CoverIndex.topic_ids(self) -> List<TopicId> {
+  claim every topic_id: TopicId { result.has(topic_id) == @has(topic_id) }
 
   @wider.keys()
 }
 
 // The topics that cover this one, including itself.
-internal fn CoverIndex.covering(self, topic: TopicId) -> read Set<TopicId> {
-  proved require @has(topic)
-  claim every wide: TopicId { result.has(wide) == @covers(wide, topic) }
+internal fn CoverIndex.covering(self, topic_id: TopicId) -> read Set<TopicId> {
+  proved require @has(topic_id)
+  claim every wide: TopicId { result.has(wide) == @covers(wide, topic_id) }
 
-  @wider[topic]
+  @wider[topic_id]
 }
 
 // Whether a topic in use covers one that needn't be.
@@ -115,7 +115,7 @@ pub fn CoverIndex.find_covering(self, topic: Topic) -> List<TopicId> {
   claim result.all_distinct(wide => wide)
   claim if @catalog.id_of(topic) is not none { covers never called }
 
-  if @catalog.id_of(topic) is some(id) { return @covering(id).keys() }
+  if @catalog.id_of(topic) is some(topic_id) { return @covering(topic_id).keys() }
   @catalog.ids_where(wide => covers(@test, wide, topic)).keys()
 }
 
@@ -123,27 +123,30 @@ pub fn CoverIndex.find_covering(self, topic: Topic) -> List<TopicId> {
 // if that one is in use, and otherwise tests just these.
 internal fn CoverIndex.find_covering_among(
   self,
-  topics: Set<TopicId>,
+  topic_ids: Set<TopicId>,
   topic: Topic,
 ) -> List<TopicId> {
-  proved require @has_all(topics)
+  proved require @has_all(topic_ids)
   claim every wide: TopicId {
-    result.has(wide) == (topics.has(wide) and @covers_message(wide, topic))
+    result.has(wide) == (topic_ids.has(wide) and @covers_message(wide, topic))
   }
 
   claim result.all_distinct(wide => wide)
   claim if @catalog.id_of(topic) is not none { covers never called }
 
-  if @catalog.id_of(topic) is some(id) { return @covering(id).intersection(topics).keys() }
-  topics.filter_map(wide => if covers(@test, @catalog.topic(wide), topic) { wide } else { none })
+  if @catalog.id_of(topic) is some(topic_id) {
+    return @covering(topic_id).intersection(topic_ids).keys()
+  }
+
+  topic_ids.filter_map(wide => if covers(@test, @catalog.topic(wide), topic) { wide } else { none })
 }
 
 // The topics that this one covers, including itself.
-internal fn CoverIndex.covered_by(self, topic: TopicId) -> read Set<TopicId> {
-  proved require @has(topic)
-  claim every narrow: TopicId { result.has(narrow) == @covers(topic, narrow) }
+internal fn CoverIndex.covered_by(self, topic_id: TopicId) -> read Set<TopicId> {
+  proved require @has(topic_id)
+  claim every narrow: TopicId { result.has(narrow) == @covers(topic_id, narrow) }
 
-  @narrower[topic]
+  @narrower[topic_id]
 }
 
 // The topics in use that any topic at all covers. They're only tested if that one isn't in use.
@@ -153,47 +156,48 @@ pub fn CoverIndex.find_covered_by(self, topic: Topic) -> Set<TopicId> {
       == (@catalog.name(narrow) is some(other) and is_covering(@test, topic, other))
   }
 
-  if @catalog.id_of(topic) is some(id) { return @covered_by(id) }
+  if @catalog.id_of(topic) is some(topic_id) { return @covered_by(topic_id) }
   @catalog.ids_where(narrow => covers(@test, topic, narrow))
 }
 
 // Those of `among` that cover any of these topics. It isn't slowed by others that do.
 internal fn CoverIndex.covering_any(
   self,
-  topics: Set<TopicId>,
+  topic_ids: Set<TopicId>,
   among: Set<TopicId>,
 ) -> Set<TopicId> {
-  proved require @has_all(topics)
+  proved require @has_all(topic_ids)
   claim every wide: TopicId {
-    result.has(wide) == (among.has(wide) and any narrow in topics { @covers(wide, narrow) })
+    result.has(wide) == (among.has(wide) and any narrow in topic_ids { @covers(wide, narrow) })
   }
 
   var found = Set<TopicId>()
-  for topic in topics {
+  for topic_id in topic_ids {
     invariant every wide: TopicId {
       found.has(wide)
-        == (among.has(wide) and any done in topics { not _rest.has(done) and @covers(wide, done) })
+        == (among.has(wide)
+          and any done in topic_ids { not _rest.has(done) and @covers(wide, done) })
     }
 
-    found.add_all(@covering(topic).intersection(among))
+    found.add_all(@covering(topic_id).intersection(among))
   }
 
   found
 }
 
-internal fn CoverIndex.covered_by_any(self, topics: Set<TopicId>) -> Set<TopicId> {
-  proved require @has_all(topics)
+internal fn CoverIndex.covered_by_any(self, topic_ids: Set<TopicId>) -> Set<TopicId> {
+  proved require @has_all(topic_ids)
   claim every narrow: TopicId {
-    result.has(narrow) == any wide in topics { @covers(wide, narrow) }
+    result.has(narrow) == any wide in topic_ids { @covers(wide, narrow) }
   }
 
   var found = Set<TopicId>()
-  for topic in topics {
+  for topic_id in topic_ids {
     invariant every narrow: TopicId {
-      found.has(narrow) == any done in topics { not _rest.has(done) and @covers(done, narrow) }
+      found.has(narrow) == any done in topic_ids { not _rest.has(done) and @covers(done, narrow) }
     }
 
-    found.add_all(@covered_by(topic))
+    found.add_all(@covered_by(topic_id))
   }
 
   found
@@ -205,74 +209,74 @@ pub fn CoverIndex.add(edit self, topic: Topic) -> TopicId {
   claim every other: TopicId { @has(other) == (other == result or (old self).has(other)) }
   claim if (old self).has(result) { identical(self, old self) }
 
-  if @catalog.id_of(topic) is some(id) { return id }
+  if @catalog.id_of(topic) is some(topic_id) { return topic_id }
 
   var wider = @catalog.ids_where(other => covers(@test, other, topic))
   var narrower = @catalog.ids_where(other => covers(@test, topic, other))
-  id = @catalog.add(topic)
-  wider.add(id)
-  narrower.add(id)
-  link(edit @wider, id, to: wider, from: narrower)
-  link(edit @narrower, id, to: narrower, from: wider)
-  id
+  topic_id = @catalog.add(topic)
+  wider.add(topic_id)
+  narrower.add(topic_id)
+  link(edit @wider, topic_id, to: wider, from: narrower)
+  link(edit @narrower, topic_id, to: narrower, from: wider)
+  topic_id
 }
 
-pub fn CoverIndex.remove(edit self, topic: TopicId) {
+pub fn CoverIndex.remove(edit self, topic_id: TopicId) {
   claim @is_part_of(old self)
-  claim every other: TopicId { @has(other) == (other != topic and (old self).has(other)) }
+  claim every other: TopicId { @has(other) == (other != topic_id and (old self).has(other)) }
 
-  if not @has(topic) { return }
+  if not @has(topic_id) { return }
 
-  wider = copy @wider[topic]
-  unlink(edit @wider, topic, from: @narrower[topic])
-  unlink(edit @narrower, topic, from: wider)
-  @catalog.remove(topic)
+  wider = copy @wider[topic_id]
+  unlink(edit @wider, topic_id, from: @narrower[topic_id])
+  unlink(edit @narrower, topic_id, from: wider)
+  @catalog.remove(topic_id)
 }
 
 // Puts each topic before those that it strictly covers. If the test is transitive, whatever covers
 // the wide topic covers the narrow one too, so the wide one has fewer topics that cover it.
-internal fn CoverIndex.widest_first(self, topics: Set<TopicId>) -> List<TopicId> {
-  proved require @has_all(topics)
-  claim every topic: TopicId { result.has(topic) == topics.has(topic) }
+internal fn CoverIndex.widest_first(self, topic_ids: Set<TopicId>) -> List<TopicId> {
+  proved require @has_all(topic_ids)
+  claim every topic_id: TopicId { result.has(topic_id) == topic_ids.has(topic_id) }
 
-  var ranked = topics.keys().map(topic => (@covering(topic).size, topic))
+  var ranked = topic_ids.keys().map(topic_id => (@covering(topic_id).size, topic_id))
   ranked.sort_by_int(((rank, _)) => rank)
-  ranked.map(((_, topic)) => topic)
+  ranked.map(((_, topic_id)) => topic_id)
 }
 
 // Adds a topic, with its links to some topics and from others.
-fn link(edit links: Links, topic: TopicId, to: Set<TopicId>, from: Set<TopicId>) {
-  claim every key: TopicId { links.has(key) == (key == topic or (old links).has(key)) }
+fn link(edit links: Links, topic_id: TopicId, to: Set<TopicId>, from: Set<TopicId>) {
+  claim every key: TopicId { links.has(key) == (key == topic_id or (old links).has(key)) }
   claim every a: TopicId {
     every b: TopicId {
       is_linked(links, a, b)
-        == ((b == topic and from.has(a))
-          or if a == topic { to.has(b) } else { is_linked(old links, a, b) })
+        == ((b == topic_id and from.has(a))
+          or if a == topic_id { to.has(b) } else { is_linked(old links, a, b) })
     }
   }
 
-  links[topic] = to
+  links[topic_id] = to
   spec before = links
   for other in from {
     invariant every key: TopicId { links.has(key) == before.has(key) }
     invariant every a: TopicId {
       every b: TopicId {
         is_linked(links, a, b)
-          == (is_linked(before, a, b) or (b == topic and from.has(a) and not _rest.has(a)))
+          == (is_linked(before, a, b) or (b == topic_id and from.has(a) and not _rest.has(a)))
       }
     }
 
-    links[other].add(topic)
+    links[other].add(topic_id)
   }
 }
 
 // Removes a topic, with its own links and those to it from some others.
-fn unlink(edit links: Links, topic: TopicId, from: Set<TopicId>) {
-  claim every key: TopicId { links.has(key) == (key != topic and (old links).has(key)) }
+fn unlink(edit links: Links, topic_id: TopicId, from: Set<TopicId>) {
+  claim every key: TopicId { links.has(key) == (key != topic_id and (old links).has(key)) }
   claim every a: TopicId {
     every b: TopicId {
       is_linked(links, a, b)
-        == (is_linked(old links, a, b) and a != topic and not (b == topic and from.has(a)))
+        == (is_linked(old links, a, b) and a != topic_id and not (b == topic_id and from.has(a)))
     }
   }
 
@@ -281,14 +285,15 @@ fn unlink(edit links: Links, topic: TopicId, from: Set<TopicId>) {
     invariant every a: TopicId {
       every b: TopicId {
         is_linked(links, a, b)
-          == (is_linked(old links, a, b) and not (b == topic and from.has(a) and not _rest.has(a)))
+          == (is_linked(old links, a, b)
+            and not (b == topic_id and from.has(a) and not _rest.has(a)))
       }
     }
 
-    links[other].swap_remove(topic)
+    links[other].swap_remove(topic_id)
   }
 
-  links.swap_remove(topic)
+  links.swap_remove(topic_id)
 }
 
 fn is_linked(links: Links, from: TopicId, to: TopicId) -> Bool {

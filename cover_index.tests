@@ -8,8 +8,8 @@ fn id_of(index: CoverIndex<Int>, topic: Int) -> TopicId {
   index.catalog.id_of(topic) else panic("{topic} isn't in use")
 }
 
-fn named(index: CoverIndex<Int>, ids: Set<TopicId>) -> Set<Int> {
-  Set.of(ids.map(id => index.catalog.topic(id)))
+fn named(index: CoverIndex<Int>, topic_ids: Set<TopicId>) -> Set<Int> {
+  Set.of(topic_ids.map(topic_id => index.catalog.topic(topic_id)))
 }
 
 test "the index agrees with the test as topics come and go" (steps: List<Step>) {
@@ -17,18 +17,18 @@ test "the index agrees with the test as topics come and go" (steps: List<Step>) 
   for step in steps {
     match step {
       :add(topic) => {
-        id = index.add(topic)
-        expect index.catalog.topic(id) == topic and 0 <= Int(id) < 8
+        topic_id = index.add(topic)
+        expect index.catalog.topic(topic_id) == topic and 0 <= Int(topic_id) < 8
         model.add(topic)
       }
       :remove(topic) => if model.swap_remove(topic) { index.remove(id_of(index, topic)) }
     }
 
-    expect named(index, Set.of(index.topics())) == model
+    expect named(index, Set.of(index.topic_ids())) == model
     for topic in model {
-      id = id_of(index, topic)
-      expect named(index, index.covering(id)) == model.filter(other => topic % other == 0)
-      expect named(index, index.covered_by(id)) == model.filter(other => other % topic == 0)
+      topic_id = id_of(index, topic)
+      expect named(index, index.covering(topic_id)) == model.filter(other => topic % other == 0)
+      expect named(index, index.covered_by(topic_id)) == model.filter(other => other % topic == 0)
     }
   }
 }
@@ -36,7 +36,8 @@ test "the index agrees with the test as topics come and go" (steps: List<Step>) 
 test "wide topics are put before the topics that they cover" {
   var index = CoverIndex<Int>.new(divides)
   for topic in [8, 2, 4, 1] { _ = index.add(topic) }
-  expect index.widest_first(Set.of(index.topics())).map(id => index.catalog.topic(id))
+  expect index.widest_first(Set.of(index.topic_ids()))
+      .map(topic_id => index.catalog.topic(topic_id))
     == [1, 2, 4, 8]
 }
 
@@ -49,7 +50,7 @@ test "only a topic that isn't in use is tested against the others, and it isn't 
   among = Set.of([id_of(index, 3), id_of(index, 4)])
   expect index.find_covering_among(among, 8) == [id_of(index, 4)]
   expect named(index, index.find_covered_by(1)) == Set.of([2, 3, 4])
-  expect index.topics().size == 3
+  expect index.topic_ids().size == 3
   index.test = forbidden
   expect named(index, Set.of(index.find_covering(4))) == Set.of([2, 4])
   expect index.find_covering_among(among, 4) == [id_of(index, 4)]

@@ -9,9 +9,9 @@ import ./holds { Holds }
 
 // What a subscription is to the topics under it.
 pub type Role =
-  | opening    // Its subscribe is worth waiting for, and a listener has its topic.
-  | serving    // It's confirmed, and a listener has its topic.
-  | lingering  // It's confirmed, but no listener has its topic.
+  | opening    // Its subscribe is worth waiting for, and a listener has its topic_id.
+  | serving    // It's confirmed, and a listener has its topic_id.
+  | lingering  // It's confirmed, but no listener has its topic_id.
 
 // All that has to be known of a topic here.
 pub data Facts { role: Role? = none, is_needed: Bool = false, can_close: Bool = false }
@@ -27,30 +27,30 @@ pub type Coverage {
 pub fn Coverage.new() -> Coverage { Coverage { facts: Map(), over: Map(), holds: Holds.new() } }
 
 // The subscriptions in this role that cover a topic, if there are any.
-pub fn Coverage.find(self, topic: TopicId, role: Role) -> read Set<TopicId>? {
-  @over.get((topic, role))
+pub fn Coverage.find(self, topic_id: TopicId, role: Role) -> read Set<TopicId>? {
+  @over.get((topic_id, role))
 }
 
-pub fn Coverage.has(self, topic: TopicId, role: Role) -> Bool {
-  claim result == any wide: TopicId { @is_over(wide, topic, role) }
+pub fn Coverage.has(self, topic_id: TopicId, role: Role) -> Bool {
+  claim result == any wide: TopicId { @is_over(wide, topic_id, role) }
 
-  @over.has((topic, role))
+  @over.has((topic_id, role))
 }
 
 // Any confirmed subscription that covers a topic.
-pub fn Coverage.find_confirmed(self, topic: TopicId) -> TopicId? {
+pub fn Coverage.find_confirmed(self, topic_id: TopicId) -> TopicId? {
   claim if result is some(wide) {
-    @is_confirmed_over(wide, topic)
+    @is_confirmed_over(wide, topic_id)
   } else {
-    every wide: TopicId { not @is_confirmed_over(wide, topic) }
+    every wide: TopicId { not @is_confirmed_over(wide, topic_id) }
   }
 
-  (try @best_confirmed(topic)).key_at(0)
+  (try @best_confirmed(topic_id)).key_at(0)
 }
 
 // Those that are serving the topic, or else those that are lingering over it.
-fn Coverage.best_confirmed(self, topic: TopicId) -> read Set<TopicId>? {
-  @find(topic, :serving) else @find(topic, :lingering)
+fn Coverage.best_confirmed(self, topic_id: TopicId) -> read Set<TopicId>? {
+  @find(topic_id, :serving) else @find(topic_id, :lingering)
 }
 
 // The subscriptions that can be closed, and that no topic holds open.
@@ -60,25 +60,27 @@ pub fn Coverage.surplus(self) -> read Set<TopicId> { @holds.surplus }
 internal fn Coverage.add<Topic: Key + Copy + Owned>(
   edit self,
   index: CoverIndex<Topic>,
-  topic: TopicId,
+  topic_id: TopicId,
 ) {
-  proved require index.has(topic)
-    and if @facts.has(topic) { @matches(index) } else { @matches_without(index, topic) }
+  proved require index.has(topic_id)
+    and if @facts.has(topic_id) { @matches(index) } else { @matches_without(index, topic_id) }
 
   claim @matches(index) and every other: TopicId { @facts_of(other) == (old self).facts_of(other) }
-  claim if (old self).knows(topic) { identical(self, old self) }
+  claim if (old self).knows(topic_id) { identical(self, old self) }
 
-  if @facts.has(topic) { return }
+  if @facts.has(topic_id) { return }
 
-  @facts[topic] = Facts {}
-  wider = index.covering(topic)
+  @facts[topic_id] = Facts {}
+  wider = index.covering(topic_id)
   for wide in wider {
     invariant every other: TopicId {
       every narrow: TopicId {
         every role: Role {
           @is_over(other, narrow, role)
-            == if narrow == topic {
-              index.covers(other, topic) and not _rest.has(other) and @facts_of(other).role == role
+            == if narrow == topic_id {
+              index.covers(other, topic_id)
+                and not _rest.has(other)
+                and @facts_of(other).role == role
             } else {
               (old self).is_over(other, narrow, role)
             }
@@ -86,53 +88,53 @@ internal fn Coverage.add<Topic: Key + Copy + Owned>(
       }
     }
 
-    if @facts[wide].role is some(role) { @link(wide, topic, role) }
+    if @facts[wide].role is some(role) { @link(wide, topic_id, role) }
   }
 
-  proof other_holds_stay_right(old self, self, topic)
-  prove @has_right_hold(topic) by { prove (old self).has_right_hold(topic) }
+  proof other_holds_stay_right(old self, self, topic_id)
+  prove @has_right_hold(topic_id) by { prove (old self).has_right_hold(topic_id) }
 }
 
 // Call this when the index loses a topic, which has no role and isn't needed.
-pub fn Coverage.remove(edit self, topic: TopicId) {
-  claim @is_without(old self, topic)
+pub fn Coverage.remove(edit self, topic_id: TopicId) {
+  claim @is_without(old self, topic_id)
 
-  @facts.swap_remove(topic)
-  @over.swap_remove((topic, :opening))
-  @over.swap_remove((topic, :serving))
-  @over.swap_remove((topic, :lingering))
+  @facts.swap_remove(topic_id)
+  @over.swap_remove((topic_id, :opening))
+  @over.swap_remove((topic_id, :serving))
+  @over.swap_remove((topic_id, :lingering))
 }
 
 // This only goes over the topics under this one if its role has changed.
 internal fn Coverage.update<Topic: Key + Copy + Owned>(
   edit self,
   index: CoverIndex<Topic>,
-  topic: TopicId,
+  topic_id: TopicId,
   facts: Facts,
 ) {
-  proved require index.has(topic) and @matches(index)
-  claim @matches(index) and @facts_of(topic) == facts
+  proved require index.has(topic_id) and @matches(index)
+  claim @matches(index) and @facts_of(topic_id) == facts
   claim every other: TopicId {
-    other == topic or @facts_of(other) == (old self).facts_of(other)
+    other == topic_id or @facts_of(other) == (old self).facts_of(other)
   }
 
-  before = @facts[topic]
+  before = @facts[topic_id]
   if facts == before { return }
 
-  @facts[topic] = facts
-  @holds.set_closable(topic, facts.can_close)
-  @update_hold(topic)
-  proof other_holds_stay_right(old self, self, topic)
+  @facts[topic_id] = facts
+  @holds.set_closable(topic_id, facts.can_close)
+  @update_hold(topic_id)
+  proof other_holds_stay_right(old self, self, topic_id)
   if facts.role == before.role { return }
 
-  narrower = index.covered_by(topic)
+  narrower = index.covered_by(topic_id)
   for narrow in narrower {
     invariant @has_right_holds()
     invariant every wide: TopicId {
       every other: TopicId {
         every role: Role {
           @is_over(wide, other, role)
-            == if wide == topic and index.covers(topic, other) and not _rest.has(other) {
+            == if wide == topic_id and index.covers(topic_id, other) and not _rest.has(other) {
               facts.role == role
             } else {
               (old self).is_over(wide, other, role)
@@ -142,8 +144,8 @@ internal fn Coverage.update<Topic: Key + Copy + Owned>(
     }
 
     spec earlier = self
-    if before.role is some(role) { @unlink(topic, narrow, role) }
-    if facts.role is some(role) { @link(topic, narrow, role) }
+    if before.role is some(role) { @unlink(topic_id, narrow, role) }
+    if facts.role is some(role) { @link(topic_id, narrow, role) }
     @update_hold(narrow)
     proof other_holds_stay_right(earlier, self, narrow)
   }
@@ -163,29 +165,31 @@ fn Coverage.unlink(edit self, wide: TopicId, narrow: TopicId, role: Role) {
   if @over[(narrow, role)].is_empty() { @over.swap_remove((narrow, role)) }
 }
 
-fn Coverage.update_hold(edit self, topic: TopicId) {
-  proved require @knows(topic)
-  claim @has_right_hold(topic)
+fn Coverage.update_hold(edit self, topic_id: TopicId) {
+  proved require @knows(topic_id)
+  claim @has_right_hold(topic_id)
   claim every other: TopicId {
     @holds.can_close(other) == (old @holds).can_close(other)
-      and (other == topic or @holds.held_by(other) == (old @holds).held_by(other))
+      and (other == topic_id or @holds.held_by(other) == (old @holds).held_by(other))
   }
 
-  @holds.put(topic, @find_hold(topic))
+  @holds.put(topic_id, @find_hold(topic_id))
 }
 
-fn Coverage.find_hold(self, topic: TopicId) -> TopicId? {
-  proved require @knows(topic)
-  claim every wide: TopicId { (result == wide) == @holds_open(topic, wide) }
+fn Coverage.find_hold(self, topic_id: TopicId) -> TopicId? {
+  proved require @knows(topic_id)
+  claim every wide: TopicId { (result == wide) == @holds_open(topic_id, wide) }
 
-  if not @facts[topic].is_needed { return none }
-  best = try @best_confirmed(topic)
+  if not @facts[topic_id].is_needed { return none }
+  best = try @best_confirmed(topic_id)
   if best.size == 1 { best.key_at(0) } else { none }
 }
 
-pub spec fn Coverage.knows(self, topic: TopicId) -> Bool { @facts.has(topic) }
+pub spec fn Coverage.knows(self, topic_id: TopicId) -> Bool { @facts.has(topic_id) }
 
-pub spec fn Coverage.facts_of(self, topic: TopicId) -> Facts { @facts.get(topic) else Facts {} }
+pub spec fn Coverage.facts_of(self, topic_id: TopicId) -> Facts {
+  @facts.get(topic_id) else Facts {}
+}
 
 pub spec fn Coverage.is_over(self, wide: TopicId, narrow: TopicId, role: Role) -> Bool {
   @over.get((narrow, role)) is some(found) and found.has(wide)
@@ -197,25 +201,27 @@ pub spec fn Coverage.is_confirmed_over(self, wide: TopicId, narrow: TopicId) -> 
 
 // A needed topic holds a subscription open if no other could replace it. One that's serving isn't
 // given up for one that's lingering, or it would be opened again.
-pub spec fn Coverage.holds_open(self, topic: TopicId, wide: TopicId) -> Bool {
+pub spec fn Coverage.holds_open(self, topic_id: TopicId, wide: TopicId) -> Bool {
   opaque
 
-  @facts_of(topic).is_needed and @is_confirmed_over(wide, topic) and every other: TopicId {
-    if other != wide and @is_confirmed_over(other, topic) {
-      @is_over(wide, topic, :serving) and not @is_over(other, topic, :serving)
+  @facts_of(topic_id).is_needed and @is_confirmed_over(wide, topic_id) and every other: TopicId {
+    if other != wide and @is_confirmed_over(other, topic_id) {
+      @is_over(wide, topic_id, :serving) and not @is_over(other, topic_id, :serving)
     }
   }
 }
 
-spec fn Coverage.has_right_hold(self, topic: TopicId) -> Bool {
+spec fn Coverage.has_right_hold(self, topic_id: TopicId) -> Bool {
   opaque
 
-  every wide: TopicId { (@holds.held_by(topic) == wide) == @holds_open(topic, wide) }
+  every wide: TopicId {
+    (@holds.held_by(topic_id) == wide) == @holds_open(topic_id, wide)
+  }
 }
 
 spec fn Coverage.has_right_holds(self) -> Bool {
-  every topic: TopicId {
-    @has_right_hold(topic) and @holds.can_close(topic) == @facts_of(topic).can_close
+  every topic_id: TopicId {
+    @has_right_hold(topic_id) and @holds.can_close(topic_id) == @facts_of(topic_id).can_close
   }
 }
 
@@ -233,7 +239,9 @@ pub spec fn Coverage.matches_without<Topic: Key + Copy + Owned>(
   left_out: TopicId?,
 ) -> Bool {
   @has_right_holds()
-    and (every topic: TopicId { @knows(topic) == (index.has(topic) and left_out != topic) })
+    and (every topic_id: TopicId {
+      @knows(topic_id) == (index.has(topic_id) and left_out != topic_id)
+    })
     and every wide: TopicId {
       every narrow: TopicId {
         every role: Role {
@@ -245,17 +253,18 @@ pub spec fn Coverage.matches_without<Topic: Key + Copy + Owned>(
 }
 
 // Whether this is the other coverage, less what it knew of one topic.
-pub spec fn Coverage.is_without(self, before: Coverage, topic: TopicId) -> Bool {
+pub spec fn Coverage.is_without(self, before: Coverage, topic_id: TopicId) -> Bool {
   opaque
 
   identical(@holds, before.holds)
     and (every other: TopicId {
-      @facts.get(other) == if other == topic { none } else { before.facts.get(other) }
+      @facts.get(other) == if other == topic_id { none } else { before.facts.get(other) }
     })
     and every wide: TopicId {
       every narrow: TopicId {
         every role: Role {
-          @is_over(wide, narrow, role) == (narrow != topic and before.is_over(wide, narrow, role))
+          @is_over(wide, narrow, role)
+            == (narrow != topic_id and before.is_over(wide, narrow, role))
         }
       }
     }

@@ -17,25 +17,25 @@ pub fn Holds.new() -> Holds {
   Holds { held: Roster.new(), closable: Set(), surplus: Set() }
 }
 
-pub spec fn Holds.held_by(self, topic: TopicId) -> TopicId? { @held.group_of(topic) }
+pub spec fn Holds.held_by(self, topic_id: TopicId) -> TopicId? { @held.group_of(topic_id) }
 
 pub spec fn Holds.can_close(self, wide: TopicId) -> Bool { @closable.has(wide) }
 
 // Has a topic hold this subscription open, or none, in place of any other.
-pub fn Holds.put(edit self, topic: TopicId, wide: TopicId?) {
-  claim @held_by(topic) == wide and identical(@closable, old @closable)
+pub fn Holds.put(edit self, topic_id: TopicId, wide: TopicId?) {
+  claim @held_by(topic_id) == wide and identical(@closable, old @closable)
   claim every other: TopicId {
-    other == topic or @held_by(other) == (old self).held_by(other)
+    other == topic_id or @held_by(other) == (old self).held_by(other)
   }
 
-  if @held.group_of(topic) == wide { return }
+  if @held.group_of(topic_id) == wide { return }
 
-  if @held.remove(topic) is some(freed) and @closable.has(freed) and not @held.has_group(freed) {
+  if @held.remove(topic_id) is some(freed) and @closable.has(freed) and not @held.has_group(freed) {
     @surplus.add(freed)
   }
 
   if wide is some(kept) {
-    @held.put(topic, kept)
+    @held.put(topic_id, kept)
     @surplus.swap_remove(kept)
   }
 }

@@ -41,34 +41,38 @@ internal fn Planner.add(edit self, topic: Topic) -> TopicId {
 
   claim @has_right_coverage() and if (old @index).has(result) { identical(self, old self) }
 
-  id = @index.add(topic)
-  @coverage.add(@index, id)
-  id
+  topic_id = @index.add(topic)
+  @coverage.add(@index, topic_id)
+  topic_id
 }
 
-fn Planner.refresh(edit self, topic: TopicId) {
-  proved require @index.has(topic) and @coverage.matches(@index)
+fn Planner.refresh(edit self, topic_id: TopicId) {
+  proved require @index.has(topic_id) and @coverage.matches(@index)
 
-  @coverage.update(@index, topic, @facts_of(topic))
+  @coverage.update(@index, topic_id, @facts_of(topic_id))
 }
 
-fn Planner.refresh_all(edit self, topics: Set<TopicId>) {
-  proved require @index.has_all(topics) and @has_right_coverage_except(topics)
+fn Planner.refresh_all(edit self, topic_ids: Set<TopicId>) {
+  proved require @index.has_all(topic_ids) and @has_right_coverage_except(topic_ids)
   claim @has_right_coverage()
 
-  for topic in topics {
+  for topic_id in topic_ids {
     invariant @coverage.matches(@index)
     invariant every other: TopicId { _rest.has(other) or @has_right_facts(other) }
 
-    @refresh(topic)
+    @refresh(topic_id)
   }
 }
 
-fn Planner.facts_of(self, topic: TopicId) -> Facts {
+fn Planner.facts_of(self, topic_id: TopicId) -> Facts {
   Facts {
-    role: role_of(@session.is_confirmed(topic), @session.is_opening(topic), @audience.wants(topic)),
-    is_needed: @audience.needs(topic),
-    can_close: @session.can_unsubscribe(topic),
+    role: role_of(
+      @session.is_confirmed(topic_id),
+      @session.is_opening(topic_id),
+      @audience.wants(topic_id),
+    ),
+    is_needed: @audience.needs(topic_id),
+    can_close: @session.can_unsubscribe(topic_id),
   }
 }
 
@@ -80,47 +84,47 @@ table role_of(is_confirmed: Bool, is_opening: Bool, is_wanted: Bool) -> Role? {
 }
 
 // The status that a topic's listeners should have.
-internal fn Planner.status_of(self, topic: TopicId) -> Status {
+internal fn Planner.status_of(self, topic_id: TopicId) -> Status {
   proved require @knows_confirmed()
-  claim result == @due_status(topic)
+  claim result == @due_status(topic_id)
 
-  if @coverage.find_confirmed(topic) is not none { return :live }
-  if @session.seems_refused(topic) { :refused } else { :waiting }
+  if @coverage.find_confirmed(topic_id) is not none { return :live }
+  if @session.seems_refused(topic_id) { :refused } else { :waiting }
 }
 
 // Makes the notices and commands that are due, after a change in where these topics stand with the
 // server.
-internal fn Planner.follow_up(edit self, topics: Set<TopicId>) -> Update<Listener, TopicId> {
-  proved require @indexes_all() and @index.has_all(topics)
+internal fn Planner.follow_up(edit self, topic_ids: Set<TopicId>) -> Update<Listener, TopicId> {
+  proved require @indexes_all() and @index.has_all(topic_ids)
   proved require every listener: Listener {
-    if @audience.topic_of(listener) is some(topic) and not @is_up_to_date(listener) {
-      any wide in topics { @index.covers(wide, topic) }
+    if @audience.topic_id_of(listener) is some(topic_id) and not @is_up_to_date(listener) {
+      any wide in topic_ids { @index.covers(wide, topic_id) }
     }
   }
 
-  proved require @is_settled_except(topics) and @has_right_carriers_except(topics)
-  proved require @has_right_coverage_except(topics) and @audience.is_unanimous()
+  proved require @is_settled_except(topic_ids) and @has_right_carriers_except(topic_ids)
+  proved require @has_right_coverage_except(topic_ids) and @audience.is_unanimous()
   claim @has_right_coverage()
   claim @has_right_carriers() and if (old self).has_right_carriers() { @keeps_carriers(old self) }
   claim @session.follows(old @session, result.commands) and @is_settled()
   claim @audience.follows(old @audience, result.notices) and names_each_once(result.notices)
-  claim @keeps_statuses(old self) and @has_cleared(topics, old self) and @keeps_service(old self)
+  claim @keeps_statuses(old self) and @has_cleared(topic_ids, old self) and @keeps_service(old self)
   claim every listener: Listener { @is_up_to_date(listener) }
-  claim every topic in topics {
-    if (old @session).seems_refused(topic) { @strands_none(topic, old @index) }
+  claim every topic_id in topic_ids {
+    if (old @session).seems_refused(topic_id) { @strands_none(topic_id, old @index) }
   }
 
   claim @shares(result.commands)
 
-  @refresh_all(topics)
+  @refresh_all(topic_ids)
   proof coverage_knows_confirmed(self)
   spec refreshed = self
-  refused = topics.filter(topic => @session.seems_refused(topic))
-  var changed = copy topics
-  notices = @announce(@index.covered_by_any(topics), edit changed)
-  proof effects_are_local(old self, self, topics, changed)
+  refused = topic_ids.filter(topic_id => @session.seems_refused(topic_id))
+  var changed = copy topic_ids
+  notices = @announce(@index.covered_by_any(topic_ids), edit changed)
+  proof effects_are_local(old self, self, topic_ids, changed)
   proof coverage_is_local(refreshed, self, changed)
-  proof updating_mends_carriers(old self, self, topics)
+  proof updating_mends_carriers(old self, self, topic_ids)
   spec announced = self
   commands = @settle(changed, refused)
   proof settling_shares_subscriptions(announced, self, commands)
@@ -129,36 +133,36 @@ internal fn Planner.follow_up(edit self, topics: Set<TopicId>) -> Update<Listene
 
 fn Planner.announce(
   edit self,
-  topics: Set<TopicId>,
+  topic_ids: Set<TopicId>,
   edit changed: Set<TopicId>,
 ) -> List<Notice<Listener, TopicId>> {
-  proved require @indexes_all() and @index.has_all(topics)
+  proved require @indexes_all() and @index.has_all(topic_ids)
   proved require @knows_confirmed() and @audience.is_unanimous()
   claim @audience.follows(old @audience, result) and names_each_once(result)
   claim @audience.notes_changes(old @audience, old changed, changed)
   claim every listener: Listener {
-    if @audience.topic_of(listener) is some(topic) {
+    if @audience.topic_id_of(listener) is some(topic_id) {
       @audience.status(listener)
-        == if topics.has(topic) {
-          (old self).due_status(topic)
+        == if topic_ids.has(topic_id) {
+          (old self).due_status(topic_id)
         } else {
           (old @audience).status(listener)
         }
     }
   }
 
-  claim every topic: TopicId {
-    if topics.has(topic) {
-      @has_updated_carrier(topic, old self)
+  claim every topic_id: TopicId {
+    if topic_ids.has(topic_id) {
+      @has_updated_carrier(topic_id, old self)
     } else {
-      @carrier(topic) == (old self).carrier(topic)
+      @carrier(topic_id) == (old self).carrier(topic_id)
     }
   }
 
   var notices = List<Notice<Listener, TopicId>>()
-  for topic in topics {
+  for topic_id in topic_ids {
     invariant every other: TopicId {
-      if topics.has(other) and not _rest.has(other) {
+      if topic_ids.has(other) and not _rest.has(other) {
         @has_updated_carrier(other, old self)
       } else {
         @carrier(other) == (old self).carrier(other)
@@ -168,9 +172,9 @@ fn Planner.announce(
     invariant @audience.follows(old @audience, notices) and names_each_once(notices)
     invariant @audience.notes_changes(old @audience, old changed, changed)
     invariant every listener: Listener {
-      if @audience.topic_of(listener) is some(other) {
+      if @audience.topic_id_of(listener) is some(other) {
         @audience.status(listener)
-          == if topics.has(other) and not _rest.has(other) {
+          == if topic_ids.has(other) and not _rest.has(other) {
             (old self).due_status(other)
           } else {
             (old @audience).status(listener)
@@ -178,9 +182,9 @@ fn Planner.announce(
       }
     }
 
-    status = @status_of(topic)
-    @update_carrier(topic, status)
-    notices.append(@audience.tell(topic, status, edit changed))
+    status = @status_of(topic_id)
+    @update_carrier(topic_id, status)
+    notices.append(@audience.tell(topic_id, status, edit changed))
   }
 
   notices
@@ -196,13 +200,13 @@ internal fn Planner.settle(
   refused: Set<TopicId> = Set(),
 ) -> List<Command<TopicId>> {
   proved require @indexes_all() and @index.has_all(changed) and @has_right_carriers()
-  proved require @is_settled_except(changed) and every topic in refused { changed.has(topic) }
+  proved require @is_settled_except(changed) and every topic_id in refused { changed.has(topic_id) }
   proved require @has_right_coverage_except(changed)
   proved require every listener: Listener { @is_up_to_date(listener) }
   claim @has_right_coverage() and every listener: Listener { @is_up_to_date(listener) }
   claim @session.follows(old @session, result) and @keeps_statuses(old self) and @is_settled()
   claim @has_cleared(changed, old self) and @keeps_service(old self)
-  claim every topic in refused { @strands_none(topic, old @index) }
+  claim every topic_id in refused { @strands_none(topic_id, old @index) }
   claim @has_right_carriers() and @keeps_carriers(old self)
 
   @refresh_all(changed)
@@ -211,15 +215,15 @@ internal fn Planner.settle(
   proof coverage_knows_surplus(self)
   proof surplus_covers_affected(old self, self, changed, affected)
   unsubscribes = @close_surplus(@index.covering_any(affected, among: @coverage.surplus()))
-  prove every topic: TopicId { not @is_surplus(topic) }
-  prove every topic: TopicId {
-    every lost in refused { not @is_stranded(topic, lost) }
+  prove every topic_id: TopicId { not @is_surplus(topic_id) }
+  prove every topic_id: TopicId {
+    every refused_id in refused { not @is_stranded(topic_id, refused_id) }
   }
 
   spec settled = self
   @forget_unused(changed)
-  prove every lost in refused { @strands_none(lost, settled.index) } by {
-    forgetting_strands_none(settled, self, lost)
+  prove every refused_id in refused { @strands_none(refused_id, settled.index) } by {
+    forgetting_strands_none(settled, self, refused_id)
   }
 
   proof settling_keeps_carriers(old self, self)
@@ -230,156 +234,159 @@ internal fn Planner.settle(
 // The widest go first, so that the topics which they cover need no subscription of their own.
 fn Planner.open_missing(
   edit self,
-  topics: Set<TopicId>,
+  topic_ids: Set<TopicId>,
   refused: Set<TopicId>,
 ) -> List<Command<TopicId>> {
-  proved require @indexes_all() and @index.has_all(topics) and @has_right_coverage()
+  proved require @indexes_all() and @index.has_all(topic_ids) and @has_right_coverage()
   claim @session.follows(old @session, result) and @only_settles(old self) and @has_right_coverage()
-  claim every topic in topics { not @is_due(topic, refused) }
+  claim every topic_id in topic_ids { not @is_due(topic_id, refused) }
 
   var commands = List<Command<TopicId>>()
-  ordered = @index.widest_first(topics)
-  for at, topic in ordered {
+  ordered = @index.widest_first(topic_ids)
+  for at, topic_id in ordered {
     invariant @session.follows(old @session, commands) and @only_settles(old self)
     invariant @has_right_coverage()
     invariant every done in ordered[..at] { not @is_due(done, refused) }
 
-    if @should_open(topic) or refused.any(lost => @should_stop_waiting(topic, lost)) {
-      commands.push(@open(topic))
+    if @should_open(topic_id)
+        or refused.any(refused_id => @should_stop_waiting(topic_id, refused_id)) {
+      commands.push(@open(topic_id))
     }
   }
 
   commands
 }
 
-fn Planner.open(edit self, topic: TopicId) -> Command<TopicId> {
-  proved require @indexes_all() and @audience.wants(topic) and @session.can_subscribe(topic)
-  proved require not @is_served(topic) and @has_right_coverage()
+fn Planner.open(edit self, topic_id: TopicId) -> Command<TopicId> {
+  proved require @indexes_all() and @audience.wants(topic_id) and @session.can_subscribe(topic_id)
+  proved require not @is_served(topic_id) and @has_right_coverage()
   claim @session.follows(old @session, [result]) and @only_settles(old self)
-  claim @session.is_opening(topic) and @has_right_coverage()
+  claim @session.is_opening(topic_id) and @has_right_coverage()
 
-  command = @session.subscribe(topic)
-  @refresh(topic)
-  proof refreshing_mends_coverage(old self, self, topic)
+  command = @session.subscribe(topic_id)
+  @refresh(topic_id)
+  proof refreshing_mends_coverage(old self, self, topic_id)
   command
 }
 
 // The widest go first, so that of two that would do, the one with less traffic is kept.
-fn Planner.close_surplus(edit self, topics: Set<TopicId>) -> List<Command<TopicId>> {
-  proved require @indexes_all() and @index.has_all(topics) and @has_right_coverage()
+fn Planner.close_surplus(edit self, topic_ids: Set<TopicId>) -> List<Command<TopicId>> {
+  proved require @indexes_all() and @index.has_all(topic_ids) and @has_right_coverage()
   claim @session.follows(old @session, result) and @only_settles(old self) and @has_right_coverage()
-  claim every topic in topics { not @is_surplus(topic) }
+  claim every topic_id in topic_ids { not @is_surplus(topic_id) }
 
   var commands = List<Command<TopicId>>()
-  ordered = @index.widest_first(topics)
-  for at, topic in ordered {
+  ordered = @index.widest_first(topic_ids)
+  for at, topic_id in ordered {
     invariant @session.follows(old @session, commands) and @only_settles(old self)
     invariant @has_right_coverage()
     invariant every done in ordered[..at] { not @is_surplus(done) }
 
     proof coverage_knows_surplus(self)
-    if @coverage.surplus().has(topic) { commands.push(@close(topic)) }
+    if @coverage.surplus().has(topic_id) { commands.push(@close(topic_id)) }
   }
 
   commands
 }
 
-fn Planner.close(edit self, topic: TopicId) -> Command<TopicId> {
-  proved require @indexes_all() and @is_surplus(topic) and @has_right_coverage()
+fn Planner.close(edit self, topic_id: TopicId) -> Command<TopicId> {
+  proved require @indexes_all() and @is_surplus(topic_id) and @has_right_coverage()
   claim @session.follows(old @session, [result]) and @only_settles(old self)
-  claim not @is_surplus(topic) and @has_right_coverage()
+  claim not @is_surplus(topic_id) and @has_right_coverage()
 
-  command = @session.unsubscribe(topic)
-  @refresh(topic)
-  proof closing_only_settles(old self, self, topic)
-  proof refreshing_mends_coverage(old self, self, topic)
+  command = @session.unsubscribe(topic_id)
+  @refresh(topic_id)
+  proof closing_only_settles(old self, self, topic_id)
+  proof refreshing_mends_coverage(old self, self, topic_id)
   command
 }
 
-fn Planner.forget_unused(edit self, topics: Set<TopicId>) {
+fn Planner.forget_unused(edit self, topic_ids: Set<TopicId>) {
   proved require @indexes_all() and @has_right_coverage()
   claim @session.follows(old @session, []) and @only_settles(old self)
-  claim every topic in topics { not @is_left_over(topic) }
+  claim every topic_id in topic_ids { not @is_left_over(topic_id) }
   claim @only_forgets(old self) and @only_forgets_carriers(old self) and @has_right_coverage()
 
-  for topic in topics {
+  for topic_id in topic_ids {
     invariant @only_forgets(old self)
-    invariant every done in topics { _rest.has(done) or not @is_left_over(done) }
+    invariant every done in topic_ids { _rest.has(done) or not @is_left_over(done) }
     invariant @only_forgets_carriers(old self) and @has_right_coverage()
 
     spec before = self
-    if @audience.wants(topic) { continue }
-    if @session.is_refused(topic) { @session.forget_refusal(topic) }
-    proof refreshing_mends_coverage(before, self, topic)
-    if @session.is_closed(topic) and not @audience.needs(topic) { @remove(topic) }
+    if @audience.wants(topic_id) { continue }
+    if @session.is_refused(topic_id) { @session.forget_refusal(topic_id) }
+    proof refreshing_mends_coverage(before, self, topic_id)
+    if @session.is_closed(topic_id) and not @audience.needs(topic_id) { @remove(topic_id) }
   }
 
   proof forgetting_only_settles(old self, self)
 }
 
-fn Planner.remove(edit self, topic: TopicId) {
-  proved require @has_right_coverage() and @session.is_closed(topic) and not @audience.needs(topic)
+fn Planner.remove(edit self, topic_id: TopicId) {
+  proved require @has_right_coverage()
+    and @session.is_closed(topic_id)
+    and not @audience.needs(topic_id)
   claim @index.is_part_of(old @index) and @has_right_coverage()
   claim every other: TopicId {
-    @index.has(other) == (other != topic and (old @index).has(other))
-      and @carrier(other) == if other == topic { none } else { (old self).carrier(other) }
+    @index.has(other) == (other != topic_id and (old @index).has(other))
+      and @carrier(other) == if other == topic_id { none } else { (old self).carrier(other) }
   }
 
-  @index.remove(topic)
-  @coverage.remove(topic)
-  _ = @carriers.remove(topic)
-  proof coverage.removing_keeps_match(old @coverage, @coverage, old @index, @index, topic)
+  @index.remove(topic_id)
+  @coverage.remove(topic_id)
+  _ = @carriers.remove(topic_id)
+  proof coverage.removing_keeps_match(old @coverage, @coverage, old @index, @index, topic_id)
 }
 
-fn Planner.should_open(self, topic: TopicId) -> Bool {
+fn Planner.should_open(self, topic_id: TopicId) -> Bool {
   proved require @indexes_all() and @has_right_coverage()
-  claim result == @is_missing(topic)
+  claim result == @is_missing(topic_id)
 
-  proof coverage_knows_roles(self, topic)
-  @audience.wants(topic)
-    and @session.can_subscribe(topic)
-    and not @coverage.has(topic, :serving)
-    and not @coverage.has(topic, :opening)
+  proof coverage_knows_roles(self, topic_id)
+  @audience.wants(topic_id)
+    and @session.can_subscribe(topic_id)
+    and not @coverage.has(topic_id, :serving)
+    and not @coverage.has(topic_id, :opening)
 }
 
-fn Planner.should_stop_waiting(self, topic: TopicId, refused: TopicId) -> Bool {
+fn Planner.should_stop_waiting(self, topic_id: TopicId, refused: TopicId) -> Bool {
   proved require @indexes_all() and @has_right_coverage()
-  claim result == @is_stranded(topic, refused)
+  claim result == @is_stranded(topic_id, refused)
 
-  proof coverage_knows_roles(self, topic)
-  @audience.wants(topic)
-    and @session.can_subscribe(topic)
-    and @index.covers(refused, topic)
-    and not @coverage.has(topic, :serving)
-    and not (@coverage.find(topic, :opening) is some(opening)
+  proof coverage_knows_roles(self, topic_id)
+  @audience.wants(topic_id)
+    and @session.can_subscribe(topic_id)
+    and @index.covers(refused, topic_id)
+    and not @coverage.has(topic_id, :serving)
+    and not (@coverage.find(topic_id, :opening) is some(opening)
       and opening.intersection(@index.covered_by(refused))
         .any(wide => not @index.covers(wide, refused)))
 }
 
 // A topic under one that's refused only goes on waiting for a strictly narrower one. Otherwise two
 // that were refused and asked for in turn would keep it waiting for ever.
-pub spec fn Planner.can_fall_back_on(self, topic: TopicId, refused: TopicId) -> Bool {
-  @can_rely_on(topic)
-    and (@session.is_confirmed(topic)
-      or (@index.covers(refused, topic) and not @index.covers(topic, refused)))
+pub spec fn Planner.can_fall_back_on(self, topic_id: TopicId, refused: TopicId) -> Bool {
+  @can_rely_on(topic_id)
+    and (@session.is_confirmed(topic_id)
+      or (@index.covers(refused, topic_id) and not @index.covers(topic_id, refused)))
 }
 
 // A subscription that isn't wanted for its own sake is on its way out, and needs replacements.
-spec fn Planner.can_rely_on(self, topic: TopicId) -> Bool {
-  @audience.wants(topic) and (@session.is_confirmed(topic) or @session.is_opening(topic))
+spec fn Planner.can_rely_on(self, topic_id: TopicId) -> Bool {
+  @audience.wants(topic_id) and (@session.is_confirmed(topic_id) or @session.is_opening(topic_id))
 }
 
 // A subscription that's wanted isn't given up for one that isn't, or it would be opened again.
-spec fn Planner.can_replace(self, other: TopicId, topic: TopicId) -> Bool {
-  other != topic
+spec fn Planner.can_replace(self, other: TopicId, topic_id: TopicId) -> Bool {
+  other != topic_id
     and @session.is_confirmed(other)
-    and (@audience.wants(other) or not @audience.wants(topic))
+    and (@audience.wants(other) or not @audience.wants(topic_id))
 }
 
 // Whether the index has every topic that a listener needs or that the server knows of.
 pub spec fn Planner.indexes_all(self) -> Bool {
-  every topic: TopicId {
-    if @audience.needs(topic) or not @session.is_closed(topic) { @index.has(topic) }
+  every topic_id: TopicId {
+    if @audience.needs(topic_id) or not @session.is_closed(topic_id) { @index.has(topic_id) }
   }
 }
 
@@ -387,7 +394,7 @@ pub spec fn Planner.indexes_all(self) -> Bool {
 pub spec fn Planner.has_right_coverage(self) -> Bool {
   opaque
 
-  @coverage.matches(@index) and every topic: TopicId { @has_right_facts(topic) }
+  @coverage.matches(@index) and every topic_id: TopicId { @has_right_facts(topic_id) }
 }
 
 // The same, apart from these topics' facts.
@@ -395,11 +402,11 @@ pub spec fn Planner.has_right_coverage_except(self, changed: Set<TopicId>) -> Bo
   opaque
 
   @coverage.matches(@index)
-    and every topic: TopicId { changed.has(topic) or @has_right_facts(topic) }
+    and every topic_id: TopicId { changed.has(topic_id) or @has_right_facts(topic_id) }
 }
 
-spec fn Planner.has_right_facts(self, topic: TopicId) -> Bool {
-  @coverage.facts_of(topic) == @facts_of(topic)
+spec fn Planner.has_right_facts(self, topic_id: TopicId) -> Bool {
+  @coverage.facts_of(topic_id) == @facts_of(topic_id)
 }
 
 // Whether the coverage is right about the confirmed subscriptions, which no notice can change.
@@ -412,14 +419,16 @@ pub spec fn Planner.knows_confirmed(self) -> Bool {
   }
 }
 
-pub spec fn Planner.is_covered(self, topic: TopicId) -> Bool {
-  any wide: TopicId { @session.is_confirmed(wide) and @index.covers(wide, topic) }
+pub spec fn Planner.is_covered(self, topic_id: TopicId) -> Bool {
+  any wide: TopicId {
+    @session.is_confirmed(wide) and @index.covers(wide, topic_id)
+  }
 }
 
 // Whether it's covered by a confirmed subscription that's wanted for its own sake.
-pub spec fn Planner.is_served(self, topic: TopicId) -> Bool {
+pub spec fn Planner.is_served(self, topic_id: TopicId) -> Bool {
   any wide: TopicId {
-    @session.is_confirmed(wide) and @audience.wants(wide) and @index.covers(wide, topic)
+    @session.is_confirmed(wide) and @audience.wants(wide) and @index.covers(wide, topic_id)
   }
 }
 
@@ -430,34 +439,34 @@ pub spec fn Planner.shares(self, commands: [Command<TopicId>]) -> Bool {
   }
 }
 
-pub spec fn Planner.due_status(self, topic: TopicId) -> Status {
-  if @is_covered(topic) {
+pub spec fn Planner.due_status(self, topic_id: TopicId) -> Status {
+  if @is_covered(topic_id) {
     :live
-  } else if @session.seems_refused(topic) {
+  } else if @session.seems_refused(topic_id) {
     :refused
   } else {
     :waiting
   }
 }
 
-pub spec fn Planner.is_missing(self, topic: TopicId) -> Bool {
-  @audience.wants(topic)
-    and @session.can_subscribe(topic)
-    and not any wide: TopicId { @index.covers(wide, topic) and @can_rely_on(wide) }
+pub spec fn Planner.is_missing(self, topic_id: TopicId) -> Bool {
+  @audience.wants(topic_id)
+    and @session.can_subscribe(topic_id)
+    and not any wide: TopicId { @index.covers(wide, topic_id) and @can_rely_on(wide) }
 }
 
 // Whether a topic has to be asked for, given that these have just been refused.
-spec fn Planner.is_due(self, topic: TopicId, refused: Set<TopicId>) -> Bool {
-  @is_missing(topic) or any lost in refused { @is_stranded(topic, lost) }
+spec fn Planner.is_due(self, topic_id: TopicId, refused: Set<TopicId>) -> Bool {
+  @is_missing(topic_id) or any refused_id in refused { @is_stranded(topic_id, refused_id) }
 }
 
 // Whether a topic under a refused one has nothing to fall back on, and hasn't been asked for.
-pub spec fn Planner.is_stranded(self, topic: TopicId, refused: TopicId) -> Bool {
-  @audience.wants(topic)
-    and @session.can_subscribe(topic)
-    and @index.covers(refused, topic)
+pub spec fn Planner.is_stranded(self, topic_id: TopicId, refused: TopicId) -> Bool {
+  @audience.wants(topic_id)
+    and @session.can_subscribe(topic_id)
+    and @index.covers(refused, topic_id)
     and not any wide: TopicId {
-      @index.covers(wide, topic) and @can_fall_back_on(wide, refused)
+      @index.covers(wide, topic_id) and @can_fall_back_on(wide, refused)
     }
 }
 
@@ -465,57 +474,65 @@ pub spec fn Planner.is_stranded(self, topic: TopicId, refused: TopicId) -> Bool 
 pub spec fn Planner.strands_none(self, refused: TopicId, index: CoverIndex<Topic>) -> Bool {
   opaque
 
-  every topic: TopicId { not (Planner { ..self, index }).is_stranded(topic, refused) }
+  every topic_id: TopicId {
+    not (Planner { ..self, index }).is_stranded(topic_id, refused)
+  }
 }
 
 // A subscription is closed once each needed topic that it covers has a confirmed replacement.
-pub spec fn Planner.is_surplus(self, topic: TopicId) -> Bool {
-  @session.can_unsubscribe(topic) and every narrow: TopicId { not @depends_on(narrow, topic) }
+pub spec fn Planner.is_surplus(self, topic_id: TopicId) -> Bool {
+  @session.can_unsubscribe(topic_id) and every narrow: TopicId { not @depends_on(narrow, topic_id) }
 }
 
-pub spec fn Planner.depends_on(self, narrow: TopicId, topic: TopicId) -> Bool {
-  @audience.needs(narrow)
-    and @index.covers(topic, narrow)
-    and not any other: TopicId { @index.covers(other, narrow) and @can_replace(other, topic) }
+pub spec fn Planner.depends_on(self, narrow: TopicId, topic_id: TopicId) -> Bool {
+  @audience.needs(narrow) and @index.covers(topic_id, narrow) and not any other: TopicId {
+    @index.covers(other, narrow) and @can_replace(other, topic_id)
+  }
 }
 
 // Whether a refusal, or a place in the index, is being kept for a topic that concerns nobody.
-pub spec fn Planner.is_left_over(self, topic: TopicId) -> Bool {
-  (@session.is_refused(topic) and not @audience.wants(topic))
-    or (@index.has(topic) and @session.is_closed(topic) and not @audience.needs(topic))
+pub spec fn Planner.is_left_over(self, topic_id: TopicId) -> Bool {
+  (@session.is_refused(topic_id) and not @audience.wants(topic_id))
+    or (@index.has(topic_id) and @session.is_closed(topic_id) and not @audience.needs(topic_id))
 }
 
 // Whether none of these topics is left over, and no other has become so since `before`.
-spec fn Planner.has_cleared(self, topics: Set<TopicId>, before: Planner<Listener, Topic>) -> Bool {
-  every topic: TopicId {
-    if @is_left_over(topic) { before.is_left_over(topic) and not topics.has(topic) }
+spec fn Planner.has_cleared(
+  self,
+  topic_ids: Set<TopicId>,
+  before: Planner<Listener, Topic>,
+) -> Bool {
+  every topic_id: TopicId {
+    if @is_left_over(topic_id) {
+      before.is_left_over(topic_id) and not topic_ids.has(topic_id)
+    }
   }
 }
 
 pub spec fn Planner.is_up_to_date(self, listener: Listener) -> Bool {
-  if @audience.topic_of(listener) is some(topic) {
-    @audience.status(listener) == @due_status(topic)
+  if @audience.topic_id_of(listener) is some(topic_id) {
+    @audience.status(listener) == @due_status(topic_id)
   }
 }
 
 // Whether the planner is still sound, and nothing since `before` has changed whether a needed
 // topic is covered, a wanted one is refused or an unwanted one is being opened.
 pub spec fn Planner.keeps_statuses(self, before: Planner<Listener, Topic>) -> Bool {
-  @indexes_all() and @index.is_part_of(before.index) and every topic: TopicId {
-    (if @audience.needs(topic) { @is_covered(topic) == before.is_covered(topic) })
-      and if @audience.wants(topic) {
-        @session.is_refused(topic) == before.session.is_refused(topic)
+  @indexes_all() and @index.is_part_of(before.index) and every topic_id: TopicId {
+    (if @audience.needs(topic_id) { @is_covered(topic_id) == before.is_covered(topic_id) })
+      and if @audience.wants(topic_id) {
+        @session.is_refused(topic_id) == before.session.is_refused(topic_id)
       } else {
-        @session.is_opening(topic) == before.session.is_opening(topic)
+        @session.is_opening(topic_id) == before.session.is_opening(topic_id)
       }
   }
 }
 
 // Whether each wanted topic that was served `before` still is, and hasn't been asked for since.
 pub spec fn Planner.keeps_service(self, before: Planner<Listener, Topic>) -> Bool {
-  every topic: TopicId {
-    if @audience.wants(topic) and before.is_served(topic) {
-      @is_served(topic) and @session.is_opening(topic) == before.session.is_opening(topic)
+  every topic_id: TopicId {
+    if @audience.wants(topic_id) and before.is_served(topic_id) {
+      @is_served(topic_id) and @session.is_opening(topic_id) == before.session.is_opening(topic_id)
     }
   }
 }
@@ -524,16 +541,16 @@ pub spec fn Planner.keeps_service(self, before: Planner<Listener, Topic>) -> Boo
 pub spec fn Planner.is_settled(self) -> Bool {
   opaque
 
-  every topic: TopicId { not @is_missing(topic) and not @is_surplus(topic) }
+  every topic_id: TopicId { not @is_missing(topic_id) and not @is_surplus(topic_id) }
 }
 
-spec fn Planner.is_affected(self, topic: TopicId, changed: Set<TopicId>) -> Bool {
-  @index.has(topic) and any wide in changed { @index.covers(wide, topic) }
+spec fn Planner.is_affected(self, topic_id: TopicId, changed: Set<TopicId>) -> Bool {
+  @index.has(topic_id) and any wide in changed { @index.covers(wide, topic_id) }
 }
 
-spec fn Planner.covers_affected(self, topic: TopicId, changed: Set<TopicId>) -> Bool {
+spec fn Planner.covers_affected(self, topic_id: TopicId, changed: Set<TopicId>) -> Bool {
   any narrow: TopicId {
-    @index.covers(topic, narrow) and @is_affected(narrow, changed)
+    @index.covers(topic_id, narrow) and @is_affected(narrow, changed)
   }
 }
 
@@ -541,11 +558,11 @@ spec fn Planner.covers_affected(self, topic: TopicId, changed: Set<TopicId>) -> 
 pub spec fn Planner.is_settled_except(self, changed: Set<TopicId>) -> Bool {
   opaque
 
-  (every topic: TopicId {
-    if @is_missing(topic) { @is_affected(topic, changed) }
+  (every topic_id: TopicId {
+    if @is_missing(topic_id) { @is_affected(topic_id, changed) }
   })
-    and every topic: TopicId {
-      if @is_surplus(topic) { @covers_affected(topic, changed) }
+    and every topic_id: TopicId {
+      if @is_surplus(topic_id) { @covers_affected(topic_id, changed) }
     }
 }
 
@@ -553,19 +570,19 @@ pub spec fn Planner.is_settled_except(self, changed: Set<TopicId>) -> Bool {
 spec fn Planner.only_settles(self, before: Planner<Listener, Topic>) -> Bool {
   @keeps_statuses(before)
     and @keeps_service(before)
-    and (every topic: TopicId {
-      if @is_missing(topic) { before.is_missing(topic) }
+    and (every topic_id: TopicId {
+      if @is_missing(topic_id) { before.is_missing(topic_id) }
     })
-    and (every topic: TopicId {
+    and (every topic_id: TopicId {
       every refused: TopicId {
-        if @is_stranded(topic, refused) { before.is_stranded(topic, refused) }
+        if @is_stranded(topic_id, refused) { before.is_stranded(topic_id, refused) }
       }
     })
-    and (every topic: TopicId {
-      if @is_surplus(topic) { before.is_surplus(topic) }
+    and (every topic_id: TopicId {
+      if @is_surplus(topic_id) { before.is_surplus(topic_id) }
     })
-    and every topic: TopicId {
-      if @is_left_over(topic) { before.is_left_over(topic) }
+    and every topic_id: TopicId {
+      if @is_left_over(topic_id) { before.is_left_over(topic_id) }
     }
 }
 
@@ -575,11 +592,11 @@ spec fn Planner.only_forgets(self, before: Planner<Listener, Topic>) -> Bool {
     and @index.is_part_of(before.index)
     and @session.is_connected == before.session.is_connected
     and @session.next_id == before.session.next_id
-    and every topic: TopicId {
-      @session.phase(topic) == before.session.phase(topic)
-        or (@session.is_closed(topic)
-          and before.session.is_refused(topic)
-          and not @audience.wants(topic))
+    and every topic_id: TopicId {
+      @session.phase(topic_id) == before.session.phase(topic_id)
+        or (@session.is_closed(topic_id)
+          and before.session.is_refused(topic_id)
+          and not @audience.wants(topic_id))
     }
 }
 
@@ -593,10 +610,10 @@ pub spec fn Planner.differs_only_in(
 
   identical(@index, before.index)
     and @session.is_connected == before.session.is_connected
-    and every topic: TopicId {
-      changed.has(topic)
-        or (@session.phase(topic) == before.session.phase(topic)
-          and @audience.wants(topic) == before.audience.wants(topic)
-          and @audience.needs(topic) == before.audience.needs(topic))
+    and every topic_id: TopicId {
+      changed.has(topic_id)
+        or (@session.phase(topic_id) == before.session.phase(topic_id)
+          and @audience.wants(topic_id) == before.audience.wants(topic_id)
+          and @audience.needs(topic_id) == before.audience.needs(topic_id))
     }
 }

@@ -25,16 +25,16 @@ pub type Phase =
 pub type Session {
   pub readonly is_connected: Bool,
   phases: Map<TopicId, Phase>,
-  // The topic of each unanswered command, by its id.
-  topics_by_id: Map<Int, TopicId>,
+  // The topic of each unanswered command, by the command's id.
+  awaited: Map<Int, TopicId>,
   pub readonly next_id: Int,
 }
-  claim every id, topic in @topics_by_id {
-    @phases.get(topic) is some(:awaiting(request)) and request.id == id
+  claim every id, topic_id in @awaited {
+    @phases.get(topic_id) is some(:awaiting(request)) and request.id == id
   }
-  claim every topic, phase in @phases {
+  claim every topic_id, phase in @phases {
     if phase is :awaiting(request) {
-      @topics_by_id.get(request.id) == topic and request.id < @next_id
+      @awaited.get(request.id) == topic_id and request.id < @next_id
     }
   }
   claim every _, phase in @phases {
@@ -43,31 +43,31 @@ pub type Session {
   claim @is_connected or @phases.is_empty()
 
 pub fn Session.new() -> Session {
-  Session { is_connected: false, phases: Map(), topics_by_id: Map(), next_id: 1 }
+  Session { is_connected: false, phases: Map(), awaited: Map(), next_id: 1 }
 }
 
 // Forgets the last connection, with its subscriptions, refusals and unanswered commands.
 pub fn Session.reset(edit self, is_connected: Bool) {
   claim @is_connected == is_connected and @next_id == old @next_id
-  claim every topic: TopicId { @is_closed(topic) }
+  claim every topic_id: TopicId { @is_closed(topic_id) }
 
   @is_connected = is_connected
   @phases.clear()
-  @topics_by_id.clear()
+  @awaited.clear()
 }
 
-pub spec fn Session.phase(self, topic: TopicId) -> Phase? { @phases.get(topic) }
+pub spec fn Session.phase(self, topic_id: TopicId) -> Phase? { @phases.get(topic_id) }
 
 // Whether nothing differs but this topic's phase.
-pub spec fn Session.matches_except(self, before: Session, topic: TopicId) -> Bool {
+pub spec fn Session.matches_except(self, before: Session, topic_id: TopicId) -> Bool {
   @is_connected == before.is_connected
-    and every other: TopicId { other == topic or @phase(other) == before.phase(other) }
+    and every other: TopicId { other == topic_id or @phase(other) == before.phase(other) }
 }
 
 // Whether no command has been made since `before`.
 pub spec fn Session.only_answers(self, before: Session) -> Bool {
-  @next_id == before.next_id and every topic: TopicId {
-    @unanswered(topic) is none or @unanswered(topic) == before.unanswered(topic)
+  @next_id == before.next_id and every topic_id: TopicId {
+    @unanswered(topic_id) is none or @unanswered(topic_id) == before.unanswered(topic_id)
   }
 }
 
@@ -84,14 +84,14 @@ pub spec fn Session.follows(self, before: Session, commands: [Command<TopicId>])
           commands[j].topic != command.topic and commands[j].id < command.id
         }
     })
-    and (every topic: TopicId {
-      if before.unanswered(topic) is not none {
-        @phase(topic) == before.phase(topic)
-      } else if @unanswered(topic) is some(command) {
+    and (every topic_id: TopicId {
+      if before.unanswered(topic_id) is not none {
+        @phase(topic_id) == before.phase(topic_id)
+      } else if @unanswered(topic_id) is some(command) {
         commands.has(command)
       }
     })
-    and every topic: TopicId { may_become(before.phase(topic), @phase(topic)) }
+    and every topic_id: TopicId { may_become(before.phase(topic_id), @phase(topic_id)) }
 }
 
 // What can happen to a topic with no word from the server: a closed one is asked for, an open one
@@ -109,18 +109,18 @@ spec fn may_become(before: Phase?, after: Phase?) -> Bool {
   }
 }
 
-pub fn Session.is_closed(self, topic: TopicId) -> Bool { not @phases.has(topic) }
+pub fn Session.is_closed(self, topic_id: TopicId) -> Bool { not @phases.has(topic_id) }
 
 // A subscription stops counting as soon as an unsubscribe is made for it, since the server may act
 // on that long before it answers.
-pub fn Session.is_confirmed(self, topic: TopicId) -> Bool {
-  @phases.get(topic) is some(:open | :stuck)
+pub fn Session.is_confirmed(self, topic_id: TopicId) -> Bool {
+  @phases.get(topic_id) is some(:open | :stuck)
 }
 
 // A subscription goes on sending until its unsubscribe is accepted. So only the server or the
 // network can change this, and never a listener.
-pub fn Session.is_sending(self, topic: TopicId) -> Bool {
-  match @phases.get(topic) {
+pub fn Session.is_sending(self, topic_id: TopicId) -> Bool {
+  match @phases.get(topic_id) {
     some(:open | :stuck) => true
     some(:awaiting(request)) => request.action == :unsubscribe and not request.is_revoked
     some(:refused) | none => false
@@ -128,61 +128,68 @@ pub fn Session.is_sending(self, topic: TopicId) -> Bool {
 }
 
 // Whether a subscribe is unanswered, and still worth waiting for.
-pub fn Session.is_opening(self, topic: TopicId) -> Bool {
-  @phases.get(topic) is some(:awaiting(request))
+pub fn Session.is_opening(self, topic_id: TopicId) -> Bool {
+  @phases.get(topic_id) is some(:awaiting(request))
     and request.action == :subscribe
     and not request.is_revoked
     and not request.is_timed_out
 }
 
-pub fn Session.is_timed_out(self, topic: TopicId) -> Bool {
-  @phases.get(topic) is some(:awaiting(request)) and request.is_timed_out
+pub fn Session.is_timed_out(self, topic_id: TopicId) -> Bool {
+  @phases.get(topic_id) is some(:awaiting(request)) and request.is_timed_out
 }
 
-pub fn Session.is_refused(self, topic: TopicId) -> Bool { @phases.get(topic) is some(:refused) }
+pub fn Session.is_refused(self, topic_id: TopicId) -> Bool {
+  @phases.get(topic_id) is some(:refused)
+}
 
 // Listeners can't tell a timeout from a refusal.
-pub fn Session.seems_refused(self, topic: TopicId) -> Bool {
-  @is_refused(topic) or @is_timed_out(topic)
+pub fn Session.seems_refused(self, topic_id: TopicId) -> Bool {
+  @is_refused(topic_id) or @is_timed_out(topic_id)
 }
 
 // Whether the server refused to open this topic or to close it.
-pub fn Session.has_refusal(self, topic: TopicId) -> Bool {
-  @phases.get(topic) is some(:refused | :stuck)
+pub fn Session.has_refusal(self, topic_id: TopicId) -> Bool {
+  @phases.get(topic_id) is some(:refused | :stuck)
 }
 
-pub fn Session.can_subscribe(self, topic: TopicId) -> Bool { @is_connected and @is_closed(topic) }
-
-pub fn Session.can_unsubscribe(self, topic: TopicId) -> Bool { @phases.get(topic) is some(:open) }
-
-pub fn Session.unanswered(self, topic: TopicId) -> Command<TopicId>? {
-  :awaiting(request) = try @phases.get(topic) else return none
-  Command { id: request.id, action: request.action, topic }
+pub fn Session.can_subscribe(self, topic_id: TopicId) -> Bool {
+  @is_connected and @is_closed(topic_id)
 }
 
-pub fn Session.subscribe(edit self, topic: TopicId) -> Command<TopicId> {
-  require @can_subscribe(topic)
-
-  @ask(:subscribe, topic)
+pub fn Session.can_unsubscribe(self, topic_id: TopicId) -> Bool {
+  @phases.get(topic_id) is some(:open)
 }
 
-pub fn Session.unsubscribe(edit self, topic: TopicId) -> Command<TopicId> {
-  require @can_unsubscribe(topic)
-
-  @ask(:unsubscribe, topic)
+pub fn Session.unanswered(self, topic_id: TopicId) -> Command<TopicId>? {
+  :awaiting(request) = try @phases.get(topic_id) else return none
+  Command { id: request.id, action: request.action, topic: topic_id }
 }
 
-fn Session.ask(edit self, action: Action, topic: TopicId) -> Command<TopicId> {
-  proved require @is_connected and @unanswered(topic) is none
-  claim result == Command { id: old @next_id, action, topic } and @next_id == old @next_id + 1
-  claim @phase(topic) == :awaiting(Request { id: result.id, action })
-  claim @matches_except(old self, topic)
+pub fn Session.subscribe(edit self, topic_id: TopicId) -> Command<TopicId> {
+  require @can_subscribe(topic_id)
+
+  @ask(:subscribe, topic_id)
+}
+
+pub fn Session.unsubscribe(edit self, topic_id: TopicId) -> Command<TopicId> {
+  require @can_unsubscribe(topic_id)
+
+  @ask(:unsubscribe, topic_id)
+}
+
+fn Session.ask(edit self, action: Action, topic_id: TopicId) -> Command<TopicId> {
+  proved require @is_connected and @unanswered(topic_id) is none
+  claim result == Command { id: old @next_id, action, topic: topic_id }
+    and @next_id == old @next_id + 1
+  claim @phase(topic_id) == :awaiting(Request { id: result.id, action })
+  claim @matches_except(old self, topic_id)
 
   id = @next_id
   @next_id = id.checked_add(1) else out_of_ids()
-  @phases[topic] = :awaiting(Request { id, action })
-  @topics_by_id[id] = topic
-  Command { id, action, topic }
+  @phases[topic_id] = :awaiting(Request { id, action })
+  @awaited[id] = topic_id
+  Command { id, action, topic: topic_id }
 }
 
 pub fn out_of_ids() -> never { panic("every command id has been used") }
@@ -191,24 +198,24 @@ pub fn out_of_ids() -> never { panic("every command id has been used") }
 // unanswered.
 pub fn Session.answer(edit self, id: Int, answer: Answer) -> TopicId? {
   claim @next_id == old @next_id
-  claim if result is some(topic) {
-    (old self).phase(topic) is some(:awaiting(request))
+  claim if result is some(topic_id) {
+    (old self).phase(topic_id) is some(:awaiting(request))
       and request.id == id
-      and @phase(topic) == phase_after(request.action, answer, request.is_revoked)
-      and @matches_except(old self, topic)
+      and @phase(topic_id) == phase_after(request.action, answer, request.is_revoked)
+      and @matches_except(old self, topic_id)
   } else {
-    identical(self, old self) and every topic: TopicId { @unanswered(topic)?.id != id }
+    identical(self, old self) and every topic_id: TopicId { @unanswered(topic_id)?.id != id }
   }
 
-  topic = try @topics_by_id.swap_remove(id)
-  :awaiting(request) = @phases[topic] else panic("an unanswered command's topic awaits it")
+  topic_id = try @awaited.swap_remove(id)
+  :awaiting(request) = @phases[topic_id] else panic("an unanswered command's topic awaits it")
   if phase_after(request.action, answer, request.is_revoked) is some(phase) {
-    @phases[topic] = phase
+    @phases[topic_id] = phase
   } else {
-    @phases.swap_remove(topic)
+    @phases.swap_remove(topic_id)
   }
 
-  topic
+  topic_id
 }
 
 // No answer brings back a subscription that was revoked meanwhile.
@@ -223,31 +230,31 @@ table phase_after(action: Action, answer: Answer, is_revoked: Bool) -> Phase? {
 // or no subscribe with this id is unanswered. It stays unanswered, so it can't be made again yet.
 pub fn Session.time_out(edit self, id: Int) -> TopicId? {
   claim @next_id == old @next_id
-  claim if result is some(topic) {
-    (old self).phase(topic) is some(:awaiting(request))
+  claim if result is some(topic_id) {
+    (old self).phase(topic_id) is some(:awaiting(request))
       and request.id == id
       and request.action == :subscribe
       and not request.is_timed_out
-      and @phase(topic) == :awaiting(Request { ..request, is_timed_out: true })
-      and @matches_except(old self, topic)
+      and @phase(topic_id) == :awaiting(Request { ..request, is_timed_out: true })
+      and @matches_except(old self, topic_id)
   } else {
-    identical(self, old self) and every topic: TopicId {
-      if @unanswered(topic) is some(command) and command.id == id {
-        command.action == :unsubscribe or @is_timed_out(topic)
+    identical(self, old self) and every topic_id: TopicId {
+      if @unanswered(topic_id) is some(command) and command.id == id {
+        command.action == :unsubscribe or @is_timed_out(topic_id)
       }
     }
   }
 
-  topic = try @topics_by_id.get(id)
-  :awaiting(request) = @phases[topic] else panic("an unanswered command's topic awaits it")
+  topic_id = try @awaited.get(id)
+  :awaiting(request) = @phases[topic_id] else panic("an unanswered command's topic awaits it")
   if request.action == :unsubscribe or request.is_timed_out { return none }
-  @phases[topic] = :awaiting(Request { ..request, is_timed_out: true })
-  topic
+  @phases[topic_id] = :awaiting(Request { ..request, is_timed_out: true })
+  topic_id
 }
 
 // Records that the server has ended a subscription. A command that's unanswered stays so.
-pub fn Session.revoke(edit self, topic: TopicId) {
-  edit phase = @phases.get(topic) else return
+pub fn Session.revoke(edit self, topic_id: TopicId) {
+  edit phase = @phases.get(topic_id) else return
   phase = match phase {
     :awaiting(request) => :awaiting(Request { ..request, is_revoked: true })
     :open | :stuck | :refused => :refused
@@ -255,10 +262,10 @@ pub fn Session.revoke(edit self, topic: TopicId) {
 }
 
 // Lets the command that the server refused for this topic be made again.
-pub fn Session.forget_refusal(edit self, topic: TopicId) {
-  match @phases.get(topic) {
-    some(:refused) => @phases.swap_remove(topic)
-    some(:stuck) => @phases[topic] = :open
+pub fn Session.forget_refusal(edit self, topic_id: TopicId) {
+  match @phases.get(topic_id) {
+    some(:refused) => @phases.swap_remove(topic_id)
+    some(:stuck) => @phases[topic_id] = :open
     some(:awaiting(_) | :open) | none => {}
   }
 }

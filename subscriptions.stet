@@ -148,7 +148,7 @@ pub fn Subscriptions.refusals(self) -> List<Topic> {
   }
 
   proof planner.ids_stand_for_topics(@planner, @planner.index)
-  refused = @planner.index.topics().filter(topic => {
+  refused = @planner.index.topic_ids().filter(topic => {
     @planner.session.has_refusal(topic)
       or (@planner.session.is_timed_out(topic) and @planner.audience.wants(topic))
   })
@@ -205,7 +205,7 @@ pub fn Subscriptions.lost_messages(self, subscription: Topic) -> Update<Listener
   var topics = @planner.index.find_covered_by(subscription)
   topics.retain(topic => @planner.has_carrier(topic))
   prove every listener: Listener {
-    if @planner.audience.topic_of(listener) is some(topic) and @status(listener) == :live {
+    if @planner.audience.topic_id_of(listener) is some(topic) and @status(listener) == :live {
       @planner.has_carrier(topic)
     }
   }
@@ -229,7 +229,7 @@ pub fn Subscriptions.listen(
   claim @topic_of(listener) == topic and @keeps_topics(old self, apart_from: listener)
 
   topic_id = @planner.add(topic)
-  if @planner.audience.topic_of(listener) == topic_id { return Update {} }
+  if @planner.audience.topic_id_of(listener) == topic_id { return Update {} }
 
   spec added = @planner
   proof planner.adding_changes_nothing(old @planner, added)
@@ -479,7 +479,7 @@ fn Subscriptions.restart(edit self, is_connected: Bool) -> Update<Listener, Topi
   @planner.session.reset(is_connected)
   prove every topic: Topic { @planner.topic_phase(topic) is none }
   spec start = @planner
-  update = @planner.follow_up(Set.of(@planner.index.topics()))
+  update = @planner.follow_up(Set.of(@planner.index.topic_ids()))
   proof statuses_hold_by_topic(@planner)
   named = @named(update)
   proof follow_up_by_topic(old self, start, self, update, named)

@@ -88,7 +88,7 @@ test "a refusal is forgotten once nobody wants the topic" {
   _ = feeds.listen("ann", "a")
   _ = refuse(edit feeds, "a")
   _ = feeds.leave("ann")
-  expect feeds.planner.index.topics() == []
+  expect feeds.planner.index.topic_ids() == []
   expect said(feeds.listen("ann", "a")) == "+a ann:waiting"
 }
 
@@ -194,7 +194,7 @@ test "nothing is kept once every listener has left and the server has agreed" (s
     while feeds.unanswered(prefix.name) is not none { _ = accept(edit feeds, prefix.name) }
   }
 
-  expect feeds.planner.index.topics() == [] and feeds.planner.coverage == Coverage.new()
+  expect feeds.planner.index.topic_ids() == [] and feeds.planner.coverage == Coverage.new()
   expect feeds.planner.carriers == Roster<TopicId, TopicId>.new()
 }
 

@@ -20,14 +20,18 @@ pub proof fn ids_stand_for_topics<Listener: Key + Copy + Owned, Topic: Key + Cop
   }
 
   claim every listener: Listener {
-    planner.stands_for(whole, planner.audience.topic_of(listener), planner.listener_topic(listener))
+    planner.stands_for(
+      whole,
+      planner.audience.topic_id_of(listener),
+      planner.listener_topic(listener),
+    )
       and planner.stands_for(
         whole,
         planner.audience.feed(listener),
         planner.listener_feed(listener),
       )
   } by {
-    prove if planner.audience.topic_of(listener) is some(id) { planner.audience.needs(id) }
+    prove if planner.audience.topic_id_of(listener) is some(id) { planner.audience.needs(id) }
     prove if planner.audience.feed(listener) is some(id) { planner.audience.needs(id) }
   }
 

@@ -11,27 +11,27 @@ pub proof fn effects_are_local<Listener: Key + Copy + Owned, Topic: Key + Copy +
 ) {
   require before.indexes_all() and after.indexes_all() and before.is_settled_except(earlier)
   require after.differs_only_in(before, changed)
-  require every topic in earlier { changed.has(topic) }
+  require every topic_id in earlier { changed.has(topic_id) }
   claim after.is_settled_except(changed)
 
-  prove every topic: TopicId {
-    if before.is_affected(topic, earlier) { after.is_affected(topic, changed) }
+  prove every topic_id: TopicId {
+    if before.is_affected(topic_id, earlier) { after.is_affected(topic_id, changed) }
   }
 
-  prove every topic: TopicId {
-    if after.is_missing(topic) {
-      before.is_missing(topic) or after.is_affected(topic, changed)
+  prove every topic_id: TopicId {
+    if after.is_missing(topic_id) {
+      before.is_missing(topic_id) or after.is_affected(topic_id, changed)
     }
   } by {
-    newly_missing(before, after, changed, topic)
+    newly_missing(before, after, changed, topic_id)
   }
 
-  prove every topic: TopicId {
-    if after.is_surplus(topic) {
-      before.is_surplus(topic) or after.covers_affected(topic, changed)
+  prove every topic_id: TopicId {
+    if after.is_surplus(topic_id) {
+      before.is_surplus(topic_id) or after.covers_affected(topic_id, changed)
     }
   } by {
-    newly_surplus(before, after, changed, topic)
+    newly_surplus(before, after, changed, topic_id)
   }
 }
 
@@ -39,12 +39,14 @@ proof fn newly_missing<Listener: Key + Copy + Owned, Topic: Key + Copy + Owned>(
   before: Planner<Listener, Topic>,
   after: Planner<Listener, Topic>,
   changed: Set<TopicId>,
-  topic: TopicId,
+  topic_id: TopicId,
 ) {
-  require after.indexes_all() and after.differs_only_in(before, changed) and after.is_missing(topic)
-  claim before.is_missing(topic) or after.is_affected(topic, changed)
+  require after.indexes_all()
+    and after.differs_only_in(before, changed)
+    and after.is_missing(topic_id)
+  claim before.is_missing(topic_id) or after.is_affected(topic_id, changed)
 
-  prove after.index.has(topic) and after.index.covers(topic, topic)
+  prove after.index.has(topic_id) and after.index.covers(topic_id, topic_id)
   prove every wide: TopicId {
     changed.has(wide) or after.can_rely_on(wide) == before.can_rely_on(wide)
   }
@@ -54,14 +56,14 @@ proof fn newly_surplus<Listener: Key + Copy + Owned, Topic: Key + Copy + Owned>(
   before: Planner<Listener, Topic>,
   after: Planner<Listener, Topic>,
   changed: Set<TopicId>,
-  topic: TopicId,
+  topic_id: TopicId,
 ) {
   require before.indexes_all() and after.indexes_all()
-  require after.differs_only_in(before, changed) and after.is_surplus(topic)
-  claim before.is_surplus(topic) or after.covers_affected(topic, changed)
+  require after.differs_only_in(before, changed) and after.is_surplus(topic_id)
+  claim before.is_surplus(topic_id) or after.covers_affected(topic_id, changed)
 
-  prove after.index.has(topic) and after.index.covers(topic, topic)
-  prove if changed.has(topic) { after.is_affected(topic, changed) }
+  prove after.index.has(topic_id) and after.index.covers(topic_id, topic_id)
+  prove if changed.has(topic_id) { after.is_affected(topic_id, changed) }
   prove every narrow: TopicId {
     if before.audience.needs(narrow) and not after.is_affected(narrow, changed) {
       after.index.covers(narrow, narrow)
@@ -71,9 +73,9 @@ proof fn newly_surplus<Listener: Key + Copy + Owned, Topic: Key + Copy + Owned>(
   }
 
   prove every other: TopicId {
-    changed.has(topic)
+    changed.has(topic_id)
       or changed.has(other)
-      or after.can_replace(other, topic) == before.can_replace(other, topic)
+      or after.can_replace(other, topic_id) == before.can_replace(other, topic_id)
   }
 }
 
@@ -89,13 +91,13 @@ pub proof fn adding_changes_nothing<Listener: Key + Copy + Owned, Topic: Key + C
   claim after.indexes_all() and after.is_settled() and after.has_right_carriers()
   claim every listener: Listener { after.is_up_to_date(listener) }
 
-  prove every topic: TopicId {
-    if before.audience.needs(topic) { after.is_covered(topic) == before.is_covered(topic) }
+  prove every topic_id: TopicId {
+    if before.audience.needs(topic_id) { after.is_covered(topic_id) == before.is_covered(topic_id) }
   }
 
-  prove every topic: TopicId { not after.is_surplus(topic) } by {
+  prove every topic_id: TopicId { not after.is_surplus(topic_id) } by {
     prove every narrow: TopicId {
-      if before.depends_on(narrow, topic) { after.depends_on(narrow, topic) }
+      if before.depends_on(narrow, topic_id) { after.depends_on(narrow, topic_id) }
     }
   }
 }
@@ -108,17 +110,17 @@ proof fn surplus_covers_affected<Listener: Key + Copy + Owned, Topic: Key + Copy
   affected: Set<TopicId>,
 ) {
   require before.is_settled_except(changed) and identical(after.index, before.index)
-  require every topic: TopicId {
-    if after.is_surplus(topic) { before.is_surplus(topic) }
+  require every topic_id: TopicId {
+    if after.is_surplus(topic_id) { before.is_surplus(topic_id) }
   }
 
-  require every topic: TopicId {
-    if before.is_affected(topic, changed) { affected.has(topic) }
+  require every topic_id: TopicId {
+    if before.is_affected(topic_id, changed) { affected.has(topic_id) }
   }
 
-  claim every topic: TopicId {
-    if after.is_surplus(topic) {
-      any narrow in affected { after.index.covers(topic, narrow) }
+  claim every topic_id: TopicId {
+    if after.is_surplus(topic_id) {
+      any narrow in affected { after.index.covers(topic_id, narrow) }
     }
   }
 }

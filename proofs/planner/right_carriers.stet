@@ -9,15 +9,15 @@ proof fn updating_mends_carriers<Listener: Key + Copy + Owned, Topic: Key + Copy
 ) {
   require before.indexes_all() and before.has_right_carriers_except(changed)
   require identical(after.index, before.index) and identical(after.session, before.session)
-  require every topic: TopicId {
-    if after.audience.needs(topic) { before.audience.needs(topic) }
+  require every topic_id: TopicId {
+    if after.audience.needs(topic_id) { before.audience.needs(topic_id) }
   }
 
-  require every topic: TopicId {
-    if before.is_affected(topic, changed) {
-      after.has_updated_carrier(topic, before)
+  require every topic_id: TopicId {
+    if before.is_affected(topic_id, changed) {
+      after.has_updated_carrier(topic_id, before)
     } else {
-      after.carrier(topic) == before.carrier(topic)
+      after.carrier(topic_id) == before.carrier(topic_id)
     }
   }
 
@@ -31,8 +31,8 @@ proof fn settling_keeps_carriers<Listener: Key + Copy + Owned, Topic: Key + Copy
 ) {
   require before.has_right_carriers() and identical(after.audience, before.audience)
   require after.keeps_statuses(before) and after.only_forgets_carriers(before)
-  require every topic: TopicId {
-    after.session.is_sending(topic) == before.session.is_sending(topic)
+  require every topic_id: TopicId {
+    after.session.is_sending(topic_id) == before.session.is_sending(topic_id)
   }
 
   claim after.has_right_carriers() and after.keeps_carriers(before)
@@ -41,13 +41,13 @@ proof fn settling_keeps_carriers<Listener: Key + Copy + Owned, Topic: Key + Copy
 pub proof fn joining_keeps_carriers<Listener: Key + Copy + Owned, Topic: Key + Copy + Owned>(
   before: Planner<Listener, Topic>,
   after: Planner<Listener, Topic>,
-  topic: TopicId,
+  topic_id: TopicId,
 ) {
   require before.has_right_carriers() and identical(after.session, before.session)
-  require identical(after.index, before.index) and after.index.has(topic)
-  require after.has_updated_carrier(topic, before)
+  require identical(after.index, before.index) and after.index.has(topic_id)
+  require after.has_updated_carrier(topic_id, before)
   require every other: TopicId {
-    other == topic
+    other == topic_id
       or (after.carrier(other) == before.carrier(other)
         and if after.audience.needs(other) { before.audience.needs(other) })
   }

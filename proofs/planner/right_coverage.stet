@@ -11,19 +11,19 @@ pub proof fn coverage_knows_confirmed<Listener: Key + Copy + Owned, Topic: Key +
 
 proof fn coverage_knows_roles<Listener: Key + Copy + Owned, Topic: Key + Copy + Owned>(
   planner: Planner<Listener, Topic>,
-  topic: TopicId,
+  topic_id: TopicId,
 ) {
   require planner.has_right_coverage()
   claim every wide: TopicId {
-    planner.coverage.is_over(wide, topic, :serving)
-      == (planner.index.covers(wide, topic)
+    planner.coverage.is_over(wide, topic_id, :serving)
+      == (planner.index.covers(wide, topic_id)
         and planner.audience.wants(wide)
         and planner.session.is_confirmed(wide))
   }
 
   claim every wide: TopicId {
-    planner.coverage.is_over(wide, topic, :opening)
-      == (planner.index.covers(wide, topic)
+    planner.coverage.is_over(wide, topic_id, :opening)
+      == (planner.index.covers(wide, topic_id)
         and planner.audience.wants(wide)
         and planner.session.is_opening(wide))
   }
@@ -33,15 +33,15 @@ proof fn coverage_knows_surplus<Listener: Key + Copy + Owned, Topic: Key + Copy 
   planner: Planner<Listener, Topic>,
 ) {
   require planner.has_right_coverage()
-  claim every topic: TopicId {
-    planner.coverage.surplus().has(topic) == planner.is_surplus(topic)
+  claim every topic_id: TopicId {
+    planner.coverage.surplus().has(topic_id) == planner.is_surplus(topic_id)
   } by {
-    coverage.surplus_is_not_held(planner.coverage, planner.index, topic)
-    if planner.session.can_unsubscribe(topic) {
+    coverage.surplus_is_not_held(planner.coverage, planner.index, topic_id)
+    if planner.session.can_unsubscribe(topic_id) {
       prove every narrow: TopicId {
-        planner.coverage.holds_open(narrow, topic) == planner.depends_on(narrow, topic)
+        planner.coverage.holds_open(narrow, topic_id) == planner.depends_on(narrow, topic_id)
       } by {
-        coverage_knows_holds(planner, narrow, topic)
+        coverage_knows_holds(planner, narrow, topic_id)
       }
     }
   }
@@ -50,10 +50,10 @@ proof fn coverage_knows_surplus<Listener: Key + Copy + Owned, Topic: Key + Copy 
 proof fn coverage_knows_holds<Listener: Key + Copy + Owned, Topic: Key + Copy + Owned>(
   planner: Planner<Listener, Topic>,
   narrow: TopicId,
-  topic: TopicId,
+  topic_id: TopicId,
 ) {
-  require planner.has_right_coverage() and planner.session.is_confirmed(topic)
-  claim planner.coverage.holds_open(narrow, topic) == planner.depends_on(narrow, topic)
+  require planner.has_right_coverage() and planner.session.is_confirmed(topic_id)
+  claim planner.coverage.holds_open(narrow, topic_id) == planner.depends_on(narrow, topic_id)
 
   coverage_knows_confirmed(planner)
   coverage_knows_roles(planner, narrow)
@@ -75,13 +75,13 @@ pub proof fn coverage_is_local<Listener: Key + Copy + Owned, Topic: Key + Copy +
 proof fn refreshing_mends_coverage<Listener: Key + Copy + Owned, Topic: Key + Copy + Owned>(
   before: Planner<Listener, Topic>,
   after: Planner<Listener, Topic>,
-  topic: TopicId,
+  topic_id: TopicId,
 ) {
   require before.has_right_coverage() and identical(after.audience, before.audience)
-  require after.session.matches_except(before.session, topic)
-  require after.coverage.matches(after.index) and after.has_right_facts(topic)
+  require after.session.matches_except(before.session, topic_id)
+  require after.coverage.matches(after.index) and after.has_right_facts(topic_id)
   require every other: TopicId {
-    other == topic or after.coverage.facts_of(other) == before.coverage.facts_of(other)
+    other == topic_id or after.coverage.facts_of(other) == before.coverage.facts_of(other)
   }
 
   claim after.has_right_coverage()

@@ -6,18 +6,18 @@ part of planner
 proof fn closing_only_settles<Listener: Key + Copy + Owned, Topic: Key + Copy + Owned>(
   before: Planner<Listener, Topic>,
   after: Planner<Listener, Topic>,
-  topic: TopicId,
+  topic_id: TopicId,
 ) {
   require identical(after.audience, before.audience) and identical(after.index, before.index)
-  require before.indexes_all() and before.is_surplus(topic)
-  require after.session.matches_except(before.session, topic)
-  require after.session.unanswered(topic)?.action == :unsubscribe
+  require before.indexes_all() and before.is_surplus(topic_id)
+  require after.session.matches_except(before.session, topic_id)
+  require after.session.unanswered(topic_id)?.action == :unsubscribe
   claim after.only_settles(before)
 
   prove every narrow: TopicId {
-    if before.audience.needs(narrow) and before.index.covers(topic, narrow) {
+    if before.audience.needs(narrow) and before.index.covers(topic_id, narrow) {
       any other: TopicId {
-        before.index.covers(other, narrow) and before.can_replace(other, topic)
+        before.index.covers(other, narrow) and before.can_replace(other, topic_id)
       }
     }
   }
@@ -25,7 +25,7 @@ proof fn closing_only_settles<Listener: Key + Copy + Owned, Topic: Key + Copy + 
   prove every narrow: TopicId {
     if before.audience.needs(narrow) and before.is_served(narrow) { after.is_served(narrow) }
   } by {
-    prove not before.depends_on(narrow, topic)
+    prove not before.depends_on(narrow, topic_id)
   }
 
   prove after.keeps_statuses(before) and after.keeps_service(before)
@@ -59,7 +59,7 @@ proof fn forgetting_strands_none<Listener: Key + Copy + Owned, Topic: Key + Copy
   refused: TopicId,
 ) {
   require identical(after.audience, before.audience) and after.only_forgets(before)
-  require every topic: TopicId { not before.is_stranded(topic, refused) }
+  require every topic_id: TopicId { not before.is_stranded(topic_id, refused) }
   claim after.strands_none(refused, before.index)
 }
 
@@ -85,7 +85,7 @@ pub proof fn settling_shares_subscriptions<Listener: Key + Copy + Owned, Topic: 
   require after.keeps_statuses(before) and after.keeps_service(before)
   claim after.shares(commands)
 
-  prove every topic: TopicId {
-    if after.is_served(topic) { before.is_served(topic) }
+  prove every topic_id: TopicId {
+    if after.is_served(topic_id) { before.is_served(topic_id) }
   }
 }

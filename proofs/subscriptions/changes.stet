@@ -49,7 +49,7 @@ proof fn ready_to_follow_up<Listener: Key + Copy + Owned, Topic: Key + Copy + Ow
   claim start.is_settled_except(changed) and start.has_right_coverage_except(changed)
   claim start.has_right_carriers_except(changed)
   claim every listener: Listener {
-    if start.audience.topic_of(listener) is some(topic) and not start.is_up_to_date(listener) {
+    if start.audience.topic_id_of(listener) is some(topic) and not start.is_up_to_date(listener) {
       start.index.covers(id, topic)
     }
   }
@@ -177,8 +177,8 @@ proof fn listeners_compare_alike<Listener: Key + Copy + Owned, Topic: Key + Copy
   require before.planner.index.is_part_of(whole) and after.planner.index.is_part_of(whole)
 
   claim every listener: Listener {
-    after.keeps_topic(before, listener) == (now.topic_of(listener) == was.topic_of(listener))
-      and (after.topic_of(listener) is none) == (now.topic_of(listener) is none)
+    after.keeps_topic(before, listener) == (now.topic_id_of(listener) == was.topic_id_of(listener))
+      and (after.topic_of(listener) is none) == (now.topic_id_of(listener) is none)
       and (after.feed(listener) == before.feed(listener))
         == (now.feed(listener) == was.feed(listener))
       and (after.feed(listener) is none) == (now.feed(listener) is none)

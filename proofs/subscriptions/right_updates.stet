@@ -202,7 +202,7 @@ proof fn loss_is_reported<Listener: Key + Copy + Owned, Topic: Key + Copy + Owne
   }
 
   require every listener: Listener {
-    if plan.audience.topic_of(listener) is some(topic)
+    if plan.audience.topic_id_of(listener) is some(topic)
         and plan.is_live_under(listener, topic, subscription) {
       notices.has(Notice { listener, topic, news: :missed })
     }
