@@ -29,10 +29,10 @@ pub type CoverIndex<Topic: Key + Copy + Owned> {
 pub spec fn CoverIndex.agrees_with_test(self) -> Bool {
   opaque
 
-  every wide: TopicId {
-    every narrow: TopicId {
-      if @catalog.name(wide) is some(a) and @catalog.name(narrow) is some(b) {
-        @covers(wide, narrow) == is_covering(@test, a, b)
+  every wide_id: TopicId {
+    every narrow_id: TopicId {
+      if @catalog.name(wide_id) is some(wide) and @catalog.name(narrow_id) is some(narrow) {
+        @covers(wide_id, narrow_id) == is_covering(@test, wide, narrow)
       }
     }
   }
@@ -105,14 +105,14 @@ internal fn CoverIndex.covering(self, topic_id: TopicId) -> read Set<TopicId> {
 }
 
 // Whether a topic in use covers one that needn't be.
-pub spec fn CoverIndex.covers_message(self, wide: TopicId, about: Topic) -> Bool {
-  @catalog.name(wide) is some(topic) and is_covering(@test, topic, about)
+pub spec fn CoverIndex.covers_message(self, wide_id: TopicId, about: Topic) -> Bool {
+  @catalog.name(wide_id) is some(topic) and is_covering(@test, topic, about)
 }
 
 // The topics in use that cover any topic at all. They're only tested if that one isn't in use.
 pub fn CoverIndex.find_covering(self, topic: Topic) -> List<TopicId> {
-  claim every wide: TopicId { result.has(wide) == @covers_message(wide, topic) }
-  claim result.all_distinct(wide => wide)
+  claim every wide_id: TopicId { result.has(wide_id) == @covers_message(wide_id, topic) }
+  claim result.all_distinct(wide_id => wide_id)
   claim if @catalog.id_of(topic) is not none { covers never called }
 
   if @catalog.id_of(topic) is some(topic_id) { return @covering(topic_id).keys() }
@@ -127,18 +127,22 @@ internal fn CoverIndex.find_covering_among(
   topic: Topic,
 ) -> List<TopicId> {
   proved require @has_all(topic_ids)
-  claim every wide: TopicId {
-    result.has(wide) == (topic_ids.has(wide) and @covers_message(wide, topic))
+  claim every wide_id: TopicId {
+    result.has(wide_id) == (topic_ids.has(wide_id) and @covers_message(wide_id, topic))
   }
 
-  claim result.all_distinct(wide => wide)
+  claim result.all_distinct(wide_id => wide_id)
   claim if @catalog.id_of(topic) is not none { covers never called }
 
   if @catalog.id_of(topic) is some(topic_id) {
     return @covering(topic_id).intersection(topic_ids).keys()
   }
 
-  topic_ids.filter_map(wide => if covers(@test, @catalog.topic(wide), topic) { wide } else { none })
+  topic_ids.filter_map(wide_id => if covers(@test, @catalog.topic(wide_id), topic) {
+    wide_id
+  } else {
+    none
+  })
 }
 
 // The topics that this one covers, including itself.
@@ -151,9 +155,9 @@ internal fn CoverIndex.covered_by(self, topic_id: TopicId) -> read Set<TopicId> 
 
 // The topics in use that any topic at all covers. They're only tested if that one isn't in use.
 pub fn CoverIndex.find_covered_by(self, topic: Topic) -> Set<TopicId> {
-  claim every narrow: TopicId {
-    result.has(narrow)
-      == (@catalog.name(narrow) is some(other) and is_covering(@test, topic, other))
+  claim every narrow_id: TopicId {
+    result.has(narrow_id)
+      == (@catalog.name(narrow_id) is some(narrow) and is_covering(@test, topic, narrow))
   }
 
   if @catalog.id_of(topic) is some(topic_id) { return @covered_by(topic_id) }
@@ -206,7 +210,10 @@ internal fn CoverIndex.covered_by_any(self, topic_ids: Set<TopicId>) -> Set<Topi
 // Puts a topic in use, unless it is already, and returns its id.
 pub fn CoverIndex.add(edit self, topic: Topic) -> TopicId {
   claim @catalog.id_of(topic) == result and (old self).is_part_of(self)
-  claim every other: TopicId { @has(other) == (other == result or (old self).has(other)) }
+  claim every other_id: TopicId {
+    @has(other_id) == (other_id == result or (old self).has(other_id))
+  }
+
   claim if (old self).has(result) { identical(self, old self) }
 
   if @catalog.id_of(topic) is some(topic_id) { return topic_id }

@@ -36,8 +36,8 @@ fn Subscriptions.name_recipients(
   }
 
   claim every named in result {
-    @id_of(named.topic) is some(topic)
-      and recipients.has(Recipient { listener: named.listener, topic })
+    @id_of(named.topic) is some(topic_id)
+      and recipients.has(Recipient { listener: named.listener, topic: topic_id })
   }
 
   claim every recipient in recipients {

@@ -49,9 +49,9 @@ internal spec fn Subscriptions.is_served(self, topic: Topic) -> Bool {
   @planner.is_topic_served(topic)
 }
 
-spec fn Subscriptions.is_covered_without(self, topic: Topic, lost: Topic) -> Bool {
+spec fn Subscriptions.is_covered_without(self, topic: Topic, revoked: Topic) -> Bool {
   any wide: Topic {
-    wide != lost and @is_confirmed(wide) and @covers(wide, topic)
+    wide != revoked and @is_confirmed(wide) and @covers(wide, topic)
   }
 }
 
@@ -169,10 +169,10 @@ spec fn Subscriptions.interrupts_nobody(self, before: Subscriptions<Listener, To
 spec fn Subscriptions.spares_others(
   self,
   before: Subscriptions<Listener, Topic>,
-  lost: Topic,
+  revoked: Topic,
 ) -> Bool {
   every listener: Listener {
-    if before.feed(listener) is some(topic) and before.is_covered_without(topic, lost) {
+    if before.feed(listener) is some(topic) and before.is_covered_without(topic, revoked) {
       if before.status(listener) == :live {
         @status(listener) == :live
       } else {

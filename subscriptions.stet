@@ -43,7 +43,7 @@ pub type Subscriptions<Listener: Key + Copy + Owned, Topic: Key + Copy + Owned> 
       }
   }
   // A refusal is forgotten with its topic's last listener, and a closed topic once nobody needs it.
-  claim every topic: TopicId { not @planner.is_left_over(topic) }
+  claim every topic_id: TopicId { not @planner.is_left_over(topic_id) }
   claim every topic: Topic {
     if @standing(topic) == :refused { @is_wanted(topic) }
   }
@@ -148,9 +148,9 @@ pub fn Subscriptions.refusals(self) -> List<Topic> {
   }
 
   proof planner.ids_stand_for_topics(@planner, @planner.index)
-  refused = @planner.index.topic_ids().filter(topic => {
-    @planner.session.has_refusal(topic)
-      or (@planner.session.is_timed_out(topic) and @planner.audience.wants(topic))
+  refused = @planner.index.topic_ids().filter(topic_id => {
+    @planner.session.has_refusal(topic_id)
+      or (@planner.session.is_timed_out(topic_id) and @planner.audience.wants(topic_id))
   })
 
   proof catalog.parts_agree(@planner.index.catalog, @planner.index.catalog)
@@ -181,9 +181,9 @@ pub fn Subscriptions.recipients(
   }
 
   proof feeds_are_carried(self, about)
-  var carrier: TopicId? = none
-  if through is some(subscription) { carrier = @id_of(subscription) else return [] }
-  @name_recipients(@planner.recipients(about, carrier))
+  var carrier_id: TopicId? = none
+  if through is some(subscription) { carrier_id = @id_of(subscription) else return [] }
+  @name_recipients(@planner.recipients(about, carrier_id))
 }
 
 // Reports that a subscription has dropped messages. Each live listener whose topic it covers is
@@ -202,15 +202,15 @@ pub fn Subscriptions.lost_messages(self, subscription: Topic) -> Update<Listener
   }
 
   // Only a topic that has a carrier has live listeners, so those that wait cost nothing.
-  var topics = @planner.index.find_covered_by(subscription)
-  topics.retain(topic => @planner.has_carrier(topic))
+  var topic_ids = @planner.index.find_covered_by(subscription)
+  topic_ids.retain(topic_id => @planner.has_carrier(topic_id))
   prove every listener: Listener {
-    if @planner.audience.topic_id_of(listener) is some(topic) and @status(listener) == :live {
-      @planner.has_carrier(topic)
+    if @planner.audience.topic_id_of(listener) is some(topic_id) and @status(listener) == :live {
+      @planner.has_carrier(topic_id)
     }
   }
 
-  update = Update { notices: @planner.audience.tell_of_loss(topics) }
+  update = Update { notices: @planner.audience.tell_of_loss(topic_ids) }
   named = @named(update)
   proof loss_is_reported(self, subscription, update.notices, named.notices)
   named
@@ -354,21 +354,21 @@ pub fn Subscriptions.answered(edit self, id: Int, answer: Answer) -> Update<List
     }
   }
 
-  topic = @planner.session.answer(id, answer) else return Update {}
-  spec asked = @planner.index.catalog.topic(topic)
-  proof one_phase_changes(old self, @planner, topic, asked)
-  proof cover_is_kept(old self, @planner, asked)
-  prove standing_in(@planner.topic_phase(asked)) == after_answer((old self).standing(asked), answer)
-  prove (old self).unanswered(asked)?.id == id
-  changed = Set.of([topic])
-  proof ready_to_follow_up(old self, @planner, topic, changed)
+  topic_id = @planner.session.answer(id, answer) else return Update {}
+  spec topic = @planner.index.catalog.topic(topic_id)
+  proof one_phase_changes(old self, @planner, topic_id, topic)
+  proof cover_is_kept(old self, @planner, topic)
+  prove standing_in(@planner.topic_phase(topic)) == after_answer((old self).standing(topic), answer)
+  prove (old self).unanswered(topic)?.id == id
+  changed = Set.of([topic_id])
+  proof ready_to_follow_up(old self, @planner, topic_id, changed)
   spec start = @planner
   update = @planner.follow_up(changed)
   proof statuses_hold_by_topic(@planner)
   named = @named(update)
   proof follow_up_by_topic(old self, start, self, update, named)
-  proof waits_have_narrowed(self, start, topic, asked)
-  proof confirming_makes_live(start, self, asked)
+  proof waits_have_narrowed(self, start, topic_id, topic)
+  proof confirming_makes_live(start, self, topic)
   named
 }
 
@@ -391,19 +391,19 @@ pub fn Subscriptions.timed_out(edit self, id: Int) -> Update<Listener, Topic> {
   claim (any topic: Topic { (old self).can_time_out(topic, id) })
     or (result.commands.is_empty() and result.notices.is_empty() and identical(self, old self))
 
-  topic = @planner.session.time_out(id) else return Update {}
-  spec asked = @planner.index.catalog.topic(topic)
-  proof one_phase_changes(old self, @planner, topic, asked)
-  proof cover_is_kept(old self, @planner, asked)
-  changed = Set.of([topic])
-  proof ready_to_follow_up(old self, @planner, topic, changed)
+  topic_id = @planner.session.time_out(id) else return Update {}
+  spec topic = @planner.index.catalog.topic(topic_id)
+  proof one_phase_changes(old self, @planner, topic_id, topic)
+  proof cover_is_kept(old self, @planner, topic)
+  changed = Set.of([topic_id])
+  proof ready_to_follow_up(old self, @planner, topic_id, changed)
   proof planner.same_senders_keep_carriers(old @planner, @planner)
   spec start = @planner
   update = @planner.follow_up(changed)
   proof statuses_hold_by_topic(@planner)
   named = @named(update)
   proof follow_up_by_topic(old self, start, self, update, named)
-  proof waits_have_narrowed(self, start, topic, asked)
+  proof waits_have_narrowed(self, start, topic_id, topic)
   named
 }
 
@@ -412,7 +412,7 @@ pub fn Subscriptions.timed_out(edit self, id: Int) -> Update<Listener, Topic> {
 pub fn Subscriptions.revoked(edit self, topic: Topic) -> Update<Listener, Topic> {
   claim never panics except [out_of_ids]
   claim @is_reported_by(result, old self)
-  claim not @is_confirmed(topic) and @spares_others(old self, lost: topic)
+  claim not @is_confirmed(topic) and @spares_others(old self, revoked: topic)
   claim if (old self).is_confirmed(topic) { @has_narrowed_waits(topic) }
   claim every other: Topic {
     was = (old self).standing(other)

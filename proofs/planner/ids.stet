@@ -11,12 +11,13 @@ pub proof fn ids_stand_for_topics<Listener: Key + Copy + Owned, Topic: Key + Cop
   require planner.indexes_all() and planner.index.is_part_of(whole)
   claim identical(planner.index.test, whole.test)
   claim every topic: Topic {
-    id = whole.catalog.key(topic)
-    planner.index.catalog.id_of(topic) == (if planner.index.has(id) { id } else { none })
-      and planner.topic_phase(topic) == planner.session.phase(id)
-      and planner.is_topic_wanted(topic) == planner.audience.wants(id)
-      and planner.is_topic_needed(topic) == planner.audience.needs(id)
-      and if planner.index.has(id) { whole.catalog.name(id) == topic }
+    topic_id = whole.catalog.key(topic)
+    planner.index.catalog.id_of(topic)
+        == (if planner.index.has(topic_id) { topic_id } else { none })
+      and planner.topic_phase(topic) == planner.session.phase(topic_id)
+      and planner.is_topic_wanted(topic) == planner.audience.wants(topic_id)
+      and planner.is_topic_needed(topic) == planner.audience.needs(topic_id)
+      and if planner.index.has(topic_id) { whole.catalog.name(topic_id) == topic }
   }
 
   claim every listener: Listener {
@@ -31,15 +32,18 @@ pub proof fn ids_stand_for_topics<Listener: Key + Copy + Owned, Topic: Key + Cop
         planner.listener_feed(listener),
       )
   } by {
-    prove if planner.audience.topic_id_of(listener) is some(id) { planner.audience.needs(id) }
-    prove if planner.audience.feed(listener) is some(id) { planner.audience.needs(id) }
+    prove if planner.audience.topic_id_of(listener) is some(topic_id) {
+      planner.audience.needs(topic_id)
+    }
+
+    prove if planner.audience.feed(listener) is some(topic_id) { planner.audience.needs(topic_id) }
   }
 
   claim every topic: Topic {
-    id = whole.catalog.key(topic)
-    if planner.index.has(id) {
-      planner.is_topic_covered(topic) == planner.is_covered(id)
-        and planner.is_topic_served(topic) == planner.is_served(id)
+    topic_id = whole.catalog.key(topic)
+    if planner.index.has(topic_id) {
+      planner.is_topic_covered(topic) == planner.is_covered(topic_id)
+        and planner.is_topic_served(topic) == planner.is_served(topic_id)
     }
   } by {
     covering_is_alike(planner, whole, topic)
@@ -54,13 +58,13 @@ pub proof fn ids_stand_for_topics<Listener: Key + Copy + Owned, Topic: Key + Cop
 pub spec fn Planner.stands_for(
   self,
   whole: CoverIndex<Topic>,
-  id: TopicId?,
+  topic_id: TopicId?,
   topic: Topic?,
 ) -> Bool {
   if topic is some(known) {
-    id == whole.catalog.key(known) and @index.has(whole.catalog.key(known))
+    topic_id == whole.catalog.key(known) and @index.has(whole.catalog.key(known))
   } else {
-    id is none
+    topic_id is none
   }
 }
 
@@ -70,21 +74,21 @@ pub proof fn links_stand_for_covering<Listener: Key + Copy + Owned, Topic: Key +
   whole: CoverIndex<Topic>,
   topic: Topic,
 ) {
-  spec id = whole.catalog.key(topic)
+  spec topic_id = whole.catalog.key(topic)
 
-  require planner.index.is_part_of(whole) and planner.index.has(id)
+  require planner.index.is_part_of(whole) and planner.index.has(topic_id)
 
   claim every wide: Topic {
     if planner.index.has(whole.catalog.key(wide)) {
-      planner.topic_covers(wide, topic) == planner.index.covers(whole.catalog.key(wide), id)
+      planner.topic_covers(wide, topic) == planner.index.covers(whole.catalog.key(wide), topic_id)
     }
   }
 
-  claim every wide: TopicId {
-    if planner.index.covers(wide, id) {
-      whole.catalog.name(wide) is some(name)
-        and whole.catalog.key(name) == wide
-        and planner.topic_covers(name, topic)
+  claim every wide_id: TopicId {
+    if planner.index.covers(wide_id, topic_id) {
+      whole.catalog.name(wide_id) is some(wide)
+        and whole.catalog.key(wide) == wide_id
+        and planner.topic_covers(wide, topic)
     }
   }
 
@@ -96,12 +100,12 @@ proof fn covering_is_alike<Listener: Key + Copy + Owned, Topic: Key + Copy + Own
   whole: CoverIndex<Topic>,
   topic: Topic,
 ) {
-  spec id = whole.catalog.key(topic)
+  spec topic_id = whole.catalog.key(topic)
 
-  require planner.indexes_all() and planner.index.is_part_of(whole) and planner.index.has(id)
+  require planner.indexes_all() and planner.index.is_part_of(whole) and planner.index.has(topic_id)
 
-  claim planner.is_topic_covered(topic) == planner.is_covered(id)
-  claim planner.is_topic_served(topic) == planner.is_served(id)
+  claim planner.is_topic_covered(topic) == planner.is_covered(topic_id)
+  claim planner.is_topic_served(topic) == planner.is_served(topic_id)
 
   prove every wide: Topic {
     planner.topic_phase(wide) == planner.session.phase(whole.catalog.key(wide))

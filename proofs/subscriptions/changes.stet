@@ -7,14 +7,15 @@ part of subscriptions
 proof fn one_phase_changes<Listener: Key + Copy + Owned, Topic: Key + Copy + Owned>(
   before: Subscriptions<Listener, Topic>,
   start: Planner<Listener, Topic>,
-  id: TopicId,
+  topic_id: TopicId,
   topic: Topic,
 ) {
   require identical(start, Planner { ..before.planner, session: start.session })
     and start.indexes_all()
-  require start.session.matches_except(before.planner.session, id) and before.id_of(topic) == id
-  claim start.topic_phase(topic) == start.session.phase(id)
-  claim before.planner.topic_phase(topic) == before.planner.session.phase(id)
+  require start.session.matches_except(before.planner.session, topic_id)
+    and before.id_of(topic) == topic_id
+  claim start.topic_phase(topic) == start.session.phase(topic_id)
+  claim before.planner.topic_phase(topic) == before.planner.session.phase(topic_id)
   claim every other: Topic {
     start.is_topic_wanted(other) == before.is_wanted(other)
       and if other != topic {
@@ -27,10 +28,10 @@ proof fn one_phase_changes<Listener: Key + Copy + Owned, Topic: Key + Copy + Own
 
   planner.ids_stand_for_topics(before.planner, start.index)
   planner.ids_stand_for_topics(start, start.index)
-  prove every other: Topic { other == topic or start.index.catalog.key(other) != id }
+  prove every other: Topic { other == topic or start.index.catalog.key(other) != topic_id }
   prove every other: TopicId {
-    if other != id and before.planner.session.unanswered(other) is some(command) {
-      before.planner.session.unanswered(id)?.id != command.id
+    if other != topic_id and before.planner.session.unanswered(other) is some(command) {
+      before.planner.session.unanswered(topic_id)?.id != command.id
     }
   }
 }
@@ -39,26 +40,27 @@ proof fn one_phase_changes<Listener: Key + Copy + Owned, Topic: Key + Copy + Own
 proof fn ready_to_follow_up<Listener: Key + Copy + Owned, Topic: Key + Copy + Owned>(
   before: Subscriptions<Listener, Topic>,
   start: Planner<Listener, Topic>,
-  id: TopicId,
+  topic_id: TopicId,
   changed: Set<TopicId>,
 ) {
   require identical(start, Planner { ..before.planner, session: start.session })
-  require start.session.matches_except(before.planner.session, id) and start.index.has(id)
-  require every other: TopicId { changed.has(other) == (other == id) }
+  require start.session.matches_except(before.planner.session, topic_id)
+    and start.index.has(topic_id)
+  require every other: TopicId { changed.has(other) == (other == topic_id) }
   claim start.indexes_all() and start.audience.is_unanimous()
   claim start.is_settled_except(changed) and start.has_right_coverage_except(changed)
   claim start.has_right_carriers_except(changed)
   claim every listener: Listener {
-    if start.audience.topic_id_of(listener) is some(topic) and not start.is_up_to_date(listener) {
-      start.index.covers(id, topic)
+    if start.audience.topic_id_of(listener) is some(narrow) and not start.is_up_to_date(listener) {
+      start.index.covers(topic_id, narrow)
     }
   }
 
   planner.effects_are_local(before.planner, start, changed, changed)
   planner.coverage_is_local(before.planner, start, changed)
-  prove every topic: TopicId {
-    if not start.index.covers(id, topic) {
-      start.due_status(topic) == before.planner.due_status(topic)
+  prove every narrow: TopicId {
+    if not start.index.covers(topic_id, narrow) {
+      start.due_status(narrow) == before.planner.due_status(narrow)
     }
   }
 }
@@ -208,7 +210,7 @@ proof fn statuses_hold_by_topic<Listener: Key + Copy + Owned, Topic: Key + Copy 
   plan: Planner<Listener, Topic>,
 ) {
   require plan.indexes_all() and every listener: Listener { plan.is_up_to_date(listener) }
-  require every topic: TopicId { not plan.is_left_over(topic) }
+  require every topic_id: TopicId { not plan.is_left_over(topic_id) }
   require plan.has_right_carriers()
   claim every topic: Topic {
     if plan.topic_phase(topic) == :refused { plan.is_topic_wanted(topic) }

@@ -46,20 +46,20 @@ internal proof fn nothing_is_surplus<Listener: Key + Copy + Owned, Topic: Key + 
   claim any narrow: Topic { feeds.depends_on(narrow, topic) }
 
   spec index = feeds.planner.index
-  spec id = index.catalog.key(topic)
+  spec topic_id = index.catalog.key(topic)
   planner.ids_stand_for_topics(feeds.planner, index)
-  prove any narrow: TopicId { feeds.planner.depends_on(narrow, id) } by {
-    prove not feeds.planner.is_surplus(id)
+  prove any narrow_id: TopicId { feeds.planner.depends_on(narrow_id, topic_id) } by {
+    prove not feeds.planner.is_surplus(topic_id)
   }
 
-  prove every narrow: TopicId {
-    if feeds.planner.depends_on(narrow, id) {
-      index.catalog.name(narrow) is some(name) and feeds.depends_on(name, topic)
+  prove every narrow_id: TopicId {
+    if feeds.planner.depends_on(narrow_id, topic_id) {
+      index.catalog.name(narrow_id) is some(narrow) and feeds.depends_on(narrow, topic)
     }
   } by {
     catalog.parts_agree(index.catalog, index.catalog)
-    if index.catalog.name(narrow) is some(name) {
-      planner.links_stand_for_covering(feeds.planner, index, name)
+    if index.catalog.name(narrow_id) is some(narrow) {
+      planner.links_stand_for_covering(feeds.planner, index, narrow)
     }
   }
 }

@@ -6,24 +6,26 @@ part of subscriptions
 proof fn waits_have_narrowed<Listener: Key + Copy + Owned, Topic: Key + Copy + Owned>(
   feeds: Subscriptions<Listener, Topic>,
   start: Planner<Listener, Topic>,
-  id: TopicId,
+  refused_id: TopicId,
   refused: Topic,
 ) {
   spec whole = start.index
 
-  require feeds.planner.index.is_part_of(whole) and whole.catalog.id_of(refused) == id
+  require feeds.planner.index.is_part_of(whole) and whole.catalog.id_of(refused) == refused_id
   require feeds.is_connected()
-  require if start.session.seems_refused(id) { feeds.planner.strands_none(id, whole) }
+  require if start.session.seems_refused(refused_id) {
+    feeds.planner.strands_none(refused_id, whole)
+  }
 
-  claim if start.session.seems_refused(id) { feeds.has_narrowed_waits(refused) }
+  claim if start.session.seems_refused(refused_id) { feeds.has_narrowed_waits(refused) }
 
-  if start.session.seems_refused(id) {
+  if start.session.seems_refused(refused_id) {
     prove every own: Topic {
       if feeds.needs_fallback(own, refused) {
         any middle: Topic { feeds.is_fallback(middle, own, refused) }
       }
     } by {
-      falls_back(feeds, whole, id, refused, own)
+      falls_back(feeds, whole, refused_id, refused, own)
     }
 
     prove every listener: Listener {
@@ -39,31 +41,31 @@ proof fn waits_have_narrowed<Listener: Key + Copy + Owned, Topic: Key + Copy + O
 proof fn falls_back<Listener: Key + Copy + Owned, Topic: Key + Copy + Owned>(
   feeds: Subscriptions<Listener, Topic>,
   whole: CoverIndex<Topic>,
-  lost: TopicId,
+  refused_id: TopicId,
   refused: Topic,
   own: Topic,
 ) {
-  require feeds.planner.index.is_part_of(whole) and whole.catalog.id_of(refused) == lost
-  require feeds.is_connected() and feeds.planner.strands_none(lost, whole)
+  require feeds.planner.index.is_part_of(whole) and whole.catalog.id_of(refused) == refused_id
+  require feeds.is_connected() and feeds.planner.strands_none(refused_id, whole)
   require feeds.needs_fallback(own, refused)
   claim any middle: Topic { feeds.is_fallback(middle, own, refused) }
 
   spec plan = Planner { ..feeds.planner, index: whole }
-  spec narrow = whole.catalog.key(own)
+  spec own_id = whole.catalog.key(own)
   planner.ids_stand_for_topics(feeds.planner, whole)
-  prove whole.catalog.key(refused) == lost and whole.has(lost) and whole.has(narrow)
+  prove whole.catalog.key(refused) == refused_id and whole.has(refused_id) and whole.has(own_id)
   planner.links_stand_for_covering(plan, whole, own)
-  prove whole.covers(lost, narrow) and not plan.is_stranded(narrow, lost)
-  prove every wide: TopicId {
-    if whole.covers(wide, narrow) { not plan.session.is_confirmed(wide) }
+  prove whole.covers(refused_id, own_id) and not plan.is_stranded(own_id, refused_id)
+  prove every wide_id: TopicId {
+    if whole.covers(wide_id, own_id) { not plan.session.is_confirmed(wide_id) }
   }
 
-  prove every wide: TopicId {
-    if whole.covers(wide, narrow) and plan.can_fall_back_on(wide, lost) {
-      whole.catalog.name(wide) is some(middle) and feeds.is_fallback(middle, own, refused)
+  prove every wide_id: TopicId {
+    if whole.covers(wide_id, own_id) and plan.can_fall_back_on(wide_id, refused_id) {
+      whole.catalog.name(wide_id) is some(middle) and feeds.is_fallback(middle, own, refused)
     }
   } by {
-    if whole.catalog.name(wide) is some(middle) {
+    if whole.catalog.name(wide_id) is some(middle) {
       planner.links_stand_for_covering(plan, whole, middle)
       planner.links_stand_for_covering(plan, whole, refused)
     }

@@ -33,8 +33,8 @@ proof fn commands_are_reported<Listener: Key + Copy + Owned, Topic: Key + Copy +
       before.unanswered(topic) == command or named.has(command)
     }
   } by {
-    spec id = whole.catalog.key(topic)
-    if after.planner.session.unanswered(id) is some(sent) and commands.find(sent) is some(i) {
+    spec topic_id = whole.catalog.key(topic)
+    if after.planner.session.unanswered(topic_id) is some(sent) and commands.find(sent) is some(i) {
       prove named[i].topic == topic by {
         prove whole.catalog.name(whole.catalog.key(named[i].topic)) == named[i].topic
       }
@@ -163,27 +163,27 @@ proof fn feeds_are_carried<Listener: Key + Copy + Owned, Topic: Key + Copy + Own
   claim every listener: Listener {
     every topic: Topic {
       feeds.is_for(listener, topic, about)
-        == (feeds.id_of(topic) is some(id)
-          and feeds.planner.audience.feed(listener) == id
-          and index.covers_message(id, about)
-          and feeds.planner.has_carrier(id))
+        == (feeds.id_of(topic) is some(topic_id)
+          and feeds.planner.audience.feed(listener) == topic_id
+          and index.covers_message(topic_id, about)
+          and feeds.planner.has_carrier(topic_id))
     }
   }
 
   claim every topic: Topic {
-    if feeds.id_of(topic) is some(id) {
-      index.catalog.name(id) == topic
-        and feeds.planner.carrier(id)
+    if feeds.id_of(topic) is some(topic_id) {
+      index.catalog.name(topic_id) == topic
+        and feeds.planner.carrier(topic_id)
           == if feeds.carrier(topic) is some(wide) { feeds.id_of(wide) } else { none }
-        and (feeds.carrier(topic) is none) == (feeds.planner.carrier(id) is none)
+        and (feeds.carrier(topic) is none) == (feeds.planner.carrier(topic_id) is none)
     }
   }
 
   planner.ids_stand_for_topics(feeds.planner, index)
   planner.carriers_stand_for_topics(feeds.planner, index)
-  prove every topic: TopicId {
-    if feeds.planner.audience.needs(topic) {
-      feeds.planner.has_carrier(topic) == feeds.planner.is_covered(topic)
+  prove every topic_id: TopicId {
+    if feeds.planner.audience.needs(topic_id) {
+      feeds.planner.has_carrier(topic_id) == feeds.planner.is_covered(topic_id)
     }
   }
 }
@@ -202,9 +202,9 @@ proof fn loss_is_reported<Listener: Key + Copy + Owned, Topic: Key + Copy + Owne
   }
 
   require every listener: Listener {
-    if plan.audience.topic_id_of(listener) is some(topic)
-        and plan.is_live_under(listener, topic, subscription) {
-      notices.has(Notice { listener, topic, news: :missed })
+    if plan.audience.topic_id_of(listener) is some(topic_id)
+        and plan.is_live_under(listener, topic_id, subscription) {
+      notices.has(Notice { listener, topic: topic_id, news: :missed })
     }
   }
 
