@@ -35,29 +35,30 @@ pub type Audience<Listener: Key + Copy + Owned> {
   told: Map<Listener, Told>,
   // For a listener that has changed its topic and is waiting, the topic that it was last live on.
   // That feed is kept open meanwhile, since the two topics may overlap.
-  handovers: Roster<Listener, TopicId>,
+  old_feeds: Roster<Listener, TopicId>,
 }
   claim every listener: Listener {
     @told.has(listener) == (@interests.group_of(listener) is not none)
   }
   claim every _, told in @told { told.has_been_live or told.status != :live }
   claim every listener: Listener {
-    if @handovers.group_of(listener) is not none { @told.get(listener)?.status == :waiting }
+    if @old_feeds.group_of(listener) is not none { @told.get(listener)?.status == :waiting }
   }
 
 pub fn Audience.new() -> Audience<Listener> {
-  Audience { interests: Roster.new(), told: Map(), handovers: Roster.new() }
+  Audience { interests: Roster.new(), told: Map(), old_feeds: Roster.new() }
 }
 
 pub fn Audience.topic_id_of(self, listener: Listener) -> TopicId? { @interests.group_of(listener) }
 
 pub fn Audience.status(self, listener: Listener) -> Status? { @told.get(listener)?.status }
 
-pub fn Audience.wants(self, topic_id: TopicId) -> Bool { @interests.has_group(topic_id) }
+// Whether some listener has this topic.
+pub fn Audience.is_wanted(self, topic_id: TopicId) -> Bool { @interests.has_group(topic_id) }
 
-// Whether a subscription that covers this topic is of use to anybody.
-pub fn Audience.needs(self, topic_id: TopicId) -> Bool {
-  @wants(topic_id) or @handovers.has_group(topic_id)
+// Whether some listener has this topic, or keeps it as an old feed.
+pub fn Audience.is_needed(self, topic_id: TopicId) -> Bool {
+  @is_wanted(topic_id) or @old_feeds.has_group(topic_id)
 }
 
 // The listeners that have one of these topics, or keep it as an old feed. Those that have one have
@@ -78,7 +79,7 @@ internal fn Audience.recipients(self, topic_ids: [TopicId]) -> List<Recipient<Li
     invariant @lists_all_fed_by(found, topic_ids[..at])
     invariant found.all_distinct(recipient => recipient.listener)
 
-    listeners = @interests.members_of(topic_id) + @handovers.members_of(topic_id)
+    listeners = @interests.members_of(topic_id) + @old_feeds.members_of(topic_id)
     found.append(listeners.map(listener => Recipient { listener, topic: topic_id }))
   }
 
@@ -145,18 +146,18 @@ pub fn Audience.join(
   claim @old_feed(listener) == if status == :waiting { (old self).feed(listener) } else { none }
   claim @matches_except(old self, listener) and @notes_changes(old self, old changed, changed)
   claim every other: TopicId {
-    if @needs(other) { other == topic_id or (old self).needs(other) }
+    if @is_needed(other) { other == topic_id or (old self).is_needed(other) }
   }
 
   previous = @topic_id_of(listener)
   was_live = @status(listener) == :live
-  if status != :waiting { @end_handover(listener, edit changed) }
-  if not @wants(topic_id) { changed.add(topic_id) }
+  if status != :waiting { @drop_old_feed(listener, edit changed) }
+  if not @is_wanted(topic_id) { changed.add(topic_id) }
   @interests.put(listener, topic_id)
   @told[listener] = Told { status, has_been_live: status == :live }
   if previous is some(left) {
-    if was_live and status == :waiting { @handovers.put(listener, left) }
-    if not @wants(left) { changed.add(left) }
+    if was_live and status == :waiting { @old_feeds.put(listener, left) }
+    if not @is_wanted(left) { changed.add(left) }
   }
 
   Notice { listener, topic: topic_id, news: news_of(:waiting, status, has_been_live: false) }
@@ -166,12 +167,12 @@ pub fn Audience.leave(edit self, listener: Listener, edit changed: Set<TopicId>)
   claim @topic_id_of(listener) is none and @matches_except(old self, listener)
   claim @notes_changes(old self, old changed, changed)
   claim every topic_id: TopicId {
-    if @needs(topic_id) { (old self).needs(topic_id) }
+    if @is_needed(topic_id) { (old self).is_needed(topic_id) }
   }
 
-  @end_handover(listener, edit changed)
+  @drop_old_feed(listener, edit changed)
   @told.swap_remove(listener)
-  if @interests.remove(listener) is some(topic_id) and not @wants(topic_id) {
+  if @interests.remove(listener) is some(topic_id) and not @is_wanted(topic_id) {
     changed.add(topic_id)
   }
 }
@@ -207,7 +208,7 @@ internal fn Audience.tell(
     before = @told[listener]
     if before.status == status { continue }
 
-    @end_handover(listener, edit changed)
+    @drop_old_feed(listener, edit changed)
     @told[listener] = Told { status, has_been_live: before.has_been_live or status == :live }
     news = news_of(before.status, status, before.has_been_live)
     notices.push(Notice { listener, topic: topic_id, news })
@@ -216,8 +217,8 @@ internal fn Audience.tell(
   notices
 }
 
-fn Audience.end_handover(edit self, listener: Listener, edit changed: Set<TopicId>) {
-  if @handovers.remove(listener) is some(topic_id) and not @needs(topic_id) {
+fn Audience.drop_old_feed(edit self, listener: Listener, edit changed: Set<TopicId>) {
+  if @old_feeds.remove(listener) is some(topic_id) and not @is_needed(topic_id) {
     changed.add(topic_id)
   }
 }
@@ -233,7 +234,7 @@ table news_of(before: Status, after: Status, has_been_live: Bool) -> News {
 pub spec fn Audience.told_of(self, listener: Listener) -> Told? { @told.get(listener) }
 
 pub spec fn Audience.old_feed(self, listener: Listener) -> TopicId? {
-  @handovers.group_of(listener)
+  @old_feeds.group_of(listener)
 }
 
 // The topic that a listener is live on, or else the one that's kept open while it waits.
@@ -309,7 +310,7 @@ pub spec fn Audience.follows(
         and notice.news == news_of(told.status, notice.news.status, told.has_been_live)
     })
     and every topic_id: TopicId {
-      if @needs(topic_id) { before.needs(topic_id) }
+      if @is_needed(topic_id) { before.is_needed(topic_id) }
     }
 }
 
@@ -333,11 +334,11 @@ pub spec fn Audience.notes_changes(
 
   every topic_id: TopicId {
     if changed.has(topic_id) {
-      earlier.has(topic_id) or before.needs(topic_id) or @needs(topic_id)
+      earlier.has(topic_id) or before.is_needed(topic_id) or @is_needed(topic_id)
     } else {
       not earlier.has(topic_id)
-        and @wants(topic_id) == before.wants(topic_id)
-        and @needs(topic_id) == before.needs(topic_id)
+        and @is_wanted(topic_id) == before.is_wanted(topic_id)
+        and @is_needed(topic_id) == before.is_needed(topic_id)
     }
   }
 }

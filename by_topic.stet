@@ -12,13 +12,13 @@ pub spec fn Planner.topic_phase(self, topic: Topic) -> Phase? {
 pub spec fn Planner.is_topic_wanted(self, topic: Topic) -> Bool {
   opaque
 
-  @index.catalog.id_of(topic) is some(topic_id) and @audience.wants(topic_id)
+  @index.catalog.id_of(topic) is some(topic_id) and @audience.is_wanted(topic_id)
 }
 
 pub spec fn Planner.is_topic_needed(self, topic: Topic) -> Bool {
   opaque
 
-  @index.catalog.id_of(topic) is some(topic_id) and @audience.needs(topic_id)
+  @index.catalog.id_of(topic) is some(topic_id) and @audience.is_needed(topic_id)
 }
 
 pub spec fn Planner.topic_carrier(self, topic: Topic) -> Topic? {

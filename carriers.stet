@@ -110,7 +110,10 @@ pub spec fn Planner.has_right_carriers_except(self, changed: Set<TopicId>) -> Bo
 pub spec fn Planner.has_right_carrier(self, topic_id: TopicId) -> Bool {
   (if @carrier(topic_id) is some(wide) {
     @index.has(topic_id) and @index.covers(wide, topic_id) and @session.is_sending(wide)
-  }) and if @audience.needs(topic_id) { (@carrier(topic_id) is not none) == @is_covered(topic_id) }
+  })
+    and if @audience.is_needed(topic_id) {
+      (@carrier(topic_id) is not none) == @is_covered(topic_id)
+    }
 }
 
 // Whether the same subscriptions are sending, and each topic that's still needed has the same
@@ -122,7 +125,7 @@ pub spec fn Planner.keeps_carriers(self, before: Planner<Listener, Topic>) -> Bo
     @session.is_sending(topic_id) == before.session.is_sending(topic_id)
   })
     and every topic_id: TopicId {
-      if @audience.needs(topic_id) and before.audience.needs(topic_id) {
+      if @audience.is_needed(topic_id) and before.audience.is_needed(topic_id) {
         @carrier(topic_id) == before.carrier(topic_id)
       }
     }

@@ -27,7 +27,7 @@ pub fn Catalog.id_of(self, topic: Topic) -> TopicId? { try @ids.get(topic) }
 internal fn Catalog.topic(self, topic_id: TopicId) -> read Topic {
   proved require @has(topic_id)
 
-  @topics[Int(topic_id)] else panic("an topic_id that's in use has a topic")
+  @topics[Int(topic_id)] else panic("an id that's in use has a topic")
 }
 
 internal fn Catalog.topics_of(self, topic_ids: [TopicId]) -> List<Topic> {

@@ -5,12 +5,12 @@ part of subscriptions
 // Returns none for a topic that isn't in use.
 fn Subscriptions.id_of(self, topic: Topic) -> TopicId? { @planner.index.catalog.id_of(topic) }
 
-fn Subscriptions.named(self, update: Update<Listener, TopicId>) -> Update<Listener, Topic> {
+fn Subscriptions.with_topics(self, update: Update<Listener, TopicId>) -> Update<Listener, Topic> {
   proved require every command in update.commands { @planner.index.has(command.topic) }
   proved require every notice in update.notices { @planner.index.has(notice.topic) }
-  claim @names_commands(result.commands, update.commands)
+  claim @are_same_commands(result.commands, update.commands)
     and result.commands.size == update.commands.size
-  claim @names_notices(result.notices, update.notices)
+  claim @are_same_notices(result.notices, update.notices)
     and result.notices.size == update.notices.size
 
   catalog = @planner.index.catalog
@@ -24,7 +24,7 @@ fn Subscriptions.named(self, update: Update<Listener, TopicId>) -> Update<Listen
   }
 }
 
-fn Subscriptions.name_recipients(
+fn Subscriptions.recipients_with_topics(
   self,
   recipients: [Recipient<Listener, TopicId>],
 ) -> List<Recipient<Listener, Topic>> {
@@ -35,9 +35,9 @@ fn Subscriptions.name_recipients(
     result.all_distinct(found => found.listener)
   }
 
-  claim every named in result {
-    @id_of(named.topic) is some(topic_id)
-      and recipients.has(Recipient { listener: named.listener, topic: topic_id })
+  claim every found in result {
+    @id_of(found.topic) is some(topic_id)
+      and recipients.has(Recipient { listener: found.listener, topic: topic_id })
   }
 
   claim every recipient in recipients {
@@ -51,30 +51,30 @@ fn Subscriptions.name_recipients(
 }
 
 // Whether these are the same commands, with each id's topic in its place.
-spec fn Subscriptions.names_commands(
+spec fn Subscriptions.are_same_commands(
   self,
-  named: [Command<Topic>],
+  by_topic: [Command<Topic>],
   commands: [Command<TopicId>],
 ) -> Bool {
   opaque
 
-  named.size == commands.size and every i, command in commands {
-    named[i].id == command.id
-      and named[i].action == command.action
-      and @planner.index.catalog.name(command.topic) == named[i].topic
+  by_topic.size == commands.size and every i, command in commands {
+    by_topic[i].id == command.id
+      and by_topic[i].action == command.action
+      and @planner.index.catalog.name(command.topic) == by_topic[i].topic
   }
 }
 
-spec fn Subscriptions.names_notices(
+spec fn Subscriptions.are_same_notices(
   self,
-  named: [Notice<Listener, Topic>],
+  by_topic: [Notice<Listener, Topic>],
   notices: [Notice<Listener, TopicId>],
 ) -> Bool {
   opaque
 
-  named.size == notices.size and every i, notice in notices {
-    named[i].listener == notice.listener
-      and named[i].news == notice.news
-      and @planner.index.catalog.name(notice.topic) == named[i].topic
+  by_topic.size == notices.size and every i, notice in notices {
+    by_topic[i].listener == notice.listener
+      and by_topic[i].news == notice.news
+      and @planner.index.catalog.name(notice.topic) == by_topic[i].topic
   }
 }

@@ -69,9 +69,9 @@ fn Planner.facts_of(self, topic_id: TopicId) -> Facts {
     role: role_of(
       @session.is_confirmed(topic_id),
       @session.is_opening(topic_id),
-      @audience.wants(topic_id),
+      @audience.is_wanted(topic_id),
     ),
-    is_needed: @audience.needs(topic_id),
+    is_needed: @audience.is_needed(topic_id),
     can_close: @session.can_unsubscribe(topic_id),
   }
 }
@@ -114,7 +114,7 @@ internal fn Planner.follow_up(edit self, topic_ids: Set<TopicId>) -> Update<List
     if (old @session).seems_refused(topic_id) { @strands_none(topic_id, old @index) }
   }
 
-  claim @shares(result.commands)
+  claim @shares_subscriptions(result.commands)
 
   @refresh_all(topic_ids)
   proof coverage_knows_confirmed(self)
@@ -258,7 +258,9 @@ fn Planner.open_missing(
 }
 
 fn Planner.open(edit self, topic_id: TopicId) -> Command<TopicId> {
-  proved require @indexes_all() and @audience.wants(topic_id) and @session.can_subscribe(topic_id)
+  proved require @indexes_all()
+    and @audience.is_wanted(topic_id)
+    and @session.can_subscribe(topic_id)
   proved require not @is_served(topic_id) and @has_right_coverage()
   claim @session.follows(old @session, [result]) and @only_settles(old self)
   claim @session.is_opening(topic_id) and @has_right_coverage()
@@ -313,10 +315,10 @@ fn Planner.forget_unused(edit self, topic_ids: Set<TopicId>) {
     invariant @only_forgets_carriers(old self) and @has_right_coverage()
 
     spec before = self
-    if @audience.wants(topic_id) { continue }
+    if @audience.is_wanted(topic_id) { continue }
     if @session.is_refused(topic_id) { @session.forget_refusal(topic_id) }
     proof refreshing_mends_coverage(before, self, topic_id)
-    if @session.is_closed(topic_id) and not @audience.needs(topic_id) { @remove(topic_id) }
+    if @session.is_closed(topic_id) and not @audience.is_needed(topic_id) { @remove(topic_id) }
   }
 
   proof forgetting_only_settles(old self, self)
@@ -325,7 +327,7 @@ fn Planner.forget_unused(edit self, topic_ids: Set<TopicId>) {
 fn Planner.remove(edit self, topic_id: TopicId) {
   proved require @has_right_coverage()
     and @session.is_closed(topic_id)
-    and not @audience.needs(topic_id)
+    and not @audience.is_needed(topic_id)
   claim @index.is_part_of(old @index) and @has_right_coverage()
   claim every other: TopicId {
     @index.has(other) == (other != topic_id and (old @index).has(other))
@@ -343,7 +345,7 @@ fn Planner.should_open(self, topic_id: TopicId) -> Bool {
   claim result == @is_missing(topic_id)
 
   proof coverage_knows_roles(self, topic_id)
-  @audience.wants(topic_id)
+  @audience.is_wanted(topic_id)
     and @session.can_subscribe(topic_id)
     and not @coverage.has(topic_id, :serving)
     and not @coverage.has(topic_id, :opening)
@@ -354,7 +356,7 @@ fn Planner.should_stop_waiting(self, topic_id: TopicId, refused: TopicId) -> Boo
   claim result == @is_stranded(topic_id, refused)
 
   proof coverage_knows_roles(self, topic_id)
-  @audience.wants(topic_id)
+  @audience.is_wanted(topic_id)
     and @session.can_subscribe(topic_id)
     and @index.covers(refused, topic_id)
     and not @coverage.has(topic_id, :serving)
@@ -373,20 +375,21 @@ pub spec fn Planner.can_fall_back_on(self, topic_id: TopicId, refused: TopicId) 
 
 // A subscription that isn't wanted for its own sake is on its way out, and needs replacements.
 spec fn Planner.can_rely_on(self, topic_id: TopicId) -> Bool {
-  @audience.wants(topic_id) and (@session.is_confirmed(topic_id) or @session.is_opening(topic_id))
+  @audience.is_wanted(topic_id)
+    and (@session.is_confirmed(topic_id) or @session.is_opening(topic_id))
 }
 
 // A subscription that's wanted isn't given up for one that isn't, or it would be opened again.
 spec fn Planner.can_replace(self, other: TopicId, topic_id: TopicId) -> Bool {
   other != topic_id
     and @session.is_confirmed(other)
-    and (@audience.wants(other) or not @audience.wants(topic_id))
+    and (@audience.is_wanted(other) or not @audience.is_wanted(topic_id))
 }
 
 // Whether the index has every topic that a listener needs or that the server knows of.
 pub spec fn Planner.indexes_all(self) -> Bool {
   every topic_id: TopicId {
-    if @audience.needs(topic_id) or not @session.is_closed(topic_id) { @index.has(topic_id) }
+    if @audience.is_needed(topic_id) or not @session.is_closed(topic_id) { @index.has(topic_id) }
   }
 }
 
@@ -428,12 +431,12 @@ pub spec fn Planner.is_covered(self, topic_id: TopicId) -> Bool {
 // Whether it's covered by a confirmed subscription that's wanted for its own sake.
 pub spec fn Planner.is_served(self, topic_id: TopicId) -> Bool {
   any wide: TopicId {
-    @session.is_confirmed(wide) and @audience.wants(wide) and @index.covers(wide, topic_id)
+    @session.is_confirmed(wide) and @audience.is_wanted(wide) and @index.covers(wide, topic_id)
   }
 }
 
 // Whether none of these commands asks for a topic that's served.
-pub spec fn Planner.shares(self, commands: [Command<TopicId>]) -> Bool {
+pub spec fn Planner.shares_subscriptions(self, commands: [Command<TopicId>]) -> Bool {
   every command in commands {
     command.action == :unsubscribe or not @is_served(command.topic)
   }
@@ -450,7 +453,7 @@ pub spec fn Planner.due_status(self, topic_id: TopicId) -> Status {
 }
 
 pub spec fn Planner.is_missing(self, topic_id: TopicId) -> Bool {
-  @audience.wants(topic_id)
+  @audience.is_wanted(topic_id)
     and @session.can_subscribe(topic_id)
     and not any wide: TopicId { @index.covers(wide, topic_id) and @can_rely_on(wide) }
 }
@@ -462,7 +465,7 @@ spec fn Planner.is_due(self, topic_id: TopicId, refused: Set<TopicId>) -> Bool {
 
 // Whether a topic under a refused one has nothing to fall back on, and hasn't been asked for.
 pub spec fn Planner.is_stranded(self, topic_id: TopicId, refused: TopicId) -> Bool {
-  @audience.wants(topic_id)
+  @audience.is_wanted(topic_id)
     and @session.can_subscribe(topic_id)
     and @index.covers(refused, topic_id)
     and not any wide: TopicId {
@@ -485,15 +488,15 @@ pub spec fn Planner.is_surplus(self, topic_id: TopicId) -> Bool {
 }
 
 pub spec fn Planner.depends_on(self, narrow: TopicId, topic_id: TopicId) -> Bool {
-  @audience.needs(narrow) and @index.covers(topic_id, narrow) and not any other: TopicId {
+  @audience.is_needed(narrow) and @index.covers(topic_id, narrow) and not any other: TopicId {
     @index.covers(other, narrow) and @can_replace(other, topic_id)
   }
 }
 
 // Whether a refusal, or a place in the index, is being kept for a topic that concerns nobody.
 pub spec fn Planner.is_left_over(self, topic_id: TopicId) -> Bool {
-  (@session.is_refused(topic_id) and not @audience.wants(topic_id))
-    or (@index.has(topic_id) and @session.is_closed(topic_id) and not @audience.needs(topic_id))
+  (@session.is_refused(topic_id) and not @audience.is_wanted(topic_id))
+    or (@index.has(topic_id) and @session.is_closed(topic_id) and not @audience.is_needed(topic_id))
 }
 
 // Whether none of these topics is left over, and no other has become so since `before`.
@@ -519,8 +522,8 @@ pub spec fn Planner.is_up_to_date(self, listener: Listener) -> Bool {
 // topic is covered, a wanted one is refused or an unwanted one is being opened.
 pub spec fn Planner.keeps_statuses(self, before: Planner<Listener, Topic>) -> Bool {
   @indexes_all() and @index.is_part_of(before.index) and every topic_id: TopicId {
-    (if @audience.needs(topic_id) { @is_covered(topic_id) == before.is_covered(topic_id) })
-      and if @audience.wants(topic_id) {
+    (if @audience.is_needed(topic_id) { @is_covered(topic_id) == before.is_covered(topic_id) })
+      and if @audience.is_wanted(topic_id) {
         @session.is_refused(topic_id) == before.session.is_refused(topic_id)
       } else {
         @session.is_opening(topic_id) == before.session.is_opening(topic_id)
@@ -531,7 +534,7 @@ pub spec fn Planner.keeps_statuses(self, before: Planner<Listener, Topic>) -> Bo
 // Whether each wanted topic that was served `before` still is, and hasn't been asked for since.
 pub spec fn Planner.keeps_service(self, before: Planner<Listener, Topic>) -> Bool {
   every topic_id: TopicId {
-    if @audience.wants(topic_id) and before.is_served(topic_id) {
+    if @audience.is_wanted(topic_id) and before.is_served(topic_id) {
       @is_served(topic_id) and @session.is_opening(topic_id) == before.session.is_opening(topic_id)
     }
   }
@@ -596,7 +599,7 @@ spec fn Planner.only_forgets(self, before: Planner<Listener, Topic>) -> Bool {
       @session.phase(topic_id) == before.session.phase(topic_id)
         or (@session.is_closed(topic_id)
           and before.session.is_refused(topic_id)
-          and not @audience.wants(topic_id))
+          and not @audience.is_wanted(topic_id))
     }
 }
 
@@ -613,7 +616,7 @@ pub spec fn Planner.differs_only_in(
     and every topic_id: TopicId {
       changed.has(topic_id)
         or (@session.phase(topic_id) == before.session.phase(topic_id)
-          and @audience.wants(topic_id) == before.audience.wants(topic_id)
-          and @audience.needs(topic_id) == before.audience.needs(topic_id))
+          and @audience.is_wanted(topic_id) == before.audience.is_wanted(topic_id)
+          and @audience.is_needed(topic_id) == before.audience.is_needed(topic_id))
     }
 }

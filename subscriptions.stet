@@ -150,7 +150,7 @@ pub fn Subscriptions.refusals(self) -> List<Topic> {
   proof planner.ids_stand_for_topics(@planner, @planner.index)
   refused = @planner.index.topic_ids().filter(topic_id => {
     @planner.session.has_refusal(topic_id)
-      or (@planner.session.is_timed_out(topic_id) and @planner.audience.wants(topic_id))
+      or (@planner.session.is_timed_out(topic_id) and @planner.audience.is_wanted(topic_id))
   })
 
   proof catalog.parts_agree(@planner.index.catalog, @planner.index.catalog)
@@ -183,7 +183,7 @@ pub fn Subscriptions.recipients(
   proof feeds_are_carried(self, about)
   var carrier_id: TopicId? = none
   if through is some(subscription) { carrier_id = @id_of(subscription) else return [] }
-  @name_recipients(@planner.recipients(about, carrier_id))
+  @recipients_with_topics(@planner.recipients(about, carrier_id))
 }
 
 // Reports that a subscription has dropped messages. Each live listener whose topic it covers is
@@ -211,9 +211,9 @@ pub fn Subscriptions.lost_messages(self, subscription: Topic) -> Update<Listener
   }
 
   update = Update { notices: @planner.audience.tell_of_loss(topic_ids) }
-  named = @named(update)
-  proof loss_is_reported(self, subscription, update.notices, named.notices)
-  named
+  by_topic = @with_topics(update)
+  proof loss_is_reported(self, subscription, update.notices, by_topic.notices)
+  by_topic
 }
 
 // Gives a listener a topic, in place of any that it had. It gets a notice at once, unless it
@@ -248,17 +248,17 @@ pub fn Subscriptions.listen(
   spec start = @planner
   update = Update { commands: @planner.settle(changed), notices: [notice] }
   proof statuses_hold_by_topic(@planner)
-  named = @named(update)
-  proof settling_by_topic(old self, start, self, update, named)
+  by_topic = @with_topics(update)
+  proof settling_by_topic(old self, start, self, update, by_topic)
   proof listeners_compare_alike(old self, self, start.index)
   prove @topic_of(listener) == topic
-      and named.notices == [Notice { listener, topic, news: update.notices[0].news }] by {
+      and by_topic.notices == [Notice { listener, topic, news: update.notices[0].news }] by {
     planner.ids_stand_for_topics(@planner, start.index)
     catalog.parts_agree(start.index.catalog, start.index.catalog)
-    notices_are_keyed(self, start.index, update.notices, named.notices)
+    notices_stand_for_ids(self, start.index, update.notices, by_topic.notices)
   }
 
-  named
+  by_topic
 }
 
 // Forgets a listener, which gets no more notices.
@@ -274,10 +274,10 @@ pub fn Subscriptions.leave(edit self, listener: Listener) -> Update<Listener, To
   spec start = @planner
   update = Update<Listener, TopicId> { commands: @planner.settle(changed) }
   proof statuses_hold_by_topic(@planner)
-  named = @named(update)
-  proof settling_by_topic(old self, start, self, update, named)
+  by_topic = @with_topics(update)
+  proof settling_by_topic(old self, start, self, update, by_topic)
   proof listeners_compare_alike(old self, self, start.index)
-  named
+  by_topic
 }
 
 // Reports a new connection, which has no subscriptions. It replaces any that's still up.
@@ -365,11 +365,11 @@ pub fn Subscriptions.answered(edit self, id: Int, answer: Answer) -> Update<List
   spec start = @planner
   update = @planner.follow_up(changed)
   proof statuses_hold_by_topic(@planner)
-  named = @named(update)
-  proof follow_up_by_topic(old self, start, self, update, named)
+  by_topic = @with_topics(update)
+  proof follow_up_by_topic(old self, start, self, update, by_topic)
   proof waits_have_narrowed(self, start, topic_id, topic)
   proof confirming_makes_live(start, self, topic)
-  named
+  by_topic
 }
 
 // Reports that a subscribe has taken too long. Listeners stop waiting for it, as if it had been
@@ -401,10 +401,10 @@ pub fn Subscriptions.timed_out(edit self, id: Int) -> Update<Listener, Topic> {
   spec start = @planner
   update = @planner.follow_up(changed)
   proof statuses_hold_by_topic(@planner)
-  named = @named(update)
-  proof follow_up_by_topic(old self, start, self, update, named)
+  by_topic = @with_topics(update)
+  proof follow_up_by_topic(old self, start, self, update, by_topic)
   proof waits_have_narrowed(self, start, topic_id, topic)
-  named
+  by_topic
 }
 
 // Reports that the server has ended a subscription unasked, which counts as refusing it. If a
@@ -432,10 +432,10 @@ pub fn Subscriptions.revoked(edit self, topic: Topic) -> Update<Listener, Topic>
   spec start = @planner
   update = @planner.follow_up(changed)
   proof statuses_hold_by_topic(@planner)
-  named = @named(update)
-  proof follow_up_by_topic(old self, start, self, update, named)
+  by_topic = @with_topics(update)
+  proof follow_up_by_topic(old self, start, self, update, by_topic)
   proof waits_have_narrowed(self, start, topic_id, topic)
-  named
+  by_topic
 }
 
 // Forgets that the server refused to open or to close a topic, and asks again if that's still
@@ -467,9 +467,9 @@ pub fn Subscriptions.retry(edit self, topic: Topic) -> Update<Listener, Topic> {
   spec start = @planner
   update = @planner.follow_up(changed)
   proof statuses_hold_by_topic(@planner)
-  named = @named(update)
-  proof follow_up_by_topic(old self, start, self, update, named)
-  named
+  by_topic = @with_topics(update)
+  proof follow_up_by_topic(old self, start, self, update, by_topic)
+  by_topic
 }
 
 fn Subscriptions.restart(edit self, is_connected: Bool) -> Update<Listener, Topic> {
@@ -481,7 +481,7 @@ fn Subscriptions.restart(edit self, is_connected: Bool) -> Update<Listener, Topi
   spec start = @planner
   update = @planner.follow_up(Set.of(@planner.index.topic_ids()))
   proof statuses_hold_by_topic(@planner)
-  named = @named(update)
-  proof follow_up_by_topic(old self, start, self, update, named)
-  named
+  by_topic = @with_topics(update)
+  proof follow_up_by_topic(old self, start, self, update, by_topic)
+  by_topic
 }

@@ -15,8 +15,8 @@ pub proof fn ids_stand_for_topics<Listener: Key + Copy + Owned, Topic: Key + Cop
     planner.index.catalog.id_of(topic)
         == (if planner.index.has(topic_id) { topic_id } else { none })
       and planner.topic_phase(topic) == planner.session.phase(topic_id)
-      and planner.is_topic_wanted(topic) == planner.audience.wants(topic_id)
-      and planner.is_topic_needed(topic) == planner.audience.needs(topic_id)
+      and planner.is_topic_wanted(topic) == planner.audience.is_wanted(topic_id)
+      and planner.is_topic_needed(topic) == planner.audience.is_needed(topic_id)
       and if planner.index.has(topic_id) { whole.catalog.name(topic_id) == topic }
   }
 
@@ -33,10 +33,12 @@ pub proof fn ids_stand_for_topics<Listener: Key + Copy + Owned, Topic: Key + Cop
       )
   } by {
     prove if planner.audience.topic_id_of(listener) is some(topic_id) {
-      planner.audience.needs(topic_id)
+      planner.audience.is_needed(topic_id)
     }
 
-    prove if planner.audience.feed(listener) is some(topic_id) { planner.audience.needs(topic_id) }
+    prove if planner.audience.feed(listener) is some(topic_id) {
+      planner.audience.is_needed(topic_id)
+    }
   }
 
   claim every topic: Topic {
@@ -109,7 +111,7 @@ proof fn covering_is_alike<Listener: Key + Copy + Owned, Topic: Key + Copy + Own
 
   prove every wide: Topic {
     planner.topic_phase(wide) == planner.session.phase(whole.catalog.key(wide))
-      and planner.is_topic_wanted(wide) == planner.audience.wants(whole.catalog.key(wide))
+      and planner.is_topic_wanted(wide) == planner.audience.is_wanted(whole.catalog.key(wide))
   } by {
     prove planner.index.catalog.is_part_of(whole.catalog)
     catalog.parts_agree(planner.index.catalog, whole.catalog)

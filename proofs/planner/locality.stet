@@ -65,10 +65,10 @@ proof fn newly_surplus<Listener: Key + Copy + Owned, Topic: Key + Copy + Owned>(
   prove after.index.has(topic_id) and after.index.covers(topic_id, topic_id)
   prove if changed.has(topic_id) { after.is_affected(topic_id, changed) }
   prove every narrow: TopicId {
-    if before.audience.needs(narrow) and not after.is_affected(narrow, changed) {
+    if before.audience.is_needed(narrow) and not after.is_affected(narrow, changed) {
       after.index.covers(narrow, narrow)
         and not changed.has(narrow)
-        and after.audience.needs(narrow)
+        and after.audience.is_needed(narrow)
     }
   }
 
@@ -92,7 +92,9 @@ pub proof fn adding_changes_nothing<Listener: Key + Copy + Owned, Topic: Key + C
   claim every listener: Listener { after.is_up_to_date(listener) }
 
   prove every topic_id: TopicId {
-    if before.audience.needs(topic_id) { after.is_covered(topic_id) == before.is_covered(topic_id) }
+    if before.audience.is_needed(topic_id) {
+      after.is_covered(topic_id) == before.is_covered(topic_id)
+    }
   }
 
   prove every topic_id: TopicId { not after.is_surplus(topic_id) } by {

@@ -10,7 +10,7 @@ proof fn updating_mends_carriers<Listener: Key + Copy + Owned, Topic: Key + Copy
   require before.indexes_all() and before.has_right_carriers_except(changed)
   require identical(after.index, before.index) and identical(after.session, before.session)
   require every topic_id: TopicId {
-    if after.audience.needs(topic_id) { before.audience.needs(topic_id) }
+    if after.audience.is_needed(topic_id) { before.audience.is_needed(topic_id) }
   }
 
   require every topic_id: TopicId {
@@ -49,7 +49,7 @@ pub proof fn joining_keeps_carriers<Listener: Key + Copy + Owned, Topic: Key + C
   require every other: TopicId {
     other == topic_id
       or (after.carrier(other) == before.carrier(other)
-        and if after.audience.needs(other) { before.audience.needs(other) })
+        and if after.audience.is_needed(other) { before.audience.is_needed(other) })
   }
 
   claim after.has_right_carriers() and after.keeps_carriers(before)

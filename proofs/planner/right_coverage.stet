@@ -17,14 +17,14 @@ proof fn coverage_knows_roles<Listener: Key + Copy + Owned, Topic: Key + Copy + 
   claim every wide: TopicId {
     planner.coverage.is_over(wide, topic_id, :serving)
       == (planner.index.covers(wide, topic_id)
-        and planner.audience.wants(wide)
+        and planner.audience.is_wanted(wide)
         and planner.session.is_confirmed(wide))
   }
 
   claim every wide: TopicId {
     planner.coverage.is_over(wide, topic_id, :opening)
       == (planner.index.covers(wide, topic_id)
-        and planner.audience.wants(wide)
+        and planner.audience.is_wanted(wide)
         and planner.session.is_opening(wide))
   }
 }

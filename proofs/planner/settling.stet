@@ -15,7 +15,7 @@ proof fn closing_only_settles<Listener: Key + Copy + Owned, Topic: Key + Copy + 
   claim after.only_settles(before)
 
   prove every narrow: TopicId {
-    if before.audience.needs(narrow) and before.index.covers(topic_id, narrow) {
+    if before.audience.is_needed(narrow) and before.index.covers(topic_id, narrow) {
       any other: TopicId {
         before.index.covers(other, narrow) and before.can_replace(other, topic_id)
       }
@@ -23,7 +23,7 @@ proof fn closing_only_settles<Listener: Key + Copy + Owned, Topic: Key + Copy + 
   }
 
   prove every narrow: TopicId {
-    if before.audience.needs(narrow) and before.is_served(narrow) { after.is_served(narrow) }
+    if before.audience.is_needed(narrow) and before.is_served(narrow) { after.is_served(narrow) }
   } by {
     prove not before.depends_on(narrow, topic_id)
   }
@@ -46,7 +46,7 @@ proof fn forgetting_only_settles<Listener: Key + Copy + Owned, Topic: Key + Copy
 
   prove every wide: TopicId {
     every narrow: TopicId {
-      if after.audience.needs(narrow) and not after.session.is_closed(wide) {
+      if after.audience.is_needed(narrow) and not after.session.is_closed(wide) {
         after.index.covers(wide, narrow) == before.index.covers(wide, narrow)
       }
     }
@@ -83,7 +83,7 @@ pub proof fn settling_shares_subscriptions<Listener: Key + Copy + Owned, Topic: 
   require after.session.follows(before.session, commands)
     and identical(after.audience, before.audience)
   require after.keeps_statuses(before) and after.keeps_service(before)
-  claim after.shares(commands)
+  claim after.shares_subscriptions(commands)
 
   prove every topic_id: TopicId {
     if after.is_served(topic_id) { before.is_served(topic_id) }

@@ -7,18 +7,19 @@ proof fn commands_are_reported<Listener: Key + Copy + Owned, Topic: Key + Copy +
   start: Planner<Listener, Topic>,
   after: Subscriptions<Listener, Topic>,
   commands: [Command<TopicId>],
-  named: [Command<Topic>],
+  by_topic: [Command<Topic>],
 ) {
   spec whole = start.index
 
   require before.planner.index.is_part_of(whole) and after.planner.index.is_part_of(whole)
   require after.planner.session.follows(start.session, commands)
-  require start.session.only_answers(before.planner.session) and after.planner.shares(commands)
-  require after.names_commands(named, commands)
+  require start.session.only_answers(before.planner.session)
+    and after.planner.shares_subscriptions(commands)
+  require after.are_same_commands(by_topic, commands)
 
-  claim after.has_issued(named, before) and after.shares_subscriptions(named)
+  claim after.has_issued(by_topic, before) and after.shares_subscriptions(by_topic)
 
-  prove named.size == commands.size and every i, command in named {
+  prove by_topic.size == commands.size and every i, command in by_topic {
     commands[i]
       == Command { id: command.id, action: command.action, topic: whole.catalog.key(command.topic) }
   } by {
@@ -30,28 +31,28 @@ proof fn commands_are_reported<Listener: Key + Copy + Owned, Topic: Key + Copy +
   planner.ids_stand_for_topics(after.planner, whole)
   prove every topic: Topic {
     if after.unanswered(topic) is some(command) {
-      before.unanswered(topic) == command or named.has(command)
+      before.unanswered(topic) == command or by_topic.has(command)
     }
   } by {
     spec topic_id = whole.catalog.key(topic)
     if after.planner.session.unanswered(topic_id) is some(sent) and commands.find(sent) is some(i) {
-      prove named[i].topic == topic by {
-        prove whole.catalog.name(whole.catalog.key(named[i].topic)) == named[i].topic
+      prove by_topic[i].topic == topic by {
+        prove whole.catalog.name(whole.catalog.key(by_topic[i].topic)) == by_topic[i].topic
       }
 
-      prove after.unanswered(topic) == named[i]
+      prove after.unanswered(topic) == by_topic[i]
     }
   }
 }
 
-proof fn notices_are_keyed<Listener: Key + Copy + Owned, Topic: Key + Copy + Owned>(
+proof fn notices_stand_for_ids<Listener: Key + Copy + Owned, Topic: Key + Copy + Owned>(
   feeds: Subscriptions<Listener, Topic>,
   whole: CoverIndex<Topic>,
   notices: [Notice<Listener, TopicId>],
-  named: [Notice<Listener, Topic>],
+  by_topic: [Notice<Listener, Topic>],
 ) {
-  require feeds.planner.index.is_part_of(whole) and feeds.names_notices(named, notices)
-  claim named.size == notices.size and every i, notice in named {
+  require feeds.planner.index.is_part_of(whole) and feeds.are_same_notices(by_topic, notices)
+  claim by_topic.size == notices.size and every i, notice in by_topic {
     notices[i] == Notice {
       listener: notice.listener,
       topic: whole.catalog.key(notice.topic),
@@ -65,18 +66,18 @@ proof fn notices_are_reported<Listener: Key + Copy + Owned, Topic: Key + Copy + 
   before: Subscriptions<Listener, Topic>,
   after: Subscriptions<Listener, Topic>,
   notices: [Notice<Listener, TopicId>],
-  named: [Notice<Listener, Topic>],
+  by_topic: [Notice<Listener, Topic>],
 ) {
   spec whole = before.planner.index
 
-  require after.planner.index.is_part_of(whole) and after.names_notices(named, notices)
+  require after.planner.index.is_part_of(whole) and after.are_same_notices(by_topic, notices)
   require after.planner.audience.follows(before.planner.audience, notices)
   require audience.names_each_once(notices)
 
-  claim after.has_told(named, before) and audience.names_each_once(named)
-  claim after.hides_no_gap(named, before) and after.raises_no_false_alarm(named, before)
+  claim after.has_told(by_topic, before) and audience.names_each_once(by_topic)
+  claim after.hides_no_gap(by_topic, before) and after.raises_no_false_alarm(by_topic, before)
 
-  notices_are_keyed(after, whole, notices, named)
+  notices_stand_for_ids(after, whole, notices, by_topic)
   planner.ids_stand_for_topics(before.planner, whole)
   planner.ids_stand_for_topics(after.planner, whole)
   prove every listener: Listener { after.keeps_topic(before, listener) }
@@ -88,7 +89,7 @@ proof fn follow_up_by_topic<Listener: Key + Copy + Owned, Topic: Key + Copy + Ow
   start: Planner<Listener, Topic>,
   after: Subscriptions<Listener, Topic>,
   update: Update<Listener, TopicId>,
-  named: Update<Listener, Topic>,
+  by_topic: Update<Listener, Topic>,
 ) {
   require identical(start, Planner { ..before.planner, session: start.session })
     and start.indexes_all()
@@ -97,10 +98,10 @@ proof fn follow_up_by_topic<Listener: Key + Copy + Owned, Topic: Key + Copy + Ow
   require after.planner.audience.follows(start.audience, update.notices)
   require audience.names_each_once(update.notices)
   require start.session.only_answers(before.planner.session)
-    and after.planner.shares(update.commands)
-  require after.names_commands(named.commands, update.commands)
-  require after.names_notices(named.notices, update.notices)
-  claim after.is_reported_by(named, before)
+    and after.planner.shares_subscriptions(update.commands)
+  require after.are_same_commands(by_topic.commands, update.commands)
+  require after.are_same_notices(by_topic.notices, update.notices)
+  claim after.is_reported_by(by_topic, before)
     and after.moves_on_from(start)
     and after.keeps_service(start)
   claim after.keeps_topics(before, apart_from: none) and after.tracks_old_feeds(before)
@@ -118,8 +119,8 @@ proof fn follow_up_by_topic<Listener: Key + Copy + Owned, Topic: Key + Copy + Ow
     planner.ids_stand_for_topics(after.planner, start.index)
   }
 
-  commands_are_reported(before, start, after, update.commands, named.commands)
-  notices_are_reported(before, after, update.notices, named.notices)
+  commands_are_reported(before, start, after, update.commands, by_topic.commands)
+  notices_are_reported(before, after, update.notices, by_topic.notices)
   topics_move_on(start, after, update.commands)
   listeners_compare_alike(before, after, start.index)
   if after.planner.keeps_carriers(before.planner) {
@@ -133,7 +134,7 @@ proof fn settling_by_topic<Listener: Key + Copy + Owned, Topic: Key + Copy + Own
   start: Planner<Listener, Topic>,
   after: Subscriptions<Listener, Topic>,
   update: Update<Listener, TopicId>,
-  named: Update<Listener, Topic>,
+  by_topic: Update<Listener, Topic>,
 ) {
   require identical(start.session, before.planner.session) and start.indexes_all()
   require before.planner.index.is_part_of(start.index)
@@ -141,13 +142,14 @@ proof fn settling_by_topic<Listener: Key + Copy + Owned, Topic: Key + Copy + Own
   require after.planner.keeps_statuses(start) and after.planner.keeps_service(start)
   require after.planner.session.follows(start.session, update.commands)
   require after.planner.keeps_carriers(before.planner)
-  require after.names_commands(named.commands, update.commands)
-  claim after.has_issued(named.commands, before) and after.shares_subscriptions(named.commands)
+  require after.are_same_commands(by_topic.commands, update.commands)
+  claim after.has_issued(by_topic.commands, before)
+    and after.shares_subscriptions(by_topic.commands)
   claim after.moves_on_from(before.planner) and after.keeps_carriers(before)
 
   // Unlike follow_up, settle doesn't claim this itself.
   planner.settling_shares_subscriptions(start, after.planner, update.commands)
-  commands_are_reported(before, start, after, update.commands, named.commands)
+  commands_are_reported(before, start, after, update.commands, by_topic.commands)
   no_phase_changes(before, start)
   topics_move_on(start, after, update.commands)
   carriers_compare_alike(before, after, start.index)
@@ -182,7 +184,7 @@ proof fn feeds_are_carried<Listener: Key + Copy + Owned, Topic: Key + Copy + Own
   planner.ids_stand_for_topics(feeds.planner, index)
   planner.carriers_stand_for_topics(feeds.planner, index)
   prove every topic_id: TopicId {
-    if feeds.planner.audience.needs(topic_id) {
+    if feeds.planner.audience.is_needed(topic_id) {
       feeds.planner.has_carrier(topic_id) == feeds.planner.is_covered(topic_id)
     }
   }
@@ -192,11 +194,11 @@ proof fn loss_is_reported<Listener: Key + Copy + Owned, Topic: Key + Copy + Owne
   feeds: Subscriptions<Listener, Topic>,
   subscription: Topic,
   notices: [Notice<Listener, TopicId>],
-  named: [Notice<Listener, Topic>],
+  by_topic: [Notice<Listener, Topic>],
 ) {
   spec plan = feeds.planner
 
-  require feeds.names_notices(named, notices) and audience.names_each_once(notices)
+  require feeds.are_same_notices(by_topic, notices) and audience.names_each_once(notices)
   require every notice in notices {
     notice.news == :missed and plan.is_live_under(notice.listener, notice.topic, subscription)
   }
@@ -208,14 +210,14 @@ proof fn loss_is_reported<Listener: Key + Copy + Owned, Topic: Key + Copy + Owne
     }
   }
 
-  claim audience.names_each_once(named) and every notice in named {
+  claim audience.names_each_once(by_topic) and every notice in by_topic {
     notice.news == :missed and feeds.is_live_under(notice.listener, notice.topic, subscription)
   }
 
   claim every listener: Listener {
     if feeds.topic_of(listener) is some(topic)
         and feeds.is_live_under(listener, topic, subscription) {
-      named.has(Notice { listener, topic, news: :missed })
+      by_topic.has(Notice { listener, topic, news: :missed })
     }
   }
 }
