@@ -1,7 +1,7 @@
 // Decides what to tell the listeners, and which subscriptions to open and to close. Each rule looks
 // only at a topic's neighbors in the index, so a change costs nothing for unrelated topics.
 
-part by_topic, carriers
+part by_topic, carriers, planner_invariants, planner_rules
 part proofs/planner/ids, proofs/planner/locality, proofs/planner/right_carriers
 part proofs/planner/right_coverage, proofs/planner/settling
 
@@ -363,260 +363,4 @@ fn Planner.should_stop_waiting(self, topic_id: TopicId, refused: TopicId) -> Boo
     and not (@coverage.find(topic_id, :opening) is some(opening)
       and opening.intersection(@index.covered_by(refused))
         .any(wide => not @index.covers(wide, refused)))
-}
-
-// A topic under one that's refused only goes on waiting for a strictly narrower one. Otherwise two
-// that were refused and asked for in turn would keep it waiting for ever.
-pub spec fn Planner.can_fall_back_on(self, topic_id: TopicId, refused: TopicId) -> Bool {
-  @can_rely_on(topic_id)
-    and (@session.is_confirmed(topic_id)
-      or (@index.covers(refused, topic_id) and not @index.covers(topic_id, refused)))
-}
-
-// A subscription that isn't wanted for its own sake is on its way out, and needs replacements.
-spec fn Planner.can_rely_on(self, topic_id: TopicId) -> Bool {
-  @audience.is_wanted(topic_id)
-    and (@session.is_confirmed(topic_id) or @session.is_opening(topic_id))
-}
-
-// A subscription that's wanted isn't given up for one that isn't, or it would be opened again.
-spec fn Planner.can_replace(self, other: TopicId, topic_id: TopicId) -> Bool {
-  other != topic_id
-    and @session.is_confirmed(other)
-    and (@audience.is_wanted(other) or not @audience.is_wanted(topic_id))
-}
-
-// Whether the index has every topic that a listener needs or that the server knows of.
-pub spec fn Planner.indexes_all(self) -> Bool {
-  every topic_id: TopicId {
-    if @audience.is_needed(topic_id) or not @session.is_closed(topic_id) { @index.has(topic_id) }
-  }
-}
-
-// Whether the coverage says just what follows from the index, the session and the audience.
-pub spec fn Planner.has_right_coverage(self) -> Bool {
-  opaque
-
-  @coverage.matches(@index) and every topic_id: TopicId { @has_right_facts(topic_id) }
-}
-
-// The same, apart from these topics' facts.
-pub spec fn Planner.has_right_coverage_except(self, changed: Set<TopicId>) -> Bool {
-  opaque
-
-  @coverage.matches(@index)
-    and every topic_id: TopicId { changed.has(topic_id) or @has_right_facts(topic_id) }
-}
-
-spec fn Planner.has_right_facts(self, topic_id: TopicId) -> Bool {
-  @coverage.facts_of(topic_id) == @facts_of(topic_id)
-}
-
-// Whether the coverage is right about the confirmed subscriptions, which no notice can change.
-pub spec fn Planner.knows_confirmed(self) -> Bool {
-  every wide: TopicId {
-    every narrow: TopicId {
-      @coverage.is_confirmed_over(wide, narrow)
-        == (@session.is_confirmed(wide) and @index.covers(wide, narrow))
-    }
-  }
-}
-
-pub spec fn Planner.is_covered(self, topic_id: TopicId) -> Bool {
-  any wide: TopicId {
-    @session.is_confirmed(wide) and @index.covers(wide, topic_id)
-  }
-}
-
-// Whether it's covered by a confirmed subscription that's wanted for its own sake.
-pub spec fn Planner.is_served(self, topic_id: TopicId) -> Bool {
-  any wide: TopicId {
-    @session.is_confirmed(wide) and @audience.is_wanted(wide) and @index.covers(wide, topic_id)
-  }
-}
-
-// Whether none of these commands asks for a topic that's served.
-pub spec fn Planner.shares_subscriptions(self, commands: [Command<TopicId>]) -> Bool {
-  every command in commands {
-    command.action == :unsubscribe or not @is_served(command.topic)
-  }
-}
-
-pub spec fn Planner.due_status(self, topic_id: TopicId) -> Status {
-  if @is_covered(topic_id) {
-    :live
-  } else if @session.seems_refused(topic_id) {
-    :refused
-  } else {
-    :waiting
-  }
-}
-
-pub spec fn Planner.is_missing(self, topic_id: TopicId) -> Bool {
-  @audience.is_wanted(topic_id)
-    and @session.can_subscribe(topic_id)
-    and not any wide: TopicId { @index.covers(wide, topic_id) and @can_rely_on(wide) }
-}
-
-// Whether a topic has to be asked for, given that these have just been refused.
-spec fn Planner.is_due(self, topic_id: TopicId, refused: Set<TopicId>) -> Bool {
-  @is_missing(topic_id) or any refused_id in refused { @is_stranded(topic_id, refused_id) }
-}
-
-// Whether a topic under a refused one has nothing to fall back on, and hasn't been asked for.
-pub spec fn Planner.is_stranded(self, topic_id: TopicId, refused: TopicId) -> Bool {
-  @audience.is_wanted(topic_id)
-    and @session.can_subscribe(topic_id)
-    and @index.covers(refused, topic_id)
-    and not any wide: TopicId {
-      @index.covers(wide, topic_id) and @can_fall_back_on(wide, refused)
-    }
-}
-
-// The refused topic may have been forgotten, so this takes an earlier index that still has it.
-pub spec fn Planner.strands_none(self, refused: TopicId, index: CoverIndex<Topic>) -> Bool {
-  opaque
-
-  every topic_id: TopicId {
-    not (Planner { ..self, index }).is_stranded(topic_id, refused)
-  }
-}
-
-// A subscription is closed once each needed topic that it covers has a confirmed replacement.
-pub spec fn Planner.is_surplus(self, topic_id: TopicId) -> Bool {
-  @session.can_unsubscribe(topic_id) and every narrow: TopicId { not @depends_on(narrow, topic_id) }
-}
-
-pub spec fn Planner.depends_on(self, narrow: TopicId, topic_id: TopicId) -> Bool {
-  @audience.is_needed(narrow) and @index.covers(topic_id, narrow) and not any other: TopicId {
-    @index.covers(other, narrow) and @can_replace(other, topic_id)
-  }
-}
-
-// Whether a refusal, or a place in the index, is being kept for a topic that concerns nobody.
-pub spec fn Planner.is_left_over(self, topic_id: TopicId) -> Bool {
-  (@session.is_refused(topic_id) and not @audience.is_wanted(topic_id))
-    or (@index.has(topic_id) and @session.is_closed(topic_id) and not @audience.is_needed(topic_id))
-}
-
-// Whether none of these topics is left over, and no other has become so since `before`.
-spec fn Planner.has_cleared(
-  self,
-  topic_ids: Set<TopicId>,
-  before: Planner<Listener, Topic>,
-) -> Bool {
-  every topic_id: TopicId {
-    if @is_left_over(topic_id) {
-      before.is_left_over(topic_id) and not topic_ids.has(topic_id)
-    }
-  }
-}
-
-pub spec fn Planner.is_up_to_date(self, listener: Listener) -> Bool {
-  if @audience.topic_id_of(listener) is some(topic_id) {
-    @audience.status(listener) == @due_status(topic_id)
-  }
-}
-
-// Whether the planner is still sound, and nothing since `before` has changed whether a needed
-// topic is covered, a wanted one is refused or an unwanted one is being opened.
-pub spec fn Planner.keeps_statuses(self, before: Planner<Listener, Topic>) -> Bool {
-  @indexes_all() and @index.is_part_of(before.index) and every topic_id: TopicId {
-    (if @audience.is_needed(topic_id) { @is_covered(topic_id) == before.is_covered(topic_id) })
-      and if @audience.is_wanted(topic_id) {
-        @session.is_refused(topic_id) == before.session.is_refused(topic_id)
-      } else {
-        @session.is_opening(topic_id) == before.session.is_opening(topic_id)
-      }
-  }
-}
-
-// Whether each wanted topic that was served `before` still is, and hasn't been asked for since.
-pub spec fn Planner.keeps_service(self, before: Planner<Listener, Topic>) -> Bool {
-  every topic_id: TopicId {
-    if @audience.is_wanted(topic_id) and before.is_served(topic_id) {
-      @is_served(topic_id) and @session.is_opening(topic_id) == before.session.is_opening(topic_id)
-    }
-  }
-}
-
-// Whether no command is due.
-pub spec fn Planner.is_settled(self) -> Bool {
-  opaque
-
-  every topic_id: TopicId { not @is_missing(topic_id) and not @is_surplus(topic_id) }
-}
-
-spec fn Planner.is_affected(self, topic_id: TopicId, changed: Set<TopicId>) -> Bool {
-  @index.has(topic_id) and any wide in changed { @index.covers(wide, topic_id) }
-}
-
-spec fn Planner.covers_affected(self, topic_id: TopicId, changed: Set<TopicId>) -> Bool {
-  any narrow: TopicId {
-    @index.covers(topic_id, narrow) and @is_affected(narrow, changed)
-  }
-}
-
-// Whether each command that's due is one that settling these topics will find.
-pub spec fn Planner.is_settled_except(self, changed: Set<TopicId>) -> Bool {
-  opaque
-
-  (every topic_id: TopicId {
-    if @is_missing(topic_id) { @is_affected(topic_id, changed) }
-  })
-    and every topic_id: TopicId {
-      if @is_surplus(topic_id) { @covers_affected(topic_id, changed) }
-    }
-}
-
-// Whether the statuses were kept, and no command has become due or topic left over since `before`.
-spec fn Planner.only_settles(self, before: Planner<Listener, Topic>) -> Bool {
-  @keeps_statuses(before)
-    and @keeps_service(before)
-    and (every topic_id: TopicId {
-      if @is_missing(topic_id) { before.is_missing(topic_id) }
-    })
-    and (every topic_id: TopicId {
-      every refused: TopicId {
-        if @is_stranded(topic_id, refused) { before.is_stranded(topic_id, refused) }
-      }
-    })
-    and (every topic_id: TopicId {
-      if @is_surplus(topic_id) { before.is_surplus(topic_id) }
-    })
-    and every topic_id: TopicId {
-      if @is_left_over(topic_id) { before.is_left_over(topic_id) }
-    }
-}
-
-// Whether all that has gone since `before` is refusals and topics that concern nobody.
-spec fn Planner.only_forgets(self, before: Planner<Listener, Topic>) -> Bool {
-  @indexes_all()
-    and @index.is_part_of(before.index)
-    and @session.is_connected == before.session.is_connected
-    and @session.next_id == before.session.next_id
-    and every topic_id: TopicId {
-      @session.phase(topic_id) == before.session.phase(topic_id)
-        or (@session.is_closed(topic_id)
-          and before.session.is_refused(topic_id)
-          and not @audience.is_wanted(topic_id))
-    }
-}
-
-// Whether only these topics have changed since `before`.
-pub spec fn Planner.differs_only_in(
-  self,
-  before: Planner<Listener, Topic>,
-  changed: Set<TopicId>,
-) -> Bool {
-  opaque
-
-  identical(@index, before.index)
-    and @session.is_connected == before.session.is_connected
-    and every topic_id: TopicId {
-      changed.has(topic_id)
-        or (@session.phase(topic_id) == before.session.phase(topic_id)
-          and @audience.is_wanted(topic_id) == before.audience.is_wanted(topic_id)
-          and @audience.is_needed(topic_id) == before.audience.is_needed(topic_id))
-    }
 }
