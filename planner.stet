@@ -1,5 +1,21 @@
-// Decides what to tell the listeners, and which subscriptions to open and to close. Each rule looks
-// only at a topic's neighbors in the index, so a change costs nothing for unrelated topics.
+// Decides what to tell the listeners, and which subscriptions to open and to close.
+//
+// Three parts record what's so:
+// - The index (cover_index.stet) knows which of the topics in use cover which. Its catalog
+//   (catalog.stet) gives each of them an id, which is all that the other parts know it by.
+// - The session (session.stet) knows where each topic stands with the server.
+// - The audience (audience.stet) knows what each listener wants, and what it was last told.
+//
+// Two more follow from those, and the planner keeps them in step:
+// - The coverage (coverage.stet) knows which subscriptions are over each topic, and in what role.
+//   Its holds (holds.stet) know which subscription each topic keeps open, and so which are surplus.
+// - The carriers (carriers.stet) say through which subscription each topic gets its messages.
+//
+// After a change to some topics, the index gives the topics under them, which are all that it can
+// affect. The coverage then says what each of those needs, without a search.
+//
+// This file has the code that runs. The rules that it's proved to follow are in planner_rules.stet,
+// and the other terms of its claims are in planner_invariants.stet.
 
 part by_topic, carriers, planner_invariants, planner_rules
 part proofs/planner/ids, proofs/planner/locality, proofs/planner/right_carriers
@@ -25,72 +41,13 @@ pub data Planner<Listener: Key + Copy + Owned, Topic: Key + Copy + Owned> {
   index: CoverIndex<Topic>,
   session: Session,
   audience: Audience<Listener>,
-  // What the three above mean for each topic. Call refresh when a topic's facts may have changed.
+  // Call refresh when a topic's facts may have changed.
   coverage: Coverage = Coverage.new(),
-  // The subscription whose copies go to each topic's listeners. See carriers.stet.
+  // Each topic is in the group of its carrier.
   carriers: Roster<TopicId, TopicId> = Roster.new(),
 }
 
-// Puts a topic in use, unless it is already, and returns its id.
-internal fn Planner.add(edit self, topic: Topic) -> TopicId {
-  proved require @has_right_coverage()
-  claim @index.catalog.id_of(topic) == result and (old @index).is_part_of(@index)
-  claim every other: TopicId {
-    @index.has(other) == (other == result or (old @index).has(other))
-  }
-
-  claim @has_right_coverage() and if (old @index).has(result) { identical(self, old self) }
-
-  topic_id = @index.add(topic)
-  @coverage.add(@index, topic_id)
-  topic_id
-}
-
-fn Planner.refresh(edit self, topic_id: TopicId) {
-  proved require @index.has(topic_id) and @coverage.matches(@index)
-
-  @coverage.update(@index, topic_id, @facts_of(topic_id))
-}
-
-fn Planner.refresh_all(edit self, topic_ids: Set<TopicId>) {
-  proved require @index.has_all(topic_ids) and @has_right_coverage_except(topic_ids)
-  claim @has_right_coverage()
-
-  for topic_id in topic_ids {
-    invariant @coverage.matches(@index)
-    invariant every other: TopicId { _rest.has(other) or @has_right_facts(other) }
-
-    @refresh(topic_id)
-  }
-}
-
-fn Planner.facts_of(self, topic_id: TopicId) -> Facts {
-  Facts {
-    role: role_of(
-      @session.is_confirmed(topic_id),
-      @session.is_opening(topic_id),
-      @audience.is_wanted(topic_id),
-    ),
-    is_needed: @audience.is_needed(topic_id),
-    can_close: @session.can_unsubscribe(topic_id),
-  }
-}
-
-table role_of(is_confirmed: Bool, is_opening: Bool, is_wanted: Bool) -> Role? {
-  true  | _    | true  => :serving
-  true  | _    | false => :lingering
-  false | true | true  => :opening
-  false | _    | _     => none
-}
-
-// The status that a topic's listeners should have.
-internal fn Planner.status_of(self, topic_id: TopicId) -> Status {
-  proved require @knows_confirmed()
-  claim result == @due_status(topic_id)
-
-  if @coverage.find_confirmed(topic_id) is not none { return :live }
-  if @session.seems_refused(topic_id) { :refused } else { :waiting }
-}
+// Dealing with a change.
 
 // Makes the notices and commands that are due, after a change in where these topics stand with the
 // server.
@@ -131,6 +88,50 @@ internal fn Planner.follow_up(edit self, topic_ids: Set<TopicId>) -> Update<List
   Update { commands, notices }
 }
 
+// Makes the commands that are due, after a change in whether these topics are needed or in where
+// they stand with the server. Only the topics that they cover can have lost a subscription to rely
+// on, and only the subscriptions that cover one of those can have become surplus. `refused`
+// has the topics that the server has just refused or revoked, or that have just timed out.
+internal fn Planner.settle(
+  edit self,
+  changed: Set<TopicId>,
+  refused: Set<TopicId> = Set(),
+) -> List<Command<TopicId>> {
+  proved require @indexes_all() and @index.has_all(changed) and @has_right_carriers()
+  proved require @is_settled_except(changed) and every topic_id in refused { changed.has(topic_id) }
+  proved require @has_right_coverage_except(changed)
+  proved require every listener: Listener { @is_up_to_date(listener) }
+  claim @has_right_coverage() and every listener: Listener { @is_up_to_date(listener) }
+  claim @session.follows(old @session, result) and @keeps_statuses(old self) and @is_settled()
+  claim @has_cleared(changed, old self) and @keeps_service(old self)
+  claim every topic_id in refused { @strands_none(topic_id, old @index) }
+  claim @has_right_carriers() and @keeps_carriers(old self)
+
+  @refresh_all(changed)
+  affected = @index.covered_by_any(changed)
+  subscribes = @open_missing(affected, refused)
+  proof coverage_knows_surplus(self)
+  proof surplus_covers_affected(old self, self, changed, affected)
+  unsubscribes = @close_surplus(@index.covering_any(affected, among: @coverage.surplus()))
+  prove every topic_id: TopicId { not @is_surplus(topic_id) }
+  prove every topic_id: TopicId {
+    every refused_id in refused { not @is_stranded(topic_id, refused_id) }
+  }
+
+  spec settled = self
+  @forget_unused(changed)
+  prove every refused_id in refused { @strands_none(refused_id, settled.index) } by {
+    forgetting_strands_none(settled, self, refused_id)
+  }
+
+  proof settling_keeps_carriers(old self, self)
+  proof settling_keeps_listeners_up_to_date(old self, self, subscribes + unsubscribes)
+  subscribes + unsubscribes
+}
+
+// Telling the listeners.
+
+// Brings these topics' listeners and carriers up to date, and returns the notices.
 fn Planner.announce(
   edit self,
   topic_ids: Set<TopicId>,
@@ -190,46 +191,16 @@ fn Planner.announce(
   notices
 }
 
-// Makes the commands that are due, after a change in whether these topics are needed or in where
-// they stand with the server. Only the topics that they cover can have lost a subscription to rely
-// on, and only the subscriptions that cover one of those can have become surplus. `refused`
-// has the topics that the server has just refused or revoked, or that have just timed out.
-internal fn Planner.settle(
-  edit self,
-  changed: Set<TopicId>,
-  refused: Set<TopicId> = Set(),
-) -> List<Command<TopicId>> {
-  proved require @indexes_all() and @index.has_all(changed) and @has_right_carriers()
-  proved require @is_settled_except(changed) and every topic_id in refused { changed.has(topic_id) }
-  proved require @has_right_coverage_except(changed)
-  proved require every listener: Listener { @is_up_to_date(listener) }
-  claim @has_right_coverage() and every listener: Listener { @is_up_to_date(listener) }
-  claim @session.follows(old @session, result) and @keeps_statuses(old self) and @is_settled()
-  claim @has_cleared(changed, old self) and @keeps_service(old self)
-  claim every topic_id in refused { @strands_none(topic_id, old @index) }
-  claim @has_right_carriers() and @keeps_carriers(old self)
+// The status that a topic's listeners should have.
+internal fn Planner.status_of(self, topic_id: TopicId) -> Status {
+  proved require @knows_confirmed()
+  claim result == @due_status(topic_id)
 
-  @refresh_all(changed)
-  affected = @index.covered_by_any(changed)
-  subscribes = @open_missing(affected, refused)
-  proof coverage_knows_surplus(self)
-  proof surplus_covers_affected(old self, self, changed, affected)
-  unsubscribes = @close_surplus(@index.covering_any(affected, among: @coverage.surplus()))
-  prove every topic_id: TopicId { not @is_surplus(topic_id) }
-  prove every topic_id: TopicId {
-    every refused_id in refused { not @is_stranded(topic_id, refused_id) }
-  }
-
-  spec settled = self
-  @forget_unused(changed)
-  prove every refused_id in refused { @strands_none(refused_id, settled.index) } by {
-    forgetting_strands_none(settled, self, refused_id)
-  }
-
-  proof settling_keeps_carriers(old self, self)
-  proof settling_keeps_listeners_up_to_date(old self, self, subscribes + unsubscribes)
-  subscribes + unsubscribes
+  if @coverage.find_confirmed(topic_id) is not none { return :live }
+  if @session.seems_refused(topic_id) { :refused } else { :waiting }
 }
+
+// Opening and closing subscriptions.
 
 // The widest go first, so that the topics which they cover need no subscription of their own.
 fn Planner.open_missing(
@@ -255,6 +226,41 @@ fn Planner.open_missing(
   }
 
   commands
+}
+
+fn Planner.should_open(self, topic_id: TopicId) -> Bool {
+  proved require @indexes_all() and @has_right_coverage()
+  claim result == @is_missing(topic_id)
+
+  proof coverage_knows_roles(self, topic_id)
+  @audience.is_wanted(topic_id)
+    and @session.can_subscribe(topic_id)
+    and not @coverage.has(topic_id, :serving)
+    and not @coverage.has(topic_id, :opening)
+}
+
+fn Planner.should_stop_waiting(self, topic_id: TopicId, refused_id: TopicId) -> Bool {
+  proved require @indexes_all() and @has_right_coverage()
+  claim result == @is_stranded(topic_id, refused_id)
+
+  proof coverage_knows_roles(self, topic_id)
+  @audience.is_wanted(topic_id)
+    and @session.can_subscribe(topic_id)
+    and @index.covers(refused_id, topic_id)
+    and not @coverage.has(topic_id, :serving)
+    and not @has_narrower_opening(topic_id, than: refused_id)
+}
+
+// Whether a subscription that's strictly narrower than the refused one is opening over a topic.
+fn Planner.has_narrower_opening(self, topic_id: TopicId, than: TopicId) -> Bool {
+  proved require @index.has(than)
+
+  opening = @coverage.find(topic_id, :opening) else return false
+
+  // Either set can be huge, as when thousands of lists share a symbol. An intersection only goes
+  // over the smaller one, where a test of each that's opening would go over them all.
+  under_refused = opening.intersection(@index.covered_by(than))
+  under_refused.any(wide => not @index.covers(wide, than))
 }
 
 fn Planner.open(edit self, topic_id: TopicId) -> Command<TopicId> {
@@ -303,6 +309,9 @@ fn Planner.close(edit self, topic_id: TopicId) -> Command<TopicId> {
   command
 }
 
+// Keeping the index and the coverage in step.
+
+// Forgets the refusals that concern nobody, and then the topics.
 fn Planner.forget_unused(edit self, topic_ids: Set<TopicId>) {
   proved require @indexes_all() and @has_right_coverage()
   claim @session.follows(old @session, []) and @only_settles(old self)
@@ -324,6 +333,21 @@ fn Planner.forget_unused(edit self, topic_ids: Set<TopicId>) {
   proof forgetting_only_settles(old self, self)
 }
 
+// Puts a topic in use, unless it is already, and returns its id.
+internal fn Planner.add(edit self, topic: Topic) -> TopicId {
+  proved require @has_right_coverage()
+  claim @index.catalog.id_of(topic) == result and (old @index).is_part_of(@index)
+  claim every other: TopicId {
+    @index.has(other) == (other == result or (old @index).has(other))
+  }
+
+  claim @has_right_coverage() and if (old @index).has(result) { identical(self, old self) }
+
+  topic_id = @index.add(topic)
+  @coverage.add(@index, topic_id)
+  topic_id
+}
+
 fn Planner.remove(edit self, topic_id: TopicId) {
   proved require @has_right_coverage()
     and @session.is_closed(topic_id)
@@ -340,27 +364,39 @@ fn Planner.remove(edit self, topic_id: TopicId) {
   proof coverage.removing_keeps_match(old @coverage, @coverage, old @index, @index, topic_id)
 }
 
-fn Planner.should_open(self, topic_id: TopicId) -> Bool {
-  proved require @indexes_all() and @has_right_coverage()
-  claim result == @is_missing(topic_id)
+fn Planner.refresh(edit self, topic_id: TopicId) {
+  proved require @index.has(topic_id) and @coverage.matches(@index)
 
-  proof coverage_knows_roles(self, topic_id)
-  @audience.is_wanted(topic_id)
-    and @session.can_subscribe(topic_id)
-    and not @coverage.has(topic_id, :serving)
-    and not @coverage.has(topic_id, :opening)
+  @coverage.update(@index, topic_id, @facts_of(topic_id))
 }
 
-fn Planner.should_stop_waiting(self, topic_id: TopicId, refused: TopicId) -> Bool {
-  proved require @indexes_all() and @has_right_coverage()
-  claim result == @is_stranded(topic_id, refused)
+fn Planner.refresh_all(edit self, topic_ids: Set<TopicId>) {
+  proved require @index.has_all(topic_ids) and @has_right_coverage_except(topic_ids)
+  claim @has_right_coverage()
 
-  proof coverage_knows_roles(self, topic_id)
-  @audience.is_wanted(topic_id)
-    and @session.can_subscribe(topic_id)
-    and @index.covers(refused, topic_id)
-    and not @coverage.has(topic_id, :serving)
-    and not (@coverage.find(topic_id, :opening) is some(opening)
-      and opening.intersection(@index.covered_by(refused))
-        .any(wide => not @index.covers(wide, refused)))
+  for topic_id in topic_ids {
+    invariant @coverage.matches(@index)
+    invariant every other: TopicId { _rest.has(other) or @has_right_facts(other) }
+
+    @refresh(topic_id)
+  }
+}
+
+fn Planner.facts_of(self, topic_id: TopicId) -> Facts {
+  Facts {
+    role: role_of(
+      @session.is_confirmed(topic_id),
+      @session.is_opening(topic_id),
+      @audience.is_wanted(topic_id),
+    ),
+    is_needed: @audience.is_needed(topic_id),
+    can_close: @session.can_unsubscribe(topic_id),
+  }
+}
+
+table role_of(is_confirmed: Bool, is_opening: Bool, is_wanted: Bool) -> Role? {
+  true  | _    | true  => :serving
+  true  | _    | false => :lingering
+  false | true | true  => :opening
+  false | _    | _     => none
 }

@@ -73,6 +73,7 @@ pub spec fn Planner.is_settled_except(self, changed: Set<TopicId>) -> Bool {
     }
 }
 
+// Whether a topic is under one that has changed.
 spec fn Planner.is_affected(self, topic_id: TopicId, changed: Set<TopicId>) -> Bool {
   @index.has(topic_id) and any wide in changed { @index.covers(wide, topic_id) }
 }
@@ -115,11 +116,11 @@ pub spec fn Planner.shares_subscriptions(self, commands: [Command<TopicId>]) -> 
 }
 
 // The refused topic may have been forgotten, so this takes an earlier index that still has it.
-pub spec fn Planner.strands_none(self, refused: TopicId, index: CoverIndex<Topic>) -> Bool {
+pub spec fn Planner.strands_none(self, refused_id: TopicId, index: CoverIndex<Topic>) -> Bool {
   opaque
 
   every topic_id: TopicId {
-    not (Planner { ..self, index }).is_stranded(topic_id, refused)
+    not (Planner { ..self, index }).is_stranded(topic_id, refused_id)
   }
 }
 
@@ -144,8 +145,8 @@ spec fn Planner.only_settles(self, before: Planner<Listener, Topic>) -> Bool {
       if @is_missing(topic_id) { before.is_missing(topic_id) }
     })
     and (every topic_id: TopicId {
-      every refused: TopicId {
-        if @is_stranded(topic_id, refused) { before.is_stranded(topic_id, refused) }
+      every refused_id: TopicId {
+        if @is_stranded(topic_id, refused_id) { before.is_stranded(topic_id, refused_id) }
       }
     })
     and (every topic_id: TopicId {

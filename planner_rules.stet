@@ -35,6 +35,7 @@ spec fn Planner.can_rely_on(self, topic_id: TopicId) -> Bool {
     and (@session.is_confirmed(topic_id) or @session.is_opening(topic_id))
 }
 
+// A wanted topic is asked for unless it can rely on a subscription over it.
 pub spec fn Planner.is_missing(self, topic_id: TopicId) -> Bool {
   @audience.is_wanted(topic_id)
     and @session.can_subscribe(topic_id)
@@ -43,19 +44,19 @@ pub spec fn Planner.is_missing(self, topic_id: TopicId) -> Bool {
 
 // A topic under one that's refused only goes on waiting for a strictly narrower one. Otherwise two
 // that were refused and asked for in turn would keep it waiting for ever.
-pub spec fn Planner.can_fall_back_on(self, topic_id: TopicId, refused: TopicId) -> Bool {
+pub spec fn Planner.can_fall_back_on(self, topic_id: TopicId, refused_id: TopicId) -> Bool {
   @can_rely_on(topic_id)
     and (@session.is_confirmed(topic_id)
-      or (@index.covers(refused, topic_id) and not @index.covers(topic_id, refused)))
+      or (@index.covers(refused_id, topic_id) and not @index.covers(topic_id, refused_id)))
 }
 
 // Whether a topic under a refused one has nothing to fall back on, and hasn't been asked for.
-pub spec fn Planner.is_stranded(self, topic_id: TopicId, refused: TopicId) -> Bool {
+pub spec fn Planner.is_stranded(self, topic_id: TopicId, refused_id: TopicId) -> Bool {
   @audience.is_wanted(topic_id)
     and @session.can_subscribe(topic_id)
-    and @index.covers(refused, topic_id)
+    and @index.covers(refused_id, topic_id)
     and not any wide: TopicId {
-      @index.covers(wide, topic_id) and @can_fall_back_on(wide, refused)
+      @index.covers(wide, topic_id) and @can_fall_back_on(wide, refused_id)
     }
 }
 
@@ -64,7 +65,7 @@ spec fn Planner.is_due(self, topic_id: TopicId, refused: Set<TopicId>) -> Bool {
   @is_missing(topic_id) or any refused_id in refused { @is_stranded(topic_id, refused_id) }
 }
 
-// Whether it's covered by a confirmed subscription that's wanted for its own sake.
+// Whether a topic is covered by a confirmed subscription that's wanted for its own sake.
 pub spec fn Planner.is_served(self, topic_id: TopicId) -> Bool {
   any wide: TopicId {
     @session.is_confirmed(wide) and @audience.is_wanted(wide) and @index.covers(wide, topic_id)
@@ -78,6 +79,7 @@ pub spec fn Planner.is_surplus(self, topic_id: TopicId) -> Bool {
   @session.can_unsubscribe(topic_id) and every narrow: TopicId { not @depends_on(narrow, topic_id) }
 }
 
+// Whether a needed topic has no replacement for this subscription over it.
 pub spec fn Planner.depends_on(self, narrow: TopicId, topic_id: TopicId) -> Bool {
   @audience.is_needed(narrow) and @index.covers(topic_id, narrow) and not any other: TopicId {
     @index.covers(other, narrow) and @can_replace(other, topic_id)

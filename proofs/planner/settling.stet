@@ -56,11 +56,11 @@ proof fn forgetting_only_settles<Listener: Key + Copy + Owned, Topic: Key + Copy
 proof fn forgetting_strands_none<Listener: Key + Copy + Owned, Topic: Key + Copy + Owned>(
   before: Planner<Listener, Topic>,
   after: Planner<Listener, Topic>,
-  refused: TopicId,
+  refused_id: TopicId,
 ) {
   require identical(after.audience, before.audience) and after.only_forgets(before)
-  require every topic_id: TopicId { not before.is_stranded(topic_id, refused) }
-  claim after.strands_none(refused, before.index)
+  require every topic_id: TopicId { not before.is_stranded(topic_id, refused_id) }
+  claim after.strands_none(refused_id, before.index)
 }
 
 proof fn settling_keeps_listeners_up_to_date<Listener: Key + Copy + Owned, Topic: Key + Copy + Owned>(
