@@ -52,26 +52,27 @@ pub data Planner<Listener: Key + Copy + Owned, Topic: Key + Copy + Owned> {
 // Makes the notices and commands that are due, after a change in where these topics stand with the
 // server.
 internal fn Planner.follow_up(edit self, topic_ids: Set<TopicId>) -> Update<Listener, TopicId> {
-  proved require @indexes_all() and @index.has_all(topic_ids)
-  proved require every listener: Listener {
-    if @audience.topic_id_of(listener) is some(topic_id) and not @is_up_to_date(listener) {
-      any wide in topic_ids { @index.covers(wide, topic_id) }
-    }
-  }
+  // Whatever is out of date is under these topics.
+  proved require @is_ready_to_follow_up(topic_ids)
 
-  proved require @is_settled_except(topic_ids) and @has_right_carriers_except(topic_ids)
-  proved require @has_right_coverage_except(topic_ids) and @audience.is_unanimous()
-  claim @has_right_coverage()
-  claim @has_right_carriers() and if (old self).has_right_carriers() { @keeps_carriers(old self) }
-  claim @session.follows(old @session, result.commands) and @is_settled()
+  // Afterward nothing is, and those that concern nobody are forgotten.
+  claim @is_in_step() and @has_cleared(topic_ids, old self)
+
+  // The update has each command that was made, and each change in a listener's status.
+  claim @session.follows(old @session, result.commands)
   claim @audience.follows(old @audience, result.notices) and names_each_once(result.notices)
-  claim @keeps_statuses(old self) and @has_cleared(topic_ids, old self) and @keeps_service(old self)
-  claim every listener: Listener { @is_up_to_date(listener) }
+
+  // No command takes a feed from anybody, or asks for one that's served already.
+  claim @keeps_statuses(old self) and @keeps_service(old self)
+  claim @shares_subscriptions(result.commands)
+
+  // Unless the change itself has put a carrier out of date, none is switched.
+  claim if (old self).has_right_carriers() { @keeps_carriers(old self) }
+
+  // No topic under a refused one is left with nothing to fall back on.
   claim every topic_id in topic_ids {
     if (old @session).seems_refused(topic_id) { @strands_none(topic_id, old @index) }
   }
-
-  claim @shares_subscriptions(result.commands)
 
   @refresh_all(topic_ids)
   proof coverage_knows_confirmed(self)
@@ -82,10 +83,7 @@ internal fn Planner.follow_up(edit self, topic_ids: Set<TopicId>) -> Update<List
   proof effects_are_local(old self, self, topic_ids, changed)
   proof coverage_is_local(refreshed, self, changed)
   proof updating_mends_carriers(old self, self, topic_ids)
-  spec announced = self
-  commands = @settle(changed, refused)
-  proof settling_shares_subscriptions(announced, self, commands)
-  Update { commands, notices }
+  Update { commands: @settle(changed, refused), notices }
 }
 
 // Makes the commands that are due, after a change in whether these topics are needed or in where
@@ -97,15 +95,22 @@ internal fn Planner.settle(
   changed: Set<TopicId>,
   refused: Set<TopicId> = Set(),
 ) -> List<Command<TopicId>> {
-  proved require @indexes_all() and @index.has_all(changed) and @has_right_carriers()
-  proved require @is_settled_except(changed) and every topic_id in refused { changed.has(topic_id) }
-  proved require @has_right_coverage_except(changed)
-  proved require every listener: Listener { @is_up_to_date(listener) }
-  claim @has_right_coverage() and every listener: Listener { @is_up_to_date(listener) }
-  claim @session.follows(old @session, result) and @keeps_statuses(old self) and @is_settled()
-  claim @has_cleared(changed, old self) and @keeps_service(old self)
+  // The listeners and the carriers are up to date, and any command that's due follows from these
+  // topics' change.
+  proved require @is_ready_to_settle(changed) and changed.has_all(refused)
+
+  // Afterward nothing is out of date, and those that concern nobody are forgotten.
+  claim @is_in_step() and @has_cleared(changed, old self)
+
+  // The result has each command that was made.
+  claim @session.follows(old @session, result)
+
+  // None takes a feed from anybody, asks for one that's served already or switches a carrier.
+  claim @keeps_statuses(old self) and @keeps_service(old self)
+  claim @shares_subscriptions(result) and @keeps_carriers(old self)
+
+  // No topic under a refused one is left with nothing to fall back on.
   claim every topic_id in refused { @strands_none(topic_id, old @index) }
-  claim @has_right_carriers() and @keeps_carriers(old self)
 
   @refresh_all(changed)
   affected = @index.covered_by_any(changed)
@@ -126,6 +131,7 @@ internal fn Planner.settle(
 
   proof settling_keeps_carriers(old self, self)
   proof settling_keeps_listeners_up_to_date(old self, self, subscribes + unsubscribes)
+  proof settling_shares_subscriptions(old self, self, subscribes + unsubscribes)
   subscribes + unsubscribes
 }
 

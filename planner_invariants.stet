@@ -5,6 +5,16 @@ part of planner
 
 // What holds between calls.
 
+// Whether nothing is out of date: no notice or command is due, and what follows from the index, the
+// session and the audience agrees with them.
+pub spec fn Planner.is_in_step(self) -> Bool {
+  @indexes_all()
+    and @has_right_coverage()
+    and @has_right_carriers()
+    and @is_settled()
+    and every listener: Listener { @is_up_to_date(listener) }
+}
+
 // Whether the index has every topic that a listener needs or that the server knows of.
 pub spec fn Planner.indexes_all(self) -> Bool {
   every topic_id: TopicId {
@@ -34,6 +44,32 @@ pub spec fn Planner.knows_confirmed(self) -> Bool {
 }
 
 // What holds after a change, until the planner has dealt with it.
+
+// Whether all that's out of date is what a change in where these topics stand would explain. A
+// topic's listeners still share one status, even if it's the wrong one.
+pub spec fn Planner.is_ready_to_follow_up(self, changed: Set<TopicId>) -> Bool {
+  @indexes_all()
+    and @index.has_all(changed)
+    and @has_right_coverage_except(changed)
+    and @has_right_carriers_except(changed)
+    and @is_settled_except(changed)
+    and @audience.is_unanimous()
+    and every listener: Listener {
+      if @audience.topic_id_of(listener) is some(topic_id) and not @is_up_to_date(listener) {
+        any wide in changed { @index.covers(wide, topic_id) }
+      }
+    }
+}
+
+// The same, once the listeners and the carriers have been brought up to date.
+pub spec fn Planner.is_ready_to_settle(self, changed: Set<TopicId>) -> Bool {
+  @indexes_all()
+    and @index.has_all(changed)
+    and @has_right_coverage_except(changed)
+    and @has_right_carriers()
+    and @is_settled_except(changed)
+    and every listener: Listener { @is_up_to_date(listener) }
+}
 
 // Whether only these topics have changed since `before`.
 pub spec fn Planner.differs_only_in(

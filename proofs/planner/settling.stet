@@ -75,7 +75,7 @@ proof fn settling_keeps_listeners_up_to_date<Listener: Key + Copy + Owned, Topic
 }
 
 // Settling never asks for a topic that's served already.
-pub proof fn settling_shares_subscriptions<Listener: Key + Copy + Owned, Topic: Key + Copy + Owned>(
+proof fn settling_shares_subscriptions<Listener: Key + Copy + Owned, Topic: Key + Copy + Owned>(
   before: Planner<Listener, Topic>,
   after: Planner<Listener, Topic>,
   commands: [Command<TopicId>],

@@ -142,13 +142,12 @@ proof fn settling_by_topic<Listener: Key + Copy + Owned, Topic: Key + Copy + Own
   require after.planner.keeps_statuses(start) and after.planner.keeps_service(start)
   require after.planner.session.follows(start.session, update.commands)
   require after.planner.keeps_carriers(before.planner)
+  require after.planner.shares_subscriptions(update.commands)
   require after.are_same_commands(by_topic.commands, update.commands)
   claim after.has_issued(by_topic.commands, before)
     and after.shares_subscriptions(by_topic.commands)
   claim after.moves_on_from(before.planner) and after.keeps_carriers(before)
 
-  // Unlike follow_up, settle doesn't claim this itself.
-  planner.settling_shares_subscriptions(start, after.planner, update.commands)
   commands_are_reported(before, start, after, update.commands, by_topic.commands)
   no_phase_changes(before, start)
   topics_move_on(start, after, update.commands)
