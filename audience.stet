@@ -314,6 +314,32 @@ pub spec fn Audience.follows(
     }
 }
 
+// Whether listeners have only joined or left since `before`, and these are the first notices of
+// those that joined.
+pub spec fn Audience.follows_moves(
+  self,
+  before: Audience<Listener>,
+  notices: [Notice<Listener, TopicId>],
+) -> Bool {
+  (every listener: Listener {
+    if @topic_id_of(listener) == before.topic_id_of(listener) {
+      @told_of(listener) == before.told_of(listener)
+        and @old_feed(listener) == before.old_feed(listener)
+    } else if @status(listener) is some(status) {
+      @has_been_live(listener) == (status == :live)
+        and @old_feed(listener) == (if status == :waiting { before.feed(listener) } else { none })
+        and any notice in notices { notice.listener == listener }
+    }
+  })
+    and names_each_once(notices)
+    and every notice in notices {
+      @topic_id_of(notice.listener) == notice.topic
+        and before.topic_id_of(notice.listener) != notice.topic
+        and @status(notice.listener) == notice.news.status
+        and notice.news is not :interrupted | :resumed
+    }
+}
+
 pub spec fn names_each_once<Listener: Key + Copy + Owned, Topic: Key + Copy + Owned>(
   notices: [Notice<Listener, Topic>],
 ) -> Bool {

@@ -8,7 +8,7 @@ part of planner
 // Call this when a topic gets a listener, or a subscription over it changes. A carrier is kept for
 // as long as it's sending, even while it's being closed. A listener can start that closing between
 // two copies of a message, and a switch then would drop the message or repeat it.
-internal fn Planner.update_carrier(edit self, topic_id: TopicId, status: Status) {
+fn Planner.update_carrier(edit self, topic_id: TopicId, status: Status) {
   proved require @indexes_all() and @index.has(topic_id) and status == @due_status(topic_id)
   proved require @knows_confirmed()
   claim @has_updated_carrier(topic_id, old self)

@@ -34,9 +34,13 @@ pub data Update<Listener, Topic> {
   notices: List<Notice<Listener, Topic>> = [],
 }
 
-// After a change to the session, call follow_up. After one to the audience, call settle. Those two
-// aren't pub, since an importer's release would then have to prove their conditions for its own
-// test of covering.
+// What a listener's coming or going has led to, before any command is made: its first notice if it
+// came, and the topics that have become wanted, unwanted or unneeded.
+pub data Move<Listener> { notices: List<Notice<Listener, TopicId>>, changed: Set<TopicId> }
+
+// After a change to the session, call follow_up. After join or leave, call settle. None of those is
+// pub, since an importer's release would then have to prove their conditions for its own test of
+// covering.
 pub data Planner<Listener: Key + Copy + Owned, Topic: Key + Copy + Owned> {
   index: CoverIndex<Topic>,
   session: Session,
@@ -48,6 +52,46 @@ pub data Planner<Listener: Key + Copy + Owned, Topic: Key + Copy + Owned> {
 }
 
 // Dealing with a change.
+
+// Gives a listener a topic, in place of any that it had. Returns none if it had this one already.
+internal fn Planner.join(edit self, listener: Listener, topic: Topic) -> Move<Listener>? {
+  proved require @is_at_rest()
+  claim @index.catalog.id_of(topic) is some(topic_id)
+    and @audience.topic_id_of(listener) == topic_id
+  claim @audience.matches_except(old @audience, listener)
+  claim if result is some(move) { @has_made(move, old self) } else { identical(self, old self) }
+
+  topic_id = @add(topic)
+  if @audience.topic_id_of(listener) == topic_id { return none }
+
+  spec added = self
+  proof adding_changes_nothing(old self, added)
+  proof coverage_knows_confirmed(added)
+  status = @status_of(topic_id)
+
+  // A topic that nobody has needed may have no carrier, though it's covered. A listener that's live
+  // at once can't wait for an answer to bring one, so its topic is given one before it joins.
+  @update_carrier(topic_id, status)
+  var changed = Set<TopicId>()
+  notice = @audience.join(listener, topic_id, status, edit changed)
+  proof joining_keeps_carriers(added, self, topic_id)
+  proof effects_are_local(added, self, Set(), changed)
+  proof coverage_is_local(added, self, changed)
+  prove every other: Listener { @is_up_to_date(other) } by { prove added.is_up_to_date(other) }
+  Move { notices: [notice], changed }
+}
+
+internal fn Planner.leave(edit self, listener: Listener) -> Move<Listener> {
+  proved require @is_at_rest()
+  claim @audience.topic_id_of(listener) is none
+  claim @audience.matches_except(old @audience, listener) and @has_made(result, old self)
+
+  var changed = Set<TopicId>()
+  @audience.leave(listener, edit changed)
+  proof effects_are_local(old self, self, Set(), changed)
+  proof coverage_is_local(old self, self, changed)
+  Move { notices: [], changed }
+}
 
 // Makes the notices and commands that are due, after a change in where these topics stand with the
 // server.
@@ -198,7 +242,7 @@ fn Planner.announce(
 }
 
 // The status that a topic's listeners should have.
-internal fn Planner.status_of(self, topic_id: TopicId) -> Status {
+fn Planner.status_of(self, topic_id: TopicId) -> Status {
   proved require @knows_confirmed()
   claim result == @due_status(topic_id)
 
@@ -340,7 +384,7 @@ fn Planner.forget_unused(edit self, topic_ids: Set<TopicId>) {
 }
 
 // Puts a topic in use, unless it is already, and returns its id.
-internal fn Planner.add(edit self, topic: Topic) -> TopicId {
+fn Planner.add(edit self, topic: Topic) -> TopicId {
   proved require @has_right_coverage()
   claim @index.catalog.id_of(topic) == result and (old @index).is_part_of(@index)
   claim every other: TopicId {

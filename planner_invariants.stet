@@ -5,6 +5,10 @@ part of planner
 
 // What holds between calls.
 
+pub spec fn Planner.is_at_rest(self) -> Bool {
+  @is_in_step() and every topic_id: TopicId { not @is_left_over(topic_id) }
+}
+
 // Whether nothing is out of date: no notice or command is due, and what follows from the index, the
 // session and the audience agrees with them.
 pub spec fn Planner.is_in_step(self) -> Bool {
@@ -69,6 +73,18 @@ pub spec fn Planner.is_ready_to_settle(self, changed: Set<TopicId>) -> Bool {
     and @has_right_carriers()
     and @is_settled_except(changed)
     and every listener: Listener { @is_up_to_date(listener) }
+}
+
+// Whether this move is all that has happened since `before`, and only its settling remains.
+pub spec fn Planner.has_made(self, move: Move<Listener>, before: Planner<Listener, Topic>) -> Bool {
+  @is_ready_to_settle(move.changed)
+    and @audience.follows_moves(before.audience, move.notices)
+    and identical(@session, before.session)
+    and before.index.is_part_of(@index)
+    and @keeps_carriers(before)
+    and every topic_id: TopicId {
+      if @is_left_over(topic_id) { move.changed.has(topic_id) }
+    }
 }
 
 // Whether only these topics have changed since `before`.

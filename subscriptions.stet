@@ -228,25 +228,9 @@ pub fn Subscriptions.listen(
   claim @is_reported_by(result, old self)
   claim @topic_of(listener) == topic and @keeps_topics(old self, apart_from: listener)
 
-  topic_id = @planner.add(topic)
-  if @planner.audience.topic_id_of(listener) == topic_id { return Update {} }
-
-  spec added = @planner
-  proof planner.adding_changes_nothing(old @planner, added)
-  proof planner.coverage_knows_confirmed(added)
-  var changed = Set<TopicId>()
-  status = @planner.status_of(topic_id)
-  @planner.update_carrier(topic_id, status)
-  notice = @planner.audience.join(listener, topic_id, status, edit changed)
-  proof planner.joining_keeps_carriers(added, @planner, topic_id)
-  proof planner.effects_are_local(added, @planner, Set(), changed)
-  proof planner.coverage_is_local(added, @planner, changed)
-  prove every other: Listener { @planner.is_up_to_date(other) } by {
-    prove added.is_up_to_date(other)
-  }
-
+  move = @planner.join(listener, topic) else return Update {}
   spec start = @planner
-  update = Update { commands: @planner.settle(changed), notices: [notice] }
+  update = Update { commands: @planner.settle(move.changed), notices: move.notices }
   proof statuses_hold_by_topic(@planner)
   by_topic = @with_topics(update)
   proof settling_by_topic(old self, start, self, update, by_topic)
@@ -267,12 +251,9 @@ pub fn Subscriptions.leave(edit self, listener: Listener) -> Update<Listener, To
   claim @is_reported_by(result, old self)
   claim @topic_of(listener) is none and @keeps_topics(old self, apart_from: listener)
 
-  var changed = Set<TopicId>()
-  @planner.audience.leave(listener, edit changed)
-  proof planner.effects_are_local(old @planner, @planner, Set(), changed)
-  proof planner.coverage_is_local(old @planner, @planner, changed)
+  move = @planner.leave(listener)
   spec start = @planner
-  update = Update<Listener, TopicId> { commands: @planner.settle(changed) }
+  update = Update<Listener, TopicId> { commands: @planner.settle(move.changed) }
   proof statuses_hold_by_topic(@planner)
   by_topic = @with_topics(update)
   proof settling_by_topic(old self, start, self, update, by_topic)

@@ -80,7 +80,7 @@ proof fn newly_surplus<Listener: Key + Copy + Owned, Topic: Key + Copy + Owned>(
 }
 
 // No other topic can tell that one has been added, until somebody needs it.
-pub proof fn adding_changes_nothing<Listener: Key + Copy + Owned, Topic: Key + Copy + Owned>(
+proof fn adding_changes_nothing<Listener: Key + Copy + Owned, Topic: Key + Copy + Owned>(
   before: Planner<Listener, Topic>,
   after: Planner<Listener, Topic>,
 ) {

@@ -38,7 +38,7 @@ proof fn settling_keeps_carriers<Listener: Key + Copy + Owned, Topic: Key + Copy
   claim after.has_right_carriers() and after.keeps_carriers(before)
 }
 
-pub proof fn joining_keeps_carriers<Listener: Key + Copy + Owned, Topic: Key + Copy + Owned>(
+proof fn joining_keeps_carriers<Listener: Key + Copy + Owned, Topic: Key + Copy + Owned>(
   before: Planner<Listener, Topic>,
   after: Planner<Listener, Topic>,
   topic_id: TopicId,

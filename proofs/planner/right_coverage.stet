@@ -2,7 +2,7 @@
 
 part of planner
 
-pub proof fn coverage_knows_confirmed<Listener: Key + Copy + Owned, Topic: Key + Copy + Owned>(
+proof fn coverage_knows_confirmed<Listener: Key + Copy + Owned, Topic: Key + Copy + Owned>(
   planner: Planner<Listener, Topic>,
 ) {
   require planner.has_right_coverage()
