@@ -49,6 +49,23 @@ pub spec fn Planner.knows_confirmed(self) -> Bool {
 
 // What holds after a change, until the planner has dealt with it.
 
+// Whether nothing has changed since `before` but where these topics stand, and no command has been
+// made. If the connection has changed, they have to be all the topics in use.
+pub spec fn Planner.has_only_new_phases(
+  self,
+  before: Planner<Listener, Topic>,
+  changed: Set<TopicId>,
+) -> Bool {
+  identical(self, Planner { ..before, session: @session })
+    and @session.only_answers(before.session)
+    and @index.has_all(changed)
+    and every topic_id: TopicId {
+      changed.has(topic_id)
+        or (@session.phase(topic_id) == before.session.phase(topic_id)
+          and (@session.is_connected == before.session.is_connected or not @index.has(topic_id)))
+    }
+}
+
 // Whether all that's out of date is what a change in where these topics stand would explain. A
 // topic's listeners still share one status, even if it's the wrong one.
 pub spec fn Planner.is_ready_to_follow_up(self, changed: Set<TopicId>) -> Bool {

@@ -18,6 +18,8 @@ fn is_listed(pairs: [(Int, Int)], wide: Int, narrow: Int) -> Bool { pairs.has((w
 
 pub spec fn Subscriptions.is_connected(self) -> Bool { @planner.session.is_connected }
 
+spec fn Subscriptions.phase(self, topic: Topic) -> Phase? { @planner.topic_phase(topic) }
+
 pub spec fn Subscriptions.is_confirmed(self, topic: Topic) -> Bool {
   @planner.is_topic_confirmed(topic)
 }

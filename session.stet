@@ -71,6 +71,21 @@ pub spec fn Session.only_answers(self, before: Session) -> Bool {
   }
 }
 
+// Whether each subscription that was confirmed `before` still is.
+pub spec fn Session.confirms_all(self, before: Session, apart_from: TopicId?) -> Bool {
+  every topic_id: TopicId {
+    if before.is_confirmed(topic_id) { @is_confirmed(topic_id) or apart_from == topic_id }
+  }
+}
+
+// Whether the same subscriptions are sending as `before`, and the same are confirmed.
+pub spec fn Session.has_same_senders(self, before: Session) -> Bool {
+  every topic_id: TopicId {
+    @is_sending(topic_id) == before.is_sending(topic_id)
+      and @is_confirmed(topic_id) == before.is_confirmed(topic_id)
+  }
+}
+
 // Whether these commands were made since `before`, each for a topic that had none unanswered, and
 // nothing was answered or confirmed.
 pub spec fn Session.follows(self, before: Session, commands: [Command<TopicId>]) -> Bool {

@@ -16,10 +16,10 @@ internal type Standing =
   | revoked_and_timed_out
 
 internal spec fn Subscriptions.standing(self, topic: Topic) -> Standing {
-  standing_in(@planner.topic_phase(topic))
+  standing_in(@phase(topic))
 }
 
-spec fn standing_in(phase: session.Phase?) -> Standing {
+spec fn standing_in(phase: Phase?) -> Standing {
   match phase {
     none => :closed
     some(:open) => :open

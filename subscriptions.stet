@@ -5,15 +5,16 @@
 
 pub module
 
-part naming, rules, standings
+part rules, standings, updates
 part proofs/subscriptions/changes, proofs/subscriptions/for_laws
 part proofs/subscriptions/narrowed_waits, proofs/subscriptions/right_updates
+part proofs/subscriptions/soundness
 
 import ./audience { Audience }
-import ./catalog { TopicId }
+import ./catalog { Catalog, TopicId }
 import ./cover_index { CoverIndex }
-import ./planner { Planner }
-import ./session { Session, out_of_ids }
+import ./planner { Move, Planner, ready_to_follow_up }
+import ./session { Phase, Session, out_of_ids }
 
 pub type Action = session.Action
 pub type Answer = session.Answer
@@ -129,7 +130,7 @@ pub fn Subscriptions.status(self, listener: Listener) -> Status? {
 // the current one, and each just once.
 pub fn Subscriptions.unanswered(self, topic: Topic) -> Command<Topic>? {
   claim never panics
-  claim result == match @planner.topic_phase(topic) {
+  claim result == match @phase(topic) {
     some(:awaiting(request)) => Command { id: request.id, action: request.action, topic }
     else => none
   }
@@ -183,7 +184,7 @@ pub fn Subscriptions.recipients(
   proof feeds_are_carried(self, about)
   var carrier_id: TopicId? = none
   if through is some(subscription) { carrier_id = @id_of(subscription) else return [] }
-  @recipients_with_topics(@planner.recipients(about, carrier_id))
+  recipients_with_topics(@planner.index.catalog, @planner.recipients(about, carrier_id))
 }
 
 // Reports that a subscription has dropped messages. Each live listener whose topic it covers is
@@ -211,7 +212,7 @@ pub fn Subscriptions.lost_messages(self, subscription: Topic) -> Update<Listener
   }
 
   update = Update { notices: @planner.audience.tell_of_loss(topic_ids) }
-  by_topic = @with_topics(update)
+  by_topic = with_topics(@planner.index.catalog, update)
   proof loss_is_reported(self, subscription, update.notices, by_topic.notices)
   by_topic
 }
@@ -229,20 +230,7 @@ pub fn Subscriptions.listen(
   claim @topic_of(listener) == topic and @keeps_topics(old self, apart_from: listener)
 
   move = @planner.join(listener, topic) else return Update {}
-  spec start = @planner
-  update = Update { commands: @planner.settle(move.changed), notices: move.notices }
-  proof statuses_hold_by_topic(@planner)
-  by_topic = @with_topics(update)
-  proof settling_by_topic(old self, start, self, update, by_topic)
-  proof listeners_compare_alike(old self, self, start.index)
-  prove @topic_of(listener) == topic
-      and by_topic.notices == [Notice { listener, topic, news: update.notices[0].news }] by {
-    planner.ids_stand_for_topics(@planner, start.index)
-    catalog.parts_agree(start.index.catalog, start.index.catalog)
-    notices_stand_for_ids(self, start.index, update.notices, by_topic.notices)
-  }
-
-  by_topic
+  settle(edit @planner, move, proof_only(old self))
 }
 
 // Forgets a listener, which gets no more notices.
@@ -252,13 +240,7 @@ pub fn Subscriptions.leave(edit self, listener: Listener) -> Update<Listener, To
   claim @topic_of(listener) is none and @keeps_topics(old self, apart_from: listener)
 
   move = @planner.leave(listener)
-  spec start = @planner
-  update = Update<Listener, TopicId> { commands: @planner.settle(move.changed) }
-  proof statuses_hold_by_topic(@planner)
-  by_topic = @with_topics(update)
-  proof settling_by_topic(old self, start, self, update, by_topic)
-  proof listeners_compare_alike(old self, self, start.index)
-  by_topic
+  settle(edit @planner, move, proof_only(old self))
 }
 
 // Reports a new connection, which has no subscriptions. It replaces any that's still up.
@@ -336,21 +318,7 @@ pub fn Subscriptions.answered(edit self, id: Int, answer: Answer) -> Update<List
   }
 
   topic_id = @planner.session.answer(id, answer) else return Update {}
-  spec topic = @planner.index.catalog.topic(topic_id)
-  proof one_phase_changes(old self, @planner, topic_id, topic)
-  proof cover_is_kept(old self, @planner, topic)
-  prove standing_in(@planner.topic_phase(topic)) == after_answer((old self).standing(topic), answer)
-  prove (old self).unanswered(topic)?.id == id
-  changed = Set.of([topic_id])
-  proof ready_to_follow_up(old self, @planner, topic_id, changed)
-  spec start = @planner
-  update = @planner.follow_up(changed)
-  proof statuses_hold_by_topic(@planner)
-  by_topic = @with_topics(update)
-  proof follow_up_by_topic(old self, start, self, update, by_topic)
-  proof waits_have_narrowed(self, start, topic_id, topic)
-  proof confirming_makes_live(start, self, topic)
-  by_topic
+  follow_up(edit @planner, Set.of([topic_id]), proof_only(old self))
 }
 
 // Reports that a subscribe has taken too long. Listeners stop waiting for it, as if it had been
@@ -373,19 +341,7 @@ pub fn Subscriptions.timed_out(edit self, id: Int) -> Update<Listener, Topic> {
     or (result.commands.is_empty() and result.notices.is_empty() and identical(self, old self))
 
   topic_id = @planner.session.time_out(id) else return Update {}
-  spec topic = @planner.index.catalog.topic(topic_id)
-  proof one_phase_changes(old self, @planner, topic_id, topic)
-  proof cover_is_kept(old self, @planner, topic)
-  changed = Set.of([topic_id])
-  proof ready_to_follow_up(old self, @planner, topic_id, changed)
-  proof planner.same_senders_keep_carriers(old @planner, @planner)
-  spec start = @planner
-  update = @planner.follow_up(changed)
-  proof statuses_hold_by_topic(@planner)
-  by_topic = @with_topics(update)
-  proof follow_up_by_topic(old self, start, self, update, by_topic)
-  proof waits_have_narrowed(self, start, topic_id, topic)
-  by_topic
+  follow_up(edit @planner, Set.of([topic_id]), proof_only(old self))
 }
 
 // Reports that the server has ended a subscription unasked, which counts as refusing it. If a
@@ -403,20 +359,7 @@ pub fn Subscriptions.revoked(edit self, topic: Topic) -> Update<Listener, Topic>
   topic_id = @id_of(topic) else return Update {}
   if @planner.session.is_closed(topic_id) { return Update {} }
   @planner.session.revoke(topic_id)
-  proof one_phase_changes(old self, @planner, topic_id, topic)
-  prove every other: Topic {
-    if (old self).is_covered_without(other, topic) { @planner.is_topic_covered(other) }
-  }
-
-  changed = Set.of([topic_id])
-  proof ready_to_follow_up(old self, @planner, topic_id, changed)
-  spec start = @planner
-  update = @planner.follow_up(changed)
-  proof statuses_hold_by_topic(@planner)
-  by_topic = @with_topics(update)
-  proof follow_up_by_topic(old self, start, self, update, by_topic)
-  proof waits_have_narrowed(self, start, topic_id, topic)
-  by_topic
+  follow_up(edit @planner, Set.of([topic_id]), proof_only(old self))
 }
 
 // Forgets that the server refused to open or to close a topic, and asks again if that's still
@@ -437,20 +380,9 @@ pub fn Subscriptions.retry(edit self, topic: Topic) -> Update<Listener, Topic> {
   }
 
   topic_id = @id_of(topic) else return Update {}
-  prove @planner.topic_phase(topic) == @planner.session.phase(topic_id)
   if not @planner.session.has_refusal(topic_id) { return Update {} }
   @planner.session.forget_refusal(topic_id)
-  proof one_phase_changes(old self, @planner, topic_id, topic)
-  proof cover_is_kept(old self, @planner, topic)
-  changed = Set.of([topic_id])
-  proof ready_to_follow_up(old self, @planner, topic_id, changed)
-  proof planner.same_senders_keep_carriers(old @planner, @planner)
-  spec start = @planner
-  update = @planner.follow_up(changed)
-  proof statuses_hold_by_topic(@planner)
-  by_topic = @with_topics(update)
-  proof follow_up_by_topic(old self, start, self, update, by_topic)
-  by_topic
+  follow_up(edit @planner, Set.of([topic_id]), proof_only(old self))
 }
 
 fn Subscriptions.restart(edit self, is_connected: Bool) -> Update<Listener, Topic> {
@@ -458,11 +390,5 @@ fn Subscriptions.restart(edit self, is_connected: Bool) -> Update<Listener, Topi
   claim @is_connected() == is_connected and @starts_afresh(old self)
 
   @planner.session.reset(is_connected)
-  prove every topic: Topic { @planner.topic_phase(topic) is none }
-  spec start = @planner
-  update = @planner.follow_up(Set.of(@planner.index.topic_ids()))
-  proof statuses_hold_by_topic(@planner)
-  by_topic = @with_topics(update)
-  proof follow_up_by_topic(old self, start, self, update, by_topic)
-  by_topic
+  follow_up(edit @planner, Set.of(@planner.index.topic_ids()), proof_only(old self))
 }

@@ -2,8 +2,36 @@
 
 part of planner
 
+// A change in where some topics stand only puts those under them out of date.
+pub proof fn ready_to_follow_up<Listener: Key + Copy + Owned, Topic: Key + Copy + Owned>(
+  before: Planner<Listener, Topic>,
+  after: Planner<Listener, Topic>,
+  changed: Set<TopicId>,
+) {
+  require before.is_in_step() and after.has_only_new_phases(before, changed)
+  claim after.is_ready_to_follow_up(changed)
+
+  prove after.indexes_all()
+
+  if after.session.is_connected == before.session.is_connected {
+    effects_are_local(before, after, changed, changed)
+    coverage_is_local(before, after, changed)
+  } else {
+    prove every topic_id: TopicId {
+      if after.index.has(topic_id) { after.is_affected(topic_id, changed) }
+    }
+  }
+
+  prove every topic_id: TopicId {
+    if not after.is_affected(topic_id, changed) {
+      after.is_covered(topic_id) == before.is_covered(topic_id)
+        and after.due_status(topic_id) == before.due_status(topic_id)
+    }
+  }
+}
+
 // A change to some topics can only make commands due for their neighbors.
-pub proof fn effects_are_local<Listener: Key + Copy + Owned, Topic: Key + Copy + Owned>(
+proof fn effects_are_local<Listener: Key + Copy + Owned, Topic: Key + Copy + Owned>(
   before: Planner<Listener, Topic>,
   after: Planner<Listener, Topic>,
   earlier: Set<TopicId>,

@@ -61,10 +61,6 @@ pub proof fn same_senders_keep_carriers<Listener: Key + Copy + Owned, Topic: Key
 ) {
   require before.has_right_carriers()
     and identical(after, Planner { ..before, session: after.session })
-  require every other: TopicId {
-    after.session.is_sending(other) == before.session.is_sending(other)
-      and after.session.is_confirmed(other) == before.session.is_confirmed(other)
-  }
-
+  require after.session.has_same_senders(before.session)
   claim after.has_right_carriers() and after.keeps_carriers(before)
 }

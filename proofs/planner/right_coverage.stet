@@ -61,7 +61,7 @@ proof fn coverage_knows_holds<Listener: Key + Copy + Owned, Topic: Key + Copy + 
 }
 
 // A change to some topics leaves the others' facts as they were.
-pub proof fn coverage_is_local<Listener: Key + Copy + Owned, Topic: Key + Copy + Owned>(
+proof fn coverage_is_local<Listener: Key + Copy + Owned, Topic: Key + Copy + Owned>(
   before: Planner<Listener, Topic>,
   after: Planner<Listener, Topic>,
   changed: Set<TopicId>,

@@ -1,170 +1,289 @@
-// What each part of a call does, in terms of topics. `start` is the planner once it has been told
-// what happened, and before it has made any command.
+// What follow_up and settle do, in terms of topics. `before` is the state in which the call began,
+// and `start` is the planner once it has been told what happened, before it has made any command.
 
 part of subscriptions
 
-// What the server's word about one topic changes.
-proof fn one_phase_changes<Listener: Key + Copy + Owned, Topic: Key + Copy + Owned>(
+// All that the calls which end in follow_up have to know. `changed` has the topics that stand
+// differently in `session` than they did before.
+spec fn Subscriptions.has_followed_up(
+  self,
   before: Subscriptions<Listener, Topic>,
-  start: Planner<Listener, Topic>,
-  topic_id: TopicId,
-  topic: Topic,
-) {
-  require identical(start, Planner { ..before.planner, session: start.session })
-    and start.indexes_all()
-  require start.session.matches_except(before.planner.session, topic_id)
-    and before.id_of(topic) == topic_id
-  claim start.topic_phase(topic) == start.session.phase(topic_id)
-  claim before.planner.topic_phase(topic) == before.planner.session.phase(topic_id)
-  claim every other: Topic {
-    start.is_topic_wanted(other) == before.is_wanted(other)
-      and if other != topic {
-        start.topic_phase(other) == before.planner.topic_phase(other)
-          and if before.unanswered(other) is some(command) {
-            before.unanswered(topic)?.id != command.id
-          }
-      }
-  }
-
-  planner.ids_stand_for_topics(before.planner, start.index)
-  planner.ids_stand_for_topics(start, start.index)
-  prove every other: Topic { other == topic or start.index.catalog.key(other) != topic_id }
-  prove every other: TopicId {
-    if other != topic_id and before.planner.session.unanswered(other) is some(command) {
-      before.planner.session.unanswered(topic_id)?.id != command.id
-    }
-  }
-}
-
-// What that means for the topics under it, which are all that follow_up has to look at.
-proof fn ready_to_follow_up<Listener: Key + Copy + Owned, Topic: Key + Copy + Owned>(
-  before: Subscriptions<Listener, Topic>,
-  start: Planner<Listener, Topic>,
-  topic_id: TopicId,
+  session: Session,
   changed: Set<TopicId>,
-) {
-  require identical(start, Planner { ..before.planner, session: start.session })
-  require start.session.matches_except(before.planner.session, topic_id)
-    and start.index.has(topic_id)
-  require every other: TopicId { changed.has(other) == (other == topic_id) }
-  claim start.indexes_all() and start.audience.is_unanimous()
-  claim start.is_settled_except(changed) and start.has_right_coverage_except(changed)
-  claim start.has_right_carriers_except(changed)
-  claim every listener: Listener {
-    if start.audience.topic_id_of(listener) is some(narrow) and not start.is_up_to_date(listener) {
-      start.index.covers(topic_id, narrow)
+  update: Update<Listener, Topic>,
+) -> Bool {
+  @has_ended_call(before, session, update)
+    and @keeps_topics(before, apart_from: none)
+    and @keeps_feeds(before, session)
+    and (if session.has_same_senders(before.planner.session) { @keeps_carriers(before) })
+    and every topic: Topic {
+      if before.id_of(topic) is some(topic_id)
+          and changed.has(topic_id)
+          and session.seems_refused(topic_id) {
+        @has_narrowed_waits(topic)
+      }
     }
-  }
-
-  planner.effects_are_local(before.planner, start, changed, changed)
-  planner.coverage_is_local(before.planner, start, changed)
-  prove every narrow: TopicId {
-    if not start.index.covers(topic_id, narrow) {
-      start.due_status(narrow) == before.planner.due_status(narrow)
-    }
-  }
 }
 
-// Only the loss of a confirmed subscription leaves a topic with less than it had.
-proof fn cover_is_kept<Listener: Key + Copy + Owned, Topic: Key + Copy + Owned>(
+// The same for those that end in settle.
+spec fn Subscriptions.has_settled(
+  self,
   before: Subscriptions<Listener, Topic>,
   start: Planner<Listener, Topic>,
-  topic: Topic,
-) {
-  require identical(start.index.test, before.planner.index.test)
-  require if before.is_confirmed(topic) { start.is_topic_confirmed(topic) }
-  require every other: Topic {
-    start.is_topic_wanted(other) == before.is_wanted(other)
-      and (other == topic or start.topic_phase(other) == before.planner.topic_phase(other))
-  }
-
-  claim every other: Topic {
-    (if before.is_covered(other) { start.is_topic_covered(other) })
-      and if before.is_served(other) { start.is_topic_served(other) }
-  }
+  update: Update<Listener, Topic>,
+) -> Bool {
+  @has_ended_call(before, before.planner.session, update)
+    and @interrupts_nobody(before)
+    and @keeps_carriers(before)
+    and every listener: Listener {
+      topic_id = start.audience.topic_id_of(listener)
+      @keeps_topic(before, listener) == (topic_id == before.planner.audience.topic_id_of(listener))
+        and if @topic_of(listener) is some(topic) {
+          topic_id is not none and start.index.catalog.id_of(topic) == topic_id
+        } else {
+          topic_id is none
+        }
+    }
 }
 
-// A subscription that has just been confirmed is of use to all that it covers.
-proof fn confirming_makes_live<Listener: Key + Copy + Owned, Topic: Key + Copy + Owned>(
+spec fn Subscriptions.has_ended_call(
+  self,
+  before: Subscriptions<Listener, Topic>,
+  session: Session,
+  update: Update<Listener, Topic>,
+) -> Bool {
+  @planner.is_at_rest()
+    and @is_sound()
+    and @is_reported_by(update, before)
+    and @tracks_old_feeds(before)
+    and @moves_on_from(before, session)
+}
+
+// Where a topic would stand with another session.
+spec fn Subscriptions.phase_in(self, session: Session, topic: Topic) -> Phase? {
+  session.phase(try @id_of(topic))
+}
+
+// Whether the session has only changed by the package's own commands since it was this one.
+spec fn Subscriptions.moves_on_from(
+  self,
+  before: Subscriptions<Listener, Topic>,
+  session: Session,
+) -> Bool {
+  identical(@planner.index.test, before.planner.index.test)
+    and @is_connected() == session.is_connected
+    and every topic: Topic {
+      phase = before.phase_in(session, topic)
+      before.phase(topic) == before.phase_in(before.planner.session, topic)
+        and @has_moved_on(topic, from: standing_in(phase))
+        and if phase is some(:awaiting(_)) {
+          @phase(topic) == phase
+        } else {
+          if @unanswered(topic) is some(command) { command.id >= session.next_id }
+        }
+    }
+}
+
+// Whether each subscription that's confirmed in this session has been of use to all that it covers.
+spec fn Subscriptions.keeps_feeds(
+  self,
+  before: Subscriptions<Listener, Topic>,
+  session: Session,
+) -> Bool {
+  (if session.confirms_all(before.planner.session, apart_from: none) {
+    @interrupts_nobody(before) and every topic: Topic {
+      if @is_wanted(topic) and before.is_served(topic) { @is_served(topic) }
+    }
+  })
+    and (every revoked: Topic {
+      if session.confirms_all(before.planner.session, apart_from: before.id_of(revoked)) {
+        @spares_others(before, revoked)
+      }
+    })
+    and every wide: Topic {
+      if before.phase_in(session, wide) is some(:open | :stuck) {
+        (if @is_wanted(wide) { @is_served(wide) }) and every listener: Listener {
+          if @topic_of(listener) is some(narrow) and @covers(wide, narrow) {
+            @status(listener) == :live
+          }
+        }
+      }
+    }
+}
+
+proof fn follow_up_by_topic<Listener: Key + Copy + Owned, Topic: Key + Copy + Owned>(
+  before: Subscriptions<Listener, Topic>,
   start: Planner<Listener, Topic>,
   after: Subscriptions<Listener, Topic>,
-  topic: Topic,
+  changed: Set<TopicId>,
+  by_id: Update<Listener, TopicId>,
+  update: Update<Listener, Topic>,
 ) {
-  require after.moves_on_from(start) and after.keeps_service(start)
-  require if after.is_wanted(topic) { start.is_topic_wanted(topic) }
-  claim if start.is_topic_confirmed(topic) {
-    (if after.is_wanted(topic) { after.is_served(topic) }) and every listener: Listener {
-      if after.topic_of(listener) is some(narrow) and after.covers(topic, narrow) {
-        after.status(listener) == :live
-      }
-    }
+  spec catalog = after.planner.index.catalog
+
+  require start.has_only_new_phases(before.planner, changed) and start.indexes_all()
+  require after.planner.keeps_statuses(start) and after.planner.keeps_service(start)
+  require after.planner.session.follows(start.session, by_id.commands)
+  require after.planner.shares_subscriptions(by_id.commands)
+  require after.planner.audience.follows(start.audience, by_id.notices)
+  require audience.names_each_once(by_id.notices)
+  require if start.has_right_carriers() { after.planner.keeps_carriers(start) }
+  require every topic_id in changed {
+    if start.session.seems_refused(topic_id) { after.planner.strands_none(topic_id, start.index) }
   }
 
-  prove if start.is_topic_confirmed(topic) and after.is_wanted(topic) {
-    start.topic_covers(topic, topic) and start.is_topic_served(topic)
-  }
+  require are_same_commands(catalog, update.commands, by_id.commands)
+  require are_same_notices(catalog, update.notices, by_id.notices)
+  require after.is_sound()
 
-  prove every other: Topic {
-    if start.is_topic_confirmed(topic) and after.covers(topic, other) {
-      start.is_topic_covered(other)
-    }
-  }
-}
+  claim after.has_followed_up(before, start.session, changed, update)
 
-// A listener's coming or going changes no phase.
-proof fn no_phase_changes<Listener: Key + Copy + Owned, Topic: Key + Copy + Owned>(
-  before: Subscriptions<Listener, Topic>,
-  start: Planner<Listener, Topic>,
-) {
-  require identical(start.session, before.planner.session) and start.indexes_all()
-  require before.planner.index.is_part_of(start.index)
-  claim every topic: Topic {
-    start.topic_phase(topic) == before.planner.topic_phase(topic)
-      and start.is_topic_covered(topic) == before.is_covered(topic)
+  commands_are_reported(before, start, after, by_id.commands, update.commands)
+  notices_are_reported(before, after, by_id.notices, update.notices)
+  topics_move_on(before, start, after, by_id.commands)
+  listeners_compare_alike(before, after, start.index)
+  prove after.keeps_topics(before, apart_from: none) and after.tracks_old_feeds(before)
+  feeds_are_kept(before, start, after)
+  if start.session.has_same_senders(before.planner.session) {
+    planner.same_senders_keep_carriers(before.planner, start)
+    carriers_compare_alike(before, after, start.index)
   }
 
   prove every topic: Topic {
-    start.topic_phase(topic) == before.planner.topic_phase(topic)
+    if before.id_of(topic) is some(topic_id)
+        and changed.has(topic_id)
+        and start.session.seems_refused(topic_id) {
+      after.has_narrowed_waits(topic)
+    }
   } by {
-    planner.ids_stand_for_topics(before.planner, start.index)
+    if before.id_of(topic) is some(topic_id) {
+      waits_have_narrowed(after, start.index, topic_id, topic)
+    }
   }
 }
 
-// What the commands change.
-spec fn Subscriptions.moves_on_from(self, start: Planner<Listener, Topic>) -> Bool {
-  identical(@planner.index.test, start.index.test)
-    and (every topic: Topic {
-      @has_moved_on(topic, from: standing_in(start.topic_phase(topic)))
-    })
-    and (every topic: Topic {
-      if start.topic_phase(topic) is some(:awaiting(_)) {
-        @planner.topic_phase(topic) == start.topic_phase(topic)
-      } else if @unanswered(topic) is some(command) {
-        command.id >= start.session.next_id
-      }
-    })
-    and every topic: Topic {
-      if @is_needed(topic) { @is_covered(topic) == start.is_topic_covered(topic) }
-    }
-}
+proof fn settle_by_topic<Listener: Key + Copy + Owned, Topic: Key + Copy + Owned>(
+  before: Subscriptions<Listener, Topic>,
+  start: Planner<Listener, Topic>,
+  after: Subscriptions<Listener, Topic>,
+  by_id: Update<Listener, TopicId>,
+  update: Update<Listener, Topic>,
+) {
+  spec catalog = after.planner.index.catalog
 
-spec fn Subscriptions.keeps_service(self, start: Planner<Listener, Topic>) -> Bool {
-  every topic: Topic {
-    if @is_wanted(topic) and start.is_topic_served(topic) { @is_served(topic) }
+  require identical(start.session, before.planner.session) and start.indexes_all()
+  require before.planner.index.is_part_of(start.index)
+  require identical(after.planner.audience, start.audience)
+  require start.audience.follows_moves(before.planner.audience, by_id.notices)
+  require after.planner.keeps_statuses(start) and after.planner.keeps_service(start)
+  require after.planner.session.follows(start.session, by_id.commands)
+  require after.planner.shares_subscriptions(by_id.commands)
+  require after.planner.keeps_carriers(before.planner)
+  require are_same_commands(catalog, update.commands, by_id.commands)
+  require are_same_notices(catalog, update.notices, by_id.notices)
+  require after.is_sound()
+
+  claim after.has_settled(before, start, update)
+
+  commands_are_reported(before, start, after, by_id.commands, update.commands)
+  first_notices_are_reported(before, after, start.index, by_id.notices, update.notices)
+  topics_move_on(before, start, after, by_id.commands)
+  carriers_compare_alike(before, after, start.index)
+  listeners_compare_alike(before, after, start.index)
+  prove after.tracks_old_feeds(before)
+  prove after.interrupts_nobody(before) by { cover_is_kept(before, start, after) }
+  prove every listener: Listener {
+    if after.topic_of(listener) is some(topic) {
+      start.index.catalog.id_of(topic) == start.audience.topic_id_of(listener)
+    }
+  } by {
+    planner.ids_stand_for_topics(after.planner, start.index)
+    planner.ids_stand_for_topics(start, start.index)
   }
 }
 
 proof fn topics_move_on<Listener: Key + Copy + Owned, Topic: Key + Copy + Owned>(
+  before: Subscriptions<Listener, Topic>,
   start: Planner<Listener, Topic>,
   after: Subscriptions<Listener, Topic>,
   commands: [Command<TopicId>],
 ) {
-  require start.indexes_all() and after.planner.session.follows(start.session, commands)
-  require after.planner.keeps_statuses(start) and after.planner.keeps_service(start)
-  claim after.moves_on_from(start) and after.keeps_service(start)
+  require before.planner.index.is_part_of(start.index) and after.planner.keeps_statuses(start)
+  require before.knows_topics_of(start.session)
+  require after.planner.session.follows(start.session, commands)
+  claim after.moves_on_from(before, start.session)
 
-  planner.ids_stand_for_topics(start, start.index)
+  planner.ids_stand_for_topics(before.planner, start.index)
   planner.ids_stand_for_topics(after.planner, start.index)
+  prove every topic: Topic {
+    before.phase_in(start.session, topic) == start.session.phase(start.index.catalog.key(topic))
+  }
+}
+
+spec fn Subscriptions.knows_topics_of(self, session: Session) -> Bool {
+  every topic_id: TopicId { session.is_closed(topic_id) or @planner.index.has(topic_id) }
+}
+
+// No command takes from a topic what a confirmed subscription over it gave it.
+proof fn cover_is_kept<Listener: Key + Copy + Owned, Topic: Key + Copy + Owned>(
+  before: Subscriptions<Listener, Topic>,
+  start: Planner<Listener, Topic>,
+  after: Subscriptions<Listener, Topic>,
+) {
+  spec whole = start.index
+
+  require before.planner.index.is_part_of(whole)
+  require after.planner.keeps_statuses(start) and after.planner.keeps_service(start)
+  require every topic_id: TopicId {
+    if after.planner.audience.is_needed(topic_id) { start.audience.is_needed(topic_id) }
+  }
+
+  claim every narrow: Topic {
+    every wide: Topic {
+      if before.id_of(wide) is some(wide_id)
+          and start.session.is_confirmed(wide_id)
+          and before.covers(wide, narrow) {
+        (if after.is_needed(narrow) { after.is_covered(narrow) })
+          and if start.audience.is_wanted(wide_id) and after.is_wanted(narrow) {
+            after.is_served(narrow)
+          }
+      }
+    }
+  } by {
+    if after.is_needed(narrow) { planner.links_stand_for_covering(start, whole, narrow) }
+  }
+
+  claim every topic: Topic {
+    before.phase(topic) == before.phase_in(before.planner.session, topic)
+  }
+
+  planner.ids_stand_for_topics(before.planner, whole)
+  planner.ids_stand_for_topics(after.planner, whole)
+}
+
+proof fn feeds_are_kept<Listener: Key + Copy + Owned, Topic: Key + Copy + Owned>(
+  before: Subscriptions<Listener, Topic>,
+  start: Planner<Listener, Topic>,
+  after: Subscriptions<Listener, Topic>,
+) {
+  require identical(start, Planner { ..before.planner, session: start.session })
+  require after.planner.keeps_statuses(start) and after.planner.keeps_service(start)
+  require after.keeps_topics(before, apart_from: none) and after.tracks_old_feeds(before)
+  require every topic_id: TopicId {
+    (if after.planner.audience.is_needed(topic_id) { start.audience.is_needed(topic_id) })
+      and after.planner.audience.is_wanted(topic_id) == start.audience.is_wanted(topic_id)
+  }
+
+  claim after.keeps_feeds(before, start.session)
+
+  cover_is_kept(before, start, after)
+  prove identical(after.planner.index.test, before.planner.index.test) and every topic: Topic {
+    is_wanted = before.id_of(topic) is some(topic_id) and start.audience.is_wanted(topic_id)
+    before.is_wanted(topic) == is_wanted and after.is_wanted(topic) == is_wanted
+  } by {
+    planner.ids_stand_for_topics(before.planner, start.index)
+    planner.ids_stand_for_topics(after.planner, start.index)
+  }
 }
 
 // A listener's topic or feed has changed just if its id has.
@@ -203,59 +322,4 @@ proof fn carriers_compare_alike<Listener: Key + Copy + Owned, Topic: Key + Copy 
   planner.ids_stand_for_topics(after.planner, whole)
   planner.carriers_stand_for_topics(before.planner, whole)
   planner.carriers_stand_for_topics(after.planner, whole)
-}
-
-// What the planner ends each call with, as the claims on Subscriptions put it.
-proof fn statuses_hold_by_topic<Listener: Key + Copy + Owned, Topic: Key + Copy + Owned>(
-  plan: Planner<Listener, Topic>,
-) {
-  require plan.indexes_all() and every listener: Listener { plan.is_up_to_date(listener) }
-  require every topic_id: TopicId { not plan.is_left_over(topic_id) }
-  require plan.has_right_carriers()
-  claim every topic: Topic {
-    if plan.topic_phase(topic) == :refused { plan.is_topic_wanted(topic) }
-  }
-
-  claim every listener: Listener {
-    status = plan.audience.status(listener)
-    feed = plan.listener_feed(listener)
-    if plan.listener_topic(listener) is some(topic) {
-      is_refused =
-        standing_in(plan.topic_phase(topic)) is :refused | :timed_out | :revoked_and_timed_out
-      plan.is_topic_wanted(topic)
-        and plan.is_topic_needed(topic)
-        and (if feed is some(kept) { plan.is_topic_needed(kept) })
-        and if plan.is_topic_covered(topic) {
-          status == :live and feed == topic
-        } else {
-          if is_refused { status == :refused and feed is none } else { status == :waiting }
-        }
-    } else {
-      status is none and feed is none
-    }
-  }
-
-  claim every topic: Topic {
-    if plan.topic_phase(topic) is some(:awaiting(request)) {
-      plan.session.is_connected and request.id < plan.session.next_id
-    }
-  }
-
-  claim every topic: Topic {
-    (if plan.topic_carrier(topic) is some(wide) {
-      standing_in(plan.topic_phase(wide)) is :open | :stuck | :closing
-        and plan.topic_covers(wide, topic)
-    })
-      and if plan.is_topic_needed(topic) {
-        (plan.topic_carrier(topic) is not none) == plan.is_topic_covered(topic)
-      }
-  } by {
-    planner.carriers_stand_for_topics(plan, plan.index)
-    prove plan.has_right_carrier(plan.index.catalog.key(topic))
-    if plan.topic_carrier(topic) is not none {
-      planner.links_stand_for_covering(plan, plan.index, topic)
-    }
-  }
-
-  planner.ids_stand_for_topics(plan, plan.index)
 }

@@ -5,35 +5,27 @@ part of subscriptions
 
 proof fn waits_have_narrowed<Listener: Key + Copy + Owned, Topic: Key + Copy + Owned>(
   feeds: Subscriptions<Listener, Topic>,
-  start: Planner<Listener, Topic>,
+  whole: CoverIndex<Topic>,
   refused_id: TopicId,
   refused: Topic,
 ) {
-  spec whole = start.index
-
   require feeds.planner.index.is_part_of(whole) and whole.catalog.id_of(refused) == refused_id
-  require feeds.is_connected()
-  require if start.session.seems_refused(refused_id) {
-    feeds.planner.strands_none(refused_id, whole)
+  require feeds.is_connected() and feeds.planner.strands_none(refused_id, whole)
+  claim feeds.has_narrowed_waits(refused)
+
+  prove every own: Topic {
+    if feeds.needs_fallback(own, refused) {
+      any middle: Topic { feeds.is_fallback(middle, own, refused) }
+    }
+  } by {
+    falls_back(feeds, whole, refused_id, refused, own)
   }
 
-  claim if start.session.seems_refused(refused_id) { feeds.has_narrowed_waits(refused) }
-
-  if start.session.seems_refused(refused_id) {
-    prove every own: Topic {
-      if feeds.needs_fallback(own, refused) {
-        any middle: Topic { feeds.is_fallback(middle, own, refused) }
-      }
-    } by {
-      falls_back(feeds, whole, refused_id, refused, own)
-    }
-
-    prove every listener: Listener {
-      if feeds.status(listener) == :waiting
-          and feeds.topic_of(listener) is some(own)
-          and feeds.covers(refused, own) {
-        feeds.unanswered(own) is not none or feeds.needs_fallback(own, refused)
-      }
+  prove every listener: Listener {
+    if feeds.status(listener) == :waiting
+        and feeds.topic_of(listener) is some(own)
+        and feeds.covers(refused, own) {
+      feeds.unanswered(own) is not none or feeds.needs_fallback(own, refused)
     }
   }
 }

@@ -15,7 +15,7 @@ proof fn commands_are_reported<Listener: Key + Copy + Owned, Topic: Key + Copy +
   require after.planner.session.follows(start.session, commands)
   require start.session.only_answers(before.planner.session)
     and after.planner.shares_subscriptions(commands)
-  require after.are_same_commands(by_topic, commands)
+  require are_same_commands(after.planner.index.catalog, by_topic, commands)
 
   claim after.has_issued(by_topic, before) and after.shares_subscriptions(by_topic)
 
@@ -51,7 +51,8 @@ proof fn notices_stand_for_ids<Listener: Key + Copy + Owned, Topic: Key + Copy +
   notices: [Notice<Listener, TopicId>],
   by_topic: [Notice<Listener, Topic>],
 ) {
-  require feeds.planner.index.is_part_of(whole) and feeds.are_same_notices(by_topic, notices)
+  require feeds.planner.index.is_part_of(whole)
+    and are_same_notices(feeds.planner.index.catalog, by_topic, notices)
   claim by_topic.size == notices.size and every i, notice in by_topic {
     notices[i] == Notice {
       listener: notice.listener,
@@ -70,7 +71,8 @@ proof fn notices_are_reported<Listener: Key + Copy + Owned, Topic: Key + Copy + 
 ) {
   spec whole = before.planner.index
 
-  require after.planner.index.is_part_of(whole) and after.are_same_notices(by_topic, notices)
+  require after.planner.index.is_part_of(whole)
+    and are_same_notices(after.planner.index.catalog, by_topic, notices)
   require after.planner.audience.follows(before.planner.audience, notices)
   require audience.names_each_once(notices)
 
@@ -83,75 +85,23 @@ proof fn notices_are_reported<Listener: Key + Copy + Owned, Topic: Key + Copy + 
   prove every listener: Listener { after.keeps_topic(before, listener) }
 }
 
-// All that follow_up does, in terms of topics.
-proof fn follow_up_by_topic<Listener: Key + Copy + Owned, Topic: Key + Copy + Owned>(
+// For a call in which a listener joins or leaves.
+proof fn first_notices_are_reported<Listener: Key + Copy + Owned, Topic: Key + Copy + Owned>(
   before: Subscriptions<Listener, Topic>,
-  start: Planner<Listener, Topic>,
   after: Subscriptions<Listener, Topic>,
-  update: Update<Listener, TopicId>,
-  by_topic: Update<Listener, Topic>,
+  whole: CoverIndex<Topic>,
+  notices: [Notice<Listener, TopicId>],
+  by_topic: [Notice<Listener, Topic>],
 ) {
-  require identical(start, Planner { ..before.planner, session: start.session })
-    and start.indexes_all()
-  require after.planner.keeps_statuses(start) and after.planner.keeps_service(start)
-  require after.planner.session.follows(start.session, update.commands)
-  require after.planner.audience.follows(start.audience, update.notices)
-  require audience.names_each_once(update.notices)
-  require start.session.only_answers(before.planner.session)
-    and after.planner.shares_subscriptions(update.commands)
-  require after.are_same_commands(by_topic.commands, update.commands)
-  require after.are_same_notices(by_topic.notices, update.notices)
-  claim after.is_reported_by(by_topic, before)
-    and after.moves_on_from(start)
-    and after.keeps_service(start)
-  claim after.keeps_topics(before, apart_from: none) and after.tracks_old_feeds(before)
-  claim if after.planner.keeps_carriers(before.planner) { after.keeps_carriers(before) }
-  claim if every topic: Topic {
-    if before.is_covered(topic) { start.is_topic_covered(topic) }
-  } {
-    after.interrupts_nobody(before)
-  }
+  require before.planner.index.is_part_of(whole) and after.planner.index.is_part_of(whole)
+  require are_same_notices(after.planner.index.catalog, by_topic, notices)
+  require after.planner.audience.follows_moves(before.planner.audience, notices)
+  claim after.has_told(by_topic, before) and audience.names_each_once(by_topic)
+  claim after.hides_no_gap(by_topic, before) and after.raises_no_false_alarm(by_topic, before)
 
-  claim every topic: Topic {
-    if after.is_wanted(topic) { start.is_topic_wanted(topic) }
-  } by {
-    planner.ids_stand_for_topics(start, start.index)
-    planner.ids_stand_for_topics(after.planner, start.index)
-  }
-
-  commands_are_reported(before, start, after, update.commands, by_topic.commands)
-  notices_are_reported(before, after, update.notices, by_topic.notices)
-  topics_move_on(start, after, update.commands)
-  listeners_compare_alike(before, after, start.index)
-  if after.planner.keeps_carriers(before.planner) {
-    carriers_compare_alike(before, after, start.index)
-  }
-}
-
-// All that settle does, in terms of topics, once a listener has come or gone.
-proof fn settling_by_topic<Listener: Key + Copy + Owned, Topic: Key + Copy + Owned>(
-  before: Subscriptions<Listener, Topic>,
-  start: Planner<Listener, Topic>,
-  after: Subscriptions<Listener, Topic>,
-  update: Update<Listener, TopicId>,
-  by_topic: Update<Listener, Topic>,
-) {
-  require identical(start.session, before.planner.session) and start.indexes_all()
-  require before.planner.index.is_part_of(start.index)
-    and identical(after.planner.audience, start.audience)
-  require after.planner.keeps_statuses(start) and after.planner.keeps_service(start)
-  require after.planner.session.follows(start.session, update.commands)
-  require after.planner.keeps_carriers(before.planner)
-  require after.planner.shares_subscriptions(update.commands)
-  require after.are_same_commands(by_topic.commands, update.commands)
-  claim after.has_issued(by_topic.commands, before)
-    and after.shares_subscriptions(by_topic.commands)
-  claim after.moves_on_from(before.planner) and after.keeps_carriers(before)
-
-  commands_are_reported(before, start, after, update.commands, by_topic.commands)
-  no_phase_changes(before, start)
-  topics_move_on(start, after, update.commands)
-  carriers_compare_alike(before, after, start.index)
+  notices_stand_for_ids(after, whole, notices, by_topic)
+  listeners_compare_alike(before, after, whole)
+  planner.ids_stand_for_topics(after.planner, whole)
 }
 
 // What the planner goes by when it finds a message's recipients, in terms of topics.
@@ -197,7 +147,8 @@ proof fn loss_is_reported<Listener: Key + Copy + Owned, Topic: Key + Copy + Owne
 ) {
   spec plan = feeds.planner
 
-  require feeds.are_same_notices(by_topic, notices) and audience.names_each_once(notices)
+  require are_same_notices(feeds.planner.index.catalog, by_topic, notices)
+    and audience.names_each_once(notices)
   require every notice in notices {
     notice.news == :missed and plan.is_live_under(notice.listener, notice.topic, subscription)
   }
