@@ -17,8 +17,8 @@
 // This file has the code that runs. The rules that it's proved to follow are in planner_rules.stet,
 // and the other terms of its claims are in planner_invariants.stet.
 
-part by_topic, carriers, planner_invariants, planner_rules
-part proofs/planner/ids, proofs/planner/locality, proofs/planner/right_carriers
+part carriers, planner_invariants, planner_rules
+part proofs/planner/locality, proofs/planner/right_carriers
 part proofs/planner/right_coverage, proofs/planner/settling
 
 import ./audience { Audience, Notice, Recipient, Status, names_each_once }

@@ -1,4 +1,7 @@
 // The terms in which the package's claims are written. None of this runs.
+//
+// They're about the app's own topics. proofs/subscriptions/ids.stet ties the opaque ones to what
+// the planner knows by id, so that other proofs needn't look inside.
 
 part of subscriptions
 
@@ -18,10 +21,15 @@ fn is_listed(pairs: [(Int, Int)], wide: Int, narrow: Int) -> Bool { pairs.has((w
 
 pub spec fn Subscriptions.is_connected(self) -> Bool { @planner.session.is_connected }
 
-spec fn Subscriptions.phase(self, topic: Topic) -> Phase? { @planner.topic_phase(topic) }
+// What the session has for a topic. standings.stet has a plainer form of it.
+spec fn Subscriptions.phase(self, topic: Topic) -> Phase? {
+  opaque
+
+  @planner.session.phase(try @id_of(topic))
+}
 
 pub spec fn Subscriptions.is_confirmed(self, topic: Topic) -> Bool {
-  @planner.is_topic_confirmed(topic)
+  @phase(topic) is some(:open | :stuck)
 }
 
 // Whether a subscribe for this topic is unanswered, and hasn't been revoked or timed out.
@@ -38,17 +46,23 @@ spec fn Subscriptions.can_time_out(self, topic: Topic, id: Int) -> Bool {
 }
 
 pub spec fn Subscriptions.covers(self, wide: Topic, narrow: Topic) -> Bool {
-  @planner.topic_covers(wide, narrow)
+  cover_index.is_covering(@planner.index.test, wide, narrow)
 }
 
 // Whether some confirmed subscription covers a topic.
 pub spec fn Subscriptions.is_covered(self, topic: Topic) -> Bool {
-  @planner.is_topic_covered(topic)
+  opaque
+
+  any wide: Topic { @is_confirmed(wide) and @covers(wide, topic) }
 }
 
 // Whether one that some listener asked for does.
 internal spec fn Subscriptions.is_served(self, topic: Topic) -> Bool {
-  @planner.is_topic_served(topic)
+  opaque
+
+  any wide: Topic {
+    @is_confirmed(wide) and @is_wanted(wide) and @covers(wide, topic)
+  }
 }
 
 spec fn Subscriptions.is_covered_without(self, topic: Topic, revoked: Topic) -> Bool {
@@ -58,22 +72,30 @@ spec fn Subscriptions.is_covered_without(self, topic: Topic, revoked: Topic) -> 
 }
 
 pub spec fn Subscriptions.topic_of(self, listener: Listener) -> Topic? {
-  @planner.listener_topic(listener)
+  opaque
+
+  @planner.index.catalog.name(try @planner.audience.topic_id_of(listener))
 }
 
 // Whether some listener has this topic.
 internal spec fn Subscriptions.is_wanted(self, topic: Topic) -> Bool {
-  @planner.is_topic_wanted(topic)
+  opaque
+
+  @id_of(topic) is some(topic_id) and @planner.audience.is_wanted(topic_id)
 }
 
 // Whether some listener has this topic, or keeps it as an old feed.
 internal spec fn Subscriptions.is_needed(self, topic: Topic) -> Bool {
-  @planner.is_topic_needed(topic)
+  opaque
+
+  @id_of(topic) is some(topic_id) and @planner.audience.is_needed(topic_id)
 }
 
 // The topic that a listener is live on, or else the one that's kept open while it waits.
 pub spec fn Subscriptions.feed(self, listener: Listener) -> Topic? {
-  @planner.listener_feed(listener)
+  opaque
+
+  @planner.index.catalog.name(try @planner.audience.feed(listener))
 }
 
 // Whether a listener has been live since it was given its topic.
@@ -107,7 +129,9 @@ internal spec fn Subscriptions.is_for(
 
 // The subscription whose copies go to those that are listening under this topic.
 internal spec fn Subscriptions.carrier(self, topic: Topic) -> Topic? {
-  @planner.topic_carrier(topic)
+  opaque
+
+  @planner.index.catalog.name(try @planner.carrier(try @id_of(topic)))
 }
 
 // Whether a listener is live on a topic that this subscription covers.

@@ -6,12 +6,12 @@
 pub module
 
 part rules, standings, updates
-part proofs/subscriptions/changes, proofs/subscriptions/for_laws
+part proofs/subscriptions/changes, proofs/subscriptions/for_laws, proofs/subscriptions/ids
 part proofs/subscriptions/narrowed_waits, proofs/subscriptions/right_updates
 part proofs/subscriptions/soundness
 
 import ./audience { Audience }
-import ./catalog { Catalog, TopicId }
+import ./catalog { Catalog, TopicId, parts_agree }
 import ./cover_index { CoverIndex }
 import ./planner { Move, Planner, ready_to_follow_up }
 import ./session { Phase, Session, out_of_ids }
@@ -148,13 +148,13 @@ pub fn Subscriptions.refusals(self) -> List<Topic> {
       == (@standing(topic) is :refused | :stuck or (@is_timed_out(topic) and @is_wanted(topic)))
   }
 
-  proof planner.ids_stand_for_topics(@planner, @planner.index)
+  proof ids_stand_for_topics(self, @planner.index)
   refused = @planner.index.topic_ids().filter(topic_id => {
     @planner.session.has_refusal(topic_id)
       or (@planner.session.is_timed_out(topic_id) and @planner.audience.is_wanted(topic_id))
   })
 
-  proof catalog.parts_agree(@planner.index.catalog, @planner.index.catalog)
+  proof parts_agree(@planner.index.catalog, @planner.index.catalog)
   @planner.index.catalog.topics_of(refused)
 }
 
@@ -318,6 +318,7 @@ pub fn Subscriptions.answered(edit self, id: Int, answer: Answer) -> Update<List
   }
 
   topic_id = @planner.session.answer(id, answer) else return Update {}
+  proof command_has_one_topic(old self, topic_id)
   follow_up(edit @planner, Set.of([topic_id]), proof_only(old self))
 }
 
@@ -341,6 +342,7 @@ pub fn Subscriptions.timed_out(edit self, id: Int) -> Update<Listener, Topic> {
     or (result.commands.is_empty() and result.notices.is_empty() and identical(self, old self))
 
   topic_id = @planner.session.time_out(id) else return Update {}
+  proof command_has_one_topic(old self, topic_id)
   follow_up(edit @planner, Set.of([topic_id]), proof_only(old self))
 }
 

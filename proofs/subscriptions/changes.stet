@@ -197,8 +197,8 @@ proof fn settle_by_topic<Listener: Key + Copy + Owned, Topic: Key + Copy + Owned
       start.index.catalog.id_of(topic) == start.audience.topic_id_of(listener)
     }
   } by {
-    planner.ids_stand_for_topics(after.planner, start.index)
-    planner.ids_stand_for_topics(start, start.index)
+    ids_stand_for_topics(after, start.index)
+    parts_agree(catalog, start.index.catalog)
   }
 }
 
@@ -213,8 +213,8 @@ proof fn topics_move_on<Listener: Key + Copy + Owned, Topic: Key + Copy + Owned>
   require after.planner.session.follows(start.session, commands)
   claim after.moves_on_from(before, start.session)
 
-  planner.ids_stand_for_topics(before.planner, start.index)
-  planner.ids_stand_for_topics(after.planner, start.index)
+  ids_stand_for_topics(before, start.index)
+  ids_stand_for_topics(after, start.index)
   prove every topic: Topic {
     before.phase_in(start.session, topic) == start.session.phase(start.index.catalog.key(topic))
   }
@@ -250,15 +250,15 @@ proof fn cover_is_kept<Listener: Key + Copy + Owned, Topic: Key + Copy + Owned>(
       }
     }
   } by {
-    if after.is_needed(narrow) { planner.links_stand_for_covering(start, whole, narrow) }
+    if after.is_needed(narrow) { links_stand_for_covering(start.index, whole, narrow) }
   }
 
   claim every topic: Topic {
     before.phase(topic) == before.phase_in(before.planner.session, topic)
   }
 
-  planner.ids_stand_for_topics(before.planner, whole)
-  planner.ids_stand_for_topics(after.planner, whole)
+  ids_stand_for_topics(before, whole)
+  ids_stand_for_topics(after, whole)
 }
 
 proof fn feeds_are_kept<Listener: Key + Copy + Owned, Topic: Key + Copy + Owned>(
@@ -281,8 +281,8 @@ proof fn feeds_are_kept<Listener: Key + Copy + Owned, Topic: Key + Copy + Owned>
     is_wanted = before.id_of(topic) is some(topic_id) and start.audience.is_wanted(topic_id)
     before.is_wanted(topic) == is_wanted and after.is_wanted(topic) == is_wanted
   } by {
-    planner.ids_stand_for_topics(before.planner, start.index)
-    planner.ids_stand_for_topics(after.planner, start.index)
+    ids_stand_for_topics(before, start.index)
+    ids_stand_for_topics(after, start.index)
   }
 }
 
@@ -305,8 +305,8 @@ proof fn listeners_compare_alike<Listener: Key + Copy + Owned, Topic: Key + Copy
       and (after.feed(listener) is none) == (now.feed(listener) is none)
   }
 
-  planner.ids_stand_for_topics(before.planner, whole)
-  planner.ids_stand_for_topics(after.planner, whole)
+  ids_stand_for_topics(before, whole)
+  ids_stand_for_topics(after, whole)
 }
 
 proof fn carriers_compare_alike<Listener: Key + Copy + Owned, Topic: Key + Copy + Owned>(
@@ -318,8 +318,8 @@ proof fn carriers_compare_alike<Listener: Key + Copy + Owned, Topic: Key + Copy 
   require after.planner.keeps_carriers(before.planner)
   claim after.keeps_carriers(before)
 
-  planner.ids_stand_for_topics(before.planner, whole)
-  planner.ids_stand_for_topics(after.planner, whole)
-  planner.carriers_stand_for_topics(before.planner, whole)
-  planner.carriers_stand_for_topics(after.planner, whole)
+  ids_stand_for_topics(before, whole)
+  ids_stand_for_topics(after, whole)
+  carriers_stand_for_topics(before, whole)
+  carriers_stand_for_topics(after, whole)
 }

@@ -13,7 +13,7 @@ internal proof fn demand_is_from_listeners<Listener: Key + Copy + Owned, Topic: 
     }
   }
 
-  planner.ids_stand_for_topics(feeds.planner, feeds.planner.index)
+  ids_stand_for_topics(feeds, feeds.planner.index)
   prove every listener: Listener {
     if feeds.planner.audience.old_feed(listener) == feeds.planner.index.catalog.key(topic) {
       feeds.status(listener) == :waiting and feeds.feed(listener) == topic
@@ -33,8 +33,8 @@ internal proof fn nothing_is_missing<Listener: Key + Copy + Owned, Topic: Key + 
   }
 
   spec index = feeds.planner.index
-  planner.ids_stand_for_topics(feeds.planner, index)
-  planner.links_stand_for_covering(feeds.planner, index, topic)
+  ids_stand_for_topics(feeds, index)
+  links_stand_for_covering(feeds.planner.index, index, topic)
   prove not feeds.planner.is_missing(index.catalog.key(topic))
 }
 
@@ -47,7 +47,7 @@ internal proof fn nothing_is_surplus<Listener: Key + Copy + Owned, Topic: Key + 
 
   spec index = feeds.planner.index
   spec topic_id = index.catalog.key(topic)
-  planner.ids_stand_for_topics(feeds.planner, index)
+  ids_stand_for_topics(feeds, index)
   prove any narrow_id: TopicId { feeds.planner.depends_on(narrow_id, topic_id) } by {
     prove not feeds.planner.is_surplus(topic_id)
   }
@@ -57,9 +57,9 @@ internal proof fn nothing_is_surplus<Listener: Key + Copy + Owned, Topic: Key + 
       index.catalog.name(narrow_id) is some(narrow) and feeds.depends_on(narrow, topic)
     }
   } by {
-    catalog.parts_agree(index.catalog, index.catalog)
+    parts_agree(index.catalog, index.catalog)
     if index.catalog.name(narrow_id) is some(narrow) {
-      planner.links_stand_for_covering(feeds.planner, index, narrow)
+      links_stand_for_covering(feeds.planner.index, index, narrow)
     }
   }
 }

@@ -44,9 +44,9 @@ proof fn falls_back<Listener: Key + Copy + Owned, Topic: Key + Copy + Owned>(
 
   spec plan = Planner { ..feeds.planner, index: whole }
   spec own_id = whole.catalog.key(own)
-  planner.ids_stand_for_topics(feeds.planner, whole)
+  ids_stand_for_topics(feeds, whole)
   prove whole.catalog.key(refused) == refused_id and whole.has(refused_id) and whole.has(own_id)
-  planner.links_stand_for_covering(plan, whole, own)
+  links_stand_for_covering(whole, whole, own)
   prove whole.covers(refused_id, own_id) and not plan.is_stranded(own_id, refused_id)
   prove every wide_id: TopicId {
     if whole.covers(wide_id, own_id) { not plan.session.is_confirmed(wide_id) }
@@ -58,8 +58,8 @@ proof fn falls_back<Listener: Key + Copy + Owned, Topic: Key + Copy + Owned>(
     }
   } by {
     if whole.catalog.name(wide_id) is some(middle) {
-      planner.links_stand_for_covering(plan, whole, middle)
-      planner.links_stand_for_covering(plan, whole, refused)
+      links_stand_for_covering(whole, whole, middle)
+      links_stand_for_covering(whole, whole, refused)
     }
   }
 }

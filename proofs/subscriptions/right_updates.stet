@@ -24,11 +24,11 @@ proof fn commands_are_reported<Listener: Key + Copy + Owned, Topic: Key + Copy +
       == Command { id: command.id, action: command.action, topic: whole.catalog.key(command.topic) }
   } by {
     prove after.planner.index.catalog.is_part_of(whole.catalog)
-    catalog.parts_agree(after.planner.index.catalog, whole.catalog)
+    parts_agree(after.planner.index.catalog, whole.catalog)
   }
 
-  planner.ids_stand_for_topics(before.planner, whole)
-  planner.ids_stand_for_topics(after.planner, whole)
+  ids_stand_for_topics(before, whole)
+  ids_stand_for_topics(after, whole)
   prove every topic: Topic {
     if after.unanswered(topic) is some(command) {
       before.unanswered(topic) == command or by_topic.has(command)
@@ -80,8 +80,8 @@ proof fn notices_are_reported<Listener: Key + Copy + Owned, Topic: Key + Copy + 
   claim after.hides_no_gap(by_topic, before) and after.raises_no_false_alarm(by_topic, before)
 
   notices_stand_for_ids(after, whole, notices, by_topic)
-  planner.ids_stand_for_topics(before.planner, whole)
-  planner.ids_stand_for_topics(after.planner, whole)
+  ids_stand_for_topics(before, whole)
+  ids_stand_for_topics(after, whole)
   prove every listener: Listener { after.keeps_topic(before, listener) }
 }
 
@@ -101,7 +101,7 @@ proof fn first_notices_are_reported<Listener: Key + Copy + Owned, Topic: Key + C
 
   notices_stand_for_ids(after, whole, notices, by_topic)
   listeners_compare_alike(before, after, whole)
-  planner.ids_stand_for_topics(after.planner, whole)
+  ids_stand_for_topics(after, whole)
 }
 
 // What the planner goes by when it finds a message's recipients, in terms of topics.
@@ -130,8 +130,8 @@ proof fn feeds_are_carried<Listener: Key + Copy + Owned, Topic: Key + Copy + Own
     }
   }
 
-  planner.ids_stand_for_topics(feeds.planner, index)
-  planner.carriers_stand_for_topics(feeds.planner, index)
+  ids_stand_for_topics(feeds, index)
+  carriers_stand_for_topics(feeds, index)
   prove every topic_id: TopicId {
     if feeds.planner.audience.is_needed(topic_id) {
       feeds.planner.has_carrier(topic_id) == feeds.planner.is_covered(topic_id)
@@ -150,12 +150,13 @@ proof fn loss_is_reported<Listener: Key + Copy + Owned, Topic: Key + Copy + Owne
   require are_same_notices(feeds.planner.index.catalog, by_topic, notices)
     and audience.names_each_once(notices)
   require every notice in notices {
-    notice.news == :missed and plan.is_live_under(notice.listener, notice.topic, subscription)
+    notice.news == :missed
+      and feeds.is_live_by_id_under(notice.listener, notice.topic, subscription)
   }
 
   require every listener: Listener {
     if plan.audience.topic_id_of(listener) is some(topic_id)
-        and plan.is_live_under(listener, topic_id, subscription) {
+        and feeds.is_live_by_id_under(listener, topic_id, subscription) {
       notices.has(Notice { listener, topic: topic_id, news: :missed })
     }
   }
@@ -170,4 +171,17 @@ proof fn loss_is_reported<Listener: Key + Copy + Owned, Topic: Key + Copy + Owne
       by_topic.has(Notice { listener, topic, news: :missed })
     }
   }
+}
+
+// Whether a listener is live on the topic with this id, and the subscription covers that.
+spec fn Subscriptions.is_live_by_id_under(
+  self,
+  listener: Listener,
+  topic_id: TopicId,
+  subscription: Topic,
+) -> Bool {
+  @status(listener) == :live
+    and @planner.audience.topic_id_of(listener) == topic_id
+    and @planner.index.catalog.name(topic_id) is some(topic)
+    and @covers(subscription, topic)
 }

@@ -45,15 +45,39 @@ proof fn rest_is_sound<Listener: Key + Copy + Owned, Topic: Key + Copy + Owned>(
   require plan.is_at_rest()
   claim (Subscriptions { planner: plan }).is_sound()
 
+  // No lemma can be given this until it's known to meet its claims, so the steps are all here.
   spec feeds = Subscriptions { planner: plan }
-  planner.ids_stand_for_topics(plan, plan.index)
-  prove every topic: Topic { feeds.has_sound_carrier(topic) } by {
-    planner.carriers_stand_for_topics(plan, plan.index)
-    prove plan.has_right_carrier(plan.index.catalog.key(topic))
-    if feeds.carrier(topic) is not none {
-      planner.links_stand_for_covering(plan, plan.index, topic)
+  spec catalog = plan.index.catalog
+  parts_agree(catalog, catalog)
+  prove every topic: Topic {
+    topic_id = catalog.key(topic)
+    feeds.phase(topic) == plan.session.phase(topic_id)
+      and feeds.is_wanted(topic) == plan.audience.is_wanted(topic_id)
+      and feeds.is_needed(topic) == plan.audience.is_needed(topic_id)
+  }
+
+  prove every topic: Topic {
+    topic_id = catalog.key(topic)
+    if plan.index.has(topic_id) { feeds.is_covered(topic) == plan.is_covered(topic_id) }
+  } by {
+    if plan.index.has(catalog.key(topic)) {
+      links_stand_for_covering(plan.index, plan.index, topic)
     }
   }
 
-  prove every listener: Listener { feeds.has_sound_status(listener) }
+  prove every topic: Topic { feeds.has_sound_carrier(topic) } by {
+    prove plan.has_right_carrier(catalog.key(topic))
+    prove feeds.stands_for(plan.index, plan.carrier(catalog.key(topic)), feeds.carrier(topic))
+    if feeds.carrier(topic) is not none { links_stand_for_covering(plan.index, plan.index, topic) }
+  }
+
+  prove every listener: Listener { feeds.has_sound_status(listener) } by {
+    spec own_id = plan.audience.topic_id_of(listener)
+    spec feed_id = plan.audience.feed(listener)
+    prove if own_id is some(topic_id) { plan.audience.is_needed(topic_id) }
+    prove if feed_id is some(topic_id) { plan.audience.is_needed(topic_id) }
+    prove feeds.stands_for(plan.index, own_id, feeds.topic_of(listener))
+    prove feeds.stands_for(plan.index, feed_id, feeds.feed(listener))
+    prove plan.is_up_to_date(listener)
+  }
 }
