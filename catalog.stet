@@ -22,12 +22,17 @@ pub fn Catalog.new() -> Catalog<Topic> { Catalog { ids: Map(), topics: [], spare
 
 pub fn Catalog.has(self, topic_id: TopicId) -> Bool { @topics.get(Int(topic_id)) is some(some(_)) }
 
+// Returns none for a topic that isn't in use.
 pub fn Catalog.id_of(self, topic: Topic) -> TopicId? { try @ids.get(topic) }
 
-internal fn Catalog.topic(self, topic_id: TopicId) -> read Topic {
+// Returns none for an id that isn't in use.
+pub fn Catalog.topic_of(self, topic_id: TopicId) -> read Topic? { try @topics.get(Int(topic_id)) }
+
+// The same, for a caller that has proved that the id is in use.
+internal fn Catalog.topic_of_used(self, topic_id: TopicId) -> read Topic {
   proved require @has(topic_id)
 
-  @topics[Int(topic_id)] else panic("an id that's in use has a topic")
+  @topic_of(topic_id) else panic("an id that's in use has a topic")
 }
 
 internal fn Catalog.topics_of(self, topic_ids: [TopicId]) -> List<Topic> {
@@ -36,19 +41,20 @@ internal fn Catalog.topics_of(self, topic_ids: [TopicId]) -> List<Topic> {
     result.has(topic) == (@id_of(topic) is some(topic_id) and topic_ids.has(topic_id))
   }
 
-  topic_ids.map(topic_id => @topic(topic_id))
+  topic_ids.map(topic_id => @topic_of_used(topic_id))
 }
 
 // Tests each topic once.
 pub fn Catalog.ids_where(self, is_match: fn(Topic) -> Bool) -> Set<TopicId> {
   claim every topic_id: TopicId {
-    result.has(topic_id) == (@has(topic_id) and is_match(@topic(topic_id)))
+    result.has(topic_id) == (@has(topic_id) and is_match(@topic_of_used(topic_id)))
   }
 
   var found = Set<TopicId>()
   for topic, topic_id in @ids {
     invariant every done: TopicId {
-      found.has(done) == (@has(done) and not _rest.has(@topic(done)) and is_match(@topic(done)))
+      found.has(done)
+        == (@has(done) and not _rest.has(@topic_of_used(done)) and is_match(@topic_of_used(done)))
     }
 
     if is_match(topic) { found.add(topic_id) }
@@ -74,7 +80,7 @@ pub fn Catalog.remove(edit self, topic_id: TopicId) {
 
   if not @has(topic_id) { return }
 
-  @ids.swap_remove(@topic(topic_id))
+  @ids.swap_remove(@topic_of_used(topic_id))
   @topics[Int(topic_id)] = none
   @spare.add(topic_id)
 }
@@ -83,38 +89,28 @@ pub fn Catalog.remove(edit self, topic_id: TopicId) {
 pub spec fn Catalog.is_part_of(self, whole: Catalog<Topic>) -> Bool {
   every topic_id: TopicId {
     if @has(topic_id) {
-      whole.has(topic_id) and whole.topic(topic_id) == @topic(topic_id)
+      whole.has(topic_id) and whole.topic_of_used(topic_id) == @topic_of_used(topic_id)
     }
   }
-}
-
-// A topic's id. One that isn't in use gets an id that never is.
-pub spec fn Catalog.key(self, topic: Topic) -> TopicId {
-  opaque
-
-  @id_of(topic) else TopicId(-1)
-}
-
-// The topic that has an id, if any has.
-pub spec fn Catalog.name(self, topic_id: TopicId) -> Topic? {
-  opaque
-
-  @topics.get(Int(topic_id)) else none
 }
 
 // Ids and topics are the same in a part of a catalog as in the whole, and each gives the other.
 pub proof fn parts_agree<Topic: Key + Copy + Owned>(subset: Catalog<Topic>, whole: Catalog<Topic>) {
   require subset.is_part_of(whole)
   claim every topic: Topic {
-    topic_id = whole.key(topic)
-    subset.id_of(topic) == (if subset.has(topic_id) { topic_id } else { none })
-      and if whole.has(topic_id) { whole.name(topic_id) == topic }
+    if whole.id_of(topic) is some(topic_id) {
+      whole.topic_of(topic_id) == topic
+        and subset.id_of(topic) == if subset.has(topic_id) { topic_id } else { none }
+    } else {
+      subset.id_of(topic) is none
+    }
   }
 
   claim every topic_id: TopicId {
-    subset.name(topic_id) == (if subset.has(topic_id) { whole.name(topic_id) } else { none })
-      and if whole.name(topic_id) is some(topic) {
-        whole.has(topic_id) and whole.key(topic) == topic_id
+    subset.topic_of(topic_id)
+        == (if subset.has(topic_id) { whole.topic_of(topic_id) } else { none })
+      and if whole.topic_of(topic_id) is some(topic) {
+        whole.has(topic_id) and whole.id_of(topic) == topic_id
       } else {
         not whole.has(topic_id)
       }

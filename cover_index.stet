@@ -31,7 +31,7 @@ pub spec fn CoverIndex.agrees_with_test(self) -> Bool {
 
   every wide_id: TopicId {
     every narrow_id: TopicId {
-      if @catalog.name(wide_id) is some(wide) and @catalog.name(narrow_id) is some(narrow) {
+      if @catalog.topic_of(wide_id) is some(wide) and @catalog.topic_of(narrow_id) is some(narrow) {
         @covers(wide_id, narrow_id) == is_covering(@test, wide, narrow)
       }
     }
@@ -106,7 +106,7 @@ internal fn CoverIndex.covering(self, topic_id: TopicId) -> read Set<TopicId> {
 
 // Whether a topic in use covers one that needn't be.
 pub spec fn CoverIndex.covers_message(self, wide_id: TopicId, about: Topic) -> Bool {
-  @catalog.name(wide_id) is some(topic) and is_covering(@test, topic, about)
+  @catalog.topic_of(wide_id) is some(topic) and is_covering(@test, topic, about)
 }
 
 // The topics in use that cover any topic at all. They're only tested if that one isn't in use.
@@ -138,7 +138,7 @@ internal fn CoverIndex.find_covering_among(
     return @covering(topic_id).intersection(topic_ids).keys()
   }
 
-  topic_ids.filter_map(wide_id => if covers(@test, @catalog.topic(wide_id), topic) {
+  topic_ids.filter_map(wide_id => if covers(@test, @catalog.topic_of_used(wide_id), topic) {
     wide_id
   } else {
     none
@@ -157,7 +157,7 @@ internal fn CoverIndex.covered_by(self, topic_id: TopicId) -> read Set<TopicId> 
 pub fn CoverIndex.find_covered_by(self, topic: Topic) -> Set<TopicId> {
   claim every narrow_id: TopicId {
     result.has(narrow_id)
-      == (@catalog.name(narrow_id) is some(narrow) and is_covering(@test, topic, narrow))
+      == (@catalog.topic_of(narrow_id) is some(narrow) and is_covering(@test, topic, narrow))
   }
 
   if @catalog.id_of(topic) is some(topic_id) { return @covered_by(topic_id) }

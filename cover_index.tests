@@ -9,7 +9,7 @@ fn id_of(index: CoverIndex<Int>, topic: Int) -> TopicId {
 }
 
 fn topics_of(index: CoverIndex<Int>, topic_ids: Set<TopicId>) -> Set<Int> {
-  Set.of(topic_ids.map(topic_id => index.catalog.topic(topic_id)))
+  Set.of(topic_ids.map(topic_id => index.catalog.topic_of_used(topic_id)))
 }
 
 test "the index agrees with the test as topics come and go" (steps: List<Step>) {
@@ -18,7 +18,7 @@ test "the index agrees with the test as topics come and go" (steps: List<Step>) 
     match step {
       :add(topic) => {
         topic_id = index.add(topic)
-        expect index.catalog.topic(topic_id) == topic and 0 <= Int(topic_id) < 8
+        expect index.catalog.topic_of_used(topic_id) == topic and 0 <= Int(topic_id) < 8
         model.add(topic)
       }
       :remove(topic) => if model.swap_remove(topic) { index.remove(id_of(index, topic)) }
@@ -38,7 +38,7 @@ test "wide topics are put before the topics that they cover" {
   var index = CoverIndex<Int>.new(divides)
   for topic in [8, 2, 4, 1] { _ = index.add(topic) }
   expect index.widest_first(Set.of(index.topic_ids()))
-      .map(topic_id => index.catalog.topic(topic_id))
+      .map(topic_id => index.catalog.topic_of_used(topic_id))
     == [1, 2, 4, 8]
 }
 

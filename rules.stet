@@ -74,7 +74,7 @@ spec fn Subscriptions.is_covered_without(self, topic: Topic, revoked: Topic) -> 
 pub spec fn Subscriptions.topic_of(self, listener: Listener) -> Topic? {
   opaque
 
-  @planner.index.catalog.name(try @planner.audience.topic_id_of(listener))
+  @planner.index.catalog.topic_of(try @planner.audience.topic_id_of(listener))
 }
 
 // Whether some listener has this topic.
@@ -95,7 +95,7 @@ internal spec fn Subscriptions.is_needed(self, topic: Topic) -> Bool {
 pub spec fn Subscriptions.feed(self, listener: Listener) -> Topic? {
   opaque
 
-  @planner.index.catalog.name(try @planner.audience.feed(listener))
+  @planner.index.catalog.topic_of(try @planner.audience.feed(listener))
 }
 
 // Whether a listener has been live since it was given its topic.
@@ -131,7 +131,7 @@ internal spec fn Subscriptions.is_for(
 internal spec fn Subscriptions.carrier(self, topic: Topic) -> Topic? {
   opaque
 
-  @planner.index.catalog.name(try @planner.carrier(try @id_of(topic)))
+  @planner.index.catalog.topic_of(try @planner.carrier(try @id_of(topic)))
 }
 
 // Whether a listener is live on a topic that this subscription covers.

@@ -55,10 +55,18 @@ fn with_topics<Listener: Key + Copy + Owned, Topic: Key + Copy + Owned>(
 
   Update {
     commands: update.commands.map(command => {
-      Command { id: command.id, action: command.action, topic: catalog.topic(command.topic) }
+      Command {
+        id: command.id,
+        action: command.action,
+        topic: catalog.topic_of_used(command.topic),
+      }
     }),
     notices: update.notices.map(notice => {
-      Notice { listener: notice.listener, topic: catalog.topic(notice.topic), news: notice.news }
+      Notice {
+        listener: notice.listener,
+        topic: catalog.topic_of_used(notice.topic),
+        news: notice.news,
+      }
     }),
   }
 }
@@ -78,12 +86,12 @@ fn recipients_with_topics<Listener: Key + Copy + Owned, Topic: Key + Copy + Owne
   }
 
   claim every recipient in recipients {
-    catalog.name(recipient.topic) is some(topic)
+    catalog.topic_of(recipient.topic) is some(topic)
       and result.has(Recipient { listener: recipient.listener, topic })
   }
 
   recipients.map(recipient => {
-    Recipient { listener: recipient.listener, topic: catalog.topic(recipient.topic) }
+    Recipient { listener: recipient.listener, topic: catalog.topic_of_used(recipient.topic) }
   })
 }
 
@@ -98,7 +106,7 @@ spec fn are_same_commands<Topic: Key + Copy + Owned>(
   by_topic.size == commands.size and every i, command in commands {
     by_topic[i].id == command.id
       and by_topic[i].action == command.action
-      and catalog.name(command.topic) == by_topic[i].topic
+      and catalog.topic_of(command.topic) == by_topic[i].topic
   }
 }
 
@@ -112,6 +120,6 @@ spec fn are_same_notices<Listener: Key + Copy + Owned, Topic: Key + Copy + Owned
   by_topic.size == notices.size and every i, notice in notices {
     by_topic[i].listener == notice.listener
       and by_topic[i].news == notice.news
-      and catalog.name(notice.topic) == by_topic[i].topic
+      and catalog.topic_of(notice.topic) == by_topic[i].topic
   }
 }

@@ -216,7 +216,12 @@ proof fn topics_move_on<Listener: Key + Copy + Owned, Topic: Key + Copy + Owned>
   ids_stand_for_topics(before, start.index)
   ids_stand_for_topics(after, start.index)
   prove every topic: Topic {
-    before.phase_in(start.session, topic) == start.session.phase(start.index.catalog.key(topic))
+    before.phase_in(start.session, topic)
+      == if start.index.catalog.id_of(topic) is some(topic_id) {
+        start.session.phase(topic_id)
+      } else {
+        none
+      }
   }
 }
 
@@ -250,7 +255,9 @@ proof fn cover_is_kept<Listener: Key + Copy + Owned, Topic: Key + Copy + Owned>(
       }
     }
   } by {
-    if after.is_needed(narrow) { links_stand_for_covering(start.index, whole, narrow) }
+    if whole.catalog.id_of(narrow) is some(narrow_id) {
+      links_stand_for_covering(whole, narrow, narrow_id)
+    }
   }
 
   claim every topic: Topic {
@@ -283,6 +290,47 @@ proof fn feeds_are_kept<Listener: Key + Copy + Owned, Topic: Key + Copy + Owned>
   } by {
     ids_stand_for_topics(before, start.index)
     ids_stand_for_topics(after, start.index)
+  }
+
+  prove every narrow: Topic {
+    every wide: Topic {
+      if before.is_confirmed(wide) and before.covers(wide, narrow) {
+        before.id_of(wide) is some(wide_id) and before.planner.session.is_confirmed(wide_id)
+      }
+    }
+  }
+
+  if start.session.confirms_all(before.planner.session, apart_from: none) {
+    prove every topic: Topic {
+      if after.is_needed(topic) and before.is_covered(topic) { after.is_covered(topic) }
+    }
+
+    prove after.interrupts_nobody(before)
+    prove every topic: Topic {
+      if after.is_wanted(topic) and before.is_served(topic) { after.is_served(topic) }
+    }
+  }
+
+  prove every revoked: Topic {
+    if start.session.confirms_all(before.planner.session, apart_from: before.id_of(revoked)) {
+      after.spares_others(before, revoked)
+    }
+  } by {
+    prove every topic: Topic {
+      if after.is_needed(topic) and before.is_covered_without(topic, revoked) {
+        after.is_covered(topic)
+      }
+    }
+  }
+
+  prove every wide: Topic {
+    if before.phase_in(start.session, wide) is some(:open | :stuck) {
+      (if after.is_wanted(wide) { after.is_served(wide) }) and every narrow: Topic {
+        if after.is_needed(narrow) and after.covers(wide, narrow) { after.is_covered(narrow) }
+      }
+    }
+  } by {
+    prove before.covers(wide, wide)
   }
 }
 

@@ -15,7 +15,8 @@ internal proof fn demand_is_from_listeners<Listener: Key + Copy + Owned, Topic: 
 
   ids_stand_for_topics(feeds, feeds.planner.index)
   prove every listener: Listener {
-    if feeds.planner.audience.old_feed(listener) == feeds.planner.index.catalog.key(topic) {
+    if feeds.id_of(topic) is some(topic_id)
+        and feeds.planner.audience.old_feed(listener) == topic_id {
       feeds.status(listener) == :waiting and feeds.feed(listener) == topic
     }
   }
@@ -34,8 +35,10 @@ internal proof fn nothing_is_missing<Listener: Key + Copy + Owned, Topic: Key + 
 
   spec index = feeds.planner.index
   ids_stand_for_topics(feeds, index)
-  links_stand_for_covering(feeds.planner.index, index, topic)
-  prove not feeds.planner.is_missing(index.catalog.key(topic))
+  if feeds.id_of(topic) is some(topic_id) {
+    links_stand_for_covering(index, topic, topic_id)
+    prove not feeds.planner.is_missing(topic_id)
+  }
 }
 
 internal proof fn nothing_is_surplus<Listener: Key + Copy + Owned, Topic: Key + Copy + Owned>(
@@ -46,20 +49,21 @@ internal proof fn nothing_is_surplus<Listener: Key + Copy + Owned, Topic: Key + 
   claim any narrow: Topic { feeds.depends_on(narrow, topic) }
 
   spec index = feeds.planner.index
-  spec topic_id = index.catalog.key(topic)
   ids_stand_for_topics(feeds, index)
-  prove any narrow_id: TopicId { feeds.planner.depends_on(narrow_id, topic_id) } by {
-    prove not feeds.planner.is_surplus(topic_id)
-  }
-
-  prove every narrow_id: TopicId {
-    if feeds.planner.depends_on(narrow_id, topic_id) {
-      index.catalog.name(narrow_id) is some(narrow) and feeds.depends_on(narrow, topic)
+  if feeds.id_of(topic) is some(topic_id) {
+    prove any narrow_id: TopicId { feeds.planner.depends_on(narrow_id, topic_id) } by {
+      prove not feeds.planner.is_surplus(topic_id)
     }
-  } by {
-    parts_agree(index.catalog, index.catalog)
-    if index.catalog.name(narrow_id) is some(narrow) {
-      links_stand_for_covering(feeds.planner.index, index, narrow)
+
+    prove every narrow_id: TopicId {
+      if feeds.planner.depends_on(narrow_id, topic_id) {
+        index.catalog.topic_of(narrow_id) is some(narrow) and feeds.depends_on(narrow, topic)
+      }
+    } by {
+      parts_agree(index.catalog, index.catalog)
+      if index.catalog.topic_of(narrow_id) is some(narrow) {
+        links_stand_for_covering(index, narrow, narrow_id)
+      }
     }
   }
 }

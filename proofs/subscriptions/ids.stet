@@ -11,13 +11,18 @@ proof fn ids_stand_for_topics<Listener: Key + Copy + Owned, Topic: Key + Copy + 
   require feeds.planner.index.is_part_of(whole)
   claim identical(feeds.planner.index.test, whole.test)
   claim every topic: Topic {
-    topic_id = whole.catalog.key(topic)
-    feeds.planner.index.catalog.id_of(topic)
-        == (if feeds.planner.index.has(topic_id) { topic_id } else { none })
-      and feeds.phase(topic) == feeds.planner.session.phase(topic_id)
-      and feeds.is_wanted(topic) == feeds.planner.audience.is_wanted(topic_id)
-      and feeds.is_needed(topic) == feeds.planner.audience.is_needed(topic_id)
-      and if feeds.planner.index.has(topic_id) { whole.catalog.name(topic_id) == topic }
+    if whole.catalog.id_of(topic) is some(topic_id) {
+      whole.catalog.topic_of(topic_id) == topic
+        and feeds.id_of(topic) == (if feeds.planner.index.has(topic_id) { topic_id } else { none })
+        and feeds.phase(topic) == feeds.planner.session.phase(topic_id)
+        and feeds.is_wanted(topic) == feeds.planner.audience.is_wanted(topic_id)
+        and feeds.is_needed(topic) == feeds.planner.audience.is_needed(topic_id)
+    } else {
+      feeds.id_of(topic) is none
+        and feeds.phase(topic) is none
+        and not feeds.is_wanted(topic)
+        and not feeds.is_needed(topic)
+    }
   }
 
   claim every listener: Listener {
@@ -34,13 +39,12 @@ proof fn ids_stand_for_topics<Listener: Key + Copy + Owned, Topic: Key + Copy + 
   }
 
   claim every topic: Topic {
-    topic_id = whole.catalog.key(topic)
-    if feeds.planner.index.has(topic_id) {
+    if feeds.id_of(topic) is some(topic_id) {
       feeds.is_covered(topic) == feeds.planner.is_covered(topic_id)
         and feeds.is_served(topic) == feeds.planner.is_served(topic_id)
     }
   } by {
-    covering_is_alike(feeds, whole, topic)
+    if feeds.id_of(topic) is some(topic_id) { covering_is_alike(feeds, topic, topic_id) }
   }
 
   prove feeds.planner.index.catalog.is_part_of(whole.catalog)
@@ -61,7 +65,7 @@ proof fn command_has_one_topic<Listener: Key + Copy + Owned, Topic: Key + Copy +
         == (feeds.id_of(topic) == topic_id)
   }
 
-  prove feeds.id_of(feeds.planner.index.catalog.topic(topic_id)) == topic_id
+  prove feeds.id_of(feeds.planner.index.catalog.topic_of_used(topic_id)) == topic_id
   prove every other: TopicId {
     if other != topic_id and feeds.planner.session.unanswered(other) is some(command) {
       feeds.planner.session.unanswered(topic_id)?.id != command.id
@@ -77,7 +81,7 @@ spec fn Subscriptions.stands_for(
   topic: Topic?,
 ) -> Bool {
   if topic is some(known) {
-    topic_id == whole.catalog.key(known) and @planner.index.has(whole.catalog.key(known))
+    topic_id is some(used) and @planner.index.has(used) and whole.catalog.id_of(known) == used
   } else {
     topic_id is none
   }
@@ -85,25 +89,21 @@ spec fn Subscriptions.stands_for(
 
 proof fn covering_is_alike<Listener: Key + Copy + Owned, Topic: Key + Copy + Owned>(
   feeds: Subscriptions<Listener, Topic>,
-  whole: CoverIndex<Topic>,
   topic: Topic,
+  topic_id: TopicId,
 ) {
-  spec topic_id = whole.catalog.key(topic)
-
-  require feeds.planner.index.is_part_of(whole) and feeds.planner.index.has(topic_id)
-
+  require feeds.id_of(topic) == topic_id
   claim feeds.is_covered(topic) == feeds.planner.is_covered(topic_id)
   claim feeds.is_served(topic) == feeds.planner.is_served(topic_id)
 
   prove every wide: Topic {
-    feeds.phase(wide) == feeds.planner.session.phase(whole.catalog.key(wide))
-      and feeds.is_wanted(wide) == feeds.planner.audience.is_wanted(whole.catalog.key(wide))
-  } by {
-    prove feeds.planner.index.catalog.is_part_of(whole.catalog)
-    parts_agree(feeds.planner.index.catalog, whole.catalog)
+    feeds.is_confirmed(wide)
+        == (feeds.id_of(wide) is some(wide_id) and feeds.planner.session.is_confirmed(wide_id))
+      and feeds.is_wanted(wide)
+        == (feeds.id_of(wide) is some(wide_id) and feeds.planner.audience.is_wanted(wide_id))
   }
 
-  links_stand_for_covering(feeds.planner.index, whole, topic)
+  links_stand_for_covering(feeds.planner.index, topic, topic_id)
 }
 
 proof fn carriers_stand_for_topics<Listener: Key + Copy + Owned, Topic: Key + Copy + Owned>(
@@ -112,7 +112,11 @@ proof fn carriers_stand_for_topics<Listener: Key + Copy + Owned, Topic: Key + Co
 ) {
   require feeds.planner.index.is_part_of(whole)
   claim every topic: Topic {
-    feeds.stands_for(whole, feeds.planner.carrier(whole.catalog.key(topic)), feeds.carrier(topic))
+    if whole.catalog.id_of(topic) is some(topic_id) {
+      feeds.stands_for(whole, feeds.planner.carrier(topic_id), feeds.carrier(topic))
+    } else {
+      feeds.carrier(topic) is none
+    }
   }
 
   prove feeds.planner.index.catalog.is_part_of(whole.catalog)
@@ -123,27 +127,23 @@ proof fn carriers_stand_for_topics<Listener: Key + Copy + Owned, Topic: Key + Co
 // The topics that cover one are those whose ids cover its id.
 proof fn links_stand_for_covering<Topic: Key + Copy + Owned>(
   index: CoverIndex<Topic>,
-  whole: CoverIndex<Topic>,
   topic: Topic,
+  topic_id: TopicId,
 ) {
-  spec topic_id = whole.catalog.key(topic)
-
-  require index.is_part_of(whole) and index.has(topic_id)
-
+  require index.catalog.id_of(topic) == topic_id
   claim every wide: Topic {
-    if index.has(whole.catalog.key(wide)) {
-      cover_index.is_covering(index.test, wide, topic)
-        == index.covers(whole.catalog.key(wide), topic_id)
+    if index.catalog.id_of(wide) is some(wide_id) {
+      cover_index.is_covering(index.test, wide, topic) == index.covers(wide_id, topic_id)
     }
   }
 
   claim every wide_id: TopicId {
     if index.covers(wide_id, topic_id) {
-      whole.catalog.name(wide_id) is some(wide)
-        and whole.catalog.key(wide) == wide_id
+      index.catalog.topic_of(wide_id) is some(wide)
+        and index.catalog.id_of(wide) == wide_id
         and cover_index.is_covering(index.test, wide, topic)
     }
   }
 
-  parts_agree(index.catalog, whole.catalog)
+  parts_agree(index.catalog, index.catalog)
 }

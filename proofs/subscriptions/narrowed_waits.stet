@@ -18,7 +18,10 @@ proof fn waits_have_narrowed<Listener: Key + Copy + Owned, Topic: Key + Copy + O
       any middle: Topic { feeds.is_fallback(middle, own, refused) }
     }
   } by {
-    falls_back(feeds, whole, refused_id, refused, own)
+    ids_stand_for_topics(feeds, whole)
+    if whole.catalog.id_of(own) is some(own_id) {
+      falls_back(feeds, whole, refused_id, refused, own_id, own)
+    }
   }
 
   prove every listener: Listener {
@@ -35,18 +38,18 @@ proof fn falls_back<Listener: Key + Copy + Owned, Topic: Key + Copy + Owned>(
   whole: CoverIndex<Topic>,
   refused_id: TopicId,
   refused: Topic,
+  own_id: TopicId,
   own: Topic,
 ) {
   require feeds.planner.index.is_part_of(whole) and whole.catalog.id_of(refused) == refused_id
   require feeds.is_connected() and feeds.planner.strands_none(refused_id, whole)
-  require feeds.needs_fallback(own, refused)
+  require feeds.needs_fallback(own, refused) and whole.catalog.id_of(own) == own_id
   claim any middle: Topic { feeds.is_fallback(middle, own, refused) }
 
   spec plan = Planner { ..feeds.planner, index: whole }
-  spec own_id = whole.catalog.key(own)
   ids_stand_for_topics(feeds, whole)
-  prove whole.catalog.key(refused) == refused_id and whole.has(refused_id) and whole.has(own_id)
-  links_stand_for_covering(whole, whole, own)
+  prove whole.has(refused_id) and whole.has(own_id)
+  links_stand_for_covering(whole, own, own_id)
   prove whole.covers(refused_id, own_id) and not plan.is_stranded(own_id, refused_id)
   prove every wide_id: TopicId {
     if whole.covers(wide_id, own_id) { not plan.session.is_confirmed(wide_id) }
@@ -54,12 +57,12 @@ proof fn falls_back<Listener: Key + Copy + Owned, Topic: Key + Copy + Owned>(
 
   prove every wide_id: TopicId {
     if whole.covers(wide_id, own_id) and plan.can_fall_back_on(wide_id, refused_id) {
-      whole.catalog.name(wide_id) is some(middle) and feeds.is_fallback(middle, own, refused)
+      whole.catalog.topic_of(wide_id) is some(middle) and feeds.is_fallback(middle, own, refused)
     }
   } by {
-    if whole.catalog.name(wide_id) is some(middle) {
-      links_stand_for_covering(whole, whole, middle)
-      links_stand_for_covering(whole, whole, refused)
+    if whole.catalog.topic_of(wide_id) is some(middle) {
+      links_stand_for_covering(whole, middle, wide_id)
+      links_stand_for_covering(whole, refused, refused_id)
     }
   }
 }

@@ -20,8 +20,10 @@ proof fn commands_are_reported<Listener: Key + Copy + Owned, Topic: Key + Copy +
   claim after.has_issued(by_topic, before) and after.shares_subscriptions(by_topic)
 
   prove by_topic.size == commands.size and every i, command in by_topic {
-    commands[i]
-      == Command { id: command.id, action: command.action, topic: whole.catalog.key(command.topic) }
+    whole.catalog.id_of(command.topic) == commands[i].topic
+      and whole.catalog.topic_of(commands[i].topic) == command.topic
+      and commands[i].id == command.id
+      and commands[i].action == command.action
   } by {
     prove after.planner.index.catalog.is_part_of(whole.catalog)
     parts_agree(after.planner.index.catalog, whole.catalog)
@@ -34,12 +36,10 @@ proof fn commands_are_reported<Listener: Key + Copy + Owned, Topic: Key + Copy +
       before.unanswered(topic) == command or by_topic.has(command)
     }
   } by {
-    spec topic_id = whole.catalog.key(topic)
-    if after.planner.session.unanswered(topic_id) is some(sent) and commands.find(sent) is some(i) {
-      prove by_topic[i].topic == topic by {
-        prove whole.catalog.name(whole.catalog.key(by_topic[i].topic)) == by_topic[i].topic
-      }
-
+    if whole.catalog.id_of(topic) is some(topic_id)
+        and after.planner.session.unanswered(topic_id) is some(sent)
+        and commands.find(sent) is some(i) {
+      prove by_topic[i].topic == topic
       prove after.unanswered(topic) == by_topic[i]
     }
   }
@@ -54,11 +54,10 @@ proof fn notices_stand_for_ids<Listener: Key + Copy + Owned, Topic: Key + Copy +
   require feeds.planner.index.is_part_of(whole)
     and are_same_notices(feeds.planner.index.catalog, by_topic, notices)
   claim by_topic.size == notices.size and every i, notice in by_topic {
-    notices[i] == Notice {
-      listener: notice.listener,
-      topic: whole.catalog.key(notice.topic),
-      news: notice.news,
-    } and whole.catalog.name(notices[i].topic) == notice.topic
+    whole.catalog.id_of(notice.topic) == notices[i].topic
+      and whole.catalog.topic_of(notices[i].topic) == notice.topic
+      and notices[i].listener == notice.listener
+      and notices[i].news == notice.news
   }
 }
 
@@ -123,7 +122,7 @@ proof fn feeds_are_carried<Listener: Key + Copy + Owned, Topic: Key + Copy + Own
 
   claim every topic: Topic {
     if feeds.id_of(topic) is some(topic_id) {
-      index.catalog.name(topic_id) == topic
+      index.catalog.topic_of(topic_id) == topic
         and feeds.planner.carrier(topic_id)
           == if feeds.carrier(topic) is some(wide) { feeds.id_of(wide) } else { none }
         and (feeds.carrier(topic) is none) == (feeds.planner.carrier(topic_id) is none)
@@ -182,6 +181,6 @@ spec fn Subscriptions.is_live_by_id_under(
 ) -> Bool {
   @status(listener) == :live
     and @planner.audience.topic_id_of(listener) == topic_id
-    and @planner.index.catalog.name(topic_id) is some(topic)
+    and @planner.index.catalog.topic_of(topic_id) is some(topic)
     and @covers(subscription, topic)
 }

@@ -50,25 +50,42 @@ proof fn rest_is_sound<Listener: Key + Copy + Owned, Topic: Key + Copy + Owned>(
   spec catalog = plan.index.catalog
   parts_agree(catalog, catalog)
   prove every topic: Topic {
-    topic_id = catalog.key(topic)
-    feeds.phase(topic) == plan.session.phase(topic_id)
-      and feeds.is_wanted(topic) == plan.audience.is_wanted(topic_id)
-      and feeds.is_needed(topic) == plan.audience.is_needed(topic_id)
+    if catalog.id_of(topic) is some(topic_id) {
+      feeds.phase(topic) == plan.session.phase(topic_id)
+        and feeds.is_wanted(topic) == plan.audience.is_wanted(topic_id)
+        and feeds.is_needed(topic) == plan.audience.is_needed(topic_id)
+    } else {
+      feeds.phase(topic) is none and not feeds.is_needed(topic) and feeds.carrier(topic) is none
+    }
   }
 
   prove every topic: Topic {
-    topic_id = catalog.key(topic)
-    if plan.index.has(topic_id) { feeds.is_covered(topic) == plan.is_covered(topic_id) }
+    if catalog.id_of(topic) is some(topic_id) {
+      feeds.is_covered(topic) == plan.is_covered(topic_id)
+    }
   } by {
-    if plan.index.has(catalog.key(topic)) {
-      links_stand_for_covering(plan.index, plan.index, topic)
+    if catalog.id_of(topic) is some(topic_id) {
+      links_stand_for_covering(plan.index, topic, topic_id)
+      prove every wide: Topic {
+        if feeds.is_confirmed(wide) and feeds.covers(wide, topic) { plan.is_covered(topic_id) }
+      }
+
+      prove every wide_id: TopicId {
+        if plan.session.is_confirmed(wide_id) and plan.index.covers(wide_id, topic_id) {
+          catalog.topic_of(wide_id) is some(wide)
+            and feeds.is_confirmed(wide)
+            and feeds.covers(wide, topic)
+        }
+      }
     }
   }
 
   prove every topic: Topic { feeds.has_sound_carrier(topic) } by {
-    prove plan.has_right_carrier(catalog.key(topic))
-    prove feeds.stands_for(plan.index, plan.carrier(catalog.key(topic)), feeds.carrier(topic))
-    if feeds.carrier(topic) is not none { links_stand_for_covering(plan.index, plan.index, topic) }
+    if catalog.id_of(topic) is some(topic_id) {
+      prove plan.has_right_carrier(topic_id)
+      prove feeds.stands_for(plan.index, plan.carrier(topic_id), feeds.carrier(topic))
+      links_stand_for_covering(plan.index, topic, topic_id)
+    }
   }
 
   prove every listener: Listener { feeds.has_sound_status(listener) } by {
