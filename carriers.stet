@@ -1,4 +1,4 @@
-// Decides who gets each copy of a message.
+// Decides who gets each copy of a message, and who is told when some are lost.
 //
 // A needed topic has a carrier while a confirmed subscription covers it. That's one subscription
 // that covers the topic, and its listeners only get the copies that come through that one.
@@ -60,8 +60,57 @@ internal fn Planner.recipients(
   @audience.recipients(topic_ids)
 }
 
+// Returns a notice for each live listener whose topic this subscription covers.
+internal fn Planner.tell_of_loss(self, subscription: Topic) -> List<Notice<Listener, TopicId>> {
+  proved require @is_in_step()
+  claim @are_notices_of_loss(result, subscription)
+
+  // Only a topic that has a carrier has live listeners, so those that wait cost nothing.
+  var topic_ids = @index.find_covered_by(subscription)
+  topic_ids.retain(topic_id => @has_carrier(topic_id))
+  prove every listener: Listener {
+    if @audience.topic_id_of(listener) is some(topic_id) and @audience.status(listener) == :live {
+      @has_carrier(topic_id)
+    }
+  }
+
+  @audience.tell_of_loss(topic_ids)
+}
+
 internal fn Planner.has_carrier(self, topic_id: TopicId) -> Bool {
   @carriers.group_of(topic_id) is not none
+}
+
+// None of the rest runs.
+
+pub spec fn Planner.are_notices_of_loss(
+  self,
+  notices: [Notice<Listener, TopicId>],
+  subscription: Topic,
+) -> Bool {
+  names_each_once(notices)
+    and (every notice in notices {
+      notice.news == :missed and @is_live_under(notice.listener, notice.topic, subscription)
+    })
+    and every listener: Listener {
+      if @audience.topic_id_of(listener) is some(topic_id)
+          and @is_live_under(listener, topic_id, subscription) {
+        notices.has(Notice { listener, topic: topic_id, news: :missed })
+      }
+    }
+}
+
+// Whether a listener is live on the topic with this id, and the subscription covers that.
+spec fn Planner.is_live_under(
+  self,
+  listener: Listener,
+  topic_id: TopicId,
+  subscription: Topic,
+) -> Bool {
+  @audience.status(listener) == :live
+    and @audience.topic_id_of(listener) == topic_id
+    and @index.catalog.topic_of(topic_id) is some(topic)
+    and cover_index.is_covering(@index.test, subscription, topic)
 }
 
 spec fn Planner.takes_copy(self, topic_id: TopicId, through: TopicId?) -> Bool {

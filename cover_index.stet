@@ -138,10 +138,8 @@ internal fn CoverIndex.find_covering_among(
     return @covering(topic_id).intersection(topic_ids).keys()
   }
 
-  topic_ids.filter_map(wide_id => if covers(@test, @catalog.topic_of_used(wide_id), topic) {
-    wide_id
-  } else {
-    none
+  topic_ids.filter_map(wide_id => {
+    if covers(@test, @catalog.topic_of_used(wide_id), topic) { wide_id } else { none }
   })
 }
 

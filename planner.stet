@@ -14,8 +14,8 @@
 // After a change to some topics, the index gives the topics under them, which are all that it can
 // affect. The coverage then says what each of those needs, without a search.
 //
-// This file has the code that runs. The rules that it's proved to follow are in planner_rules.stet,
-// and the other terms of its claims are in planner_invariants.stet.
+// This file and carriers.stet have the code that runs. The rules that it's proved to follow are in
+// planner_rules.stet, and the other terms of its claims are in planner_invariants.stet.
 
 part carriers, planner_invariants, planner_rules
 part proofs/planner/locality, proofs/planner/right_carriers

@@ -154,7 +154,6 @@ pub fn Subscriptions.refusals(self) -> List<Topic> {
       or (@planner.session.is_timed_out(topic_id) and @planner.audience.is_wanted(topic_id))
   })
 
-  proof parts_agree(@planner.index.catalog, @planner.index.catalog)
   @planner.index.catalog.topics_of(refused)
 }
 
@@ -202,19 +201,10 @@ pub fn Subscriptions.lost_messages(self, subscription: Topic) -> Update<Listener
     }
   }
 
-  // Only a topic that has a carrier has live listeners, so those that wait cost nothing.
-  var topic_ids = @planner.index.find_covered_by(subscription)
-  topic_ids.retain(topic_id => @planner.has_carrier(topic_id))
-  prove every listener: Listener {
-    if @planner.audience.topic_id_of(listener) is some(topic_id) and @status(listener) == :live {
-      @planner.has_carrier(topic_id)
-    }
-  }
-
-  update = Update { notices: @planner.audience.tell_of_loss(topic_ids) }
-  by_topic = with_topics(@planner.index.catalog, update)
-  proof loss_is_reported(self, subscription, update.notices, by_topic.notices)
-  by_topic
+  by_id = Update { notices: @planner.tell_of_loss(subscription) }
+  update = with_topics(@planner.index.catalog, by_id)
+  proof loss_is_reported(self, subscription, by_id.notices, update.notices)
+  update
 }
 
 // Gives a listener a topic, in place of any that it had. It gets a notice at once, unless it

@@ -42,6 +42,7 @@ fn settle<Listener: Key + Copy + Owned, Topic: Key + Copy + Owned>(
 // Returns none for a topic that isn't in use.
 fn Subscriptions.id_of(self, topic: Topic) -> TopicId? { @planner.index.catalog.id_of(topic) }
 
+// The same update, with each id's topic in its place.
 fn with_topics<Listener: Key + Copy + Owned, Topic: Key + Copy + Owned>(
   catalog: Catalog<Topic>,
   update: Update<Listener, TopicId>,

@@ -46,17 +46,17 @@ proof fn falls_back<Listener: Key + Copy + Owned, Topic: Key + Copy + Owned>(
   require feeds.needs_fallback(own, refused) and whole.catalog.id_of(own) == own_id
   claim any middle: Topic { feeds.is_fallback(middle, own, refused) }
 
-  spec plan = Planner { ..feeds.planner, index: whole }
+  spec planner = Planner { ..feeds.planner, index: whole }
   ids_stand_for_topics(feeds, whole)
   prove whole.has(refused_id) and whole.has(own_id)
   links_stand_for_covering(whole, own, own_id)
-  prove whole.covers(refused_id, own_id) and not plan.is_stranded(own_id, refused_id)
+  prove whole.covers(refused_id, own_id) and not planner.is_stranded(own_id, refused_id)
   prove every wide_id: TopicId {
-    if whole.covers(wide_id, own_id) { not plan.session.is_confirmed(wide_id) }
+    if whole.covers(wide_id, own_id) { not planner.session.is_confirmed(wide_id) }
   }
 
   prove every wide_id: TopicId {
-    if whole.covers(wide_id, own_id) and plan.can_fall_back_on(wide_id, refused_id) {
+    if whole.covers(wide_id, own_id) and planner.can_fall_back_on(wide_id, refused_id) {
       whole.catalog.topic_of(wide_id) is some(middle) and feeds.is_fallback(middle, own, refused)
     }
   } by {

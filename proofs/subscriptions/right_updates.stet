@@ -144,22 +144,8 @@ proof fn loss_is_reported<Listener: Key + Copy + Owned, Topic: Key + Copy + Owne
   notices: [Notice<Listener, TopicId>],
   by_topic: [Notice<Listener, Topic>],
 ) {
-  spec plan = feeds.planner
-
   require are_same_notices(feeds.planner.index.catalog, by_topic, notices)
-    and audience.names_each_once(notices)
-  require every notice in notices {
-    notice.news == :missed
-      and feeds.is_live_by_id_under(notice.listener, notice.topic, subscription)
-  }
-
-  require every listener: Listener {
-    if plan.audience.topic_id_of(listener) is some(topic_id)
-        and feeds.is_live_by_id_under(listener, topic_id, subscription) {
-      notices.has(Notice { listener, topic: topic_id, news: :missed })
-    }
-  }
-
+  require feeds.planner.are_notices_of_loss(notices, subscription)
   claim audience.names_each_once(by_topic) and every notice in by_topic {
     notice.news == :missed and feeds.is_live_under(notice.listener, notice.topic, subscription)
   }
@@ -170,17 +156,4 @@ proof fn loss_is_reported<Listener: Key + Copy + Owned, Topic: Key + Copy + Owne
       by_topic.has(Notice { listener, topic, news: :missed })
     }
   }
-}
-
-// Whether a listener is live on the topic with this id, and the subscription covers that.
-spec fn Subscriptions.is_live_by_id_under(
-  self,
-  listener: Listener,
-  topic_id: TopicId,
-  subscription: Topic,
-) -> Bool {
-  @status(listener) == :live
-    and @planner.audience.topic_id_of(listener) == topic_id
-    and @planner.index.catalog.topic_of(topic_id) is some(topic)
-    and @covers(subscription, topic)
 }

@@ -40,20 +40,20 @@ spec fn Subscriptions.has_sound_carrier(self, topic: Topic) -> Bool {
 }
 
 proof fn rest_is_sound<Listener: Key + Copy + Owned, Topic: Key + Copy + Owned>(
-  plan: Planner<Listener, Topic>,
+  planner: Planner<Listener, Topic>,
 ) {
-  require plan.is_at_rest()
-  claim (Subscriptions { planner: plan }).is_sound()
+  require planner.is_at_rest()
+  claim (Subscriptions { planner }).is_sound()
 
   // No lemma can be given this until it's known to meet its claims, so the steps are all here.
-  spec feeds = Subscriptions { planner: plan }
-  spec catalog = plan.index.catalog
+  spec feeds = Subscriptions { planner }
+  spec catalog = planner.index.catalog
   parts_agree(catalog, catalog)
   prove every topic: Topic {
     if catalog.id_of(topic) is some(topic_id) {
-      feeds.phase(topic) == plan.session.phase(topic_id)
-        and feeds.is_wanted(topic) == plan.audience.is_wanted(topic_id)
-        and feeds.is_needed(topic) == plan.audience.is_needed(topic_id)
+      feeds.phase(topic) == planner.session.phase(topic_id)
+        and feeds.is_wanted(topic) == planner.audience.is_wanted(topic_id)
+        and feeds.is_needed(topic) == planner.audience.is_needed(topic_id)
     } else {
       feeds.phase(topic) is none and not feeds.is_needed(topic) and feeds.carrier(topic) is none
     }
@@ -61,17 +61,17 @@ proof fn rest_is_sound<Listener: Key + Copy + Owned, Topic: Key + Copy + Owned>(
 
   prove every topic: Topic {
     if catalog.id_of(topic) is some(topic_id) {
-      feeds.is_covered(topic) == plan.is_covered(topic_id)
+      feeds.is_covered(topic) == planner.is_covered(topic_id)
     }
   } by {
     if catalog.id_of(topic) is some(topic_id) {
-      links_stand_for_covering(plan.index, topic, topic_id)
+      links_stand_for_covering(planner.index, topic, topic_id)
       prove every wide: Topic {
-        if feeds.is_confirmed(wide) and feeds.covers(wide, topic) { plan.is_covered(topic_id) }
+        if feeds.is_confirmed(wide) and feeds.covers(wide, topic) { planner.is_covered(topic_id) }
       }
 
       prove every wide_id: TopicId {
-        if plan.session.is_confirmed(wide_id) and plan.index.covers(wide_id, topic_id) {
+        if planner.session.is_confirmed(wide_id) and planner.index.covers(wide_id, topic_id) {
           catalog.topic_of(wide_id) is some(wide)
             and feeds.is_confirmed(wide)
             and feeds.covers(wide, topic)
@@ -82,19 +82,19 @@ proof fn rest_is_sound<Listener: Key + Copy + Owned, Topic: Key + Copy + Owned>(
 
   prove every topic: Topic { feeds.has_sound_carrier(topic) } by {
     if catalog.id_of(topic) is some(topic_id) {
-      prove plan.has_right_carrier(topic_id)
-      prove feeds.stands_for(plan.index, plan.carrier(topic_id), feeds.carrier(topic))
-      links_stand_for_covering(plan.index, topic, topic_id)
+      prove planner.has_right_carrier(topic_id)
+      prove feeds.stands_for(planner.index, planner.carrier(topic_id), feeds.carrier(topic))
+      links_stand_for_covering(planner.index, topic, topic_id)
     }
   }
 
   prove every listener: Listener { feeds.has_sound_status(listener) } by {
-    spec own_id = plan.audience.topic_id_of(listener)
-    spec feed_id = plan.audience.feed(listener)
-    prove if own_id is some(topic_id) { plan.audience.is_needed(topic_id) }
-    prove if feed_id is some(topic_id) { plan.audience.is_needed(topic_id) }
-    prove feeds.stands_for(plan.index, own_id, feeds.topic_of(listener))
-    prove feeds.stands_for(plan.index, feed_id, feeds.feed(listener))
-    prove plan.is_up_to_date(listener)
+    spec own_id = planner.audience.topic_id_of(listener)
+    spec feed_id = planner.audience.feed(listener)
+    prove if own_id is some(topic_id) { planner.audience.is_needed(topic_id) }
+    prove if feed_id is some(topic_id) { planner.audience.is_needed(topic_id) }
+    prove feeds.stands_for(planner.index, own_id, feeds.topic_of(listener))
+    prove feeds.stands_for(planner.index, feed_id, feeds.feed(listener))
+    prove planner.is_up_to_date(listener)
   }
 }
