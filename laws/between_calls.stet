@@ -45,7 +45,6 @@ pub proof fn nothing_is_left_open(feeds: Subscriptions<Int, Int>, topic: Int) {
     }
   } by {
     subscriptions.demand_is_from_listeners(feeds, narrow)
-    prove if feeds.depends_on(narrow, topic) { feeds.is_covered(narrow) }
   }
 }
 

@@ -191,6 +191,9 @@ proof fn settle_by_topic<Listener: Key + Copy + Owned, Topic: Key + Copy + Owned
   carriers_compare_alike(before, after, start.index)
   listeners_compare_alike(before, after, start.index)
   prove after.tracks_old_feeds(before)
+
+  // No phase has changed, so each feed starts with the cover that it had, and no command takes
+  // that.
   prove after.interrupts_nobody(before) by { cover_is_kept(before, start, after) }
   prove every listener: Listener {
     if after.topic_of(listener) is some(topic) {
@@ -198,7 +201,6 @@ proof fn settle_by_topic<Listener: Key + Copy + Owned, Topic: Key + Copy + Owned
     }
   } by {
     ids_stand_for_topics(after, start.index)
-    parts_agree(catalog, start.index.catalog)
   }
 }
 

@@ -34,7 +34,6 @@ internal proof fn nothing_is_missing<Listener: Key + Copy + Owned, Topic: Key + 
   }
 
   spec index = feeds.planner.index
-  ids_stand_for_topics(feeds, index)
   if feeds.id_of(topic) is some(topic_id) {
     links_stand_for_covering(index, topic, topic_id)
     prove not feeds.planner.is_missing(topic_id)

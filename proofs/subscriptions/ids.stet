@@ -119,8 +119,6 @@ proof fn carriers_stand_for_topics<Listener: Key + Copy + Owned, Topic: Key + Co
     }
   }
 
-  prove feeds.planner.index.catalog.is_part_of(whole.catalog)
-
   parts_agree(feeds.planner.index.catalog, whole.catalog)
 }
 
@@ -144,6 +142,4 @@ proof fn links_stand_for_covering<Topic: Key + Copy + Owned>(
         and cover_index.is_covering(index.test, wide, topic)
     }
   }
-
-  parts_agree(index.catalog, index.catalog)
 }

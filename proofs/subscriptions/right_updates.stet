@@ -131,11 +131,6 @@ proof fn feeds_are_carried<Listener: Key + Copy + Owned, Topic: Key + Copy + Own
 
   ids_stand_for_topics(feeds, index)
   carriers_stand_for_topics(feeds, index)
-  prove every topic_id: TopicId {
-    if feeds.planner.audience.is_needed(topic_id) {
-      feeds.planner.has_carrier(topic_id) == feeds.planner.is_covered(topic_id)
-    }
-  }
 }
 
 proof fn loss_is_reported<Listener: Key + Copy + Owned, Topic: Key + Copy + Owned>(
