@@ -25,7 +25,8 @@ pub spec fn Subscriptions.is_connected(self) -> Bool { @planner.session.is_conne
 spec fn Subscriptions.phase(self, topic: Topic) -> Phase? {
   opaque
 
-  @planner.session.phase(try @id_of(topic))
+  // With `@id_of` here, an importer couldn't prove the claim on `unanswered`.
+  @planner.session.phase(try @planner.index.catalog.id_of(topic))
 }
 
 pub spec fn Subscriptions.is_confirmed(self, topic: Topic) -> Bool {

@@ -60,9 +60,10 @@ pub type Subscriptions<Listener: Key + Copy + Owned, Topic: Key + Copy + Owned> 
     }
   }
   // A subscription that's being opened or closed isn't confirmed, and nothing is asked offline.
+  // This can't call `unanswered`, or an importer couldn't prove it (slow/importer_claims.sh).
   claim every topic: Topic {
-    if @unanswered(topic) is some(command) {
-      not @is_confirmed(topic) and @is_connected() and command.id < @next_id()
+    if @phase(topic) is some(:awaiting(request)) {
+      not @is_confirmed(topic) and @is_connected() and request.id < @next_id()
     }
   }
   // A listener's feed has a carrier exactly while a confirmed subscription covers it. That's a

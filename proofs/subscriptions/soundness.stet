@@ -9,8 +9,8 @@ spec fn Subscriptions.is_sound(self) -> Bool {
   })
     and (every listener: Listener { @has_sound_status(listener) })
     and (every topic: Topic {
-      if @unanswered(topic) is some(command) {
-        not @is_confirmed(topic) and @is_connected() and command.id < @next_id()
+      if @phase(topic) is some(:awaiting(request)) {
+        not @is_confirmed(topic) and @is_connected() and request.id < @next_id()
       }
     })
     and every topic: Topic { @has_sound_carrier(topic) }
