@@ -4,7 +4,7 @@
 None.
 
 ## Rules that must always hold
-"I" am a listener. README.md explains the terms, and its Limits say what these rules rely on.
+"I" am a listener. README.md explains the terms, and says under Limits what these rules rely on.
 
 1. I'm only called live while a subscription that the server confirmed, on this connection, covers
    my topic.
@@ -28,14 +28,7 @@ None.
   in for the other topics under it. They still get their own, so the server may send two copies.
 - Of two wanted topics that cover each other, only one is subscribed to.
 - `connected()` with a connection up counts as losing that one first.
-- A reconnect restores what listeners want, and not a wider topic that nobody has. So a listener
-  that was only live through one, with its own topic refused, ends up refused.
-- A listener that changes its topic starts afresh: it's told `:live` there, and never `:resumed`.
-  Its old feed stays open while it waits, and is given up once it's live or refused. It isn't told
-  if that feed is lost meanwhile.
 - A reconnect doesn't restore an old feed, but any subscription that comes to cover it is kept open
   for as long as its listener waits.
 - A subscribe that was revoked while unanswered can time out too.
 - The order of the notices in one update is repeatable, but means nothing.
-- `covers` may go one way round a ring, with a over b, b over c and c over a. But if all three are
-  refused, and retried faster than the server answers, a listener under all three can wait for ever.
